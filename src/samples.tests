@@ -51,3 +51,9 @@ pub fn all_renamings(order: Int) -> List<Renaming> {
 pub fn plain_is_renaming(from: Table, names: [Element], to: Table) -> Bool {
   names.sorted() == List.filled_by(from.order, x => u16(x)) and renamed(from, names) == to
 }
+
+pub fn table_text(table: Table) -> Text {
+  table.products.chunks(table.order)
+    .map(row => row.map(entry => "{entry}").join(" ") + "\n")
+    .join("")
+}
