@@ -57,3 +57,42 @@ pub fn table_text(table: Table) -> Text {
     .map(row => row.map(entry => "{entry}").join(" ") + "\n")
     .join("")
 }
+
+// Returns all n^(n * n) tables of order n.
+pub fn all_tables(order: Order) -> List<Table> {
+  List.filled_by(order.pow(order * order), digits => {
+    table_by(order, (x, y) => digits / order.pow(x * order + y) % order)
+  })
+}
+
+// Over a prime, x * y = a x + (1 - a) y. Each a is a different structure, and its symmetries can
+// take any two elements to any other two, so there's little for a color to see.
+pub fn weighted_mean(prime: Order, a: Int) -> Table {
+  table_by(prime, (x, y) => (a * x + (1 - a) * y).floor_mod(prime))
+}
+
+// In a graph's table, x * y is x if an edge leads from x to y, and otherwise y.
+pub fn graph(order: Order, has_edge: fn(Int, Int) -> Bool) -> Table {
+  table_by(order, (x, y) => if has_edge(x, y) { x } else { y })
+}
+
+// Returns a graph whose points each have two edges in and two out, unless some edges coincide.
+fn random_regular_graph(edit rng: random.Rng, order: Order) -> Table {
+  first = random_renaming(edit rng, order)
+  second = random_renaming(edit rng, order)
+  graph(order, (x, y) => first[x] == y or second[x] == y)
+}
+
+// Returns one of several kinds of table, most of which have elements that look alike.
+pub fn any_table(edit rng: random.Rng, order: Order) -> Table {
+  names = random_renaming(edit rng, order)
+  match rng.below(7) {
+    0 => random_table(edit rng, order)
+    1 => random_regular_graph(edit rng, order)
+    2 => graph(order, (x, y) => names[x] == y or names[y] == x)
+    3 => table_by(order, (x, y) => names[(x + y) % order])
+    4 => table_by(order, (x, _) => names[x])
+    5 => table_by(order, (x, y) => x * y % order)
+    else => weighted_mean(order, rng.below(order))
+  }
+}

@@ -1,0 +1,116 @@
+// Colors each element by how it combines with the others, until no color splits any further.
+//
+// Nothing here may depend on an element's name, other than its place among the elements of its own
+// color. That's why relabeling a table moves its colors along and leaves its hash alone.
+import ./tables { Element, Table }
+
+// An element's color is the number of elements whose colors come before it.
+type Color = u16
+
+pub type Coloring {
+  colors: List<Color>,
+
+  // The elements in order of color, so that those of color c start at position c.
+  by_color: List<Element>,
+  color_count: Int,
+
+  // A hash of every key that has split these colors, or has failed to.
+  pub readonly hash: u64,
+}
+
+// Colors a table. The result's hash is the table's fingerprint.
+pub fn Coloring.of(table: Table) -> Coloring {
+  var coloring = Coloring {
+    colors: List.filled(table.order, Color(0)),
+    by_color: tables.identity(table.order),
+    color_count: 1,
+    hash: 0,
+  }
+
+  coloring.refine(table)
+
+  // Once every element has its own color, one more round hashes the whole structure.
+  if not coloring.has_ties() { _ = coloring.split(coloring.product_keys(table)) }
+  coloring
+}
+
+fn Coloring.has_ties(self) -> Bool { @color_count < @colors.size }
+
+fn Coloring.refine(edit self, table: Table) {
+  while @has_ties() {
+    if not @split(@product_keys(table)) { return }
+  }
+}
+
+// Returns a key for each element, which sums up the equations x * y = z that it's in, by their
+// colors and shapes. A sum ignores the order that they're met in.
+fn Coloring.product_keys(self, table: Table) -> List<u64> {
+  var keys = List.filled(table.order, u64(0))
+  for x in 0..table.order {
+    var as_left: u64 = 0
+    for y, z in table.row(x) {
+      shape = equation_shape(table, x, y, z)
+      equation = mix(u64(@colors[x]) << 48 | u64(@colors[y]) << 32 | u64(@colors[z]) << 16 | shape)
+
+      // The rotations tell the three roles apart.
+      as_left +%= equation
+      keys[y] +%= equation.rotate_left(21)
+      keys[z] +%= equation.rotate_left(42)
+    }
+
+    keys[x] +%= as_left
+  }
+
+  keys
+}
+
+// Returns a bit for each coincidence that x * y = z could have.
+inline fn equation_shape(table: Table, x: Int, y: Int, z: Int) -> u64 {
+  u64(x == y)
+    | u64(z == x) << 1
+    | u64(z == y) << 2
+    | u64(z == table.product(y, x)) << 3
+    | u64(z == table.product(x, x)) << 4
+    | u64(z == table.product(y, y)) << 5
+}
+
+// Splits each color among its elements' different keys, and returns whether any color was split.
+// Colors never merge, so keys that collide can only leave a tie for the search to break.
+fn Coloring.split(edit self, keys: [u64]) -> Bool {
+  count_before = @color_count
+  var start = 0
+  while start < @by_color.size {
+    end = @end_of_color(start)
+    if end - start > 1 { @by_color[start..end].sort_by(element => keys[element]) }
+    var color = start
+    for at in start..end {
+      element = @by_color[at]
+      if keys[element] != keys[@by_color[color]] {
+        color = at
+        @color_count += 1
+      }
+
+      @colors[element] = Color(color)
+      @hash = mix(@hash ^ keys[element])
+    }
+
+    start = end
+  }
+
+  @color_count > count_before
+}
+
+// Returns the position in by_color that's just past the elements of this color.
+fn Coloring.end_of_color(self, color: Int) -> Int {
+  var end = color + 1
+  while end < @by_color.size and @colors[@by_color[end]] == color { end += 1 }
+  end
+}
+
+// The step and finalizer of SplitMix64. The step keeps 0 from hashing to 0, and vanishing in a sum.
+inline fn mix(value: u64) -> u64 {
+  var bits = value +% 0x9e37_79b9_7f4a_7c15
+  bits = (bits ^ (bits >> 30)) *% 0xbf58_476d_1ce4_e5b9
+  bits = (bits ^ (bits >> 27)) *% 0x94d0_49bb_1331_11eb
+  bits ^ (bits >> 31)
+}
