@@ -2,7 +2,7 @@
 //
 // Nothing here may depend on an element's name, other than its place among the elements of its own
 // color. That's why relabeling a table moves its colors along and leaves its hash alone.
-import ./tables { Element, Table }
+import ./tables { Element, Renaming, Table }
 
 // An element's color is the number of elements whose colors come before it.
 type Color = u16
@@ -34,7 +34,42 @@ pub fn Coloring.of(table: Table) -> Coloring {
   coloring
 }
 
-fn Coloring.has_ties(self) -> Bool { @color_count < @colors.size }
+pub fn Coloring.has_ties(self) -> Bool { @color_count < @colors.size }
+
+// If this is false, no renaming takes the one's colors to the other's.
+pub fn Coloring.resembles(self, other: Coloring) -> Bool {
+  @hash == other.hash and @color_count == other.color_count and @colors.size == other.colors.size
+}
+
+// Pairs off the elements of each color. With no ties, no other renaming could keep the colors.
+pub fn Coloring.guess_renaming(self, to: Coloring) -> Renaming {
+  require @resembles(to)
+
+  var names = List.filled(@by_color.size, Element(0))
+  for at, element in @by_color { names[element] = to.by_color[at] }
+  names
+}
+
+// Returns the elements of the first color that has the most. Singling out one of many tends to
+// break the most ties, as a group's generator does.
+pub fn Coloring.largest_tie(self) -> [Element] {
+  var best_start = 0, best_end = 0, start = 0
+  while start < @by_color.size {
+    end = @end_of_color(start)
+    if end - start > best_end - best_start { (best_start, best_end) = (start, end) }
+    start = end
+  }
+
+  @by_color[best_start..best_end]
+}
+
+// Returns the coloring that follows from giving one element a color of its own.
+pub fn Coloring.single_out(self, table: Table, element: Element) -> Coloring {
+  var next = self
+  _ = next.split(List.filled_by(table.order, other => u64(other != element)))
+  next.refine(table)
+  next
+}
 
 fn Coloring.refine(edit self, table: Table) {
   while @has_ties() {

@@ -96,3 +96,20 @@ pub fn any_table(edit rng: random.Rng, order: Order) -> Table {
     else => weighted_mean(order, rng.below(order))
   }
 }
+
+// Returns the graph of separate rings with these sizes. All of their points look alike.
+pub fn rings(sizes: [Int]) -> Table {
+  var next = List<Int>()
+  for size in sizes {
+    first = next.size
+    for i in 0..size { next.push(first + (i + 1) % size) }
+  }
+
+  graph(next.size, (x, y) => next[x] == y or next[y] == x)
+}
+
+// Two tables are the same structure exactly when these are equal.
+pub fn least_relabeling(table: Table) -> List<Element> {
+  all_renamings(table.order).map(names => renamed(table, names).products).min()
+    else panic("every table has a renaming")
+}

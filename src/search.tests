@@ -1,0 +1,52 @@
+import random
+import ./samples { cyclic_group, least_relabeling, rings, shuffled, table_by, weighted_mean }
+
+// Also checks the renaming, if there is one.
+fn is_found(from: Table, to: Table) -> Bool {
+  var goal = Goal.new(Coloring.of(to))
+  names = find_renaming(from, Coloring.of(from), to, edit goal) else return false
+  expect samples.plain_is_renaming(from, names, to)
+  true
+}
+
+test "a relabeled table is always recognized, as a goal is used again and again" (seed: u32) {
+  var rng = random.new(seed)
+  order = rng.between(1, 16)
+  to = samples.any_table(edit rng, order)
+  var goal = Goal.new(Coloring.of(to))
+  for _ in 0..3 {
+    from = shuffled(edit rng, to)
+    found = find_renaming(from, Coloring.of(from), to, edit goal)
+    expect found is some(names) and samples.plain_is_renaming(from, names, to)
+  }
+}
+
+test "the search agrees with trying every renaming" (seed: u32) {
+  var rng = random.new(seed)
+  order = rng.between(1, 5)
+  from = samples.any_table(edit rng, order)
+  to = samples.any_table(edit rng, order)
+  expect is_found(from, to) == (least_relabeling(from) == least_relabeling(to))
+}
+
+test "the search tells apart structures that have the same fingerprint" {
+  (from, to) = each((rings([4, 4]), rings([8])), (weighted_mean(11, 7), weighted_mean(11, 8)))
+  expect Coloring.of(from).hash == Coloring.of(to).hash
+  expect not is_found(from, to) and not is_found(to, from)
+}
+
+test "the search backs out of a choice that looked right" {
+  var rng = random.new(each(0..20))
+  expect is_found(shuffled(edit rng, rings([4, 5, 6, 4])), shuffled(edit rng, rings([6, 4, 4, 5])))
+}
+
+test "the product of cyclic groups is cyclic just when their orders are coprime" {
+  a = each(2..=5)
+  b = each(2..=5)
+  product = table_by(a * b, (x, y) => (x / b + y / b) % a * b + (x + y) % b)
+  expect is_found(product, cyclic_group(a * b)) == (a.gcd(b) == 1)
+}
+
+test "tables of different sizes never match" {
+  expect not is_found(cyclic_group(1), cyclic_group(2))
+}
