@@ -1,0 +1,74 @@
+// Sorts tables into classes. Only tables with the same fingerprint are ever compared.
+import parallel
+import ./buckets
+import ./coloring { Coloring }
+import ./search { Goal }
+import ./tables { Renaming, Table, turns_into }
+
+// Tables are named by their positions in the input. The renaming turns this one into its class's
+// representative.
+pub data Member { position: Int, renaming: Renaming }
+
+// The members are in the input's order, and the first is the representative.
+pub data Class { representative: Int, fingerprint: u64, members: List<Member> }
+
+// `comparisons` is how many times a table was compared with a representative.
+pub data Classification { classes: List<Class>, comparisons: Int }
+
+pub spec fn renames_every_member(all: [Table], class: Class) -> Bool {
+  0 <= class.representative < all.size and every member in class.members {
+    0 <= member.position < all.size
+      and turns_into(all[member.position], member.renaming, all[class.representative])
+  }
+}
+
+// Returns the classes in the order of their representatives.
+pub fn classify(all: [Table]) -> Classification {
+  claim every class in result.classes { renames_every_member(all, class) }
+
+  colorings = parallel.map(all, table => Coloring.of(table))
+  by_fingerprint = buckets.group(colorings.map(coloring => coloring.hash))
+  parts = parallel.map(by_fingerprint, bucket => classify_bucket(all, colorings, bucket))
+
+  var classes = List<Class>(), comparisons = 0
+  for part in take parts {
+    comparisons += part.comparisons
+    classes.append(part.classes)
+  }
+
+  classes.sort_by(class => class.representative)
+  Classification { classes, comparisons }
+}
+
+fn classify_bucket(all: [Table], colorings: [Coloring], bucket: [Int]) -> Classification {
+  claim every class in result.classes { renames_every_member(all, class) }
+
+  // goals[i] is what the search has learned about the representative of classes[i].
+  var classes = List<Class>(), goals = List<Goal>(), comparisons = 0
+  for position in bucket {
+    table = all[position]
+    coloring = colorings[position]
+    var is_placed = false
+    for i in 0..classes.size {
+      comparisons += 1
+      representative = all[classes[i].representative]
+      renaming = search.find_renaming(table, coloring, representative, edit goals[i]) else continue
+      classes[i].members.push(Member { position, renaming })
+      is_placed = true
+      break
+    }
+
+    if not is_placed {
+      itself = Member { position, renaming: tables.identity(table.order) }
+      classes.push(Class {
+        representative: position,
+        fingerprint: coloring.hash,
+        members: [itself],
+      })
+
+      goals.push(Goal.new(coloring))
+    }
+  }
+
+  Classification { classes, comparisons }
+}
