@@ -53,7 +53,7 @@ test "every graph on five points" {
 
 test "structures that share a fingerprint stay apart, in the order that they appear" {
   var rng = random.new(each(0..10))
-  kinds = [rings([4, 4]), weighted_mean(11, 7), rings([8]), weighted_mean(11, 8)]
+  kinds = [rings([5, 5]), weighted_mean(11, 7), rings([10]), weighted_mean(11, 8)]
   all = [0, 1, 2, 2, 3, 0, 3, 1].map(kind => shuffled(edit rng, kinds[kind]))
   expect checked_classes(all) == [[0, 5], [1, 7], [2, 3], [4, 6]]
   fingerprints = classify(all).classes.map(class => class.fingerprint)

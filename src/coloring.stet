@@ -2,6 +2,7 @@
 //
 // Nothing here may depend on an element's name, other than its place among the elements of its own
 // color. That's why relabeling a table moves its colors along and leaves its hash alone.
+import ./marks
 import ./tables { Element, Renaming, Table }
 
 // An element's color is the number of elements whose colors come before it.
@@ -28,9 +29,10 @@ pub fn Coloring.of(table: Table) -> Coloring {
   }
 
   coloring.refine(table)
+  if coloring.has_ties() { coloring.refine_deeply(table) }
 
   // Once every element has its own color, one more round hashes the whole structure.
-  if not coloring.has_ties() { _ = coloring.split(coloring.product_keys(table)) }
+  if not coloring.has_ties() { _ = coloring.split(coloring.shape_keys(table)) }
   coloring
 }
 
@@ -73,19 +75,31 @@ pub fn Coloring.single_out(self, table: Table, element: Element) -> Coloring {
 
 fn Coloring.refine(edit self, table: Table) {
   while @has_ties() {
-    if not @split(@product_keys(table)) { return }
+    if not @split(@shape_keys(table)) { return }
   }
 }
 
+fn Coloring.refine_deeply(edit self, table: Table) {
+  // Mixing keeps a mark from canceling out against the colors that it's combined with.
+  mixed = marks.deep_marks(table).map(mark => mix(mark))
+  while @has_ties() {
+    if not @split(@keys(table, (x, y, _) => mixed[x * table.order + y])) { return }
+  }
+}
+
+fn Coloring.shape_keys(self, table: Table) -> List<u64> {
+  @keys(table, (x, y, z) => marks.equation_shape(table, x, y, z))
+}
+
 // Returns a key for each element, which sums up the equations x * y = z that it's in, by their
-// colors and shapes. A sum ignores the order that they're met in.
-fn Coloring.product_keys(self, table: Table) -> List<u64> {
+// colors and marks. A sum ignores the order that they're met in.
+inline fn Coloring.keys(self, table: Table, mark: fn(Int, Int, Int) -> u64) -> List<u64> {
   var keys = List.filled(table.order, u64(0))
   for x in 0..table.order {
     var as_left: u64 = 0
     for y, z in table.row(x) {
-      shape = equation_shape(table, x, y, z)
-      equation = mix(u64(@colors[x]) << 48 | u64(@colors[y]) << 32 | u64(@colors[z]) << 16 | shape)
+      colors = u64(@colors[x]) << 48 | u64(@colors[y]) << 32 | u64(@colors[z]) << 16
+      equation = mix(colors ^ mark(x, y, z))
 
       // The rotations tell the three roles apart.
       as_left +%= equation
@@ -97,16 +111,6 @@ fn Coloring.product_keys(self, table: Table) -> List<u64> {
   }
 
   keys
-}
-
-// Returns a bit for each coincidence that x * y = z could have.
-inline fn equation_shape(table: Table, x: Int, y: Int, z: Int) -> u64 {
-  u64(x == y)
-    | u64(z == x) << 1
-    | u64(z == y) << 2
-    | u64(z == table.product(y, x)) << 3
-    | u64(z == table.product(x, x)) << 4
-    | u64(z == table.product(y, y)) << 5
 }
 
 // Splits each color among its elements' different keys, and returns whether any color was split.

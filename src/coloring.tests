@@ -39,3 +39,18 @@ test "elements share a color when they play the same part" {
 test "colors spread along a chain, a round at a time" {
   expect not Coloring.of(table_by(30, (x, _) => max(x - 1, 0))).has_ties()
 }
+
+test "the orders of elements tell groups apart" {
+  five_by_five = table_by(25, (x, y) => (x / 5 + y / 5) % 5 * 5 + (x + y) % 5)
+  expect fingerprint(five_by_five) != fingerprint(cyclic_group(25))
+}
+
+// There are billions of these, and every equation in them has one of two shapes.
+test "triple systems have their own fingerprints, which relabeling keeps" {
+  var rng = random.new(1)
+  systems = List.filled_by(20, _ => samples.random_triple_system(edit rng, 19))
+  expect Set.of(systems.map(system => fingerprint(system))).size == 20
+  for system in systems {
+    expect fingerprint(samples.shuffled(edit rng, system)) == fingerprint(system)
+  }
+}

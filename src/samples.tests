@@ -113,3 +113,28 @@ pub fn least_relabeling(table: Table) -> List<Element> {
   all_renamings(table.order).map(names => renamed(table, names).products).min()
     else panic("every table has a renaming")
 }
+
+// Returns a Steiner triple system, in which x * y is the third element of the triple that has x and
+// y. It's found by hill climbing. The order has to leave 1 or 3 when it's divided by 6.
+pub fn random_triple_system(edit rng: random.Rng, order: Order) -> Table {
+  var third = List.filled(order, List<Int?>.filled(order, none)), missing = order * (order - 1) / 6
+  while missing > 0 {
+    x = rng.below(order)
+    free = List.filled_by(order, y => y).filter(y => y != x and third[x][y] is none)
+    if free.is_empty() { continue }
+    pair = rng.sample(free, 2)
+    (y, z) = (pair[0], pair[1])
+    if third[y][z] is some(w) {
+      for (a, b) in [(w, y), (y, w), (w, z), (z, w)] { third[a][b] = none }
+    } else {
+      missing -= 1
+    }
+
+    for (a, b, c) in [(x, y, z), (y, z, x), (z, x, y)] {
+      third[a][b] = c
+      third[b][a] = c
+    }
+  }
+
+  table_by(order, (x, y) => third[x][y] else x)
+}

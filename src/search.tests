@@ -30,14 +30,14 @@ test "the search agrees with trying every renaming" (seed: u32) {
 }
 
 test "the search tells apart structures that have the same fingerprint" {
-  (from, to) = each((rings([4, 4]), rings([8])), (weighted_mean(11, 7), weighted_mean(11, 8)))
+  (from, to) = each((rings([5, 5]), rings([10])), (weighted_mean(11, 7), weighted_mean(11, 8)))
   expect Coloring.of(from).hash == Coloring.of(to).hash
   expect not is_found(from, to) and not is_found(to, from)
 }
 
 test "the search backs out of a choice that looked right" {
   var rng = random.new(each(0..20))
-  expect is_found(shuffled(edit rng, rings([4, 5, 6, 4])), shuffled(edit rng, rings([6, 4, 4, 5])))
+  expect is_found(shuffled(edit rng, rings([5, 7, 6, 5])), shuffled(edit rng, rings([6, 5, 5, 7])))
 }
 
 test "the product of cyclic groups is cyclic just when their orders are coprime" {

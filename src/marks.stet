@@ -1,0 +1,71 @@
+// Marks each pair of elements with facts that no relabeling changes, for the colors to sum up.
+import ./tables { Element, Table }
+
+// Returns a bit for each coincidence that x * y = z could have.
+pub inline fn equation_shape(table: Table, x: Int, y: Int, z: Int) -> u64 {
+  u64(x == y)
+    | u64(z == x) << 1
+    | u64(z == y) << 2
+    | u64(z == table.product(y, x)) << 3
+    | u64(z == table.product(x, x)) << 4
+    | u64(z == table.product(y, y)) << 5
+}
+
+// Returns a mark for each pair, laid out as the products are. These take cubic time, but they can
+// see into very regular tables, such as groups and triple systems, where the shapes are all alike.
+pub fn deep_marks(table: Table) -> List<u64> {
+  n = table.order
+  var marks = List.filled(n * n, u64(0))
+  var column = List.filled(n, Element(0)), sizes = List.filled(n, 0), path = List<Int>()
+
+  // The shape takes 6 bits, and each count 17.
+  for x in 0..n {
+    count_reachable(table.row(x), edit sizes, edit path)
+    for y, z in table.row(x) {
+      marks[x * n + y] = equation_shape(table, x, y, z)
+        | u64(count_associating(table, x, y)) << 6
+        | u64(sizes[y]) << 23
+    }
+  }
+
+  for y in 0..n {
+    for x in 0..n { column[x] = table.product(x, y) }
+    count_reachable(column, edit sizes, edit path)
+    for x in 0..n { marks[x * n + y] |= u64(sizes[x]) << 40 }
+  }
+
+  marks
+}
+
+// Counts the elements z for which (x * y) * z is x * (y * z).
+fn count_associating(table: Table, x: Int, y: Int) -> Int {
+  x_times = table.row(x)
+  xy_times = table.row(x_times[y])
+  var count = 0
+  for z, yz in table.row(y) { count += Int(xy_times[z] == x_times[yz]) }
+  count
+}
+
+// Sets sizes[y] to the number of different elements among y, next[y], next[next[y]] and so on. For
+// a group's row, that's the order of its element. `path` is scratch space.
+fn count_reachable(next: [Element], edit sizes: [Int], edit path: List<Int>) {
+  unvisited = 0
+  on_path = -1
+  sizes.fill(unvisited)
+  for start in 0..next.size {
+    var at = start
+    while sizes[at] == unvisited {
+      sizes[at] = on_path
+      path.push(at)
+      at = next[at]
+    }
+
+    if sizes[at] == on_path {
+      cycle_start = path.find_last(at) else panic("an element that's marked is on the path")
+      for element in path[cycle_start..] { sizes[element] = path.size - cycle_start }
+      path.truncate(cycle_start)
+    }
+
+    while path.pop() is some(element) { sizes[element] = sizes[next[element]] + 1 }
+  }
+}
