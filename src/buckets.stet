@@ -8,13 +8,24 @@ type Slot { fingerprint: u64, bucket: Int }
 
 const no_bucket = -1
 
+pub spec fn times_grouped(buckets: [Bucket], wanted: Int) -> Int {
+  buckets.sum(bucket => bucket.count(position => position == wanted))
+}
+
 // Returns a bucket for each fingerprint, in the order that they first appear.
 pub fn group(fingerprints: [u64]) -> List<Bucket> {
+  // Each position is in exactly one bucket.
+  claim every wanted in 0..fingerprints.size { times_grouped(result, wanted) == 1 }
+
   // Over half of the slots stay empty, so a probe soon reaches one, and the table never grows.
   slot_count = 2 << fingerprints.size.bit_width()
   var slots = List.filled(slot_count, Slot { fingerprint: 0, bucket: no_bucket })
   var buckets = List<Bucket>()
   for position, fingerprint in fingerprints {
+    invariant every wanted in 0..fingerprints.size {
+      times_grouped(buckets, wanted) == Int(wanted < position)
+    }
+
     edit slot = slots[find_slot(slots, fingerprint)]
     if slot.bucket == no_bucket {
       slot = Slot { fingerprint, bucket: buckets.size }

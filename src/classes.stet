@@ -22,16 +22,27 @@ pub spec fn renames_every_member(all: [Table], class: Class) -> Bool {
   }
 }
 
+pub spec fn times_listed(classes: [Class], wanted: Int) -> Int {
+  classes.sum(class => class.members.count(member => member.position == wanted))
+}
+
 // Returns the classes in the order of their representatives.
 pub fn classify(all: [Table]) -> Classification {
   claim every class in result.classes { renames_every_member(all, class) }
+
+  // No table is lost, or listed twice.
+  claim every wanted in 0..all.size { times_listed(result.classes, wanted) == 1 }
 
   colorings = parallel.map(all, table => Coloring.of(table))
   by_fingerprint = buckets.group(colorings.map(coloring => coloring.hash))
   parts = parallel.map(by_fingerprint, bucket => classify_bucket(all, colorings, bucket))
 
   var classes = List<Class>(), comparisons = 0
-  for part in take parts {
+  for done, part in take parts {
+    invariant every wanted in 0..all.size {
+      times_listed(classes, wanted) == buckets.times_grouped(by_fingerprint[..done], wanted)
+    }
+
     comparisons += part.comparisons
     classes.append(part.classes)
   }
@@ -42,6 +53,9 @@ pub fn classify(all: [Table]) -> Classification {
 
 fn classify_bucket(all: [Table], colorings: [Coloring], bucket: [Int]) -> Classification {
   claim every class in result.classes { renames_every_member(all, class) }
+  claim every wanted in 0..all.size {
+    times_listed(result.classes, wanted) == bucket.count(position => position == wanted)
+  }
 
   // goals[i] is what the search has learned about the representative of classes[i].
   var classes = List<Class>(), goals = List<Goal>(), comparisons = 0
