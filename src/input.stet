@@ -69,6 +69,8 @@ fn Parser.end_table(edit self) {
   }
 
   @input.lines.push(draft.first_line)
+
+  // allow(slow-guard): one more pass over the products costs little beside parsing them.
   @input.tables.push(Table { order, products: draft.products })
 }
 
