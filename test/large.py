@@ -1,0 +1,93 @@
+#!/usr/bin/env python3
+"""Runs the built program, $PROGRAM, on large inputs whose classes are known, and checks every
+renaming that it prints."""
+import itertools
+import os
+import random
+import subprocess
+
+rng = random.Random(1)
+
+
+def table_by(order, product):
+    return [[product(x, y) for y in range(order)] for x in range(order)]
+
+
+def renamed(table, names):
+    result = [[None] * len(table) for _ in table]
+    for x, row in enumerate(table):
+        for y, product in enumerate(row):
+            result[names[x]][names[y]] = names[product]
+    return result
+
+
+def shuffled(table):
+    return renamed(table, rng.sample(range(len(table)), len(table)))
+
+
+def classify(tables):
+    """Returns the positions in each class, and the number of comparisons that found no match."""
+    text = "\n".join("".join(" ".join(map(str, row)) + "\n" for row in table) for table in tables)
+    output = subprocess.run(
+        [os.environ["PROGRAM"]], input=text, stdout=subprocess.PIPE, text=True, check=True, timeout=60
+    ).stdout
+    summary, *paragraphs = output.replace(",", "").split("\n\n")
+    classes = []
+    for paragraph in paragraphs:
+        heading, *lines = [line.split() for line in paragraph.splitlines()]
+        size, order = int(heading[2]), int(heading[6])
+        representative = [[int(word) for word in row] for row in lines[:order]]
+        positions = []
+        for words in lines[order:]:
+            position = int(words[1]) - 1
+            names = dict(map(int, pair.split("->")) for pair in words[4:])
+            assert renamed(tables[position], names) == representative, words
+            positions.append(position)
+        assert len(positions) == size, heading
+        classes.append(positions)
+    assert sorted(itertools.chain(*classes)) == list(range(len(tables)))
+    comparisons = int(summary.split()[6])
+    return classes, comparisons - (len(tables) - len(classes))
+
+
+def expect_own_classes(structures, copies):
+    """Checks that relabeled copies of different structures are sorted by where they came from."""
+    classes, _ = classify([shuffled(table) for _ in range(copies) for table in structures])
+    count = len(structures)
+    assert classes == [list(range(i, count * copies, count)) for i in range(count)]
+
+
+def latin_squares(rows, possible_rows):
+    if not possible_rows:
+        yield rows
+    for row in possible_rows:
+        fitting = [other for other in possible_rows if all(a != b for a, b in zip(row, other))]
+        yield from latin_squares(rows + [row], fitting)
+
+
+def abelian_group(sizes):
+    elements = list(itertools.product(*map(range, sizes)))
+    numbers = {element: i for i, element in enumerate(elements)}
+    return [
+        [numbers[tuple((a + b) % size for a, b, size in zip(x, y, sizes))] for y in elements]
+        for x in elements
+    ]
+
+
+# There are 1,411 quasigroups of order 5 (OEIS A057991). Under 1% of the tables may cost a
+# comparison that finds no match.
+squares = list(latin_squares([], list(itertools.permutations(range(5)))))
+classes, wasted = classify(squares)
+assert (len(squares), len(classes)) == (161_280, 1411)
+assert wasted < len(squares) / 100, wasted
+
+# The seven abelian groups of order 32.
+factors = [[32], [16, 2], [8, 4], [8, 2, 2], [4, 4, 2], [4, 2, 2, 2], [2, 2, 2, 2, 2]]
+expect_own_classes([abelian_group(sizes) for sizes in factors], copies=300)
+
+# Weighted means over a prime are all different, though many share a fingerprint.
+expect_own_classes([table_by(31, lambda x, y: (a * x + (1 - a) * y) % 31) for a in range(31)], 10)
+
+# Large tables with huge numbers of symmetries, and more elements than a byte can number.
+products = [lambda x, y: 0, lambda x, y: x, lambda x, y: x ^ 1, lambda x, y: x * y % 300, max]
+expect_own_classes([table_by(300, product) for product in products], copies=2)
