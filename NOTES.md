@@ -15,3 +15,15 @@
 4. Different structures stay in separate classes, even when they have the same fingerprint.
 5. Every table that I give is listed in exactly one class, and the sizes count those lists.
 6. A table with a mistake in it is refused, with its line, and is never guessed at or skipped.
+
+## Other rules
+- A class's representative is its first table in the input, and is listed as a member too. Classes
+  and members are in the input's order, on any number of cores.
+- Tables of different orders may be mixed, and none has to be associative or obey any other law.
+- A table that's given twice counts twice.
+- A line that has only a comment doesn't end a table.
+- The first mistake ends the run, and no classes are printed. Empty input isn't a mistake.
+- A table can have at most 65,536 elements, since each is stored in 16 bits.
+- A "direct comparison" is one search of a table against a representative. Each member after the
+  first needs one to get its renaming, so only those beyond that are wasted.
+- A fingerprint is the same in every run of one version, but may change between versions.
