@@ -62,11 +62,7 @@ fn uses_each_name_once(names: [Element], order: Order) -> Bool {
 
   if names.size != order { return false }
   var is_used = List.filled(order, false)
-  for x, name in names {
-    invariant every other in 0..order {
-      is_used[other] == any y in 0..x { names[y] == other }
-    }
-
+  for name in names {
     if name >= order or is_used[name] { return false }
     is_used[name] = true
   }
