@@ -3,7 +3,7 @@
 import ./tables { Element, Order, Table }
 
 // lines[i] is the line that has the first row of tables[i].
-pub data Input { tables: List<Table>, lines: List<Int> }
+pub data Input { tables: List<Table> = [], lines: List<Int> = [] }
 
 pub data Mistake { line: Int, problem: Problem }
 
@@ -30,14 +30,57 @@ fn count_rows(rows: Int) -> Text { rows.with_noun("row", "rows") }
 // A table whose rows are being read. Its first row sets its order.
 type Draft { first_line: Int, order: Order, products: List<Element> }
 
-pub type Parser { input: Input, draft: Draft?, line_number: Int }
+const byte_order_mark: [u8] = [0xef, 0xbb, 0xbf]
 
-pub fn Parser.new() -> Parser {
-  Parser { input: Input { tables: [], lines: [] }, draft: none, line_number: 0 }
+pub type Parser {
+  input: Input = Input {},
+  draft: Draft? = none,
+
+  // The start of a line whose end hasn't arrived yet.
+  unfinished: List<u8> = [],
+  line_number: Int = 0,
+  is_at_start: Bool,
 }
 
-pub fn Parser.add_line(edit self, line: [u8]) {
+// `is_at_start` is false for a piece of a file that has other pieces before it.
+pub fn Parser.new(is_at_start: Bool) -> Parser { Parser { is_at_start } }
+
+// Reads the next part of the text, which may be cut anywhere.
+pub fn Parser.add(edit self, text: [u8]) {
+  var at = 0
+  while text[at..].find('\n') is some(size) {
+    @end_line(text[at..at + size])
+    at += size + 1
+  }
+
+  @unfinished.extend(text[at..])
+}
+
+// Returns the tables that have been finished since the last call.
+pub fn Parser.take_input(edit self) -> Input { replace(edit @input, Input {}) }
+
+// Ends the text, and returns how many lines it had.
+pub fn Parser.finish(edit self) -> Int {
+  if not @unfinished.is_empty() { @end_line([]) }
+  @end_table()
+  @line_number
+}
+
+fn Parser.end_line(edit self, rest: [u8]) {
+  if @unfinished.is_empty() { return @add_line(rest) }
+  @unfinished.extend(rest)
+  @add_line(@unfinished.take())
+}
+
+fn Parser.add_line(edit self, whole_line: [u8]) {
   @line_number += 1
+  may_have_mark = @is_at_start and @line_number == 1
+  line = if may_have_mark {
+    whole_line.strip_prefix(byte_order_mark) else whole_line
+  } else {
+    whole_line
+  }
+
   (row, comment) = line.cut('#')
   if row.trim_start().is_empty() {
     if comment is none { @end_table() }
@@ -53,11 +96,6 @@ pub fn Parser.add_line(edit self, line: [u8]) {
   if edit @draft is some(draft) {
     draft.add_row(row) catch problem { fail Mistake { line: @line_number, problem } }
   }
-}
-
-pub fn Parser.finish(take self) -> Input {
-  @end_table()
-  @input
 }
 
 fn Parser.end_table(edit self) {

@@ -2,9 +2,10 @@ import random
 import ./samples { cyclic_group, table_text }
 
 fn parse(text: [u8]) -> Input {
-  var parser = Parser.new()
-  for line in text.split('\n') { parser.add_line(line) }
-  parser.finish()
+  var parser = Parser.new(true)
+  parser.add(text)
+  _ = parser.finish()
+  parser.take_input()
 }
 
 fn complaint(text: [u8]) -> Text {

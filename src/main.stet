@@ -5,7 +5,8 @@ import cli
 import io
 import system
 import ./classes
-import ./input { Input, Mistake, Parser }
+import ./input { Input, Mistake }
+import ./pieces { Sizes, Source }
 import ./report
 
 // Sorts operation tables into classes that differ only by relabeling. A table is n lines of n
@@ -17,9 +18,15 @@ data Options {
 Options is cli.Cli { file as "FILE" }
 
 fn read_input(path: Path?) -> Input {
-  var parser = Parser.new()
-  io.reader_or_stdin(path).each_line(line => parser.add_line(line))
-  parser.finish()
+  var source = Source.open(path, Sizes {}), all = Input {}
+  while source.next_batch(input => input) is some(batch) {
+    for piece in take batch {
+      all.lines.extend(piece.result.lines.map(line => piece.lines_before + line))
+      all.tables.append(piece.result.tables)
+    }
+  }
+
+  all
 }
 
 // Prints the message on standard error, with any control characters escaped, and returns the code.

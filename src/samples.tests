@@ -138,3 +138,47 @@ pub fn random_triple_system(edit rng: random.Rng, order: Order) -> Table {
 
   table_by(order, (x, y) => third[x][y] else x)
 }
+
+// Returns the text of a few tables, laid out in any way that's allowed. One time in three it's then
+// damaged.
+pub fn any_text(edit rng: random.Rng, max_order: Order) -> List<u8> {
+  var text = if rng.below(8) == 0 { "\u{feff}" } else { "" }
+  for _ in 0..rng.below(8) {
+    order = rng.between(1, if rng.below(2) == 0 { 9 } else { max_order })
+    var rows = table_text(table_by(order, (_, _) => rng.below(order))) + "\n"
+    for _ in 0..rng.below(3) {
+      (part, new_part) = layout_changes[rng.below(layout_changes.size)]
+      rows = rows.replace(part, new_part)
+    }
+
+    text.add(rows)
+  }
+
+  var bytes = text.into_bytes()
+  if rng.below(3) == 0 and not bytes.is_empty() {
+    at = rng.below(bytes.size)
+    match rng.below(4) {
+      0 => bytes.truncate(at)
+      1 => bytes.remove(at)
+      2 => bytes[at] = u8(rng.below(256))
+      else => bytes.insert(at, "\n 0189#"[rng.below(7)])
+    }
+  }
+
+  bytes
+}
+
+const layout_changes: List<(Text, Text)> = [
+  ("\n", "\r\n"),
+  ("\n", " \n"),
+  ("\n", "\n  "),
+  ("\n\n", "\n\n\n\n"),
+  ("\n\n", "\n\n# a name\n"),
+  ("1\n", "1 # a note\n"),
+  ("0\n", "0\n#\n"),
+  (" ", "\t"),
+  (" ", "    "),
+  (" 1", "\u{c}1"),
+  (" 1", " 01"),
+  (" 2", " 0002"),
+]

@@ -1,0 +1,168 @@
+// Cuts the input into pieces of whole tables, and works on a batch of pieces at a time, on all
+// cores. Each core reads and parses its own pieces of a file. A stream is parsed as it arrives.
+import cores
+import io
+import ./input { Input, Mistake, Parser }
+
+// The first two are in bytes. Tests make them small.
+pub data Sizes { piece: Int = 1 << 18, read: Int = 1 << 16, most_pieces_in_batch: Int = 64 }
+
+// The line numbers in the piece's Input need `lines_before` added.
+pub data Piece<R> { lines_before: Int, result: R }
+
+// `at` is where the next piece starts to look for its first table.
+type FileSource { file: io.File, size: Int, at: Int = 0, line_count: Int = 0 }
+type StreamSource { reader: io.Reader, parser: Parser, has_ended: Bool = false }
+type Origin = file(FileSource) | stream(StreamSource)
+
+pub type Source { origin: Origin, sizes: Sizes, pieces_in_batch: Int }
+
+// Reads standard input if there's no path.
+pub fn Source.open(path: Path?, sizes: Sizes) -> Source {
+  Source { origin: open_origin(path, sizes), sizes, pieces_in_batch: 2 }
+}
+
+fn open_origin(path: Path?, sizes: Sizes) -> Origin {
+  found = if path is some(name) { some(io.open(name)) } else { io.open_stdin() }
+  file = take found else return stream_of(io.stdin())
+  stat = file.stat()
+  if stat.kind is :file and stat.size > sizes.piece {
+    :file(FileSource { file, size: stat.size })
+  } else {
+    stream_of(file.into_reader())
+  }
+}
+
+fn stream_of(take reader: io.Reader) -> Origin {
+  :stream(StreamSource { reader, parser: Parser.new(true) })
+}
+
+// Returns what `work` makes of each of the next few pieces, or none at the end of the input.
+// Batches start small, so that what the first ones teach the caller can help with the rest.
+pub inline fn Source.next_batch<R: Copy + Owned>(
+  edit self,
+  work: concurrent fn(Input) -> R,
+) -> List<Piece<R>>? {
+  @pieces_in_batch = min(2 * @pieces_in_batch, @sizes.most_pieces_in_batch)
+  match edit @origin {
+    :file(source) => source.next_batch(@sizes, @pieces_in_batch, work)
+    :stream(source) => {
+      if source.has_ended { return none }
+      inputs = source.read_pieces(@sizes, @pieces_in_batch)
+      cores.map(inputs, input => Piece { lines_before: 0, result: work(input) })
+    }
+  }
+}
+
+fn StreamSource.read_pieces(edit self, sizes: Sizes, count: Int) -> List<Input> {
+  var inputs = List<Input>()
+  while inputs.size < count and not @has_ended {
+    var bytes_read = 0
+    while bytes_read < sizes.piece and not @has_ended {
+      size = min(@reader.fill(1), sizes.read)
+      @parser.add(@reader.buffered()[..size])
+      @reader.skip(size)
+      bytes_read += size
+      @has_ended = size == 0
+    }
+
+    if @has_ended { _ = @parser.finish() }
+    inputs.push(@parser.take_input())
+  }
+
+  inputs
+}
+
+// A piece can't know its line numbers until those before it are counted, so it can't fail with one.
+type Outcome<R> = done(line_count: Int, result: R) | refused(Mistake)
+
+inline fn FileSource.next_batch<R: Copy + Owned>(
+  edit self,
+  sizes: Sizes,
+  most_pieces: Int,
+  work: concurrent fn(Input) -> R,
+) -> List<Piece<R>>? {
+  if @at >= @size { return none }
+  count = min(most_pieces, (@size - @at).ceil_div(sizes.piece))
+  starts = List.filled_by(count, i => @at + i * sizes.piece)
+  @at += count * sizes.piece
+  file = @file
+  size = @size
+  outcomes = cores.map(starts, from => {
+    (line_count, input) = read_piece(file, size, from, sizes) catch Mistake(mistake) {
+      return Outcome<R>.refused(mistake)
+    }
+
+    :done(line_count, work(input))
+  })
+
+  var pieces = List<Piece<R>>()
+  for outcome in take outcomes {
+    match take outcome {
+      :refused(mistake) => fail Mistake { ..mistake, line: @line_count + mistake.line }
+      :done(line_count, result) => {
+        pieces.push(Piece { lines_before: @line_count, result })
+        @line_count += line_count
+      }
+    }
+  }
+
+  pieces
+}
+
+// A piece starts after the first break in its own range of the file, and ends after the first break
+// beyond that range. It's empty if its range has none. Returns its count of lines, and its tables.
+fn read_piece(file: io.File, size: Int, from: Int, sizes: Sizes) -> (Int, Input) {
+  to = min(from + sizes.piece, size)
+  var buffer = List.filled(sizes.read, u8(0))
+  edit probe = buffer[..sizes.read.ceil_div(16)]
+  var at = 0
+  if from > 0 {
+    at = find_break(file, size, from, to, edit probe) else return (0, Input {})
+  }
+
+  end = find_break(file, size, to, size, edit probe) else size
+
+  var parser = Parser.new(from == 0)
+  while at < end {
+    edit text = buffer.first_items(end - at)
+    fill(file, at, edit text)
+    parser.add(text)
+    at += text.size
+  }
+
+  line_count = parser.finish()
+  (line_count, parser.take_input())
+}
+
+// A break is a newline that's followed by a blank line. Returns the end of that line, for the first
+// such newline in from..to.
+fn find_break(file: io.File, size: Int, from: Int, to: Int, edit buffer: [u8]) -> Int? {
+  var at = from, is_blank = false
+  while at < size and (at < to or is_blank) {
+    edit text = buffer.first_items(size - at)
+    fill(file, at, edit text)
+    var i = 0
+    while i < text.size {
+      if is_blank {
+        if text[i] == '\n' { return at + i + 1 }
+        is_blank = text[i].is_space()
+      } else {
+        i += text[i..].find('\n') else break
+        if at + i >= to { return none }
+        is_blank = true
+      }
+
+      i += 1
+    }
+
+    at += text.size
+  }
+
+  none
+}
+
+// Fails as an io.Reader does if the file has become shorter since it was opened.
+fn fill(file: io.File, at: Int, edit buffer: [u8]) {
+  if file.read_at(at, edit buffer) < buffer.size { fail file.error(:busy) }
+}

@@ -1,0 +1,62 @@
+import random
+import system { FakeDisk }
+import ./plain { plain_parse }
+import ./samples
+import ./tables { Table }
+
+with Fs, Disk, FileInfo, FileControl = FakeDisk.new()
+
+fn read_all(take source: Source) -> List<(Int, Table)> {
+  var found = List<(Int, Table)>()
+  while source.next_batch(input => input) is some(batch) {
+    for piece in batch {
+      for i, table in piece.result.tables {
+        found.push((piece.lines_before + piece.result.lines[i], table))
+      }
+    }
+  }
+
+  found
+}
+
+fn open_text(text: [u8], sizes: Sizes, is_stream: Bool) -> Source {
+  Fs.files["in"] = copy text
+  if not is_stream { return Source.open("in", sizes) }
+  Source { origin: stream_of(io.reader("in")), sizes, pieces_in_batch: 2 }
+}
+
+test "however it's cut, the input has the plain reader's tables or mistake" (seed: u32) {
+  var rng = random.new(seed)
+  text = samples.any_text(edit rng, 70)
+  piece = rng.between(1, text.size / 4 + 2)
+  read = rng.between(1 + text.size / 100, 2 + text.size)
+  sizes = Sizes { piece, read, most_pieces_in_batch: rng.between(1, 5) }
+  source = open_text(text, sizes, each(false, true))
+  expected = plain_parse(text) catch mistake {
+    _ = read_all(source) catch Mistake(found) {
+      expect found == mistake
+      return
+    }
+
+    panic("a mistake was missed")
+  }
+
+  expect read_all(source) == expected
+}
+
+test "a piece may start anywhere in a run of blank lines and comments" {
+  text = "\n \n0\n\n\n\t \r\n# one\n\n0 1\n#\n1 0\n \n0\n\n "
+  sizes = Sizes { piece: each(1..text.size), read: each(1, 3, 64) }
+  expect read_all(open_text(text, sizes, false)) == plain_parse(text)
+}
+
+test "a byte-order mark is only dropped at the start of the input" {
+  source = open_text("\u{feff}0\n\n\u{feff}0\n", Sizes { piece: each(1..12) }, each(false, true))
+  expect read_all(source) fails Mistake { line: 3, .. }
+}
+
+test "a file that shrinks while it's read is refused" {
+  source = open_text("0\n\n0\n\n0\n", Sizes { piece: 2 }, false)
+  io.open_to_write("in").resize(4)
+  expect read_all(source) fails io.Error { reason: :busy, .. }
+}

@@ -1,0 +1,43 @@
+// The plain way to read tables, which the fast one is compared with.
+import ./input { Mistake, Problem }
+import ./tables { Element, Order, Table }
+
+// Returns each table, with the line of its first row.
+pub fn plain_parse(text: [u8]) -> List<(Int, Table)> {
+  var found = List<(Int, Table)>(), products = List<Element>(), order: Order = 1, first_line = 0
+  lines = (text.strip_prefix([0xef, 0xbb, 0xbf]) else text).split('\n').list() + [text[..0]]
+  for i, line in lines {
+    (row, comment) = line.cut('#')
+    words = row.words().list()
+    if words.is_empty() {
+      if comment is not none or products.is_empty() { continue }
+      rows = products.size / order
+      if rows < order {
+        fail Mistake { line: first_line, problem: :missing_rows(order, rows) }
+      }
+
+      found.push((first_line, Table { order, products: products.take() }))
+      continue
+    }
+
+    if products.is_empty() {
+      first_line = i + 1
+      order = Order.of(words.size) else fail Mistake { line: i + 1, problem: :too_many_elements }
+    }
+
+    add_row(edit products, order, words) catch problem { fail Mistake { line: i + 1, problem } }
+  }
+
+  found
+}
+
+fn add_row(edit products: List<Element>, order: Order, words: [[u8]]) {
+  if products.size == order * order { fail Problem.extra_row(order) }
+  for i, word in words {
+    number = word.parse_digits(10) else order
+    if number >= order { fail Problem.bad_entry(order, i + 1) }
+    products.push(Element(number))
+  }
+
+  if words.size != order { fail Problem.wrong_row_size(order, words.size) }
+}
