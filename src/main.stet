@@ -4,8 +4,8 @@
 import cli
 import io
 import system
-import ./classes
-import ./input { Input, Mistake }
+import ./census { Census }
+import ./input { Mistake }
 import ./pieces { Sizes, Source }
 import ./report
 
@@ -17,18 +17,6 @@ data Options {
 
 Options is cli.Cli { file as "FILE" }
 
-fn read_input(path: Path?) -> Input {
-  var source = Source.open(path, Sizes {}), all = Input {}
-  while source.next_batch(input => input) is some(batch) {
-    for piece in take batch {
-      all.lines.extend(piece.result.lines.map(line => piece.lines_before + line))
-      all.tables.append(piece.result.tables)
-    }
-  }
-
-  all
-}
-
 // Prints the message on standard error, with any control characters escaped, and returns the code.
 fn report_error(exit_code: u8, message: Str) -> u8 {
   io.report(exit_code, "classify: {system.unquoted_line(message)}")
@@ -36,15 +24,16 @@ fn report_error(exit_code: u8, message: Str) -> u8 {
 
 fn main() -> u8 {
   options = cli.read<Options>("classify") catch e { return cli.report(e) }
-  given = read_input(options.file?.path()) catch e {
+  census = Census.of(Source.open(options.file?.path(), Sizes {})) catch e {
     return match e {
       Mistake(mistake) => report_error(1, mistake.message())
       io.Error(error) => report_error(2, "{error}")
     }
   }
 
-  found = classes.classify(given.tables)
-  io.with_stdout(add => report.write(given, found, add)) catch e {
+  report.write(census) catch e {
+    // This is how a shell reports a program whose reader has gone away.
+    if e.reason is :closed { return 141 }
     return report_error(3, "the output is incomplete: {e}")
   }
 
