@@ -147,7 +147,7 @@ fn Coloring.end_of_color(self, color: Int) -> Int {
 }
 
 // The step and finalizer of SplitMix64. The step keeps 0 from hashing to 0, and vanishing in a sum.
-inline fn mix(value: u64) -> u64 {
+pub inline fn mix(value: u64) -> u64 {
   var bits = value +% 0x9e37_79b9_7f4a_7c15
   bits = (bits ^ (bits >> 30)) *% 0xbf58_476d_1ce4_e5b9
   bits = (bits ^ (bits >> 27)) *% 0x94d0_49bb_1331_11eb

@@ -1,0 +1,55 @@
+// Tables of up to 8 elements, each of which fits in one vector.
+import ./tables { Element, Table }
+import ./vectors { Bytes64, bytes_by, look_up, matches }
+
+pub const max_order = 8
+pub type SmallOrder = u8 where 1 <= it <= max_order
+
+// Lane 8 x + y has x * y. The elements from `order` to 7 are padding, and any product with one of
+// them is `padding`.
+pub data Small { cells: Bytes64, order: SmallOrder }
+
+pub const padding: u8 = 7
+
+pub fn Small.of(table: Table) -> Small {
+  require table.order <= max_order
+
+  cells = bytes_by(k => {
+    if max(k / 8, k % 8) < table.order { u8(table.product(k / 8, k % 8)) } else { padding }
+  })
+
+  Small { cells, order: SmallOrder(table.order) }
+}
+
+pub fn Small.widen(self) -> Table {
+  n = Int(@order)
+  var products = List<Element>()
+  products.reserve(n * n)
+  for x in 0..n {
+    for product in @cells[8 * x..8 * x + n] { products.push(product) }
+  }
+
+  Table { order: n, products }
+}
+
+// A byte for each element, with element 0's lowest.
+pub type PerElement = u64
+
+pub const identity: PerElement = 0x0706_0504_0302_0100
+
+// Returns y's byte in the lane of each x * y.
+pub inline fn by_column(values: PerElement) -> Bytes64 {
+  var bytes = [u8(0); 64]
+  for x in 0..8 { bytes.store_le64(8 * x, values) }
+  bytes
+}
+
+// Returns x's byte in the lane of each x * y.
+pub inline fn by_row(values: PerElement) -> Bytes64 { transposed(by_column(values)) }
+
+pub inline fn transposed(cells: Bytes64) -> Bytes64 { bytes_by(k => cells[k % 8 * 8 + k / 8]) }
+
+// Returns the product of each lane's two elements.
+pub inline fn times(cells: Bytes64, left: Bytes64, right: Bytes64) -> Bytes64 {
+  look_up(cells, bytes_by(k => left[k] <<% 3 | right[k]))
+}

@@ -1,0 +1,52 @@
+// Vectors of 64 bytes. In a `simd fn`, each of these helpers takes only a few instructions.
+import masks { Lane32, Lane64 }
+
+pub type Bytes64 = [u8; 64]
+pub type Words32 = [u16; 32]
+pub type Half = Int where 0 <= it <= 1
+
+pub inline fn bytes_by(byte: fn(Lane64) -> u8) -> Bytes64 {
+  var bytes = [u8(0); 64]
+  for k in 0..64 { bytes[k] = byte(k) }
+  bytes
+}
+
+pub inline fn words_by(word: fn(Lane32) -> u16) -> Words32 {
+  var words = [u16(0); 32]
+  for k in 0..32 { words[k] = word(k) }
+  words
+}
+
+// Each index is taken modulo 64, as the instruction does.
+pub inline fn look_up(from: Bytes64, indexes: Bytes64) -> Bytes64 {
+  bytes_by(k => from[Int(indexes[k] & 63)])
+}
+
+// Returns a bit for each lane in which the two are the same.
+pub inline fn matches(a: Bytes64, b: Bytes64) -> u64 { masks.bitmask_x64(k => a[k] == b[k]) }
+
+// Adds `amount` in each lane where a and b are the same. The sums are hashes, so they wrap.
+pub inline fn tally(edit sums: Bytes64, a: Bytes64, b: Bytes64, amount: u8) {
+  for k in 0..64 {
+    sums[k] = if a[k] == b[k] { sums[k] +% amount } else { sums[k] }
+  }
+}
+
+// Pairs up the bytes in the first 8 of every 16 lanes, or with a `half` of 1, in the last 8.
+pub inline fn zip(low: Bytes64, high: Bytes64, half: Half) -> Words32 {
+  pairs = bytes_by(k => {
+    from = k / 16 * 16 + half * 8 + k % 16 / 2
+    if k % 2 == 0 { low[from] } else { high[from] }
+  })
+
+  words_by(k => pairs.load_le16(2 * k))
+}
+
+// Hashes each word, so that a sum of them depends on all of their bits. `salt` is odd.
+pub inline fn scramble(words: Words32, salt: u16) -> Words32 {
+  product = words_by(k => words[k] *% salt)
+  mixed = words_by(k => product[k] ^ product[k] >> 7 ^ 0x6b35)
+  words_by(k => mixed[k] *% (mixed[k] | 1))
+}
+
+pub inline fn add(a: Words32, b: Words32) -> Words32 { words_by(k => a[k] +% b[k]) }
