@@ -53,3 +53,22 @@ pub inline fn transposed(cells: Bytes64) -> Bytes64 { bytes_by(k => cells[k % 8 
 pub inline fn times(cells: Bytes64, left: Bytes64, right: Bytes64) -> Bytes64 {
   look_up(cells, bytes_by(k => left[k] <<% 3 | right[k]))
 }
+
+// Whether the names are one-to-one, leave the padding alone, and turn one table into the other.
+// Every renaming that the search proposes has to get past this, so no hash can merge two classes.
+pub inline fn is_renaming(from: Small, names: PerElement, to: Small) -> Bool {
+  left = by_row(names)
+  right = by_column(names)
+  (matches(look_up(right, from.cells), times(to.cells, left, right)) == u64.max_value())
+    & (matches(left, right) == diagonal)
+    & (names & 0xf8f8_f8f8_f8f8_f8f8 == 0)
+    & ((names ^ identity) & padding_bytes(from.order) == 0)
+    & (from.order == to.order)
+}
+
+const diagonal: u64 = 0x8040_2010_0804_0201
+
+// Returns all ones in the byte of each padding element.
+pub inline fn padding_bytes(order: SmallOrder) -> PerElement {
+  ~(u64.max_value() >> (64 - 8 * Int(order)))
+}

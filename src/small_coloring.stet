@@ -31,7 +31,7 @@ pub simd fn color_all(all: [Small]) -> List<SmallColoring> {
     block = all[start..].first_items(block_size)
     for i, table in block {
       marks[i] = shapes(table.cells)
-      colors[i] = small.identity & ~(u64.max_value() >> (64 - 8 * Int(table.order)))
+      colors[i] = small.identity & small.padding_bytes(table.order)
       tied[i] = u8(i)
     }
 
