@@ -1,9 +1,27 @@
 // Reads tables from text. A table is n lines of n numbers, each from 0 to n - 1. Blank lines
 // separate the tables, and # starts a comment.
+import ./small { Small }
 import ./tables { Element, Order, Table }
 
-// lines[i] is the line that has the first row of tables[i].
-pub data Input { tables: List<Table> = [], lines: List<Int> = [] }
+// lines[i] is the line that has the first row of the table whose index is i. The tables are sorted
+// into tiers by their order, and each is kept with its index.
+pub data Input {
+  lines: List<Int> = [],
+  small: List<Small> = [],
+  small_indexes: List<Int> = [],
+  large: List<(Int, Table)> = [],
+}
+
+fn Input.add(edit self, line: Int, take table: Table) {
+  if table.order <= small.max_order {
+    @small_indexes.push(@lines.size)
+    @small.push(Small.of(table))
+  } else {
+    @large.push((@lines.size, table))
+  }
+
+  @lines.push(line)
+}
 
 pub data Mistake { line: Int, problem: Problem }
 
@@ -106,10 +124,8 @@ fn Parser.end_table(edit self) {
     fail Mistake { line: draft.first_line, problem: :missing_rows(order, rows) }
   }
 
-  @input.lines.push(draft.first_line)
-
   // allow(slow-guard): one more pass over the products costs little beside parsing them.
-  @input.tables.push(Table { order, products: draft.products })
+  @input.add(draft.first_line, Table { order, products: draft.products })
 }
 
 fn Draft.add_row(edit self, row: [u8]) {

@@ -1,11 +1,12 @@
 import random
+import ./plain
 import ./samples { cyclic_group, table_text }
 
-fn parse(text: [u8]) -> Input {
+fn parse(text: [u8]) -> List<(Int, Table)> {
   var parser = Parser.new(true)
   parser.add(text)
   _ = parser.finish()
-  parser.take_input()
+  plain.tables_of(parser.take_input())
 }
 
 fn complaint(text: [u8]) -> Text {
@@ -15,8 +16,8 @@ fn complaint(text: [u8]) -> Text {
 
 test "comments, tabs and extra blank lines are allowed" {
   expect parse("# two groups\n\n 0\t1 # first row\n# between rows\n1  00\n \n\n0")
-    == Input { tables: [cyclic_group(2), cyclic_group(1)], lines: [3, 8] }
-  expect parse("").tables.is_empty() and parse("# nothing\n\n").tables.is_empty()
+    == [(3, cyclic_group(2)), (8, cyclic_group(1))]
+  expect parse("").is_empty() and parse("# nothing\n\n").is_empty()
 }
 
 test "each mistake is reported with its line" {
@@ -48,7 +49,7 @@ test "tables that are written out read back the same" (seed: u32) {
     samples.random_table(edit rng, order)
   })
 
-  expect parse(written.map(table => table_text(table)).join("\n")).tables == written
+  expect parse(written.map(table => table_text(table)).join("\n")).map(found => found.1) == written
 }
 
 test "damaged input is refused, or else read as it's written" (position: u16, new_byte: u8?) {
@@ -62,6 +63,6 @@ test "damaged input is refused, or else read as it's written" (position: u16, ne
 
   written =
     text.split('\n').list().flat_map(line => line.cut('#').0.words().map(word => word.to_int()))
-  expect input.tables.flat_map(table => table.products.map(product => some(Int(product))))
+  expect input.flat_map(((_, table)) => table.products.map(product => some(Int(product))))
     == written
 }

@@ -1,8 +1,9 @@
 // These tests run the real main on a simulated machine.
 import random
 import server/scenarios { CommandResult, run_command, start_command }
-import ./coloring { Coloring }
 import ./samples { cyclic_group, table_by, table_text }
+import ./small { Small }
+import ./small_coloring
 import ./tables { Table }
 
 const two_element_tables = "# xor\n0 1\n1 0\n\n# and\n0 0\n0 1\n\n# xnor\n1 0\n0 1\n"
@@ -11,7 +12,9 @@ fn with_tool(scene: fn()) {
   scenarios.run(main, autostart: false, files: [("in", two_element_tables)], scene)
 }
 
-fn fingerprint(table: Table) -> Text { Coloring.of(table).hash.hex(16) }
+fn fingerprint(table: Table) -> Text {
+  small_coloring.color_all([Small.of(table)])[0].fingerprint.hex(16)
+}
 
 test "it prints each class's size, representative and renamings" with scenarios {
   expected = """

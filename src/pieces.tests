@@ -10,8 +10,8 @@ fn read_all(take source: Source) -> List<(Int, Table)> {
   var found = List<(Int, Table)>()
   while source.next_batch(input => input) is some(batch) {
     for piece in batch {
-      for i, table in piece.result.tables {
-        found.push((piece.lines_before + piece.result.lines[i], table))
+      for (line, table) in plain.tables_of(piece.result) {
+        found.push((piece.lines_before + line, table))
       }
     }
   }

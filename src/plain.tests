@@ -1,5 +1,5 @@
 // The plain way to read tables, which the fast one is compared with.
-import ./input { Mistake, Problem }
+import ./input { Input, Mistake, Problem }
 import ./tables { Element, Order, Table }
 
 // Returns each table, with the line of its first row.
@@ -40,4 +40,13 @@ fn add_row(edit products: List<Element>, order: Order, words: [[u8]]) {
   }
 
   if words.size != order { fail Problem.wrong_row_size(order, words.size) }
+}
+
+// Returns what the fast reader has read, in the same form.
+pub fn tables_of(given: Input) -> List<(Int, Table)> {
+  var all = copy given.large
+  for i, table in given.small { all.push((given.small_indexes[i], table.widen())) }
+  all.sort_by(((index, _)) => index)
+  expect all.map(((index, _)) => index) == List.filled_by(given.lines.size, i => i)
+  all.map(((index, table)) => (given.lines[index], copy table))
 }

@@ -16,7 +16,7 @@ pub type SmallClass {
   pub readonly order: SmallOrder,
 }
 
-SmallClass is Fingerprinted {
+pub SmallClass is Fingerprinted {
   fn fingerprint(self) -> u64 { @hash }
 }
 

@@ -1,0 +1,82 @@
+import random
+import system { FakeDisk }
+import ./pieces { Sizes }
+import ./samples { rings, shuffled, table_text, weighted_mean }
+import ./tables { Renaming }
+
+with Fs, Disk, FileInfo, FileControl = FakeDisk.new()
+
+data Found {
+  classes: List<List<Int>>,
+  fingerprints: List<u64>,
+  names: List<Renaming>,
+  comparisons: Int,
+}
+
+// Also checks every renaming.
+fn take_census(all: [Table], sizes: Sizes) -> Found {
+  Fs.files["in"] = all.map(table => table_text(table)).join("\n").into_bytes()
+  census = Census.of(Source.open("in", sizes))
+  var found = Found { classes: [], fingerprints: [], names: [], comparisons: census.comparisons }
+  for run in census.runs {
+    (representative, fingerprint) = census.catalog.describe(run.class)
+    members = census.roster.members([run])
+    if run.class_size > 0 {
+      expect representative == all[members[0].position]
+      found.classes.push([])
+      found.fingerprints.push(fingerprint)
+    }
+
+    for member in members {
+      order = census.catalog.order(run.class)
+      names = List.filled_by(order, x => u16(census.roster.name(member, order, x)))
+      expect samples.plain_is_renaming(all[member.position], names, representative)
+      found.classes[found.classes.size - 1].push(member.position)
+      found.names.push(names)
+    }
+  }
+
+  found
+}
+
+fn plain_classes(all: [Table]) -> List<List<Int>> {
+  classes.classify(all).classes.map(class => class.members.map(member => member.position))
+}
+
+test "the classes are the plain classifier's, and batches change nothing" (seed: u32) {
+  set_time_limit(120s)
+  var rng = random.new(seed)
+  kinds = List.filled_by(rng.between(1, 5), _ => {
+    order = rng.between(1, 12)
+    samples.any_table(edit rng, order)
+  })
+
+  all = List.filled_by(rng.below(12), _ => {
+    kind = rng.below(kinds.size)
+    shuffled(edit rng, kinds[kind])
+  })
+
+  found = take_census(all, Sizes {})
+  expect found.classes == plain_classes(all)
+  piece = rng.between(10, 200)
+  expect take_census(all, Sizes { piece, most_pieces_in_batch: rng.between(1, 3) }) == found
+}
+
+// The counts of classes are from OEIS A001329.
+test "every table of up to three elements" {
+  (order, class_count) = each((1, 1), (2, 10), (3, 3330))
+  all = samples.all_tables(order)
+  found = take_census(all, Sizes { piece: 4000 })
+  expect found.classes.size == class_count and found.classes == plain_classes(all)
+  expect found.comparisons == all.size - class_count
+}
+
+test "structures that share a fingerprint stay apart, in the order that they appear" {
+  var rng = random.new(each(0..4))
+  kinds = [rings([5, 5]), weighted_mean(11, 7), rings([10]), weighted_mean(11, 8)]
+  all = [0, 1, 2, 2, 3, 0, 3, 1].map(kind => shuffled(edit rng, kinds[kind]))
+  found = take_census(all, Sizes { piece: each(100, 10_000), most_pieces_in_batch: 1 })
+  expect found.classes == [[0, 5], [1, 7], [2, 3], [4, 6]]
+  expect found.fingerprints[..2] == found.fingerprints[2..]
+  expect found.comparisons == 8
+}
