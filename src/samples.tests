@@ -182,3 +182,29 @@ const layout_changes: List<(Text, Text)> = [
   (" 1", " 01"),
   (" 2", " 0002"),
 ]
+
+// The pairs (i, j) modulo m and n, where j acts on i as multiplying by r^j does. It's a group if
+// r^n leaves 1 when it's divided by m.
+pub fn semidirect_product(m: Order, n: Order, r: Int) -> Table {
+  var powers: List<Int> = [1]
+  for j in 1..n { powers.push(powers[j - 1] * r % m) }
+  table_by(m * n, (x, y) => (x / n + y / n * powers[x % n]) % m * n + (x + y) % n)
+}
+
+pub fn direct_product(a: Table, b: Table) -> Table {
+  n = b.order
+  table_by(a.order * n, (x, y) => Int(a.product(x / n, y / n)) * n + b.product(x % n, y % n))
+}
+
+// Returns a relabeled product of small groups, which often don't commute.
+pub fn any_group(edit rng: random.Rng, max_order: Order) -> Table {
+  var group = cyclic_group(1)
+  while 2 * group.order <= max_order {
+    m = rng.between(2, min(max_order / group.order, 16))
+    n = rng.between(1, min(max_order / group.order / m, 8))
+    roots = List.filled_by(m, r => r).filter(r => r.pow(n) % m == 1)
+    group = direct_product(group, semidirect_product(m, n, roots[rng.below(roots.size)]))
+  }
+
+  shuffled(edit rng, group)
+}

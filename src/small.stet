@@ -1,6 +1,6 @@
 // Tables of up to 8 elements, each of which fits in one vector.
 import ./tables { Element, Table }
-import ./vectors { Bytes64, bytes_by, look_up, matches }
+import ./vectors { Bytes64, bytes_by, look_up, matches, transposed }
 
 pub const max_order = 8
 pub type SmallOrder = u8 where 1 <= it <= max_order
@@ -46,8 +46,6 @@ pub inline fn by_column(values: PerElement) -> Bytes64 {
 
 // Returns x's byte in the lane of each x * y.
 pub inline fn by_row(values: PerElement) -> Bytes64 { transposed(by_column(values)) }
-
-pub inline fn transposed(cells: Bytes64) -> Bytes64 { bytes_by(k => cells[k % 8 * 8 + k / 8]) }
 
 // Returns the product of each lane's two elements.
 pub inline fn times(cells: Bytes64, left: Bytes64, right: Bytes64) -> Bytes64 {

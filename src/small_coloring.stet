@@ -5,8 +5,10 @@
 import masks
 import cpu/simd512
 import ./coloring { mix }
-import ./small { PerElement, Small, by_column, by_row, times, transposed }
-import ./vectors { Bytes64, Words32, add, bytes_by, look_up, scramble, tally, words_by, zip }
+import ./small { PerElement, Small, by_column, by_row, times }
+import ./vectors {
+  Bytes64, Words32, add, bytes_by, look_up, scramble, tally, transposed, words_by, zip,
+}
 
 // An element's color is the number of elements whose colors come before it. Each padding element is
 // its own color.

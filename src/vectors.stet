@@ -50,3 +50,26 @@ pub inline fn scramble(words: Words32, salt: u16) -> Words32 {
 }
 
 pub inline fn add(a: Words32, b: Words32) -> Words32 { words_by(k => a[k] +% b[k]) }
+
+pub const lane_numbers: Bytes64 = bytes_by(k => u8(k))
+
+// Transposes 8 rows of 8 bytes.
+pub inline fn transposed(cells: Bytes64) -> Bytes64 { bytes_by(k => cells[k % 8 * 8 + k / 8]) }
+
+// Transposes 8 vectors of 8 runs of 8 bytes, keeping each run whole.
+pub inline fn transpose_runs(edit rows: [Bytes64; 8]) {
+  for _ in 0..3 {
+    before = copy rows
+    for i in 0..4 {
+      rows[2 * i] = zip_runs(before[i], before[i + 4], 0)
+      rows[2 * i + 1] = zip_runs(before[i], before[i + 4], 1)
+    }
+  }
+}
+
+inline fn zip_runs(even: Bytes64, odd: Bytes64, half: Half) -> Bytes64 {
+  bytes_by(k => {
+    from = half * 32 + k / 16 * 8 + k % 8
+    if k / 8 % 2 == 0 { even[from] } else { odd[from] }
+  })
+}

@@ -1,0 +1,106 @@
+// Tables of up to 64 elements, each of whose rows fits in one vector.
+import masks
+import ./tables { Element, Table }
+import ./vectors { Bytes64, bytes_by, lane_numbers, look_up, matches }
+
+pub const max_order = 64
+pub type MediumOrder = Int where 1 <= it <= max_order
+
+// The products are stored a row at a time. Zeros follow them, so that the last row can be loaded.
+pub data Medium { order: MediumOrder, cells: List<u8> } where cells.size == order * order + 64
+
+// A set of elements has a bit for each.
+pub type Elements = u64
+
+pub fn Medium.of(table: Table) -> Medium {
+  require table.order <= max_order
+
+  Medium { order: table.order, cells: table.products.map(z => u8(z)) + List.filled(64, u8(0)) }
+}
+
+pub fn Medium.widen(self) -> Table {
+  Table { order: @order, products: @cells[..@order * @order].map(z => Element(z)) }
+}
+
+pub inline fn Medium.elements(self) -> Elements { u64.max_value() >> (64 - @order) }
+
+// Returns x times each element. The lanes from `order` on mean nothing.
+pub inline fn Medium.row(self, x: Int) -> Bytes64 {
+  cells = @cells[x * @order..][..64]
+  bytes_by(k => cells[k])
+}
+
+pub inline fn Medium.product(self, x: u8, y: u8) -> u8 { @cells[Int(x) * @order + y] }
+
+// Whether two rows are the same for every element.
+pub inline fn Medium.are_same(self, a: Bytes64, b: Bytes64) -> Bool {
+  ~matches(a, b) & @elements() == 0
+}
+
+// Whether the names are one-to-one, and turn one table into the other. Every renaming that the
+// search proposes has to get past this, so no hash can merge two classes.
+pub inline fn is_renaming(from: Medium, names: Bytes64, to: Medium) -> Bool {
+  if from.order != to.order { return false }
+  var used: Elements = 0
+  for x in 0..from.order {
+    if names[x] >= to.order { return false }
+    used |= u64(1) << names[x]
+    renamed = look_up(names, from.row(x))
+    if not from.are_same(renamed, look_up(to.row(names[x]), names)) { return false }
+  }
+
+  used == to.elements()
+}
+
+// This is Light's test: it's enough that each of some generators associates with every pair. One
+// that does so and has an inverse has a finite order, so each element that they take to the
+// identity is a product of them.
+pub inline fn Medium.is_group(self, columns: [Bytes64; 64]) -> Bool {
+  one = (matches(@row(0), [0; 64]) & @elements()).trailing_zeros()
+  if one >= @order { return false }
+  if not @are_same(@row(one), lane_numbers) or not @are_same(columns[one], lane_numbers) {
+    return false
+  }
+
+  var generators: Elements = 0, reached = bytes_by(k => u8(lane_numbers[k] == u8(one)))
+  loop {
+    missing = matches(reached, [0; 64]) & @elements()
+    if missing == 0 { return true }
+    g = missing.trailing_zeros()
+    if matches(@row(g), [u8(one); 64]) & @elements() == 0 { return false }
+    if not @associates_through(g, columns[g]) { return false }
+    generators |= u64(1) << g
+    @spread(edit reached, generators)
+  }
+}
+
+// Whether (x * g) * y is always x * (g * y). `column` is g's.
+inline fn Medium.associates_through(self, g: Int, column: Bytes64) -> Bool {
+  g_times = @row(g)
+  var agreed = u64.max_value()
+  for x in 0..@order {
+    agreed &= matches(@row(column[x]), look_up(@row(x), g_times))
+  }
+
+  ~agreed & @elements() == 0
+}
+
+// Puts a 1 in the lane of each element that the generators can take to one that has a 1.
+inline fn Medium.spread(self, edit reached: Bytes64, generators: Elements) {
+  loop {
+    before = copy reached
+    var rest = generators
+    while rest != 0 {
+      var power = @row(rest.trailing_zeros())
+      for _ in 0..6 {
+        further = look_up(reached, power)
+        for k in 0..64 { reached[k] |= further[k] }
+        power = look_up(power, power)
+      }
+
+      rest = masks.clear_first_set_bit(rest)
+    }
+
+    if @are_same(reached, before) { return }
+  }
+}

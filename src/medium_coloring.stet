@@ -1,0 +1,192 @@
+// Colors medium tables as coloring.stet does large ones, with a whole row in each instruction. All
+// sums run down the lanes, so the lanes past a table's order never affect the others.
+import cpu/simd512
+import ./coloring { mix }
+import ./medium { Elements, Medium }
+import ./vectors {
+  Bytes64, Words32, add, bytes_by, lane_numbers, look_up, scramble, tally, words_by, zip,
+}
+
+type Square = [Bytes64; 64]
+
+// All that coloring finds out about a table. It's large, so one is used for table after table.
+pub type Study {
+  pub readonly columns: Square = [[0; 64]; 64],
+
+  // Facts about each pair of elements that no relabeling changes, by row and by column.
+  pub readonly marks: Square = [[0; 64]; 64],
+  pub readonly column_marks: Square = [[0; 64]; 64],
+
+  // An element's color is the number of elements whose colors come before it.
+  pub readonly colors: Bytes64 = [0; 64],
+  pub readonly has_ties: Bool = false,
+  pub readonly fingerprint: u64 = 0,
+}
+
+pub fn Study.new() -> Study { Study {} }
+
+pub simd fn Study.color(edit self, table: Medium) {
+  simd512.enable()
+  transpose(table.order, x => table.row(x), edit @columns)
+  var squares = [u8(0); 64]
+  for x in 0..table.order { squares[x] = table.product(u8(x), u8(x)) }
+  @mark_shapes(table, squares)
+  @colors = first_colors(table.order, squares)
+  @fingerprint = u64(table.order)
+  @refine(table, false)
+
+  // Deep marks take cubic time, and say nothing about a group that its shapes haven't.
+  if @has_ties and not table.is_group(@columns) {
+    @mark_deeply(table)
+    @refine(table, true)
+  }
+}
+
+inline fn transpose(order: Int, row: fn(Int) -> Bytes64, edit columns: Square) {
+  // Each 8 by 8 block is first gathered into a vector, which is put with those in its columns.
+  var eight = [[u8(0); 64]; 8]
+  for band in 0..order.ceil_div(8) {
+    for i in 0..8 { eight[i] = row(min(8 * band + i, order - 1)) }
+    vectors.transpose_runs(edit eight)
+    for i in 0..8 { columns[8 * i + band] = eight[i] }
+  }
+
+  for band in 0..order.ceil_div(8) {
+    for i in 0..8 { eight[i] = vectors.transposed(columns[8 * band + i]) }
+    vectors.transpose_runs(edit eight)
+    for i in 0..8 { columns[8 * band + i] = eight[i] }
+  }
+}
+
+// Squaring an element again and again shows much about its order, which would take many rounds.
+inline fn first_colors(order: Int, squares: Bytes64) -> Bytes64 {
+  var sums = [u8(0); 64], power = squares
+  for _ in 0..order {
+    next = look_up(squares, power)
+    tally(edit sums, power, lane_numbers, 11)
+    tally(edit sums, power, next, 1)
+    power = next
+  }
+
+  bytes_by(k => sums[k] & 63)
+}
+
+inline fn Study.mark_shapes(edit self, table: Medium, squares: Bytes64) {
+  for x in 0..table.order {
+    @marks[x] = shapes(u8(x), table.row(x), @columns[x], squares)
+    @column_marks[x] = shapes(u8(x), @columns[x], table.row(x), squares)
+  }
+}
+
+// Returns a bit for each coincidence that an element x could have with each y.
+inline fn shapes(element: u8, xy: Bytes64, yx: Bytes64, yy: Bytes64) -> Bytes64 {
+  x = [element; 64]
+  xx = [yy[element]; 64]
+  var marks = [u8(0); 64]
+  tally(edit marks, x, lane_numbers, 1)
+  tally(edit marks, xy, x, 2)
+  tally(edit marks, xy, lane_numbers, 4)
+  tally(edit marks, xy, yx, 8)
+  tally(edit marks, xy, yy, 16)
+  tally(edit marks, xx, lane_numbers, 32)
+  tally(edit marks, xx, yy, 64)
+  marks
+}
+
+// Adds a hash of how many z have (x * y) * z == x * (y * z), and of when y comes to y, x * y or
+// y * x, as it's multiplied by x again and again on one side.
+inline fn Study.mark_deeply(edit self, table: Medium) {
+  for x in 0..table.order {
+    xy = table.row(x)
+    yx = copy @columns[x]
+    var marks = copy @marks[x], left = xy, right = yx, weight: u8 = 1
+    for yz in @columns[..table.order] {
+      tally(edit marks, look_up(yz, xy), look_up(xy, yz), 27)
+      tally(edit marks, left, lane_numbers, 101)
+      tally(edit marks, right, lane_numbers, 47)
+      tally(edit marks, left, yx, weight)
+      tally(edit marks, right, xy, weight *% weight)
+      left = look_up(xy, left)
+      right = look_up(yx, right)
+      weight = weight *% 5 +% 3
+    }
+
+    @marks[x] = marks
+  }
+
+  marks = @marks
+  transpose(table.order, x => copy marks[x], edit @column_marks)
+}
+
+// Splits colors until none splits any further. Colors never merge, so keys that collide can only
+// leave a tie for the search to break.
+inline fn Study.refine(edit self, table: Medium, counts_products: Bool) {
+  loop {
+    var keys = @keys(table)
+    if counts_products { @add_product_keys(table, edit keys) }
+    var sum: u64 = 0
+    for key in keys[..table.order] {
+      product = u64(key) *% 0x9e37_79b9_7f4a_7c15
+      sum +%= product ^ product >> 29
+    }
+
+    @fingerprint = mix(@fingerprint ^ sum)
+    next = split(table.order, @colors, keys)
+    if table.are_same(next, @colors) { break }
+    @colors = next
+  }
+
+  var used: Elements = 0
+  for color in @colors[..table.order] { used |= u64(1) << color }
+  @has_ties = used != table.elements()
+}
+
+// Returns a key for each element, which sums up its row and its column by their colors and marks.
+inline fn Study.keys(self, table: Medium) -> [u16; 64] {
+  colors = copy @colors
+  var low = [u16(0); 32], high = [u16(0); 32]
+  for x in 0..table.order {
+    other = color_salts[Int(@colors[x] & 63)]
+    by_row = look_up(colors, table.row(x))
+    by_column = look_up(colors, @columns[x])
+    low = add(low, hashes(zip(by_row, @marks[x], 0), zip(@column_marks[x], by_column, 0), other))
+    high = add(high, hashes(zip(by_row, @marks[x], 1), zip(@column_marks[x], by_column, 1), other))
+  }
+
+  var keys = [u16(0); 64]
+  for k in 0..64 {
+    keys[k] = if k % 16 < 8 { low[k / 16 * 8 + k % 8] } else { high[k / 16 * 8 + k % 8] }
+  }
+
+  keys
+}
+
+const color_salts: List<u16> = List.filled_by(64, color => u16.wrap(mix(u64(color))))
+
+// Hashes what x * y and y * x look like, together with the color of x. One has its marks in
+// the high byte and the other in the low, since equal marks in one byte could cancel out.
+inline fn hashes(by_row: Words32, by_column: Words32, other: u16) -> Words32 {
+  scramble(words_by(k => (by_row[k] ^ other) +% by_column[k] *% 0x5bd1), 0x9e3b)
+}
+
+// Adds to each element's key the colors of the pairs whose product it is.
+inline fn Study.add_product_keys(self, table: Medium, edit keys: [u16; 64]) {
+  var salts = [u16(0); 64]
+  for y in 0..table.order { salts[y] = color_salts[Int(@colors[y] & 63)] }
+  for x in 0..table.order {
+    left = salts[x].rotate_left(8) | 1
+    for y, z in table.cells[x * table.order..][..table.order] {
+      keys[Int(z & 63)] +%= left *% salts[y]
+    }
+  }
+}
+
+inline fn split(order: Int, colors: Bytes64, keys: [u16; 64]) -> Bytes64 {
+  var ranks = [u16(0); 64], counts = [u16(0); 64]
+  for k in 0..64 { ranks[k] = u16(colors[k]) <<% 10 | keys[k] >> 6 }
+  for rank in ranks[..order] {
+    for k in 0..64 { counts[k] +%= u16(rank < ranks[k]) }
+  }
+
+  bytes_by(k => u8.wrap(counts[k]))
+}
