@@ -103,7 +103,7 @@ inline fn Study.mark_deeply(edit self, table: Medium) {
     for yz in @columns[..table.order] {
       tally(edit marks, look_up(yz, xy), look_up(xy, yz), 27)
       tally(edit marks, left, lane_numbers, 101)
-      tally(edit marks, right, lane_numbers, 47)
+      tally(edit marks, right, lane_numbers, 75)
       tally(edit marks, left, yx, weight)
       tally(edit marks, right, xy, weight *% weight)
       left = look_up(xy, left)

@@ -208,3 +208,15 @@ pub fn any_group(edit rng: random.Rng, max_order: Order) -> Table {
 
   shuffled(edit rng, group)
 }
+
+// Each part is the graph of a rook's moves on a 4 by 4 board, or else the Shrikhande graph. They
+// still look alike once a point is singled out, so the search meets dead ends on its way to a
+// match.
+pub fn lookalikes(is_rook: [Bool]) -> Table {
+  graph(16 * is_rook.size, (x, y) => {
+    (down, across) = ((x / 4 - y / 4).floor_mod(4), (x - y).floor_mod(4))
+    if x == y or x / 16 != y / 16 { return false }
+    if is_rook[x / 16] { return down == 0 or across == 0 }
+    [(0, 1), (0, 3), (1, 0), (3, 0), (1, 1), (3, 3)].has((down, across))
+  })
+}

@@ -1,5 +1,7 @@
 import random
-import ./samples { cyclic_group, least_relabeling, rings, shuffled, table_by, weighted_mean }
+import ./samples {
+  cyclic_group, least_relabeling, lookalikes, rings, shuffled, table_by, weighted_mean,
+}
 
 // Also checks the renaming, if there is one.
 fn is_found(from: Table, to: Table) -> Bool {
@@ -58,18 +60,6 @@ test "many interchangeable parts don't make the search explode" {
   uneven = shuffled(edit rng, rings([5, 5, 5, 5, 5, 5, 5, 10]))
   expect Coloring.of(even).hash == Coloring.of(uneven).hash
   expect not is_found(even, uneven) and not is_found(uneven, even)
-}
-
-// Each part is the graph of a rook's moves on a 4 by 4 board, or else the Shrikhande graph. They
-// still look alike once a point is singled out, so the search meets dead ends on its way to a
-// match.
-fn lookalikes(is_rook: [Bool]) -> Table {
-  samples.graph(16 * is_rook.size, (x, y) => {
-    (down, across) = ((x / 4 - y / 4).floor_mod(4), (x - y).floor_mod(4))
-    if x == y or x / 16 != y / 16 { return false }
-    if is_rook[x / 16] { return down == 0 or across == 0 }
-    [(0, 1), (0, 3), (1, 0), (3, 0), (1, 1), (3, 3)].has((down, across))
-  })
 }
 
 test "skipping symmetric choices never skips the one that works" {
