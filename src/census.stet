@@ -3,10 +3,15 @@
 // All the cores look up a batch's tables in the catalog, which they only read. The few strangers
 // that it doesn't have yet are then admitted in the input's order. So the result is the same as if
 // the tables had come one by one.
+import cores
 import cpu/simd512
+import ./buckets
 import ./catalog { Catalog, Tier, class_id }
 import ./classes
 import ./input { Input }
+import ./medium { Medium }
+import ./medium_coloring { Study }
+import ./medium_search { MediumClass }
 import ./pieces { Piece, Source }
 import ./roster { Roster, Run, Sheet }
 import ./shelves { Shelf }
@@ -14,6 +19,7 @@ import ./small { Small }
 import ./small_coloring { SmallColoring }
 import ./small_search { SmallClass }
 import ./tables { Table }
+import ./vectors { Bytes64 }
 
 pub type Census {
   pub readonly catalog: Catalog = Catalog.new(),
@@ -35,12 +41,14 @@ data Seat { sheet: Int, index: Int }
 
 // `index` is the table's in its piece.
 data SmallStranger { index: Int, table: Small, coloring: SmallColoring }
+data MediumStranger { index: Int, table: Medium, fingerprint: u64 }
 
 // What the catalog has to say about a piece.
 data Findings {
   sheet: Sheet,
   comparisons: Int = 0,
   small: List<SmallStranger> = [],
+  medium: List<MediumStranger> = [],
   large: List<(Int, Table)>,
 }
 
@@ -59,6 +67,7 @@ pub fn Census.of(take source: Source) -> Census {
 fn look_up(catalog: Catalog, input: Input) -> Findings {
   var findings = Findings { sheet: Sheet.new(input.lines), large: input.large }
   look_up_small(catalog.small, input, edit findings)
+  look_up_medium(catalog.medium, input, edit findings)
   findings
 }
 
@@ -88,18 +97,39 @@ simd fn look_up_small(shelf: Shelf<SmallClass>, input: Input, edit findings: Fin
   findings.comparisons += comparisons
 }
 
+fn look_up_medium(shelf: Shelf<MediumClass>, input: Input, edit findings: Findings) {
+  if input.medium.is_empty() { return }
+  var study = Study.new()
+  for (index, table) in input.medium {
+    study.color(table)
+    found = shelf.find(study.fingerprint, 0, edit findings.comparisons, class => {
+      class.find_renaming(table, study)
+    })
+
+    if found is some((number, names)) {
+      findings.sheet.place_bytes(index, class_id(Tier.medium, number), names[..table.order])
+    } else {
+      findings.medium.push(MediumStranger { index, table, fingerprint: study.fingerprint })
+    }
+  }
+}
+
 fn Census.admit(edit self, take batch: List<Piece<Findings>>) {
   known = @catalog.small.classes.size
+  var strangers = List<(Int, MediumStranger)>()
   for piece in take batch {
     var findings = take piece.result
     admit_small(edit @catalog.small, known, edit findings)
     @comparisons += findings.comparisons
     sheet = @roster.add(take findings.sheet, piece.lines_before)
+    for stranger in take findings.medium { strangers.push((sheet, stranger)) }
     for (index, table) in take findings.large {
       @large_seats.push(Seat { sheet, index })
       @large.push(table)
     }
   }
+
+  @admit_medium(strangers)
 }
 
 // The strangers have already been compared with the first `known` classes.
@@ -115,6 +145,56 @@ simd fn admit_small(edit shelf: Shelf<SmallClass>, known: Int, edit findings: Fi
       found else (shelf.add(SmallClass.new(stranger.table, stranger.coloring)), small.identity)
     findings.sheet.place_packed(stranger.index, class_id(Tier.small, number), names)
   }
+}
+
+// The new classes in one bucket. A member's `class` is a position among them.
+data Newcomers {
+  classes: List<MediumClass> = [],
+  members: List<Newcomer> = [],
+  comparisons: Int = 0,
+}
+
+data Newcomer { seat: Seat, class: Int, names: Bytes64 }
+
+// Each stranger comes with its sheet's number. Planning a class takes a while, so the buckets are
+// shared among the cores.
+fn Census.admit_medium(edit self, strangers: [(Int, MediumStranger)]) {
+  by_fingerprint = buckets.group(strangers.map(((_, stranger)) => stranger.fingerprint))
+  for part in take cores.map(by_fingerprint, bucket => classify_bucket(strangers, bucket)) {
+    first = @catalog.medium.classes.size
+    for member in part.members {
+      order = part.classes[member.class].representative.order
+      id = class_id(Tier.medium, first + member.class)
+      @roster.sheet(member.seat.sheet).place_bytes(member.seat.index, id, member.names[..order])
+    }
+
+    @comparisons += part.comparisons
+    for class in take part.classes { _ = @catalog.medium.add(class) }
+  }
+}
+
+fn classify_bucket(strangers: [(Int, MediumStranger)], bucket: [Int]) -> Newcomers {
+  var found = Newcomers {}, study = Study.new()
+  for position in bucket {
+    (sheet, stranger) = strangers[position]
+    study.color(stranger.table)
+    seat = Seat { sheet, index: stranger.index }
+    var member = Newcomer { seat, class: found.classes.size, names: vectors.lane_numbers }
+    for i, class in found.classes {
+      found.comparisons += 1
+      member.names = class.find_renaming(stranger.table, study) else continue
+      member.class = i
+      break
+    }
+
+    if member.class == found.classes.size {
+      found.classes.push(MediumClass.new(stranger.table, study))
+    }
+
+    found.members.push(member)
+  }
+
+  found
 }
 
 fn Census.admit_large(edit self) {

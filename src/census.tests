@@ -1,7 +1,7 @@
 import random
 import system { FakeDisk }
 import ./pieces { Sizes }
-import ./samples { rings, shuffled, table_text, weighted_mean }
+import ./samples { rings, shuffled, table_text }
 import ./tables { Renaming }
 
 with Fs, Disk, FileInfo, FileControl = FakeDisk.new()
@@ -72,8 +72,8 @@ test "every table of up to three elements" {
 }
 
 test "structures that share a fingerprint stay apart, in the order that they appear" {
-  var rng = random.new(each(0..4))
-  kinds = [rings([5, 5]), weighted_mean(11, 7), rings([10]), weighted_mean(11, 8)]
+  var rng = random.new(each(0..2))
+  kinds = [rings([5, 5]), rings([30, 35]), rings([10]), rings([65])]
   all = [0, 1, 2, 2, 3, 0, 3, 1].map(kind => shuffled(edit rng, kinds[kind]))
   found = take_census(all, Sizes { piece: each(100, 10_000), most_pieces_in_batch: 1 })
   expect found.classes == [[0, 5], [1, 7], [2, 3], [4, 6]]

@@ -1,5 +1,6 @@
 // Reads tables from text. A table is n lines of n numbers, each from 0 to n - 1. Blank lines
 // separate the tables, and # starts a comment.
+import ./medium { Medium }
 import ./small { Small }
 import ./tables { Element, Order, Table }
 
@@ -9,6 +10,7 @@ pub data Input {
   lines: List<Int> = [],
   small: List<Small> = [],
   small_indexes: List<Int> = [],
+  medium: List<(Int, Medium)> = [],
   large: List<(Int, Table)> = [],
 }
 
@@ -16,6 +18,8 @@ fn Input.add(edit self, line: Int, take table: Table) {
   if table.order <= small.max_order {
     @small_indexes.push(@lines.size)
     @small.push(Small.of(table))
+  } else if table.order <= medium.max_order {
+    @medium.push((@lines.size, Medium.of(table)))
   } else {
     @large.push((@lines.size, table))
   }

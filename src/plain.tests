@@ -46,6 +46,7 @@ fn add_row(edit products: List<Element>, order: Order, words: [[u8]]) {
 pub fn tables_of(given: Input) -> List<(Int, Table)> {
   var all = copy given.large
   for i, table in given.small { all.push((given.small_indexes[i], table.widen())) }
+  for (index, table) in given.medium { all.push((index, table.widen())) }
   all.sort_by(((index, _)) => index)
   expect all.map(((index, _)) => index) == List.filled_by(given.lines.size, i => i)
   all.map(((index, table)) => (given.lines[index], copy table))

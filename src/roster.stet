@@ -45,17 +45,22 @@ pub inline fn Sheet.place_packed(edit self, index: Int, class: Int, names: u64) 
   @write(index, class, Int((fours | fours >> 20) & 0xff_ffff))
 }
 
+// Places a table that's too large to pack, but whose names each fit in a byte.
+pub fn Sheet.place_bytes(edit self, index: Int, class: Int, names: [u8]) {
+  require max_packed_order < names.size <= 256
+
+  @write(index, class, @long_names.size)
+  @long_names.extend(names)
+}
+
+// Places a table of any order that's too large to pack.
 pub fn Sheet.place(edit self, index: Int, class: Int, names: [Element]) {
-  if names.size <= max_packed_order {
-    var packed = 0
-    for x, name in names { packed |= Int(name) << (3 * x) }
-    return @write(index, class, packed)
+  if names.size <= 256 {
+    return @place_bytes(index, class, names.map(name => u8(name)))
   }
 
   @write(index, class, @long_names.size)
-  for name in names {
-    if names.size <= 256 { @long_names.push(u8(name)) } else { @long_names.put_le16(name) }
-  }
+  for name in names { @long_names.put_le16(name) }
 }
 
 inline fn Sheet.write(edit self, index: Int, class: Int, names: Int) {

@@ -6,6 +6,12 @@ data Entry { position: Int, line: Int, class: Int, names: Renaming }
 
 const orders: List<Order> = [1, 5, 8, 9, 64, 256, 257]
 
+fn place(edit sheet: Sheet, index: Int, class: Int, names: Renaming) {
+  if names.size > max_packed_order { return sheet.place(index, class, names) }
+  padded = List.filled_by(8, x => u8(names.get(x) else u16(x)))
+  sheet.place_packed(index, class, padded.load_le64(0))
+}
+
 test "members come back by class, as they were placed" (seed: u32) {
   var rng = random.new(seed), roster = Roster.new(), entries = List<Entry>(), lines_before = 0
   var numbers = Map<Int, Int>()
@@ -20,7 +26,7 @@ test "members come back by class, as they were placed" (seed: u32) {
     for index, first_line in lines {
       class = if rng.below(10) == 0 { rng.below(orders.size) } else { 1 }
       names = samples.random_renaming(edit rng, orders[class])
-      sheet.place(index, class << 40, names)
+      place(edit sheet, index, class << 40, names)
       count = numbers.size
       _ = numbers.get_or_insert(class, count)
       entries.push(Entry { position: entries.size, line: lines_before + first_line, class, names })
@@ -43,12 +49,4 @@ test "members come back by class, as they were placed" (seed: u32) {
   expect found == groups.join([])
   expect runs.filter(run => run.class_size > 0).map(run => (classes[run.class], run.class_size))
     == groups.map(group => (group[0].class, group.size))
-}
-
-test "a renaming is packed the same from bytes as from a list" (seed: u32) {
-  var rng = random.new(seed), from_list = Sheet.new([1]), from_bytes = Sheet.new([1])
-  names = samples.random_renaming(edit rng, max_packed_order)
-  from_list.place(0, 7, names)
-  from_bytes.place_packed(0, 7, names.map(name => u8(name)).load_le64(0))
-  expect from_bytes == from_list
 }
