@@ -4,7 +4,7 @@ import ./samples { cyclic_group, table_text }
 
 fn parse(text: [u8]) -> List<(Int, Table)> {
   var parser = Parser.new(true)
-  parser.add(text)
+  parser.add(text, true)
   _ = parser.finish()
   plain.tables_of(parser.take_input())
 }
@@ -65,4 +65,28 @@ test "damaged input is refused, or else read as it's written" (position: u16, ne
     text.split('\n').list().flat_map(line => line.cut('#').0.words().map(word => word.to_int()))
   expect input.flat_map(((_, table)) => table.products.map(product => some(Int(product))))
     == written
+}
+
+// The first line and the last few are never read by vectors, so the table goes between two others.
+test "any one byte of a table is read as the plain reader does" (position: u16, byte: u8) {
+  order = each(1, 4, 5, 8, 9, 11, 64)
+  var table = table_text(cyclic_group(order)).into_bytes() + ['\n']
+  table[Int(position) % table.size] = if byte < 128 {
+    byte
+  } else {
+    "\n\t 0189#\u{b}"[Int(byte) % 9]
+  }
+
+  text = concat(["0\n\n", table, table_text(cyclic_group(8))])
+  expected = plain.plain_parse(text) catch mistake {
+    expect complaint(text) == mistake.message()
+    return
+  }
+
+  expect parse(text) == expected
+}
+
+test "a mistake is found at once, unless more text is coming" {
+  var parser = Parser.new(true)
+  expect parser.add("0 1\n1 2\n", false) fails Mistake { line: 2, .. }
 }

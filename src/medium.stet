@@ -25,10 +25,7 @@ pub fn Medium.widen(self) -> Table {
 pub inline fn Medium.elements(self) -> Elements { u64.max_value() >> (64 - @order) }
 
 // Returns x times each element. The lanes from `order` on mean nothing.
-pub inline fn Medium.row(self, x: Int) -> Bytes64 {
-  cells = @cells[x * @order..][..64]
-  bytes_by(k => cells[k])
-}
+pub inline fn Medium.row(self, x: Int) -> Bytes64 { vectors.load(@cells, x * @order) }
 
 pub inline fn Medium.product(self, x: u8, y: u8) -> u8 { @cells[Int(x) * @order + y] }
 

@@ -60,7 +60,9 @@ fn StreamSource.read_pieces(edit self, sizes: Sizes, count: Int) -> List<Input> 
     var bytes_read = 0
     while bytes_read < sizes.piece and not @has_ended {
       size = min(@reader.fill(1), sizes.read)
-      @parser.add(@reader.buffered()[..size])
+
+      // A short read may be from a person, who should hear of a mistake at once.
+      @parser.add(@reader.buffered()[..size], size > sizes.read / 32)
       @reader.skip(size)
       bytes_read += size
       @has_ended = size == 0
@@ -127,7 +129,7 @@ fn read_piece(file: io.File, size: Int, from: Int, sizes: Sizes) -> (Int, Input)
   while at < end {
     edit text = buffer.first_items(end - at)
     fill(file, at, edit text)
-    parser.add(text)
+    parser.add(text, true)
     at += text.size
   }
 

@@ -17,6 +17,11 @@ pub inline fn words_by(word: fn(Lane32) -> u16) -> Words32 {
   words
 }
 
+pub inline fn load(bytes: [u8], at: Int) -> Bytes64 {
+  part = bytes[at..][..64]
+  bytes_by(k => part[k])
+}
+
 // Each index is taken modulo 64, as the instruction does.
 pub inline fn look_up(from: Bytes64, indexes: Bytes64) -> Bytes64 {
   bytes_by(k => from[Int(indexes[k] & 63)])
