@@ -3,10 +3,11 @@
 import cores
 import io
 import ./census { Census }
-import ./roster { Member, Roster, Run }
+import ./pen { Pen, digit_count }
+import ./roster { Member, Roster, Run, max_packed_order }
 import ./tables { Order, Table }
 
-// The report of runs[start..end], which takes about `size` bytes.
+// The report of runs[start..end], which takes at most `size` bytes.
 data Page { start: Int, end: Int, classes_before: Int, size: Int }
 
 const page_size = 1 << 17
@@ -31,13 +32,17 @@ fn summary(census: Census) -> Text {
 fn count_tables(count: Int) -> Text { count.with_noun("table", "tables") }
 
 fn pages(census: Census, full_size: Int) -> List<Page> {
+  member_words = "  table  (line ):\n".size + 2 * digit_count(census.roster.last_line)
+  heading =
+    "\nclass :  tables of order , fingerprint \n".size + 21 + 3 * digit_count(census.roster.size)
   var all = List<Page>(), start = 0, size = 0, classes_before = 0, class_count = 0
   for i, run in census.runs {
     order = census.catalog.order(run.class)
-    size += run.size * (34 + order * (3 + 2 * digit_count(order - 1)))
+    width = digit_count(order - 1)
+    size += run.size * (member_words + order * (3 + 2 * width))
     if run.class_size > 0 {
       class_count += 1
-      size += 72 + order * (4 + order * (1 + digit_count(order - 1)))
+      size += heading + order * (4 + order * (1 + width))
     }
 
     if size >= full_size or i + 1 == census.runs.size {
@@ -52,8 +57,7 @@ fn pages(census: Census, full_size: Int) -> List<Page> {
 fn page_text(census: Census, page: Page) -> List<u8> {
   runs = census.runs[page.start..page.end]
   members = census.roster.members(runs)
-  var text = List<u8>(), number = page.classes_before, at = 0
-  text.reserve(page.size)
+  var text = Pen.new(page.size), number = page.classes_before, at = 0
   for run in runs {
     if run.class_size > 0 {
       number += 1
@@ -65,52 +69,60 @@ fn page_text(census: Census, page: Page) -> List<u8> {
     at += run.size
   }
 
-  text
+  text.into_bytes()
 }
 
-fn add_heading(edit text: List<u8>, census: Census, number: Int, run: Run) {
+inline fn add_heading(edit text: Pen, census: Census, number: Int, run: Run) {
   (representative, fingerprint) = census.catalog.describe(run.class)
-  text.extend("\nclass {number}: {count_tables(run.class_size)} of order {representative.order}")
-  text.extend(", fingerprint {fingerprint.hex(16)}\n")
+  text.put("\nclass ")
+  text.put_number(number)
+  text.put(": ")
+  if run.class_size < 1000 {
+    text.put_number(run.class_size)
+    if run.class_size == 1 { text.put(" table") } else { text.put(" tables") }
+  } else {
+    text.put(count_tables(run.class_size))
+  }
+
+  text.put(" of order ")
+  text.put_short_number(representative.order)
+  text.put(", fingerprint ")
+  text.put_hex(fingerprint)
+  text.put("\n")
   add_rows(edit text, representative)
 }
 
 // The columns line up, and the rows can be read back as input.
-fn add_rows(edit text: List<u8>, table: Table) {
+inline fn add_rows(edit text: Pen, table: Table) {
   width = digit_count(table.order - 1)
   for x in 0..table.order {
-    text.extend("   ")
-    for product in table.row(x) {
-      for _ in digit_count(product)..=width { text.push(' ') }
-      text.extend_number(product, 10)
+    text.put("   ")
+    for product in table.row(x) { text.put_column(product, width) }
+    text.put("\n")
+  }
+}
+
+const short_renaming = " 0->? 1->? 2->? 3->? 4->? 5->? 6->? 7->?"
+
+inline fn add_member(edit text: Pen, all: Roster, member: Member, order: Order) {
+  text.put("  table ")
+  text.put_number(member.position + 1)
+  text.put(" (line ")
+  text.put_number(member.line)
+  text.put("):")
+  if order <= max_packed_order {
+    text.put_with(5 * order, (edit names) => {
+      names[..short_renaming.size].copy_from(short_renaming)
+      for x in 0..max_packed_order { names[5 * x + 4] = '0' + u8(all.name(member, order, x)) }
+    })
+  } else {
+    for x in 0..order {
+      text.put(" ")
+      text.put_short_number(x)
+      text.put("->")
+      text.put_short_number(all.name(member, order, x))
     }
-
-    text.push('\n')
-  }
-}
-
-fn add_member(edit text: List<u8>, roster: Roster, member: Member, order: Order) {
-  text.extend("  table ")
-  text.extend_number(member.position + 1, 10)
-  text.extend(" (line ")
-  text.extend_number(member.line, 10)
-  text.extend("):")
-  for x in 0..order {
-    text.push(' ')
-    text.extend_number(x, 10)
-    text.extend("->")
-    text.extend_number(roster.name(member, order, x), 10)
   }
 
-  text.push('\n')
-}
-
-fn digit_count(number: Int) -> Int {
-  var digits = 1, rest = number
-  while rest >= 10 {
-    digits += 1
-    rest /= 10
-  }
-
-  digits
+  text.put("\n")
 }

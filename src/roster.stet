@@ -71,7 +71,18 @@ inline fn Sheet.write(edit self, index: Int, class: Int, names: Int) {
   record[10] = u8(names >> 16)
 }
 
-pub type Roster { sheets: List<Sheet> = [], pub readonly size: Int = 0 }
+inline fn Sheet.line(self, index: Int) -> Int {
+  high = if @wraps.is_empty() { 0 } else { @wraps.partition_point(at => at <= index) }
+  @first_line + (high << 16) + @records.load_le16(index * record_size + 6)
+}
+
+pub type Roster {
+  sheets: List<Sheet> = [],
+  pub readonly size: Int = 0,
+
+  // The line that the last table starts on.
+  pub readonly last_line: Int = 0,
+}
 
 pub fn Roster.new() -> Roster { Roster {} }
 
@@ -79,7 +90,9 @@ pub fn Roster.new() -> Roster { Roster {} }
 pub fn Roster.add(edit self, take sheet: Sheet, lines_before: Int) -> Int {
   sheet.first_line += lines_before
   sheet.first_position = @size
-  @size += sheet.records.size / record_size
+  count = sheet.records.size / record_size
+  @size += count
+  if count > 0 { @last_line = sheet.line(count - 1) }
   @sheets.push(sheet)
   @sheets.size - 1
 }
@@ -90,7 +103,7 @@ pub fn Roster.sheet(self, number: Int) -> edit Sheet { @sheets[number] }
 // 0 except in a class's first run. Long chains are cut into runs so that many can be read at once.
 pub data Run { class: Int, class_size: Int, head: Int, size: Int }
 
-const max_run_size = 256
+const max_run_size = 64
 
 type Chain { head: Int = 0, size: Int = 0 }
 
@@ -143,6 +156,7 @@ pub fn Roster.members(self, runs: [Run]) -> List<Member> {
     for i in 0..cursors.size {
       cursor = copy cursors[i]
       (member, next) = @member_at(cursor.address)
+      @sheets[next >> index_bits].records.prefetch((next & (max_sheet_size - 1)) * record_size)
       members[cursor.at] = member
       cursors[kept] = Cursor { address: next, at: cursor.at + 1, end: cursor.end }
       kept += Int(cursor.at + 1 < cursor.end)
@@ -159,17 +173,14 @@ inline fn Roster.member_at(self, address: Int) -> (Member, Int) {
   sheet = @sheets[address >> index_bits]
   index = address & (max_sheet_size - 1)
   record = sheet.records[index * record_size..][..record_size]
-  word = record.load_le64(0)
   member = Member {
     position: sheet.first_position + index,
-    line: sheet.first_line
-      + (sheet.wraps.partition_point(at => at <= index) << 16)
-      + Int(word >> 48),
+    line: sheet.line(index),
     sheet: address >> index_bits,
     names: record.load_le32(7) >> 8,
   }
 
-  (member, Int(word & link_mask))
+  (member, Int(record.load_le64(0) & link_mask))
 }
 
 // Returns the new name of element x, in a member of this order.
