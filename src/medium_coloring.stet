@@ -93,29 +93,39 @@ inline fn shapes(element: u8, xy: Bytes64, yx: Bytes64, yy: Bytes64) -> Bytes64 
   marks
 }
 
-// Adds a hash of how many z have (x * y) * z == x * (y * z), and of when y comes to y, x * y or
-// y * x, as it's multiplied by x again and again on one side.
+// Adds a hash of how many z have (x * y) * z == x * (y * z), and of where y goes as it's multiplied
+// by x again and again on either side.
 inline fn Study.mark_deeply(edit self, table: Medium) {
   for x in 0..table.order {
     xy = table.row(x)
     yx = copy @columns[x]
-    var marks = copy @marks[x], left = xy, right = yx, weight: u8 = 1
-    for yz in @columns[..table.order] {
-      tally(edit marks, look_up(yz, xy), look_up(xy, yz), 27)
-      tally(edit marks, left, lane_numbers, 101)
-      tally(edit marks, right, lane_numbers, 75)
-      tally(edit marks, left, yx, weight)
-      tally(edit marks, right, xy, weight *% weight)
-      left = look_up(xy, left)
-      right = look_up(yx, right)
-      weight = weight *% 5 +% 3
-    }
-
+    var marks = copy @marks[x]
+    for yz in @columns[..table.order] { tally(edit marks, look_up(yz, xy), look_up(xy, yz), 27) }
+    walk(table, xy, yx, 101, edit marks)
+    walk(table, yx, xy, 75, edit marks)
     @marks[x] = marks
   }
 
   marks = @marks
   transpose(table.order, x => copy marks[x], edit @column_marks)
+}
+
+// Takes every element along `next` until they're all back at once, or for `order` steps. Adds a
+// hash of the steps at which each is back, or is at its landmark. `salt` is odd.
+inline fn walk(table: Medium, next: Bytes64, landmarks: Bytes64, salt: u8, edit marks: Bytes64) {
+  var at = next, weights = [salt; 64], returns = [u8(0); 64]
+  for _ in 0..table.order {
+    for k in 0..64 {
+      marks[k] = if at[k] == landmarks[k] { marks[k] +% weights[k] } else { marks[k] }
+      returns[k] = if at[k] == lane_numbers[k] { returns[k] +% weights[k] } else { returns[k] }
+      weights[k] +%= salt
+    }
+
+    if table.are_same(at, lane_numbers) { break }
+    at = look_up(next, at)
+  }
+
+  marks = vectors.stir(marks, returns)
 }
 
 // Splits colors until none splits any further. Colors never merge, so keys that collide can only

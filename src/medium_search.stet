@@ -5,12 +5,12 @@
 // key for each element, which hashes its color and how it combines with the choices so far.
 import masks
 import cpu/simd512
-import ./coloring { Coloring, mix }
+import ./coloring { Coloring }
 import ./medium { Elements, Medium, is_renaming }
 import ./medium_coloring { Study }
 import ./search { Goal }
 import ./shelves { Fingerprinted }
-import ./vectors { Bytes64, bytes_by, lane_numbers, look_up, matches }
+import ./vectors { Bytes64, bytes_by, lane_numbers, look_up, matches, stir }
 
 // left * right is `product`, which has this key.
 data Step { left: u8, right: u8, product: u8, key: u8 }
@@ -180,18 +180,6 @@ inline fn MediumClass.choose(
 inline fn keys_after(table: Medium, study: Study, keys: Bytes64, choice: u8) -> Bytes64 {
   by_row = stir(stir(keys, study.marks[choice]), look_up(keys, table.row(choice)))
   stir(stir(by_row, study.column_marks[choice]), look_up(keys, study.columns[choice]))
-}
-
-// The low 6 bits of these are all different, so that stirring loses nothing of the sum.
-const stirring: Bytes64 = {
-  order = List.filled_by(64, k => k).sorted_by(k => mix(u64(k)))
-  bytes_by(k => u8(order[k]) | u8.wrap(mix(u64(k))) & 0xc0)
-}
-
-inline fn stir(keys: Bytes64, more: Bytes64) -> Bytes64 {
-  sums = bytes_by(k => keys[k] +% more[k])
-  stirred = look_up(stirring, sums)
-  bytes_by(k => stirred[k] ^ sums[k] & 0xc0)
 }
 
 inline fn trace_of(table: Medium, keys: Bytes64) -> u8 {

@@ -1,5 +1,6 @@
 // Vectors of 64 bytes. In a `simd fn`, each of these helpers takes only a few instructions.
 import masks { Lane32, Lane64 }
+import ./coloring { mix }
 
 pub type Bytes64 = [u8; 64]
 pub type Words32 = [u16; 32]
@@ -52,6 +53,19 @@ pub inline fn scramble(words: Words32, salt: u16) -> Words32 {
   product = words_by(k => words[k] *% salt)
   mixed = words_by(k => product[k] ^ product[k] >> 7 ^ 0x6b35)
   words_by(k => mixed[k] *% (mixed[k] | 1))
+}
+
+// The low 6 bits of these are all different, so that stirring loses nothing of the sum.
+const stirring: Bytes64 = {
+  order = List.filled_by(64, k => k).sorted_by(k => mix(u64(k)))
+  bytes_by(k => u8(order[k]) | u8.wrap(mix(u64(k))) & 0xc0)
+}
+
+// Hashes each lane's two bytes into one.
+pub inline fn stir(keys: Bytes64, more: Bytes64) -> Bytes64 {
+  sums = bytes_by(k => keys[k] +% more[k])
+  stirred = look_up(stirring, sums)
+  bytes_by(k => stirred[k] ^ sums[k] & 0xc0)
 }
 
 pub inline fn add(a: Words32, b: Words32) -> Words32 { words_by(k => a[k] +% b[k]) }
