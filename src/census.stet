@@ -58,6 +58,7 @@ pub fn Census.of(take source: Source) -> Census {
     census.admit(batch)
   }
 
+  census.catalog.small.close()
   census.admit_large()
   catalog = census.catalog
   census.runs = census.roster.sort(catalog.size(), id => catalog.number_of(id))

@@ -5,7 +5,7 @@ import io
 import ./input { Input, Mistake, Parser }
 
 // The first two are in bytes. Tests make them small.
-pub data Sizes { piece: Int = 1 << 18, read: Int = 1 << 16, most_pieces_in_batch: Int = 64 }
+pub data Sizes { piece: Int = 1 << 18, read: Int = 1 << 15, most_pieces_in_batch: Int = 64 }
 
 // The line numbers in the piece's Input need `lines_before` added.
 pub data Piece<R> { lines_before: Int, result: R }

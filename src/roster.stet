@@ -110,29 +110,42 @@ type Chain { head: Int = 0, size: Int = 0 }
 // Links the members of each class, which can only be done once. Returns the runs in the report's
 // order. `number_of` takes a class, as it was placed, to a number below `class_count`.
 pub inline fn Roster.sort(edit self, class_count: Int, number_of: fn(Int) -> Int) -> List<Run> {
-  var chains = List.filled(class_count, Chain {}), runs = List<Run>()
+  var chains = List.filled(class_count, Chain {}), cuts = List<(Int, Int)>()
   for number in reverse 0..@sheets.size {
     edit records = @sheets[number].records
     for index in reverse 0..records.size / record_size {
       word = records.load_le64(index * record_size)
       class = number_of(Int(word & link_mask))
       edit chain = chains[class]
-      if chain.size % max_run_size == 0 and chain.size > 0 {
-        runs.push(Run { class, class_size: 0, head: chain.head, size: max_run_size })
-      }
-
+      if (chain.size % max_run_size == 0) & (chain.size > 0) { cuts.push((class, chain.head)) }
       records.store_le64(index * record_size, word & ~link_mask | u64(chain.head))
       chain = Chain { head: number << index_bits | index, size: chain.size + 1 }
     }
   }
 
-  for class, chain in chains {
-    size = (chain.size - 1) % max_run_size + 1
+  runs_of(chains, cuts)
+}
+
+// Each cut is a class and the head of a full run, and they go from the input's end to its start.
+fn runs_of(chains: [Chain], cuts: [(Int, Int)]) -> List<Run> {
+  var classes = List.filled_by(chains.size, class => class)
+  classes.sort_by_int(class => chains[class].head)
+  var runs = List<Run>(), ends = List.filled(chains.size, 0)
+  runs.reserve(chains.size + cuts.size)
+  for class in classes {
+    chain = chains[class]
+    full_runs = (chain.size - 1) / max_run_size
+    size = chain.size - full_runs * max_run_size
     runs.push(Run { class, class_size: chain.size, head: chain.head, size })
+    runs.grow_by(full_runs, Run { class, class_size: 0, head: 0, size: max_run_size })
+    ends[class] = runs.size
   }
 
-  runs.reverse()
-  runs.sort_by_int(run => chains[run.class].head)
+  for (class, head) in cuts {
+    ends[class] -= 1
+    runs[ends[class]].head = head
+  }
+
   runs
 }
 

@@ -19,6 +19,9 @@ pub inline fn Shelf.add<T: Fingerprinted>(edit self, take class: T) -> Int {
   @classes.size - 1
 }
 
+// Frees the hash table, once nothing more will be looked up.
+pub fn Shelf.close<T>(edit self) { @slots = [] }
+
 // Filing the classes in order means that a probe meets those of one fingerprint in order too.
 fn Shelf.grow<T: Fingerprinted>(edit self) {
   @slots = List.filled(2 * @slots.size, u64(0))
