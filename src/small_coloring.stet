@@ -21,9 +21,6 @@ pub inline fn is_discrete(colors: PerElement) -> Bool {
 
 const block_size = 256
 
-// Most tables have no ties after this many rounds, and never need their deep marks.
-const shallow_rounds = 2
-
 pub simd fn color_all(all: [Small]) -> List<SmallColoring> {
   simd512.enable()
   var colorings = List<SmallColoring>()
@@ -37,11 +34,8 @@ pub simd fn color_all(all: [Small]) -> List<SmallColoring> {
       tied[i] = u8(i)
     }
 
-    var count = block.size
-    for _ in 0..shallow_rounds {
-      count = split_each(block, marks, edit colors, edit tied[..count], true)
-    }
-
+    // Most tables have no ties after one round, and never need their deep marks.
+    var count = split_each(block, marks, edit colors, edit tied[..block.size], true)
     for i in tied[..count] { marks[i] = deep_marks(block[i].cells, marks[i]) }
     while count > 0 {
       count = split_each(block, marks, edit colors, edit tied[..count], false)
