@@ -31,22 +31,43 @@ pub inline fn Medium.product(self, x: u8, y: u8) -> u8 { @cells[Int(x) * @order 
 
 // Whether two rows are the same for every element.
 pub inline fn Medium.are_same(self, a: Bytes64, b: Bytes64) -> Bool {
+  claim result == every k in 0..64 { k >= @order or a[k] == b[k] }
+
   ~matches(a, b) & @elements() == 0
 }
 
-// Whether the names are one-to-one, and turn one table into the other. Every renaming that the
-// search proposes has to get past this, so no hash can merge two classes.
+// The textbook definition, as in tables.stet.
+pub spec fn turns_into(from: Medium, names: Bytes64, to: Medium) -> Bool {
+  n = from.order
+  to.order == n
+    and (every x in 0..n { names[x] < n })
+    and (every x in 0..n {
+      every y in 0..x { names[x] != names[y] }
+    })
+    and every x in 0..n { keeps_row(from, names, to, x) }
+}
+
+spec fn keeps_row(from: Medium, names: Bytes64, to: Medium, x: Int) -> Bool {
+  n = from.order
+  0 <= x < n and to.order == n and names[x] < n and every y in 0..n {
+    names[y] < n and names[from.cells[x * n + y] % 64] == to.cells[names[x] * n + names[y]]
+  }
+}
+
+// Every renaming that the search proposes has to get past this, so no hash can merge two classes.
 pub inline fn is_renaming(from: Medium, names: Bytes64, to: Medium) -> Bool {
+  claim result == turns_into(from, names, to)
+
   if from.order != to.order { return false }
-  var used: Elements = 0
+  var is_used = [false; 64]
   for x in 0..from.order {
-    if names[x] >= to.order { return false }
-    used |= u64(1) << names[x]
+    if names[x] >= to.order or is_used[names[x]] { return false }
+    is_used[names[x]] = true
     renamed = look_up(names, from.row(x))
     if not from.are_same(renamed, look_up(to.row(names[x]), names)) { return false }
   }
 
-  used == to.elements()
+  true
 }
 
 // This is Light's test: it's enough that each of some generators associates with every pair. One

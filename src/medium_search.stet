@@ -64,6 +64,8 @@ pub simd fn MediumClass.new(take table: Medium, study: Study) -> MediumClass {
 
 // Returns none if the table is a different structure. `study` is the table's.
 pub simd fn MediumClass.find_renaming(self, table: Medium, study: Study) -> Bytes64? {
+  claim if result is some(names) { medium.turns_into(table, names, @representative) }
+
   simd512.enable()
   to = @representative
   if table.order != to.order { return none }
@@ -73,7 +75,9 @@ pub simd fn MediumClass.find_renaming(self, table: Medium, study: Study) -> Byte
   var attempt = Attempt { parts: lane_numbers, names: lane_numbers, budget: budget(table) }
   if @search(table, study, 0, study.colors, 0, edit attempt) { return attempt.names }
   if attempt.budget > 0 { return none }
-  search_thoroughly(table, to)
+  names = try search_thoroughly(table, to)
+  if not is_renaming(table, names, to) { panic("the two checks of a renaming disagree") }
+  names
 }
 
 // How many choices cost about as much as it does to start on the search for large tables.
@@ -118,6 +122,8 @@ simd fn MediumClass.search(
   used: Elements,
   edit attempt: Attempt,
 ) -> Bool {
+  claim if result { medium.turns_into(table, attempt.names, @representative) }
+
   simd512.enable()
   if depth == @levels.size {
     for x in 0..table.order { attempt.names[Int(attempt.parts[x] & 63)] = u8(x) }
@@ -152,6 +158,8 @@ inline fn MediumClass.choose(
   choice: u8,
   edit attempt: Attempt,
 ) -> Bool {
+  claim if result { medium.turns_into(table, attempt.names, @representative) }
+
   attempt.budget -= 1
   level = @levels[depth]
   next_keys = keys_after(table, study, keys, choice)

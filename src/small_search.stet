@@ -35,6 +35,8 @@ pub inline fn SmallClass.representative(self) -> Small {
 
 // Returns none if the table is a different structure. `colors` are the table's.
 pub inline fn SmallClass.find_renaming(self, table: Small, colors: PerElement) -> PerElement? {
+  claim if result is some(names) { small.turns_into(table, names, @representative()) }
+
   to = @representative()
   guess = look_up(by_column(@by_color), by_column(places_of(colors))).load_le64(0)
   if is_renaming(table, guess, to) { return guess }
@@ -73,6 +75,8 @@ simd fn search(
   by_color: PerElement,
   guess: PerElement,
 ) -> PerElement? {
+  claim if result is some(names) { small.turns_into(from, names, to) }
+
   simd512.enable()
 
   // The guess is right about each element that has its own color.

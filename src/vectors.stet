@@ -19,12 +19,16 @@ pub inline fn words_by(word: fn(Lane32) -> u16) -> Words32 {
 }
 
 pub inline fn load(bytes: [u8], at: Int) -> Bytes64 {
+  claim every k in 0..64 { result[k] == bytes[at + k] }
+
   part = bytes[at..][..64]
   bytes_by(k => part[k])
 }
 
 // Each index is taken modulo 64, as the instruction does.
 pub inline fn look_up(from: Bytes64, indexes: Bytes64) -> Bytes64 {
+  claim every k in 0..64 { result[k] == from[indexes[k] % 64] }
+
   bytes_by(k => from[Int(indexes[k] & 63)])
 }
 
@@ -73,7 +77,11 @@ pub inline fn add(a: Words32, b: Words32) -> Words32 { words_by(k => a[k] +% b[k
 pub const lane_numbers: Bytes64 = bytes_by(k => u8(k))
 
 // Transposes 8 rows of 8 bytes.
-pub inline fn transposed(cells: Bytes64) -> Bytes64 { bytes_by(k => cells[k % 8 * 8 + k / 8]) }
+pub inline fn transposed(cells: Bytes64) -> Bytes64 {
+  claim every k in 0..64 { result[k] == cells[k % 8 * 8 + k / 8] }
+
+  bytes_by(k => cells[k % 8 * 8 + k / 8])
+}
 
 // Transposes 8 vectors of 8 runs of 8 bytes, keeping each run whole.
 pub inline fn transpose_runs(edit rows: [Bytes64; 8]) {
