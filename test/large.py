@@ -25,12 +25,26 @@ def shuffled(table):
     return renamed(table, rng.sample(range(len(table)), len(table)))
 
 
+def run(arguments, text=None, **settings):
+    return subprocess.run(
+        [os.environ["PROGRAM"], *arguments],
+        input=text,
+        env=os.environ | settings,
+        stdout=subprocess.PIPE,
+        text=True,
+        check=True,
+        timeout=60,
+    ).stdout
+
+
 def classify(tables):
     """Returns the positions in each class, and the number of comparisons that found no match."""
     text = "\n".join("".join(" ".join(map(str, row)) + "\n" for row in table) for table in tables)
-    output = subprocess.run(
-        [os.environ["PROGRAM"]], input=text, stdout=subprocess.PIPE, text=True, check=True, timeout=60
-    ).stdout
+    with open("tables.txt", "w") as file:
+        file.write(text)
+    output = run(["tables.txt"])
+    assert run([], text) == output, "a pipe gives another report"
+    assert run(["tables.txt"], STET_CORES="1") == output, "one core gives another report"
     summary, *paragraphs = output.replace(",", "").split("\n\n")
     classes = []
     for paragraph in paragraphs:
@@ -87,6 +101,11 @@ expect_own_classes([abelian_group(sizes) for sizes in factors], copies=300)
 
 # Weighted means over a prime are all different, though many share a fingerprint.
 expect_own_classes([table_by(31, lambda x, y: (a * x + (1 - a) * y) % 31) for a in range(31)], 10)
+
+# Every size at once, so that the cores meet each new class in several pieces of one batch.
+orders = [*range(3, 12), 16, 17, 32, 33, 63, 64, 65]
+products = [lambda x, y: x + y, lambda x, y: x * y, lambda x, y: x + 1]
+expect_own_classes([table_by(n, lambda x, y: f(x, y) % n) for n in orders for f in products], 30)
 
 # Large tables with huge numbers of symmetries, and more elements than a byte can number.
 products = [lambda x, y: 0, lambda x, y: x, lambda x, y: x ^ 1, lambda x, y: x * y % 300, max]
