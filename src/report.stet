@@ -15,7 +15,7 @@ const page_size = 1 << 17
 pub fn write(census: Census) {
   io.write_stdout(summary(census))
   _ = cores.fold(
-    pages(census, page_size),
+    pages(census),
     :in_order,
     0,
     page => page_text(census, page),
@@ -31,10 +31,13 @@ fn summary(census: Census) -> Text {
 
 fn count_tables(count: Int) -> Text { count.with_noun("table", "tables") }
 
-fn pages(census: Census, full_size: Int) -> List<Page> {
+fn pages(census: Census) -> List<Page> {
+  // No number has more digits than the last line's, and commas don't double a count's.
   member_words = "  table  (line ):\n".size + 2 * digit_count(census.roster.last_line)
-  heading =
-    "\nclass :  tables of order , fingerprint \n".size + 21 + 3 * digit_count(census.roster.size)
+  heading = "\nclass :  tables of order , fingerprint \n".size
+    + 16
+    + 5
+    + 3 * digit_count(census.roster.size)
   var all = List<Page>(), start = 0, size = 0, classes_before = 0, class_count = 0
   for i, run in census.runs {
     order = census.catalog.order(run.class)
@@ -45,7 +48,7 @@ fn pages(census: Census, full_size: Int) -> List<Page> {
       size += heading + order * (4 + order * (1 + width))
     }
 
-    if size >= full_size or i + 1 == census.runs.size {
+    if size >= page_size or i + 1 == census.runs.size {
       all.push(Page { start, end: i + 1, classes_before, size })
       (start, size, classes_before) = (i + 1, 0, class_count)
     }
