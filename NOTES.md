@@ -26,4 +26,8 @@
 - A table can have at most 65,536 elements, since each is stored in 16 bits.
 - A "direct comparison" is one search of a table against a representative. Each member after the
   first needs one to get its renaming, so only those beyond that are wasted.
-- A fingerprint is the same in every run of one version, but may change between versions.
+- A fingerprint is the same in every run of one version, but may change between versions. So may the
+  count of comparisons, and which of a symmetric table's renamings is printed. None of them depends
+  on the processor, the number of cores, or whether the input is a file or a pipe.
+- A large file is read up to the size that it had when it was opened. If it shrinks during the run,
+  that's input that can't be read.

@@ -12,7 +12,7 @@ comment. [example.txt](example.txt) has three groups, and the third is the first
 
     3 tables in 2 classes, after 1 direct comparison
 
-    class 1: 2 tables of order 4, fingerprint 3c264735fa47c629
+    class 1: 2 tables of order 4, fingerprint c00c5bf6e2df62b3
         0 1 2 3
         1 2 3 0
         2 3 0 1
@@ -20,7 +20,7 @@ comment. [example.txt](example.txt) has three groups, and the third is the first
       table 1 (line 2): 0->0 1->1 2->2 3->3
       table 3 (line 14): 0->0 1->1 2->3 3->2
 
-    class 2: 1 table of order 4, fingerprint 43106ac9e3aeeeda
+    class 2: 1 table of order 4, fingerprint d4a0a5e53e3cd1c7
         0 1 2 3
         1 0 3 2
         2 3 0 1
@@ -34,32 +34,66 @@ The exit code is 1 for a mistake in a table, 2 for a wrong option or input that 
 if the output couldn't be written.
 
 ## How it works
-| File in src/ | What it does |
-|-|-|
-| input.stet, report.stet | Read the tables, and write the classes |
-| coloring.stet, marks.stet | Color each element by the equations it's in, again and again, and hash that into a fingerprint |
-| buckets.stet | Groups equal fingerprints in a flat hash table |
-| classes.stet | Compares each table with the representatives in its bucket, on all cores |
-| search.stet, orbits.stet | Backtrack over the elements whose colors tie, skipping symmetric choices |
-| tables.stet | Defines a renaming, and checks each one that the search proposes |
+Each table is colored, its fingerprint picks a bucket in a flat hash table, and a backtracking search
+compares it with the representatives there. Those steps are written for three sizes of table.
 
-On four cores, all 161,280 Latin squares of order 5 take 0.2 s and 50 MB, and 2,000 groups of order
-64 take 0.6 s. Every table is held in memory. Tied colors take cubic time, so six very symmetric
-tables of order 1,024 take 37 s. A table that's built to defeat coloring can take exponential time,
-and four strongly regular graphs in one table of order 64 take about 0.25 s for each comparison.
+| Order | Table, and the check of a renaming | Coloring | Buckets | Search |
+|-|-|-|-|-|
+| 1 to 8, in one vector | small.stet | small_coloring.stet | shelves.stet | small_search.stet |
+| 9 to 64, a vector for each row | medium.stet | medium_coloring.stet | shelves.stet | medium_search.stet |
+| Larger, in plain code | tables.stet | coloring.stet, marks.stet | buckets.stet, classes.stet | search.stet, orbits.stet |
+
+The plain code works on any order, so the tests compare the other two with it, and it takes over a
+medium search that goes on too long.
+
+| Other files in src/ | What they do |
+|-|-|
+| pieces.stet, tokens.stet, input.stet | Cut the input into pieces for the cores, and parse them |
+| census.stet, catalog.stet | Look up a batch of pieces among the classes so far, and then add its new ones |
+| roster.stet | Keeps each table's class, line and renaming, and lists each class's members |
+| report.stet, pen.stet | Write the classes |
+| vectors.stet | Has the operations on 64 bytes |
+
+## Speed
+These are on four cores with AVX-512, from a file to a file.
+
+| Input | Time | Memory |
+|-|-|-|
+| [The ticket's load](TICKET.md): 219 MB, with 1,022,904 tables in 35,264 classes | 0.11 s | 30 MB |
+| The same, with only AVX2 | 0.21 s | 30 MB |
+| All 161,280 Latin squares of order 5 | 12 ms | 11 MB |
+| 2,000 groups of order 64 | 7 ms | 6 MB |
+
+bench/make_load.py writes that load, and bench/compare.py checks two builds' reports against each
+other. A pipe is slower than a file, since one core parses it.
+
+A table of up to 64 elements is dropped once it has a class, unless it's the representative. What's
+kept is 11 bytes, and above order 8 another for each element. Larger tables are all held in memory,
+and their tied colors take cubic time, so six very symmetric tables of order 1,024 take 37 s.
+
+A table that defeats coloring can take exponential time. Four strongly regular graphs in one table of
+order 64 take about 0.1 s for each comparison. Thousands of Latin squares of up to order 7, each set in
+a nilpotent semigroup so that its rows, columns and entries are different elements, are too slow to
+wait for.
 
 ## What's proved, and what's tested
-These are proved of the classes that are worked out, for any tables, whenever a run finishes:
-- Every table is in exactly one class.
-- Each member's renaming is one-to-one, and turns it exactly into its representative. So different
-  structures never share a class, whatever their fingerprints. The search isn't proved: each
-  renaming that it proposes is checked as the program runs, and that check is proved to be right.
+This is proved for every order, whenever a search finishes:
+- A renaming that a search returns is one-to-one, and turns the table exactly into the representative
+  that it was compared with. So no search matches different structures, whatever their fingerprints.
+  The searches themselves aren't proved: each renaming that they propose is checked as the program
+  runs, and that check is proved to pass no wrong one.
+
+This is proved only of the classes that are worked out for tables of over 64 elements:
+- Every table is in exactly one class, with a renaming into that class's representative.
 
 These are only tested:
+- The same for tables of up to 64 elements. For every order, so is storing a table or a
+  representative in its packed form, and keeping each result until it's printed.
 - Relabeling never changes a fingerprint. It's tried on every relabeling of every table up to order
-  3, and on generated tables up to order 20.
+  3, and on generated tables up to order 64.
 - Relabeled copies are never split between classes. The classes are compared with those from trying
   every renaming, with the known counts of small tables, graphs and Latin squares, and on families
-  that share a fingerprint.
-- Reading the tables, refusing mistakes, and printing the classes and their sizes. The tests read
-  the printed renamings back, and apply them.
+  that share a fingerprint. The vector code's classes are compared with the plain code's.
+- The report is the same from a file or a pipe, on one core or several.
+- Reading the tables, refusing mistakes, and printing the classes and their sizes. The reader is
+  compared with a plain one, and the tests read the printed renamings back, and apply them.
