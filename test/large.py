@@ -2,44 +2,13 @@
 """Runs the built program, $PROGRAM, on large inputs whose classes are known, and checks every
 renaming that it prints."""
 import itertools
-import os
-import random
-import subprocess
 
-rng = random.Random(1)
-
-
-def table_by(order, product):
-    return [[product(x, y) for y in range(order)] for x in range(order)]
-
-
-def renamed(table, names):
-    result = [[None] * len(table) for _ in table]
-    for x, row in enumerate(table):
-        for y, product in enumerate(row):
-            result[names[x]][names[y]] = names[product]
-    return result
-
-
-def shuffled(table):
-    return renamed(table, rng.sample(range(len(table)), len(table)))
-
-
-def run(arguments, text=None, **settings):
-    return subprocess.run(
-        [os.environ["PROGRAM"], *arguments],
-        input=text,
-        env=os.environ | settings,
-        stdout=subprocess.PIPE,
-        text=True,
-        check=True,
-        timeout=60,
-    ).stdout
+from helpers import abelian_group, renamed, run, shuffled, table_by, text_of
 
 
 def classify(tables):
     """Returns the positions in each class, and the number of comparisons that found no match."""
-    text = "\n".join("".join(" ".join(map(str, row)) + "\n" for row in table) for table in tables)
+    text = text_of(tables)
     with open("tables.txt", "w") as file:
         file.write(text)
     output = run(["tables.txt"])
@@ -77,15 +46,6 @@ def latin_squares(rows, possible_rows):
     for row in possible_rows:
         fitting = [other for other in possible_rows if all(a != b for a, b in zip(row, other))]
         yield from latin_squares(rows + [row], fitting)
-
-
-def abelian_group(sizes):
-    elements = list(itertools.product(*map(range, sizes)))
-    numbers = {element: i for i, element in enumerate(elements)}
-    return [
-        [numbers[tuple((a + b) % size for a, b, size in zip(x, y, sizes))] for y in elements]
-        for x in elements
-    ]
 
 
 # There are 1,411 quasigroups of order 5 (OEIS A057991). Under 1% of the tables may cost a
