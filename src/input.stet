@@ -219,10 +219,15 @@ inline fn whole_small(from: [u8], order: Int) -> Small? {
     | layout.line_ends[1] & ~matches(bottom, [end_of_line; 64])
   if wrong != 0 { return none }
   inside = layout.cells
-  Small {
-    cells: bytes_by(k => if inside >> k & 1 == 1 { entries[k] } else { small.padding }),
-    order: limit,
+  prove every k in 0..64 { (inside >> k & 1 == 1) == (k / 8 < order and k % 8 < order) } by {
+    cases order
   }
+
+  prove every k in 0..64 {
+    if inside >> k & 1 == 1 { entries[k] < limit }
+  }
+
+  Small.new(bytes_by(k => if inside >> k & 1 == 1 { entries[k] } else { small.padding }), limit)
 }
 
 inline fn whole_medium(from: [u8], order: Int) -> Medium? {

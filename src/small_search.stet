@@ -3,8 +3,9 @@
 import masks
 import cpu/simd512
 import ./shelves { Fingerprinted }
-import ./small { PerElement, Small, SmallOrder, by_column, by_row, is_renaming, times }
+import ./small { PerElement, Small, SmallOrder, by_column, by_row, is_renaming, renaming, times }
 import ./small_coloring { SmallColoring, count_in_bytes, is_discrete }
+import ./tables { Table, turns_into }
 import ./vectors { Bytes64, bytes_by, look_up, matches }
 
 // The representative's cells are packed two to a byte. `by_color` has its elements in order of
@@ -15,27 +16,46 @@ pub type SmallClass {
   hash: u64,
   pub readonly order: SmallOrder,
 }
+  claim small.is_padded_table(unpack(@packed), @order)
 
 pub SmallClass is Fingerprinted {
   fn fingerprint(self) -> u64 { @hash }
 }
 
 pub inline fn SmallClass.new(table: Small, coloring: SmallColoring) -> SmallClass {
+  claim result.table() == table.table()
+
   var packed = [u8(0); 32], by_color: PerElement = 0
   for k in 0..32 { packed[k] = table.cells[k] | table.cells[32 + k] <<% 4 }
   places = places_of(coloring.colors)
   for x in 0..8 { by_color |= u64(x) << (8 * item(places, x)) }
+  prove unpack(packed) == table.cells
   SmallClass { packed, by_color, hash: coloring.fingerprint, order: table.order }
 }
 
-pub inline fn SmallClass.representative(self) -> Small {
-  both = bytes_by(k => @packed[k % 32])
-  Small { cells: bytes_by(k => if k < 32 { both[k] & 7 } else { both[k] >> 4 }), order: @order }
+inline fn unpack(packed: [u8; 32]) -> Bytes64 {
+  claim every k in 0..64 {
+    result[k] == if k < 32 { packed[k] % 8 } else { packed[k - 32] / 16 }
+  }
+
+  both = bytes_by(k => packed[k % 32])
+  bytes_by(k => if k < 32 { both[k] & 7 } else { both[k] >> 4 })
 }
+
+pub inline fn SmallClass.representative(self) -> Small {
+  claim result.table() == @table()
+
+  Small.new(unpack(@packed), @order)
+}
+
+// The table that the representative stands for.
+pub spec fn SmallClass.table(self) -> Table { tables.unpacked(unpack(@packed), 8, @order) }
 
 // Returns none if the table is a different structure. `colors` are the table's.
 pub inline fn SmallClass.find_renaming(self, table: Small, colors: PerElement) -> PerElement? {
-  claim if result is some(names) { small.turns_into(table, names, @representative()) }
+  claim if result is some(names) {
+    turns_into(table.table(), renaming(names, table.order), @table())
+  }
 
   to = @representative()
   guess = look_up(by_column(@by_color), by_column(places_of(colors))).load_le64(0)
@@ -75,7 +95,9 @@ simd fn search(
   by_color: PerElement,
   guess: PerElement,
 ) -> PerElement? {
-  claim if result is some(names) { small.turns_into(from, names, to) }
+  claim if result is some(names) {
+    turns_into(from.table(), renaming(names, from.order), to.table())
+  }
 
   simd512.enable()
 

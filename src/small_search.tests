@@ -2,7 +2,6 @@ import random
 import ./coloring { Coloring }
 import ./samples { cyclic_group, rings, shuffled, table_by }
 import ./search as plain_search
-import ./tables { Table }
 
 // Also checks the renaming, if there is one.
 fn is_found(from: Table, to: Table) -> Bool {

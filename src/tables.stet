@@ -26,15 +26,83 @@ pub inline fn Table.product(self, x: Int, y: Int) -> Element {
   @products[x * @order + y]
 }
 
+// Returns the table that has cells[x * stride + y] for x * y. It's what packed cells stand for.
+pub spec fn unpacked(cells: [u8], stride: Int, order: Order) -> Table {
+  opaque
+
+  require has_table(cells, stride, order)
+  claim result.order == order
+  claim every x in 0..order {
+    every y in 0..order { result.products[x * order + y] == cells[x * stride + y] }
+  }
+
+  prove every i in 0..order * order {
+    0 <= i / order * stride + i % order < cells.size
+      and cells[i / order * stride + i % order] < order
+  } by {
+    splits_into_row_and_column(i, order)
+    has_cell(cells, stride, order, i / order, i % order)
+  }
+
+  products = range_list(0, order * order).map(i => Element(cells[i / order * stride + i % order]))
+  Table { order, products }
+}
+
+// Whether the cells have room for a table, all of whose products are among its elements.
+pub spec fn has_table(cells: [u8], stride: Int, order: Order) -> Bool {
+  order <= stride and order * stride <= cells.size and every x in 0..order {
+    every y in 0..order { cells[x * stride + y] < order }
+  }
+}
+
+pub spec fn have_same_products(a: Table, b: Table) -> Bool {
+  n = a.order
+  b.order == n and every x in 0..n {
+    every y in 0..n { a.products[x * n + y] == b.products[x * n + y] }
+  }
+}
+
+pub proof fn same_products_are_equal(a: Table, b: Table) {
+  require have_same_products(a, b)
+  claim a == b
+
+  n = a.order
+  prove every i in 0..n * n { a.products[i] == b.products[i] } by {
+    splits_into_row_and_column(i, n)
+    same_product(a, b, i / n, i % n)
+  }
+}
+
+proof fn same_product(a: Table, b: Table, x: Int, y: Int) {
+  require have_same_products(a, b), 0 <= x < a.order, 0 <= y < a.order
+  claim a.products[x * a.order + y] == b.products[x * a.order + y]
+}
+
+proof fn has_cell(cells: [u8], stride: Int, order: Order, x: Int, y: Int) {
+  require has_table(cells, stride, order), 0 <= x < order, 0 <= y < order
+  claim 0 <= x * stride + y < cells.size and cells[x * stride + y] < order
+}
+
+proof fn splits_into_row_and_column(i: Int, order: Order) {
+  require 0 <= i < order * order
+  claim 0 <= i / order < order and 0 <= i % order < order and i / order * order + i % order == i
+}
+
 // The textbook definition of an isomorphism: the names are the other table's elements, no name is
 // used twice, and the new name of a product is the product of the new names.
 pub spec fn turns_into(from: Table, names: [Element], to: Table) -> Bool {
   n = from.order
   to.order == n and is_one_to_one(names, n) and every x in 0..n {
-    every y in 0..n {
-      names[from.products[x * n + y]] == to.products[names[x] * n + names[y]]
-    }
+    every y in 0..n { keeps_product(from, names, to, x, y) }
   }
+}
+
+pub spec fn keeps_product(from: Table, names: [Element], to: Table, x: Int, y: Int) -> Bool {
+  spec n = from.order
+
+  require to.order == n, names.size == n, 0 <= x < n, 0 <= y < n, names[x] < n, names[y] < n
+
+  names[from.products[x * from.order + y]] == to.products[names[x] * to.order + names[y]]
 }
 
 spec fn is_one_to_one(names: [Element], order: Int) -> Bool {

@@ -7,6 +7,8 @@ pub type Words32 = [u16; 32]
 pub type Half = Int where 0 <= it <= 1
 
 pub inline fn bytes_by(byte: fn(Lane64) -> u8) -> Bytes64 {
+  claim every k in 0..64 { result[k] == byte(k) }
+
   var bytes = [u8(0); 64]
   for k in 0..64 { bytes[k] = byte(k) }
   bytes
@@ -33,7 +35,11 @@ pub inline fn look_up(from: Bytes64, indexes: Bytes64) -> Bytes64 {
 }
 
 // Returns a bit for each lane in which the two are the same.
-pub inline fn matches(a: Bytes64, b: Bytes64) -> u64 { masks.bitmask_x64(k => a[k] == b[k]) }
+pub inline fn matches(a: Bytes64, b: Bytes64) -> u64 {
+  claim every k in 0..64 { (result >> k & 1 == 1) == (a[k] == b[k]) }
+
+  masks.bitmask_x64(k => a[k] == b[k])
+}
 
 // Adds `amount` in each lane where a and b are the same. The sums are hashes, so they wrap.
 pub inline fn tally(edit sums: Bytes64, a: Bytes64, b: Bytes64, amount: u8) {
