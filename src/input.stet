@@ -2,7 +2,7 @@
 // separate the tables, and # starts a comment.
 import masks
 import cpu/simd512
-import ./medium { Medium }
+import ./medium { Medium, MediumOrder }
 import ./small { Small, SmallOrder }
 import ./tables { Element, Order, Table }
 import ./tokens { Lexer, comment_line, end_of_line, other_word }
@@ -230,11 +230,15 @@ inline fn whole_small(from: [u8], order: Int) -> Small? {
   Small.new(bytes_by(k => if inside >> k & 1 == 1 { entries[k] } else { small.padding }), limit)
 }
 
-inline fn whole_medium(from: [u8], order: Int) -> Medium? {
+inline fn whole_medium(from: [u8], order: MediumOrder) -> Medium? {
   var cells = List.filled(order * order + 64, u8(0)), largest = [u8(0); 64], has_line_ends = true
   for x in 0..order {
+    invariant every done in 0..x {
+      every y in 0..order { cells[done * order + y] <= largest[y] }
+    }
+
     row = load(from, x * (order + 1))
-    for k in 0..64 { largest[k] = max(largest[k], row[k]) }
+    largest = bytes_by(k => max(largest[k], row[k]))
     has_line_ends &= from[x * (order + 1) + order] == end_of_line
     cells[x * order..][..64].copy_from(row)
   }
@@ -243,5 +247,5 @@ inline fn whole_medium(from: [u8], order: Int) -> Medium? {
   limit = u8(order)
   first_too_large = masks.bitmask_x64(k => largest[k] >= limit).trailing_zeros()
   if first_too_large < order or not has_line_ends { return none }
-  Medium { order, cells }
+  Medium.new(order, cells)
 }

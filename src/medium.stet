@@ -1,25 +1,44 @@
 // Tables of up to 64 elements, each of whose rows fits in one vector.
 import masks
-import ./tables { Element, Table }
+import ./tables { Element, Table, turns_into }
 import ./vectors { Bytes64, bytes_by, lane_numbers, look_up, matches }
 
 pub const max_order = 64
 pub type MediumOrder = Int where 1 <= it <= max_order
 
 // The products are stored a row at a time. Zeros follow them, so that the last row can be loaded.
-pub data Medium { order: MediumOrder, cells: List<u8> } where cells.size == order * order + 64
+pub type Medium { pub readonly order: MediumOrder, pub readonly cells: List<u8> }
+  where cells.size == order * order + 64
+  claim tables.has_table(@cells, @order, @order)
 
 // A set of elements has a bit for each.
 pub type Elements = u64
 
+pub inline fn Medium.new(order: MediumOrder, take cells: List<u8>) -> Medium {
+  proved require tables.has_table(cells, order, order)
+  claim result.order == order and result.cells == cells
+
+  Medium { order, cells }
+}
+
+// The table that this stands for.
+pub spec fn Medium.table(self) -> Table { tables.unpacked(@cells, @order, @order) }
+
 pub fn Medium.of(table: Table) -> Medium {
   require table.order <= max_order
+  claim result.table() == table
 
-  Medium { order: table.order, cells: table.products.map(z => u8(z)) + List.filled(64, u8(0)) }
+  packed = Medium.new(table.order, table.products.map(z => u8(z)) + List.filled(64, u8(0)))
+  proof tables.same_products_are_equal(packed.table(), table)
+  packed
 }
 
 pub fn Medium.widen(self) -> Table {
-  Table { order: @order, products: @cells[..@order * @order].map(z => Element(z)) }
+  claim result == @table()
+
+  table = Table { order: @order, products: @cells[..@order * @order].map(z => Element(z)) }
+  proof tables.same_products_are_equal(table, @table())
+  table
 }
 
 pub inline fn Medium.elements(self) -> Elements { u64.max_value() >> (64 - @order) }
@@ -36,8 +55,14 @@ pub inline fn Medium.are_same(self, a: Bytes64, b: Bytes64) -> Bool {
   ~matches(a, b) & @elements() == 0
 }
 
-// The textbook definition, as in tables.stet.
-pub spec fn turns_into(from: Medium, names: Bytes64, to: Medium) -> Bool {
+// The renaming that the first `order` lanes stand for.
+pub spec fn renaming(names: Bytes64, order: MediumOrder) -> [Element] {
+  claim result.size == order and every x in 0..order { result[x] == names[x] }
+
+  range_list(0, order).map(x => Element(names[x]))
+}
+
+spec fn keeps_rows(from: Medium, names: Bytes64, to: Medium) -> Bool {
   n = from.order
   to.order == n
     and (every x in 0..n { names[x] < n })
@@ -50,13 +75,20 @@ pub spec fn turns_into(from: Medium, names: Bytes64, to: Medium) -> Bool {
 spec fn keeps_row(from: Medium, names: Bytes64, to: Medium, x: Int) -> Bool {
   n = from.order
   0 <= x < n and to.order == n and names[x] < n and every y in 0..n {
-    names[y] < n and names[from.cells[x * n + y] % 64] == to.cells[names[x] * n + names[y]]
+    names[y] < n and names[from.cells[x * n + y]] == to.cells[names[x] * n + names[y]]
   }
 }
 
 // Every renaming that the search proposes has to get past this, so no hash can merge two classes.
 pub inline fn is_renaming(from: Medium, names: Bytes64, to: Medium) -> Bool {
-  claim result == turns_into(from, names, to)
+  claim result == turns_into(from.table(), renaming(names, from.order), to.table())
+
+  proof lanes_agree_with_textbook(from, names, to)
+  check_rows(from, names, to)
+}
+
+inline fn check_rows(from: Medium, names: Bytes64, to: Medium) -> Bool {
+  claim result == keeps_rows(from, names, to)
 
   if from.order != to.order { return false }
   var is_used = [false; 64]
@@ -68,6 +100,11 @@ pub inline fn is_renaming(from: Medium, names: Bytes64, to: Medium) -> Bool {
   }
 
   true
+}
+
+proof fn lanes_agree_with_textbook(from: Medium, names: Bytes64, to: Medium) {
+  claim keeps_rows(from, names, to)
+    == turns_into(from.table(), renaming(names, from.order), to.table())
 }
 
 // This is Light's test: it's enough that each of some generators associates with every pair. One

@@ -10,6 +10,7 @@ import ./medium { Elements, Medium, is_renaming }
 import ./medium_coloring { Study }
 import ./search { Goal }
 import ./shelves { Fingerprinted }
+import ./tables { Table, turns_into }
 import ./vectors { Bytes64, bytes_by, lane_numbers, look_up, matches, stir }
 
 // left * right is `product`, which has this key.
@@ -48,8 +49,17 @@ pub MediumClass is Fingerprinted {
   fn fingerprint(self) -> u64 { @hash }
 }
 
+// The table that the representative stands for.
+pub spec fn MediumClass.table(self) -> Table { @representative.table() }
+
+pub spec fn MediumClass.renames(self, table: Medium, names: Bytes64) -> Bool {
+  turns_into(table.table(), medium.renaming(names, table.order), @table())
+}
+
 // `study` is the table's.
 pub simd fn MediumClass.new(take table: Medium, study: Study) -> MediumClass {
+  claim result.table() == table.table()
+
   simd512.enable()
   var by_color = [u8(0); 64]
   for x, place in places_of(table, study)[..table.order] { by_color[place] = u8(x) }
@@ -64,7 +74,7 @@ pub simd fn MediumClass.new(take table: Medium, study: Study) -> MediumClass {
 
 // Returns none if the table is a different structure. `study` is the table's.
 pub simd fn MediumClass.find_renaming(self, table: Medium, study: Study) -> Bytes64? {
-  claim if result is some(names) { medium.turns_into(table, names, @representative) }
+  claim if result is some(names) { @renames(table, names) }
 
   simd512.enable()
   to = @representative
@@ -122,7 +132,7 @@ simd fn MediumClass.search(
   used: Elements,
   edit attempt: Attempt,
 ) -> Bool {
-  claim if result { medium.turns_into(table, attempt.names, @representative) }
+  claim if result { @renames(table, attempt.names) }
 
   simd512.enable()
   if depth == @levels.size {
@@ -158,7 +168,7 @@ inline fn MediumClass.choose(
   choice: u8,
   edit attempt: Attempt,
 ) -> Bool {
-  claim if result { medium.turns_into(table, attempt.names, @representative) }
+  claim if result { @renames(table, attempt.names) }
 
   attempt.budget -= 1
   level = @levels[depth]

@@ -1,6 +1,5 @@
 import random
 import ./samples { lookalikes, rings, shuffled, weighted_mean }
-import ./tables { Table }
 
 fn class_of(table: Table) -> MediumClass {
   var study = Study.new()
