@@ -9,11 +9,13 @@ import ./buckets
 import ./catalog { Catalog, Tier, class_id }
 import ./classes
 import ./input { Input }
+import ./listing { Listing }
 import ./medium { Medium }
 import ./medium_coloring { Study }
 import ./medium_search { MediumClass }
 import ./pieces { Piece, Source }
-import ./roster { Roster, Run, Sheet }
+import ./roster { Roster, Seat }
+import ./sheets { Sheet }
 import ./shelves { Shelf }
 import ./small { Small }
 import ./small_coloring { SmallColoring }
@@ -21,23 +23,23 @@ import ./small_search { SmallClass }
 import ./tables { Table }
 import ./vectors { Bytes64 }
 
+// `comparisons` is how many times a table was compared with a representative.
 pub type Census {
-  pub readonly catalog: Catalog = Catalog.new(),
-  pub readonly roster: Roster = Roster.new(),
+  pub readonly catalog: Catalog,
+  pub readonly listing: Listing,
+  pub readonly comparisons: Int,
+}
 
-  // Each class's members in turn.
-  pub readonly runs: List<Run> = [],
-
-  // How many times a table was compared with a representative.
-  pub readonly comparisons: Int = 0,
+// A census that's being taken.
+type Intake {
+  catalog: Catalog = Catalog.new(),
+  roster: Roster = Roster.new(),
+  comparisons: Int = 0,
 
   // Large tables are held until the end, since one of them can keep a core busy for a whole batch.
   large: List<Table> = [],
   large_seats: List<Seat> = [],
 }
-
-// Where a table's record is.
-data Seat { sheet: Int, index: Int }
 
 // `index` is the table's in its piece.
 data SmallStranger { index: Int, table: Small, coloring: SmallColoring }
@@ -53,16 +55,16 @@ data Findings {
 }
 
 pub fn Census.of(take source: Source) -> Census {
-  var census = Census {}
-  while take source.next_batch(input => look_up(census.catalog, input)) is some(batch) {
-    census.admit(batch)
+  var intake = Intake {}
+  while take source.next_batch(input => look_up(intake.catalog, input)) is some(batch) {
+    intake.admit(batch)
   }
 
-  census.catalog.small.close()
-  census.admit_large()
-  catalog = census.catalog
-  census.runs = census.roster.sort(catalog.size(), id => catalog.number_of(id))
-  census
+  intake.catalog.small.close()
+  intake.admit_large()
+  Intake { catalog, roster, comparisons, .. } = take intake
+  listing = Listing.of(roster, catalog.size(), id => catalog.number_of(id))
+  Census { catalog, listing, comparisons }
 }
 
 fn look_up(catalog: Catalog, input: Input) -> Findings {
@@ -89,7 +91,7 @@ simd fn look_up_small(shelf: Shelf<SmallClass>, input: Input, edit findings: Fin
     })
 
     if found is some((number, names)) {
-      findings.sheet.place_packed(index, class_id(Tier.small, number), names)
+      findings.sheet.place_packed(index, class_id(Tier.small, number), names, table.order)
     } else {
       findings.small.push(SmallStranger { index, table, coloring })
     }
@@ -115,17 +117,17 @@ fn look_up_medium(shelf: Shelf<MediumClass>, input: Input, edit findings: Findin
   }
 }
 
-fn Census.admit(edit self, take batch: List<Piece<Findings>>) {
+fn Intake.admit(edit self, take batch: List<Piece<Findings>>) {
   known = @catalog.small.classes.size
-  var strangers = List<(Int, MediumStranger)>()
+  var strangers = List<(Seat, MediumStranger)>()
   for piece in take batch {
-    var findings = take piece.result
-    admit_small(edit @catalog.small, known, edit findings)
+    findings = take piece.result
+    first = @roster.add(take findings.sheet, piece.lines_before)
     @comparisons += findings.comparisons
-    sheet = @roster.add(take findings.sheet, piece.lines_before)
-    for stranger in take findings.medium { strangers.push((sheet, stranger)) }
+    @admit_small(known, first, findings.small)
+    for stranger in take findings.medium { strangers.push((first.plus(stranger.index), stranger)) }
     for (index, table) in take findings.large {
-      @large_seats.push(Seat { sheet, index })
+      @large_seats.push(first.plus(index))
       @large.push(table)
     }
   }
@@ -133,18 +135,21 @@ fn Census.admit(edit self, take batch: List<Piece<Findings>>) {
   @admit_medium(strangers)
 }
 
-// The strangers have already been compared with the first `known` classes.
-simd fn admit_small(edit shelf: Shelf<SmallClass>, known: Int, edit findings: Findings) {
+// The strangers have already been compared with the first `known` classes. `first` is the seat of
+// their piece's first table.
+simd fn Intake.admit_small(edit self, known: Int, first: Seat, strangers: [SmallStranger]) {
   simd512.enable()
-  for stranger in findings.small { shelf.prefetch_slot(stranger.coloring.fingerprint) }
-  for stranger in findings.small {
-    found = shelf.find(stranger.coloring.fingerprint, known, edit findings.comparisons, class => {
+  edit shelf = @catalog.small
+  for stranger in strangers { shelf.prefetch_slot(stranger.coloring.fingerprint) }
+  for stranger in strangers {
+    found = shelf.find(stranger.coloring.fingerprint, known, edit @comparisons, class => {
       class.find_renaming(stranger.table, stranger.coloring.colors)
     })
 
     (number, names) =
       found else (shelf.add(SmallClass.new(stranger.table, stranger.coloring)), small.identity)
-    findings.sheet.place_packed(stranger.index, class_id(Tier.small, number), names)
+    id = class_id(Tier.small, number)
+    @roster.place_packed(first.plus(stranger.index), id, names, stranger.table.order)
   }
 }
 
@@ -157,16 +162,16 @@ data Newcomers {
 
 data Newcomer { seat: Seat, class: Int, names: Bytes64 }
 
-// Each stranger comes with its sheet's number. Planning a class takes a while, so the buckets are
+// Each stranger comes with its seat. Planning a class takes a while, so the buckets are
 // shared among the cores.
-fn Census.admit_medium(edit self, strangers: [(Int, MediumStranger)]) {
+fn Intake.admit_medium(edit self, strangers: [(Seat, MediumStranger)]) {
   by_fingerprint = buckets.group(strangers.map(((_, stranger)) => stranger.fingerprint))
   for part in take cores.map(by_fingerprint, bucket => classify_bucket(strangers, bucket)) {
     first = @catalog.medium.classes.size
     for member in part.members {
       order = part.classes[member.class].representative.order
       id = class_id(Tier.medium, first + member.class)
-      @roster.sheet(member.seat.sheet).place_bytes(member.seat.index, id, member.names[..order])
+      @roster.place_bytes(member.seat, id, member.names[..order])
     }
 
     @comparisons += part.comparisons
@@ -174,12 +179,11 @@ fn Census.admit_medium(edit self, strangers: [(Int, MediumStranger)]) {
   }
 }
 
-fn classify_bucket(strangers: [(Int, MediumStranger)], bucket: [Int]) -> Newcomers {
+fn classify_bucket(strangers: [(Seat, MediumStranger)], bucket: [Int]) -> Newcomers {
   var found = Newcomers {}, study = Study.new()
   for position in bucket {
-    (sheet, stranger) = strangers[position]
+    (seat, stranger) = strangers[position]
     study.color(stranger.table)
-    seat = Seat { sheet, index: stranger.index }
     var member = Newcomer { seat, class: found.classes.size, names: vectors.lane_numbers }
     for i, class in found.classes {
       found.comparisons += 1
@@ -198,13 +202,13 @@ fn classify_bucket(strangers: [(Int, MediumStranger)], bucket: [Int]) -> Newcome
   found
 }
 
-fn Census.admit_large(edit self) {
+fn Intake.admit_large(edit self) {
   found = classes.classify(@large)
   @comparisons += found.comparisons
   for number, class in found.classes {
     for member in class.members {
       seat = @large_seats[member.position]
-      @roster.sheet(seat.sheet).place(seat.index, class_id(Tier.large, number), member.renaming)
+      @roster.place(seat, class_id(Tier.large, number), member.renaming)
     }
 
     @catalog.large.push((copy @large[class.representative], class.fingerprint))

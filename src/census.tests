@@ -18,9 +18,9 @@ fn take_census(all: [Table], sizes: Sizes) -> Found {
   Fs.files["in"] = all.map(table => table_text(table)).join("\n").into_bytes()
   census = Census.of(Source.open("in", sizes))
   var found = Found { classes: [], fingerprints: [], names: [], comparisons: census.comparisons }
-  for run in census.runs {
+  for i, run in census.listing.runs {
     (representative, fingerprint) = census.catalog.describe(run.class)
-    members = census.roster.members([run])
+    members = census.listing.members(i, i + 1)
     if run.class_size > 0 {
       expect representative == all[members[0].position]
       found.classes.push([])
@@ -29,7 +29,7 @@ fn take_census(all: [Table], sizes: Sizes) -> Found {
 
     for member in members {
       order = census.catalog.order(run.class)
-      names = List.filled_by(order, x => u16(census.roster.name(member, order, x)))
+      names = List.filled_by(order, x => u16(census.listing.roster.name(member, order, x)))
       expect samples.plain_is_renaming(all[member.position], names, representative)
       found.classes[found.classes.size - 1].push(member.position)
       found.names.push(names)

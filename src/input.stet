@@ -11,7 +11,7 @@ import ./vectors { Bytes64, bytes_by, load, look_up, matches }
 // lines[i] is the line that has the first row of the table whose index is i. The tables are sorted
 // into tiers by their order, and each is kept with its index.
 pub data Input {
-  lines: List<Int> = [],
+  lines: List<Size> = [],
   small: List<Small> = [],
   small_indexes: List<Int> = [],
   medium: List<(Int, Medium)> = [],

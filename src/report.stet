@@ -3,8 +3,10 @@
 import cores
 import io
 import ./census { Census }
+import ./listing { Run }
 import ./pen { Pen, digit_count }
-import ./roster { Member, Roster, Run, max_packed_order }
+import ./roster { Member, Roster }
+import ./sheets { max_packed_order }
 import ./tables { Order, Table }
 
 // The report of runs[start..end], which takes at most `size` bytes.
@@ -26,20 +28,20 @@ pub fn write(census: Census) {
 fn summary(census: Census) -> Text {
   class_count = census.catalog.size().with_noun("class", "classes")
   comparisons = census.comparisons.with_noun("direct comparison", "direct comparisons")
-  "{count_tables(census.roster.size)} in {class_count}, after {comparisons}\n"
+  "{count_tables(census.listing.roster.size())} in {class_count}, after {comparisons}\n"
 }
 
 fn count_tables(count: Int) -> Text { count.with_noun("table", "tables") }
 
 fn pages(census: Census) -> List<Page> {
   // No number has more digits than the last line's, and commas don't double a count's.
-  member_words = "  table  (line ):\n".size + 2 * digit_count(census.roster.last_line)
+  member_words = "  table  (line ):\n".size + 2 * digit_count(census.listing.roster.last_line())
   heading = "\nclass :  tables of order , fingerprint \n".size
     + 16
     + 5
-    + 3 * digit_count(census.roster.size)
+    + 3 * digit_count(census.listing.roster.size())
   var all = List<Page>(), start = 0, size = 0, classes_before = 0, class_count = 0
-  for i, run in census.runs {
+  for i, run in census.listing.runs {
     order = census.catalog.order(run.class)
     width = digit_count(order - 1)
     size += run.size * (member_words + order * (3 + 2 * width))
@@ -48,7 +50,7 @@ fn pages(census: Census) -> List<Page> {
       size += heading + order * (4 + order * (1 + width))
     }
 
-    if size >= page_size or i + 1 == census.runs.size {
+    if size >= page_size or i + 1 == census.listing.runs.size {
       all.push(Page { start, end: i + 1, classes_before, size })
       (start, size, classes_before) = (i + 1, 0, class_count)
     }
@@ -58,8 +60,8 @@ fn pages(census: Census) -> List<Page> {
 }
 
 fn page_text(census: Census, page: Page) -> List<u8> {
-  runs = census.runs[page.start..page.end]
-  members = census.roster.members(runs)
+  runs = census.listing.runs[page.start..page.end]
+  members = census.listing.members(page.start, page.end)
   var text = Pen.new(page.size), number = page.classes_before, at = 0
   for run in runs {
     if run.class_size > 0 {
@@ -68,7 +70,10 @@ fn page_text(census: Census, page: Page) -> List<u8> {
     }
 
     order = census.catalog.order(run.class)
-    for member in members[at..at + run.size] { add_member(edit text, census.roster, member, order) }
+    for member in members[at..at + run.size] {
+      add_member(edit text, census.listing.roster, member, order)
+    }
+
     at += run.size
   }
 

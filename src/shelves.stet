@@ -13,6 +13,8 @@ pub fn Shelf.new<T>() -> Shelf<T> { Shelf { classes: [], slots: List.filled(16, 
 
 // Returns the class's number.
 pub inline fn Shelf.add<T: Fingerprinted>(edit self, take class: T) -> Int {
+  claim result == old @classes.size and identical(@classes, old @classes + [class])
+
   if 2 * @classes.size >= @slots.size { @grow() }
   @classes.push(class)
   @file(@classes.size - 1)
@@ -48,6 +50,12 @@ pub inline fn Shelf.find<T: Fingerprinted, R>(
   edit comparisons: Int,
   compare: fn(T) -> R?,
 ) -> (Int, R)? {
+  claim if result is some((number, found)) {
+    0 <= number < @classes.size
+      and compare(@classes[number]) is some(same)
+      and identical(found, same)
+  }
+
   var at = @first_slot(fingerprint)
   while @slots[at] != 0 {
     slot = @slots[at]

@@ -103,12 +103,24 @@ pub spec fn name(names: PerElement, x: Int) -> u8 {
   u8.wrap(names >> (8 * x))
 }
 
+// Whether the names are a renaming by the textbook, and leave the padding alone.
+pub spec fn renames(from: Small, names: PerElement, to: Table) -> Bool {
+  opaque
+
+  claim if result { turns_into(from.table(), renaming(names, from.order), to) }
+  claim if result {
+    every x in 0..8 { name(names, x) < 8 }
+  }
+
+  turns_into(from.table(), renaming(names, from.order), to)
+    and every x in Int(from.order)..8 { name(names, x) == x }
+}
+
 // Every renaming that the search proposes has to get past this, so no hash can merge two classes.
 pub inline fn is_renaming(from: Small, names: PerElement, to: Small) -> Bool {
-  claim result
-    == (turns_into(from.table(), renaming(names, from.order), to.table())
-      and every x in Int(from.order)..8 { name(names, x) == x })
+  claim result == renames(from, names, to.table())
 
+  proof unfold renames(from, names, to.table())
   proof if from.order == to.order and every x in Int(from.order)..8 { name(names, x) == x } {
     lanes_agree_with_textbook(from, names, to)
   }

@@ -3,9 +3,9 @@
 import masks
 import cpu/simd512
 import ./shelves { Fingerprinted }
-import ./small { PerElement, Small, SmallOrder, by_column, by_row, is_renaming, renaming, times }
+import ./small { PerElement, Small, SmallOrder, by_column, by_row, is_renaming, times }
 import ./small_coloring { SmallColoring, count_in_bytes, is_discrete }
-import ./tables { Table, turns_into }
+import ./tables { Table }
 import ./vectors { Bytes64, bytes_by, look_up, matches }
 
 // The representative's cells are packed two to a byte. `by_color` has its elements in order of
@@ -53,9 +53,7 @@ pub spec fn SmallClass.table(self) -> Table { tables.unpacked(unpack(@packed), 8
 
 // Returns none if the table is a different structure. `colors` are the table's.
 pub inline fn SmallClass.find_renaming(self, table: Small, colors: PerElement) -> PerElement? {
-  claim if result is some(names) {
-    turns_into(table.table(), renaming(names, table.order), @table())
-  }
+  claim if result is some(names) { small.renames(table, names, @table()) }
 
   to = @representative()
   guess = look_up(by_column(@by_color), by_column(places_of(colors))).load_le64(0)
@@ -95,9 +93,7 @@ simd fn search(
   by_color: PerElement,
   guess: PerElement,
 ) -> PerElement? {
-  claim if result is some(names) {
-    turns_into(from.table(), renaming(names, from.order), to.table())
-  }
+  claim if result is some(names) { small.renames(from, names, to.table()) }
 
   simd512.enable()
 
