@@ -7,28 +7,130 @@ import ./tables { Order, Table }
 
 pub type Tier = small | medium | large
 
+// The table that started a class, and so is its representative.
+pub data Founder { position: Int, table: Table }
+
+// Each class's founder, by the class's id.
+pub type Founders = SpecMap<Int, Founder>
+
 // A large class is its representative and fingerprint.
-pub data Catalog { small: Shelf<SmallClass>, medium: Shelf<MediumClass>, large: List<(Table, u64)> }
+pub type Catalog {
+  pub readonly small: Shelf<SmallClass>,
+  pub readonly medium: Shelf<MediumClass>,
+  large: List<(Table, u64)>,
+  pub readonly founders: ProofOnly<Founders>,
+}
+  claim every id: Int {
+    @founders.has(id)
+      == (0 <= id and id / 4 < [@small.classes.size, @medium.classes.size, @large.size, 0][id % 4])
+  }
+  claim every place, class in @small.classes { @founders.get(4 * place)?.table == class.table() }
+  claim every place, class in @medium.classes {
+    @founders.get(4 * place + 1)?.table == class.table()
+  }
+  claim every place, class in @large { @founders.get(4 * place + 2)?.table == class.0 }
 
 pub fn Catalog.new() -> Catalog {
-  Catalog { small: Shelf<SmallClass>(), medium: Shelf<MediumClass>(), large: [] }
+  claim result.founders.is_empty()
+
+  Catalog {
+    small: Shelf<SmallClass>(),
+    medium: Shelf<MediumClass>(),
+    large: [],
+    founders: proof_only(SpecMap<Int, Founder>()),
+  }
 }
 
 // Names a class by its place in its tier, which stays the same as the catalog grows.
-pub inline fn class_id(tier: Tier, place: Int) -> Int { place << 2 | Int(tier) }
+pub inline fn class_id(tier: Tier, place: Int) -> Int { 4 * place + Int(tier) }
+
+// Whether this is the catalog `before` with one more class.
+pub spec fn Catalog.has_added(self, before: Catalog, id: Int, founder: Founder) -> Bool {
+  not before.founders.has(id) and identical(@founders, before.founders.with_entry(id, founder))
+}
+
+// These three return the class's id. `position` is that of its representative in the input.
+pub inline fn Catalog.add_small(edit self, class: SmallClass, _position: Int) -> Int {
+  claim @has_added(old self, result, Founder { position: _position, table: class.table() })
+
+  id = class_id(Tier.small, @small.add(class))
+  @founders =
+    proof_only(@founders.with_entry(id, Founder { position: _position, table: class.table() }))
+  id
+}
+
+pub fn Catalog.add_medium(edit self, take class: MediumClass, _position: Int) -> Int {
+  claim @has_added(old self, result, Founder { position: _position, table: class.table() })
+
+  spec founder = Founder { position: _position, table: class.table() }
+  id = class_id(Tier.medium, @medium.add(class))
+  @founders = proof_only(@founders.with_entry(id, founder))
+  id
+}
+
+pub fn Catalog.add_large(edit self, take table: Table, fingerprint: u64, _position: Int) -> Int {
+  claim @has_added(old self, result, Founder { position: _position, table })
+
+  id = class_id(Tier.large, @large.size)
+  @founders = proof_only(@founders.with_entry(id, Founder { position: _position, table }))
+  @large.push((table, fingerprint))
+  id
+}
+
+// Frees the largest hash table, once nothing more will be looked up.
+pub fn Catalog.close(edit self) {
+  claim identical(@founders, old @founders)
+
+  @small.close()
+}
 
 // Once the catalog is complete, its classes are numbered from 0, a tier at a time.
 pub inline fn Catalog.number_of(self, id: Int) -> Int {
+  claim if @founders.has(id) { result == @number(id) }
+
   (id >> 2) + [0, @first_medium(), @first_large()][id & 3]
+}
+
+pub spec fn Catalog.number(self, id: Int) -> Int {
+  opaque
+
+  claim if @founders.has(id) { 0 <= result < @count() and @id(result) == id }
+
+  (small_count, medium_count) = (@small.classes.size, @medium.classes.size)
+  id / 4
+    + if id % 4 == 0 { 0 } else if id % 4 == 1 { small_count } else { small_count + medium_count }
+}
+
+// The id of the class that has this number.
+pub spec fn Catalog.id(self, number: Int) -> Int {
+  claim if 0 <= number < @count() { @founders.has(result) }
+
+  (small_count, medium_count) = (@small.classes.size, @medium.classes.size)
+  if number < small_count { return 4 * number }
+  if number < small_count + medium_count { return 4 * (number - small_count) + 1 }
+  4 * (number - small_count - medium_count) + 2
+}
+
+pub spec fn Catalog.count(self) -> Int { @small.classes.size + @medium.classes.size + @large.size }
+
+// The representative of the class that has this number.
+pub spec fn Catalog.representative(self, number: Int) -> Table? {
+  @founders.get(@id(number))?.table
 }
 
 inline fn Catalog.first_medium(self) -> Int { @small.classes.size }
 
 inline fn Catalog.first_large(self) -> Int { @first_medium() + @medium.classes.size }
 
-pub fn Catalog.size(self) -> Int { @first_large() + @large.size }
+pub fn Catalog.size(self) -> Int {
+  claim result == @count()
+
+  @first_large() + @large.size
+}
 
 pub fn Catalog.order(self, number: Int) -> Order {
+  claim @representative(number)?.order == result
+
   if @small.classes.get(number) is some(class) { return class.order }
   if @medium.classes.get(number - @first_medium()) is some(class) {
     return class.representative.order
@@ -39,6 +141,8 @@ pub fn Catalog.order(self, number: Int) -> Order {
 
 // Returns a class's representative and fingerprint.
 pub fn Catalog.describe(self, number: Int) -> (Table, u64) {
+  claim @representative(number) == result.0
+
   if @small.classes.get(number) is some(class) {
     return (class.representative().widen(), class.fingerprint())
   }

@@ -60,7 +60,7 @@ pub fn Census.of(take source: Source) -> Census {
     intake.admit(batch)
   }
 
-  intake.catalog.small.close()
+  intake.catalog.close()
   intake.admit_large()
   Intake { catalog, roster, comparisons, .. } = take intake
   listing = Listing.of(roster, catalog.size(), id => catalog.number_of(id))
@@ -139,79 +139,81 @@ fn Intake.admit(edit self, take batch: List<Piece<Findings>>) {
 // their piece's first table.
 simd fn Intake.admit_small(edit self, known: Int, first: Seat, strangers: [SmallStranger]) {
   simd512.enable()
-  edit shelf = @catalog.small
-  for stranger in strangers { shelf.prefetch_slot(stranger.coloring.fingerprint) }
+  for stranger in strangers { @catalog.small.prefetch_slot(stranger.coloring.fingerprint) }
   for stranger in strangers {
-    found = shelf.find(stranger.coloring.fingerprint, known, edit @comparisons, class => {
+    found = @catalog.small.find(stranger.coloring.fingerprint, known, edit @comparisons, class => {
       class.find_renaming(stranger.table, stranger.coloring.colors)
     })
 
-    (number, names) =
-      found else (shelf.add(SmallClass.new(stranger.table, stranger.coloring)), small.identity)
-    id = class_id(Tier.small, number)
-    @roster.place_packed(first.plus(stranger.index), id, names, stranger.table.order)
-  }
-}
-
-// The new classes in one bucket. A member's `class` is a position among them.
-data Newcomers {
-  classes: List<MediumClass> = [],
-  members: List<Newcomer> = [],
-  comparisons: Int = 0,
-}
-
-data Newcomer { seat: Seat, class: Int, names: Bytes64 }
-
-// Each stranger comes with its seat. Planning a class takes a while, so the buckets are
-// shared among the cores.
-fn Intake.admit_medium(edit self, strangers: [(Seat, MediumStranger)]) {
-  by_fingerprint = buckets.group(strangers.map(((_, stranger)) => stranger.fingerprint))
-  for part in take cores.map(by_fingerprint, bucket => classify_bucket(strangers, bucket)) {
-    first = @catalog.medium.classes.size
-    for member in part.members {
-      order = part.classes[member.class].representative.order
-      id = class_id(Tier.medium, first + member.class)
-      @roster.place_bytes(member.seat, id, member.names[..order])
+    seat = first.plus(stranger.index)
+    (id, names) = if found is some((number, names)) {
+      (class_id(Tier.small, number), names)
+    } else {
+      (
+        @catalog.add_small(SmallClass.new(stranger.table, stranger.coloring), seat.position),
+        small.identity,
+      )
     }
 
-    @comparisons += part.comparisons
-    for class in take part.classes { _ = @catalog.medium.add(class) }
+    @roster.place_packed(seat, id, names, stranger.table.order)
   }
 }
 
-fn classify_bucket(strangers: [(Seat, MediumStranger)], bucket: [Int]) -> Newcomers {
-  var found = Newcomers {}, study = Study.new()
-  for position in bucket {
-    (seat, stranger) = strangers[position]
+// A new class, whose first member is its representative.
+data NewClass { class: MediumClass, members: List<Newcomer> }
+
+data Newcomer { seat: Seat, names: Bytes64 }
+
+// Each stranger comes with its seat. Planning a class takes a while, so the buckets are shared
+// among the cores.
+fn Intake.admit_medium(edit self, strangers: [(Seat, MediumStranger)]) {
+  by_fingerprint = buckets.group(strangers.map(((_, stranger)) => stranger.fingerprint))
+  for (found, comparisons) in take cores.map(
+    by_fingerprint,
+    bucket => classify_bucket(strangers, bucket),
+  ) {
+    @comparisons += comparisons
+    for new in take found {
+      order = new.class.representative.order
+      id = @catalog.add_medium(take new.class, new.members[0].seat.position)
+      for member in new.members { @roster.place_bytes(member.seat, id, member.names[..order]) }
+    }
+  }
+}
+
+// Returns the bucket's classes, and how many comparisons it took.
+fn classify_bucket(strangers: [(Seat, MediumStranger)], bucket: [Int]) -> (List<NewClass>, Int) {
+  var found = List<NewClass>(), comparisons = 0, study = Study.new()
+  for at in bucket {
+    (seat, stranger) = strangers[at]
     study.color(stranger.table)
-    var member = Newcomer { seat, class: found.classes.size, names: vectors.lane_numbers }
-    for i, class in found.classes {
-      found.comparisons += 1
-      member.names = class.find_renaming(stranger.table, study) else continue
-      member.class = i
+    var is_placed = false
+    for i in 0..found.size {
+      comparisons += 1
+      names = found[i].class.find_renaming(stranger.table, study) else continue
+      found[i].members.push(Newcomer { seat, names })
+      is_placed = true
       break
     }
 
-    if member.class == found.classes.size {
-      found.classes.push(MediumClass.new(stranger.table, study))
+    if not is_placed {
+      itself = Newcomer { seat, names: vectors.lane_numbers }
+      found.push(NewClass { class: MediumClass.new(stranger.table, study), members: [itself] })
     }
-
-    found.members.push(member)
   }
 
-  found
+  (found, comparisons)
 }
 
 fn Intake.admit_large(edit self) {
   found = classes.classify(@large)
   @comparisons += found.comparisons
-  for number, class in found.classes {
+  for class in found.classes {
+    founder = @large_seats[class.representative]
+    id = @catalog.add_large(@large[class.representative], class.fingerprint, founder.position)
     for member in class.members {
-      seat = @large_seats[member.position]
-      @roster.place(seat, class_id(Tier.large, number), member.renaming)
+      @roster.place(@large_seats[member.position], id, member.renaming)
     }
-
-    @catalog.large.push((copy @large[class.representative], class.fingerprint))
   }
 
   @large = []

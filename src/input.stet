@@ -8,26 +8,73 @@ import ./tables { Element, Order, Table }
 import ./tokens { Lexer, comment_line, end_of_line, other_word }
 import ./vectors { Bytes64, bytes_by, load, look_up, matches }
 
-// lines[i] is the line that has the first row of the table whose index is i. The tables are sorted
-// into tiers by their order, and each is kept with its index.
-pub data Input {
-  lines: List<Size> = [],
-  small: List<Small> = [],
-  small_indexes: List<Int> = [],
-  medium: List<(Int, Medium)> = [],
-  large: List<(Int, Table)> = [],
+// lines[i] is the line that has the first row of tables[i]. The tables are sorted into tiers by
+// their order, and each is kept with its index.
+pub type Input {
+  pub readonly tables: ProofOnly<List<Table>> = proof_only([]),
+  pub readonly lines: List<Size> = [],
+  pub readonly small: List<Small> = [],
+  pub readonly small_indexes: List<Int> = [],
+  pub readonly medium: List<(Int, Medium)> = [],
+  pub readonly large: List<(Int, Table)> = [],
 }
+  claim @lines.size == @tables.size and @small.size == @small_indexes.size
+  claim every i, table in @small { @tables.get(@small_indexes[i]) == table.table() }
+  claim every entry in @medium { @tables.get(entry.0) == entry.1.table() }
+  claim every entry in @large { @tables.get(entry.0) == entry.1 }
+  claim is_rising(@small_indexes) and is_rising(indexes(@medium)) and is_rising(indexes(@large))
 
-fn Input.add(edit self, line: Int, take table: Table) {
-  if table.order <= small.max_order {
-    @small_indexes.push(@lines.size)
-    @small.push(Small.of(table))
-  } else if table.order <= medium.max_order {
-    @medium.push((@lines.size, Medium.of(table)))
-  } else {
-    @large.push((@lines.size, table))
+  // Each table is in exactly one tier.
+  claim every index: Int {
+    @small_indexes.count_of(index)
+        + indexes(@medium).count_of(index)
+        + indexes(@large).count_of(index)
+      == Int(0 <= index < @tables.size)
   }
 
+pub spec fn indexes<T: Exact>(entries: [(Int, T)]) -> [Int] { entries.map(entry => entry.0) }
+
+pub spec fn is_rising(numbers: [Int]) -> Bool {
+  every j in 0..numbers.size {
+    every i in 0..j { numbers[i] < numbers[j] }
+  }
+}
+
+pub fn Input.new() -> Input {
+  claim result.tables == []
+
+  Input {}
+}
+
+// Whether this is the input `before` with one more table.
+spec fn Input.has_added(self, before: Input, line: Int, table: Table) -> Bool {
+  @tables == before.tables + [table] and @lines == before.lines + [line]
+}
+
+fn Input.add(edit self, line: Size, take table: Table) {
+  claim @has_added(old self, line, table)
+
+  if table.order <= small.max_order { return @add_small(line, Small.of(table)) }
+  if table.order <= medium.max_order { return @add_medium(line, Medium.of(table)) }
+  @tables = proof_only(@tables + [table])
+  @large.push((@lines.size, table))
+  @lines.push(line)
+}
+
+inline fn Input.add_small(edit self, line: Size, table: Small) {
+  claim @has_added(old self, line, table.table())
+
+  @tables = proof_only(@tables + [table.table()])
+  @small.push(table)
+  @small_indexes.push(@lines.size)
+  @lines.push(line)
+}
+
+inline fn Input.add_medium(edit self, line: Size, take table: Medium) {
+  claim @has_added(old self, line, table.table())
+
+  @tables = proof_only(@tables + [table.table()])
+  @medium.push((@lines.size, table))
   @lines.push(line)
 }
 
@@ -174,13 +221,11 @@ simd fn Input.add_whole_tables(
     blank_line = at + order * (order + 1)
     if blank_line >= end or all[blank_line] != end_of_line { break }
     if order <= small.max_order {
-      @small.push(whole_small(all[at..], order) else break)
-      @small_indexes.push(@lines.size)
+      @add_small(line + 1, whole_small(all[at..], order) else break)
     } else {
-      @medium.push((@lines.size, whole_medium(all[at..], order) else break))
+      @add_medium(line + 1, whole_medium(all[at..], order) else break)
     }
 
-    @lines.push(line + 1)
     at = blank_line + 1
     line += order + 1
   }

@@ -120,7 +120,7 @@ fn read_piece(file: io.File, size: Int, from: Int, sizes: Sizes) -> (Int, Input)
   edit probe = buffer[..sizes.read.ceil_div(16)]
   var at = 0
   if from > 0 {
-    at = find_break(file, size, from, to, edit probe) else return (0, Input {})
+    at = find_break(file, size, from, to, edit probe) else return (0, Input.new())
   }
 
   end = find_break(file, size, to, size, edit probe) else size

@@ -22,7 +22,11 @@ pub inline fn Shelf.add<T: Fingerprinted>(edit self, take class: T) -> Int {
 }
 
 // Frees the hash table, once nothing more will be looked up.
-pub fn Shelf.close<T>(edit self) { @slots = [] }
+pub fn Shelf.close<T>(edit self) {
+  claim identical(@classes, old @classes)
+
+  @slots = []
+}
 
 // Filing the classes in order means that a probe meets those of one fingerprint in order too.
 fn Shelf.grow<T: Fingerprinted>(edit self) {
