@@ -1,4 +1,5 @@
 // Groups tables by fingerprint, in one flat hash table with linear probing.
+import ./input
 
 // The positions of the tables that have one fingerprint, in rising order.
 pub type Bucket = List<Int>
@@ -16,6 +17,7 @@ pub spec fn times_grouped(buckets: [Bucket], wanted: Int) -> Int {
 pub fn group(fingerprints: [u64]) -> List<Bucket> {
   // Each position is in exactly one bucket.
   claim every wanted in 0..fingerprints.size { times_grouped(result, wanted) == 1 }
+  claim every bucket in result { is_rising(bucket) }
 
   // Over half of the slots stay empty, so a probe soon reaches one, and the table never grows.
   slot_count = 2 << fingerprints.size.bit_width()
@@ -24,6 +26,10 @@ pub fn group(fingerprints: [u64]) -> List<Bucket> {
   for position, fingerprint in fingerprints {
     invariant every wanted in 0..fingerprints.size {
       times_grouped(buckets, wanted) == Int(wanted < position)
+    }
+
+    invariant every bucket in buckets {
+      is_rising(bucket) and every earlier in bucket { earlier < position }
     }
 
     edit slot = slots[find_slot(slots, fingerprint)]
@@ -50,4 +56,10 @@ fn find_slot(slots: [Slot], fingerprint: u64) -> Int {
   }
 
   at
+}
+
+pub spec fn is_rising(numbers: [Int]) -> Bool {
+  every j in 0..numbers.size {
+    every i in 0..j { numbers[i] < numbers[j] }
+  }
 }

@@ -1,9 +1,14 @@
 // The classes that have been found. Tables of different sizes are stored and compared in different
 // ways, so each tier of sizes has its own list.
+import ./medium { Medium }
+import ./medium_coloring { Study }
 import ./medium_search { MediumClass }
 import ./shelves { Shelf }
+import ./small { PerElement, Small }
+import ./small_coloring { SmallColoring }
 import ./small_search { SmallClass }
-import ./tables { Order, Table }
+import ./tables { Order, Table, turns_into }
+import ./vectors { Bytes64 }
 
 pub type Tier = small | medium | large
 
@@ -43,6 +48,46 @@ pub fn Catalog.new() -> Catalog {
 
 // Names a class by its place in its tier, which stays the same as the catalog grows.
 pub inline fn class_id(tier: Tier, place: Int) -> Int { 4 * place + Int(tier) }
+
+// Returns the id of the table's class, and its renaming. The first `known` classes aren't tried.
+pub inline fn Catalog.find_small(
+  self,
+  table: Small,
+  coloring: SmallColoring,
+  known: Int,
+  edit comparisons: Int,
+) -> (Int, PerElement)? {
+  claim if result is some((id, names)) {
+    @founders.get(id) is some(founder) and small.renames(table, names, founder.table)
+  }
+
+  (place, names) = try @small.find(coloring.fingerprint, known, edit comparisons, class => {
+    class.find_renaming(table, coloring.colors)
+  })
+
+  (class_id(Tier.small, place), names)
+}
+
+// The same for a medium table, whose study this is.
+pub fn Catalog.find_medium(
+  self,
+  table: Medium,
+  study: Study,
+  edit comparisons: Int,
+) -> (Int, Bytes64)? {
+  claim if result is some((id, names)) {
+    @founders.get(id) is some(founder)
+      and turns_into(table.table(), medium.renaming(names, table.order), founder.table)
+  }
+
+  (place, names) = try @medium.find(
+    study.fingerprint,
+    0,
+    edit comparisons,
+    class => class.find_renaming(table, study),
+  )
+  (class_id(Tier.medium, place), names)
+}
 
 // Whether this is the catalog `before` with one more class.
 pub spec fn Catalog.has_added(self, before: Catalog, id: Int, founder: Founder) -> Bool {

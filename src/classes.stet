@@ -1,6 +1,7 @@
 // Sorts tables into classes. Only tables with the same fingerprint are ever compared.
 import parallel
 import ./buckets
+import ./input
 import ./coloring { Coloring }
 import ./search { Goal }
 import ./tables { Renaming, Table, turns_into }
@@ -15,11 +16,14 @@ pub data Class { representative: Int, fingerprint: u64, members: List<Member> }
 // `comparisons` is how many times a table was compared with a representative.
 pub data Classification { classes: List<Class>, comparisons: Int }
 
-pub spec fn renames_every_member(all: [Table], class: Class) -> Bool {
-  0 <= class.representative < all.size and every member in class.members {
-    0 <= member.position < all.size
-      and turns_into(all[member.position], member.renaming, all[class.representative])
-  }
+// The representative is the first member, and every member has a renaming into it.
+pub spec fn is_valid_class(all: [Table], class: Class) -> Bool {
+  0 <= class.representative
+    and class.members.first()?.position == class.representative
+    and every member in class.members {
+      class.representative <= member.position < all.size
+        and turns_into(all[member.position], member.renaming, all[class.representative])
+    }
 }
 
 pub spec fn times_listed(classes: [Class], wanted: Int) -> Int {
@@ -28,7 +32,7 @@ pub spec fn times_listed(classes: [Class], wanted: Int) -> Int {
 
 // Returns the classes in the order of their representatives.
 pub fn classify(all: [Table]) -> Classification {
-  claim every class in result.classes { renames_every_member(all, class) }
+  claim every class in result.classes { is_valid_class(all, class) }
 
   // No table is lost, or listed twice.
   claim every wanted in 0..all.size { times_listed(result.classes, wanted) == 1 }
@@ -52,14 +56,18 @@ pub fn classify(all: [Table]) -> Classification {
 }
 
 fn classify_bucket(all: [Table], colorings: [Coloring], bucket: [Int]) -> Classification {
-  claim every class in result.classes { renames_every_member(all, class) }
+  proved require buckets.is_rising(bucket)
+  claim every class in result.classes { is_valid_class(all, class) }
   claim every wanted in 0..all.size {
     times_listed(result.classes, wanted) == bucket.count(position => position == wanted)
   }
 
   // goals[i] is what the search has learned about the representative of classes[i].
   var classes = List<Class>(), goals = List<Goal>(), comparisons = 0
-  for position in bucket {
+  for done, position in bucket {
+    invariant every class in classes { is_valid_class(all, class) }
+    invariant every class in classes { done > 0 and class.representative <= bucket[done - 1] }
+
     table = all[position]
     coloring = colorings[position]
     var is_placed = false

@@ -7,6 +7,7 @@ import ./small { Small, SmallOrder }
 import ./tables { Element, Order, Table }
 import ./tokens { Lexer, comment_line, end_of_line, other_word }
 import ./vectors { Bytes64, bytes_by, load, look_up, matches }
+import ./buckets
 
 // lines[i] is the line that has the first row of tables[i]. The tables are sorted into tiers by
 // their order, and each is kept with its index.
@@ -22,7 +23,9 @@ pub type Input {
   claim every i, table in @small { @tables.get(@small_indexes[i]) == table.table() }
   claim every entry in @medium { @tables.get(entry.0) == entry.1.table() }
   claim every entry in @large { @tables.get(entry.0) == entry.1 }
-  claim is_rising(@small_indexes) and is_rising(indexes(@medium)) and is_rising(indexes(@large))
+  claim buckets.is_rising(@small_indexes)
+    and buckets.is_rising(indexes(@medium))
+    and buckets.is_rising(indexes(@large))
 
   // Each table is in exactly one tier.
   claim every index: Int {
@@ -33,12 +36,6 @@ pub type Input {
   }
 
 pub spec fn indexes<T: Exact>(entries: [(Int, T)]) -> [Int] { entries.map(entry => entry.0) }
-
-pub spec fn is_rising(numbers: [Int]) -> Bool {
-  every j in 0..numbers.size {
-    every i in 0..j { numbers[i] < numbers[j] }
-  }
-}
 
 pub fn Input.new() -> Input {
   claim result.tables == []

@@ -8,7 +8,9 @@ import ./input { Input, Mistake, Parser }
 pub data Sizes { piece: Int = 1 << 18, read: Int = 1 << 15, most_pieces_in_batch: Int = 64 }
 
 // The line numbers in the piece's Input need `lines_before` added.
-pub data Piece<R> { lines_before: Int, result: R }
+pub data Piece<R> { lines_before: Size, input: ProofOnly<Input>, result: R }
+
+inline fn for_proofs(input: Input) -> ProofOnly<Input> { proof_only(input) }
 
 // `at` is where the next piece starts to look for its first table.
 type FileSource { file: io.File, size: Int, at: Int = 0, line_count: Int = 0 }
@@ -43,13 +45,21 @@ pub inline fn Source.next_batch<R: Copy + Owned>(
   edit self,
   work: concurrent fn(Input) -> R,
 ) -> List<Piece<R>>? {
+  claim if succeeds and result is some(batch) {
+    every piece in batch { identical(piece.result, work(piece.input)) }
+  }
+
   @pieces_in_batch = min(2 * @pieces_in_batch, @sizes.most_pieces_in_batch)
   match edit @origin {
     :file(source) => source.next_batch(@sizes, @pieces_in_batch, work)
     :stream(source) => {
       if source.has_ended { return none }
       inputs = source.read_pieces(@sizes, @pieces_in_batch)
-      cores.map(inputs, input => Piece { lines_before: 0, result: work(input) })
+      cores.map(inputs, input => Piece {
+        lines_before: 0,
+        input: for_proofs(input),
+        result: work(input),
+      })
     }
   }
 }
@@ -76,7 +86,7 @@ fn StreamSource.read_pieces(edit self, sizes: Sizes, count: Int) -> List<Input> 
 }
 
 // A piece can't know its line numbers until those before it are counted, so it can't fail with one.
-type Outcome<R> = done(line_count: Int, result: R) | refused(Mistake)
+type Outcome<R> = done(line_count: Int, input: ProofOnly<Input>, result: R) | refused(Mistake)
 
 inline fn FileSource.next_batch<R: Copy + Owned>(
   edit self,
@@ -84,6 +94,10 @@ inline fn FileSource.next_batch<R: Copy + Owned>(
   most_pieces: Int,
   work: concurrent fn(Input) -> R,
 ) -> List<Piece<R>>? {
+  claim if succeeds and result is some(batch) {
+    every piece in batch { identical(piece.result, work(piece.input)) }
+  }
+
   if @at >= @size { return none }
   count = min(most_pieces, (@size - @at).ceil_div(sizes.piece))
   starts = List.filled_by(count, i => @at + i * sizes.piece)
@@ -95,15 +109,21 @@ inline fn FileSource.next_batch<R: Copy + Owned>(
       return Outcome<R>.refused(mistake)
     }
 
-    :done(line_count, work(input))
+    :done(line_count, for_proofs(input), work(input))
   })
+
+  prove every outcome in outcomes {
+    if outcome is :done(_, input, made) { identical(made, work(input)) }
+  }
 
   var pieces = List<Piece<R>>()
   for outcome in take outcomes {
+    invariant every piece in pieces { identical(piece.result, work(piece.input)) }
+
     match take outcome {
       :refused(mistake) => fail Mistake { ..mistake, line: @line_count + mistake.line }
-      :done(line_count, result) => {
-        pieces.push(Piece { lines_before: @line_count, result })
+      :done(line_count, input, result) => {
+        pieces.push(Piece { lines_before: @line_count, input, result })
         @line_count += line_count
       }
     }

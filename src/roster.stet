@@ -101,7 +101,7 @@ pub spec fn Roster.has_placed(
     and @lines == before.lines
 }
 
-// These three are as for a Sheet.
+// These two are as for a Sheet.
 pub inline fn Roster.place_packed(
   edit self,
   seat: Seat,
@@ -115,14 +115,6 @@ pub inline fn Roster.place_packed(
   @sheets[seat.sheet].place_packed(seat.position - @starts[seat.sheet], class, names, order)
   @links = proof_only(@links.with_item_at(seat.position, class))
   @renamings = proof_only(@renamings.with_item_at(seat.position, small.renaming(names, order)))
-}
-
-pub fn Roster.place_bytes(edit self, seat: Seat, class: Int, names: [u8]) {
-  claim @has_placed(old self, seat.position, class, names.map(name => Element(name)))
-
-  @sheets[seat.sheet].place_bytes(seat.position - @starts[seat.sheet], class, names)
-  @links = proof_only(@links.with_item_at(seat.position, class))
-  @renamings = proof_only(@renamings.with_item_at(seat.position, names.map(name => Element(name))))
 }
 
 pub fn Roster.place(edit self, seat: Seat, class: Int, names: [Element]) {

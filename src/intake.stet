@@ -1,0 +1,197 @@
+// Admits the tables that the catalog had no class for, in the input's order.
+part of census
+
+// A census that's being taken. The tables that are waiting for a class are just those in its
+// queues.
+type Intake {
+  ledger: Ledger,
+  comparisons: Int = 0,
+
+  // Medium strangers wait until the end of their batch. Large tables are held until the end of the
+  // input, since one of them can keep a core busy for a whole batch.
+  medium: List<MediumStranger> = [],
+  medium_seats: List<Seat> = [],
+  large: List<Table> = [],
+  large_seats: List<Seat> = [],
+}
+  claim @ledger.has_queue(@medium_seats, tables_of(@medium))
+    and @ledger.has_queue(@large_seats, @large)
+  claim every position: Int {
+    @ledger.waiting(position)
+      == times_seated(@medium_seats, position) + times_seated(@large_seats, position)
+  }
+
+spec fn tables_of(strangers: [MediumStranger]) -> [Table] {
+  strangers.map(stranger => stranger.table.table())
+}
+
+fn Intake.new() -> Intake {
+  claim result.ledger.tables == [] and result.medium == []
+
+  Intake { ledger: Ledger.new() }
+}
+
+fn Intake.admit(edit self, take batch: List<Piece<Findings>>) {
+  proved require every piece in batch { identical(piece.result.founders, @ledger.catalog.founders) }
+  claim @ledger.tables == old @ledger.tables + batch.flat_map(piece => piece.result.tables)
+  claim @medium == []
+
+  known = @ledger.catalog.small.classes.size
+  for done, piece in take batch {
+    invariant keeps(@ledger.catalog.founders, old @ledger.catalog.founders)
+    invariant @ledger.tables
+      == old @ledger.tables + (old batch)[..done].flat_map(earlier => earlier.result.tables)
+
+    @admit_piece(take piece.result, piece.lines_before, known)
+  }
+
+  @admit_medium()
+}
+
+// The piece's small strangers have already been compared with the first `known` classes.
+fn Intake.admit_piece(edit self, take findings: Findings, lines_before: Size, known: Int) {
+  proved require keeps(@ledger.catalog.founders, findings.founders)
+  claim keeps(@ledger.catalog.founders, old @ledger.catalog.founders)
+  claim @ledger.tables == old @ledger.tables + findings.tables
+  claim @ledger.roster.lines
+    == old @ledger.roster.lines + findings.sheet.lines.map(line => lines_before + line)
+
+  spec given = findings
+  Findings {
+    tables,
+    sheet,
+    comparisons,
+    small: small_strangers,
+    medium: medium_strangers,
+    large,
+    ..,
+  } = take findings
+
+  first = @ledger.add_sheet(sheet, lines_before, tables)
+  spec added = @ledger
+  prove every position: Int {
+    added.waiting(position)
+      == (old @ledger).waiting(position)
+        + (if position < first.position {
+          0
+        } else {
+          waiting(given.sheet.renamings, position - first.position)
+        })
+  }
+
+  prove every entry in small_strangers { waiting(given.sheet.renamings, entry.0) == 1 } by {
+    prove indexes(small_strangers).count_of(entry.0) >= 1
+  }
+
+  @comparisons += comparisons + admit_small(edit @ledger, known, first, small_strangers)
+  enqueue(edit @medium_seats, edit @medium, first, medium_strangers)
+  enqueue(edit @large_seats, edit @large, first, large)
+}
+
+fn enqueue<T>(
+  edit seats: List<Seat>,
+  edit queue: List<T>,
+  first: Seat,
+  take entries: List<(Int, T)>,
+) {
+  claim seats.size == old seats.size + entries.size and seats[..old seats.size] == old seats
+  claim every k, entry in entries {
+    seats[old seats.size + k].position == first.position + entry.0
+  }
+
+  claim every position: Int {
+    times_seated(seats, position)
+      == times_seated(old seats, position) + indexes(entries).count_of(position - first.position)
+  }
+
+  claim identical(queue, old queue + entries.map(entry => entry.1))
+
+  for (index, stranger) in take entries {
+    seats.push(first.plus(index))
+    queue.push(stranger)
+  }
+}
+
+// `first` is the seat of the piece's first table. Returns the count of comparisons.
+simd fn admit_small(
+  edit ledger: Ledger,
+  known: Int,
+  first: Seat,
+  strangers: [(Int, SmallStranger)],
+) -> Int {
+  proved require ledger.is_founded_before(first.position) and is_rising(indexes(strangers))
+  proved require every entry in strangers {
+    entry.0 >= 0
+      and ledger.waiting(first.position + entry.0) == 1
+      and ledger.tables[first.position + entry.0] == entry.1.table.table()
+  }
+
+  claim ledger.follows(old ledger)
+  claim every position: Int {
+    ledger.waiting(position)
+      == (old ledger).waiting(position) - indexes(strangers).count_of(position - first.position)
+  }
+
+  simd512.enable()
+  var comparisons = 0
+  for (_, stranger) in strangers {
+    ledger.catalog.small.prefetch_slot(stranger.coloring.fingerprint)
+  }
+
+  for i, (index, stranger) in strangers {
+    invariant ledger.follows(old ledger)
+    invariant ledger.is_founded_before(
+      first.position + if i == 0 { 0 } else { strangers[i - 1].0 + 1 }
+    )
+    invariant every position: Int {
+      ledger.waiting(position)
+        == (old ledger).waiting(position)
+          - indexes(strangers)[..i].count_of(position - first.position)
+    }
+
+    prove indexes(strangers)[..i].count_of(index) == 0
+    prove indexes(strangers)[..i + 1] == indexes(strangers)[..i] + [index]
+    prove i == 0 or indexes(strangers)[i - 1] < indexes(strangers)[i]
+    seat = first.plus(index)
+    if ledger.catalog.find_small(stranger.table, stranger.coloring, known, edit comparisons)
+        is some((id, names)) {
+      ledger.join_small(seat, stranger.table, id, names)
+    } else {
+      ledger.start_small(seat, stranger.table, stranger.coloring)
+    }
+  }
+
+  comparisons
+}
+
+fn Intake.admit_medium(edit self) {
+  claim @ledger.follows(old @ledger) and @medium == []
+
+  found = classify_medium(@medium)
+  prove every seat in @medium_seats { times_seated(@medium_seats, seat.position) >= 1 }
+  @comparisons += found.comparisons
+  @ledger.add_classes(
+    @medium_seats,
+    proof_only(tables_of(@medium)),
+    found.classes,
+    take found.representatives,
+  )
+  (@medium, @medium_seats) = ([], [])
+}
+
+// Classifies the large tables. Returns the ledger, and the count of comparisons.
+fn Intake.finish(take self) -> (Ledger, Int) {
+  proved require @medium == []
+  claim result.0.follows(@ledger)
+    and every position in 0..@ledger.tables.size { result.0.waiting(position) == 0 }
+
+  prove every seat in @large_seats { times_seated(@large_seats, seat.position) >= 1 }
+  Intake { ledger: given, comparisons, large, large_seats, .. } = take self
+  var ledger = given
+  ledger.close()
+  found = classes.classify(large)
+  representatives =
+    found.classes.map(class => Representative.large(large[class.representative], class.fingerprint))
+  ledger.add_classes(large_seats, proof_only(large), found.classes, representatives)
+  (ledger, comparisons + found.comparisons)
+}

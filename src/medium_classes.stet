@@ -1,0 +1,99 @@
+// Sorts a batch's medium strangers into new classes, as classes.stet does large tables.
+part of census
+
+// Some new classes, which name their members by their places in a queue.
+data NewClasses {
+  classes: List<Class> = [],
+  representatives: List<Representative> = [],
+  comparisons: Int = 0,
+}
+
+spec fn NewClasses.are_valid(self, queue: [Table]) -> Bool {
+  @representatives.size == @classes.size and every i, class in @classes {
+    is_valid_class(queue, class) and @representatives[i].table() == queue[class.representative]
+  }
+}
+
+// Planning a class takes a while, so the buckets are shared among the cores.
+fn classify_medium(queue: [MediumStranger]) -> NewClasses {
+  claim result.are_valid(tables_of(queue))
+  claim every wanted in 0..queue.size { times_listed(result.classes, wanted) == 1 }
+
+  by_fingerprint = buckets.group(queue.map(stranger => stranger.fingerprint))
+  parts = cores.map(by_fingerprint, bucket => classify_bucket(queue, bucket))
+  var found = NewClasses {}
+  for done, part in take parts {
+    invariant found.are_valid(tables_of(queue))
+    invariant every wanted in 0..queue.size {
+      times_listed(found.classes, wanted) == buckets.times_grouped(by_fingerprint[..done], wanted)
+    }
+
+    found.comparisons += part.comparisons
+    found.classes.append(take part.classes)
+    found.representatives.append(take part.representatives)
+  }
+
+  found
+}
+
+fn classify_bucket(queue: [MediumStranger], bucket: [Int]) -> NewClasses {
+  require bucket.is_sorted()
+  claim result.are_valid(tables_of(queue))
+  claim every wanted in 0..queue.size {
+    times_listed(result.classes, wanted) == bucket.count(position => position == wanted)
+  }
+
+  var classes = List<Class>(), goals = List<MediumClass>(), comparisons = 0, study = Study.new()
+  for done, position in bucket {
+    invariant goals.size == classes.size
+    invariant every i, class in classes {
+      is_valid_class(tables_of(queue), class)
+        and goals[i].table() == tables_of(queue)[class.representative]
+    }
+
+    invariant every class in classes { done > 0 and class.representative <= bucket[done - 1] }
+    invariant every wanted in 0..queue.size {
+      times_listed(classes, wanted) == bucket[..done].count(earlier => earlier == wanted)
+    }
+
+    table = queue[position].table
+    study.color(table)
+    if first_match(goals, table, study, edit comparisons) is some((i, renaming)) {
+      classes[i].members.push(Member { position, renaming })
+    } else {
+      itself = Member { position, renaming: tables.identity(table.order) }
+      classes.push(Class {
+        representative: position,
+        fingerprint: study.fingerprint,
+        members: [itself],
+      })
+
+      goals.push(MediumClass.new(table, study))
+    }
+  }
+
+  var representatives = List<Representative>()
+  for goal in take goals { representatives.push(:medium(goal)) }
+  NewClasses { classes, representatives, comparisons }
+}
+
+fn first_match(
+  goals: [MediumClass],
+  table: Medium,
+  study: Study,
+  edit comparisons: Int,
+) -> (Int, tables.Renaming)? {
+  claim if result is some((i, names)) {
+    0 <= i < goals.size and tables.turns_into(table.table(), names, goals[i].table())
+  }
+
+  for i, goal in goals {
+    comparisons += 1
+    names = goal.find_renaming(table, study) else continue
+    renaming = names[..table.order].map(name => Element(name))
+    prove renaming == medium.renaming(names, table.order)
+    return (i, renaming)
+  }
+
+  none
+}
