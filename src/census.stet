@@ -14,33 +14,116 @@ import ./input { Input, indexes }
 import ./ledger as ledgers {
   Ledger, Representative, fits, keeps, renames_placed, times_seated, waiting,
 }
-import ./listing { Listing }
+import ./listing { Listing, first_of }
 import ./medium { Medium }
 import ./medium_coloring { Study }
 import ./medium_search { MediumClass }
-import ./pieces { Piece, Source }
+import ./pieces { Piece, Source, moved_down }
 import ./roster { Seat }
 import ./sheets { Sheet }
 import ./small { Small }
 import ./small_coloring { SmallColoring }
 import ./small_search
-import ./tables { Element, Table }
+import ./tables { Element, Table, turns_into }
 
-// `comparisons` is how many times a table was compared with a representative.
+// `tables` are all that were read, and `comparisons` is how many times one of them was compared
+// with a representative. That each is listed once, and in what order, is claimed of Listing.
 pub type Census {
+  pub readonly tables: ProofOnly<List<Table>>,
   pub readonly catalog: Catalog,
   pub readonly listing: Listing,
   pub readonly comparisons: Int,
 }
+  claim @listing.classes.size == @tables.size
 
-pub fn Census.of(take source: Source) -> Census {
+  // Each table's renaming turns it into the representative of its own class.
+  claim every position, class in @listing.classes {
+    0 <= class < @catalog.count()
+      and @catalog.representative(class) is some(representative)
+      and turns_into(@tables[position], @listing.roster.renamings[position], representative)
+  }
+
+  // Each class's representative is its first member.
+  claim every class in 0..@catalog.count() {
+    @tables.get(first_of(@listing.classes, class)) is some(first)
+      and @catalog.representative(class) == first
+  }
+
+pub fn Census.of(edit source: Source) -> Census {
+  claim if succeeds { source.tables == old source.tables + result.tables }
+  claim if succeeds {
+    source.lines == old source.lines + result.listing.roster.lines
+  }
+
+  claim if succeeds { source.has_ended() }
+
   var intake = Intake.new()
   while take source.next_batch(input => look_up(intake.ledger.catalog, input)) is some(batch) {
+    invariant source.tables == old source.tables + intake.ledger.tables and intake.medium == []
+    invariant source.lines == old source.lines + intake.ledger.roster.lines
+
+    proof flat_map_same(batch, piece => piece.input.tables, batch, piece => piece.result.tables)
+    proof flat_map_same(
+      batch,
+      piece => piece.lines(),
+      batch,
+      piece => moved_down(piece.result.sheet.lines, piece.lines_before),
+    )
     intake.admit(batch)
   }
 
   (ledger, comparisons) = intake.finish()
+  Census.of_ledger(ledger, comparisons)
+}
+
+fn Census.of_ledger(take ledger: Ledger, comparisons: Int) -> Census {
+  proved require every position in 0..ledger.tables.size { ledger.waiting(position) == 0 }
+  claim result.tables == ledger.tables and result.listing.roster.lines == ledger.roster.lines
+
+  spec whole = ledger
+  all = ledger.tables
   (catalog, roster) = ledger.into_parts()
-  listing = Listing.of(roster, catalog.size(), id => catalog.number_of(id))
-  Census { catalog, listing, comparisons }
+  spec numbers = numbered(whole)
+  prove every class in 0..catalog.count() {
+    catalog.founders.get(catalog.id(class)) is some(founder)
+      and first_of(numbers, class) == founder.position
+      and numbers.has(class)
+  } by {
+    founder_is_first(whole, class)
+  }
+
+  prove every position, class in numbers {
+    catalog.representative(class) is some(representative)
+      and turns_into(all[position], roster.renamings[position], representative)
+  } by {
+    unfold fits(
+      all[position],
+      roster.renamings[position],
+      catalog.founders[roster.links[position]].table,
+    )
+  }
+
+  listing = Listing.of(roster, catalog.size(), proof_only(numbers), id => catalog.number_of(id))
+  Census { tables: all, catalog, listing, comparisons }
+}
+
+// The number of each table's class, once they all have one.
+spec fn numbered(ledger: Ledger) -> [Int] {
+  require every position in 0..ledger.tables.size { ledger.waiting(position) == 0 }
+  claim result.size == ledger.tables.size
+  claim every position, id in ledger.roster.links {
+    ledger.catalog.founders.has(id) and result[position] == ledger.catalog.number(id)
+  }
+
+  ledger.roster.links.map(id => ledger.catalog.number(id))
+}
+
+proof fn founder_is_first(ledger: Ledger, class: Int) {
+  require every position in 0..ledger.tables.size { ledger.waiting(position) == 0 }
+  require 0 <= class < ledger.catalog.count()
+  claim ledger.catalog.founders.get(ledger.catalog.id(class)) is some(founder)
+    and first_of(numbered(ledger), class) == founder.position
+    and numbered(ledger).get(founder.position) == class
+
+  prove numbered(ledger)[ledger.catalog.founders[ledger.catalog.id(class)].position] == class
 }

@@ -16,7 +16,8 @@ data Found {
 // Also checks every renaming.
 fn take_census(all: [Table], sizes: Sizes) -> Found {
   Fs.files["in"] = all.map(table => table_text(table)).join("\n").into_bytes()
-  census = Census.of(Source.open("in", sizes))
+  var source = Source.open("in", sizes)
+  census = Census.of(edit source)
   var found = Found { classes: [], fingerprints: [], names: [], comparisons: census.comparisons }
   for i, run in census.listing.runs {
     (representative, fingerprint) = census.catalog.describe(run.class)

@@ -26,7 +26,7 @@ spec fn tables_of(strangers: [MediumStranger]) -> [Table] {
 }
 
 fn Intake.new() -> Intake {
-  claim result.ledger.tables == [] and result.medium == []
+  claim result.ledger.tables == [] and result.ledger.roster.lines == [] and result.medium == []
 
   Intake { ledger: Ledger.new() }
 }
@@ -34,6 +34,9 @@ fn Intake.new() -> Intake {
 fn Intake.admit(edit self, take batch: List<Piece<Findings>>) {
   proved require every piece in batch { identical(piece.result.founders, @ledger.catalog.founders) }
   claim @ledger.tables == old @ledger.tables + batch.flat_map(piece => piece.result.tables)
+  claim @ledger.roster.lines
+    == old @ledger.roster.lines
+      + batch.flat_map(piece => moved_down(piece.result.sheet.lines, piece.lines_before))
   claim @medium == []
 
   known = @ledger.catalog.small.classes.size
@@ -41,6 +44,11 @@ fn Intake.admit(edit self, take batch: List<Piece<Findings>>) {
     invariant keeps(@ledger.catalog.founders, old @ledger.catalog.founders)
     invariant @ledger.tables
       == old @ledger.tables + (old batch)[..done].flat_map(earlier => earlier.result.tables)
+
+    invariant @ledger.roster.lines
+      == old @ledger.roster.lines + (old batch)[..done].flat_map(
+        earlier => moved_down(earlier.result.sheet.lines, earlier.lines_before)
+      )
 
     @admit_piece(take piece.result, piece.lines_before, known)
   }

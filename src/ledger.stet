@@ -97,7 +97,7 @@ pub spec fn Ledger.is_founded_before(self, position: Int) -> Bool {
 }
 
 pub fn Ledger.new() -> Ledger {
-  claim result.tables == []
+  claim result.tables == [] and result.roster.lines == []
 
   Ledger { catalog: Catalog.new(), roster: Roster.new(), tables: proof_only([]) }
 }

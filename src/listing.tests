@@ -39,7 +39,12 @@ test "members come back by class, as they were placed" (seed: u32) {
 
   // The classes are numbered backward, so sorting has to put them in order.
   classes = numbers.keys().reversed()
-  listing = Listing.of(roster, classes.size, placed => classes.size - 1 - numbers[placed >> 40])
+  listing = Listing.of(
+    roster,
+    classes.size,
+    proof_only([]),
+    placed => classes.size - 1 - numbers[placed >> 40],
+  )
   runs = listing.runs
   found = listing.members(0, runs.size).map(member => {
     class = entries[member.position].class

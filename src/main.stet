@@ -22,9 +22,14 @@ fn report_error(exit_code: u8, message: Str) -> u8 {
   io.report(exit_code, "classify: {system.unquoted_line(message)}")
 }
 
+fn take_census(path: Path?) -> Census {
+  var source = Source.open(path, Sizes {})
+  Census.of(edit source)
+}
+
 fn main() -> u8 {
   options = cli.read<Options>("classify") catch e { return cli.report(e) }
-  census = Census.of(Source.open(options.file?.path(), Sizes {})) catch e {
+  census = take_census(options.file?.path()) catch e {
     return match e {
       Mistake(mistake) => report_error(1, mistake.message())
       io.Error(error) => report_error(2, "{error}")

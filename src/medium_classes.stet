@@ -84,7 +84,7 @@ fn first_match(
   edit comparisons: Int,
 ) -> (Int, tables.Renaming)? {
   claim if result is some((i, names)) {
-    0 <= i < goals.size and tables.turns_into(table.table(), names, goals[i].table())
+    0 <= i < goals.size and turns_into(table.table(), names, goals[i].table())
   }
 
   for i, goal in goals {

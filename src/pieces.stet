@@ -3,6 +3,7 @@
 import cores
 import io
 import ./input { Input, Mistake, Parser }
+import ./tables { Table }
 
 // The first two are in bytes. Tests make them small.
 pub data Sizes { piece: Int = 1 << 18, read: Int = 1 << 15, most_pieces_in_batch: Int = 64 }
@@ -17,11 +18,32 @@ type FileSource { file: io.File, size: Int, at: Int = 0, line_count: Int = 0 }
 type StreamSource { reader: io.Reader, parser: Parser, has_ended: Bool = false }
 type Origin = file(FileSource) | stream(StreamSource)
 
-pub type Source { origin: Origin, sizes: Sizes, pieces_in_batch: Int }
+// The lines of the whole input that the piece's tables start on.
+pub spec fn Piece.lines<R>(self) -> [Int] { moved_down(@input.lines, @lines_before) }
+
+pub spec fn moved_down(lines: [Size], count: Size) -> [Int] { lines.map(line => count + line) }
+
+// `tables` are those that have been handed out, and `lines` says where they start.
+pub type Source {
+  origin: Origin,
+  sizes: Sizes,
+  pieces_in_batch: Int = 2,
+  pub readonly tables: ProofOnly<List<Table>> = proof_only([]),
+  pub readonly lines: ProofOnly<List<Int>> = proof_only([]),
+}
+
+pub spec fn Source.has_ended(self) -> Bool {
+  match @origin {
+    :file(source) => source.at >= source.size
+    :stream(source) => source.has_ended
+  }
+}
 
 // Reads standard input if there's no path.
 pub fn Source.open(path: Path?, sizes: Sizes) -> Source {
-  Source { origin: open_origin(path, sizes), sizes, pieces_in_batch: 2 }
+  claim if succeeds { result.tables == [] and result.lines == [] }
+
+  Source { origin: open_origin(path, sizes), sizes }
 }
 
 fn open_origin(path: Path?, sizes: Sizes) -> Origin {
@@ -49,9 +71,19 @@ pub inline fn Source.next_batch<R: Copy + Owned>(
     every piece in batch { identical(piece.result, work(piece.input)) }
   }
 
+  claim if succeeds {
+    @tables == old @tables + (result else []).flat_map(piece => piece.input.tables)
+  }
+
+  claim if succeeds {
+    @lines == old @lines + (result else []).flat_map(piece => piece.lines())
+  }
+
+  claim if succeeds and result is none { @has_ended() }
+
   @pieces_in_batch = min(2 * @pieces_in_batch, @sizes.most_pieces_in_batch)
-  match edit @origin {
-    :file(source) => source.next_batch(@sizes, @pieces_in_batch, work)
+  batch = match edit @origin {
+    :file(source) => try source.next_batch(@sizes, @pieces_in_batch, work)
     :stream(source) => {
       if source.has_ended { return none }
       inputs = source.read_pieces(@sizes, @pieces_in_batch)
@@ -62,6 +94,10 @@ pub inline fn Source.next_batch<R: Copy + Owned>(
       })
     }
   }
+
+  @tables = proof_only(@tables + batch.flat_map(piece => piece.input.tables))
+  @lines = proof_only(@lines + batch.flat_map(piece => piece.lines()))
+  batch
 }
 
 fn StreamSource.read_pieces(edit self, sizes: Sizes, count: Int) -> List<Input> {
@@ -97,6 +133,8 @@ inline fn FileSource.next_batch<R: Copy + Owned>(
   claim if succeeds and result is some(batch) {
     every piece in batch { identical(piece.result, work(piece.input)) }
   }
+
+  claim if succeeds and result is none { @at >= @size }
 
   if @at >= @size { return none }
   count = min(most_pieces, (@size - @at).ceil_div(sizes.piece))

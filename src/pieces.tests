@@ -2,7 +2,6 @@ import random
 import system { FakeDisk }
 import ./plain { plain_parse }
 import ./samples
-import ./tables { Table }
 
 with Fs, Disk, FileInfo, FileControl = FakeDisk.new()
 
@@ -22,7 +21,7 @@ fn read_all(take source: Source) -> List<(Int, Table)> {
 fn open_text(text: [u8], sizes: Sizes, is_stream: Bool) -> Source {
   Fs.files["in"] = copy text
   if not is_stream { return Source.open("in", sizes) }
-  Source { origin: stream_of(io.reader("in")), sizes, pieces_in_batch: 2 }
+  Source { origin: stream_of(io.reader("in")), sizes }
 }
 
 test "however it's cut, the input has the plain reader's tables or mistake" (seed: u32) {
