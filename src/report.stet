@@ -119,10 +119,10 @@ inline fn add_member(edit text: Pen, all: Roster, member: Member, order: Order) 
   text.put_number(member.line)
   text.put("):")
   if order <= max_packed_order {
-    text.put_with(5 * order, (edit names) => {
-      names[..short_renaming.size].copy_from(short_renaming)
-      for x in 0..max_packed_order { names[5 * x + 4] = '0' + u8(all.name(member, order, x)) }
-    })
+    var names = [u8(0); 40]
+    names.copy_from(short_renaming)
+    for x in 0..max_packed_order { names[5 * x + 4] = '0' + u8(all.name(member, order, x)) }
+    text.put_first(5 * order, names)
   } else {
     for x in 0..order {
       text.put(" ")
