@@ -163,6 +163,12 @@ pub spec fn Catalog.representative(self, number: Int) -> Table? {
   @founders.get(@id(number))?.table
 }
 
+pub spec fn Catalog.fingerprint(self, number: Int) -> u64 {
+  if @small.classes.get(number) is some(class) { return class.fingerprint() }
+  if @medium.classes.get(number - @small.classes.size) is some(class) { return class.fingerprint() }
+  @large.get(number - @small.classes.size - @medium.classes.size)?.1 else 0
+}
+
 inline fn Catalog.first_medium(self) -> Int { @small.classes.size }
 
 inline fn Catalog.first_large(self) -> Int { @first_medium() + @medium.classes.size }
@@ -186,7 +192,7 @@ pub fn Catalog.order(self, number: Int) -> Order {
 
 // Returns a class's representative and fingerprint.
 pub fn Catalog.describe(self, number: Int) -> (Table, u64) {
-  claim @representative(number) == result.0
+  claim @representative(number) == result.0 and @fingerprint(number) == result.1
 
   if @small.classes.get(number) is some(class) {
     return (class.representative().widen(), class.fingerprint())

@@ -28,6 +28,14 @@ fn take_census(path: Path?) -> Census {
 }
 
 fn main() -> u8 {
+  // Nothing but the help is printed until the whole input has been read without a mistake.
+  claim never uses Stdout except [cli.read, cli.report, report.write]
+  claim before report.write(written) {
+    last take_census returned taken and identical(taken, written)
+  }
+
+  claim if result == 0 { not take_census called or report.write returned _ }
+
   options = cli.read<Options>("classify") catch e { return cli.report(e) }
   census = take_census(options.file?.path()) catch e {
     return match e {
@@ -36,7 +44,7 @@ fn main() -> u8 {
     }
   }
 
-  report.write(census) catch e {
+  _ = report.write(census) catch e {
     // This is how a shell reports a program whose reader has gone away.
     if e.reason is :closed { return 141 }
     return report_error(3, "the output is incomplete: {e}")

@@ -3,29 +3,64 @@
 import cores
 import io
 import ./census { Census }
-import ./listing { Run }
+import ./listing { Run, is_member, listed }
 import ./pen { Pen, digit_count }
+import ./report_text {
+  heading, member_line, renaming_text, row_text, rows_text, run_text, runs_text, summary_text,
+}
 import ./roster { Member, Roster }
 import ./sheets { max_packed_order }
-import ./tables { Order, Table }
+import ./tables { Element, Order, Table }
 
 // The report of runs[start..end], which takes at most `size` bytes.
 data Page { start: Int, end: Int, classes_before: Int, size: Int }
 
 const page_size = 1 << 17
 
-pub fn write(census: Census) {
-  io.write_stdout(summary(census))
-  _ = cores.fold(
-    pages(census),
+// All that has been written to standard output. A claim can't follow the writes of several cores,
+// so it follows this value, which they pass along in turn.
+pub type Output { pub readonly sent: ProofOnly<List<u8>> = proof_only([]) }
+
+fn Output.send(edit self, text: [u8]) {
+  claim if succeeds { io.printed() == text and @sent == old @sent + text }
+
+  io.write_stdout(text)
+  @sent = proof_only(@sent + text)
+}
+
+pub fn write(census: Census) -> Output {
+  claim if succeeds { result.sent == report_text.whole(census) }
+  claim never uses Stdout except [Output.send]
+
+  var output = Output {}
+  output.send(summary(census))
+  all = pages(census)
+  proof pages_join(census, all)
+  write_pages(census, all, output)
+}
+
+fn write_pages(census: Census, all: [Page], take output: Output) -> Output {
+  proved require every page in all {
+    0 <= page.start <= census.listing.runs.size
+      and page.classes_before == report_text.classes_in(census.listing.runs[..page.start])
+  }
+
+  claim if succeeds {
+    result.sent == output.sent + all.flat_map(page => runs_text(census, page.start, page.end))
+  }
+
+  cores.fold(
+    all,
     :in_order,
-    0,
+    output,
     page => page_text(census, page),
-    (edit _, take text) => io.write_stdout(text),
+    (edit so_far, take text) => so_far.send(text),
   )
 }
 
 fn summary(census: Census) -> Text {
+  claim result == summary_text(census)
+
   class_count = census.catalog.size().with_noun("class", "classes")
   comparisons = census.comparisons.with_noun("direct comparison", "direct comparisons")
   "{count_tables(census.listing.roster.size())} in {class_count}, after {comparisons}\n"
@@ -33,21 +68,58 @@ fn summary(census: Census) -> Text {
 
 fn count_tables(count: Int) -> Text { count.with_noun("table", "tables") }
 
+// Whether the pages follow each other, from the first run up to this one.
+spec fn reach(all: [Page], runs: [Run], end: Int) -> Bool {
+  end == (all.last()?.end else 0) and every i, page in all {
+    page.start == (if i == 0 { 0 } else { all[i - 1].end })
+      and 0 <= page.start <= page.end <= runs.size
+  }
+}
+
+proof fn pages_join(census: Census, all: [Page]) {
+  spec end = all.last()?.end else 0
+
+  require reach(all, census.listing.runs, end)
+  decreases all.size
+
+  claim all.flat_map(page => runs_text(census, page.start, page.end)) == runs_text(census, 0, end)
+
+  if all.last() is some(last) {
+    pages_join(census, all[..all.size - 1])
+    report_text.runs_join(census, last.start, last.end)
+  }
+}
+
 fn pages(census: Census) -> List<Page> {
+  claim reach(result, census.listing.runs, census.listing.runs.size)
+  claim every page in result {
+    page.classes_before == report_text.classes_in(census.listing.runs[..page.start])
+  }
+
   // No number has more digits than the last line's, and commas don't double a count's.
   member_words = "  table  (line ):\n".size + 2 * digit_count(census.listing.roster.last_line())
-  heading = "\nclass :  tables of order , fingerprint \n".size
+  heading_words = "\nclass :  tables of order , fingerprint \n".size
     + 16
     + 5
     + 3 * digit_count(census.listing.roster.size())
   var all = List<Page>(), start = 0, size = 0, classes_before = 0, class_count = 0
   for i, run in census.listing.runs {
+    invariant reach(all, census.listing.runs, start)
+      and 0 <= start <= i
+      and (i < census.listing.runs.size or start == i)
+    invariant every page in all {
+      page.classes_before == report_text.classes_in(census.listing.runs[..page.start])
+    }
+
+    invariant classes_before == report_text.classes_in(census.listing.runs[..start])
+    invariant class_count == report_text.classes_in(census.listing.runs[..i])
+
     order = census.catalog.order(run.class)
     width = digit_count(order - 1)
     size += run.size * (member_words + order * (3 + 2 * width))
     if run.class_size > 0 {
       class_count += 1
-      size += heading + order * (4 + order * (1 + width))
+      size += heading_words + order * (4 + order * (1 + width))
     }
 
     if size >= page_size or i + 1 == census.listing.runs.size {
@@ -60,38 +132,74 @@ fn pages(census: Census) -> List<Page> {
 }
 
 fn page_text(census: Census, page: Page) -> List<u8> {
-  runs = census.listing.runs[page.start..page.end]
+  require 0 <= page.start <= page.end <= census.listing.runs.size
+  claim if page.classes_before == report_text.classes_in(census.listing.runs[..page.start]) {
+    result == runs_text(census, page.start, page.end)
+  }
+
+  spec all = census.listing.runs
   members = census.listing.members(page.start, page.end)
   var text = Pen.new(page.size), number = page.classes_before, at = 0
-  for run in runs {
-    if run.class_size > 0 {
-      number += 1
-      add_heading(edit text, census, number, run)
+  for i in page.start..page.end {
+    invariant at == listed(all[page.start..i]).size
+    invariant if page.classes_before == report_text.classes_in(all[..page.start]) {
+      number == report_text.classes_in(all[..i]) and text.text() == runs_text(census, page.start, i)
     }
 
-    order = census.catalog.order(run.class)
-    for member in members[at..at + run.size] {
-      add_member(edit text, census.listing.roster, member, order)
-    }
-
+    run = census.listing.runs[i]
+    number += Int(run.class_size > 0)
+    proof listed_splits(all, page.start, i, page.end)
+    add_run(edit text, census, run, number, members[at..at + run.size])
     at += run.size
   }
 
   text.into_bytes()
 }
 
+proof fn listed_splits(runs: [Run], start: Int, i: Int, end: Int) {
+  require 0 <= start <= i < end <= runs.size
+  claim listed(runs[start..i + 1]) == listed(runs[start..i]) + runs[i].positions
+  claim listed(runs[start..end])
+    == listed(runs[start..i]) + runs[i].positions + listed(runs[i + 1..end])
+
+  prove runs[start..end] == runs[start..i + 1] + runs[i + 1..end]
+
+  flat_map_join(runs[start..i + 1], runs[i + 1..end], run => run.positions)
+}
+
+// `number` is that of the run's class in the report.
+inline fn add_run(edit text: Pen, census: Census, run: Run, number: Int, members: [Member]) {
+  proved require listing.is_run(census.listing.classes, run) and members.size == run.size
+  proved require every k, member in members {
+    is_member(census.listing.roster, member, run.positions[k])
+  }
+
+  claim text.text() == (old text).text() + run_text(census, run, number)
+
+  proof unfold run_text(census, run, number)
+  if run.class_size > 0 { add_heading(edit text, census, number, run) }
+  spec before = text.text()
+  order = census.catalog.order(run.class)
+  for done, member in members {
+    invariant text.text()
+      == before
+        + run.positions[..done].flat_map(position => member_line(census.listing.roster, position))
+
+    prove census.listing.classes[member.position] == run.class
+    add_member(edit text, census.listing.roster, member, order)
+  }
+}
+
 inline fn add_heading(edit text: Pen, census: Census, number: Int, run: Run) {
+  proved require run.class_size > 0
+  claim text.text() == (old text).text() + heading(census, run, number)
+
+  proof unfold heading(census, run, number)
   (representative, fingerprint) = census.catalog.describe(run.class)
   text.put("\nclass ")
   text.put_number(number)
   text.put(": ")
-  if run.class_size < 1000 {
-    text.put_number(run.class_size)
-    if run.class_size == 1 { text.put(" table") } else { text.put(" tables") }
-  } else {
-    text.put(count_tables(run.class_size))
-  }
-
+  add_class_size(edit text, run.class_size)
   text.put(" of order ")
   text.put_short_number(representative.order)
   text.put(", fingerprint ")
@@ -100,37 +208,129 @@ inline fn add_heading(edit text: Pen, census: Census, number: Int, run: Run) {
   add_rows(edit text, representative)
 }
 
-// The columns line up, and the rows can be read back as input.
-inline fn add_rows(edit text: Pen, table: Table) {
-  width = digit_count(table.order - 1)
-  for x in 0..table.order {
-    text.put("   ")
-    for product in table.row(x) { text.put_column(product, width) }
-    text.put("\n")
+inline fn add_class_size(edit text: Pen, size: Size) {
+  claim text.text() == (old text).text() + report_text.counted(size, "table", "tables")
+
+  if size < 1000 {
+    text.put_number(size)
+    if size == 1 { text.put(" table") } else { text.put(" tables") }
+  } else {
+    text.put(count_tables(size))
   }
 }
 
-const short_renaming = " 0->? 1->? 2->? 3->? 4->? 5->? 6->? 7->?"
+// The columns line up, and the rows can be read back as input.
+inline fn add_rows(edit text: Pen, table: Table) {
+  claim text.text() == (old text).text() + rows_text(table, table.order)
+
+  width = digit_count(table.order - 1)
+  for x in 0..table.order {
+    invariant text.text() == (old text).text() + rows_text(table, x)
+
+    add_row(edit text, table.row(x), table.order, width)
+  }
+}
+
+inline fn add_row(edit text: Pen, row: [Element], _order: Order, width: Int) {
+  proved require width == decimal(_order - 1).size and every product in row { product < _order }
+  claim text.text() == (old text).text() + row_text(row, width)
+
+  text.put("   ")
+  spec before = text.text()
+  for done, product in row {
+    invariant text.text() == before + row[..done].flat_map(earlier => pen.column(earlier, width))
+
+    proof less_is_no_longer(product, _order - 1)
+    text.put_column(product, width)
+  }
+
+  text.put("\n")
+}
+
+proof fn less_is_no_longer(less: Int, more: Int) {
+  require 0 <= less <= more
+  decreases more
+  claim decimal(less).size <= decimal(more).size
+
+  if less >= 10 { less_is_no_longer(less / 10, more / 10) }
+}
 
 inline fn add_member(edit text: Pen, all: Roster, member: Member, order: Order) {
+  proved require all.has_member(member) and all.renamings[member.position].size == order
+  proved require every name in all.renamings[member.position] { name < order }
+  claim text.text() == (old text).text() + member_line(all, member.position)
+
+  proof unfold member_line(all, member.position)
   text.put("  table ")
   text.put_number(member.position + 1)
   text.put(" (line ")
   text.put_number(member.line)
   text.put("):")
   if order <= max_packed_order {
-    var names = [u8(0); 40]
-    names.copy_from(short_renaming)
-    for x in 0..max_packed_order { names[5 * x + 4] = '0' + u8(all.name(member, order, x)) }
-    text.put_first(5 * order, names)
+    add_short_renaming(edit text, all, member, order)
   } else {
-    for x in 0..order {
-      text.put(" ")
-      text.put_short_number(x)
-      text.put("->")
-      text.put_short_number(all.name(member, order, x))
-    }
+    add_renaming(edit text, all, member, order)
   }
 
   text.put("\n")
+}
+
+const short_renaming = " 0->? 1->? 2->? 3->? 4->? 5->? 6->? 7->?"
+
+inline fn add_short_renaming(edit text: Pen, all: Roster, member: Member, order: Order) {
+  proved require all.has_member(member)
+    and all.renamings[member.position].size == order
+    and order <= max_packed_order
+  proved require every name in all.renamings[member.position] { name < order }
+  claim text.text() == (old text).text() + renaming_text(all.renamings[member.position], order)
+
+  var line = [u8(0); 40]
+  line.copy_from(short_renaming)
+  for x in 0..max_packed_order {
+    invariant every k in 0..40 { k % 5 == 4 or line[k] == short_renaming[k] }
+    invariant every done in 0..min(x, order) {
+      line[5 * done + 4] == '0' + all.renamings[member.position][done]
+    }
+
+    line[5 * x + 4] = '0' + u8(all.name(member, order, x))
+  }
+
+  proof fills_in(line, all.renamings[member.position], order)
+  text.put_first(5 * order, line)
+}
+
+proof fn fills_in(line: [u8; 40], names: [Element], count: Int) {
+  require 0 <= count <= names.size <= 8,
+    every k in 0..40 { k % 5 == 4 or line[k] == short_renaming[k] }
+  require every x, name in names { name < 8 and line[5 * x + 4] == '0' + name }
+  decreases count
+  claim line[..5 * count] == renaming_text(names, count)
+
+  if count > 0 {
+    x = count - 1
+    fills_in(line, names, x)
+    prove line[5 * x] == ' '
+        and line[5 * x + 1] == '0' + x
+        and line[5 * x + 2] == '-'
+        and line[5 * x + 3] == '>' by {
+      cases x
+    }
+
+    prove line[5 * x..5 * count] == " " + decimal(x) + "->" + decimal(names[x])
+    prove line[..5 * count] == line[..5 * x] + line[5 * x..5 * count]
+  }
+}
+
+inline fn add_renaming(edit text: Pen, all: Roster, member: Member, order: Order) {
+  proved require all.has_member(member) and all.renamings[member.position].size == order
+  claim text.text() == (old text).text() + renaming_text(all.renamings[member.position], order)
+
+  for x in 0..order {
+    invariant text.text() == (old text).text() + renaming_text(all.renamings[member.position], x)
+
+    text.put(" ")
+    text.put_short_number(x)
+    text.put("->")
+    text.put_short_number(all.name(member, order, x))
+  }
 }

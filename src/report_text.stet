@@ -1,0 +1,101 @@
+// What the report says, byte for byte. report.stet is proved to print just this.
+import ./census { Census }
+import ./listing { Run }
+import ./pen { column, hex }
+import ./roster { Roster }
+import ./tables { Element, Table }
+
+pub spec fn whole(census: Census) -> [u8] {
+  summary_text(census) + runs_text(census, 0, census.listing.runs.size)
+}
+
+pub spec fn summary_text(census: Census) -> [u8] {
+  counted(census.tables.size, "table", "tables")
+    + " in "
+    + counted(census.catalog.count(), "class", "classes")
+    + ", after "
+    + counted(census.comparisons, "direct comparison", "direct comparisons")
+    + "\n"
+}
+
+pub spec fn counted(count: Int, one: [u8], many: [u8]) -> [u8] {
+  decimal_with_commas(count) + " " + if count == 1 { one } else { many }
+}
+
+pub spec fn runs_text(census: Census, start: Int, end: Int) -> [u8] {
+  decreases end - start
+
+  runs = census.listing.runs
+  if not 0 <= start < end <= runs.size { return [] }
+  runs_text(census, start, end - 1) + run_text(census, runs[end - 1], classes_in(runs[..end]))
+}
+
+// How many classes start among these runs.
+pub spec fn classes_in(runs: [Run]) -> Int { runs.count(run => run.class_size > 0) }
+
+// `number` is that of the run's class in the report.
+pub spec fn run_text(census: Census, run: Run, number: Int) -> [u8] {
+  opaque
+
+  (if run.class_size > 0 { heading(census, run, number) } else { [] })
+    + run.positions.flat_map(position => member_line(census.listing.roster, position))
+}
+
+pub spec fn heading(census: Census, run: Run, number: Int) -> [u8] {
+  opaque
+
+  table = census.catalog.representative(run.class) else return []
+  "\nclass "
+    + signed_decimal(number)
+    + ": "
+    + counted(run.class_size, "table", "tables")
+    + " of order "
+    + decimal(table.order)
+    + ", fingerprint "
+    + hex(census.catalog.fingerprint(run.class))
+    + "\n"
+    + rows_text(table, table.order)
+}
+
+// The first `count` rows.
+pub spec fn rows_text(table: Table, count: Int) -> [u8] {
+  require 0 <= count <= table.order
+
+  if count == 0 { return [] }
+  (x, n) = (count - 1, table.order)
+  rows_text(table, x) + row_text(table.products[x * n..x * n + n], decimal(n - 1).size)
+}
+
+pub spec fn row_text(row: [Element], width: Int) -> [u8] {
+  "   " + row.flat_map(product => column(product, width)) + "\n"
+}
+
+pub spec fn member_line(roster: Roster, position: Int) -> [u8] {
+  opaque
+
+  names = roster.renamings.get(position) else return []
+  "  table "
+    + decimal(position + 1)
+    + " (line "
+    + signed_decimal(roster.lines[position])
+    + "):"
+    + renaming_text(names, names.size)
+    + "\n"
+}
+
+// The first `count` elements, each with its new name.
+pub spec fn renaming_text(names: [Element], count: Int) -> [u8] {
+  require 0 <= count <= names.size
+
+  if count == 0 { return [] }
+  x = count - 1
+  renaming_text(names, x) + " " + decimal(x) + "->" + decimal(names[x])
+}
+
+pub proof fn runs_join(census: Census, middle: Int, end: Int) {
+  require 0 <= middle <= end <= census.listing.runs.size
+  decreases end - middle
+  claim runs_text(census, 0, middle) + runs_text(census, middle, end) == runs_text(census, 0, end)
+
+  if middle < end { runs_join(census, middle, end - 1) }
+}
