@@ -151,7 +151,7 @@ fn Parser.read_tokens(edit self, may_leave: Int) {
     at += size + 1
   }
 
-  @lexer.discard(at, others_taken)
+  @lexer.discard(at)
 }
 
 // Reads the row of `size` tokens at `at`, and returns how many of the lexer's others it took.

@@ -1,9 +1,14 @@
 // Turns text into a byte for each word and each end of a line, dropping spaces and comments.
+part proofs/tokens
+
 import masks
 import cpu/filters
 import cpu/simd512
 import ./tables
-import ./vectors { bytes_by, load, look_up, matches }
+import ./vectors { Bytes64, bytes_by, load, look_up, matches }
+import ./words {
+  byte_order_mark, comment_only, line_end, line_words, number_of, unfinished_line, words_of,
+}
 
 // A token below 100 is that number.
 pub const end_of_line: u8 = 0x80
@@ -17,57 +22,112 @@ pub const other_word: u8 = 0x82
 // Vectors may be loaded from this far past the last token.
 pub const margin = 128
 
-const byte_order_mark: [u8] = [0xef, 0xbb, 0xbf]
-
 pub type Lexer {
   // The first `size` are the tokens of whole lines.
   pub readonly tokens: List<u8> = [],
-  pub readonly size: Int = 0,
+  pub readonly size: Size = 0,
 
   // A word that no table could have gets the value max_order.
   pub readonly others: List<u32> = [],
 
   // The start of a line whose end hasn't arrived yet.
-  unfinished: List<u8> = [],
-  is_at_start: Bool,
+  pub readonly unfinished: List<u8> = [],
+  pub readonly is_at_start: Bool,
+
+  // What the tokens stand for.
+  pub readonly words: ProofOnly<List<Int>> = proof_only([]),
 }
+  claim @size <= @tokens.size and are_tokens_of(@words, @tokens[..@size], @others)
+  claim not @unfinished.has('\n')
 
 // `is_at_start` is false for a piece of a file that has other pieces before it.
-pub fn Lexer.new(is_at_start: Bool) -> Lexer { Lexer { is_at_start } }
+pub fn Lexer.new(is_at_start: Bool) -> Lexer {
+  claim result.words == [] and result.unfinished == [] and result.is_at_start == is_at_start
+
+  proof simple_tokens_are_words([])
+  Lexer { is_at_start }
+}
+
+// Whether this is the lexer `before` once it has read this text.
+pub spec fn Lexer.has_read(self, before: Lexer, text: [u8]) -> Bool {
+  @words == before.words + words_of(before.unfinished + text, before.is_at_start)
+    and @unfinished == unfinished_line(before.unfinished + text)
+    and @is_at_start == (before.is_at_start and not text.has('\n'))
+}
 
 // Reads the next part of the text, which may be cut anywhere.
 pub fn Lexer.add(edit self, text: [u8]) {
+  claim @has_read(old self, text)
+
+  spec (whole, was_at_start) = (@unfinished + text, @is_at_start)
   @tokens.grow_to(@size + @unfinished.size + text.size + 1 + margin, 0)
   var at = 0
   while text[at..].find('\n') is some(size) {
+    invariant 0 <= at <= text.size
+      and @is_at_start == (was_at_start and at == 0)
+      and (at == 0 or text.has('\n'))
+    invariant @words + words_of(@unfinished + text[at..], @is_at_start)
+      == old @words + words_of(whole, was_at_start)
+    invariant unfinished_line(@unfinished + text[at..]) == unfinished_line(whole)
+
+    prove @unfinished + text[at..]
+      == @unfinished + text[at..at + size] + "\n" + text[at + size + 1..]
+    proof words.starts_with_line(
+      @unfinished + text[at..at + size],
+      text[at + size + 1..],
+      @is_at_start,
+    )
     @end_line(text[at..at + size])
     at += size + 1
-    (taken, end) = add_simple_lines(text[at..], edit @tokens, @size)
-    at += taken
-    @size = end
+    at += @add_simple_lines(text[at..])
   }
 
+  proof words.has_no_line(@unfinished + text[at..], @is_at_start)
   @unfinished.extend(text[at..])
 }
 
+// A last line needn't end in a newline.
 pub fn Lexer.finish(edit self) {
+  claim @words
+    == old @words
+      + if old @unfinished == [] { [] } else { words_of(old @unfinished + "\n", old @is_at_start) }
+
   if not @unfinished.is_empty() { @add("\n") }
 }
 
-// Drops this many tokens and others from the front.
-pub fn Lexer.discard(edit self, token_count: Int, other_count: Int) {
+// Drops this many tokens from the front, along with their others.
+pub fn Lexer.discard(edit self, token_count: Size) {
+  require token_count <= @size
+  claim @words == (old @words)[token_count..]
+  claim @unfinished == old @unfinished and @is_at_start == old @is_at_start
+
+  proof tokens_after(@words, @tokens[..@size], @others, token_count)
+  prove @tokens[..@size][..token_count] == @tokens[..token_count]
+  if not @others.is_empty() {
+    @others.remove_range(0, @tokens[..token_count].count(token => token == other_word))
+  }
+
   @tokens.copy_items(token_count, 0, @size - token_count)
   @size -= token_count
-  @others.remove_range(0, other_count)
+  @words = proof_only(@words[token_count..])
+  prove @tokens[..@size] == (old @tokens)[..old @size][token_count..]
 }
 
 fn Lexer.end_line(edit self, rest: [u8]) {
+  claim @words == old @words + line_words(old @unfinished + rest, old @is_at_start)
+  claim @unfinished == [] and not @is_at_start
+
   if @unfinished.is_empty() { return @add_line(rest) }
-  @unfinished.extend(rest)
-  @add_line(@unfinished.take())
+  var line = @unfinished.take()
+  line.extend(rest)
+  @add_line(line)
 }
 
 fn Lexer.add_line(edit self, whole_line: [u8]) {
+  claim @words == old @words + line_words(whole_line, old @is_at_start)
+  claim @unfinished == old @unfinished and not @is_at_start
+
+  proof unfold line_words(whole_line, @is_at_start)
   line = if @is_at_start {
     whole_line.strip_prefix(byte_order_mark) else whole_line
   } else {
@@ -78,17 +138,59 @@ fn Lexer.add_line(edit self, whole_line: [u8]) {
   (row, comment) = line.cut('#')
   start = @size
   for word in row.words() {
-    number = min(word.parse_digits(10) else tables.max_order, tables.max_order)
-    if number >= 100 { @others.push(u32(number)) }
-    @push(if number < 100 { u8(number) } else { other_word })
+    invariant @words + _rest.remaining().map(later => number_of(later))
+      == old @words + numbers_in(row)
+    invariant @unfinished == old @unfinished and not @is_at_start
+
+    @push(min(word.parse_digits(10) else tables.max_order, tables.max_order))
   }
 
-  @push(if @size == start and comment is not none { comment_line } else { end_of_line })
+  @push(if @size == start and comment is not none { comment_only } else { line_end })
 }
 
-inline fn Lexer.push(edit self, token: u8) {
+inline fn Lexer.push(edit self, word: Int) {
+  proved require word >= comment_only
+  claim @words == old @words + [word]
+  claim @unfinished == old @unfinished and @is_at_start == old @is_at_start
+
+  token = match word {
+    words.line_end => end_of_line
+    words.comment_only => comment_line
+    0..=99 => u8(word)
+    else => other_word
+  }
+
+  if token == other_word { @others.push(u32(word)) }
+  spec added = @others[old @others.size..]
+  prove are_tokens_of([word], [token], added) by { unfold are_tokens_of([word], [token], added) }
+  proof tokens_join(@words, @tokens[..@size], old @others, [word], [token], added)
   @tokens[@size] = token
   @size += 1
+  @words = proof_only(@words + [word])
+  prove @tokens[..@size] == (old @tokens)[..old @size] + [token]
+}
+
+// Reads the simple lines that the text starts with, and returns how much of it they take.
+inline fn Lexer.add_simple_lines(edit self, text: [u8]) -> Int {
+  claim 0 <= result <= text.size
+    and @words + words_of(text[result..], false) == old @words + words_of(text, false)
+  claim unfinished_line(text[result..]) == unfinished_line(text)
+  claim @unfinished == old @unfinished and @is_at_start == old @is_at_start
+
+  (taken, end) = scan_simple_lines(text, edit @tokens, @size)
+  spec added = simple_tokens(text, 0, taken)
+  proof {
+    simple_lines_agree(text, 0, taken)
+    simple_tokens_are_words(added)
+    tokens_join(@words, (old @tokens)[..@size], @others, simple_words(added), added, List<u32>())
+    words.leaves_nothing_unfinished(text[..taken])
+    words.words_join(text[..taken], text[taken..], false)
+    prove text == text[..taken] + text[taken..]
+  }
+
+  @size = end
+  @words = proof_only(@words + simple_words(added))
+  taken
 }
 
 // Each byte that's allowed in a simple line is at its own index, and no other is.
@@ -100,39 +202,130 @@ const tens = bytes_by(k => u8.wrap(10 * k))
 // A simple line has only spaces and numbers of one or two digits. Puts the tokens of those at the
 // start of the text after tokens[..start], and leaves the last few. Returns how much of the text
 // that took, and where the tokens end.
-simd fn add_simple_lines(text: [u8], edit tokens: [u8], start: Int) -> (Int, Int) {
-  simd512.enable()
-  var at = 0, end = start, ended_in_digit: u64 = 0
-  while at + 65 <= text.size {
-    bytes = load(text, at)
-    following = load(text, at + 1)
-    values = bytes_by(k => bytes[k] -% '0')
-    next_values = bytes_by(k => following[k] -% '0')
-    digits = masks.bitmask_x64(k => values[k] < 10)
-    before_digit = masks.bitmask_x64(k => next_values[k] < 10)
-    after_digit = digits <<% 1 | ended_in_digit
-    line_ends = matches(bytes, ['\n'; 64])
+simd fn scan_simple_lines(text: [u8], edit tokens: [u8], start: Size) -> (Int, Size) {
+  proved require start <= tokens.size
+  claim are_simple(text, 0, result.0) and words.has_whole_lines(text[..result.0])
+  claim result.1 <= tokens.size
+    and tokens[..result.1] == (old tokens)[..start] + simple_tokens(text, 0, result.0)
 
-    // A number's token is made at its first digit.
-    times_ten = look_up(tens, values)
-    numbers =
-      bytes_by(k => if next_values[k] < 10 { times_ten[k] +% next_values[k] } else { values[k] })
-    found = bytes_by(k => if bytes[k] == '\n' { end_of_line } else { numbers[k] })
-    kept = digits & ~after_digit | line_ends
-    unusual = ~matches(look_up(simple_bytes, bytes), bytes) | after_digit & digits & before_digit
-    if unusual != 0 {
-      end = filters.append_selected_u8(found, kept & (unusual - 1) & ~unusual, edit tokens, end)
-      at += unusual.trailing_zeros()
+  simd512.enable()
+  proof unfold simple_tokens(text, 0, 0)
+  var at = 0, end: Int = start, ended_in_digit: u64 = 0
+  while at + 65 <= text.size {
+    invariant are_simple(text, 0, at) and ended_in_digit == Int(has_digit(text, at - 1))
+    invariant 0 <= end <= tokens.size
+      and tokens[..end] == (old tokens)[..start] + simple_tokens(text, 0, at)
+
+    block = scan_block(text, at, ended_in_digit)
+    if block.unusual != 0 {
+      count = block.unusual.trailing_zeros()
+      end = append(
+        block.found,
+        before_first(block.kept, block.unusual),
+        edit tokens,
+        end,
+        text,
+        at,
+        count,
+      )
+      at += count
       break
     }
 
-    end = filters.append_selected_u8(found, kept, edit tokens, end)
-    ended_in_digit = digits >> 63
+    end = append(block.found, block.kept, edit tokens, end, text, at, 64)
+    ended_in_digit = block.digits >> 63
     at += 64
   }
 
+  prove tokens[start..end] == simple_tokens(text, 0, at)
+  proof keeps_whole_lines(text, at)
   (
     (text[..at].find_last('\n') else -1) + 1,
     start + (tokens[start..end].find_last(end_of_line) else -1) + 1,
   )
+}
+
+// `kept` has a bit for each lane in which a token starts, and `found` has those tokens.
+data Block { found: Bytes64, kept: u64, digits: u64, unusual: u64 }
+
+inline fn scan_block(text: [u8], at: Int, ended_in_digit: u64) -> Block {
+  proved require 0 <= at <= text.size - 65 and ended_in_digit == Int(has_digit(text, at - 1))
+  claim picks_tokens(text, at, result.found, result.kept, 64)
+  claim result.digits >> 63 == Int(has_digit(text, at + 63))
+  claim every k in 0..64 { result.unusual >> k & 1 == 1 or is_simple(text, at + k) }
+
+  bytes = load(text, at)
+  following = load(text, at + 1)
+  values = bytes_by(k => bytes[k] -% '0')
+  next_values = bytes_by(k => following[k] -% '0')
+  digits = masks.bitmask_x64(k => values[k] < 10)
+  before_digit = masks.bitmask_x64(k => next_values[k] < 10)
+  after_digit = digits <<% 1 | ended_in_digit
+  line_ends = matches(bytes, ['\n'; 64])
+  prove every k in 0..64 { (digits >> k & 1 == 1) == has_digit(text, at + k) }
+  prove every k in 0..64 { (before_digit >> k & 1 == 1) == has_digit(text, at + k + 1) }
+  prove every k in 1..64 { after_digit >> k & 1 == digits >> (k - 1) & 1 } by bits
+  prove every k in 0..64 { (after_digit >> k & 1 == 1) == has_digit(text, at + k - 1) }
+
+  // A number's token is made at its first digit.
+  times_ten = look_up(tens, values)
+  numbers =
+    bytes_by(k => if next_values[k] < 10 { times_ten[k] +% next_values[k] } else { values[k] })
+  prove every k in 0..10 { tens[k] == 10 * k } by { cases k }
+  prove every k in 0..64 {
+    if has_digit(text, at + k) { numbers[k] == token_at(text, at + k) }
+  }
+
+  Block {
+    found: bytes_by(k => if bytes[k] == '\n' { end_of_line } else { numbers[k] }),
+    kept: digits & ~after_digit | line_ends,
+    digits,
+    unusual: ~allowed_lanes(bytes) | after_digit & digits & before_digit,
+  }
+}
+
+inline fn allowed_lanes(bytes: Bytes64) -> u64 {
+  claim every k in 0..64 {
+    if result >> k & 1 == 1 { bytes[k].is_space() or bytes[k].is_digit() }
+  }
+
+  prove every k in 0..64 {
+    simple_bytes[k] < 64 and (simple_bytes[k] != k or u8(k).is_space() or u8(k).is_digit())
+  } by {
+    cases k
+  }
+
+  matches(look_up(simple_bytes, bytes), bytes)
+}
+
+// Keeps the bits that are below the lowest of `stops`.
+inline fn before_first(bits: u64, stops: u64) -> u64 {
+  require stops != 0
+  claim every k in 0..64 {
+    (result >> k & 1 == 1) == (k < stops.trailing_zeros() and bits >> k & 1 == 1)
+  }
+
+  bits & (stops - 1) & ~stops
+}
+
+// Puts the mask's lanes after tokens[..end], and returns where they end. They're the tokens of
+// _count bytes of the text.
+inline fn append(
+  found: Bytes64,
+  mask: u64,
+  edit tokens: [u8],
+  end: Int,
+  _text: [u8],
+  _at: Int,
+  _count: Int,
+) -> Int {
+  proved require _at >= 0 and 0 <= _count <= 64 and picks_tokens(_text, _at, found, mask, _count)
+  claim 0 <= end <= result <= tokens.size
+  claim tokens[..result] == (old tokens)[..end] + simple_tokens(_text, _at, _at + _count)
+  claim simple_tokens(_text, 0, _at + _count)
+    == simple_tokens(_text, 0, _at) + simple_tokens(_text, _at, _at + _count)
+
+  proof selects_tokens(_text, _at, found, mask, _count, 64)
+  proof simple_tokens_join(_text, 0, _at, _at + _count)
+  filters.append_selected_u8(found, mask, edit tokens, end)
 }

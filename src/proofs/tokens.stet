@@ -1,0 +1,292 @@
+// Why the tokens that vectors make of simple lines are those lines' words.
+part of tokens
+
+// Whether this byte is a space, a newline or a digit, and isn't amid two other digits.
+spec fn is_simple(text: [u8], at: Int) -> Bool {
+  0 <= at < text.size
+    and (text[at].is_space()
+      or (has_digit(text, at) and not (has_digit(text, at - 1) and has_digit(text, at + 1))))
+}
+
+spec fn has_digit(text: [u8], at: Int) -> Bool { 0 <= at < text.size and '0' <= text[at] <= '9' }
+
+spec fn starts_token(text: [u8], at: Int) -> Bool {
+  text.get(at) == '\n' or (has_digit(text, at) and not has_digit(text, at - 1))
+}
+
+spec fn token_at(text: [u8], at: Int) -> u8 {
+  if not has_digit(text, at) { return end_of_line }
+  if has_digit(text, at + 1) {
+    10 * (text[at] - '0') + (text[at + 1] - '0')
+  } else {
+    text[at] - '0'
+  }
+}
+
+// The tokens that start in text[from..to].
+spec fn simple_tokens(text: [u8], from: Int, to: Int) -> [u8] {
+  opaque
+
+  decreases to - from
+  claim every token in result { token < 100 or token == end_of_line }
+
+  if to <= from { return [] }
+  simple_tokens(text, from, to - 1)
+    + if starts_token(text, to - 1) { [token_at(text, to - 1)] } else { [] }
+}
+
+proof fn simple_tokens_join(text: [u8], from: Int, middle: Int, to: Int) {
+  require from <= middle <= to
+  decreases to - middle
+  claim simple_tokens(text, from, to)
+    == simple_tokens(text, from, middle) + simple_tokens(text, middle, to)
+
+  unfold simple_tokens(text, middle, to)
+  if middle < to {
+    unfold simple_tokens(text, from, to)
+    simple_tokens_join(text, from, middle, to - 1)
+  }
+}
+
+// Whether the mask picks the tokens that start in the first `count` of the bytes from `at` on.
+spec fn picks_tokens(text: [u8], at: Int, found: Bytes64, mask: u64, count: Int) -> Bool {
+  every k in 0..64 {
+    (mask >> k & 1 == 1) == (k < count and starts_token(text, at + k))
+      and (k >= count or not starts_token(text, at + k) or found[k] == token_at(text, at + k))
+  }
+}
+
+proof fn selects_tokens(text: [u8], at: Int, found: Bytes64, mask: u64, count: Int, lanes: Int) {
+  require picks_tokens(text, at, found, mask, count), 0 <= count <= 64, 0 <= lanes <= 64
+  decreases lanes
+  claim filters.selected(found, mask, lanes) == simple_tokens(text, at, at + min(count, lanes))
+
+  unfold simple_tokens(text, at, at + min(count, lanes))
+  if lanes > 0 { selects_tokens(text, at, found, mask, count, lanes - 1) }
+}
+
+proof fn has_no_line_end(text: [u8], from: Int, to: Int) {
+  require 0 <= from <= to <= text.size, every at in from..to { text[at] != '\n' }
+  decreases to - from
+  claim not simple_tokens(text, from, to).has(end_of_line)
+
+  unfold simple_tokens(text, from, to)
+  if from < to { has_no_line_end(text, from, to - 1) }
+}
+
+// Cutting the tokens after their last line is the same as cutting the text after its last.
+proof fn keeps_whole_lines(text: [u8], at: Int) {
+  spec all = simple_tokens(text, 0, at)
+
+  require 0 <= at <= text.size
+
+  claim all[..(all.find_last(end_of_line) else -1) + 1]
+    == simple_tokens(text, 0, (text[..at].find_last('\n') else -1) + 1)
+
+  end = (text[..at].find_last('\n') else -1) + 1
+  simple_tokens_join(text, 0, end, at)
+  has_no_line_end(text, end, at)
+  unfold simple_tokens(text, 0, end)
+  last_is_found(simple_tokens(text, 0, end), simple_tokens(text, end, at))
+}
+
+proof fn last_is_found(lines: [u8], rest: [u8]) {
+  require lines.size == 0 or lines[lines.size - 1] == end_of_line, not rest.has(end_of_line)
+  claim ((lines + rest).find_last(end_of_line) else -1) + 1 == lines.size
+
+  prove lines.size == 0 or (lines + rest)[lines.size - 1] == end_of_line
+}
+
+spec fn are_simple(text: [u8], from: Int, to: Int) -> Bool {
+  0 <= from <= to <= text.size and every at in from..to { is_simple(text, at) }
+}
+
+spec fn simple_words(tokens: [u8]) -> [Int] {
+  tokens.map(token => if token == end_of_line { line_end } else { Int(token) })
+}
+
+proof fn simple_lines_agree(text: [u8], from: Int, to: Int) {
+  require are_simple(text, from, to),
+    not has_digit(text, from - 1),
+    from == to or text[to - 1] == '\n'
+  decreases to - from
+  claim simple_words(simple_tokens(text, from, to)) == words_of(text[from..to], false)
+
+  if text[from..to].find('\n') is some(size) {
+    end = from + size
+    prove text[from..to] == text[from..end] + "\n" + text[end + 1..to]
+    words.starts_with_line(text[from..end], text[end + 1..to], false)
+    simple_line_agrees(text, from, end)
+    simple_lines_agree(text, end + 1, to)
+    simple_tokens_join(text, from, end + 1, to)
+  } else {
+    prove from == to by { prove from == to or text[from..to][to - from - 1] == '\n' }
+    unfold simple_tokens(text, from, to)
+    words.has_no_line(text[from..to], false)
+  }
+}
+
+spec fn is_simple_row(text: [u8], from: Int, to: Int) -> Bool {
+  are_simple(text, from, to) and text.get(to) == '\n' and every at in from..to { text[at] != '\n' }
+}
+
+proof fn simple_line_agrees(text: [u8], from: Int, to: Int) {
+  require is_simple_row(text, from, to), not has_digit(text, from - 1)
+  claim simple_words(simple_tokens(text, from, to + 1)) == line_words(text[from..to], false)
+
+  prove not text[from..to].has('#')
+
+  simple_row_agrees(text, from, to)
+  unfold simple_tokens(text, from, to + 1)
+  unfold line_words(text[from..to], false)
+}
+
+spec fn numbers_in(row: [u8]) -> [Int] { row.word_list().map(word => number_of(word)) }
+
+proof fn simple_row_agrees(text: [u8], from: Int, to: Int) {
+  require is_simple_row(text, from, to), not (has_digit(text, from - 1) and has_digit(text, from))
+  decreases to - from
+  claim simple_words(simple_tokens(text, from, to)) == numbers_in(text[from..to])
+
+  if from == to {
+    unfold simple_tokens(text, from, to)
+  } else if not has_digit(text, from) {
+    prove is_simple(text, from)
+    skips_space(text[from..to])
+    unfold simple_tokens(text, from, from + 1) 2
+    simple_tokens_join(text, from, from + 1, to)
+    simple_row_agrees(text, from + 1, to)
+  } else {
+    next = from + 1 + Int(has_digit(text, from + 1))
+    reads_number(text, from, next, to)
+    simple_tokens_join(text, from, next, to)
+    simple_row_agrees(text, next, to)
+  }
+}
+
+proof fn reads_number(text: [u8], from: Int, next: Int, to: Int) {
+  require is_simple_row(text, from, to),
+    from < to,
+    has_digit(text, from),
+    not has_digit(text, from - 1)
+  require next == from + 1 + Int(has_digit(text, from + 1))
+  claim next <= to and not has_digit(text, next)
+  claim simple_tokens(text, from, next) == [token_at(text, from)] and token_at(text, from) < 100
+  claim numbers_in(text[from..to]) == [Int(token_at(text, from))] + numbers_in(text[next..to])
+
+  prove from + 1 == to or is_simple(text, from + 1)
+  prove next == to or is_simple(text, next)
+
+  unfold simple_tokens(text, from, next) 3
+  starts_with_word(text[from..to], next - from)
+  prove number_of(text[from..next]) == token_at(text, from) by {
+    unfold value_of_digits(text[from..next], 10) 3
+  }
+}
+
+proof fn skips_space(row: [u8]) {
+  require row.size > 0, row[0].is_space()
+  claim row.word_list() == row[1..].word_list()
+
+  prove row.word_start(0) == row[1..].word_start(0) + 1
+
+  start = row.word_start(0)
+  if start < row.size {
+    prove row.word_end(start + 1) == row[1..].word_end(start) + 1
+  }
+
+  unfold row.word_list()
+  unfold row[1..].word_list()
+}
+
+proof fn starts_with_word(row: [u8], size: Int) {
+  require 0 < size <= row.size,
+    size == row.size or row[size].is_space(),
+    every at in 0..size { not row[at].is_space() }
+  claim row.word_list() == [row[..size]] + row[size..].word_list()
+
+  prove row.word_start(0) == 0 and row.word_end(1) == size
+
+  unfold row.word_list()
+}
+
+// Whether the token is the word, given how many of the others come before it.
+pub spec fn is_token_of(word: Int, token: u8, others: [u32], others_before: Int) -> Bool {
+  if token == other_word {
+    return others.get(others_before) is some(other) and word == other
+  }
+
+  if token == end_of_line { return word == line_end }
+  if token == comment_line { word == comment_only } else { token < 100 and word == token }
+}
+
+pub spec fn are_tokens_of(all: [Int], tokens: [u8], others: [u32]) -> Bool {
+  opaque
+
+  claim if result { all.size == tokens.size }
+
+  all.size == tokens.size
+    and others.size == tokens.count_of(other_word)
+    and every at, token in tokens {
+      is_token_of(all[at], token, others, tokens[..at].count_of(other_word))
+    }
+}
+
+proof fn tokens_join(
+  first: [Int],
+  first_tokens: [u8],
+  first_others: [u32],
+  last: [Int],
+  last_tokens: [u8],
+  last_others: [u32],
+) {
+  require are_tokens_of(first, first_tokens, first_others),
+    are_tokens_of(last, last_tokens, last_others)
+  claim are_tokens_of(first + last, first_tokens + last_tokens, first_others + last_others)
+
+  (all, tokens, others) = (first + last, first_tokens + last_tokens, first_others + last_others)
+  unfold are_tokens_of(first, first_tokens, first_others)
+  unfold are_tokens_of(last, last_tokens, last_others)
+  prove every at in 0..tokens.size {
+    is_token_of(all[at], tokens[at], others, tokens[..at].count_of(other_word))
+  } by {
+    if at < first.size {
+      prove tokens[..at] == first_tokens[..at]
+    } else {
+      prove tokens[..at] == first_tokens + last_tokens[..at - first.size]
+    }
+  }
+
+  unfold are_tokens_of(all, tokens, others)
+}
+
+pub proof fn tokens_after(all: [Int], tokens: [u8], others: [u32], cut: Int) {
+  spec taken = tokens[..cut].count_of(other_word)
+
+  require are_tokens_of(all, tokens, others), 0 <= cut <= tokens.size
+
+  claim taken <= others.size and are_tokens_of(all[cut..], tokens[cut..], others[taken..])
+
+  before = tokens[..cut].count_of(other_word)
+  unfold are_tokens_of(all, tokens, others)
+  prove tokens == tokens[..cut] + tokens[cut..]
+  prove every at in 0..tokens.size - cut {
+    is_token_of(
+      all[cut + at],
+      tokens[cut + at],
+      others[before..],
+      tokens[cut..][..at].count_of(other_word),
+    )
+  } by {
+    prove tokens[..cut + at] == tokens[..cut] + tokens[cut..][..at]
+  }
+
+  unfold are_tokens_of(all[cut..], tokens[cut..], others[before..])
+}
+
+proof fn simple_tokens_are_words(tokens: [u8]) {
+  require every token in tokens { token < 100 or token == end_of_line }
+  claim are_tokens_of(simple_words(tokens), tokens, List<u32>())
+
+  unfold are_tokens_of(simple_words(tokens), tokens, List<u32>())
+}

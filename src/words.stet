@@ -1,0 +1,95 @@
+// What the lines of a text say, once spaces and comments are dropped. tokens.stet is proved to
+// agree.
+import ./tables { max_order }
+
+// A word is a number, or else one of these two, which end a line.
+pub const line_end = -1
+pub const comment_only = -2
+
+pub const byte_order_mark: [u8] = [0xef, 0xbb, 0xbf]
+
+// The words of the text's whole lines. `is_at_start` is false if other text came before it.
+pub spec fn words_of(text: [u8], is_at_start: Bool) -> [Int] {
+  opaque
+
+  decreases text.size
+
+  end = text.find('\n') else return []
+  line_words(text[..end], is_at_start) + words_of(text[end + 1..], false)
+}
+
+pub spec fn line_words(line: [u8], is_at_start: Bool) -> [Int] {
+  opaque
+
+  (row, comment) =
+    (if is_at_start { line.strip_prefix(byte_order_mark) else line } else { line }).cut('#')
+  numbers = row.word_list().map(word => number_of(word))
+  numbers + [if numbers.size == 0 and comment is not none { comment_only } else { line_end }]
+}
+
+// A word that no table could have gets the value max_order.
+pub spec fn number_of(word: [u8]) -> Int {
+  claim 0 <= result <= max_order
+
+  min(word.parse_digits(10) else max_order, max_order)
+}
+
+// What follows the text's last newline.
+pub spec fn unfinished_line(text: [u8]) -> [u8] {
+  opaque
+
+  decreases text.size
+  claim not result.has('\n') and (text.has('\n') or result == text)
+
+  end = text.find('\n') else return text
+  unfinished_line(text[end + 1..])
+}
+
+pub proof fn starts_with_line(line: [u8], rest: [u8], is_at_start: Bool) {
+  require not line.has('\n')
+  claim words_of(line + "\n" + rest, is_at_start)
+    == line_words(line, is_at_start) + words_of(rest, false)
+  claim unfinished_line(line + "\n" + rest) == unfinished_line(rest)
+
+  text = line + "\n" + rest
+  prove text.find('\n') == line.size
+  unfold words_of(text, is_at_start)
+  unfold unfinished_line(text)
+}
+
+pub proof fn has_no_line(text: [u8], is_at_start: Bool) {
+  require not text.has('\n')
+  claim words_of(text, is_at_start) == []
+
+  unfold words_of(text, is_at_start)
+}
+
+// A text may be cut anywhere, if its unfinished line is carried over.
+pub proof fn words_join(text: [u8], more: [u8], is_at_start: Bool) {
+  decreases text.size
+  claim words_of(text + more, is_at_start)
+    == words_of(text, is_at_start)
+      + words_of(unfinished_line(text) + more, is_at_start and not text.has('\n'))
+  claim unfinished_line(text + more) == unfinished_line(unfinished_line(text) + more)
+
+  if text.find('\n') is some(end) {
+    (line, rest) = (text[..end], text[end + 1..])
+    prove text == line + "\n" + rest and text + more == line + "\n" + (rest + more)
+    starts_with_line(line, rest, is_at_start)
+    starts_with_line(line, rest + more, is_at_start)
+    words_join(rest, more, false)
+  } else {
+    has_no_line(text, is_at_start)
+  }
+}
+
+pub spec fn has_whole_lines(text: [u8]) -> Bool { text.size == 0 or text[text.size - 1] == '\n' }
+
+pub proof fn leaves_nothing_unfinished(text: [u8]) {
+  require has_whole_lines(text)
+  decreases text.size
+  claim unfinished_line(text) == []
+
+  unfold unfinished_line(text)
+  if text.find('\n') is some(end) { leaves_nothing_unfinished(text[end + 1..]) }
+}
