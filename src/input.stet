@@ -1,12 +1,16 @@
 // Reads tables from text. A table is n lines of n numbers, each from 0 to n - 1. Blank lines
 // separate the tables, and # starts a comment.
+part proofs/input
+
 import masks
 import cpu/simd512
+import ./format { Entry, Reading, read_on }
 import ./medium { Medium, MediumOrder }
 import ./small { Small, SmallOrder }
 import ./tables { Element, Order, Table }
 import ./tokens { Lexer, comment_line, end_of_line, other_word }
 import ./vectors { Bytes64, bytes_by, load, look_up, matches }
+import ./words { words_of }
 import ./buckets
 
 // lines[i] is the line that has the first row of tables[i]. The tables are sorted into tiers by
@@ -37,6 +41,12 @@ pub type Input {
 
 pub spec fn indexes<T: Exact>(entries: [(Int, T)]) -> [Int] { entries.map(entry => entry.0) }
 
+pub spec fn Input.entries(self) -> [Entry] { format.entries_of(@tables, @lines) }
+
+spec fn entry_of(line: Int, table: Table) -> Entry {
+  Entry { line, products: format.numbers(table.products) }
+}
+
 pub fn Input.new() -> Input {
   claim result.tables == []
 
@@ -45,7 +55,7 @@ pub fn Input.new() -> Input {
 
 // Whether this is the input `before` with one more table.
 spec fn Input.has_added(self, before: Input, line: Int, table: Table) -> Bool {
-  @tables == before.tables + [table] and @lines == before.lines + [line]
+  @entries() == before.entries() + [entry_of(line, table)]
 }
 
 fn Input.add(edit self, line: Size, take table: Table) {
@@ -104,70 +114,215 @@ pub type Parser {
   lexer: Lexer,
   input: Input = Input {},
   draft: Draft? = none,
-  line_number: Int = 0,
+  line_number: Size = 0,
+
+  // All the text so far, and the tables that have been taken.
+  pub readonly text: ProofOnly<List<u8>> = proof_only([]),
+  pub readonly starts_input: ProofOnly<Bool>,
+  pub readonly taken: ProofOnly<List<Entry>> = proof_only([]),
 }
 
+// Whether it's still reading, and has made of the text so far what the format does.
+pub spec fn Parser.is_reading(self) -> Bool {
+  opaque
+
+  @lexer.unfinished == words.unfinished_line(@text)
+    and @lexer.is_at_start == (@starts_input and not @text.has('\n'))
+    and read_on(@reading(), @lexer.words) == read_on(Reading {}, words_of(@text, @starts_input))
+}
+
+// The tables that it has finished, whether or not they've been taken.
+pub spec fn Parser.entries(self) -> [Entry] { @taken + @input.entries() }
+
 // `is_at_start` is false for a piece of a file that has other pieces before it.
-pub fn Parser.new(is_at_start: Bool) -> Parser { Parser { lexer: Lexer.new(is_at_start) } }
+pub fn Parser.new(is_at_start: Bool) -> Parser {
+  claim result.is_reading()
+    and result.text == []
+    and result.taken == []
+    and result.starts_input == is_at_start
+
+  parser = Parser { lexer: Lexer.new(is_at_start), starts_input: proof_only(is_at_start) }
+  proof {
+    words.has_no_line([], is_at_start)
+    unfold parser.is_reading()
+  }
+
+  parser
+}
 
 // Reads the next part of the text, which may be cut anywhere. If more will come at once, the last
 // few lines may wait for it, since a table is read faster when it's whole.
 pub fn Parser.add(edit self, text: [u8], is_more_coming: Bool) {
+  claim @text == old @text + text and @starts_input == old @starts_input and @taken == old @taken
+  claim if (old self).is_reading() and succeeds { @is_reading() }
+  claim if (old self).is_reading() and fails Mistake(mistake) {
+    read_on(Reading {}, words_of(@text, @starts_input)).mistake_line == mistake.line
+  }
+
+  spec added = words_of(@lexer.unfinished + text, @lexer.is_at_start)
+  proof {
+    unfold @is_reading()
+    words.words_join(@text, text, @starts_input)
+    format.reads_in_parts(@reading(), @lexer.words, added)
+    format.reads_in_parts(Reading {}, words_of(@text, @starts_input), added)
+  }
+
+  @text = proof_only(@text + text)
   @lexer.add(text)
   @read_tokens(if is_more_coming { most_medium_tokens } else { 0 })
+  proof unfold @is_reading()
 }
 
 const most_medium_tokens = medium.max_order * (medium.max_order + 1) + 1
 
 // Returns the tables that have been finished since the last call.
-pub fn Parser.take_input(edit self) -> Input { replace(edit @input, Input {}) }
+pub fn Parser.take_input(edit self) -> Input {
+  claim @taken == old @taken + result.entries() and @taken == (old self).entries()
+  claim @text == old @text and @starts_input == old @starts_input
+  claim if (old self).is_reading() { @is_reading() }
+
+  proof unfold @is_reading()
+  @taken = proof_only(@entries())
+  finished = replace(edit @input, Input.new())
+  prove @reading() == (old self).reading()
+  proof unfold @is_reading()
+  finished
+}
 
 // Ends the text, and returns how many lines it had.
-pub fn Parser.finish(edit self) -> Int {
+pub fn Parser.finish(edit self) -> Size {
+  spec whole = format.read_text(old @text, old @starts_input)
+  claim @text == old @text and @starts_input == old @starts_input and @taken == old @taken
+  claim if (old self).is_reading() and succeeds {
+    whole == Reading { entries: @entries(), line_count: result }
+  }
+
+  claim if (old self).is_reading() and fails Mistake(mistake) { whole.mistake_line == mistake.line }
+
+  spec added = if @lexer.unfinished == [] {
+    []
+  } else {
+    words_of(@lexer.unfinished + "\n", @lexer.is_at_start)
+  }
+
+  proof {
+    unfold @is_reading()
+    ends_last_line(@text, @starts_input)
+    format.reads_in_parts(@reading(), @lexer.words, added)
+    format.reads_in_parts(Reading {}, words_of(@text, @starts_input), added)
+  }
+
   @lexer.finish()
   @read_tokens(0)
+  proof {
+    unfold read_on(@reading(), @lexer.words[..0])
+    format.reads_numbers(@reading(), @lexer.words, 0, @lexer.words.size)
+  }
+
   @end_table()
   @line_number
 }
 
 fn Parser.read_tokens(edit self, may_leave: Int) {
+  spec wanted = read_on((old self).reading(), old @lexer.words)
+  claim @has_same_text(old self)
+  claim if succeeds { read_on(@reading(), @lexer.words) == wanted }
+  claim if succeeds and may_leave == 0 {
+    every word in @lexer.words { word >= 0 }
+  }
+
+  claim if fails Mistake(mistake) { wanted.mistake_line == mistake.line }
+
+  spec (start, known) = (@reading(), @lexer.words)
+  proof {
+    lexer_has_words(@lexer)
+    unfold read_on(start, known[..0])
+  }
+
   var at = 0, others_taken = 0
   loop {
+    invariant @has_same_words(old self) and 0 <= at <= known.size
+    invariant @reading() == read_on(start, known[..at])
+    invariant others_taken == @lexer.tokens[..at].count_of(other_word)
+
     if @draft is none {
-      at = @input.add_whole_tables(@lexer.tokens, at, @lexer.size, edit @line_number)
+      at = @input.add_whole_tables(@lexer, at, edit @line_number, proof_only(start), @taken)
       if @lexer.size - at < may_leave { break }
     }
 
     size = @lexer.tokens[at..@lexer.size].find_where(
       token => token is tokens.end_of_line | tokens.comment_line
     ) else break
-    @line_number += 1
-    if size > 0 {
-      others_taken += @add_row(at, size, others_taken)
-    } else if @lexer.tokens[at] == end_of_line {
-      @end_table()
+    proof {
+      format.reads_numbers(start, known, at, at + size)
+      format.reads_one_more(start, known, at + size)
+      mistake_is_first(start, known, at + size + 1)
+      prove @lexer.tokens[..at + size + 1]
+        == @lexer.tokens[..at] + @lexer.tokens[at..at + size] + [@lexer.tokens[at + size]]
     }
 
+    others_taken += @read_line(at, size, others_taken)
     at += size + 1
   }
 
+  proof mistake_is_first(start, known, at)
   @lexer.discard(at)
 }
 
-// Reads the row of `size` tokens at `at`, and returns how many of the lexer's others it took.
+// Reads the line at `at`, which has `size` numbers. Returns how many of the lexer's others it took.
+inline fn Parser.read_line(edit self, at: Int, size: Int, others_taken: Int) -> Int {
+  spec wanted = format.read_word(
+    Reading { ..(old self).reading(), row: (old @lexer.words)[at..at + size] },
+    (old @lexer.words)[at + size],
+  )
+  proved require 0 <= at <= at + size < @lexer.size
+    and others_taken == @lexer.tokens[..at].count_of(other_word)
+  proved require @lexer.words[at + size] < 0 and every k in at..at + size { @lexer.words[k] >= 0 }
+  claim @has_same_words(old self)
+  claim if succeeds {
+    @reading() == wanted and result == @lexer.tokens[at..at + size].count_of(other_word)
+  }
+
+  claim if fails Mistake(mistake) { wanted.mistake_line == mistake.line }
+
+  proof lexer_has_words(@lexer)
+  @line_number += 1
+  if size > 0 { return @add_row(at, size, others_taken) }
+  if @lexer.tokens[at] == end_of_line { @end_table() }
+  0
+}
+
 fn Parser.add_row(edit self, at: Int, size: Int, others_taken: Int) -> Int {
+  spec wanted = format.add_row((old self).reading(), (old @lexer.words)[at..at + size])
+  proved require 0 <= at < at + size < @lexer.size
+    and others_taken == @lexer.tokens[..at].count_of(other_word)
+  proved require every k in at..at + size { @lexer.words[k] >= 0 }
+  claim @has_same_words(old self)
+  claim if succeeds {
+    @reading() == wanted and result == @lexer.tokens[at..at + size].count_of(other_word)
+  }
+
+  claim if fails Mistake(mistake) { wanted.mistake_line == mistake.line }
+
+  proof row_has_tokens(@lexer, at, size)
   if @draft is none {
     order = Order.of(size) else fail Mistake { line: @line_number, problem: :too_many_elements }
     @draft = Draft { first_line: @line_number, order, products: [] }
   }
 
   edit draft = @draft else panic("a row always has a draft")
-  draft.add_row(@lexer.tokens[at..at + size], @lexer.others[others_taken..]) catch problem {
+  known: ProofOnly<List<Int>> = proof_only(@lexer.words[at..at + size])
+  draft.add_row(@lexer.tokens[at..at + size], @lexer.others[others_taken..], known) catch problem {
     fail Mistake { line: @line_number, problem }
   }
 }
 
 fn Parser.end_table(edit self) {
+  spec wanted = format.end_table((old self).reading())
+  claim @has_same_words(old self)
+  claim if succeeds { @reading() == wanted and @draft is none }
+  claim if fails Mistake(mistake) { wanted.mistake_line == mistake.line }
+
   draft = @draft.take() else return
   order = draft.order
   rows = draft.products.size / order
@@ -179,12 +334,30 @@ fn Parser.end_table(edit self) {
   @input.add(draft.first_line, Table { order, products: draft.products })
 }
 
-// Returns how many of the others it took.
-fn Draft.add_row(edit self, row: [u8], others: [u32]) -> Int {
+// Returns how many of the others it took. `known` has the row's words.
+fn Draft.add_row(edit self, row: [u8], others: [u32], known: ProofOnly<List<Int>>) -> Int {
+  proved require has_numbers(known, row, others) and every word in known { word >= 0 }
+  claim @order == old @order and @first_line == old @first_line
+  claim fails
+    == (old @products.size == @order * @order
+      or known.size != @order
+      or any word in known { word >= @order })
+  claim if succeeds {
+    format.numbers(@products) == format.numbers(old @products) + known
+      and result == row.count_of(other_word)
+  }
+
   if @products.size == @order * @order { fail Problem.extra_row(@order) }
   var taken = 0
   for column, token in row {
+    invariant @order == old @order
+      and @first_line == old @first_line
+      and taken == row[..column].count_of(other_word)
+    invariant format.numbers(@products) == format.numbers(old @products) + known[..column]
+    invariant every k in 0..column { known[k] < @order }
+
     number = if token == other_word { Int(others[taken]) } else { Int(token) }
+    prove number == known[column]
     taken += Int(token == other_word)
     if number >= @order { fail Problem.bad_entry(@order, column + 1) }
     @products.push(Element(number))
@@ -194,22 +367,38 @@ fn Draft.add_row(edit self, row: [u8], others: [u32]) -> Int {
   taken
 }
 
-// Reads small and medium tables from tokens[start..end], a row or more at a time. Stops at the
+// Reads small and medium tables from the tokens at `from`, a row or more at a time. Stops at the
 // first that's cut off, or has a mistake or anything else unusual, and returns where that starts.
+// `start` is the reading before the first token, and `taken` has the tables before this Input's.
 simd fn Input.add_whole_tables(
   edit self,
-  all: [u8],
-  start: Int,
-  end: Int,
-  edit line_number: Int,
+  lexer: Lexer,
+  from: Int,
+  edit line_number: Size,
+  start: ProofOnly<Reading>,
+  taken: ProofOnly<List<Entry>>,
 ) -> Int {
+  proved require 0 <= from <= lexer.size
+  proved require read_on(start, lexer.words[..from])
+    == between_tables(taken + @entries(), line_number)
+  claim from <= result <= lexer.size
+    and lexer.tokens[..result].count_of(other_word) == lexer.tokens[..from].count_of(other_word)
+  claim read_on(start, lexer.words[..result]) == between_tables(taken + @entries(), line_number)
+
   simd512.enable()
-  var at = start, line = line_number
+  proof lexer_has_words(lexer)
+  (all, end) = (lexer.tokens[..], lexer.size)
+  var at = from, line: Int = line_number
   while at < end {
+    invariant at <= end and has_no_others(all, from, at)
+    invariant read_on(start, lexer.words[..at]) == between_tables(taken + @entries(), line)
+
     first_tokens = load(all, at)
     order = masks.bitmask_x64(k => first_tokens[k] >= end_of_line).trailing_zeros()
     if order == 0 {
       if all[at] == other_word { break }
+      prove all[at] >= end_of_line
+      proof format.reads_one_more(start, lexer.words, at)
       at += 1
       line += 1
       continue
@@ -218,15 +407,20 @@ simd fn Input.add_whole_tables(
     blank_line = at + order * (order + 1)
     if blank_line >= end or all[blank_line] != end_of_line { break }
     if order <= small.max_order {
-      @add_small(line + 1, whole_small(all[at..], order) else break)
+      table = whole_small(all[at..], order) else break
+      proof reads_whole_table(start, all, lexer.words, at, table.table(), taken + @entries(), line)
+      @add_small(line + 1, table)
     } else {
-      @add_medium(line + 1, whole_medium(all[at..], order) else break)
+      table = whole_medium(all[at..], order) else break
+      proof reads_whole_table(start, all, lexer.words, at, table.table(), taken + @entries(), line)
+      @add_medium(line + 1, table)
     }
 
     at = blank_line + 1
     line += order + 1
   }
 
+  prove all[..at] == all[..from] + all[from..at] and all[from..at].count_of(other_word) == 0
   line_number = line
   at
 }
@@ -249,34 +443,67 @@ fn line_ends(order: Int, first_row: Int) -> u64 {
 }
 
 inline fn whole_small(from: [u8], order: Int) -> Small? {
+  proved require 1 <= order <= small.max_order
+  claim if result is some(table) {
+    table.order == order and starts_with_rows(from, table.table())
+  }
+
   layout = layouts[order]
   top = load(from, 0)
   bottom = load(from, 4 * (order + 1))
-  upper = look_up(top, layout.sources)
-  lower = look_up(bottom, layout.sources)
-  entries = bytes_by(k => if k < 32 { upper[k] } else { lower[k] })
+  entries = gather(layout, top, bottom)
   limit = SmallOrder(order)
   wrong = layout.cells & masks.bitmask_x64(k => entries[k] >= limit)
     | layout.line_ends[0] & ~matches(top, [end_of_line; 64])
     | layout.line_ends[1] & ~matches(bottom, [end_of_line; 64])
   if wrong != 0 { return none }
+  proof layout_is_right(order)
   inside = layout.cells
-  prove every k in 0..64 { (inside >> k & 1 == 1) == (k / 8 < order and k % 8 < order) } by {
-    cases order
-  }
-
   prove every k in 0..64 {
     if inside >> k & 1 == 1 { entries[k] < limit }
   }
 
-  Small.new(bytes_by(k => if inside >> k & 1 == 1 { entries[k] } else { small.padding }), limit)
+  prove every k in 0..64 {
+    if layout.line_ends[0] >> k & 1 == 1 { top[k] == end_of_line }
+  }
+
+  prove every k in 0..64 {
+    if layout.line_ends[1] >> k & 1 == 1 { bottom[k] == end_of_line }
+  }
+
+  table =
+    Small.new(bytes_by(k => if inside >> k & 1 == 1 { entries[k] } else { small.padding }), limit)
+  proof small_has_rows(from, layout, top, bottom, entries, table)
+  table
+}
+
+inline fn gather(layout: Layout, top: Bytes64, bottom: Bytes64) -> Bytes64 {
+  claim every k in 0..64 {
+    result[k] == (if k < 32 { top } else { bottom })[layout.sources[k] % 64]
+  }
+
+  upper = look_up(top, layout.sources)
+  lower = look_up(bottom, layout.sources)
+  bytes_by(k => if k < 32 { upper[k] } else { lower[k] })
 }
 
 inline fn whole_medium(from: [u8], order: MediumOrder) -> Medium? {
+  claim if result is some(table) {
+    table.order == order and starts_with_rows(from, table.table())
+  }
+
   var cells = List.filled(order * order + 64, u8(0)), largest = [u8(0); 64], has_line_ends = true
   for x in 0..order {
     invariant every done in 0..x {
       every y in 0..order { cells[done * order + y] <= largest[y] }
+    }
+
+    invariant every done in 0..x {
+      every y in 0..order { from.get(done * (order + 1) + y) == cells[done * order + y] }
+    }
+
+    invariant if has_line_ends {
+      every done in 0..x { from.get(done * (order + 1) + order) == end_of_line }
     }
 
     row = load(from, x * (order + 1))
@@ -289,5 +516,7 @@ inline fn whole_medium(from: [u8], order: MediumOrder) -> Medium? {
   limit = u8(order)
   first_too_large = masks.bitmask_x64(k => largest[k] >= limit).trailing_zeros()
   if first_too_large < order or not has_line_ends { return none }
-  Medium.new(order, cells)
+  table = Medium.new(order, cells)
+  proof unfold starts_with_rows(from, table.table())
+  table
 }

@@ -86,9 +86,8 @@ pub proof fn words_join(text: [u8], more: [u8], is_at_start: Bool) {
 pub spec fn has_whole_lines(text: [u8]) -> Bool { text.size == 0 or text[text.size - 1] == '\n' }
 
 pub proof fn leaves_nothing_unfinished(text: [u8]) {
-  require has_whole_lines(text)
   decreases text.size
-  claim unfinished_line(text) == []
+  claim (unfinished_line(text) == []) == has_whole_lines(text)
 
   unfold unfinished_line(text)
   if text.find('\n') is some(end) { leaves_nothing_unfinished(text[end + 1..]) }

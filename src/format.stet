@@ -1,0 +1,131 @@
+// Which tables a text has, or else the line of its first mistake. input.stet is proved to agree.
+import ./tables { Element, Table, max_order }
+import ./words { comment_only, has_whole_lines, line_end, words_of }
+
+// A table's products, a row at a time, and the line of its first row.
+pub spec data Entry { line: Int, products: List<Int> }
+
+// `draft` is a table whose rows are being read, and `order` is the size of its first row, or 0 if
+// there's no draft. `row` has the numbers of the current line so far.
+pub spec data Reading {
+  entries: List<Entry> = [],
+  mistake_line: Int? = none,
+  line_count: Int = 0,
+  draft: Entry = Entry { line: 0, products: [] },
+  order: Int = 0,
+  row: List<Int> = [],
+}
+
+// Reads a whole text, whose last line needn't end in a newline.
+pub spec fn read_text(text: [u8], is_at_start: Bool) -> Reading {
+  end_table(
+    read_on(
+      Reading {},
+      words_of(if has_whole_lines(text) { text } else { text + "\n" }, is_at_start),
+    )
+  )
+}
+
+pub spec fn read_on(start: Reading, all: [Int]) -> Reading {
+  opaque
+
+  decreases all.size
+
+  last = all.last() else return start
+  read_word(read_on(start, all[..all.size - 1]), last)
+}
+
+pub spec fn read_word(so_far: Reading, word: Int) -> Reading {
+  if so_far.mistake_line is not none { return so_far }
+  if word >= 0 { return Reading { ..so_far, row: so_far.row + [word] } }
+  next = Reading { ..so_far, line_count: so_far.line_count + 1, row: [] }
+  if so_far.row.size > 0 { return add_row(next, so_far.row) }
+  if word == comment_only { next } else { end_table(next) }
+}
+
+// A table's first row sets its order.
+pub spec fn add_row(so_far: Reading, row: [Int]) -> Reading {
+  order = if so_far.order == 0 { row.size } else { so_far.order }
+  draft = if so_far.order == 0 {
+    Entry { line: so_far.line_count, products: [] }
+  } else {
+    so_far.draft
+  }
+
+  if order > max_order
+      or row.size != order
+      or draft.products.size == order * order
+      or any number in row { number >= order } {
+    return Reading { mistake_line: so_far.line_count }
+  }
+
+  Reading { ..so_far, order, draft: Entry { ..draft, products: draft.products + row } }
+}
+
+// A table that has too few rows is refused with its first line.
+pub spec fn end_table(so_far: Reading) -> Reading {
+  if so_far.mistake_line is not none { return so_far }
+  if so_far.order == 0 { return Reading { ..so_far, row: [] } }
+  if so_far.draft.products.size < so_far.order * so_far.order {
+    return Reading { mistake_line: so_far.draft.line }
+  }
+
+  Reading { entries: so_far.entries + [so_far.draft], line_count: so_far.line_count }
+}
+
+pub spec fn numbers(products: [Element]) -> [Int] { products.map(product => Int(product)) }
+
+// The entries for these tables, which start on these lines.
+pub spec fn entries_of(all: [Table], lines: [Int]) -> [Entry] {
+  require all.size == lines.size
+  claim result.size == all.size
+  claim every i, entry in result {
+    entry.line == lines[i] and entry.products == numbers(all[i].products)
+  }
+
+  range_list(0, all.size).map(i => Entry { line: lines[i], products: numbers(all[i].products) })
+}
+
+pub proof fn reads_in_parts(start: Reading, first: [Int], last: [Int]) {
+  decreases last.size
+  claim read_on(start, first + last) == read_on(read_on(start, first), last)
+
+  unfold read_on(read_on(start, first), last)
+  if last.size > 0 {
+    unfold read_on(start, first + last)
+    prove (first + last)[..first.size + last.size - 1] == first + last[..last.size - 1]
+    reads_in_parts(start, first, last[..last.size - 1])
+  }
+}
+
+pub proof fn reads_one_more(start: Reading, all: [Int], at: Int) {
+  require 0 <= at < all.size
+  claim read_on(start, all[..at + 1]) == read_word(read_on(start, all[..at]), all[at])
+
+  unfold read_on(start, all[..at + 1])
+}
+
+pub proof fn mistake_stays(start: Reading, all: [Int]) {
+  require start.mistake_line is not none
+  decreases all.size
+  claim read_on(start, all) == start
+
+  unfold read_on(start, all)
+  if all.size > 0 { mistake_stays(start, all[..all.size - 1]) }
+}
+
+pub proof fn reads_numbers(start: Reading, all: [Int], from: Int, to: Int) {
+  spec before = read_on(start, all[..from])
+
+  require 0 <= from <= to <= all.size,
+    before.mistake_line is none,
+    every at in from..to { all[at] >= 0 }
+  decreases to - from
+
+  claim read_on(start, all[..to]) == Reading { ..before, row: before.row + all[from..to] }
+
+  if from < to {
+    reads_numbers(start, all, from, to - 1)
+    reads_one_more(start, all, to - 1)
+  }
+}
