@@ -18,12 +18,11 @@ pub spec data Reading {
 
 // Reads a whole text, whose last line needn't end in a newline.
 pub spec fn read_text(text: [u8], is_at_start: Bool) -> Reading {
-  end_table(
-    read_on(
-      Reading {},
-      words_of(if has_whole_lines(text) { text } else { text + "\n" }, is_at_start),
-    )
-  )
+  end_table(read_on(Reading {}, words_of(with_newline(text), is_at_start)))
+}
+
+pub spec fn with_newline(text: [u8]) -> [u8] {
+  if has_whole_lines(text) { text } else { text + "\n" }
 }
 
 pub spec fn read_on(start: Reading, all: [Int]) -> Reading {

@@ -1,9 +1,15 @@
 // Cuts the input into pieces of whole tables, and works on a batch of pieces at a time, on all
 // cores. Each core reads and parses its own pieces of a file. A stream is parsed as it arrives.
+part proofs/pieces
+
 import cores
 import io
+import ./breaks { fill, find_break, holds }
+import ./cuts { next_cut, piece_start }
+import ./format { Entry, Reading, read_text }
 import ./input { Input, Mistake, Parser }
 import ./tables { Table }
+import ./words
 
 // The first two are in bytes. Tests make them small.
 pub data Sizes { piece: Int = 1 << 18, read: Int = 1 << 15, most_pieces_in_batch: Int = 64 }
@@ -173,56 +179,87 @@ inline fn FileSource.next_batch<R: Copy + Owned>(
 // A piece starts after the first break in its own range of the file, and ends after the first break
 // beyond that range. It's empty if its range has none. Returns its count of lines, and its tables.
 fn read_piece(file: io.File, size: Int, from: Int, sizes: Sizes) -> (Int, Input) {
+  require 0 <= from < size, sizes.piece > 0
+  claim every contents: List<u8> {
+    if succeeds and holds(file, size, contents) {
+      cuts.read_piece(contents, from, from + sizes.piece)
+        == Reading { entries: result.1.entries(), line_count: result.0 }
+    }
+  }
+
+  claim every contents: List<u8> {
+    if fails Mistake(mistake) and holds(file, size, contents) {
+      cuts.read_piece(contents, from, from + sizes.piece).mistake_line == mistake.line
+    }
+  }
+
   to = min(from + sizes.piece, size)
   var buffer = List.filled(sizes.read, u8(0))
   edit probe = buffer[..sizes.read.ceil_div(16)]
-  var at = 0
+  prove every contents: List<u8> { range_has_piece(contents, from, to, sizes.piece, size) } by {
+    if contents.size == size { finds_piece(contents, from, to, sizes.piece) }
+  }
+
+  var start = 0
   if from > 0 {
-    at = find_break(file, size, from, to, edit probe) else return (0, Input.new())
+    start = find_break(file, size, from, to, edit probe) else return (0, Input.new())
   }
 
   end = find_break(file, size, to, size, edit probe) else size
+  parse_range(file, size, start, end, from == 0, edit buffer)
+}
 
-  var parser = Parser.new(from == 0)
+// Returns the count of lines in start..end, and their tables.
+fn parse_range(
+  file: io.File,
+  size: Int,
+  start: Int,
+  end: Int,
+  is_at_start: Bool,
+  edit buffer: [u8],
+) -> (Int, Input) {
+  claim every contents: List<u8> {
+    if succeeds and holds(file, size, contents) and 0 <= start <= end <= size {
+      read_text(contents[start..end], is_at_start)
+        == Reading { entries: result.1.entries(), line_count: result.0 }
+    }
+  }
+
+  claim every contents: List<u8> {
+    if fails Mistake(mistake) and holds(file, size, contents) and 0 <= start <= end <= size {
+      read_text(contents[start..end], is_at_start).mistake_line == mistake.line
+    }
+  }
+
+  var parser = Parser.new(is_at_start), at = start
   while at < end {
+    invariant parser.is_reading() and parser.taken == [] and parser.starts_input == is_at_start
+    invariant at == start + parser.text.size and (at == start or at <= end)
+    invariant every contents: List<u8> {
+      if holds(file, size, contents) and 0 <= start <= end <= size {
+        parser.text == contents[start..at]
+      }
+    }
+
     edit text = buffer.first_items(end - at)
     fill(file, at, edit text)
+    spec so_far = parser.text + text
+    prove every contents: List<u8> {
+      if holds(file, size, contents) and 0 <= start <= end <= size {
+        so_far == contents[start..at + text.size]
+          and has_mistakes_of(contents[start..end], so_far, is_at_start)
+      }
+    } by {
+      if holds(file, size, contents) and 0 <= start <= end <= size {
+        prove so_far == contents[start..end][..so_far.size]
+        cuts.mistake_stays(contents[start..end], so_far.size, is_at_start)
+      }
+    }
+
     parser.add(text, true)
     at += text.size
   }
 
   line_count = parser.finish()
   (line_count, parser.take_input())
-}
-
-// A break is a newline that's followed by a blank line. Returns the end of that line, for the first
-// such newline in from..to.
-fn find_break(file: io.File, size: Int, from: Int, to: Int, edit buffer: [u8]) -> Int? {
-  var at = from, is_blank = false
-  while at < size and (at < to or is_blank) {
-    edit text = buffer.first_items(size - at)
-    fill(file, at, edit text)
-    var i = 0
-    while i < text.size {
-      if is_blank {
-        if text[i] == '\n' { return at + i + 1 }
-        is_blank = text[i].is_space()
-      } else {
-        i += text[i..].find('\n') else break
-        if at + i >= to { return none }
-        is_blank = true
-      }
-
-      i += 1
-    }
-
-    at += text.size
-  }
-
-  none
-}
-
-// Fails as an io.Reader does if the file has become shorter since it was opened.
-fn fill(file: io.File, at: Int, edit buffer: [u8]) {
-  if file.read_at(at, edit buffer) < buffer.size { fail file.error(:busy) }
 }

@@ -209,7 +209,7 @@ proof fn mistake_is_first(start: Reading, known: [Int], end: Int) {
 
 proof fn ends_last_line(text: [u8], is_at_start: Bool) {
   spec last = words.unfinished_line(text)
-  claim words_of(if words.has_whole_lines(text) { text } else { text + "\n" }, is_at_start)
+  claim words_of(format.with_newline(text), is_at_start)
     == words_of(text, is_at_start)
       + if last == [] { [] } else { words_of(last + "\n", is_at_start and not text.has('\n')) }
 
