@@ -10,7 +10,8 @@ import cpu/simd512
 import ./buckets { is_rising }
 import ./catalog { Catalog, Founders, Tier, class_id }
 import ./classes { Class, Member, is_valid_class, times_listed }
-import ./input { Input, indexes }
+import ./format { entries_of, read_text }
+import ./input { Input, Mistake, indexes }
 import ./ledger as ledgers {
   Ledger, Representative, fits, keeps, renames_placed, times_seated, waiting,
 }
@@ -57,10 +58,42 @@ pub fn Census.of(edit source: Source) -> Census {
 
   claim if succeeds { source.has_ended() }
 
+  // It has read all the tables of the input, or else failed with the line of the first mistake.
+  claim every contents: List<u8> {
+    if (old source).has_read(contents) and source.holds(contents) and succeeds {
+      read_text(contents, true).mistake_line is none
+        and read_text(contents, true).entries == entries_of(source.tables, source.lines)
+    }
+  }
+
+  claim every contents: List<u8> {
+    if (old source).has_read(contents) and source.holds(contents) and fails Mistake(mistake) {
+      read_text(contents, true).mistake_line == mistake.line
+    }
+  }
+
   var intake = Intake.new()
-  while take source.next_batch(input => look_up(intake.ledger.catalog, input)) is some(batch) {
+  loop {
     invariant source.tables == old source.tables + intake.ledger.tables and intake.medium == []
     invariant source.lines == old source.lines + intake.ledger.roster.lines
+    invariant every contents: List<u8> {
+      if (old source).has_read(contents) and source.holds(contents) { source.has_read(contents) }
+    }
+
+    spec before = source
+    next = source.next_batch(input => look_up(intake.ledger.catalog, input))
+    prove every contents: List<u8> {
+      if (old source).has_read(contents) and source.holds(contents) {
+        before.has_read(contents) and source.has_read(contents)
+      }
+    }
+
+    batch = take next else break
+    prove every piece in batch {
+      piece.result.tables == piece.input.tables
+        and piece.result.sheet.lines == piece.input.lines
+        and identical(piece.result.founders, intake.ledger.catalog.founders)
+    }
 
     proof flat_map_same(batch, piece => piece.input.tables, batch, piece => piece.result.tables)
     proof flat_map_same(
@@ -72,6 +105,7 @@ pub fn Census.of(edit source: Source) -> Census {
     intake.admit(batch)
   }
 
+  proof pieces.reads_everything(source)
   (ledger, comparisons) = intake.finish()
   Census.of_ledger(ledger, comparisons)
 }

@@ -76,13 +76,13 @@ pub spec fn numbers(products: [Element]) -> [Int] { products.map(product => Int(
 
 // The entries for these tables, which start on these lines.
 pub spec fn entries_of(all: [Table], lines: [Int]) -> [Entry] {
-  require all.size == lines.size
-  claim result.size == all.size
+  claim result.size == min(all.size, lines.size)
   claim every i, entry in result {
     entry.line == lines[i] and entry.products == numbers(all[i].products)
   }
 
-  range_list(0, all.size).map(i => Entry { line: lines[i], products: numbers(all[i].products) })
+  range_list(0, min(all.size, lines.size))
+    .map(i => Entry { line: lines[i], products: numbers(all[i].products) })
 }
 
 pub proof fn reads_in_parts(start: Reading, first: [Int], last: [Int]) {

@@ -1,9 +1,10 @@
 // Cuts the input into pieces of whole tables, and works on a batch of pieces at a time, on all
 // cores. Each core reads and parses its own pieces of a file. A stream is parsed as it arrives.
-part proofs/pieces
+part file_pieces, stream_pieces, proofs/pieces
 
 import cores
 import io
+import system
 import ./breaks { fill, find_break, holds }
 import ./cuts { next_cut, piece_start }
 import ./format { Entry, Reading, read_text }
@@ -11,16 +12,29 @@ import ./input { Input, Mistake, Parser }
 import ./tables { Table }
 import ./words
 
-// The first two are in bytes. Tests make them small.
-pub data Sizes { piece: Int = 1 << 18, read: Int = 1 << 15, most_pieces_in_batch: Int = 64 }
+type ByteCount = Int where it > 0
+
+// Tests make these small.
+pub data Sizes {
+  piece: ByteCount = 1 << 18,
+  read: ByteCount = 1 << 15,
+  most_pieces_in_batch: Int = 64,
+}
 
 // The line numbers in the piece's Input need `lines_before` added.
 pub data Piece<R> { lines_before: Size, input: ProofOnly<Input>, result: R }
 
 inline fn for_proofs(input: Input) -> ProofOnly<Input> { proof_only(input) }
 
+// This is only optional for the sake of claims, to which it's none if the work wouldn't return.
+pub fn result_of<R: Owned>(input: Input, work: concurrent fn(Input) -> R) -> R? { work(input) }
+
+pub spec fn is_made_by<R: Owned>(given: R, input: Input, work: concurrent fn(Input) -> R) -> Bool {
+  result_of(input, work) is some(made) and identical(given, made)
+}
+
 // `at` is where the next piece starts to look for its first table.
-type FileSource { file: io.File, size: Int, at: Int = 0, line_count: Int = 0 }
+type FileSource { file: io.File, size: Int, at: Size = 0, line_count: Int = 0 }
 type StreamSource { reader: io.Reader, parser: Parser, has_ended: Bool = false }
 type Origin = file(FileSource) | stream(StreamSource)
 
@@ -38,6 +52,24 @@ pub type Source {
   pub readonly lines: ProofOnly<List<Int>> = proof_only([]),
 }
 
+// Whether all that has been read agrees with these contents. For a file, so does its size.
+pub spec fn Source.holds(self, contents: [u8]) -> Bool {
+  match @origin {
+    :file(source) => holds(source.file, source.size, contents)
+    :stream(source) => io.holds(source.reader.name, contents)
+  }
+}
+
+// Whether the tables that it has handed out are those of the contents, as far as it has got.
+pub spec fn Source.has_read(self, contents: [u8]) -> Bool {
+  if @tables.size != @lines.size { return false }
+  entries = format.entries_of(@tables, @lines)
+  match @origin {
+    :file(source) => cuts.reads_up_to(contents, source.at, entries, source.line_count)
+    :stream(source) => source.has_read(contents) and source.parser.taken == entries
+  }
+}
+
 pub spec fn Source.has_ended(self) -> Bool {
   match @origin {
     :file(source) => source.at >= source.size
@@ -48,6 +80,13 @@ pub spec fn Source.has_ended(self) -> Bool {
 // Reads standard input if there's no path.
 pub fn Source.open(path: Path?, sizes: Sizes) -> Source {
   claim if succeeds { result.tables == [] and result.lines == [] }
+  claim every contents: List<u8> {
+    if succeeds { result.has_read(contents) }
+  }
+
+  prove every contents: List<u8> { cuts.reads_up_to(contents, 0, [], 0) } by {
+    cuts.starts_with_nothing(contents)
+  }
 
   Source { origin: open_origin(path, sizes), sizes }
 }
@@ -69,12 +108,12 @@ fn stream_of(take reader: io.Reader) -> Origin {
 
 // Returns what `work` makes of each of the next few pieces, or none at the end of the input.
 // Batches start small, so that what the first ones teach the caller can help with the rest.
-pub inline fn Source.next_batch<R: Copy + Owned>(
+pub fn Source.next_batch<R: Copy + Owned>(
   edit self,
   work: concurrent fn(Input) -> R,
 ) -> List<Piece<R>>? {
   claim if succeeds and result is some(batch) {
-    every piece in batch { identical(piece.result, work(piece.input)) }
+    every piece in batch { is_made_by(piece.result, piece.input, work) }
   }
 
   claim if succeeds {
@@ -86,180 +125,41 @@ pub inline fn Source.next_batch<R: Copy + Owned>(
   }
 
   claim if succeeds and result is none { @has_ended() }
+  claim every contents: List<u8> {
+    if (old self).has_read(contents) and @holds(contents) {
+      (old self).holds(contents) and (fails or @has_read(contents))
+    }
+  }
+
+  claim every contents: List<u8> {
+    if (old self).has_read(contents) and @holds(contents) and fails Mistake(mistake) {
+      read_text(contents, true).mistake_line == mistake.line
+    }
+  }
 
   @pieces_in_batch = min(2 * @pieces_in_batch, @sizes.most_pieces_in_batch)
+  earlier: ProofOnly<List<Entry>> = proof_only(format.entries_of(@tables, @lines))
   batch = match edit @origin {
-    :file(source) => try source.next_batch(@sizes, @pieces_in_batch, work)
+    :file(source) => {
+      if source.at >= source.size { return none }
+      source.next_batch(@sizes, @pieces_in_batch, earlier, work)
+    }
     :stream(source) => {
       if source.has_ended { return none }
       inputs = source.read_pieces(@sizes, @pieces_in_batch)
-      cores.map(inputs, input => Piece {
+      pieces = cores.map(inputs, input => Piece {
         lines_before: 0,
         input: for_proofs(input),
-        result: work(input),
+        result: result_of(input, work) else never,
       })
+
+      proof flat_map_same(pieces, piece => piece.entries(), inputs, input => input.entries())
+      pieces
     }
   }
 
+  proof if @tables.size == @lines.size { adds_entries(@tables, @lines, batch) }
   @tables = proof_only(@tables + batch.flat_map(piece => piece.input.tables))
   @lines = proof_only(@lines + batch.flat_map(piece => piece.lines()))
   batch
-}
-
-fn StreamSource.read_pieces(edit self, sizes: Sizes, count: Int) -> List<Input> {
-  var inputs = List<Input>()
-  while inputs.size < count and not @has_ended {
-    var bytes_read = 0
-    while bytes_read < sizes.piece and not @has_ended {
-      size = min(@reader.fill(1), sizes.read)
-
-      // A short read may be from a person, who should hear of a mistake at once.
-      @parser.add(@reader.buffered()[..size], size > sizes.read / 32)
-      @reader.skip(size)
-      bytes_read += size
-      @has_ended = size == 0
-    }
-
-    if @has_ended { _ = @parser.finish() }
-    inputs.push(@parser.take_input())
-  }
-
-  inputs
-}
-
-// A piece can't know its line numbers until those before it are counted, so it can't fail with one.
-type Outcome<R> = done(line_count: Int, input: ProofOnly<Input>, result: R) | refused(Mistake)
-
-inline fn FileSource.next_batch<R: Copy + Owned>(
-  edit self,
-  sizes: Sizes,
-  most_pieces: Int,
-  work: concurrent fn(Input) -> R,
-) -> List<Piece<R>>? {
-  claim if succeeds and result is some(batch) {
-    every piece in batch { identical(piece.result, work(piece.input)) }
-  }
-
-  claim if succeeds and result is none { @at >= @size }
-
-  if @at >= @size { return none }
-  count = min(most_pieces, (@size - @at).ceil_div(sizes.piece))
-  starts = List.filled_by(count, i => @at + i * sizes.piece)
-  @at += count * sizes.piece
-  file = @file
-  size = @size
-  outcomes = cores.map(starts, from => {
-    (line_count, input) = read_piece(file, size, from, sizes) catch Mistake(mistake) {
-      return Outcome<R>.refused(mistake)
-    }
-
-    :done(line_count, for_proofs(input), work(input))
-  })
-
-  prove every outcome in outcomes {
-    if outcome is :done(_, input, made) { identical(made, work(input)) }
-  }
-
-  var pieces = List<Piece<R>>()
-  for outcome in take outcomes {
-    invariant every piece in pieces { identical(piece.result, work(piece.input)) }
-
-    match take outcome {
-      :refused(mistake) => fail Mistake { ..mistake, line: @line_count + mistake.line }
-      :done(line_count, input, result) => {
-        pieces.push(Piece { lines_before: @line_count, input, result })
-        @line_count += line_count
-      }
-    }
-  }
-
-  pieces
-}
-
-// A piece starts after the first break in its own range of the file, and ends after the first break
-// beyond that range. It's empty if its range has none. Returns its count of lines, and its tables.
-fn read_piece(file: io.File, size: Int, from: Int, sizes: Sizes) -> (Int, Input) {
-  require 0 <= from < size, sizes.piece > 0
-  claim every contents: List<u8> {
-    if succeeds and holds(file, size, contents) {
-      cuts.read_piece(contents, from, from + sizes.piece)
-        == Reading { entries: result.1.entries(), line_count: result.0 }
-    }
-  }
-
-  claim every contents: List<u8> {
-    if fails Mistake(mistake) and holds(file, size, contents) {
-      cuts.read_piece(contents, from, from + sizes.piece).mistake_line == mistake.line
-    }
-  }
-
-  to = min(from + sizes.piece, size)
-  var buffer = List.filled(sizes.read, u8(0))
-  edit probe = buffer[..sizes.read.ceil_div(16)]
-  prove every contents: List<u8> { range_has_piece(contents, from, to, sizes.piece, size) } by {
-    if contents.size == size { finds_piece(contents, from, to, sizes.piece) }
-  }
-
-  var start = 0
-  if from > 0 {
-    start = find_break(file, size, from, to, edit probe) else return (0, Input.new())
-  }
-
-  end = find_break(file, size, to, size, edit probe) else size
-  parse_range(file, size, start, end, from == 0, edit buffer)
-}
-
-// Returns the count of lines in start..end, and their tables.
-fn parse_range(
-  file: io.File,
-  size: Int,
-  start: Int,
-  end: Int,
-  is_at_start: Bool,
-  edit buffer: [u8],
-) -> (Int, Input) {
-  claim every contents: List<u8> {
-    if succeeds and holds(file, size, contents) and 0 <= start <= end <= size {
-      read_text(contents[start..end], is_at_start)
-        == Reading { entries: result.1.entries(), line_count: result.0 }
-    }
-  }
-
-  claim every contents: List<u8> {
-    if fails Mistake(mistake) and holds(file, size, contents) and 0 <= start <= end <= size {
-      read_text(contents[start..end], is_at_start).mistake_line == mistake.line
-    }
-  }
-
-  var parser = Parser.new(is_at_start), at = start
-  while at < end {
-    invariant parser.is_reading() and parser.taken == [] and parser.starts_input == is_at_start
-    invariant at == start + parser.text.size and (at == start or at <= end)
-    invariant every contents: List<u8> {
-      if holds(file, size, contents) and 0 <= start <= end <= size {
-        parser.text == contents[start..at]
-      }
-    }
-
-    edit text = buffer.first_items(end - at)
-    fill(file, at, edit text)
-    spec so_far = parser.text + text
-    prove every contents: List<u8> {
-      if holds(file, size, contents) and 0 <= start <= end <= size {
-        so_far == contents[start..at + text.size]
-          and has_mistakes_of(contents[start..end], so_far, is_at_start)
-      }
-    } by {
-      if holds(file, size, contents) and 0 <= start <= end <= size {
-        prove so_far == contents[start..end][..so_far.size]
-        cuts.mistake_stays(contents[start..end], so_far.size, is_at_start)
-      }
-    }
-
-    parser.add(text, true)
-    at += text.size
-  }
-
-  line_count = parser.finish()
-  (line_count, parser.take_input())
 }
