@@ -57,7 +57,15 @@ pub spec fn MediumClass.renames(self, table: Medium, names: Bytes64) -> Bool {
 }
 
 // `study` is the table's.
-pub simd fn MediumClass.new(take table: Medium, study: Study) -> MediumClass {
+pub fn MediumClass.new(take table: Medium, study: Study) -> MediumClass {
+  claim result.table() == table.table()
+
+  budget = usual_budget(table)
+  MediumClass.new_within(table, study, budget)
+}
+
+// `budget` is how many choices may be spent on finding symmetries.
+simd fn MediumClass.new_within(take table: Medium, study: Study, budget: Int) -> MediumClass {
   claim result.table() == table.table()
 
   simd512.enable()
@@ -66,14 +74,21 @@ pub simd fn MediumClass.new(take table: Medium, study: Study) -> MediumClass {
   var class = MediumClass { representative: table, hash: study.fingerprint, by_color }
   if study.has_ties {
     starts = class.plan(study)
-    class.find_symmetries(study, starts)
+    class.find_symmetries(study, starts, budget)
   }
 
   class
 }
 
 // Returns none if the table is a different structure. `study` is the table's.
-pub simd fn MediumClass.find_renaming(self, table: Medium, study: Study) -> Bytes64? {
+pub fn MediumClass.find_renaming(self, table: Medium, study: Study) -> Bytes64? {
+  claim if result is some(names) { @renames(table, names) }
+
+  @find_within(table, study, usual_budget(table))
+}
+
+// After `budget` choices, this hands over to the search for large tables.
+simd fn MediumClass.find_within(self, table: Medium, study: Study, budget: Int) -> Bytes64? {
   claim if result is some(names) { @renames(table, names) }
 
   simd512.enable()
@@ -82,7 +97,7 @@ pub simd fn MediumClass.find_renaming(self, table: Medium, study: Study) -> Byte
   guess = look_up(@by_color, places_of(table, study))
   if is_renaming(table, guess, to) { return guess }
   if @levels.is_empty() { return none }
-  var attempt = Attempt { parts: lane_numbers, names: lane_numbers, budget: budget(table) }
+  var attempt = Attempt { parts: lane_numbers, names: lane_numbers, budget }
   if @search(table, study, 0, study.colors, 0, edit attempt) { return attempt.names }
   if attempt.budget > 0 { return none }
   names = try search_thoroughly(table, to)
@@ -91,7 +106,7 @@ pub simd fn MediumClass.find_renaming(self, table: Medium, study: Study) -> Byte
 }
 
 // How many choices cost about as much as it does to start on the search for large tables.
-inline fn budget(table: Medium) -> Int { 2 * table.order * table.order }
+inline fn usual_budget(table: Medium) -> Int { 2 * table.order * table.order }
 
 // That search is slower at each choice, but it's much harder to lead astray.
 fn search_thoroughly(table: Medium, representative: Medium) -> Bytes64? {
@@ -283,11 +298,11 @@ fn add_generator(
 
 // Searches the representative against itself, to cut each level's tries. The last level is done
 // first, since its symmetries also keep what the earlier ones have made.
-inline fn MediumClass.find_symmetries(edit self, study: Study, starts: [Bytes64]) {
+inline fn MediumClass.find_symmetries(edit self, study: Study, starts: [Bytes64], budget: Int) {
   table = @representative
 
   // Elements have the same label if the symmetries that have been found take one to the other.
-  var labels = lane_numbers, budget_left = budget(table)
+  var labels = lane_numbers, budget_left = budget
   for depth in reverse 0..@levels.size {
     level = copy @levels[depth]
     used = if depth == 0 { u64(0) } else { @levels[depth - 1].made }

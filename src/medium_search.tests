@@ -1,17 +1,17 @@
 import random
 import ./samples { lookalikes, rings, shuffled, weighted_mean }
 
-fn class_of(table: Table) -> MediumClass {
+fn study_of(table: Table) -> Study {
   var study = Study.new()
   study.color(Medium.of(table))
-  MediumClass.new(Medium.of(table), study)
+  study
 }
+
+fn class_of(table: Table) -> MediumClass { MediumClass.new(Medium.of(table), study_of(table)) }
 
 // Also checks the renaming, if there is one.
 fn is_member(table: Table, class: MediumClass) -> Bool {
-  var study = Study.new()
-  study.color(Medium.of(table))
-  names = class.find_renaming(Medium.of(table), study) else return false
+  names = class.find_renaming(Medium.of(table), study_of(table)) else return false
   renaming = names[..table.order].map(name => u16(name))
   expect samples.plain_is_renaming(table, renaming, class.representative.widen())
   true
@@ -71,4 +71,46 @@ test "a search that runs out of budget still gets the right answer" {
   uneven = shuffled(edit rng, rings([5, 5, 5, 5, 5, 5, 5, 10]))
   expect not is_member(even, class_of(uneven)) and not is_member(uneven, class_of(even))
   expect is_member(shuffled(edit rng, uneven), class_of(uneven))
+}
+
+// The search tries the lowest elements first. So for each size of ring, one of these orders puts
+// all the choices that work after all those that don't.
+test "the tries that symmetries leave are enough, even if the right choices come last" {
+  orders: List<List<Int>> = [[5, 5, 6], [5, 6, 5], [6, 5, 5], [7, 9], [9, 7]]
+  to = orders[each(0..5)]
+  class = class_of(rings(to))
+  expect class.levels[0].tries < class.levels[0].candidate_count
+  for from in orders {
+    expect is_member(rings(from), class) == (from.sorted() == to.sorted())
+  }
+}
+
+test "the answer is the same at whichever choice the budget runs out" {
+  set_time_limit(120s)
+  class = class_of(rings([5, 5, 6]))
+  (sizes, is_same) = each(([6, 5, 5][..], true), ([5, 6, 5][..], true), ([5, 11][..], false))
+  table = rings(sizes)
+  study = study_of(table)
+  for budget in 0..40 {
+    expect (class.find_within(Medium.of(table), study, budget) is not none) == is_same
+  }
+}
+
+test "no copy is missed, however early the search for symmetries was cut short" {
+  set_time_limit(120s)
+  to = rings([5, 6, 5])
+  class = MediumClass.new_within(Medium.of(to), study_of(to), each(0..30))
+  expect is_member(rings([6, 5, 5]), class) and is_member(rings([5, 5, 6]), class)
+}
+
+test "small budgets give the plain search's answer" (seed: u32) {
+  set_time_limit(120s)
+  var rng = random.new(seed)
+  order = rng.between(9, 14)
+  to = samples.any_table(edit rng, order)
+  kind = if rng.below(2) == 0 { to } else { samples.any_table(edit rng, order) }
+  from = shuffled(edit rng, kind)
+  class = MediumClass.new_within(Medium.of(to), study_of(to), rng.below(20))
+  found = class.find_within(Medium.of(from), study_of(from), rng.below(20))
+  expect (found is not none) == plain_is_found(from, to)
 }
