@@ -2,7 +2,7 @@
 part proofs/breaks
 
 import io
-import ./cuts { blank_end, next_cut }
+import ./spec/cuts { blank_end, next_cut }
 
 // Whether all that has been read from the file so far agrees with these contents.
 pub spec fn holds(file: io.File, size: Int, contents: [u8]) -> Bool {

@@ -10,7 +10,7 @@ import cpu/simd512
 import ./buckets { is_rising }
 import ./catalog { Catalog, Founders, Tier, class_id }
 import ./classes { Class, Member, is_valid_class, times_listed }
-import ./format { entries_of, read_text }
+import ./spec/format { entries_of, read_text }
 import ./input { Input, Mistake, indexes }
 import ./ledger as ledgers {
   Ledger, Representative, fits, keeps, renames_placed, times_seated, waiting,

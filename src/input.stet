@@ -4,13 +4,13 @@ part proofs/input
 
 import masks
 import cpu/simd512
-import ./format { Entry, Reading, read_on }
+import ./spec/format { Entry, Reading, read_on }
 import ./medium { Medium, MediumOrder }
 import ./small { Small, SmallOrder }
 import ./tables { Element, Order, Table }
 import ./tokens { Lexer, comment_line, end_of_line, other_word }
 import ./vectors { Bytes64, bytes_by, load, look_up, matches }
-import ./words { words_of }
+import ./spec/words { words_of }
 import ./buckets
 
 // lines[i] is the line that has the first row of tables[i]. The tables are sorted into tiers by

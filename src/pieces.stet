@@ -6,11 +6,11 @@ import cores
 import io
 import system
 import ./breaks { fill, find_break, holds }
-import ./cuts { next_cut, piece_start }
-import ./format { Entry, Reading, read_text }
+import ./spec/cuts { next_cut, piece_start }
+import ./spec/format { Entry, Reading, read_text }
 import ./input { Input, Mistake, Parser }
 import ./tables { Table }
-import ./words
+import ./spec/words
 
 type ByteCount = Int where it > 0
 

@@ -5,7 +5,7 @@ import io
 import ./census { Census }
 import ./listing { Run, is_member, listed }
 import ./pen { Pen, digit_count }
-import ./report_text {
+import ./spec/report_text {
   heading, member_line, renaming_text, row_text, rows_text, run_text, runs_text, summary_text,
 }
 import ./roster { Member, Roster }

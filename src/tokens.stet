@@ -6,7 +6,7 @@ import cpu/filters
 import cpu/simd512
 import ./tables
 import ./vectors { Bytes64, bytes_by, load, look_up, matches }
-import ./words {
+import ./spec/words {
   byte_order_mark, comment_only, line_end, line_words, number_of, unfinished_line, words_of,
 }
 

@@ -1,9 +1,9 @@
 // What the report says, byte for byte. report.stet is proved to print just this.
-import ./census { Census }
-import ./listing { Run }
-import ./pen { column, hex }
-import ./roster { Roster }
-import ./tables { Element, Table }
+import ../census { Census }
+import ../listing { Run }
+import ../pen { column, hex }
+import ../roster { Roster }
+import ../tables { Element, Table }
 
 pub spec fn whole(census: Census) -> [u8] {
   summary_text(census) + runs_text(census, 0, census.listing.runs.size)

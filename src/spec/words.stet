@@ -1,6 +1,6 @@
 // What the lines of a text say, once spaces and comments are dropped. tokens.stet is proved to
 // agree.
-import ./tables { max_order }
+import ../tables { max_order }
 
 // A word is a number, or else one of these two, which end a line.
 pub const line_end = -1

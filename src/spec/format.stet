@@ -1,5 +1,5 @@
 // Which tables a text has, or else the line of its first mistake. input.stet is proved to agree.
-import ./tables { Element, Table, max_order }
+import ../tables { Element, Table, max_order }
 import ./words { comment_only, has_whole_lines, line_end, words_of }
 
 // A table's products, a row at a time, and the line of its first row.
