@@ -215,6 +215,19 @@ proof fn lane_agrees_with_textbook(from: Small, names: PerElement, to: Small, x:
     == keeps_product(from.table(), renaming(names, from.order), to.table(), x, y)
 }
 
+pub proof fn renames_lanes(from: Small, names: PerElement, to: Small) {
+  require renames(from, names, to.table())
+  claim from.order == to.order
+    and has_distinct_names(names)
+    and keeps_lanes(from.cells, names, to.cells)
+  claim every x in 0..8 {
+    if x < from.order { name(names, x) < from.order } else { name(names, x) == x }
+  }
+
+  unfold renames(from, names, to.table())
+  lanes_agree_with_textbook(from, names, to)
+}
+
 const diagonal: u64 = 0x8040_2010_0804_0201
 
 // Returns all ones in the byte of each padding element.

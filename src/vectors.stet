@@ -15,6 +15,8 @@ pub inline fn bytes_by(byte: fn(Lane64) -> u8) -> Bytes64 {
 }
 
 pub inline fn words_by(word: fn(Lane32) -> u16) -> Words32 {
+  claim every k in 0..32 { result[k] == word(k) }
+
   var words = [u16(0); 32]
   for k in 0..32 { words[k] = word(k) }
   words
@@ -43,6 +45,10 @@ pub inline fn matches(a: Bytes64, b: Bytes64) -> u64 {
 
 // Adds `amount` in each lane where a and b are the same. The sums are hashes, so they wrap.
 pub inline fn tally(edit sums: Bytes64, a: Bytes64, b: Bytes64, amount: u8) {
+  claim every k in 0..64 {
+    sums[k] == ((old sums)[k] + Int(amount) * Int(a[k] == b[k])) % 256
+  }
+
   for k in 0..64 {
     sums[k] = if a[k] == b[k] { sums[k] +% amount } else { sums[k] }
   }
@@ -50,6 +56,10 @@ pub inline fn tally(edit sums: Bytes64, a: Bytes64, b: Bytes64, amount: u8) {
 
 // Pairs up the bytes in the first 8 of every 16 lanes, or with a `half` of 1, in the last 8.
 pub inline fn zip(low: Bytes64, high: Bytes64, half: Half) -> Words32 {
+  claim every k in 0..32 {
+    result[k] == low[k / 8 * 16 + half * 8 + k % 8] + 256 * Int(high[k / 8 * 16 + half * 8 + k % 8])
+  }
+
   pairs = bytes_by(k => {
     from = k / 16 * 16 + half * 8 + k % 16 / 2
     if k % 2 == 0 { low[from] } else { high[from] }
@@ -60,9 +70,34 @@ pub inline fn zip(low: Bytes64, high: Bytes64, half: Half) -> Words32 {
 
 // Hashes each word, so that a sum of them depends on all of their bits. `salt` is odd.
 pub inline fn scramble(words: Words32, salt: u16) -> Words32 {
+  claim every k in 0..32 { result[k] == scrambled(words[k], salt) }
+
   product = words_by(k => words[k] *% salt)
   mixed = words_by(k => product[k] ^ product[k] >> 7 ^ 0x6b35)
   words_by(k => mixed[k] *% (mixed[k] | 1))
+}
+
+pub spec fn scrambled(word: u16, salt: u16) -> u16 {
+  opaque
+
+  product = word *% salt
+  mixed = product ^ product >> 7 ^ 0x6b35
+  mixed *% (mixed | 1)
+}
+
+// Hashes a key, for a fingerprint to add up.
+pub inline fn spread_key(key: u16) -> u64 {
+  claim result == spread(key)
+
+  product = u64(key) *% 0x9e37_79b9_7f4a_7c15
+  product ^ product >> 29
+}
+
+pub spec fn spread(key: Int) -> Int {
+  opaque
+
+  product = u64(key.floor_mod(65_536)) *% 0x9e37_79b9_7f4a_7c15
+  product ^ product >> 29
 }
 
 // The low 6 bits of these are all different, so that stirring loses nothing of the sum.
@@ -78,7 +113,11 @@ pub inline fn stir(keys: Bytes64, more: Bytes64) -> Bytes64 {
   bytes_by(k => stirred[k] ^ sums[k] & 0xc0)
 }
 
-pub inline fn add(a: Words32, b: Words32) -> Words32 { words_by(k => a[k] +% b[k]) }
+pub inline fn add(a: Words32, b: Words32) -> Words32 {
+  claim every k in 0..32 { result[k] == (a[k] + Int(b[k])) % 65_536 }
+
+  words_by(k => a[k] +% b[k])
+}
 
 pub const lane_numbers: Bytes64 = bytes_by(k => u8(k))
 
