@@ -1,5 +1,8 @@
 // Tables of up to 64 elements, each of whose rows fits in one vector.
+part proofs/groups
+
 import masks
+import ./spec/relabeling
 import ./tables { Element, Table, turns_into }
 import ./vectors { Bytes64, bytes_by, lane_numbers, look_up, matches }
 
@@ -44,7 +47,14 @@ pub fn Medium.widen(self) -> Table {
 pub inline fn Medium.elements(self) -> Elements { u64.max_value() >> (64 - @order) }
 
 // Returns x times each element. The lanes from `order` on mean nothing.
-pub inline fn Medium.row(self, x: Int) -> Bytes64 { vectors.load(@cells, x * @order) }
+pub inline fn Medium.row(self, x: Int) -> Bytes64 {
+  claim every k in 0..64 { result[k] == @cells[x * @order + k] }
+  claim if 0 <= x < @order {
+    every y in 0..@order { result[y] == @times(x, y) }
+  }
+
+  vectors.load(@cells, x * @order)
+}
 
 pub inline fn Medium.product(self, x: u8, y: u8) -> u8 { @cells[Int(x) * @order + y] }
 
@@ -107,49 +117,104 @@ proof fn lanes_agree_with_textbook(from: Medium, names: Bytes64, to: Medium) {
     == turns_into(from.table(), renaming(names, from.order), to.table())
 }
 
+// A finite table is a group if it has an identity, is associative and allows canceling.
+pub spec fn Medium.has_group_laws(self) -> Bool {
+  (any one in 0..@order { @is_identity(one) }) and every g in 0..@order { @is_regular(g) }
+}
+
 // This is Light's test: it's enough that each of some generators associates with every pair. One
 // that does so and has an inverse has a finite order, so each element that they take to the
 // identity is a product of them.
 pub inline fn Medium.is_group(self, columns: [Bytes64; 64]) -> Bool {
-  one = (matches(@row(0), [0; 64]) & @elements()).trailing_zeros()
-  if one >= @order { return false }
-  if not @are_same(@row(one), lane_numbers) or not @are_same(columns[one], lane_numbers) {
-    return false
-  }
+  proved require @has_columns(columns)
+  claim result == @has_group_laws()
 
+  proof vectors.lanes_are_numbered()
+  one = @first_lane(@row(0), 0)
+  proof group_passes(self, one)
+  if one >= @order { return false }
+  is_one = @are_same(@row(one), lane_numbers) and @are_same(columns[one], lane_numbers)
+  prove is_one == @is_identity(one)
+  if not is_one { return false }
+
+  proof identity_is_regular(self, one)
   var generators: Elements = 0, reached = bytes_by(k => u8(lane_numbers[k] == u8(one)))
   loop {
-    missing = matches(reached, [0; 64]) & @elements()
-    if missing == 0 { return true }
-    g = missing.trailing_zeros()
-    if matches(@row(g), [u8(one); 64]) & @elements() == 0 { return false }
-    if not @associates_through(g, columns[g]) { return false }
+    invariant @are_generators(generators) and @are_regular(reached)
+
+    g = @first_lane(reached, 0)
+    if g >= @order { return true }
+    inverse = @first_lane(@row(g), u8(one))
+    prove inverse < @order or not @has_right_inverse(g, one)
+    if inverse >= @order or not @associates_through(g, columns[g]) { return false }
+    proof makes_generator(self, one, g, inverse)
     generators |= u64(1) << g
     @spread(edit reached, generators)
   }
 }
 
+// Returns the first element whose lane has this value, or 64 if there's none.
+inline fn Medium.first_lane(self, lanes: Bytes64, value: u8) -> Int {
+  claim result == 64 or (0 <= result < @order and lanes[result] == value)
+  claim every k in 0..min(result, @order) { lanes[k] != value }
+
+  found = matches(lanes, [value; 64]) & @elements()
+  prove every k in 0..64 { (found >> k & 1 == 1) == (k < @order and lanes[k] == value) }
+  found.trailing_zeros()
+}
+
 // Whether (x * g) * y is always x * (g * y). `column` is g's.
 inline fn Medium.associates_through(self, g: Int, column: Bytes64) -> Bool {
+  proved require 0 <= g < @order and every x in 0..@order { column[x] == @times(x, g) }
+  claim result == @associates(g)
+
   g_times = @row(g)
   var agreed = u64.max_value()
   for x in 0..@order {
-    agreed &= matches(@row(column[x]), look_up(@row(x), g_times))
+    invariant every y in 0..@order {
+      (agreed >> y & 1 == 1)
+        == every done in 0..x { @times(@times(done, g), y) == @times(done, @times(g, y)) }
+    }
+
+    same = matches(@row(column[x]), look_up(@row(x), g_times))
+    prove every y in 0..@order {
+      (same >> y & 1 == 1) == (@times(@times(x, g), y) == @times(x, @times(g, y)))
+    }
+
+    agreed &= same
   }
 
-  ~agreed & @elements() == 0
+  @has_every_element(agreed)
+}
+
+pub inline fn Medium.has_every_element(self, set: Elements) -> Bool {
+  claim result == every k in 0..64 { k >= @order or set >> k & 1 == 1 }
+
+  ~set & @elements() == 0
 }
 
 // Puts a 1 in the lane of each element that the generators can take to one that has a 1.
 inline fn Medium.spread(self, edit reached: Bytes64, generators: Elements) {
+  proved require @are_generators(generators) and @are_regular(reached)
+  claim @are_regular(reached)
+
   loop {
+    invariant @are_regular(reached)
+
     before = copy reached
     var rest = generators
     while rest != 0 {
-      var power = @row(rest.trailing_zeros())
+      invariant @are_generators(rest) and @are_regular(reached)
+
+      g = rest.trailing_zeros()
+      prove g < @order and @is_generator(g)
+      proof unfold @is_generator(g)
+      var power = @row(g)
       for _ in 0..6 {
+        invariant @leads_back(power) and @are_regular(reached)
+
         further = look_up(reached, power)
-        for k in 0..64 { reached[k] |= further[k] }
+        reached = bytes_by(k => reached[k] | further[k])
         power = look_up(power, power)
       }
 

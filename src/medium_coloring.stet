@@ -2,7 +2,7 @@
 // sums run down the lanes, so the lanes past a table's order never affect the others.
 import cpu/simd512
 import ./coloring { mix }
-import ./medium { Elements, Medium }
+import ./medium { Elements, Medium, MediumOrder }
 import ./vectors {
   Bytes64, Words32, add, bytes_by, lane_numbers, look_up, scramble, tally, words_by, zip,
 }
@@ -27,7 +27,7 @@ pub fn Study.new() -> Study { Study {} }
 
 pub simd fn Study.color(edit self, table: Medium) {
   simd512.enable()
-  transpose(table.order, x => table.row(x), edit @columns)
+  @find_columns(table)
   var squares = [u8(0); 64]
   for x in 0..table.order { squares[x] = table.product(u8(x), u8(x)) }
   @mark_shapes(table, squares)
@@ -42,18 +42,64 @@ pub simd fn Study.color(edit self, table: Medium) {
   }
 }
 
-inline fn transpose(order: Int, row: fn(Int) -> Bytes64, edit columns: Square) {
+// The marks come next, so their room is free for the rows until then.
+inline fn Study.find_columns(edit self, table: Medium) {
+  claim table.has_columns(@columns)
+
+  for x in 0..table.order {
+    invariant every done in 0..x {
+      every y in 0..table.order { @marks[done][y] == table.times(done, y) }
+    }
+
+    @marks[x] = table.row(x)
+  }
+
+  transpose(table.order, @marks, edit @columns)
+}
+
+inline fn transpose(order: MediumOrder, rows: Square, edit columns: Square) {
+  claim every y in 0..order {
+    every x in 0..order { columns[y][x] == rows[x][y] }
+  }
+
   // Each 8 by 8 block is first gathered into a vector, which is put with those in its columns.
   var eight = [[u8(0); 64]; 8]
   for band in 0..order.ceil_div(8) {
-    for i in 0..8 { eight[i] = row(min(8 * band + i, order - 1)) }
+    invariant every x in 0..min(8 * band, order) {
+      every y in 0..64 { columns[y / 8 * 8 + x / 8][x % 8 * 8 + y % 8] == rows[x][y] }
+    }
+
+    for i in 0..8 { eight[i] = rows[min(8 * band + i, order - 1)] }
+    prove every i in 0..8 { eight[i] == rows[min(8 * band + i, order - 1)] }
     vectors.transpose_runs(edit eight)
+    spec before = columns
     for i in 0..8 { columns[8 * i + band] = eight[i] }
+    prove every k in 0..64 {
+      columns[k] == if k % 8 == band { eight[k / 8] } else { before[k] }
+    }
   }
 
+  spec blocks = columns
   for band in 0..order.ceil_div(8) {
+    invariant every k in 8 * band..64 { columns[k] == blocks[k] }
+    invariant every y in 0..min(8 * band, 64) {
+      every x in 0..order { columns[y][x] == rows[x][y] }
+    }
+
     for i in 0..8 { eight[i] = vectors.transposed(columns[8 * band + i]) }
+    prove every i in 0..8 {
+      every k in 0..64 { eight[i][k] == blocks[8 * band + i][k % 8 * 8 + k / 8] }
+    }
+
     vectors.transpose_runs(edit eight)
+    prove every i in 0..8 {
+      every x in 0..order { eight[i][x] == rows[x][8 * band + i] }
+    } by {
+      prove eight[i][x] == blocks[8 * band + x / 8][x % 8 * 8 + i]
+      prove blocks[(8 * band + i) / 8 * 8 + x / 8][x % 8 * 8 + (8 * band + i) % 8]
+        == rows[x][8 * band + i]
+    }
+
     for i in 0..8 { columns[8 * band + i] = eight[i] }
   }
 }
@@ -106,8 +152,7 @@ inline fn Study.mark_deeply(edit self, table: Medium) {
     @marks[x] = marks
   }
 
-  marks = @marks
-  transpose(table.order, x => copy marks[x], edit @column_marks)
+  transpose(table.order, @marks, edit @column_marks)
 }
 
 // Takes every element along `next` until they're all back at once, or for `order` steps. Adds a

@@ -121,6 +121,10 @@ pub inline fn add(a: Words32, b: Words32) -> Words32 {
 
 pub const lane_numbers: Bytes64 = bytes_by(k => u8(k))
 
+pub proof fn lanes_are_numbered() {
+  claim every k in 0..64 { lane_numbers[k] == k }
+}
+
 // Transposes 8 rows of 8 bytes.
 pub inline fn transposed(cells: Bytes64) -> Bytes64 {
   claim every k in 0..64 { result[k] == cells[k % 8 * 8 + k / 8] }
@@ -130,16 +134,36 @@ pub inline fn transposed(cells: Bytes64) -> Bytes64 {
 
 // Transposes 8 vectors of 8 runs of 8 bytes, keeping each run whole.
 pub inline fn transpose_runs(edit rows: [Bytes64; 8]) {
-  for _ in 0..3 {
-    before = copy rows
-    for i in 0..4 {
-      rows[2 * i] = zip_runs(before[i], before[i + 4], 0)
-      rows[2 * i + 1] = zip_runs(before[i], before[i + 4], 1)
+  claim every i in 0..8 {
+    every k in 0..64 { rows[i][k] == (old rows)[k / 8][8 * i + k % 8] }
+  } by {
+    cases i, k / 8
+  }
+
+  zip_rows(edit rows)
+  zip_rows(edit rows)
+  zip_rows(edit rows)
+}
+
+inline fn zip_rows(edit rows: [Bytes64; 8]) {
+  claim every i in 0..8 {
+    every k in 0..64 {
+      rows[i][k] == (old rows)[i / 2 + k / 8 % 2 * 4][i % 2 * 32 + k / 16 * 8 + k % 8]
     }
+  }
+
+  before = copy rows
+  for i in 0..4 {
+    rows[2 * i] = zip_runs(before[i], before[i + 4], 0)
+    rows[2 * i + 1] = zip_runs(before[i], before[i + 4], 1)
   }
 }
 
 inline fn zip_runs(even: Bytes64, odd: Bytes64, half: Half) -> Bytes64 {
+  claim every k in 0..64 {
+    result[k] == (if k / 8 % 2 == 0 { even } else { odd })[half * 32 + k / 16 * 8 + k % 8]
+  }
+
   bytes_by(k => {
     from = half * 32 + k / 16 * 8 + k % 8
     if k / 8 % 2 == 0 { even[from] } else { odd[from] }
