@@ -187,7 +187,13 @@ inline fn Medium.associates_through(self, g: Int, column: Bytes64) -> Bool {
   @has_every_element(agreed)
 }
 
-pub inline fn Medium.has_every_element(self, set: Elements) -> Bool {
+pub inline fn Medium.are_all_elements(self, set: Elements) -> Bool {
+  claim result == every k in 0..64 { (set >> k & 1 == 1) == (k < @order) }
+
+  set == @elements()
+}
+
+inline fn Medium.has_every_element(self, set: Elements) -> Bool {
   claim result == every k in 0..64 { k >= @order or set >> k & 1 == 1 }
 
   ~set & @elements() == 0

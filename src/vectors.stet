@@ -108,9 +108,16 @@ const stirring: Bytes64 = {
 
 // Hashes each lane's two bytes into one.
 pub inline fn stir(keys: Bytes64, more: Bytes64) -> Bytes64 {
+  claim every k in 0..64 { result[k] == stirred(keys[k], more[k]) }
+
   sums = bytes_by(k => keys[k] +% more[k])
-  stirred = look_up(stirring, sums)
-  bytes_by(k => stirred[k] ^ sums[k] & 0xc0)
+  looked_up = look_up(stirring, sums)
+  bytes_by(k => looked_up[k] ^ sums[k] & 0xc0)
+}
+
+pub spec fn stirred(key: u8, more: u8) -> u8 {
+  opaque
+  stirring[(key +% more) % 64] ^ (key +% more) & 0xc0
 }
 
 pub inline fn add(a: Words32, b: Words32) -> Words32 {

@@ -87,6 +87,15 @@ pub spec fn colors_by(ranks: [Int]) -> [Int] {
 
 pub spec fn lower_than(ranks: [Int], rank: Int) -> [Int] { ranks.map(other => Int(other < rank)) }
 
+pub proof fn color_is_element(ranks: [Int], x: Int) {
+  require 0 <= x < ranks.size
+  claim 0 <= colors_by(ranks)[x] < ranks.size
+
+  lower = lower_than(ranks, ranks[x])
+  prove lower == lower[..x] + [0] + lower[x + 1..]
+  prove lower[..x].sum() <= x and lower[x + 1..].sum() <= ranks.size - x - 1
+}
+
 pub proof fn moves_colors_by(names: [Int], from: [Int], to: [Int]) {
   require moves(names, from, to)
   claim moves(names, colors_by(from), colors_by(to))
