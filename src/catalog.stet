@@ -62,7 +62,7 @@ pub inline fn Catalog.find_small(
   }
 
   (place, names) = try @small.find(coloring.fingerprint, known, edit comparisons, class => {
-    class.find_renaming(table, coloring.colors)
+    class.find_renaming(table, coloring)
   })
 
   (class_id(Tier.small, place), names)

@@ -23,7 +23,7 @@ import ./pieces { Piece, Source, moved_down }
 import ./roster { Seat }
 import ./sheets { Sheet }
 import ./small { Small }
-import ./small_coloring { SmallColoring }
+import ./small_coloring { SmallColoring, is_coloring_of }
 import ./small_search
 import ./tables { Element, Table, turns_into }
 

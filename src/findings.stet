@@ -1,7 +1,9 @@
 // Looks up a piece's tables among the classes so far. All the cores do this at once.
 part of census
 
-data SmallStranger { table: Small, coloring: SmallColoring }
+type SmallStranger { table: Small, coloring: SmallColoring }
+  claim is_coloring_of(@table, @coloring)
+
 data MediumStranger { table: Medium, fingerprint: u64 }
 
 // What the catalog has to say about a piece's tables, when its classes have these founders. Each

@@ -6,7 +6,7 @@ import ./medium_search { MediumClass }
 import ./roster { Roster, Seat }
 import ./sheets { Sheet }
 import ./small { PerElement, Small }
-import ./small_coloring { SmallColoring }
+import ./small_coloring { SmallColoring, is_coloring_of }
 import ./small_search { SmallClass }
 import ./tables { Element, Table, turns_into }
 
@@ -131,6 +131,7 @@ pub inline fn Ledger.join_small(edit self, seat: Seat, table: Small, id: Int, na
 }
 
 pub inline fn Ledger.start_small(edit self, seat: Seat, table: Small, coloring: SmallColoring) {
+  proved require is_coloring_of(table, coloring)
   proved require @waiting(seat.position) == 1 and @tables[seat.position] == table.table()
   claim @has_placed(old self, seat.position)
   claim if (old self).is_founded_before(seat.position) { @is_founded_before(seat.position + 1) }

@@ -131,18 +131,18 @@ pub inline fn is_renaming(from: Small, names: PerElement, to: Small) -> Bool {
     & (from.order == to.order)
 }
 
-spec fn keeps_lanes(from: Bytes64, names: PerElement, to: Bytes64) -> Bool {
+pub spec fn keeps_lanes(from: Bytes64, names: PerElement, to: Bytes64) -> Bool {
   (every x in 0..8 { name(names, x) < 8 }) and every k in 0..64 { keeps_lane(from, names, to, k) }
 }
 
-spec fn keeps_lane(from: Bytes64, names: PerElement, to: Bytes64, k: Int) -> Bool {
+pub spec fn keeps_lane(from: Bytes64, names: PerElement, to: Bytes64, k: Int) -> Bool {
   require 0 <= k < 64
 
   (x, y) = (name(names, k / 8), name(names, k % 8))
   from[k] < 8 and x < 8 and y < 8 and name(names, from[k]) == to[8 * x + y]
 }
 
-spec fn has_distinct_names(names: PerElement) -> Bool {
+pub spec fn has_distinct_names(names: PerElement) -> Bool {
   every x in 0..8 {
     every y in 0..x { name(names, x) != name(names, y) }
   }

@@ -55,7 +55,7 @@ spec fn are_marks(marks: Bytes64, cells: Bytes64, is_deep: Bool) -> Bool {
   every k in 0..64 { marks[k] == mark(cells, is_deep, k / 8, k % 8) }
 }
 
-spec fn are_colors(colors: [Int]) -> Bool {
+pub spec fn are_colors(colors: [Int]) -> Bool {
   colors.size == 8 and every color in colors { 0 <= color < 8 }
 }
 
@@ -115,7 +115,7 @@ spec fn ranks_of(colors: [Int], keys: [Int]) -> [Int] {
   range_list(0, keys.size).map(x => 8192 * colors[x] + keys[x] / 8)
 }
 
-proof fn sums_eight(all: [Int]) {
+pub proof fn sums_eight(all: [Int]) {
   require all.size == 8
   claim all.sum() == all[0] + all[1] + all[2] + all[3] + all[4] + all[5] + all[6] + all[7]
 }
@@ -389,7 +389,7 @@ proof fn renaming_relabels(from: Small, names: PerElement, to: Small) {
   small.renames_lanes(from, names, to)
 }
 
-proof fn names_itself() {
+pub proof fn names_itself() {
   claim every x in 0..8 { name(small.identity, x) == x }
 }
 
@@ -407,7 +407,7 @@ proof fn adds_bytes(colors: PerElement) {
   }
 }
 
-proof fn shifts_bytes(colors: PerElement) {
+pub proof fn shifts_bytes(colors: PerElement) {
   require every x in 0..8 { name(colors, x) < 8 }
   claim colors < 1 << 59
   claim every x in 0..8 {
@@ -415,7 +415,7 @@ proof fn shifts_bytes(colors: PerElement) {
   } by bits
 }
 
-proof fn keeps_lists_apart(a: PerElement, b: PerElement) {
+pub proof fn keeps_lists_apart(a: PerElement, b: PerElement) {
   claim (a == b) == (listed(a) == listed(b))
 
   prove (a == b) == (every x in 0..8 { name(a, x) == name(b, x) }) by bits
@@ -446,6 +446,13 @@ spec fn bit(bits: u64, k: Int) -> Int {
   require 0 <= k < 64
 
   bits >> k & 1
+}
+
+pub proof fn adds_ones(bits: u64, x: Int, ones: [Int]) {
+  require 0 <= x < 8, ones.size == 8, every y in 0..8 { bits >> (8 * x + y) & 1 == ones[y] }
+  claim ones_in_byte(bits, x) == ones.sum()
+
+  sums_eight(ones)
 }
 
 pub proof fn counts_lower(is_lower: u64, counts: PerElement, ranks: [Int]) {
@@ -606,5 +613,66 @@ proof fn ends_deep_round(
   } by {
     unfold colors_after(table, count + 1)
     unfold colors_after(table, count + 2)
+  }
+}
+
+// Whether each element's color is the number of elements whose colors come before it.
+pub spec fn are_ranks(colors: [Int]) -> Bool {
+  are_colors(colors) and every color in colors { color == lower_than(colors, color).sum() }
+}
+
+pub proof fn keeps_order(ranks: [Int], x: Int, y: Int) {
+  require ranks.size == 8, 0 <= x < 8, 0 <= y < 8
+  claim if ranks[x] < ranks[y] {
+    colors_by(ranks)[x] < colors_by(ranks)[y]
+  } else {
+    colors_by(ranks)[x] >= colors_by(ranks)[y]
+  }
+
+  sums_eight(lower_than(ranks, ranks[x]))
+  sums_eight(lower_than(ranks, ranks[y]))
+  prove every z in 0..8 {
+    if ranks[x] < ranks[y] {
+      lower_than(ranks, ranks[x])[z] + Int(z == x) <= lower_than(ranks, ranks[y])[z]
+    } else {
+      lower_than(ranks, ranks[x])[z] >= lower_than(ranks, ranks[y])[z]
+    }
+  }
+}
+
+proof fn round_gives_ranks(cells: Bytes64, is_deep: Bool, before: [Int]) {
+  require are_colors(before)
+  claim are_ranks(round(cells, is_deep, before))
+
+  unfold round(cells, is_deep, before)
+  ranks = ranks_of(before, keys_for(cells, is_deep, before))
+  colors = colors_by(ranks)
+  prove every x in 0..8 { lower_than(colors, colors[x]) == lower_than(ranks, ranks[x]) } by {
+    prove every y in 0..8 { (colors[y] < colors[x]) == (ranks[y] < ranks[x]) } by {
+      keeps_order(ranks, y, x)
+    }
+  }
+}
+
+proof fn rounds_give_ranks(table: Small, count: Int) {
+  decreases count
+  claim are_ranks(colors_after(table, count))
+
+  unfold colors_after(table, count)
+  if count <= 0 {
+    round_gives_ranks(table.cells, false, first_colors(table.order))
+  } else {
+    rounds_give_ranks(table, count - 1)
+    round_gives_ranks(table.cells, true, colors_after(table, count - 1))
+  }
+}
+
+pub proof fn has_ranks(table: Small, coloring: SmallColoring) {
+  require is_coloring_of(table, coloring)
+  claim are_ranks(listed(coloring.colors))
+
+  unfold is_coloring_of(table, coloring)
+  prove every rounds: Rounds { are_ranks(colors_after(table, rounds.count)) } by {
+    rounds_give_ranks(table, rounds.count)
   }
 }
