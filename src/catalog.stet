@@ -5,9 +5,9 @@ import ./medium_coloring { Study }
 import ./medium_search { MediumClass }
 import ./shelves { Shelf }
 import ./small { PerElement, Small }
-import ./small_coloring { SmallColoring }
+import ./small_coloring { SmallColoring, is_coloring_of }
 import ./small_search { SmallClass }
-import ./tables { Order, Table, turns_into }
+import ./tables { Order, Table, are_apart, turns_into }
 import ./vectors { Bytes64 }
 
 pub type Tier = small | medium | large
@@ -35,6 +35,13 @@ pub type Catalog {
   }
   claim every place, class in @large { @founders.get(4 * place + 2)?.table == class.0 }
 
+  // No two small classes are the same structure, and no other class has a small table.
+  claim every k, class in @small.classes {
+    every j in 0..k { are_apart(class.table(), @small.classes[j].table()) }
+  }
+  claim every class in @medium.classes { class.representative.order > small.max_order }
+  claim every class in @large { class.0.order > small.max_order }
+
 pub fn Catalog.new() -> Catalog {
   claim result.founders.is_empty()
 
@@ -49,23 +56,51 @@ pub fn Catalog.new() -> Catalog {
 // Names a class by its place in its tier, which stays the same as the catalog grows.
 pub inline fn class_id(tier: Tier, place: Int) -> Int { 4 * place + Int(tier) }
 
+// Whether no renaming turns the table into any of the small classes in these places.
+pub spec fn is_apart_from(table: Table, founders: Founders, first: Int, end: Int) -> Bool {
+  every place in first..end {
+    founders.get(4 * place) is some(founder) and are_apart(table, founder.table)
+  }
+}
+
 // Returns the id of the table's class, and its renaming. The first `known` classes aren't tried.
 pub inline fn Catalog.find_small(
   self,
   table: Small,
   coloring: SmallColoring,
-  known: Int,
+  known: Size,
   edit comparisons: Int,
 ) -> (Int, PerElement)? {
+  proved require is_coloring_of(table, coloring)
   claim if result is some((id, names)) {
     @founders.get(id) is some(founder) and small.renames(table, names, founder.table)
   }
 
-  (place, names) = try @small.find(coloring.fingerprint, known, edit comparisons, class => {
-    class.find_renaming(table, coloring)
-  })
+  claim if result is none {
+    is_apart_from(table.table(), @founders, known, @small.classes.size)
+  }
 
-  (class_id(Tier.small, place), names)
+  var probe = @small.probe(coloring.fingerprint, known)
+  prove every place in known..@small.classes.size {
+    @small.is_ahead(probe, place) or are_apart(table.table(), @small.classes[place].table())
+  } by {
+    if @small.classes[place].fingerprint() != coloring.fingerprint {
+      small_search.needs_same_fingerprint(@small.classes[place], table, coloring)
+    }
+  }
+
+  while @small.next(edit probe) is some(place) {
+    invariant every other in known..@small.classes.size {
+      @small.is_ahead(probe, other) or are_apart(table.table(), @small.classes[other].table())
+    }
+
+    comparisons += 1
+    if @small.classes[place].find_renaming(table, coloring) is some(names) {
+      return (class_id(Tier.small, place), names)
+    }
+  }
+
+  none
 }
 
 // The same for a medium table, whose study this is.
@@ -80,13 +115,15 @@ pub fn Catalog.find_medium(
       and turns_into(table.table(), medium.renaming(names, table.order), founder.table)
   }
 
-  (place, names) = try @medium.find(
-    study.fingerprint,
-    0,
-    edit comparisons,
-    class => class.find_renaming(table, study),
-  )
-  (class_id(Tier.medium, place), names)
+  var probe = @medium.probe(study.fingerprint, 0)
+  while @medium.next(edit probe) is some(place) {
+    comparisons += 1
+    if @medium.classes[place].find_renaming(table, study) is some(names) {
+      return (class_id(Tier.medium, place), names)
+    }
+  }
+
+  none
 }
 
 // Whether this is the catalog `before` with one more class.
@@ -96,6 +133,7 @@ pub spec fn Catalog.has_added(self, before: Catalog, id: Int, founder: Founder) 
 
 // These three return the class's id. `position` is that of its representative in the input.
 pub inline fn Catalog.add_small(edit self, class: SmallClass, _position: Int) -> Int {
+  proved require is_apart_from(class.table(), @founders, 0, @small.classes.size)
   claim @has_added(old self, result, Founder { position: _position, table: class.table() })
 
   id = class_id(Tier.small, @small.add(class))
@@ -105,6 +143,7 @@ pub inline fn Catalog.add_small(edit self, class: SmallClass, _position: Int) ->
 }
 
 pub fn Catalog.add_medium(edit self, take class: MediumClass, _position: Int) -> Int {
+  require class.representative.order > small.max_order
   claim @has_added(old self, result, Founder { position: _position, table: class.table() })
 
   spec founder = Founder { position: _position, table: class.table() }
@@ -114,6 +153,7 @@ pub fn Catalog.add_medium(edit self, take class: MediumClass, _position: Int) ->
 }
 
 pub fn Catalog.add_large(edit self, take table: Table, fingerprint: u64, _position: Int) -> Int {
+  require table.order > small.max_order
   claim @has_added(old self, result, Founder { position: _position, table })
 
   id = class_id(Tier.large, @large.size)
@@ -167,6 +207,19 @@ pub spec fn Catalog.fingerprint(self, number: Int) -> u64 {
   if @small.classes.get(number) is some(class) { return class.fingerprint() }
   if @medium.classes.get(number - @small.classes.size) is some(class) { return class.fingerprint() }
   @large.get(number - @small.classes.size - @medium.classes.size)?.1 else 0
+}
+
+pub proof fn small_classes_differ(
+  catalog: Catalog,
+  earlier: Int,
+  later: Int,
+  from: Table,
+  to: Table,
+) {
+  require 0 <= earlier < later < catalog.count(),
+    catalog.representative(later) == from,
+    catalog.representative(earlier) == to
+  claim from.order > small.max_order or are_apart(from, to)
 }
 
 inline fn Catalog.first_medium(self) -> Int { @small.classes.size }

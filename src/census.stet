@@ -8,7 +8,7 @@ part findings, intake, medium_classes
 import cores
 import cpu/simd512
 import ./buckets { is_rising }
-import ./catalog { Catalog, Founders, Tier, class_id }
+import ./catalog { Catalog, Founders, is_apart_from }
 import ./classes { Class, Member, is_valid_class, times_listed }
 import ./spec/format { entries_of, read_text }
 import ./input { Input, Mistake, indexes }
@@ -49,6 +49,50 @@ pub type Census {
     @tables.get(first_of(@listing.classes, class)) is some(first)
       and @catalog.representative(class) == first
   }
+
+// Two tables of up to 8 elements that differ only by relabeling are never in different classes.
+pub proof fn small_copies_stay_together(census: Census, one: Int, renaming: [Element], other: Int) {
+  require 0 <= one < census.tables.size,
+    0 <= other < census.tables.size,
+    census.tables[one].order <= small.max_order
+  require turns_into(census.tables[one], renaming, census.tables[other])
+  claim census.listing.classes[one] == census.listing.classes[other]
+
+  tables.renaming_inverts(census.tables[one], renaming, census.tables[other])
+  copy_is_in_no_earlier_class(census, one, renaming, other)
+  copy_is_in_no_earlier_class(
+    census,
+    other,
+    tables.inverse(renaming, census.tables[one].order),
+    one,
+  )
+}
+
+proof fn copy_is_in_no_earlier_class(census: Census, one: Int, renaming: [Element], other: Int) {
+  require 0 <= one < census.tables.size,
+    0 <= other < census.tables.size,
+    census.tables[one].order <= small.max_order
+  require turns_into(census.tables[one], renaming, census.tables[other])
+  claim census.listing.classes[one] <= census.listing.classes[other]
+
+  (numbers, names) = (census.listing.classes, census.listing.roster.renamings)
+  from = census.catalog.representative(numbers[one]) else never
+  to = census.catalog.representative(numbers[other]) else never
+  back = tables.inverse(names[one], from.order)
+  tables.renaming_inverts(census.tables[one], names[one], from)
+  tables.renamings_compose(from, back, census.tables[one], renaming, census.tables[other])
+  tables.renamings_compose(
+    from,
+    tables.composed(back, renaming),
+    census.tables[other],
+    names[other],
+    to,
+  )
+  unfold tables.are_apart(from, to)
+  if numbers[other] < numbers[one] {
+    catalog.small_classes_differ(census.catalog, numbers[other], numbers[one], from, to)
+  }
+}
 
 pub fn Census.of(edit source: Source) -> Census {
   claim if succeeds { source.tables == old source.tables + result.tables }

@@ -6,11 +6,13 @@ type SmallStranger { table: Small, coloring: SmallColoring }
 
 data MediumStranger { table: Medium, fingerprint: u64 }
 
-// What the catalog has to say about a piece's tables, when its classes have these founders. Each
-// table is either placed on the sheet, or else is in one of the lists, with its index.
+// What the catalog has to say about a piece's tables, when its classes have these founders and
+// `known` of them are small. Each table is either placed on the sheet, or else is in one of the
+// lists, with its index.
 type Findings {
   tables: ProofOnly<List<Table>>,
   founders: ProofOnly<Founders>,
+  known: Size,
   sheet: Sheet,
   comparisons: Int,
   small: List<(Int, SmallStranger)>,
@@ -25,6 +27,7 @@ type Findings {
         + indexes(@large).count_of(index)
   }
   claim every entry in @small { @tables.get(entry.0) == entry.1.table.table() }
+  claim every entry in @small { is_apart_from(entry.1.table.table(), @founders, 0, @known) }
   claim every entry in @medium { @tables.get(entry.0) == entry.1.table.table() }
   claim every entry in @large { @tables.get(entry.0) == entry.1 }
   claim is_rising(indexes(@small)) and is_rising(indexes(@medium)) and is_rising(indexes(@large))
@@ -39,6 +42,7 @@ fn look_up(catalog: Catalog, input: Input) -> Findings {
   Findings {
     tables: input.tables,
     founders: catalog.founders,
+    known: catalog.small.classes.size,
     sheet,
     comparisons,
     small: small_strangers,
@@ -73,6 +77,9 @@ simd fn look_up_small(
   claim renames_placed(input.tables, sheet.links, sheet.renamings, catalog.founders)
   claim has_tried(sheet, old sheet, input.small_indexes, indexes(result))
   claim every entry in result { input.tables.get(entry.0) == entry.1.table.table() }
+  claim every entry in result {
+    is_apart_from(entry.1.table.table(), catalog.founders, 0, catalog.small.classes.size)
+  }
 
   simd512.enable()
   shelf = catalog.small
@@ -82,6 +89,9 @@ simd fn look_up_small(
     invariant renames_placed(input.tables, sheet.links, sheet.renamings, catalog.founders)
     invariant has_tried(sheet, old sheet, input.small_indexes[..i], indexes(strangers))
     invariant every entry in strangers { input.tables.get(entry.0) == entry.1.table.table() }
+    invariant every entry in strangers {
+      is_apart_from(entry.1.table.table(), catalog.founders, 0, catalog.small.classes.size)
+    }
 
     if colorings.get(i + 2 * lookahead) is some(later) { shelf.prefetch_slot(later.fingerprint) }
     if colorings.get(i + lookahead) is some(later) { shelf.prefetch_class(later.fingerprint) }

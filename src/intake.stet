@@ -39,7 +39,6 @@ fn Intake.admit(edit self, take batch: List<Piece<Findings>>) {
       + batch.flat_map(piece => moved_down(piece.result.sheet.lines, piece.lines_before))
   claim @medium == []
 
-  known = @ledger.catalog.small.classes.size
   for done, piece in take batch {
     invariant keeps(@ledger.catalog.founders, old @ledger.catalog.founders)
     invariant @ledger.tables
@@ -50,14 +49,13 @@ fn Intake.admit(edit self, take batch: List<Piece<Findings>>) {
         earlier => moved_down(earlier.result.sheet.lines, earlier.lines_before)
       )
 
-    @admit_piece(take piece.result, piece.lines_before, known)
+    @admit_piece(take piece.result, piece.lines_before)
   }
 
   @admit_medium()
 }
 
-// The piece's small strangers have already been compared with the first `known` classes.
-fn Intake.admit_piece(edit self, take findings: Findings, lines_before: Size, known: Int) {
+fn Intake.admit_piece(edit self, take findings: Findings, lines_before: Size) {
   proved require keeps(@ledger.catalog.founders, findings.founders)
   claim keeps(@ledger.catalog.founders, old @ledger.catalog.founders)
   claim @ledger.tables == old @ledger.tables + findings.tables
@@ -67,6 +65,7 @@ fn Intake.admit_piece(edit self, take findings: Findings, lines_before: Size, kn
   spec given = findings
   Findings {
     tables,
+    known,
     sheet,
     comparisons,
     small: small_strangers,
@@ -120,10 +119,11 @@ fn enqueue<T>(
   }
 }
 
-// `first` is the seat of the piece's first table. Returns the count of comparisons.
+// The strangers have already been compared with the first `known` classes. `first` is the seat of
+// the piece's first table. Returns the count of comparisons.
 simd fn admit_small(
   edit ledger: Ledger,
-  known: Int,
+  known: Size,
   first: Seat,
   strangers: [(Int, SmallStranger)],
 ) -> Int {
@@ -132,6 +132,10 @@ simd fn admit_small(
     entry.0 >= 0
       and ledger.waiting(first.position + entry.0) == 1
       and ledger.tables[first.position + entry.0] == entry.1.table.table()
+  }
+
+  proved require every entry in strangers {
+    is_apart_from(entry.1.table.table(), ledger.catalog.founders, 0, known)
   }
 
   claim ledger.follows(old ledger)
@@ -160,6 +164,7 @@ simd fn admit_small(
     prove indexes(strangers)[..i].count_of(index) == 0
     prove indexes(strangers)[..i + 1] == indexes(strangers)[..i] + [index]
     prove i == 0 or indexes(strangers)[i - 1] < indexes(strangers)[i]
+    prove is_apart_from(stranger.table.table(), ledger.catalog.founders, 0, known)
     seat = first.plus(index)
     if ledger.catalog.find_small(stranger.table, stranger.coloring, known, edit comparisons)
         is some((id, names)) {

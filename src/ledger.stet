@@ -1,6 +1,6 @@
 // The classes so far, and the tables that have been placed in them. Every way to place a table is
 // here, and has to keep the claims on Ledger.
-import ./catalog { Catalog, Founders }
+import ./catalog { Catalog, Founders, is_apart_from }
 import ./classes { Class, is_valid_class, times_listed }
 import ./medium_search { MediumClass }
 import ./roster { Roster, Seat }
@@ -132,6 +132,7 @@ pub inline fn Ledger.join_small(edit self, seat: Seat, table: Small, id: Int, na
 
 pub inline fn Ledger.start_small(edit self, seat: Seat, table: Small, coloring: SmallColoring) {
   proved require is_coloring_of(table, coloring)
+  proved require is_apart_from(table.table(), @catalog.founders, 0, @catalog.small.classes.size)
   proved require @waiting(seat.position) == 1 and @tables[seat.position] == table.table()
   claim @has_placed(old self, seat.position)
   claim if (old self).is_founded_before(seat.position) { @is_founded_before(seat.position + 1) }

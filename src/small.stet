@@ -215,6 +215,25 @@ proof fn lane_agrees_with_textbook(from: Small, names: PerElement, to: Small, x:
     == keeps_product(from.table(), renaming(names, from.order), to.table(), x, y)
 }
 
+// Every renaming has a packed form, so it's enough that none of those works.
+pub proof fn is_apart(from: Small, to: Table) {
+  require every names: PerElement { not renames(from, names, to) }
+  claim tables.are_apart(from.table(), to)
+
+  prove every names: List<Element> { not turns_into(from.table(), names, to) } by {
+    if turns_into(from.table(), names, to) {
+      bytes = range_list(0, 8).map(x => if x < from.order { u8(names[x]) } else { u8(x) })
+      packed = bytes.load_le64(0)
+      prove every x in 0..8 { name(packed, x) == bytes[x] } by { cases x }
+      prove renaming(packed, from.order) == names
+      unfold renames(from, packed, to)
+      prove renames(from, packed, to)
+    }
+  }
+
+  unfold tables.are_apart(from.table(), to)
+}
+
 pub proof fn renames_lanes(from: Small, names: PerElement, to: Small) {
   require renames(from, names, to.table())
   claim from.order == to.order

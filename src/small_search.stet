@@ -10,7 +10,7 @@ import ./small_coloring {
   SmallColoring, count_in_bytes, is_coloring_of, is_discrete, listed, sums_eight,
 }
 import ./spec/relabeling { colors_by, lower_than }
-import ./tables { Table }
+import ./tables { Table, are_apart }
 import ./vectors { Bytes64, bytes_by, look_up, matches }
 
 // The representative's cells are packed two to a byte. `by_color` has its elements in order of
@@ -107,19 +107,21 @@ pub spec fn SmallClass.table(self) -> Table { @to.table() }
 // A table can only be in a class that has its fingerprint.
 pub proof fn needs_same_fingerprint(class: SmallClass, table: Small, coloring: SmallColoring) {
   require is_coloring_of(table, coloring), class.fingerprint() != coloring.fingerprint
-  claim every names: PerElement { not small.renames(table, names, class.table()) } by {
+  claim are_apart(table.table(), class.table())
+
+  prove every names: PerElement { not small.renames(table, names, class.table()) } by {
     if small.renames(table, names, class.table()) {
       small_coloring.relabeling_keeps_fingerprint(table, names, class.to, coloring, class.coloring)
     }
   }
+
+  small.is_apart(table, class.table())
 }
 
 // Returns none just if the table is a different structure. `coloring` is the table's.
 pub inline fn SmallClass.find_renaming(self, table: Small, coloring: SmallColoring) -> PerElement? {
   claim if result is some(names) { small.renames(table, names, @table()) }
-  claim if result is none and is_coloring_of(table, coloring) {
-    every names: PerElement { not small.renames(table, names, @table()) }
-  }
+  claim if result is none and is_coloring_of(table, coloring) { are_apart(table.table(), @table()) }
 
   to = @representative()
   guess = guess_renaming(coloring.colors, @by_color)
@@ -130,6 +132,7 @@ pub inline fn SmallClass.find_renaming(self, table: Small, coloring: SmallColori
     prove to == @to
   }
 
+  proof if not small.renames(table, right, @table()) { small.is_apart(table, @table()) }
   if is_renaming(table, guess, to) { return guess }
   if is_discrete(coloring.colors) { return none }
   search(table, coloring.colors, to, @by_color, guess, proof_only(right))

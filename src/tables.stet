@@ -1,4 +1,5 @@
 // Operation tables, and what it means for a renaming to turn one into another.
+import ./spec/relabeling
 
 pub type Element = u16
 
@@ -143,4 +144,52 @@ pub fn identity(order: Order) -> Renaming {
   claim result.size == order and every x in 0..order { result[x] == x }
 
   List.filled_by(order, x => Element(x))
+}
+
+// Whether no renaming turns the one into the other.
+pub spec fn are_apart(from: Table, to: Table) -> Bool {
+  opaque
+  every names: List<Element> { not turns_into(from, names, to) }
+}
+
+// Returns the names that the first renaming and then the second give.
+pub spec fn composed(first: [Element], second: [Element]) -> [Element] {
+  require every name in first { name < second.size }
+  claim result.size == first.size and every x, name in first { result[x] == second[name] }
+
+  first.map(name => second[name])
+}
+
+pub proof fn renamings_compose(a: Table, first: [Element], b: Table, second: [Element], c: Table) {
+  require turns_into(a, first, b), turns_into(b, second, c)
+  claim turns_into(a, composed(first, second), c)
+
+  prove every x in 0..a.order {
+    every y in 0..a.order { keeps_product(a, composed(first, second), c, x, y) }
+  } by {
+    prove keeps_product(a, first, b, x, y) and keeps_product(b, second, c, first[x], first[y])
+  }
+}
+
+// Returns the renaming that undoes this one.
+pub spec fn inverse(names: [Element], order: Order) -> [Element] {
+  opaque
+
+  require is_one_to_one(names, order)
+  claim result.size == order and every x, name in result { name < order and names[name] == x }
+
+  range_list(0, order).map(x => Element(relabeling.named(names.map(name => Int(name)), x)))
+}
+
+pub proof fn renaming_inverts(from: Table, names: [Element], to: Table) {
+  require turns_into(from, names, to)
+  claim turns_into(to, inverse(names, from.order), from)
+
+  (n, back) = (from.order, inverse(names, from.order))
+  prove every x in 0..n {
+    every y in 0..n { keeps_product(to, back, from, x, y) }
+  } by {
+    prove keeps_product(from, names, to, back[x], back[y])
+    prove names[back[to.products[x * n + y]]] == names[from.products[back[x] * n + back[y]]]
+  }
 }
