@@ -1,7 +1,11 @@
 import random
 import system { FakeDisk }
+import ./coloring { Coloring }
+import ./medium { Medium }
+import ./medium_coloring { Study }
 import ./pieces { Sizes }
 import ./samples { rings, shuffled, table_text }
+import ./small { Small }
 import ./tables { Renaming }
 
 with Fs, Disk, FileInfo, FileControl = FakeDisk.new()
@@ -80,4 +84,23 @@ test "structures that share a fingerprint stay apart, in the order that they app
   expect found.classes == [[0, 5], [1, 7], [2, 3], [4, 6]]
   expect found.fingerprints[..2] == found.fingerprints[2..]
   expect found.comparisons == 8
+}
+
+fn fingerprint_of(table: Table) -> u64 {
+  if table.order > medium.max_order { return Coloring.of(table).hash }
+  if table.order <= small.max_order {
+    return small_coloring.color_all([Small.of(table)])[0].fingerprint
+  }
+
+  var study = Study.new()
+  study.color(Medium.of(table))
+  study.fingerprint
+}
+
+test "each class has the fingerprint of its own tables, whatever their size" {
+  var rng = random.new(1)
+  kinds = [65, 9, 8, 64, 66, 3, 9].map(order => samples.random_table(edit rng, order))
+  all = (kinds + kinds).map(table => shuffled(edit rng, table))
+  found = take_census(all, Sizes { piece: each(100, 100_000), most_pieces_in_batch: 1 })
+  expect found.fingerprints == kinds.map(table => fingerprint_of(table))
 }
