@@ -48,18 +48,23 @@ medium search that goes on too long.
 
 | Other files in src/ | What they do |
 |-|-|
-| pieces.stet, tokens.stet, input.stet | Cut the input into pieces for the cores, and parse them |
-| census.stet, catalog.stet | Look up a batch of pieces among the classes so far, and then add its new ones |
-| roster.stet | Keeps each table's class, line and renaming, and lists each class's members |
+| pieces.stet and its parts, breaks.stet | Cut the input into pieces for the cores |
+| tokens.stet, input.stet | Parse a piece |
+| census.stet and its parts | Look up a batch of pieces among the classes so far, and then add its new ones |
+| catalog.stet, ledger.stet | Keep the classes so far, and place tables in them |
+| sheets.stet, roster.stet | Pack each table's class, line and renaming |
+| listing.stet | Lists each class's members |
 | report.stet, pen.stet | Write the classes |
 | vectors.stet | Has the operations on 64 bytes |
+| spec/ | Says plainly what's right, for the claims to compare with |
+| proofs/ | Has the longer proofs, each a part of the module that it's about |
 
 ## Speed
 These are on four cores with AVX-512, from a file to a file.
 
 | Input | Time | Memory |
 |-|-|-|
-| [The ticket's load](TICKET.md): 219 MB, with 1,022,904 tables in 35,264 classes | 0.11 s | 30 MB |
+| A mixed load of 219 MB, with 1,022,904 tables in 35,264 classes | 0.11 s | 30 MB |
 | The same, with only AVX2 | 0.21 s | 30 MB |
 | All 161,280 Latin squares of order 5 | 12 ms | 11 MB |
 | 2,000 groups of order 64 | 7 ms | 6 MB |
@@ -77,23 +82,50 @@ a nilpotent semigroup so that its rows, columns and entries are different elemen
 wait for.
 
 ## What's proved, and what's tested
-This is proved for every order, whenever a search finishes:
-- A renaming that a search returns is one-to-one, and turns the table exactly into the representative
-  that it was compared with. So no search matches different structures, whatever their fingerprints.
-  The searches themselves aren't proved: each renaming that they propose is checked as the program
-  runs, and that check is proved to pass no wrong one.
+    stet prove --thorough
+    stet test --thorough --scripts
 
-This is proved only of the classes that are worked out for tables of over 64 elements:
-- Every table is in exactly one class, with a renaming into that class's representative.
+The proofs are about runs that finish. They don't show that a run ends, or that it never panics, as
+it would if a page of the report had too little room. They take it that a file doesn't change while
+it's read.
 
-These are only tested:
-- The same for tables of up to 64 elements. For every order, so is storing a table or a
-  representative in its packed form, and keeping each result until it's printed.
-- Relabeling never changes a fingerprint. It's tried on every relabeling of every table up to order
-  3, and on generated tables up to order 64.
-- Relabeled copies are never split between classes. The classes are compared with those from trying
-  every renaming, with the known counts of small tables, graphs and Latin squares, and on families
-  that share a fingerprint. The vector code's classes are compared with the plain code's.
-- The report is the same from a file or a pipe, on one core or several.
-- Reading the tables, refusing mistakes, and printing the classes and their sizes. The reader is
-  compared with a plain one, and the tests read the printed renamings back, and apply them.
+### Proved for every order
+- **Reading.** The tables and their lines are exactly the text's, as
+  [spec/format.stet](src/spec/format.stet) defines them, from a file in pieces or from a stream. A
+  text with a mistake gives no classes, and a mistake that's reported is the first, with its line.
+  The claims are on `Census.of`.
+- **Renamings.** Each table's renaming is one-to-one, and turns it exactly into the representative of
+  its own class. So different structures never share a class, whatever their fingerprints. The
+  claims are on `Census`. A search only proposes a renaming, which is checked on every call, and it's
+  the check that is proved to pass no wrong one.
+- **Lists.** Every table is listed exactly once. Classes and members are in the input's order, the
+  representative is the first member, and the sizes count the lists. The claims are on `Listing` and
+  `Census`.
+- **Printing.** The report is, byte for byte, what
+  [spec/report_text.stet](src/spec/report_text.stet) makes of those classes. Nothing but the help goes
+  to standard output until all of the input has been read. A claim can't follow the writes of several
+  cores, so `report.write`'s is about a record of the text, which they pass along. The one function
+  that writes is proved to print just what it adds to that record.
+
+### Proved for smaller tables
+- **Up to 64 elements,** relabeling a table never changes the fingerprint that its coloring gives.
+  See `relabeling_keeps_fingerprint` in small_coloring.stet and medium_coloring.stet. Those proofs go
+  through a plain version of each coloring in src/proofs/, so a change to a coloring has to be made
+  there too.
+- **Up to 8 elements,** two tables that differ only by relabeling are never put in different classes.
+  See `small_copies_stay_together` in census.stet.
+
+### Only tested
+- **Above 8 elements,** that relabeled copies are never split between classes. Those searches skip
+  tries by symmetry, and aren't proved to find a renaming whenever there is one. The plain code's
+  classes are compared with known counts, and on small tables with those from trying every renaming.
+  The vector code is compared with the plain code, also where a medium search runs out of budget.
+  test/relabeling.py gives the built program copies of graphs, near-groups and others, up to order 66.
+- **Above 64 elements,** that relabeling never changes a fingerprint. That code works on any order,
+  so it's tried on every relabeling of every table up to order 3, and on generated tables.
+- That the fingerprint printed for a class of over 8 elements is its representative's.
+- The count of comparisons.
+- That the whole report is the same from a file or a pipe, on one core or several, and on any
+  processor. test/processors.py compares builds with and without vectors, and tries AVX-512 only on a
+  machine that has it.
+- Reading the options, opening the right input, the wording of a mistake, and the exit codes.

@@ -1,4 +1,5 @@
-"""Prints the load that TICKET.md describes, about 200 MB. It takes a minute or two.
+"""Prints a load of about 200 MB: a million tables of order 4 to 8, 20,000 groups of order 16 to 64,
+and 3,000 quandles, all relabeled and shuffled. It takes a minute or two.
 
     python3 bench/make_load.py > tmp/load.txt
 """
