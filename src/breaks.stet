@@ -21,7 +21,6 @@ pub fn find_break(file: io.File, size: Int, from: Int, to: Int, edit buffer: [u8
 
   var at = from, is_blank = false
   while at < size and (at < to or is_blank) {
-    invariant from <= at <= size
     invariant every contents: List<u8> {
       if holds(file, size, contents) { is_looking(contents, from, to, at, is_blank) }
     }
@@ -56,7 +55,6 @@ fn scan_for_break(text: [u8], at: Int, _from: Int, to: Int, edit is_blank: Bool)
 
   var i = 0
   while i < text.size {
-    invariant 0 <= i <= text.size
     invariant every contents: List<u8> {
       if is_scanning(contents, text, _from, to, at, old is_blank) {
         is_looking(contents, _from, to, at + i, is_blank)
@@ -64,7 +62,6 @@ fn scan_for_break(text: [u8], at: Int, _from: Int, to: Int, edit is_blank: Bool)
     }
 
     if is_blank {
-      proof every_blank_step(text, at, _from, to, i)
       if text[i] == '\n' { return :found(at + i + 1) }
       is_blank = text[i].is_space()
     } else {

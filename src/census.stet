@@ -80,6 +80,8 @@ proof fn copy_is_in_no_earlier_class(census: Census, one: Int, renaming: [Elemen
   to = census.catalog.representative(numbers[other]) else never
   back = tables.inverse(names[one], from.order)
   tables.renaming_inverts(census.tables[one], names[one], from)
+
+  // Three renamings lead from one representative to the other, by way of the two tables.
   tables.renamings_compose(from, back, census.tables[one], renaming, census.tables[other])
   tables.renamings_compose(
     from,
@@ -88,7 +90,6 @@ proof fn copy_is_in_no_earlier_class(census: Census, one: Int, renaming: [Elemen
     names[other],
     to,
   )
-  unfold tables.are_apart(from, to)
   if numbers[other] < numbers[one] {
     catalog.small_classes_differ(census.catalog, numbers[other], numbers[one], from, to)
   }
@@ -173,12 +174,6 @@ fn Census.of_ledger(take ledger: Ledger, comparisons: Int) -> Census {
   prove every position, class in numbers {
     catalog.representative(class) is some(representative)
       and turns_into(all[position], roster.renamings[position], representative)
-  } by {
-    unfold fits(
-      all[position],
-      roster.renamings[position],
-      catalog.founders[roster.links[position]].table,
-    )
   }
 
   listing = Listing.of(roster, catalog.size(), proof_only(numbers), id => catalog.number_of(id))

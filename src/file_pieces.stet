@@ -101,9 +101,7 @@ fn read_piece(file: io.File, size: Int, from: Int, sizes: Sizes) -> (Int, Input)
   to = min(from + sizes.piece, size)
   var buffer = List.filled(sizes.read, u8(0))
   edit probe = buffer[..sizes.read.ceil_div(16)]
-  prove every contents: List<u8> { range_has_piece(contents, from, to, sizes.piece, size) } by {
-    if contents.size == size { finds_piece(contents, from, to, sizes.piece) }
-  }
+  prove every contents: List<u8> { range_has_piece(contents, from, to, sizes.piece, size) }
 
   var start = 0
   if from > 0 {
@@ -139,7 +137,6 @@ fn parse_range(
   var parser = Parser.new(is_at_start), at = start
   while at < end {
     invariant parser.is_reading() and parser.taken == [] and parser.starts_input == is_at_start
-    invariant at == start + parser.text.size and (at == start or at <= end)
     invariant every contents: List<u8> {
       if holds(file, size, contents) and 0 <= start <= end <= size {
         parser.text == contents[start..at]
@@ -156,7 +153,6 @@ fn parse_range(
       }
     } by {
       if holds(file, size, contents) and 0 <= start <= end <= size {
-        prove so_far == contents[start..end][..so_far.size]
         cuts.mistake_stays(contents[start..end], so_far.size, is_at_start)
       }
     }

@@ -86,12 +86,7 @@ simd fn look_up_small(
   colorings = small_coloring.color_all(input.small)
   var strangers = List<(Int, SmallStranger)>(), count = 0
   for i, table in input.small {
-    invariant renames_placed(input.tables, sheet.links, sheet.renamings, catalog.founders)
     invariant has_tried(sheet, old sheet, input.small_indexes[..i], indexes(strangers))
-    invariant every entry in strangers { input.tables.get(entry.0) == entry.1.table.table() }
-    invariant every entry in strangers {
-      is_apart_from(entry.1.table.table(), catalog.founders, 0, catalog.small.classes.size)
-    }
 
     if colorings.get(i + 2 * lookahead) is some(later) { shelf.prefetch_slot(later.fingerprint) }
     if colorings.get(i + lookahead) is some(later) { shelf.prefetch_class(later.fingerprint) }
@@ -99,11 +94,6 @@ simd fn look_up_small(
     index = input.small_indexes[i]
     spec (sheet_before, strangers_before) = (sheet, strangers)
     if catalog.find_small(table, coloring, 0, edit count) is some((id, names)) {
-      proof unfold fits(
-        table.table(),
-        small.renaming(names, table.order),
-        catalog.founders[id].table,
-      )
       sheet.place_packed(index, id, names, table.order)
     } else {
       strangers.push((index, SmallStranger { table, coloring }))
@@ -143,9 +133,6 @@ proof fn tries_one_more(
       })
 
   claim has_tried(sheet, start, all[..i + 1], strangers)
-
-  prove all[..i].count_of(all[i]) == 0 and strangers_before.count_of(all[i]) == 0
-  prove all[..i + 1] == all[..i] + [all[i]]
 }
 
 fn look_up_medium(
@@ -163,18 +150,9 @@ fn look_up_medium(
   if input.medium.is_empty() { return [] }
   var strangers = List<(Int, MediumStranger)>(), study = Study.new()
   for i, (index, table) in input.medium {
-    invariant renames_placed(input.tables, sheet.links, sheet.renamings, catalog.founders)
-    invariant has_tried(sheet, old sheet, indexes(input.medium)[..i], indexes(strangers))
-    invariant every entry in strangers { input.tables.get(entry.0) == entry.1.table.table() }
-
     study.color(table)
     spec (sheet_before, strangers_before) = (sheet, strangers)
     if catalog.find_medium(table, study, edit comparisons) is some((id, names)) {
-      proof unfold fits(
-        table.table(),
-        medium.renaming(names, table.order),
-        catalog.founders[id].table,
-      )
       prove names[..table.order].map(name => Element(name)) == medium.renaming(names, table.order)
       sheet.place_bytes(index, id, names[..table.order])
     } else {

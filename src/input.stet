@@ -141,13 +141,7 @@ pub fn Parser.new(is_at_start: Bool) -> Parser {
     and result.taken == []
     and result.starts_input == is_at_start
 
-  parser = Parser { lexer: Lexer.new(is_at_start), starts_input: proof_only(is_at_start) }
-  proof {
-    words.has_no_line([], is_at_start)
-    unfold parser.is_reading()
-  }
-
-  parser
+  Parser { lexer: Lexer.new(is_at_start), starts_input: proof_only(is_at_start) }
 }
 
 // Reads the next part of the text, which may be cut anywhere. If more will come at once, the last
@@ -161,7 +155,6 @@ pub fn Parser.add(edit self, text: [u8], is_more_coming: Bool) {
 
   spec added = words_of(@lexer.unfinished + text, @lexer.is_at_start)
   proof {
-    unfold @is_reading()
     words.words_join(@text, text, @starts_input)
     format.reads_in_parts(@reading(), @lexer.words, added)
     format.reads_in_parts(Reading {}, words_of(@text, @starts_input), added)
@@ -170,7 +163,6 @@ pub fn Parser.add(edit self, text: [u8], is_more_coming: Bool) {
   @text = proof_only(@text + text)
   @lexer.add(text)
   @read_tokens(if is_more_coming { most_medium_tokens } else { 0 })
-  proof unfold @is_reading()
 }
 
 const most_medium_tokens = medium.max_order * (medium.max_order + 1) + 1
@@ -181,12 +173,8 @@ pub fn Parser.take_input(edit self) -> Input {
   claim @text == old @text and @starts_input == old @starts_input
   claim if (old self).is_reading() { @is_reading() }
 
-  proof unfold @is_reading()
   @taken = proof_only(@entries())
-  finished = replace(edit @input, Input.new())
-  prove @reading() == (old self).reading()
-  proof unfold @is_reading()
-  finished
+  replace(edit @input, Input.new())
 }
 
 // Ends the text, and returns how many lines it had.
@@ -206,7 +194,6 @@ pub fn Parser.finish(edit self) -> Size {
   }
 
   proof {
-    unfold @is_reading()
     ends_last_line(@text, @starts_input)
     format.reads_in_parts(@reading(), @lexer.words, added)
     format.reads_in_parts(Reading {}, words_of(@text, @starts_input), added)
@@ -215,7 +202,6 @@ pub fn Parser.finish(edit self) -> Size {
   @lexer.finish()
   @read_tokens(0)
   proof {
-    unfold read_on(@reading(), @lexer.words[..0])
     format.reads_numbers(@reading(), @lexer.words, 0, @lexer.words.size)
   }
 
@@ -234,14 +220,10 @@ fn Parser.read_tokens(edit self, may_leave: Int) {
   claim if fails Mistake(mistake) { wanted.mistake_line == mistake.line }
 
   spec (start, known) = (@reading(), @lexer.words)
-  proof {
-    lexer_has_words(@lexer)
-    unfold read_on(start, known[..0])
-  }
+  proof { lexer_has_words(@lexer) }
 
   var at = 0, others_taken = 0
   loop {
-    invariant @has_same_words(old self) and 0 <= at <= known.size
     invariant @reading() == read_on(start, known[..at])
     invariant others_taken == @lexer.tokens[..at].count_of(other_word)
 
@@ -285,7 +267,6 @@ inline fn Parser.read_line(edit self, at: Int, size: Int, others_taken: Int) -> 
 
   claim if fails Mistake(mistake) { wanted.mistake_line == mistake.line }
 
-  proof lexer_has_words(@lexer)
   @line_number += 1
   if size > 0 { return @add_row(at, size, others_taken) }
   if @lexer.tokens[at] == end_of_line { @end_table() }
@@ -304,7 +285,6 @@ fn Parser.add_row(edit self, at: Int, size: Int, others_taken: Int) -> Int {
 
   claim if fails Mistake(mistake) { wanted.mistake_line == mistake.line }
 
-  proof row_has_tokens(@lexer, at, size)
   if @draft is none {
     order = Order.of(size) else fail Mistake { line: @line_number, problem: :too_many_elements }
     @draft = Draft { first_line: @line_number, order, products: [] }
@@ -354,10 +334,8 @@ fn Draft.add_row(edit self, row: [u8], others: [u32], known: ProofOnly<List<Int>
       and @first_line == old @first_line
       and taken == row[..column].count_of(other_word)
     invariant format.numbers(@products) == format.numbers(old @products) + known[..column]
-    invariant every k in 0..column { known[k] < @order }
 
     number = if token == other_word { Int(others[taken]) } else { Int(token) }
-    prove number == known[column]
     taken += Int(token == other_word)
     if number >= @order { fail Problem.bad_entry(@order, column + 1) }
     @products.push(Element(number))
@@ -459,9 +437,6 @@ inline fn whole_small(from: [u8], order: Int) -> Small? {
   if wrong != 0 { return none }
   proof layout_is_right(order)
   inside = layout.cells
-  prove every k in 0..64 {
-    if inside >> k & 1 == 1 { entries[k] < limit }
-  }
 
   prove every k in 0..64 {
     if layout.line_ends[0] >> k & 1 == 1 { top[k] == end_of_line }

@@ -75,16 +75,6 @@ fn Intake.admit_piece(edit self, take findings: Findings, lines_before: Size) {
   } = take findings
 
   first = @ledger.add_sheet(sheet, lines_before, tables)
-  spec added = @ledger
-  prove every position: Int {
-    added.waiting(position)
-      == (old @ledger).waiting(position)
-        + (if position < first.position {
-          0
-        } else {
-          waiting(given.sheet.renamings, position - first.position)
-        })
-  }
 
   prove every entry in small_strangers { waiting(given.sheet.renamings, entry.0) == 1 } by {
     prove indexes(small_strangers).count_of(entry.0) >= 1
@@ -181,7 +171,6 @@ fn Intake.admit_medium(edit self) {
   claim @ledger.follows(old @ledger) and @medium == []
 
   found = classify_medium(@medium)
-  prove every seat in @medium_seats { times_seated(@medium_seats, seat.position) >= 1 }
   @comparisons += found.comparisons
   @ledger.add_classes(
     @medium_seats,
@@ -198,7 +187,6 @@ fn Intake.finish(take self) -> (Ledger, Int) {
   claim result.0.follows(@ledger)
     and every position in 0..@ledger.tables.size { result.0.waiting(position) == 0 }
 
-  prove every seat in @large_seats { times_seated(@large_seats, seat.position) >= 1 }
   Intake { ledger: given, comparisons, large, large_seats, .. } = take self
   var ledger = given
   ledger.close()

@@ -126,7 +126,6 @@ pub inline fn Ledger.join_small(edit self, seat: Seat, table: Small, id: Int, na
     and small.renames(table, names, founder.table)
   claim @has_placed(old self, seat.position) and identical(@catalog, old @catalog)
 
-  proof unfold fits(table.table(), small.renaming(names, table.order), @catalog.founders[id].table)
   @roster.place_packed(seat, id, names, table.order)
 }
 
@@ -145,8 +144,6 @@ pub inline fn Ledger.start_small(edit self, seat: Seat, table: Small, coloring: 
 proof fn identity_fits(table: Table, names: [Element]) {
   require names.size == table.order, every x, name in names { name == x }
   claim fits(table, names, table)
-
-  unfold fits(table, names, table)
 }
 
 // What the catalog keeps of a class that isn't small. A large one has its fingerprint.
@@ -195,10 +192,6 @@ pub fn Ledger.add_classes(
     invariant @follows(old self) and @leaves_others(old self, seats)
     invariant every k, seat in seats { @waiting(seat.position) == times_listed(found[i..], k) }
 
-    prove every k in 0..seats.size {
-      times_listed(found[i..], k) == times_in(found[i].members, k) + times_listed(found[i + 1..], k)
-    }
-
     @add_class(seats, queue, found[i], representative)
   }
 
@@ -243,13 +236,8 @@ fn Ledger.add_class(
   }
 
   first = class.members[0]
-  proof unfold fits(queue[first.position], first.renaming, queue[class.representative])
   id = @start(seats[first.position], representative, first.renaming)
   for done in 1..class.members.size {
-    invariant @follows(old self) and @leaves_others(old self, seats)
-    invariant @catalog.founders.get(id) is some(founder)
-      and founder.position == seats[class.representative].position
-      and founder.table == queue[class.representative]
     invariant every k, seat in seats {
       @waiting(seat.position)
         == (old self).waiting(seat.position) - times_in(class.members[..done], k)
@@ -258,7 +246,6 @@ fn Ledger.add_class(
     member = class.members[done]
     prove times_in(class.members[..done], member.position)
       < times_in(class.members, member.position)
-    proof unfold fits(queue[member.position], member.renaming, queue[class.representative])
     @join(seats[member.position], id, member.renaming)
   }
 }

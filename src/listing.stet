@@ -88,17 +88,8 @@ pub inline fn Listing.of(
 
   spec given = unsorted
   var roster = unsorted, chains = List.filled(class_count, Chain {}), cuts = Cuts()
-  proof starts_unlinked(roster, chains, cuts, classes)
   for sheet in reverse 0..roster.starts.size - 1 {
     invariant has_only_relinked(roster, given, given.starts[sheet]) and chains.size == class_count
-    invariant is_linked_from(
-      given.starts[sheet],
-      roster.links,
-      roster.addresses,
-      chains,
-      cuts,
-      classes,
-    )
 
     for position in reverse roster.starts[sheet]..roster.starts[sheet + 1] {
       invariant has_only_relinked(roster, given, position) and chains.size == class_count
@@ -164,9 +155,7 @@ fn runs_of(
   runs.reserve(chains.size + cuts.values().sum(heads => heads.size))
   for done, class in in_order {
     invariant listed(runs) == in_turn(classes, in_order[..done])
-    invariant every run in runs { is_run(classes, run) and can_follow(roster, run) }
 
-    proof unfold is_linked_from(0, roster.links, roster.addresses, chains, cuts, classes)
     add_runs(edit runs, class, chains[class], cuts, roster, classes)
   }
 
@@ -203,7 +192,6 @@ inline fn add_runs(
   runs.push(first)
   for left in reverse 0..full_runs {
     invariant listed(runs) == before + all[..chain.size - left * max_run_size]
-    invariant every run in runs { is_run(classes, run) and can_follow(roster, run) }
 
     spec start = chain.size - (left + 1) * max_run_size
     run = Run {
@@ -232,12 +220,10 @@ pub fn Listing.members(self, start: Int, end: Int) -> List<Member> {
   var cursors = List<Cursor>(), count = 0
   for done, run in runs {
     invariant count == listed(runs[..done]).size
-    invariant every cursor in cursors { is_on_track(@roster, listed(runs[..done]), cursor) }
     invariant every k in 0..count { is_ahead(cursors, k) }
 
     cursor = Cursor { address: run.head, at: count, end: count + run.size }
     proof starts_on_track(@roster, listed(runs[..done]), cursors, run, cursor)
-    prove listed(runs[..done + 1]) == listed(runs[..done]) + run.positions
     cursors.push(cursor)
     count += run.size
   }
@@ -245,6 +231,7 @@ pub fn Listing.members(self, start: Int, end: Int) -> List<Member> {
   spec wanted = listed(runs)
   var members = List.filled(count, no_member)
   while not cursors.is_empty() {
+    // Each member has been found, or else is ahead of a cursor.
     invariant is_on_way(@roster, wanted, cursors, members)
 
     step(@roster, edit cursors, edit members, proof_only(wanted))
@@ -268,7 +255,6 @@ inline fn step(
   for i in 0..cursors.size {
     invariant 0 <= kept <= i and cursors.size == before.size and members.size == wanted.size
     invariant every j in i..before.size { cursors[j] == before[j] }
-    invariant every j in 0..kept { is_on_track(roster, wanted, cursors[j]) }
     invariant every k, member in members {
       is_member(roster, member, wanted[k])
         or (any j in 0..kept { cursors[j].at <= k < cursors[j].end })
@@ -277,7 +263,6 @@ inline fn step(
 
     cursor = copy cursors[i]
     (member, next) = roster.member_at(cursor.address)
-    prove member.position == wanted[cursor.at]
     roster.prefetch(next)
     members[cursor.at] = member
     cursors[kept] = Cursor { address: next, at: cursor.at + 1, end: cursor.end }

@@ -31,17 +31,13 @@ pub fn Medium.of(table: Table) -> Medium {
   require table.order <= max_order
   claim result.table() == table
 
-  packed = Medium.new(table.order, table.products.map(z => u8(z)) + List.filled(64, u8(0)))
-  proof tables.same_products_are_equal(packed.table(), table)
-  packed
+  Medium.new(table.order, table.products.map(z => u8(z)) + List.filled(64, u8(0)))
 }
 
 pub fn Medium.widen(self) -> Table {
   claim result == @table()
 
-  table = Table { order: @order, products: @cells[..@order * @order].map(z => Element(z)) }
-  proof tables.same_products_are_equal(table, @table())
-  table
+  Table { order: @order, products: @cells[..@order * @order].map(z => Element(z)) }
 }
 
 pub inline fn Medium.elements(self) -> Elements { u64.max_value() >> (64 - @order) }
@@ -100,9 +96,22 @@ pub inline fn is_renaming(from: Medium, names: Bytes64, to: Medium) -> Bool {
 inline fn check_rows(from: Medium, names: Bytes64, to: Medium) -> Bool {
   claim result == keeps_rows(from, names, to)
 
+  spec n = from.order
   if from.order != to.order { return false }
   var is_used = [false; 64]
   for x in 0..from.order {
+    // The names so far are all different, and their rows agree.
+    invariant every k in 0..64 {
+      is_used[k] == any done in 0..x { names[done] == k }
+    }
+
+    invariant every done in 0..x {
+      names[done] < n and every y in 0..n {
+        (y >= done or names[y] != names[done])
+          and (names[y] >= n or names[from.times(done, y)] == to.times(names[done], names[y]))
+      }
+    }
+
     if names[x] >= to.order or is_used[names[x]] { return false }
     is_used[names[x]] = true
     renamed = look_up(names, from.row(x))
@@ -140,6 +149,7 @@ pub inline fn Medium.is_group(self, columns: [Bytes64; 64]) -> Bool {
   proof identity_is_regular(self, one)
   var generators: Elements = 0, reached = bytes_by(k => u8(lane_numbers[k] == u8(one)))
   loop {
+    // All that has been reached associates and cancels, so reaching everything shows a group.
     invariant @are_generators(generators) and @are_regular(reached)
 
     g = @first_lane(reached, 0)
@@ -159,7 +169,6 @@ inline fn Medium.first_lane(self, lanes: Bytes64, value: u8) -> Int {
   claim every k in 0..min(result, @order) { lanes[k] != value }
 
   found = matches(lanes, [value; 64]) & @elements()
-  prove every k in 0..64 { (found >> k & 1 == 1) == (k < @order and lanes[k] == value) }
   found.trailing_zeros()
 }
 
@@ -177,9 +186,6 @@ inline fn Medium.associates_through(self, g: Int, column: Bytes64) -> Bool {
     }
 
     same = matches(@row(column[x]), look_up(@row(x), g_times))
-    prove every y in 0..@order {
-      (same >> y & 1 == 1) == (@times(@times(x, g), y) == @times(x, @times(g, y)))
-    }
 
     agreed &= same
   }
@@ -205,16 +211,12 @@ inline fn Medium.spread(self, edit reached: Bytes64, generators: Elements) {
   claim @are_regular(reached)
 
   loop {
-    invariant @are_regular(reached)
-
     before = copy reached
     var rest = generators
     while rest != 0 {
       invariant @are_generators(rest) and @are_regular(reached)
 
       g = rest.trailing_zeros()
-      prove g < @order and @is_generator(g)
-      proof unfold @is_generator(g)
       var power = @row(g)
       for _ in 0..6 {
         invariant @leads_back(power) and @are_regular(reached)

@@ -23,7 +23,6 @@ fn classify_medium(queue: [MediumStranger]) -> NewClasses {
   parts = cores.map(by_fingerprint, bucket => classify_bucket(queue, bucket))
   var found = NewClasses {}
   for done, part in take parts {
-    invariant found.are_valid(tables_of(queue))
     invariant every wanted in 0..queue.size {
       times_listed(found.classes, wanted) == buckets.times_grouped(by_fingerprint[..done], wanted)
     }
@@ -91,7 +90,6 @@ fn first_match(
     comparisons += 1
     names = goal.find_renaming(table, study) else continue
     renaming = names[..table.order].map(name => Element(name))
-    prove renaming == medium.renaming(names, table.order)
     return (i, renaming)
   }
 

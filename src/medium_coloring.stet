@@ -53,8 +53,6 @@ pub proof fn relabeling_keeps_fingerprint(
     before.progress(from),
     after.progress(to),
   )
-  unfold before.is_of(from)
-  unfold after.is_of(to)
 }
 
 pub simd fn Study.color(edit self, table: Medium) {
@@ -74,6 +72,7 @@ pub simd fn Study.color(edit self, table: Medium) {
     deep_rounds = @refine(table, true)
     proof is_study(self, table, rounds, deep_rounds)
   } else {
+    // It has had no deep rounds, so their count doesn't matter.
     proof is_study(self, table, rounds, rounds)
   }
 }
@@ -90,13 +89,7 @@ inline fn squares_of(table: Medium) -> Bytes64 {
 inline fn Study.find_columns(edit self, table: Medium) {
   claim table.has_columns(@columns)
 
-  for x in 0..table.order {
-    invariant every done in 0..x {
-      every y in 0..table.order { @marks[done][y] == table.times(done, y) }
-    }
-
-    @marks[x] = table.row(x)
-  }
+  for x in 0..table.order { @marks[x] = table.row(x) }
 
   transpose(table.order, @marks, edit @columns)
 }
@@ -114,7 +107,6 @@ inline fn transpose(order: MediumOrder, rows: Square, edit columns: Square) {
     }
 
     for i in 0..8 { eight[i] = rows[min(8 * band + i, order - 1)] }
-    prove every i in 0..8 { eight[i] == rows[min(8 * band + i, order - 1)] }
     vectors.transpose_runs(edit eight)
     spec before = columns
     for i in 0..8 { columns[8 * i + band] = eight[i] }
@@ -136,13 +128,6 @@ inline fn transpose(order: MediumOrder, rows: Square, edit columns: Square) {
     }
 
     vectors.transpose_runs(edit eight)
-    prove every i in 0..8 {
-      every x in 0..order { eight[i][x] == rows[x][8 * band + i] }
-    } by {
-      prove eight[i][x] == blocks[8 * band + x / 8][x % 8 * 8 + i]
-      prove blocks[(8 * band + i) / 8 * 8 + x / 8][x % 8 * 8 + (8 * band + i) % 8]
-        == rows[x][8 * band + i]
-    }
 
     for i in 0..8 { columns[8 * band + i] = eight[i] }
   }
@@ -174,14 +159,6 @@ inline fn Study.mark_shapes(edit self, table: Medium, squares: Bytes64) {
   claim @has_marks(table, false)
 
   for x in 0..table.order {
-    invariant table.has_columns(@columns)
-    invariant every done in 0..x {
-      every y in 0..table.order {
-        @marks[done][y] == shape(table, false, done, y)
-          and @column_marks[done][y] == shape(table, true, done, y)
-      }
-    }
-
     @marks[x] = shapes(u8(x), table.row(x), @columns[x], squares, table, false)
     @column_marks[x] = shapes(u8(x), @columns[x], table.row(x), squares, table, true)
   }
@@ -199,11 +176,8 @@ inline fn shapes(
   proved require has_side(xy, _table, _is_turned, element)
     and has_side(yx, _table, not _is_turned, element)
     and has_squares(yy, _table)
-  claim every y in 0.._table.order { result[y] == shape(_table, _is_turned, element, y) } by {
-    unfold shape(_table, _is_turned, element, y)
-  }
+  claim every y in 0.._table.order { result[y] == shape(_table, _is_turned, element, y) }
 
-  proof vectors.lanes_are_numbered()
   x = [element; 64]
   xx = [yy[element]; 64]
   var marks = [u8(0); 64]
@@ -223,13 +197,7 @@ inline fn Study.mark_deeply(edit self, table: Medium) {
   proved require @has_marks(table, false)
   claim @has_marks(table, true) and @colors == old @colors and @fingerprint == old @fingerprint
 
-  for x in 0..table.order {
-    invariant every row in 0..table.order {
-      every y in 0..table.order { @marks[row][y] == mark(table, row < x, false, row, y) }
-    }
-
-    @marks[x] = deep_marks(table, @columns, x, @marks[x])
-  }
+  for x in 0..table.order { @marks[x] = deep_marks(table, @columns, x, @marks[x]) }
 
   transpose(table.order, @marks, edit @column_marks)
 }
@@ -238,9 +206,7 @@ inline fn deep_marks(table: Medium, columns: Square, x: Int, shapes_alone: Bytes
   proved require 0 <= x < table.order
     and table.has_columns(columns)
     and every y in 0..table.order { shapes_alone[y] == shape(table, false, x, y) }
-  claim every y in 0..table.order { result[y] == deep_mark(table, x, y) } by {
-    unfold deep_mark(table, x, y)
-  }
+  claim every y in 0..table.order { result[y] == deep_mark(table, x, y) }
 
   xy = table.row(x)
   yx = copy columns[x]
@@ -251,11 +217,9 @@ inline fn deep_marks(table: Medium, columns: Square, x: Int, shapes_alone: Bytes
     }
 
     (left, right) = (look_up(yz, xy), look_up(xy, yz))
-    prove every y in 0..table.order { Int(left[y] == right[y]) == associating(table, x, y)[z] }
     tally(edit marks, left, right, 27)
   }
 
-  prove every y in 0..table.order { marks[y] == counted_mark(table, x, y) }
   walk(table, xy, yx, 101, edit marks, x, false)
   walk(table, yx, xy, 75, edit marks, x, true)
   marks
@@ -276,8 +240,6 @@ inline fn walk(
     and has_side(landmarks, table, not _is_turned, _x)
   claim every y in 0..table.order {
     marks[y] == walk_mark(table, _is_turned, _x, y, salt, (old marks)[y])
-  } by {
-    unfold walk_mark(table, _is_turned, _x, y, salt, (old marks)[y])
   }
 
   proof vectors.lanes_are_numbered()
@@ -288,10 +250,6 @@ inline fn walk(
     invariant every y in 0..table.order {
       at[y] == walked(table, _is_turned, _x, y, done + 1)
         and weights[y] == weight_at(salt, done + 1)
-    }
-
-    invariant every y in 0..table.order {
-      marks[y] == (old marks)[y] +% visits(table, _is_turned, _x, y, landmarks[y], salt, done)
     }
 
     invariant every y in 0..table.order {
@@ -308,11 +266,6 @@ inline fn walk(
 
     prove every y in 0..table.order {
       returns[y] == visits(table, _is_turned, _x, y, y, salt, done + 1)
-    }
-
-    proof {
-      unfold are_all_back(table, _is_turned, _x, done + 1)
-      unfold walk_size(table, _is_turned, _x, done + 1)
     }
 
     are_back = table.are_same(at, lane_numbers)
@@ -333,20 +286,17 @@ inline fn Study.refine(edit self, table: Medium, is_deep: Bool) -> ProofOnly<Rou
 
   spec start = @progress(table)
   spec var count = 0
-  proof unfold refined(table, is_deep, start, 0)
   loop {
     invariant count >= 0
       and refined(table, is_deep, start, count) == Progress { ..@progress(table), is_stable: false }
 
     proof {
-      unfold refined(table, is_deep, start, count + 1)
       unfold round(table, is_deep, refined(table, is_deep, start, count))
     }
 
     spec wanted = keys_for(table, is_deep, listed(@colors, table.order))
     var keys = @keys(table, is_deep)
     if is_deep { @add_product_keys(table, edit keys) }
-    prove are_keys(keys, wanted)
     @fingerprint = mix(@fingerprint ^ sum_keys(keys, table.order, proof_only(wanted)))
     next = split(table, @colors, keys, proof_only(wanted))
     spec count += 1
@@ -383,11 +333,9 @@ inline fn find_ties(table: Medium, colors: Bytes64) -> Bool {
   for done, color in colors[..table.order] {
     invariant every k in 0..64 { (used >> k & 1 == 1) == all[..done].has(k) }
 
-    prove all[..done + 1] == all[..done] + [Int(color)]
     used |= u64(1) << color
   }
 
-  proof unfold has_ties(all)
   not table.are_all_elements(used)
 }
 
@@ -437,11 +385,10 @@ inline fn Study.row_hashes(
     unzipped(result.0, result.1, y) == term(table, _is_deep, given, x, y)
   } by {
     unfold term(table, _is_deep, given, x, y)
-    prove y / 16 * 16 + y / 8 % 2 * 8 + y % 8 == y
   }
 
   other = color_salts[Int(@colors[x] & 63)]
-  prove other == salt_of(colors[x]) by { unfold salt_of(colors[x]) }
+  prove other == salt_of(colors[x])
   by_row = look_up(colors, table.row(x))
   by_column = look_up(colors, @columns[x])
   prove every y in 0..table.order {
@@ -459,9 +406,7 @@ const color_salts: List<u16> = List.filled_by(64, color => u16.wrap(mix(u64(colo
 // Hashes what x * y and y * x look like, together with the color of x. One has its marks in
 // the high byte and the other in the low, since equal marks in one byte could cancel out.
 inline fn hashes(by_row: Words32, by_column: Words32, other: u16) -> Words32 {
-  claim every k in 0..32 { result[k] == hash_of(by_row[k], by_column[k], other) } by {
-    unfold hash_of(by_row[k], by_column[k], other)
-  }
+  claim every k in 0..32 { result[k] == hash_of(by_row[k], by_column[k], other) }
 
   scramble(words_by(k => (by_row[k] ^ other) +% by_column[k] *% 0x5bd1), 0x9e3b)
 }
@@ -477,9 +422,7 @@ inline fn Study.add_product_keys(self, table: Medium, edit keys: [u16; 64]) {
   spec colors = listed(@colors, table.order)
   var salts = [u16(0); 64]
   for y in 0..table.order { salts[y] = color_salts[Int(@colors[y] & 63)] }
-  prove every y in 0..table.order { salts[y] == salt_of(colors[y]) } by {
-    unfold salt_of(colors[y])
-  }
+  prove every y in 0..table.order { salts[y] == salt_of(colors[y]) }
 
   for x in 0..table.order {
     invariant every z in 0..table.order {
@@ -493,10 +436,7 @@ inline fn Study.add_product_keys(self, table: Medium, edit keys: [u16; 64]) {
         keys[z] == (before[z] + pairs(table, colors, x, z)[..y].sum()).floor_mod(65_536)
       }
 
-      prove product == table.times(x, y)
-          and left *% salts[y] == pair_hash(colors[x], colors[y]) by {
-        unfold pair_hash(colors[x], colors[y])
-      }
+      prove product == table.times(x, y) and left *% salts[y] == pair_hash(colors[x], colors[y])
 
       keys[Int(product & 63)] +%= left *% salts[y]
     }

@@ -76,9 +76,7 @@ inline fn eight_digits(number: Size) -> u64 {
   proved require number < 100_000_000
   claim has_digits(result) and value(result, 8) == number
 
-  digits = digits_of_halves(u16(number / 10_000), u16(number % 10_000))
-  proof unfold value(digits, 8) 9
-  digits
+  digits_of_halves(u16(number / 10_000), u16(number % 10_000))
 }
 
 spec fn four_digits(word: u64, k: Int) -> Int {
@@ -109,10 +107,9 @@ proof fn drops_zeros(digits: u64, zeros: Int, text: [u8; 8]) {
   require text == ((digits | 0x3030_3030_3030_3030) >> (8 * zeros)).le_bytes()
   claim 0 <= zeros < 8 and text[..8 - zeros] == decimal(value(digits, 8))
 
-  prove 0 <= zeros < 8
   prove every k in 0..8 { k >= zeros or byte(digits, k) == 0 } by bits
   prove zeros == 7 or byte(digits, zeros) != 0 by bits
-  prove every k in 0..8 { k < zeros or text[k - zeros] == '0' + byte(digits, k) } by { cases zeros }
+  prove every k in 0..8 { k < zeros or text[k - zeros] == '0' + byte(digits, k) }
 
   spells_value(digits, zeros, text, 8)
 }
@@ -129,10 +126,7 @@ proof fn spells_value(digits: u64, zeros: Int, text: [u8; 8], count: Int) {
   claim count <= zeros or zeros == 7 or value(digits, count) > 0
   claim count <= zeros or text[..count - zeros] == decimal(value(digits, count))
 
-  if count > 0 {
-    spells_value(digits, zeros, text, count - 1)
-    unfold decimal(value(digits, count))
-  }
+  if count > 0 { spells_value(digits, zeros, text, count - 1) }
 }
 
 // The same, but faster where most numbers have one or two digits.
@@ -141,7 +135,6 @@ pub inline fn Pen.put_short_number(edit self, number: Size) {
 
   if number >= 100 { return @put_number(number) }
   text = (two_digits(number) >> (8 * Int(number < 10))).le_bytes()
-  prove text[..1 + Int(number >= 10)] == decimal(number) by { unfold decimal(number) 2 }
   @put_first(1 + Int(number >= 10), text)
 }
 
@@ -157,12 +150,7 @@ pub inline fn Pen.put_column(edit self, number: Size, width: Int) {
   claim @text() == (old self).text() + column(number, width)
 
   if width <= 2 {
-    prove number < 100 and (number < 10 or width == 2) by { unfold decimal(number) 3 }
     text = ((u32(two_digits(number)) << 8 | ' ') >> (8 * (2 - width))).le_bytes()
-    prove text[..1 + width] == column(number, width) by {
-      unfold decimal(number) 2
-      cases width
-    }
 
     @put_first(1 + width, text)
   } else {
@@ -181,9 +169,7 @@ pub inline fn Pen.put_column(edit self, number: Size, width: Int) {
 inline fn two_digits(number: Size) -> u16 {
   claim number < 100
   claim result % 256 == (if number < 10 { 32 } else { 48 + number / 10 })
-      and result / 256 == 48 + number % 10 by {
-    cases number
-  }
+    and result / 256 == 48 + number % 10
 
   digit_pairs[number]
 }
@@ -203,7 +189,6 @@ pub fn Pen.put_hex(edit self, number: u64) {
     text[k] = "0123456789abcdef"[Int(number >> (60 - 4 * k) & 15)]
   }
 
-  prove text == hex(number)
   @put(text)
 }
 
@@ -212,10 +197,6 @@ pub fn digit_count(number: Int) -> Int {
 
   var digits = 1, rest = number
   while rest >= 10 {
-    invariant if number >= 0 {
-      rest >= 0 and decimal(number).size == digits - 1 + decimal(rest).size
-    }
-
     digits += 1
     rest /= 10
   }

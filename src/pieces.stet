@@ -84,10 +84,6 @@ pub fn Source.open(path: Path?, sizes: Sizes) -> Source {
     if succeeds { result.has_read(contents) }
   }
 
-  prove every contents: List<u8> { cuts.reads_up_to(contents, 0, [], 0) } by {
-    cuts.starts_with_nothing(contents)
-  }
-
   Source { origin: open_origin(path, sizes), sizes }
 }
 

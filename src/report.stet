@@ -107,9 +107,6 @@ fn pages(census: Census) -> List<Page> {
     invariant reach(all, census.listing.runs, start)
       and 0 <= start <= i
       and (i < census.listing.runs.size or start == i)
-    invariant every page in all {
-      page.classes_before == report_text.classes_in(census.listing.runs[..page.start])
-    }
 
     invariant classes_before == report_text.classes_in(census.listing.runs[..start])
     invariant class_count == report_text.classes_in(census.listing.runs[..i])
@@ -161,10 +158,6 @@ proof fn listed_splits(runs: [Run], start: Int, i: Int, end: Int) {
   claim listed(runs[start..i + 1]) == listed(runs[start..i]) + runs[i].positions
   claim listed(runs[start..end])
     == listed(runs[start..i]) + runs[i].positions + listed(runs[i + 1..end])
-
-  prove runs[start..end] == runs[start..i + 1] + runs[i + 1..end]
-
-  flat_map_join(runs[start..i + 1], runs[i + 1..end], run => run.positions)
 }
 
 // `number` is that of the run's class in the report.
@@ -224,11 +217,7 @@ inline fn add_rows(edit text: Pen, table: Table) {
   claim text.text() == (old text).text() + rows_text(table, table.order)
 
   width = digit_count(table.order - 1)
-  for x in 0..table.order {
-    invariant text.text() == (old text).text() + rows_text(table, x)
-
-    add_row(edit text, table.row(x), table.order, width)
-  }
+  for x in 0..table.order { add_row(edit text, table.row(x), table.order, width) }
 }
 
 inline fn add_row(edit text: Pen, row: [Element], _order: Order, width: Int) {
@@ -240,19 +229,10 @@ inline fn add_row(edit text: Pen, row: [Element], _order: Order, width: Int) {
   for done, product in row {
     invariant text.text() == before + row[..done].flat_map(earlier => pen.column(earlier, width))
 
-    proof less_is_no_longer(product, _order - 1)
     text.put_column(product, width)
   }
 
   text.put("\n")
-}
-
-proof fn less_is_no_longer(less: Int, more: Int) {
-  require 0 <= less <= more
-  decreases more
-  claim decimal(less).size <= decimal(more).size
-
-  if less >= 10 { less_is_no_longer(less / 10, more / 10) }
 }
 
 inline fn add_member(edit text: Pen, all: Roster, member: Member, order: Order) {
@@ -260,7 +240,6 @@ inline fn add_member(edit text: Pen, all: Roster, member: Member, order: Order) 
   proved require every name in all.renamings[member.position] { name < order }
   claim text.text() == (old text).text() + member_line(all, member.position)
 
-  proof unfold member_line(all, member.position)
   text.put("  table ")
   text.put_number(member.position + 1)
   text.put(" (line ")
@@ -288,9 +267,6 @@ inline fn add_short_renaming(edit text: Pen, all: Roster, member: Member, order:
   line.copy_from(short_renaming)
   for x in 0..max_packed_order {
     invariant every k in 0..40 { k % 5 == 4 or line[k] == short_renaming[k] }
-    invariant every done in 0..min(x, order) {
-      line[5 * done + 4] == '0' + all.renamings[member.position][done]
-    }
 
     line[5 * x + 4] = '0' + u8(all.name(member, order, x))
   }
@@ -309,15 +285,6 @@ proof fn fills_in(line: [u8; 40], names: [Element], count: Int) {
   if count > 0 {
     x = count - 1
     fills_in(line, names, x)
-    prove line[5 * x] == ' '
-        and line[5 * x + 1] == '0' + x
-        and line[5 * x + 2] == '-'
-        and line[5 * x + 3] == '>' by {
-      cases x
-    }
-
-    prove line[5 * x..5 * count] == " " + decimal(x) + "->" + decimal(names[x])
-    prove line[..5 * count] == line[..5 * x] + line[5 * x..5 * count]
   }
 }
 

@@ -69,12 +69,6 @@ pub fn Sheet.new(lines: [Size]) -> Sheet {
   first_line = lines.first() else 0
   var records = List.filled(lines.size, [u8(0); 11]), wraps = List<Int>()
   for index, line in lines {
-    invariant records.size == lines.size
-    invariant every record in records { link_in(record) == 0 }
-    invariant every i in 0..index {
-      has_line(line_in(records[i]), wraps, i, lines[i] - first_line)
-    }
-
     invariant every at in wraps { at < index }
     invariant wraps.size == if index == 0 { 0 } else { (lines[index - 1] - first_line) / 65_536 }
 
@@ -82,9 +76,6 @@ pub fn Sheet.new(lines: [Size]) -> Sheet {
       invariant every i in 0..index {
         has_line(line_in(records[i]), wraps, i, lines[i] - first_line)
       }
-
-      invariant every at in wraps { at <= index }
-      invariant wraps.size <= (line - first_line) / 65_536
 
       wraps.push(index)
     }

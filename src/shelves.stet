@@ -98,15 +98,14 @@ inline fn file(edit slots: [u64], fingerprint: u64, number: Int) -> Int {
 
   var at = first_slot(slots, fingerprint)
   while slots[at] != 0 {
-    invariant 0 <= at < slots.size
-    invariant every other, slot in slots {
+    // No empty slot is passed, so a probe won't stop short of this class.
+    invariant 0 <= at < slots.size and every other, slot in slots {
       slot != 0 or not is_between(start_of(fingerprint, slots.size), other, at)
     }
 
     at = next_slot(slots, at)
   }
 
-  proof unfold slot_for(fingerprint, number)
   slots[at] = fingerprint & ~number_mask | u64(number + 1)
   at
 }
@@ -114,7 +113,6 @@ inline fn file(edit slots: [u64], fingerprint: u64, number: Int) -> Int {
 inline fn first_slot(slots: [u64], fingerprint: u64) -> Int {
   claim 0 <= result < slots.size and result == start_of(fingerprint, slots.size)
 
-  proof unfold start_of(fingerprint, slots.size)
   Int(fingerprint & u64(slots.size - 1))
 }
 

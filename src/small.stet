@@ -120,7 +120,6 @@ pub spec fn renames(from: Small, names: PerElement, to: Table) -> Bool {
 pub inline fn is_renaming(from: Small, names: PerElement, to: Small) -> Bool {
   claim result == renames(from, names, to.table())
 
-  proof unfold renames(from, names, to.table())
   proof if from.order == to.order and every x in Int(from.order)..8 { name(names, x) == x } {
     lanes_agree_with_textbook(from, names, to)
   }
@@ -161,9 +160,6 @@ inline fn are_distinct(names: PerElement) -> Bool {
   claim result == has_distinct_names(names)
 
   same = matches(by_row(names), by_column(names))
-  prove every k in 0..64 {
-    (same >> k & 1 == 1) == (name(names, k / 8) == name(names, k % 8))
-  }
 
   prove if has_distinct_names(names) { same == diagonal } by {
     prove every k in 0..64 { (same >> k & 1 == 1) == (k / 8 == k % 8) }
@@ -188,9 +184,7 @@ proof fn lanes_agree_with_textbook(from: Small, names: PerElement, to: Small) {
 
   n = Int(from.order)
   if has_distinct_names(names) and every x in 0..8 { name(names, x) < 8 } {
-    prove every x in 0..n { name(names, x) < n } by {
-      prove name(names, x) < n or name(names, name(names, x)) == name(names, x)
-    }
+    prove every x in 0..n { name(names, x) < n }
   }
 
   if turns_into(from.table(), renaming(names, from.order), to.table()) {
@@ -224,14 +218,10 @@ pub proof fn is_apart(from: Small, to: Table) {
     if turns_into(from.table(), names, to) {
       bytes = range_list(0, 8).map(x => if x < from.order { u8(names[x]) } else { u8(x) })
       packed = bytes.load_le64(0)
-      prove every x in 0..8 { name(packed, x) == bytes[x] } by { cases x }
-      prove renaming(packed, from.order) == names
+      prove every x in 0..8 { name(packed, x) == bytes[x] }
       unfold renames(from, packed, to)
-      prove renames(from, packed, to)
     }
   }
-
-  unfold tables.are_apart(from.table(), to)
 }
 
 pub proof fn renames_lanes(from: Small, names: PerElement, to: Small) {
@@ -243,7 +233,6 @@ pub proof fn renames_lanes(from: Small, names: PerElement, to: Small) {
     if x < from.order { name(names, x) < from.order } else { name(names, x) == x }
   }
 
-  unfold renames(from, names, to.table())
   lanes_agree_with_textbook(from, names, to)
 }
 

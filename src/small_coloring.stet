@@ -21,7 +21,6 @@ pub data SmallColoring { colors: PerElement, fingerprint: u64 }
 pub inline fn is_discrete(colors: PerElement) -> Bool {
   claim if are_colors(listed(colors)) { result == has_no_ties(listed(colors)) }
 
-  proof sums_eight(listed(colors))
   proof adds_bytes(colors)
   (colors *% 0x0101_0101_0101_0101) >> 56 == 28
 }
@@ -43,8 +42,6 @@ pub proof fn relabeling_keeps_fingerprint(
     and moves(listed(names), listed(before.colors), listed(after.colors))
 
   renaming_relabels(from, names, to)
-  unfold is_coloring_of(from, before)
-  unfold is_coloring_of(to, after)
   prove every rounds: Rounds {
     every other: Rounds {
       if is_coloring_after(from, before, rounds.count)
@@ -106,11 +103,6 @@ inline fn color_block(
   claim every i, table in block { are_marks(marks[i], table.cells, is_deep(table)) }
 
   for i, table in block {
-    invariant every done in 0..i { are_marks(marks[done], block[done].cells, false) }
-    invariant every done in 0..i {
-      listed(colors[done]) == first_colors(block[done].order) and tied[done] == done
-    }
-
     marks[i] = shapes(table.cells)
     colors[i] = start_colors(table.order)
     tied[i] = u8(i)
@@ -142,14 +134,7 @@ inline fn color_block(
 inline fn start_colors(order: small.SmallOrder) -> PerElement {
   claim listed(result) == first_colors(order)
 
-  colors = small.identity & small.padding_bytes(order)
-  prove every x in 0..8 {
-    name(colors, x) == if x < order { 0 } else { x }
-  } by {
-    cases order
-  }
-
-  colors
+  small.identity & small.padding_bytes(order)
 }
 
 // Runs one round on each of the `tied` tables. Moves those that need another to the front of that
@@ -182,17 +167,6 @@ inline fn split_each(
     proof keeps_lists_apart(next, colors[i])
     kept += Int((is_first | (next != colors[i])) & (not is_discrete(next)))
     colors[i] = next
-    proof splits_one_more(
-      block,
-      old colors,
-      old tied,
-      at,
-      before,
-      kept_before,
-      colors,
-      tied[..kept],
-      is_first,
-    )
   }
 
   kept
@@ -207,7 +181,6 @@ inline fn next_colors(
   proved require are_marks(marks, table.cells, _is_deep) and are_colors(listed(colors))
   claim listed(result) == round(table.cells, _is_deep, listed(colors))
 
-  proof unfold round(table.cells, _is_deep, listed(colors))
   keys = keys_of(table.cells, marks, colors, proof_only(_is_deep))
   split(colors, keys, proof_only(keys_for(table.cells, _is_deep, listed(colors))))
 }
@@ -231,7 +204,6 @@ inline fn shapes(cells: Bytes64) -> Bytes64 {
   tally(edit marks, times(cells, x, cells), y, 128)
   prove every k in 0..64 { marks[k] == mark(cells, false, k / 8, k % 8) } by {
     prove marks[k] == shape(cells, k / 8, k % 8)
-    unfold mark(cells, false, k / 8, k % 8)
   }
 
   marks
@@ -251,11 +223,6 @@ inline fn deep_marks(cells: Bytes64, shapes_alone: Bytes64) -> Bytes64 {
     add_weights(edit marks, cells, u8(z))
   }
 
-  prove every k in 0..64 { marks[k] == mark(cells, true, k / 8, k % 8) } by {
-    unfold mark(cells, false, k / 8, k % 8)
-    unfold mark(cells, true, k / 8, k % 8)
-  }
-
   marks
 }
 
@@ -267,7 +234,6 @@ inline fn add_weights(edit marks: Bytes64, cells: Bytes64, element: u8) {
 
   x = by_row(small.identity)
   y = by_column(small.identity)
-  proof names_itself()
   z = [element; 64]
   x_yz = times(cells, x, times(cells, y, z))
   tally(edit marks, times(cells, cells, z), x_yz, 27)
@@ -302,7 +268,6 @@ inline fn keys_of(
       == term(cells, _is_deep, listed(colors), k / 8, k % 8)
   } by {
     prove others[k] == 8 * listed(colors)[k / 8]
-    prove products[k] == listed(colors)[product(cells, k / 8, k % 8)]
     prove turned_products[k] == listed(colors)[product(cells, k % 8, k / 8)]
     prove turned_marks[k] == mark(cells, _is_deep, k % 8, k / 8)
   }
@@ -313,8 +278,6 @@ inline fn keys_of(
         term(cells, _is_deep, listed(colors), k / 8 * 2, k % 8)
           + term(cells, _is_deep, listed(colors), k / 8 * 2 + 1, k % 8)
       ) % 65_536
-  } by {
-    cases k
   }
 
   keys = add_quarters(sums)
@@ -328,8 +291,6 @@ inline fn keys_of(
 inline fn add_quarters(sums: Words32) -> Words32 {
   claim every k in 0..32 {
     result[k] == (Int(sums[k % 8]) + sums[8 + k % 8] + sums[16 + k % 8] + sums[24 + k % 8]) % 65_536
-  } by {
-    cases k
   }
 
   halves = add(sums, words_by(k => sums[k ^ 16]))

@@ -37,10 +37,8 @@ pub inline fn SmallClass.new(table: Small, coloring: SmallColoring) -> SmallClas
   proved require is_coloring_of(table, coloring)
   claim result.table() == table.table()
 
-  proof small_coloring.has_ranks(table, coloring)
   var packed = [u8(0); 32]
   for k in 0..32 { packed[k] = table.cells[k] | table.cells[32 + k] <<% 4 }
-  prove unpack(packed) == table.cells
   SmallClass {
     packed,
     by_color: sorted_by_color(coloring.colors),
@@ -58,8 +56,6 @@ inline fn sorted_by_color(colors: PerElement) -> PerElement {
   spec all = places(listed(colors))
   prove every x in 0..8 {
     every y in 0..8 { x == y or all[x] != all[y] }
-  } by {
-    if x != y { places_differ(listed(colors), x, y) }
   }
 
   found = places_of(colors)
@@ -79,8 +75,6 @@ inline fn with_bits(values: PerElement, x: Int, bits: u8) -> PerElement {
   proved require 0 <= x < 8
   claim every y in 0..8 {
     name(result, y) == if y == x { name(values, y) | bits } else { name(values, y) }
-  } by {
-    cases x
   }
 
   values | u64(bits) << (8 * x)
@@ -127,9 +121,7 @@ pub inline fn SmallClass.find_renaming(self, table: Small, coloring: SmallColori
   guess = guess_renaming(coloring.colors, @by_color)
   spec right = some_renaming(table, @table())
   proof if is_coloring_of(table, coloring) and small.renames(table, right, @table()) {
-    small_coloring.has_ranks(table, coloring)
     renaming_is_findable(self, right, table, coloring, guess)
-    prove to == @to
   }
 
   proof if not small.renames(table, right, @table()) { small.is_apart(table, @table()) }
@@ -145,6 +137,8 @@ inline fn guess_renaming(colors: PerElement, by_color: PerElement) -> PerElement
   found = places_of(colors)
   names = look_up(by_column(by_color), by_column(found))
   guess = names.load_le64(0)
+
+  // Without the cases, this takes a long search.
   prove every x in 0..8 { name(guess, x) == names[x] } by { cases x }
   guess
 }
@@ -174,7 +168,6 @@ inline fn places_of(colors: PerElement) -> PerElement {
   proof if small_coloring.are_colors(listed(colors)) {
     prove every x in 0..8 { name(colors, x) == listed(colors)[x] }
     small_coloring.counts_lower(is_lower, counts, all)
-    prove every x in 0..8 { 0 <= colors_by(all)[x] < 8 } by { relabeling.color_is_element(all, x) }
   }
 
   counts
@@ -188,9 +181,7 @@ const all_unnamed: PerElement = 0x0808_0808_0808_0808
 data Attempt { names: PerElement, used: u8 }
 
 inline fn Attempt.naming(self, x: Int, given: Int) -> Attempt {
-  claim if 0 <= x < 8 and name(@names, x) == unnamed { result.is_naming(self, x, given) } by {
-    cases x
-  }
+  claim if 0 <= x < 8 and name(@names, x) == unnamed { result.is_naming(self, x, given) }
 
   Attempt { names: @names ^ (u64(given) ^ unnamed) << (8 * x), used: @used | u8(1) << given }
 }
@@ -235,6 +226,7 @@ simd fn search(
       }
     }
 
+    // If there's a renaming, some choice that's still to be tried leads to it.
     prove if can_find { any_leads_to(choices, depth, right, by_color) }
     attempt = try next_attempt(edit choices, edit depth, by_color, right)
   }
@@ -250,10 +242,6 @@ inline fn tie_sizes_of(colors: PerElement) -> PerElement {
   prove every x in 0..8 {
     small_coloring.ones_in_byte(is_same, x) == tie(listed(colors), name(colors, x)).sum()
   } by {
-    prove every y in 0..8 {
-      is_same >> (8 * x + y) & 1 == tie(listed(colors), name(colors, x))[y]
-    }
-
     small_coloring.adds_ones(is_same, x, tie(listed(colors), name(colors, x)))
   }
 
@@ -273,8 +261,6 @@ inline fn name_untied(
   claim if is_right { result.leads_to(_right) }
 
   var attempt = Attempt { names: all_unnamed, used: 0 }
-  prove every x in 0..8 { name(all_unnamed, x) == unnamed }
-  proof unfold attempt.leads_to(_right)
   for x in 0..8 {
     invariant every y in x..8 { name(attempt.names, y) == unnamed }
     invariant if small.has_distinct_names(_right) and every y in 0..8 {
@@ -283,13 +269,7 @@ inline fn name_untied(
       attempt.leads_to(_right)
     }
 
-    spec before = attempt
     attempt = if item(tie_sizes, x) == 1 { attempt.naming(x, item(guess, x)) } else { attempt }
-    proof if small.has_distinct_names(_right)
-        and before.leads_to(_right)
-        and attempt.is_naming(before, x, name(_right, x)) {
-      right_name_leads_on(_right, before, x, attempt)
-    }
   }
 
   attempt
@@ -311,7 +291,6 @@ inline fn next_attempt(
   }
 
   loop {
-    invariant 0 <= depth <= 8
     invariant if any_leads_to(old choices, old depth, _right, by_color) {
       any_leads_to(choices, depth, _right, by_color)
     }
@@ -327,10 +306,7 @@ inline fn next_attempt(
     given = item(by_color, choice.next)
     choice.next += 1
     spec is_right = was.leads_to(_right, by_color) and given == name(_right, was.x)
-    prove if was.leads_to(_right, by_color) { is_right or choice.leads_to(_right, by_color) }
-    prove if is_right { was.before.used >> given & 1 == 0 } by {
-      unfold was.before.leads_to(_right)
-    }
+    prove if is_right { was.before.used >> given & 1 == 0 }
 
     if choice.before.used >> given & 1 == 0 {
       attempt = choice.before.naming(choice.x, given)
@@ -371,16 +347,9 @@ inline fn follow(
     wrong = masks.bitmask_x64(k => (left[k] | right[k]) < unnamed) & ~matches(given, wanted)
     if wrong == 0 { return attempt }
     is_unnamed = matches(given, [unnamed; 64])
-    prove every k in 0..64 {
-      (wrong >> k & 1 == 1) == (left[k] | right[k] < unnamed and given[k] != wanted[k])
-    }
 
     prove if is_on_way {
       every k in 0..64 { wrong >> k & 1 == 0 or is_unnamed >> k & 1 == 1 }
-    } by {
-      prove every k in 0..64 { wrong >> k & 1 == 0 or is_unnamed >> k & 1 == 1 } by {
-        if wrong >> k & 1 == 1 { equation_holds(attempt, _right, from, to, k) }
-      }
     }
 
     if wrong & ~is_unnamed != 0 { return none }
@@ -388,8 +357,6 @@ inline fn follow(
     proof if is_on_way { equation_holds(attempt, _right, from, to, at) }
     forced = Int(to[8 * item(attempt.names, at / 8) + item(attempt.names, at % 8)])
     if attempt.used >> forced & 1 == 1 { return none }
-    spec before = attempt
     attempt = attempt.naming(from[at], forced)
-    proof if is_on_way { right_name_leads_on(_right, before, from[at], attempt) }
   }
 }

@@ -23,8 +23,6 @@ fn StreamSource.read_pieces(edit self, sizes: Sizes, count: Int) -> List<Input> 
 
   var inputs = List<Input>()
   while inputs.size < count and not @has_ended {
-    invariant @reader.name == old @reader.name
-    invariant @parser.taken == old @parser.taken + inputs.flat_map(input => input.entries())
     invariant every contents: List<u8> {
       if (old self).has_read(contents) and io.holds(@reader.name, contents) { @has_read(contents) }
     }

@@ -69,7 +69,6 @@ pub proof fn same_products_are_equal(a: Table, b: Table) {
 
   n = a.order
   prove every i in 0..n * n { a.products[i] == b.products[i] } by {
-    splits_into_row_and_column(i, n)
     same_product(a, b, i / n, i % n)
   }
 }
@@ -163,12 +162,6 @@ pub spec fn composed(first: [Element], second: [Element]) -> [Element] {
 pub proof fn renamings_compose(a: Table, first: [Element], b: Table, second: [Element], c: Table) {
   require turns_into(a, first, b), turns_into(b, second, c)
   claim turns_into(a, composed(first, second), c)
-
-  prove every x in 0..a.order {
-    every y in 0..a.order { keeps_product(a, composed(first, second), c, x, y) }
-  } by {
-    prove keeps_product(a, first, b, x, y) and keeps_product(b, second, c, first[x], first[y])
-  }
 }
 
 // Returns the renaming that undoes this one.
@@ -184,12 +177,4 @@ pub spec fn inverse(names: [Element], order: Order) -> [Element] {
 pub proof fn renaming_inverts(from: Table, names: [Element], to: Table) {
   require turns_into(from, names, to)
   claim turns_into(to, inverse(names, from.order), from)
-
-  (n, back) = (from.order, inverse(names, from.order))
-  prove every x in 0..n {
-    every y in 0..n { keeps_product(to, back, from, x, y) }
-  } by {
-    prove keeps_product(from, names, to, back[x], back[y])
-    prove names[back[to.products[x * n + y]]] == names[from.products[back[x] * n + back[y]]]
-  }
 }

@@ -44,7 +44,6 @@ pub type Lexer {
 pub fn Lexer.new(is_at_start: Bool) -> Lexer {
   claim result.words == [] and result.unfinished == [] and result.is_at_start == is_at_start
 
-  proof simple_tokens_are_words([])
   Lexer { is_at_start }
 }
 
@@ -70,8 +69,6 @@ pub fn Lexer.add(edit self, text: [u8]) {
       == old @words + words_of(whole, was_at_start)
     invariant unfinished_line(@unfinished + text[at..]) == unfinished_line(whole)
 
-    prove @unfinished + text[at..]
-      == @unfinished + text[at..at + size] + "\n" + text[at + size + 1..]
     proof words.starts_with_line(
       @unfinished + text[at..at + size],
       text[at + size + 1..],
@@ -82,7 +79,6 @@ pub fn Lexer.add(edit self, text: [u8]) {
     at += @add_simple_lines(text[at..])
   }
 
-  proof words.has_no_line(@unfinished + text[at..], @is_at_start)
   @unfinished.extend(text[at..])
 }
 
@@ -102,7 +98,6 @@ pub fn Lexer.discard(edit self, token_count: Size) {
   claim @unfinished == old @unfinished and @is_at_start == old @is_at_start
 
   proof tokens_after(@words, @tokens[..@size], @others, token_count)
-  prove @tokens[..@size][..token_count] == @tokens[..token_count]
   if not @others.is_empty() {
     @others.remove_range(0, @tokens[..token_count].count(token => token == other_word))
   }
@@ -110,7 +105,6 @@ pub fn Lexer.discard(edit self, token_count: Size) {
   @tokens.copy_items(token_count, 0, @size - token_count)
   @size -= token_count
   @words = proof_only(@words[token_count..])
-  prove @tokens[..@size] == (old @tokens)[..old @size][token_count..]
 }
 
 fn Lexer.end_line(edit self, rest: [u8]) {
@@ -127,7 +121,6 @@ fn Lexer.add_line(edit self, whole_line: [u8]) {
   claim @words == old @words + line_words(whole_line, old @is_at_start)
   claim @unfinished == old @unfinished and not @is_at_start
 
-  proof unfold line_words(whole_line, @is_at_start)
   line = if @is_at_start {
     whole_line.strip_prefix(byte_order_mark) else whole_line
   } else {
@@ -140,7 +133,6 @@ fn Lexer.add_line(edit self, whole_line: [u8]) {
   for word in row.words() {
     invariant @words + _rest.remaining().map(later => number_of(later))
       == old @words + numbers_in(row)
-    invariant @unfinished == old @unfinished and not @is_at_start
 
     @push(min(word.parse_digits(10) else tables.max_order, tables.max_order))
   }
@@ -161,13 +153,9 @@ inline fn Lexer.push(edit self, word: Int) {
   }
 
   if token == other_word { @others.push(u32(word)) }
-  spec added = @others[old @others.size..]
-  prove are_tokens_of([word], [token], added) by { unfold are_tokens_of([word], [token], added) }
-  proof tokens_join(@words, @tokens[..@size], old @others, [word], [token], added)
   @tokens[@size] = token
   @size += 1
   @words = proof_only(@words + [word])
-  prove @tokens[..@size] == (old @tokens)[..old @size] + [token]
 }
 
 // Reads the simple lines that the text starts with, and returns how much of it they take.
@@ -181,11 +169,9 @@ inline fn Lexer.add_simple_lines(edit self, text: [u8]) -> Int {
   spec added = simple_tokens(text, 0, taken)
   proof {
     simple_lines_agree(text, 0, taken)
-    simple_tokens_are_words(added)
     tokens_join(@words, (old @tokens)[..@size], @others, simple_words(added), added, List<u32>())
     words.leaves_nothing_unfinished(text[..taken])
     words.words_join(text[..taken], text[taken..], false)
-    prove text == text[..taken] + text[taken..]
   }
 
   @size = end
@@ -209,7 +195,6 @@ simd fn scan_simple_lines(text: [u8], edit tokens: [u8], start: Size) -> (Int, S
     and tokens[..result.1] == (old tokens)[..start] + simple_tokens(text, 0, result.0)
 
   simd512.enable()
-  proof unfold simple_tokens(text, 0, 0)
   var at = 0, end: Int = start, ended_in_digit: u64 = 0
   while at + 65 <= text.size {
     invariant are_simple(text, 0, at) and ended_in_digit == Int(has_digit(text, at - 1))
@@ -262,16 +247,11 @@ inline fn scan_block(text: [u8], at: Int, ended_in_digit: u64) -> Block {
   before_digit = masks.bitmask_x64(k => next_values[k] < 10)
   after_digit = digits <<% 1 | ended_in_digit
   line_ends = matches(bytes, ['\n'; 64])
-  prove every k in 0..64 { (digits >> k & 1 == 1) == has_digit(text, at + k) }
-  prove every k in 0..64 { (before_digit >> k & 1 == 1) == has_digit(text, at + k + 1) }
-  prove every k in 1..64 { after_digit >> k & 1 == digits >> (k - 1) & 1 } by bits
-  prove every k in 0..64 { (after_digit >> k & 1 == 1) == has_digit(text, at + k - 1) }
 
   // A number's token is made at its first digit.
   times_ten = look_up(tens, values)
   numbers =
     bytes_by(k => if next_values[k] < 10 { times_ten[k] +% next_values[k] } else { values[k] })
-  prove every k in 0..10 { tens[k] == 10 * k } by { cases k }
   prove every k in 0..64 {
     if has_digit(text, at + k) { numbers[k] == token_at(text, at + k) }
   }
@@ -287,12 +267,6 @@ inline fn scan_block(text: [u8], at: Int, ended_in_digit: u64) -> Block {
 inline fn allowed_lanes(bytes: Bytes64) -> u64 {
   claim every k in 0..64 {
     if result >> k & 1 == 1 { bytes[k].is_space() or bytes[k].is_digit() }
-  }
-
-  prove every k in 0..64 {
-    simple_bytes[k] < 64 and (simple_bytes[k] != k or u8(k).is_space() or u8(k).is_digit())
-  } by {
-    cases k
   }
 
   matches(look_up(simple_bytes, bytes), bytes)

@@ -143,8 +143,6 @@ pub inline fn transposed(cells: Bytes64) -> Bytes64 {
 pub inline fn transpose_runs(edit rows: [Bytes64; 8]) {
   claim every i in 0..8 {
     every k in 0..64 { rows[i][k] == (old rows)[k / 8][8 * i + k % 8] }
-  } by {
-    cases i, k / 8
   }
 
   zip_rows(edit rows)

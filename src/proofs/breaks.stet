@@ -40,30 +40,6 @@ spec fn is_scan(scan: Scan, text: [u8], from: Int, to: Int, end: Int, is_blank: 
 proof fn gives_up(text: [u8], from: Int, to: Int, at: Int, is_blank: Bool) {
   require is_looking(text, from, to, at, is_blank), at >= text.size or (at >= to and not is_blank)
   claim 0 <= from <= to and next_cut(text, from) == next_cut(text, to)
-
-  unfold is_looking(text, from, to, at, is_blank)
-  cuts.only_newlines_break(text, to, at)
-}
-
-proof fn every_blank_step(text: [u8], at: Int, from: Int, to: Int, i: Int) {
-  require 0 <= i < text.size
-  claim every contents: List<u8> {
-    if is_part(contents, text, at) and is_looking(contents, from, to, at + i, true) {
-      if text[i] == '\n' {
-        0 <= from and next_cut(contents, from) == at + i + 1
-      } else {
-        is_looking(contents, from, to, at + i + 1, text[i].is_space())
-      }
-    }
-  } by {
-    if is_part(contents, text, at) and is_looking(contents, from, to, at + i, true) {
-      prove contents[at + i] == text[i]
-      unfold is_looking(contents, from, to, at + i, true)
-      unfold blank_end(contents, at + i)
-      unfold next_cut(contents, at + i)
-      unfold is_looking(contents, from, to, at + i + 1, text[i].is_space())
-    }
-  }
 }
 
 proof fn every_line_step(text: [u8], at: Int, from: Int, to: Int, i: Int) {
@@ -83,29 +59,7 @@ proof fn every_line_step(text: [u8], at: Int, from: Int, to: Int, i: Int) {
     }
   } by {
     if is_part(contents, text, at) and is_looking(contents, from, to, at + i, false) {
-      prove every k in at + i..end { contents[k] != '\n' } by {
-        prove contents[k] == text[i..][k - at - i]
-      }
-
-      skips_line(contents, from, to, at + i, end)
-      if end < at + text.size {
-        prove contents[end] == text[i..][end - at - i]
-        if end >= to { gives_up(contents, from, to, end, false) }
-        unfold is_looking(contents, from, to, end, false)
-        unfold next_cut(contents, end)
-        unfold is_looking(contents, from, to, end + 1, true)
-      }
+      if end < at + text.size { prove contents[end] == text[i..][end - at - i] }
     }
   }
-}
-
-proof fn skips_line(text: [u8], from: Int, to: Int, at: Int, end: Int) {
-  require is_looking(text, from, to, at, false),
-    0 <= at <= end <= text.size,
-    every k in at..end { text[k] != '\n' }
-  claim is_looking(text, from, to, end, false)
-
-  unfold is_looking(text, from, to, at, false)
-  cuts.only_newlines_break(text, at, end)
-  unfold is_looking(text, from, to, end, false)
 }

@@ -72,8 +72,6 @@ spec fn Medium.divided(self, product: Int, g: Int) -> Int {
 proof fn identity_is_regular(table: Medium, one: Int) {
   require table.is_identity(one)
   claim table.is_regular(one)
-
-  unfold table.is_regular(one)
 }
 
 // Whether multiplying by the one undoes multiplying by the other, on either side.
@@ -92,44 +90,18 @@ proof fn has_inverse(table: Medium, one: Int, g: Int, h: Int) {
   claim table.undoes(h, g) and table.undoes(g, h)
 
   n = table.order
-  prove every x in 0..n { table.times(table.times(x, g), h) == x }
-  prove table.cancels(g) by {
-    prove every x in 0..n {
-      every y in 0..n {
-        x == y or table.times(table.times(x, g), h) != table.times(table.times(y, g), h)
-      }
-    }
-  }
 
+  // Multiplying by h undoes g, so g is one-to-one, and in a finite table it then undoes h too.
+  prove every x in 0..n { table.times(table.times(x, g), h) == x }
   prove every x in 0..n { table.times(table.times(x, h), g) == x } by {
     prove table.times(x, h) == table.divided(x, g)
   }
 
-  prove table.times(h, g) == one by { prove table.times(table.times(one, h), g) == one }
   prove every x in 0..n { table.times(h, table.times(g, x)) == x }
   row = range_list(0, n).map(x => table.times(g, x))
-  prove relabeling.is_relabeling(row) by {
-    prove every y in 0..n {
-      every x in 0..y { table.times(h, row[x]) != table.times(h, row[y]) }
-    }
-  }
 
   prove every x in 0..n { table.times(g, table.times(h, x)) == x } by {
     prove table.times(h, x) == relabeling.named(row, x)
-  }
-}
-
-proof fn inverse_associates(table: Medium, g: Int, h: Int) {
-  require table.associates(g), table.undoes(g, h)
-  claim table.associates(h)
-
-  prove every x in 0..table.order {
-    every y in 0..table.order {
-      table.times(table.times(x, h), y) == table.times(x, table.times(h, y))
-    }
-  } by {
-    prove table.times(table.times(table.times(x, h), g), table.times(h, y))
-      == table.times(table.times(x, h), table.times(g, table.times(h, y)))
   }
 }
 
@@ -139,8 +111,6 @@ proof fn product_is_regular(table: Medium, a: Int, b: Int) {
 
   (n, ab) = (table.order, table.times(a, b))
   unfold table.is_regular(a)
-  unfold table.is_regular(b)
-  prove every x in 0..n { table.times(x, ab) == table.times(table.times(x, a), b) }
   prove every x in 0..n {
     every y in 0..n {
       table.times(table.times(x, ab), y) == table.times(x, table.times(ab, y))
@@ -148,13 +118,7 @@ proof fn product_is_regular(table: Medium, a: Int, b: Int) {
   } by {
     prove table.times(table.times(table.times(x, a), b), y)
       == table.times(table.times(x, a), table.times(b, y))
-    prove table.times(table.times(x, a), table.times(b, y))
-      == table.times(x, table.times(a, table.times(b, y)))
-    prove table.times(ab, y) == table.times(a, table.times(b, y))
   }
-
-  prove table.cancels(ab)
-  unfold table.is_regular(ab)
 }
 
 proof fn makes_generator(table: Medium, one: Int, g: Int, h: Int) {
@@ -166,23 +130,12 @@ proof fn makes_generator(table: Medium, one: Int, g: Int, h: Int) {
   claim table.is_generator(g)
 
   has_inverse(table, one, g, h)
-  inverse_associates(table, g, h)
-  prove table.cancels(h) by {
-    prove every x in 0..table.order {
-      every y in 0..table.order {
-        x == y or table.times(table.times(x, h), g) != table.times(table.times(y, h), g)
-      }
-    }
-  }
 
-  prove table.is_regular(h) by { unfold table.is_regular(h) }
   prove every x in 0..table.order {
     not table.is_regular(table.times(g, x)) or table.is_regular(x)
   } by {
     if table.is_regular(table.times(g, x)) { product_is_regular(table, h, table.times(g, x)) }
   }
-
-  unfold table.is_generator(g)
 }
 
 // In a group, just the identity has 0 * one == 0, and each element has an inverse on its right.
@@ -253,11 +206,8 @@ proof fn pulls_back_group(names: [Int], from: Medium, to: Medium) {
   n = from.order
   one = range_list(0, n).first_where(x => to.is_identity(x)) else never
   was = relabeling.named(names, one)
-  prove every x in 0..n { from.times(was, x) == x and from.times(x, was) == x } by {
-    prove to.times(names[was], names[x]) == names[x] and to.times(names[x], names[was]) == names[x]
-  }
+  prove every x in 0..n { from.times(was, x) == x and from.times(x, was) == x }
 
-  prove from.is_identity(was)
   prove every g in 0..n { from.is_regular(g) } by {
     unfold to.is_regular(names[g])
     prove every x in 0..n {
@@ -267,16 +217,11 @@ proof fn pulls_back_group(names: [Int], from: Medium, to: Medium) {
     } by {
       prove to.times(to.times(names[x], names[g]), names[y])
         == to.times(names[x], to.times(names[g], names[y]))
-      prove names[from.times(from.times(x, g), y)] == names[from.times(x, from.times(g, y))]
     }
 
     prove every x in 0..n {
       every y in 0..n { x == y or from.times(x, g) != from.times(y, g) }
-    } by {
-      prove x == y or to.times(names[x], names[g]) != to.times(names[y], names[g])
     }
-
-    unfold from.is_regular(g)
   }
 }
 
@@ -285,13 +230,10 @@ pub proof fn keeps_group_laws(names: [Int], from: Medium, to: Medium) {
   claim from.has_group_laws() == to.has_group_laws()
 
   back = range_list(0, from.order).map(name => relabeling.named(names, name))
-  prove every x in 0..from.order {
-    every y in 0..from.order { from.times(back[x], back[y]) == back[to.times(x, y)] }
-  } by {
-    prove names[from.times(back[x], back[y])] == names[back[to.times(x, y)]]
-  }
 
   prove relabels(back, to, from)
   if to.has_group_laws() { pulls_back_group(names, from, to) }
+
+  // The other direction is the same, by the inverse relabeling.
   if from.has_group_laws() { pulls_back_group(back, to, from) }
 }

@@ -28,8 +28,6 @@ spec fn are_words(all: [u8], known: [Int]) -> Bool {
 
 proof fn lexer_has_words(lexer: Lexer) {
   claim are_words(lexer.tokens, lexer.words) and lexer.words.size == lexer.size
-
-  unfold tokens.are_tokens_of(lexer.words, lexer.tokens[..lexer.size], lexer.others)
 }
 
 spec fn has_no_others(all: [u8], from: Int, to: Int) -> Bool {
@@ -62,7 +60,6 @@ proof fn reads_whole_table(
   claim has_no_others(all, at, blank_line + 1)
 
   reads_rows(start, all, known, at, table, entries, line, table.order)
-  format.reads_one_more(start, known, at + table.order * (table.order + 1))
 }
 
 spec fn after_rows(entries: [Entry], line: Int, table: Table, count: Int) -> Reading {
@@ -98,12 +95,9 @@ proof fn reads_rows(
     (x, order) = (count - 1, table.order)
     from = at + x * (order + 1)
     reads_rows(start, all, known, at, table, entries, line, x)
-    unfold starts_with_rows(all[at..], table)
     row_has_words(all, known, at, table, x)
     format.reads_numbers(start, known, from, from + order)
-    format.reads_one_more(start, known, from + order)
     adds_row(entries, line, table, x)
-    prove from + order + 1 == at + count * (order + 1)
   }
 }
 
@@ -123,18 +117,6 @@ proof fn row_has_words(all: [u8], known: [Int], at: Int, table: Table, x: Int) {
     and has_no_others(all, from, from + n + 1)
   claim known[from..from + n] == format.numbers(table.products)[x * n..x * n + n]
   claim every k in from..from + n { known[k] >= 0 }
-
-  (order, first) = (table.order, at + x * (table.order + 1))
-  prove first + order < known.size and x * order + order <= table.products.size
-  prove every y in 0..order {
-    all[first + y] == table.products[x * order + y] and all[first + y] < order
-  } by {
-    prove all[at..][x * (order + 1) + y] == table.products[x * order + y]
-  }
-
-  prove every k in first..first + order { all[k] < order } by {
-    prove all[first + (k - first)] == table.products[x * order + (k - first)]
-  }
 }
 
 proof fn adds_row(entries: [Entry], line: Int, table: Table, x: Int) {
@@ -170,21 +152,6 @@ spec fn Parser.has_same_words(self, before: Parser) -> Bool {
   @has_same_text(before) and identical(@lexer, before.lexer)
 }
 
-proof fn row_has_tokens(lexer: Lexer, at: Int, size: Int) {
-  spec taken = lexer.tokens[..at].count_of(other_word)
-
-  require 0 <= at <= at + size <= lexer.size
-
-  claim taken <= lexer.others.size
-  claim has_numbers(lexer.words[at..at + size], lexer.tokens[at..at + size], lexer.others[taken..])
-
-  (all, before) = (lexer.tokens[..lexer.size], lexer.tokens[..at].count_of(other_word))
-  prove all[..at] == lexer.tokens[..at]
-  tokens.tokens_after(lexer.words, all, lexer.others, at)
-  unfold tokens.are_tokens_of(lexer.words[at..], all[at..], lexer.others[before..])
-  prove every k in 0..size { lexer.tokens[at..at + size][..k] == all[at..][..k] }
-}
-
 spec fn has_numbers(known: [Int], row: [u8], others: [u32]) -> Bool {
   known.size == row.size and every k, token in row {
     tokens.is_token_of(known[k], token, others, row[..k].count_of(other_word))
@@ -198,13 +165,6 @@ proof fn mistake_is_first(start: Reading, known: [Int], end: Int) {
   }
 
   claim read_on(start, known) == read_on(read_on(start, known[..end]), known[end..])
-
-  prove known == known[..end] + known[end..]
-
-  format.reads_in_parts(start, known[..end], known[end..])
-  if read_on(start, known[..end]).mistake_line is not none {
-    format.mistake_stays(read_on(start, known[..end]), known[end..])
-  }
 }
 
 proof fn ends_last_line(text: [u8], is_at_start: Bool) {
@@ -230,7 +190,7 @@ spec fn is_layout(layout: Layout, order: Int) -> Bool {
 
 proof fn layout_is_right(order: Int) {
   require 1 <= order <= small.max_order
-  claim is_layout(layouts[order], order) by { cases order }
+  claim is_layout(layouts[order], order)
 }
 
 proof fn small_has_rows(
@@ -267,12 +227,8 @@ proof fn small_has_rows(
   claim starts_with_rows(from, table.table())
 
   order = Int(table.order)
-  prove every x in 0..order { from.get(x * (order + 1) + order) == end_of_line } by { cases x }
+  prove every x in 0..order { from.get(x * (order + 1) + order) == end_of_line }
   prove every x in 0..order {
     every y in 0..order { from.get(x * (order + 1) + y) == table.cells[x * 8 + y] }
-  } by {
-    cases x
   }
-
-  unfold starts_with_rows(from, table.table())
 }

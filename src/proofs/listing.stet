@@ -26,14 +26,6 @@ spec fn members_from(classes: [Int], class: Int, from: Int) -> [Int] {
   if classes[from] == class { [from] + later } else { later }
 }
 
-proof fn starts_with_first(classes: [Int], class: Int) {
-  require classes.has(class)
-  claim members_from(classes, class, 0).size > 0
-  claim members_from(classes, class, 0)[0] == first_of(classes, class)
-
-  prove members_from(classes, class, 0).count_of(first_of(classes, class)) == 1
-}
-
 // Whether each of these tables links to the next.
 spec fn are_linked(positions: [Int], links: [Int], addresses: [Int]) -> Bool {
   links.size == addresses.size
@@ -89,15 +81,6 @@ spec fn has_only_relinked(roster: Roster, before: Roster, from: Int) -> Bool {
     and every position in 0..from { roster.links.get(position) == before.links.get(position) }
 }
 
-proof fn starts_unlinked(roster: Roster, chains: [Chain], cuts: Cuts, classes: [Int]) {
-  require classes.size == roster.links.size,
-    cuts.size == 0,
-    every chain in chains { chain.size == 0 }
-  claim is_linked_from(classes.size, roster.links, roster.addresses, chains, cuts, classes)
-
-  unfold is_linked_from(classes.size, roster.links, roster.addresses, chains, cuts, classes)
-}
-
 spec fn grows_chain(
   chain: Chain,
   heads: [Int],
@@ -149,73 +132,6 @@ proof fn links_one_more(
     new_cuts,
     classes,
   )
-
-  new_links = links.with_item_at(position, chains[classes[position]].head)
-  unfold is_linked_from(position + 1, links, addresses, chains, cuts, classes)
-  prove every other in 0..chains.size {
-    is_chain(
-      members_from(classes, other, position),
-      new_links,
-      addresses,
-      new_chains[other],
-      heads_of(new_cuts, other),
-    )
-  } by {
-    later = members_from(classes, other, position + 1)
-    unfold members_from(classes, other, position)
-    keeps_chain(
-      later,
-      links,
-      addresses,
-      chains[other],
-      heads_of(cuts, other),
-      position,
-      chains[classes[position]].head,
-    )
-    if other == classes[position] {
-      grows(
-        later,
-        new_links,
-        addresses,
-        chains[other],
-        heads_of(cuts, other),
-        position,
-        new_chains[other],
-        heads_of(new_cuts, other),
-      )
-    }
-  }
-
-  unfold is_linked_from(position, new_links, addresses, new_chains, new_cuts, classes)
-}
-
-proof fn keeps_chain(
-  group: [Int],
-  links: [Int],
-  addresses: [Int],
-  chain: Chain,
-  heads: [Int],
-  position: Int,
-  link: Int,
-) {
-  require is_chain(group, links, addresses, chain, heads), 0 <= position < links.size
-  require every member in group { member > position }
-  claim is_chain(group, links.with_item_at(position, link), addresses, chain, heads)
-}
-
-proof fn grows(
-  group: [Int],
-  links: [Int],
-  addresses: [Int],
-  chain: Chain,
-  heads: [Int],
-  position: Int,
-  grown: Chain,
-  grown_heads: [Int],
-) {
-  require is_chain(group, links, addresses, chain, heads), links.get(position) == chain.head
-  require grows_chain(chain, heads, addresses[position], grown, grown_heads)
-  claim is_chain([position] + group, links, addresses, grown, grown_heads)
 }
 
 // The members of these classes, one class after another.
@@ -241,24 +157,12 @@ proof fn heads_give_report_order(
   prove every class in 0..chains.size {
     first_of(classes, class) < classes.size
       and chains[class].head == roster.addresses[first_of(classes, class)]
-  } by {
-    starts_with_first(classes, class)
-  }
-
-  permutation_distinct(in_order, range_list(0, chains.size), class => class)
-  prove every k in 0..in_order.size {
-    every j in 0..k {
-      first_of(classes, in_order[j]) < first_of(classes, in_order[k])
-    }
   }
 
   lists_in_order(classes, in_order)
   prove every position in 0..classes.size { in_order.count_of(classes[position]) == 1 } by {
-    permutation_count_of(in_order, range_list(0, chains.size), classes[position])
     range_has_once(chains.size, classes[position])
   }
-
-  unfold is_report_order(classes, in_turn(classes, in_order))
 }
 
 proof fn range_has_once(size: Int, number: Int) {
@@ -292,9 +196,6 @@ proof fn lists_in_order(classes: [Int], in_order: [Int]) {
     earlier = in_order[..in_order.size - 1]
     lists_in_order(classes, earlier)
     prove in_turn(classes, in_order) == in_turn(classes, earlier) + members_from(classes, last, 0)
-    prove every position in in_turn(classes, earlier) {
-      first_of(classes, classes[position]) < first_of(classes, last)
-    }
   }
 }
 
@@ -308,8 +209,6 @@ proof fn part_is_run(roster: Roster, classes: [Int], run: Run, start: Int) {
   require run.class_size == if start == 0 { group.size } else { 0 }
 
   claim is_run(classes, run) and can_follow(roster, run)
-
-  starts_with_first(classes, run.class)
 }
 
 // Whether the links from the cursor lead to the tables that are wanted from `at` to `end`.

@@ -362,8 +362,6 @@ pub spec fn Study.is_of(self, table: Medium) -> Bool {
 proof fn is_study(study: Study, table: Medium, rounds: Rounds, deep_rounds: Rounds) {
   require is_coloring_after(table, study.progress(table), rounds.count, deep_rounds.count)
   claim study.is_of(table)
-
-  unfold study.is_of(table)
 }
 
 proof fn keeps_squares(names: [Int], from: Medium, to: Medium, x: Int, count: Int) {
@@ -403,8 +401,6 @@ proof fn keeps_all_back(
   require relabels(names, from, to), 0 <= x < from.order
   claim are_all_back(to, is_turned, names[x], steps) == are_all_back(from, is_turned, x, steps)
 
-  unfold are_all_back(to, is_turned, names[x], steps)
-  unfold are_all_back(from, is_turned, x, steps)
   if are_all_back(from, is_turned, x, steps) {
     prove every y in 0..to.order { walked(to, is_turned, names[x], y, steps) == y } by {
       keeps_walk(names, from, to, is_turned, x, relabeling.named(names, y), steps)
@@ -428,8 +424,6 @@ proof fn keeps_walk_size(
   decreases from.order - steps
   claim walk_size(to, is_turned, names[x], steps) == walk_size(from, is_turned, x, steps)
 
-  unfold walk_size(to, is_turned, names[x], steps)
-  unfold walk_size(from, is_turned, x, steps)
   keeps_all_back(names, from, to, is_turned, x, steps)
   if steps < from.order { keeps_walk_size(names, from, to, is_turned, x, steps + 1) }
 }
@@ -477,16 +471,11 @@ proof fn keeps_walk_mark(
   keeps_walk_size(names, from, to, is_turned, x, 1)
   keeps_visits(names, from, to, is_turned, x, y, y, salt, steps)
   keeps_visits(names, from, to, is_turned, x, y, side(from, is_turned, y, x), salt, steps)
-  unfold walk_mark(to, is_turned, names[x], names[y], salt, before)
-  unfold walk_mark(from, is_turned, x, y, salt, before)
 }
 
 proof fn keeps_shape(names: [Int], from: Medium, to: Medium, is_turned: Bool, x: Int, y: Int) {
   require relabels(names, from, to), 0 <= x < from.order, 0 <= y < from.order
   claim shape(to, is_turned, names[x], names[y]) == shape(from, is_turned, x, y)
-
-  unfold shape(to, is_turned, names[x], names[y])
-  unfold shape(from, is_turned, x, y)
 }
 
 proof fn keeps_deep_mark(names: [Int], from: Medium, to: Medium, x: Int, y: Int) {
@@ -498,8 +487,6 @@ proof fn keeps_deep_mark(names: [Int], from: Medium, to: Medium, x: Int, y: Int)
   counted = counted_mark(from, x, y)
   keeps_walk_mark(names, from, to, false, x, y, 101, counted)
   keeps_walk_mark(names, from, to, true, x, y, 75, walk_mark(from, false, x, y, 101, counted))
-  unfold deep_mark(to, names[x], names[y])
-  unfold deep_mark(from, x, y)
 }
 
 spec fn moves_colors(names: [Int], from: Medium, to: Medium, colors: [Int], moved: [Int]) -> Bool {
@@ -527,9 +514,6 @@ proof fn keeps_key(
     keeps_shape(names, from, to, false, x, y)
     keeps_shape(names, from, to, true, x, y)
     keeps_deep_mark(names, from, to, x, y)
-    keeps_deep_mark(names, from, to, y, x)
-    unfold term(to, is_deep, moved, names[x], names[y])
-    unfold term(from, is_deep, colors, x, y)
   }
 
   keeps_sum(names, terms(from, is_deep, colors, y), terms(to, is_deep, moved, names[y]))
@@ -580,8 +564,6 @@ proof fn moves_round(
     before.colors,
     after.colors,
   )
-  unfold round(from, is_deep, before)
-  unfold round(to, is_deep, after)
 }
 
 proof fn moves_rounds(
@@ -603,8 +585,6 @@ proof fn moves_rounds(
     refined(to, is_deep, after, count),
   )
 
-  unfold refined(from, is_deep, before, count)
-  unfold refined(to, is_deep, after, count)
   if count > 0 {
     moves_rounds(names, from, to, is_deep, before, after, count - 1)
     moves_round(
@@ -625,11 +605,7 @@ proof fn stays_stable(table: Medium, is_deep: Bool, start: Progress, count: Int,
   decreases later - count
   claim refined(table, is_deep, start, later) == refined(table, is_deep, start, count)
 
-  unfold refined(table, is_deep, start, count)
-  if count < later {
-    stays_stable(table, is_deep, start, count, later - 1)
-    unfold refined(table, is_deep, start, later)
-  }
+  if count < later { stays_stable(table, is_deep, start, count, later - 1) }
 }
 
 proof fn moves_stable(
@@ -663,12 +639,8 @@ proof fn keeps_ties(names: [Int], colors: [Int], moved: [Int]) {
   claim has_ties(colors) == has_ties(moved)
 
   prove every color in 0..64 { colors.has(color) == moved.has(color) } by {
-    if colors.find(color) is some(x) { prove moved[names[x]] == color }
     if moved.find(color) is some(x) { prove colors[relabeling.named(names, x)] == color }
   }
-
-  unfold has_ties(colors)
-  unfold has_ties(moved)
 }
 
 proof fn moves_coloring(

@@ -186,8 +186,6 @@ pub spec fn is_coloring_of(table: Small, coloring: SmallColoring) -> Bool {
 proof fn is_coloring(table: Small, coloring: SmallColoring, rounds: Rounds) {
   require is_coloring_after(table, coloring, rounds.count)
   claim is_coloring_of(table, coloring)
-
-  unfold is_coloring_of(table, coloring)
 }
 
 // Whether each table of the block has had this many deep rounds, or needs no more if it isn't tied.
@@ -216,11 +214,7 @@ proof fn stays_settled(table: Small, count: Int, later: Int) {
   decreases later - count
   claim is_settled(table, later) and colors_after(table, later) == colors_after(table, count)
 
-  if count < later {
-    stays_settled(table, count, later - 1)
-    unfold colors_after(table, later + 1)
-    unfold colors_after(table, later)
-  }
+  if count < later { stays_settled(table, count, later - 1) }
 }
 
 // Whether the names turn the one's cells into the other's.
@@ -254,8 +248,6 @@ proof fn keeps_mark(names: [Int], from: Bytes64, to: Bytes64, is_deep: Bool, x: 
   }
 
   keeps_sum(names, weights(from, x, y), weights(to, names[x], names[y]))
-  unfold mark(to, is_deep, names[x], names[y])
-  unfold mark(from, is_deep, x, y)
 }
 
 proof fn moves_keys(
@@ -306,8 +298,6 @@ proof fn moves_round(
     ranks_of(colors, keys_for(from, is_deep, colors)),
     ranks_of(moved, keys_for(to, is_deep, moved)),
   )
-  unfold round(from, is_deep, colors)
-  unfold round(to, is_deep, moved)
 }
 
 spec fn relabels_table(names: [Int], from: Small, to: Small) -> Bool {
@@ -321,8 +311,6 @@ proof fn moves_rounds(names: [Int], from: Small, to: Small, count: Int) {
   decreases count
   claim moves(names, colors_after(from, count), colors_after(to, count))
 
-  unfold colors_after(from, count)
-  unfold colors_after(to, count)
   if count <= 0 {
     moves_round(
       names,
@@ -365,7 +353,6 @@ proof fn moves_coloring(
   stays_settled(from, rounds.count, count)
   stays_settled(to, other.count, count)
   moves_rounds(names, from, to, count)
-  moves_rounds(names, from, to, 0)
   keeps_sum(names, colors_after(from, 0), colors_after(to, 0))
   moves_keys(
     names,
@@ -451,8 +438,6 @@ spec fn bit(bits: u64, k: Int) -> Int {
 pub proof fn adds_ones(bits: u64, x: Int, ones: [Int]) {
   require 0 <= x < 8, ones.size == 8, every y in 0..8 { bits >> (8 * x + y) & 1 == ones[y] }
   claim ones_in_byte(bits, x) == ones.sum()
-
-  sums_eight(ones)
 }
 
 pub proof fn counts_lower(is_lower: u64, counts: PerElement, ranks: [Int]) {
@@ -522,51 +507,7 @@ proof fn is_untouched(
     is_round(block, start, all[..at], colors, tied, is_first)
   claim listed(colors[all[at]]) == listed(start[all[at]]) and every i in tied { i < all[at] }
 
-  prove not lists(all[..at], all[at])
-  prove every i in tied { i < all[at] } by {
-    prove lists(tied, i)
-    prove lists(all[..at], i)
-  }
-}
-
-proof fn splits_one_more(
-  block: [Small],
-  start: [PerElement],
-  all: [u8],
-  at: Int,
-  before: [PerElement],
-  were_kept: [u8],
-  colors: [PerElement],
-  kept: [u8],
-  is_first: Bool,
-) {
-  spec i = all[at]
-
-  require 0 <= at < all.size,
-    lists_some(all, block.size),
-    is_round(block, start, all[..at], before, were_kept, is_first)
-  require colors.size == before.size, every k in 0..colors.size { k == i or colors[k] == before[k] }
-  require kept == were_kept or kept == were_kept + [i]
-  require has_round(
-    block[i],
-    listed(before[i]),
-    true,
-    listed(colors[i]),
-    kept.size > were_kept.size,
-    is_first,
-  )
-
-  claim is_round(block, start, all[..at + 1], colors, kept, is_first)
-
-  is_untouched(block, start, all, at, before, were_kept, is_first)
-  prove all[..at + 1] == all[..at] + [all[at]]
-  prove every k in 0..block.size {
-    lists(all[..at + 1], k) == (lists(all[..at], k) or k == all[at])
-  }
-
-  prove every k in 0..block.size {
-    lists(kept, k) == (lists(were_kept, k) or (k == all[at] and kept.size > were_kept.size))
-  }
+  prove every i in tied { i < all[at] } by { prove lists(tied, i) }
 }
 
 proof fn ends_first_round(
@@ -583,16 +524,6 @@ proof fn ends_first_round(
 
   claim has_had_rounds(block, colors, tied, 0)
     and every i, table in block { lists(tied, i) == is_deep(table) }
-
-  prove every i, table in block {
-    listed(colors[i]) == colors_after(table, 0)
-      and lists(tied, i) == is_deep(table)
-      and (is_deep(table) or is_settled(table, 0))
-  } by {
-    prove lists(everyone, i) by { prove everyone[i] == i }
-    unfold colors_after(table, 0)
-    unfold colors_after(table, 1)
-  }
 }
 
 proof fn ends_deep_round(
@@ -606,14 +537,6 @@ proof fn ends_deep_round(
   require has_had_rounds(block, before, were_tied, count),
     is_round(block, before, were_tied, colors, tied, false)
   claim has_had_rounds(block, colors, tied, count + 1)
-
-  prove every i, table in block {
-    listed(colors[i]) == colors_after(table, count + 1)
-      and (lists(tied, i) or is_settled(table, count + 1))
-  } by {
-    unfold colors_after(table, count + 1)
-    unfold colors_after(table, count + 2)
-  }
 }
 
 // Whether each element's color is the number of elements whose colors come before it.
@@ -630,7 +553,6 @@ pub proof fn keeps_order(ranks: [Int], x: Int, y: Int) {
   }
 
   sums_eight(lower_than(ranks, ranks[x]))
-  sums_eight(lower_than(ranks, ranks[y]))
   prove every z in 0..8 {
     if ranks[x] < ranks[y] {
       lower_than(ranks, ranks[x])[z] + Int(z == x) <= lower_than(ranks, ranks[y])[z]
@@ -644,7 +566,6 @@ proof fn round_gives_ranks(cells: Bytes64, is_deep: Bool, before: [Int]) {
   require are_colors(before)
   claim are_ranks(round(cells, is_deep, before))
 
-  unfold round(cells, is_deep, before)
   ranks = ranks_of(before, keys_for(cells, is_deep, before))
   colors = colors_by(ranks)
   prove every x in 0..8 { lower_than(colors, colors[x]) == lower_than(ranks, ranks[x]) } by {
@@ -658,12 +579,10 @@ proof fn rounds_give_ranks(table: Small, count: Int) {
   decreases count
   claim are_ranks(colors_after(table, count))
 
-  unfold colors_after(table, count)
   if count <= 0 {
     round_gives_ranks(table.cells, false, first_colors(table.order))
   } else {
     rounds_give_ranks(table, count - 1)
-    round_gives_ranks(table.cells, true, colors_after(table, count - 1))
   }
 }
 
@@ -671,7 +590,6 @@ pub proof fn has_ranks(table: Small, coloring: SmallColoring) {
   require is_coloring_of(table, coloring)
   claim are_ranks(listed(coloring.colors))
 
-  unfold is_coloring_of(table, coloring)
   prove every rounds: Rounds { are_ranks(colors_after(table, rounds.count)) } by {
     rounds_give_ranks(table, rounds.count)
   }

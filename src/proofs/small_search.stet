@@ -35,11 +35,8 @@ proof fn place_is_in_tie(colors: [Int], x: Int) {
   claim colors[x] <= places(colors)[x] < colors[x] + tie(colors, colors[x]).sum()
 
   ranks = range_list(0, 8).map(y => 8 * colors[y] + y)
-  prove places(colors)[x] == lower_than(ranks, ranks[x]).sum()
-    and colors[x] == lower_than(colors, colors[x]).sum()
   sums_eight(lower_than(ranks, ranks[x]))
   sums_eight(lower_than(colors, colors[x]))
-  sums_eight(tie(colors, colors[x]))
   prove every y in 0..8 {
     lower_than(colors, colors[x])[y] <= lower_than(ranks, ranks[x])[y]
       and lower_than(ranks, ranks[x])[y] + Int(y == x)
@@ -52,7 +49,6 @@ proof fn places_differ(colors: [Int], x: Int, y: Int) {
   claim places(colors)[x] != places(colors)[y] and 0 <= places(colors)[x] < 8
 
   ranks = range_list(0, 8).map(z => 8 * colors[z] + z)
-  relabeling.color_is_element(ranks, x)
   small_coloring.keeps_order(ranks, x, y)
   small_coloring.keeps_order(ranks, y, x)
 }
@@ -69,15 +65,12 @@ proof fn has_no_tie(colors: [Int], x: Int) {
     if y != z { places_differ(colors, y, z) }
   }
 
-  prove every y in 0..8 { 0 <= all[y] < 8 } by { places_differ(colors, y, (y + 1) % 8) }
   relabeling.keeps_sum(all, all, range_list(0, 8))
   prove every y in 0..8 { colors[y] <= all[y] } by { place_is_in_tie(colors, y) }
   sums_eight(all)
   sums_eight(colors)
   sums_eight(range_list(0, 8))
-  prove every y in 0..8 { colors[y] == all[y] } by { cases y }
-  prove every y in 0..8 { tie(colors, colors[x])[y] == Int(y == x) }
-  sums_eight(tie(colors, colors[x]))
+  prove every y in 0..8 { colors[y] == all[y] }
 }
 
 // Whether `right` is a renaming, in which each element's name is among those that the search tries.
@@ -124,16 +117,12 @@ proof fn renaming_is_findable(
   (colors, moved) = (listed(coloring.colors), listed(class.coloring.colors))
   small_coloring.relabeling_keeps_fingerprint(from, right, class.to, coloring, class.coloring)
   small_coloring.has_ranks(from, coloring)
-  small_coloring.has_ranks(class.to, class.coloring)
   prove every x in 0..8 {
     is_among(name(right, x), class.by_color, colors[x], colors[x] + tie(colors, colors[x]).sum())
       and (tie(colors, colors[x]).sum() != 1 or name(guess, x) == name(right, x))
   } by {
-    prove moved[listed(right)[x]] == colors[x]
     relabeling.keeps_sum(listed(right), tie(colors, colors[x]), tie(moved, colors[x]))
-    place_is_in_tie(colors, x)
     place_is_in_tie(moved, listed(right)[x])
-    prove name(class.by_color, places(moved)[listed(right)[x]]) == name(right, x)
   }
 
   if colors.sum() == 28 {
@@ -172,9 +161,6 @@ proof fn right_name_leads_on(right: PerElement, before: Attempt, x: Int, after: 
     before.leads_to(right),
     after.is_naming(before, x, name(right, x))
   claim after.leads_to(right)
-
-  unfold before.leads_to(right)
-  unfold after.leads_to(right)
 }
 
 spec fn Choice.leads_to(self, right: PerElement, by_color: PerElement) -> Bool {
@@ -208,8 +194,6 @@ proof fn finds_unnamed(attempt: Attempt, right: PerElement) {
   unfold attempt.leads_to(right)
   names = attempt.names
   prove (names & all_unnamed == 0) == every x in 0..8 { name(names, x) & 8 == 0 } by bits
-  prove names & all_unnamed == 0
-    or name(names, (names & all_unnamed).trailing_zeros() / 8) & 8 == 8 by bits
   small_coloring.keeps_lists_apart(names, right)
 }
 
@@ -228,6 +212,5 @@ proof fn equation_holds(attempt: Attempt, right: PerElement, from: Bytes64, to: 
   claim name(attempt.names, from[k]) == to[8 * x + y]
     or (name(attempt.names, from[k]) == unnamed and attempt.used >> to[8 * x + y] & 1 == 0)
 
-  unfold attempt.leads_to(right)
   prove small.keeps_lane(from, right, to, k)
 }

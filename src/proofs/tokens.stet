@@ -41,11 +41,7 @@ proof fn simple_tokens_join(text: [u8], from: Int, middle: Int, to: Int) {
   claim simple_tokens(text, from, to)
     == simple_tokens(text, from, middle) + simple_tokens(text, middle, to)
 
-  unfold simple_tokens(text, middle, to)
-  if middle < to {
-    unfold simple_tokens(text, from, to)
-    simple_tokens_join(text, from, middle, to - 1)
-  }
+  if middle < to { simple_tokens_join(text, from, middle, to - 1) }
 }
 
 // Whether the mask picks the tokens that start in the first `count` of the bytes from `at` on.
@@ -61,17 +57,7 @@ proof fn selects_tokens(text: [u8], at: Int, found: Bytes64, mask: u64, count: I
   decreases lanes
   claim filters.selected(found, mask, lanes) == simple_tokens(text, at, at + min(count, lanes))
 
-  unfold simple_tokens(text, at, at + min(count, lanes))
   if lanes > 0 { selects_tokens(text, at, found, mask, count, lanes - 1) }
-}
-
-proof fn has_no_line_end(text: [u8], from: Int, to: Int) {
-  require 0 <= from <= to <= text.size, every at in from..to { text[at] != '\n' }
-  decreases to - from
-  claim not simple_tokens(text, from, to).has(end_of_line)
-
-  unfold simple_tokens(text, from, to)
-  if from < to { has_no_line_end(text, from, to - 1) }
 }
 
 // Cutting the tokens after their last line is the same as cutting the text after its last.
@@ -82,19 +68,6 @@ proof fn keeps_whole_lines(text: [u8], at: Int) {
 
   claim all[..(all.find_last(end_of_line) else -1) + 1]
     == simple_tokens(text, 0, (text[..at].find_last('\n') else -1) + 1)
-
-  end = (text[..at].find_last('\n') else -1) + 1
-  simple_tokens_join(text, 0, end, at)
-  has_no_line_end(text, end, at)
-  unfold simple_tokens(text, 0, end)
-  last_is_found(simple_tokens(text, 0, end), simple_tokens(text, end, at))
-}
-
-proof fn last_is_found(lines: [u8], rest: [u8]) {
-  require lines.size == 0 or lines[lines.size - 1] == end_of_line, not rest.has(end_of_line)
-  claim ((lines + rest).find_last(end_of_line) else -1) + 1 == lines.size
-
-  prove lines.size == 0 or (lines + rest)[lines.size - 1] == end_of_line
 }
 
 spec fn are_simple(text: [u8], from: Int, to: Int) -> Bool {
@@ -114,15 +87,9 @@ proof fn simple_lines_agree(text: [u8], from: Int, to: Int) {
 
   if text[from..to].find('\n') is some(size) {
     end = from + size
-    prove text[from..to] == text[from..end] + "\n" + text[end + 1..to]
-    words.starts_with_line(text[from..end], text[end + 1..to], false)
     simple_line_agrees(text, from, end)
     simple_lines_agree(text, end + 1, to)
     simple_tokens_join(text, from, end + 1, to)
-  } else {
-    prove from == to by { prove from == to or text[from..to][to - from - 1] == '\n' }
-    unfold simple_tokens(text, from, to)
-    words.has_no_line(text[from..to], false)
   }
 }
 
@@ -134,11 +101,7 @@ proof fn simple_line_agrees(text: [u8], from: Int, to: Int) {
   require is_simple_row(text, from, to), not has_digit(text, from - 1)
   claim simple_words(simple_tokens(text, from, to + 1)) == line_words(text[from..to], false)
 
-  prove not text[from..to].has('#')
-
   simple_row_agrees(text, from, to)
-  unfold simple_tokens(text, from, to + 1)
-  unfold line_words(text[from..to], false)
 }
 
 spec fn numbers_in(row: [u8]) -> [Int] { row.word_list().map(word => number_of(word)) }
@@ -148,12 +111,8 @@ proof fn simple_row_agrees(text: [u8], from: Int, to: Int) {
   decreases to - from
   claim simple_words(simple_tokens(text, from, to)) == numbers_in(text[from..to])
 
-  if from == to {
-    unfold simple_tokens(text, from, to)
-  } else if not has_digit(text, from) {
-    prove is_simple(text, from)
-    skips_space(text[from..to])
-    unfold simple_tokens(text, from, from + 1) 2
+  if from == to { return }
+  if not has_digit(text, from) {
     simple_tokens_join(text, from, from + 1, to)
     simple_row_agrees(text, from + 1, to)
   } else {
@@ -174,40 +133,7 @@ proof fn reads_number(text: [u8], from: Int, next: Int, to: Int) {
   claim simple_tokens(text, from, next) == [token_at(text, from)] and token_at(text, from) < 100
   claim numbers_in(text[from..to]) == [Int(token_at(text, from))] + numbers_in(text[next..to])
 
-  prove from + 1 == to or is_simple(text, from + 1)
   prove next == to or is_simple(text, next)
-
-  unfold simple_tokens(text, from, next) 3
-  starts_with_word(text[from..to], next - from)
-  prove number_of(text[from..next]) == token_at(text, from) by {
-    unfold value_of_digits(text[from..next], 10) 3
-  }
-}
-
-proof fn skips_space(row: [u8]) {
-  require row.size > 0, row[0].is_space()
-  claim row.word_list() == row[1..].word_list()
-
-  prove row.word_start(0) == row[1..].word_start(0) + 1
-
-  start = row.word_start(0)
-  if start < row.size {
-    prove row.word_end(start + 1) == row[1..].word_end(start) + 1
-  }
-
-  unfold row.word_list()
-  unfold row[1..].word_list()
-}
-
-proof fn starts_with_word(row: [u8], size: Int) {
-  require 0 < size <= row.size,
-    size == row.size or row[size].is_space(),
-    every at in 0..size { not row[at].is_space() }
-  claim row.word_list() == [row[..size]] + row[size..].word_list()
-
-  prove row.word_start(0) == 0 and row.word_end(1) == size
-
-  unfold row.word_list()
 }
 
 // Whether the token is the word, given how many of the others come before it.
@@ -243,21 +169,6 @@ proof fn tokens_join(
   require are_tokens_of(first, first_tokens, first_others),
     are_tokens_of(last, last_tokens, last_others)
   claim are_tokens_of(first + last, first_tokens + last_tokens, first_others + last_others)
-
-  (all, tokens, others) = (first + last, first_tokens + last_tokens, first_others + last_others)
-  unfold are_tokens_of(first, first_tokens, first_others)
-  unfold are_tokens_of(last, last_tokens, last_others)
-  prove every at in 0..tokens.size {
-    is_token_of(all[at], tokens[at], others, tokens[..at].count_of(other_word))
-  } by {
-    if at < first.size {
-      prove tokens[..at] == first_tokens[..at]
-    } else {
-      prove tokens[..at] == first_tokens + last_tokens[..at - first.size]
-    }
-  }
-
-  unfold are_tokens_of(all, tokens, others)
 }
 
 pub proof fn tokens_after(all: [Int], tokens: [u8], others: [u32], cut: Int) {
@@ -266,27 +177,4 @@ pub proof fn tokens_after(all: [Int], tokens: [u8], others: [u32], cut: Int) {
   require are_tokens_of(all, tokens, others), 0 <= cut <= tokens.size
 
   claim taken <= others.size and are_tokens_of(all[cut..], tokens[cut..], others[taken..])
-
-  before = tokens[..cut].count_of(other_word)
-  unfold are_tokens_of(all, tokens, others)
-  prove tokens == tokens[..cut] + tokens[cut..]
-  prove every at in 0..tokens.size - cut {
-    is_token_of(
-      all[cut + at],
-      tokens[cut + at],
-      others[before..],
-      tokens[cut..][..at].count_of(other_word),
-    )
-  } by {
-    prove tokens[..cut + at] == tokens[..cut] + tokens[cut..][..at]
-  }
-
-  unfold are_tokens_of(all[cut..], tokens[cut..], others[before..])
-}
-
-proof fn simple_tokens_are_words(tokens: [u8]) {
-  require every token in tokens { token < 100 or token == end_of_line }
-  claim are_tokens_of(simple_words(tokens), tokens, List<u32>())
-
-  unfold are_tokens_of(simple_words(tokens), tokens, List<u32>())
 }

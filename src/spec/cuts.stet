@@ -46,10 +46,7 @@ pub proof fn only_newlines_break(text: [u8], from: Int, to: Int) {
   decreases to - from
   claim next_cut(text, from) == next_cut(text, to)
 
-  if from < to {
-    unfold next_cut(text, from)
-    only_newlines_break(text, from + 1, to)
-  }
+  if from < to { only_newlines_break(text, from + 1, to) }
 }
 
 pub proof fn cuts_rise(text: [u8], from: Int, to: Int) {
@@ -57,14 +54,7 @@ pub proof fn cuts_rise(text: [u8], from: Int, to: Int) {
   decreases to - from
   claim next_cut(text, from) <= next_cut(text, to)
 
-  if from < to {
-    unfold next_cut(text, from)
-    cuts_rise(text, from + 1, to)
-    if from < text.size and text[from] == '\n' and blank_end(text, from + 1) is some(end) {
-      only_newlines_break(text, from + 1, end - 1)
-      unfold next_cut(text, end - 1)
-    }
-  }
+  if from < to { cuts_rise(text, from + 1, to) }
 }
 
 // Whether the text up to here ends in a blank line.
@@ -81,8 +71,6 @@ proof fn cuts_between_tables(text: [u8], from: Int) {
   decreases text.size - from
   claim next_cut(text, from) == text.size or is_between_tables(text, next_cut(text, from))
 
-  unfold next_cut(text, from)
-  unfold is_between_tables(text, next_cut(text, from))
   if from < text.size { cuts_between_tables(text, from + 1) }
 }
 
@@ -90,11 +78,7 @@ proof fn words_end_with_line(text: [u8], is_at_start: Bool) {
   decreases text.size
   claim (words_of(text, is_at_start).last() else line_end) < 0
 
-  unfold words_of(text, is_at_start)
-  if text.find('\n') is some(end) {
-    unfold line_words(text[..end], is_at_start)
-    words_end_with_line(text[end + 1..], false)
-  }
+  if text.find('\n') is some(end) { words_end_with_line(text[end + 1..], false) }
 }
 
 proof fn whole_lines_join(text: [u8], more: [u8]) {
@@ -118,7 +102,6 @@ proof fn stays_tidy(all: [Int]) {
   claim is_tidy(read_on(Reading {}, all))
   claim (all.last() else line_end) >= 0 or read_on(Reading {}, all).row == []
 
-  unfold read_on(Reading {}, all)
   if all.size > 0 { stays_tidy(all[..all.size - 1]) }
 }
 
@@ -127,21 +110,16 @@ proof fn blank_line_ends_table(text: [u8], at: Int, end: Int) {
   claim read_text(text[..end], true) == read_lines(text[..end])
 
   (before, blank) = (text[..at + 1], text[at + 1..end - 1])
-  prove text[..end] == before + (blank + "\n" + text[..0])
   whole_lines_join(before, blank + "\n" + text[..0])
   words.starts_with_line(blank, text[..0], false)
   words.has_no_line(text[..0], false)
   prove not blank.has('#') and blank.word_start(0) == blank.size
-  prove line_words(blank, false) == [line_end] by {
-    unfold line_words(blank, false)
-    unfold blank.word_list()
-  }
+  prove line_words(blank, false) == [line_end] by { unfold blank.word_list() }
 
   all = words_of(before, true)
   prove words_of(text[..end], true) == all + [line_end]
   words_end_with_line(before, true)
   stays_tidy(all)
-  unfold read_on(Reading {}, all + [line_end])
 }
 
 pub spec fn moved(entries: [Entry], line_count: Int) -> [Entry] {
@@ -169,25 +147,10 @@ proof fn end_follows(entries: [Entry], line_count: Int, piece: Reading) {
     == following(entries, line_count, end_table(piece))
 }
 
-proof fn row_follows(entries: [Entry], line_count: Int, piece: Reading, row: [Int]) {
-  require is_tidy(piece), piece.mistake_line is none, row.size > 0
-  claim format.add_row(following(entries, line_count, piece), row)
-    == following(entries, line_count, format.add_row(piece, row))
-}
-
 proof fn word_follows(entries: [Entry], line_count: Int, piece: Reading, word: Int) {
   require is_tidy(piece)
   claim read_word(following(entries, line_count, piece), word)
     == following(entries, line_count, read_word(piece, word))
-
-  if piece.mistake_line is none and word < 0 {
-    next = Reading { ..piece, line_count: piece.line_count + 1, row: [] }
-    if piece.row.size > 0 {
-      row_follows(entries, line_count, next, piece.row)
-    } else {
-      end_follows(entries, line_count, next)
-    }
-  }
 }
 
 proof fn words_follow(entries: [Entry], line_count: Int, all: [Int]) {
@@ -195,29 +158,17 @@ proof fn words_follow(entries: [Entry], line_count: Int, all: [Int]) {
   claim read_on(Reading { entries, line_count }, all)
     == following(entries, line_count, read_on(Reading {}, all))
 
-  unfold read_on(Reading { entries, line_count }, all)
-  unfold read_on(Reading {}, all)
   if all.last() is some(last) {
     earlier = all[..all.size - 1]
     words_follow(entries, line_count, earlier)
-    stays_tidy(earlier)
     word_follows(entries, line_count, read_on(Reading {}, earlier), last)
   }
-}
-
-proof fn reads_empty_text(text: [u8], is_at_start: Bool) {
-  require text.size == 0
-  claim read_text(text, is_at_start) == Reading {}
-
-  words.has_no_line(text, is_at_start)
-  unfold read_on(Reading {}, words_of(text, is_at_start))
 }
 
 proof fn ends_table_at_cut(text: [u8], end: Int) {
   require is_between_tables(text, end)
   claim read_text(text[..end], true) == read_lines(text[..end])
 
-  unfold is_between_tables(text, end)
   at = range_list(0, end).first_where(at => text[at] == '\n' and blank_end(text, at + 1) == end)
     else never
   blank_line_ends_table(text, at, end)
@@ -238,26 +189,9 @@ pub spec fn read_piece(text: [u8], from: Int, to: Int) -> Reading {
   read_text(text[start..max(start, piece_start(text, to))], from <= 0)
 }
 
-pub proof fn starts_with_nothing(text: [u8]) {
-  claim reads_up_to(text, 0, [], 0)
-
-  reads_empty_text(text[..0], true)
-  unfold reads_up_to(text, 0, [], 0)
-}
-
-pub proof fn ends_with_whole(text: [u8], from: Int, entries: [Entry], line_count: Int) {
-  require from >= text.size, reads_up_to(text, from, entries, line_count)
-  claim read_text(text, true) == Reading { entries, line_count }
-
-  unfold reads_up_to(text, from, entries, line_count)
-}
-
-pub proof fn empty_piece_has_nothing(text: [u8], from: Int, to: Int) {
+proof fn empty_piece_has_nothing(text: [u8], from: Int, to: Int) {
   require piece_start(text, from) == piece_start(text, to)
   claim read_piece(text, from, to) == Reading {}
-
-  reads_empty_text(text[piece_start(text, from)..piece_start(text, from)], from <= 0)
-  unfold read_piece(text, from, to)
 }
 
 // One more piece adds its own tables, and its first mistake is the whole text's.
@@ -279,16 +213,8 @@ pub proof fn piece_follows(text: [u8], from: Int, to: Int, entries: [Entry], lin
   cuts_between_tables(text, to)
   if own.mistake_line is none {
     prove own.order == 0 and own.row == [] and own.draft == Entry { line: 0, products: [] } by {
-      unfold read_piece(text, from, to)
       ends_between_tables(text[start..max(start, end)], from <= 0)
     }
-
-    unfold reads_up_to(
-      text,
-      to,
-      entries + moved(own.entries, line_count),
-      line_count + own.line_count,
-    )
   } else if end < text.size {
     ends_table_at_cut(text, end)
     mistake_stays(text, end, true)
@@ -313,17 +239,14 @@ proof fn prefix_grows(text: [u8], from: Int, to: Int, entries: [Entry], line_cou
   unfold reads_up_to(text, from, entries, line_count)
   unfold read_piece(text, from, to)
   if start == end {
+    // No table starts in this range.
     empty_piece_has_nothing(text, from, to)
   } else if from == 0 {
-    reads_empty_text(text[..0], true)
-    ends_between_tables(text[..end], true)
     stays_tidy(words_of(format.with_newline(text[..end]), true))
-    prove moved(read_text(text[..end], true).entries, 0) == read_text(text[..end], true).entries
   } else {
     cuts_between_tables(text, from)
     ends_table_at_cut(text, start)
     more = format.with_newline(text[start..end])
-    prove format.with_newline(text[..end]) == text[..start] + more
     whole_lines_join(text[..start], more)
     format.reads_in_parts(Reading {}, words_of(text[..start], true), words_of(more, false))
     words_follow(entries, line_count, words_of(more, false))
@@ -342,7 +265,6 @@ pub proof fn mistake_stays(text: [u8], end: Int, is_at_start: Bool) {
     or read_text(text, is_at_start).mistake_line == so_far.mistake_line
 
   (before, rest) = (text[..end], format.with_newline(text)[end..])
-  prove format.with_newline(text) == before + rest
   words.words_join(before, rest, is_at_start)
   later = words_of(words.unfinished_line(before) + rest, is_at_start and not before.has('\n'))
   format.reads_in_parts(Reading {}, words_of(before, is_at_start), later)

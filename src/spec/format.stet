@@ -89,19 +89,12 @@ pub proof fn reads_in_parts(start: Reading, first: [Int], last: [Int]) {
   decreases last.size
   claim read_on(start, first + last) == read_on(read_on(start, first), last)
 
-  unfold read_on(read_on(start, first), last)
-  if last.size > 0 {
-    unfold read_on(start, first + last)
-    prove (first + last)[..first.size + last.size - 1] == first + last[..last.size - 1]
-    reads_in_parts(start, first, last[..last.size - 1])
-  }
+  if last.size > 0 { reads_in_parts(start, first, last[..last.size - 1]) }
 }
 
 pub proof fn reads_one_more(start: Reading, all: [Int], at: Int) {
   require 0 <= at < all.size
   claim read_on(start, all[..at + 1]) == read_word(read_on(start, all[..at]), all[at])
-
-  unfold read_on(start, all[..at + 1])
 }
 
 pub proof fn mistake_stays(start: Reading, all: [Int]) {
@@ -109,7 +102,6 @@ pub proof fn mistake_stays(start: Reading, all: [Int]) {
   decreases all.size
   claim read_on(start, all) == start
 
-  unfold read_on(start, all)
   if all.size > 0 { mistake_stays(start, all[..all.size - 1]) }
 }
 
@@ -123,8 +115,5 @@ pub proof fn reads_numbers(start: Reading, all: [Int], from: Int, to: Int) {
 
   claim read_on(start, all[..to]) == Reading { ..before, row: before.row + all[from..to] }
 
-  if from < to {
-    reads_numbers(start, all, from, to - 1)
-    reads_one_more(start, all, to - 1)
-  }
+  if from < to { reads_numbers(start, all, from, to - 1) }
 }

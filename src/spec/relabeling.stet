@@ -46,9 +46,6 @@ proof fn has_once(all: [Int], at: Int) {
     }
 
   claim all.count_of(all[at]) == 1
-
-  prove all == all[..at] + [all[at]] + all[at + 1..]
-  prove all[..at].count_of(all[at]) == 0 and all[at + 1..].count_of(all[at]) == 0
 }
 
 pub proof fn keeps_sum(names: [Int], from: [Int], to: [Int]) {
@@ -57,10 +54,8 @@ pub proof fn keeps_sum(names: [Int], from: [Int], to: [Int]) {
 
   all = range_list(0, names.size)
   is_rearrangement(names)
-  permutation_map(names, all, name => to.get(name) else 0)
   prove names.map(name => to.get(name) else 0) == from
     and all.map(name => to.get(name) else 0) == to
-  permutation_sum(from, to, value => value)
 }
 
 // Two lists that are moved alike are equal afterward just if they were before.
@@ -90,10 +85,6 @@ pub spec fn lower_than(ranks: [Int], rank: Int) -> [Int] { ranks.map(other => In
 pub proof fn color_is_element(ranks: [Int], x: Int) {
   require 0 <= x < ranks.size
   claim 0 <= colors_by(ranks)[x] < ranks.size
-
-  lower = lower_than(ranks, ranks[x])
-  prove lower == lower[..x] + [0] + lower[x + 1..]
-  prove lower[..x].sum() <= x and lower[x + 1..].sum() <= ranks.size - x - 1
 }
 
 pub proof fn moves_colors_by(names: [Int], from: [Int], to: [Int]) {

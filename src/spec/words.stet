@@ -50,18 +50,11 @@ pub proof fn starts_with_line(line: [u8], rest: [u8], is_at_start: Bool) {
   claim words_of(line + "\n" + rest, is_at_start)
     == line_words(line, is_at_start) + words_of(rest, false)
   claim unfinished_line(line + "\n" + rest) == unfinished_line(rest)
-
-  text = line + "\n" + rest
-  prove text.find('\n') == line.size
-  unfold words_of(text, is_at_start)
-  unfold unfinished_line(text)
 }
 
 pub proof fn has_no_line(text: [u8], is_at_start: Bool) {
   require not text.has('\n')
   claim words_of(text, is_at_start) == []
-
-  unfold words_of(text, is_at_start)
 }
 
 // A text may be cut anywhere, if its unfinished line is carried over.
@@ -74,12 +67,8 @@ pub proof fn words_join(text: [u8], more: [u8], is_at_start: Bool) {
 
   if text.find('\n') is some(end) {
     (line, rest) = (text[..end], text[end + 1..])
-    prove text == line + "\n" + rest and text + more == line + "\n" + (rest + more)
-    starts_with_line(line, rest, is_at_start)
     starts_with_line(line, rest + more, is_at_start)
     words_join(rest, more, false)
-  } else {
-    has_no_line(text, is_at_start)
   }
 }
 
@@ -89,6 +78,5 @@ pub proof fn leaves_nothing_unfinished(text: [u8]) {
   decreases text.size
   claim (unfinished_line(text) == []) == has_whole_lines(text)
 
-  unfold unfinished_line(text)
   if text.find('\n') is some(end) { leaves_nothing_unfinished(text[end + 1..]) }
 }
