@@ -86,6 +86,16 @@ test "structures that share a fingerprint stay apart, in the order that they app
   expect found.comparisons == 8
 }
 
+test "many structures with one fingerprint aren't each compared with all the others" {
+  set_time_limit(120s)
+  var rng = random.new(1)
+  points = each(20, 64)
+  all = List.filled_by(60, _ => samples.cubic_semigroup(edit rng, points))
+  found = take_census(all, Sizes {})
+  expect found.classes.size == all.size and Set.of(found.fingerprints).size == 1
+  expect found.comparisons <= 3 * all.size
+}
+
 fn fingerprint_of(table: Table) -> u64 {
   if table.order > medium.max_order { return Coloring.of(table).hash }
   if table.order <= small.max_order {

@@ -220,3 +220,19 @@ pub fn lookalikes(is_rook: [Bool]) -> Table {
     [(0, 1), (0, 3), (1, 0), (3, 0), (1, 1), (3, 3)].has((down, across))
   })
 }
+
+// Returns a nilpotent semigroup that stands for a graph whose points each have three edges: those
+// of a ring, and one more. All those of one size share a fingerprint. `points` is even.
+pub fn cubic_semigroup(edit rng: random.Rng, points: Order) -> Table {
+  var partners = List.filled(points, 0)
+  while any x in 0..points { (partners[x] - x + 1).floor_mod(points) <= 2 } {
+    for pair in random_renaming(edit rng, points).chunks(2) {
+      (partners[pair[0]], partners[pair[1]]) = (pair[1], pair[0])
+    }
+  }
+
+  table_by(points + 2, (x, y) => {
+    if max(x, y) >= points { return points }
+    points + Int(partners[x] == y or (x + 1) % points == y or (y + 1) % points == x)
+  })
+}
