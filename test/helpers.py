@@ -32,6 +32,10 @@ def abelian_group(sizes):
     ]
 
 
+def graph(order, edges):
+    return table_by(order, lambda x, y: x if (x, y) in edges or (y, x) in edges else y)
+
+
 def text_of(tables):
     return "\n".join("".join(" ".join(map(str, row)) + "\n" for row in table) for table in tables)
 
@@ -46,3 +50,30 @@ def run(arguments, text=None, program=os.environ["PROGRAM"], **settings):
         check=True,
         timeout=60,
     ).stdout
+
+
+def classify(tables):
+    """Returns the positions in each class, and the number of comparisons that found no match."""
+    text = text_of(tables)
+    with open("tables.txt", "w") as file:
+        file.write(text)
+    output = run(["tables.txt"])
+    assert run([], text) == output, "a pipe gives another report"
+    assert run(["tables.txt"], STET_CORES="1") == output, "one core gives another report"
+    summary, *paragraphs = output.replace(",", "").split("\n\n")
+    classes = []
+    for paragraph in paragraphs:
+        heading, *lines = [line.split() for line in paragraph.splitlines()]
+        size, order = int(heading[2]), int(heading[6])
+        representative = [[int(word) for word in row] for row in lines[:order]]
+        positions = []
+        for words in lines[order:]:
+            position = int(words[1]) - 1
+            names = dict(map(int, pair.split("->")) for pair in words[4:])
+            assert renamed(tables[position], names) == representative, words
+            positions.append(position)
+        assert len(positions) == size, heading
+        classes.append(positions)
+    assert sorted(itertools.chain(*classes)) == list(range(len(tables)))
+    comparisons = int(summary.split()[6])
+    return classes, comparisons - (len(tables) - len(classes))

@@ -4,7 +4,7 @@ mixes two structures, as is proved, so the right count of classes shows that non
 import itertools
 import re
 
-from helpers import abelian_group, rng, run, shuffled, table_by, text_of
+from helpers import abelian_group, graph, rng, run, shuffled, table_by, text_of
 
 
 def count_classes(text):
@@ -22,10 +22,6 @@ def expect_copies_together(structures, copies):
             assert class_of.setdefault(kind, number) == number, f"split: {structures[kind]}"
     assert len(class_of) == len(structures)
     return len(classes)
-
-
-def graph(order, edges):
-    return table_by(order, lambda x, y: x if (x, y) in edges or (y, x) in edges else y)
 
 
 def partitions(total, least):
