@@ -83,7 +83,10 @@ test "structures that share a fingerprint stay apart, in the order that they app
   found = take_census(all, Sizes { piece: each(100, 10_000), most_pieces_in_batch: 1 })
   expect found.classes == [[0, 5], [1, 7], [2, 3], [4, 6]]
   expect found.fingerprints[..2] == found.fingerprints[2..]
-  expect found.comparisons == 8
+
+  // Each order takes 4, except that one failed search of a large table pays for signatures, which
+  // save it another.
+  expect found.comparisons == 7
 }
 
 test "many structures with one fingerprint aren't each compared with all the others" {

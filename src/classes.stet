@@ -1,9 +1,11 @@
-// Sorts tables into classes. Only tables with the same fingerprint are ever compared.
+// Sorts tables into classes. Only tables with the same fingerprint are ever compared, and of those,
+// only the ones that a sieve can't tell apart.
 import parallel
 import ./buckets
 import ./input
 import ./coloring { Coloring }
 import ./search { Goal }
+import ./signatures { Sieve }
 import ./tables { Renaming, Table, turns_into }
 
 // Tables are named by their positions in the input. The renaming turns this one into its class's
@@ -64,17 +66,29 @@ fn classify_bucket(all: [Table], colorings: [Coloring], bucket: [Int]) -> Classi
 
   // goals[i] is what the search has learned about the representative of classes[i].
   var classes = List<Class>(), goals = List<Goal>(), comparisons = 0
+  var sieve = Sieve.new(colorings, bucket), effort = 0
   for done, position in bucket {
     invariant every class in classes { is_valid_class(all, class) }
     invariant every class in classes { done > 0 and class.representative <= bucket[done - 1] }
+    invariant every wanted in 0..all.size {
+      times_listed(classes, wanted) == bucket[..done].count(earlier => earlier == wanted)
+    }
 
+    sieve.sharpen(all, colorings, bucket, effort)
     table = all[position]
     coloring = colorings[position]
     var is_placed = false
-    for i in 0..classes.size {
+    for i in sieve.candidates(done) {
       comparisons += 1
       representative = all[classes[i].representative]
-      renaming = search.find_renaming(table, coloring, representative, edit goals[i]) else continue
+      found = if sieve.guess_renaming(done, i) is some(guess)
+          and tables.is_renaming(table, guess, representative) {
+        some(guess)
+      } else {
+        search.find_renaming(table, coloring, representative, edit goals[i], edit effort)
+      }
+
+      renaming = found else continue
       classes[i].members.push(Member { position, renaming })
       is_placed = true
       break
@@ -89,6 +103,7 @@ fn classify_bucket(all: [Table], colorings: [Coloring], bucket: [Int]) -> Classi
       })
 
       goals.push(Goal.new(coloring))
+      sieve.add_class(done)
     }
   }
 

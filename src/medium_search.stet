@@ -112,8 +112,8 @@ inline fn usual_budget(table: Medium) -> Int { 2 * table.order * table.order }
 fn search_thoroughly(table: Medium, representative: Medium) -> Bytes64? {
   from = table.widen()
   to = representative.widen()
-  var goal = Goal.new(Coloring.of(to))
-  names = try search.find_renaming(from, Coloring.of(from), to, edit goal)
+  var goal = Goal.new(Coloring.of(to)), effort = 0
+  names = try search.find_renaming(from, Coloring.of(from), to, edit goal, edit effort)
   bytes_by(k => u8(names.get(k) else 0))
 }
 

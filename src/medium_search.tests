@@ -18,8 +18,8 @@ fn is_member(table: Table, class: MediumClass) -> Bool {
 }
 
 fn plain_is_found(from: Table, to: Table) -> Bool {
-  var goal = Goal.new(Coloring.of(to))
-  search.find_renaming(from, Coloring.of(from), to, edit goal) is not none
+  var goal = Goal.new(Coloring.of(to)), effort = 0
+  search.find_renaming(from, Coloring.of(from), to, edit goal, edit effort) is not none
 }
 
 test "a relabeled table is always recognized" (seed: u32) {

@@ -20,12 +20,18 @@ pub fn Goal.new(take start: Coloring) -> Goal { Goal { colorings: [start] } }
 type DeadEnd { goal: Goal, cost: Int }
 
 // Returns a renaming from `from` to `to`, or none if they're different structures. `start` is the
-// coloring of `from`, and `goal` was made from that of `to`.
-pub fn find_renaming(from: Table, start: Coloring, to: Table, edit goal: Goal) -> Renaming? {
+// coloring of `from`, and `goal` was made from that of `to`. It adds the choices that it tries to
+// `effort`.
+pub fn find_renaming(
+  from: Table,
+  start: Coloring,
+  to: Table,
+  edit goal: Goal,
+  edit effort: Int,
+) -> Renaming? {
   claim if result is some(names) { tables.turns_into(from, names, to) }
 
   if not start.resembles(goal.colorings[0]) { return none }
-  var effort = 0
   search_below(from, start, to, edit goal, 0, edit effort, none)
 }
 

@@ -5,8 +5,8 @@ import ./samples {
 
 // Also checks the renaming, if there is one.
 fn is_found(from: Table, to: Table) -> Bool {
-  var goal = Goal.new(Coloring.of(to))
-  names = find_renaming(from, Coloring.of(from), to, edit goal) else return false
+  var goal = Goal.new(Coloring.of(to)), effort = 0
+  names = find_renaming(from, Coloring.of(from), to, edit goal, edit effort) else return false
   expect samples.plain_is_renaming(from, names, to)
   true
 }
@@ -15,10 +15,10 @@ test "a relabeled table is always recognized, as a goal is used again and again"
   var rng = random.new(seed)
   order = rng.between(1, 16)
   to = samples.any_table(edit rng, order)
-  var goal = Goal.new(Coloring.of(to))
+  var goal = Goal.new(Coloring.of(to)), effort = 0
   for _ in 0..3 {
     from = shuffled(edit rng, to)
-    found = find_renaming(from, Coloring.of(from), to, edit goal)
+    found = find_renaming(from, Coloring.of(from), to, edit goal, edit effort)
     expect found is some(names) and samples.plain_is_renaming(from, names, to)
   }
 }

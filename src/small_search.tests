@@ -27,8 +27,8 @@ test "the search agrees with the one for large tables" (seed: u32) {
   for order in 1..=8 {
     from = samples.any_table(edit rng, order)
     to = samples.any_table(edit rng, order)
-    var goal = plain_search.Goal.new(Coloring.of(to))
-    expected = plain_search.find_renaming(from, Coloring.of(from), to, edit goal)
+    var goal = plain_search.Goal.new(Coloring.of(to)), effort = 0
+    expected = plain_search.find_renaming(from, Coloring.of(from), to, edit goal, edit effort)
     expect is_found(from, to) == (expected is not none)
   }
 }
