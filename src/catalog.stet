@@ -2,7 +2,7 @@
 // ways, so each tier of sizes has its own list.
 import ./medium { Medium }
 import ./medium_coloring { Study }
-import ./medium_search { MediumClass }
+import ./medium_search { MediumClass, room_per_fingerprint }
 import ./shelves { Shelf }
 import ./small { PerElement, Small }
 import ./small_coloring { SmallColoring, is_coloring_of }
@@ -18,7 +18,8 @@ pub data Founder { position: Int, table: Table }
 // Each class's founder, by the class's id.
 pub type Founders = SpecMap<Int, Founder>
 
-// A large class is its representative and fingerprint.
+// A large class is its representative and fingerprint. So is one of medium order whose fingerprint
+// had no room left.
 pub type Catalog {
   pub readonly small: Shelf<SmallClass>,
   pub readonly medium: Shelf<MediumClass>,
@@ -124,6 +125,13 @@ pub fn Catalog.find_medium(
   }
 
   none
+}
+
+// Another medium class with this fingerprint may be started if this is above 0.
+pub fn Catalog.medium_room(self, fingerprint: u64) -> Int {
+  var room = room_per_fingerprint, probe = @medium.probe(fingerprint, 0)
+  while @medium.next(edit probe) is some(place) { room -= @medium.classes[place].share }
+  room
 }
 
 // Whether this is the catalog `before` with one more class.

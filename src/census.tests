@@ -4,7 +4,7 @@ import ./coloring { Coloring }
 import ./medium { Medium }
 import ./medium_coloring { Study }
 import ./pieces { Sizes }
-import ./samples { rings, shuffled, table_text }
+import ./samples { cubic_semigroup, rings, shuffled, table_text }
 import ./small { Small }
 import ./tables { Renaming }
 
@@ -93,10 +93,27 @@ test "many structures with one fingerprint aren't each compared with all the oth
   set_time_limit(120s)
   var rng = random.new(1)
   points = each(20, 64)
-  all = List.filled_by(60, _ => samples.cubic_semigroup(edit rng, points))
+  all = List.filled_by(60, _ => cubic_semigroup(edit rng, points))
   found = take_census(all, Sizes {})
   expect found.classes.size == all.size and Set.of(found.fingerprints).size == 1
   expect found.comparisons <= 3 * all.size
+}
+
+test "tables that their fingerprint has no room for are classified like any others" (seed: u32) {
+  set_time_limit(120s)
+  var rng = random.new(seed)
+  kinds = List.filled_by(rng.between(6, 16), _ => {
+    order = rng.between(7, 12)
+    if order < 10 { samples.any_table(edit rng, order) } else { cubic_semigroup(edit rng, 10) }
+  })
+
+  var all = (kinds + kinds).map(table => shuffled(edit rng, table))
+  rng.shuffle(edit all)
+  found = take_census(all, Sizes {})
+  expect found.classes == plain_classes(all)
+  expect found.fingerprints == found.classes.map(class => fingerprint_of(all[class[0]]))
+  piece = rng.between(100, 2000)
+  expect take_census(all, Sizes { piece, most_pieces_in_batch: rng.between(1, 3) }) == found
 }
 
 fn fingerprint_of(table: Table) -> u64 {

@@ -13,12 +13,23 @@ type Intake {
   medium_seats: List<Seat> = [],
   large: List<Table> = [],
   large_seats: List<Seat> = [],
+
+  // These medium tables match none of the medium classes, and no more will be started with their
+  // fingerprints. They're held too, and are sorted as large ones are.
+  crowded: List<MediumStranger> = [],
+  crowded_seats: List<Seat> = [],
 }
   claim @ledger.has_queue(@medium_seats, tables_of(@medium))
     and @ledger.has_queue(@large_seats, @large)
+    and @ledger.has_queue(@crowded_seats, tables_of(@crowded))
+  claim every earlier in @crowded_seats {
+    every later in @medium_seats { earlier.position < later.position }
+  }
   claim every position: Int {
     @ledger.waiting(position)
-      == times_seated(@medium_seats, position) + times_seated(@large_seats, position)
+      == times_seated(@medium_seats, position)
+        + times_seated(@large_seats, position)
+        + times_seated(@crowded_seats, position)
   }
 
 spec fn tables_of(strangers: [MediumStranger]) -> [Table] {
@@ -170,7 +181,7 @@ simd fn admit_small(
 fn Intake.admit_medium(edit self) {
   claim @ledger.follows(old @ledger) and @medium == []
 
-  found = classify_medium(@medium)
+  found = classify_medium(@ledger.catalog, @medium)
   @comparisons += found.comparisons
   @ledger.add_classes(
     @medium_seats,
@@ -178,21 +189,56 @@ fn Intake.admit_medium(edit self) {
     found.classes,
     take found.representatives,
   )
+
+  crowded_out = Set.of(found.crowded_out)
+  prove every k, seat in @medium_seats { @ledger.waiting(seat.position) == Int(crowded_out.has(k)) }
+  for k, seat in @medium_seats {
+    invariant @ledger.has_queue(@crowded_seats, tables_of(@crowded))
+    invariant every earlier in @crowded_seats {
+      every later in k..@medium_seats.size { earlier.position < @medium_seats[later].position }
+    }
+
+    // Of the seats so far, just those that are still waiting have been added.
+    invariant every position: Int {
+      times_seated(@crowded_seats, position)
+        == times_seated(old @crowded_seats, position)
+          + if times_seated(@medium_seats[..k], position) > 0 {
+            @ledger.waiting(position)
+          } else {
+            0
+          }
+    }
+
+    if crowded_out.has(k) {
+      @crowded.push(@medium[k])
+      @crowded_seats.push(seat)
+    }
+  }
+
   (@medium, @medium_seats) = ([], [])
 }
 
-// Classifies the large tables. Returns the ledger, and the count of comparisons.
+// Classifies the tables that were held. Returns the ledger, and the count of comparisons.
 fn Intake.finish(take self) -> (Ledger, Int) {
   proved require @medium == []
   claim result.0.follows(@ledger)
     and every position in 0..@ledger.tables.size { result.0.waiting(position) == 0 }
 
-  Intake { ledger: given, comparisons, large, large_seats, .. } = take self
+  Intake { ledger: given, comparisons, large, large_seats, crowded, crowded_seats, .. } = take self
   var ledger = given
   ledger.close()
   found = classes.classify(large)
   representatives =
     found.classes.map(class => Representative.large(large[class.representative], class.fingerprint))
   ledger.add_classes(large_seats, proof_only(large), found.classes, representatives)
-  (ledger, comparisons + found.comparisons)
+
+  // These keep their medium fingerprints, which they share with the classes that crowded them out.
+  widened = crowded.map(stranger => stranger.table.widen())
+  more = classes.classify(widened)
+  more_representatives = more.classes.map(class => {
+    Representative.large(widened[class.representative], crowded[class.representative].fingerprint)
+  })
+
+  ledger.add_classes(crowded_seats, proof_only(widened), more.classes, more_representatives)
+  (ledger, comparisons + found.comparisons + more.comparisons)
 }

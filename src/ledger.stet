@@ -170,7 +170,7 @@ pub spec fn times_seated(seats: [Seat], position: Int) -> Int {
 }
 
 // Adds the classes that some waiting tables were sorted into. Those tables are queue[k] at
-// seats[k], and the classes name them by k.
+// seats[k], and the classes name them by k. One that's in none of the classes goes on waiting.
 pub fn Ledger.add_classes(
   edit self,
   seats: [Seat],
@@ -180,23 +180,26 @@ pub fn Ledger.add_classes(
 ) {
   proved require @has_queue(seats, queue) and every seat in seats { @waiting(seat.position) == 1 }
   proved require every class in found { is_valid_class(queue, class) }
-  proved require every k in 0..seats.size { times_listed(found, k) == 1 }
+  proved require every k in 0..seats.size { times_listed(found, k) <= 1 }
   proved require representatives.size == found.size
     and every i, class in found { representatives[i].table() == queue[class.representative] }
-  claim @follows(old self)
-  claim every position: Int {
-    @waiting(position) == (old self).waiting(position) - times_seated(seats, position)
+  claim @follows(old self) and @leaves_others(old self, seats)
+  claim every k, seat in seats { @waiting(seat.position) == 1 - times_listed(found, k) }
+  claim if every k in 0..seats.size { times_listed(found, k) == 1 } {
+    every position: Int {
+      @waiting(position) == (old self).waiting(position) - times_seated(seats, position)
+    }
   }
 
   for i, representative in take representatives {
     invariant @follows(old self) and @leaves_others(old self, seats)
-    invariant every k, seat in seats { @waiting(seat.position) == times_listed(found[i..], k) }
+    invariant every k, seat in seats { @waiting(seat.position) == 1 - times_listed(found[..i], k) }
 
     @add_class(seats, queue, found[i], representative)
   }
 
   prove every position: Int {
-    @waiting(position) == (old self).waiting(position) - times_seated(seats, position)
+    times_seated(seats, position) == Int(any seat in seats { seat.position == position })
   } by {
     seated_once(seats, position)
   }

@@ -1,10 +1,12 @@
 // Sorts a batch's medium strangers into new classes, as classes.stet does large tables.
 part of census
 
-// Some new classes, which name their members by their places in a queue.
+// Some new classes, which name their members by their places in a queue. `crowded_out` has the
+// places of the tables that would have started a class, if their fingerprint had had room.
 data NewClasses {
   classes: List<Class> = [],
   representatives: List<Representative> = [],
+  crowded_out: List<Int> = [],
   comparisons: Int = 0,
 }
 
@@ -14,20 +16,28 @@ spec fn NewClasses.are_valid(self, queue: [Table]) -> Bool {
   }
 }
 
+spec fn NewClasses.times_met(self, wanted: Int) -> Int {
+  times_listed(@classes, wanted) + @crowded_out.count_of(wanted)
+}
+
 // Planning a class takes a while, so the buckets are shared among the cores.
-fn classify_medium(queue: [MediumStranger]) -> NewClasses {
+fn classify_medium(catalog: Catalog, queue: [MediumStranger]) -> NewClasses {
   claim result.are_valid(tables_of(queue))
-  claim every wanted in 0..queue.size { times_listed(result.classes, wanted) == 1 }
+  claim every wanted in 0..queue.size { result.times_met(wanted) == 1 }
 
   by_fingerprint = buckets.group(queue.map(stranger => stranger.fingerprint))
-  parts = cores.map(by_fingerprint, bucket => classify_bucket(queue, bucket))
+  parts = cores.map(by_fingerprint, bucket => {
+    classify_bucket(queue, bucket, catalog.medium_room(queue[bucket[0]].fingerprint))
+  })
+
   var found = NewClasses {}
   for done, part in take parts {
     invariant every wanted in 0..queue.size {
-      times_listed(found.classes, wanted) == buckets.times_grouped(by_fingerprint[..done], wanted)
+      found.times_met(wanted) == buckets.times_grouped(by_fingerprint[..done], wanted)
     }
 
     found.comparisons += part.comparisons
+    found.crowded_out.extend(part.crowded_out)
     found.classes.append(take part.classes)
     found.representatives.append(take part.representatives)
   }
@@ -35,14 +45,15 @@ fn classify_medium(queue: [MediumStranger]) -> NewClasses {
   found
 }
 
-fn classify_bucket(queue: [MediumStranger], bucket: [Int]) -> NewClasses {
+fn classify_bucket(queue: [MediumStranger], bucket: [Int], room: Int) -> NewClasses {
   require bucket.is_sorted()
   claim result.are_valid(tables_of(queue))
   claim every wanted in 0..queue.size {
-    times_listed(result.classes, wanted) == bucket.count(position => position == wanted)
+    result.times_met(wanted) == bucket.count(position => position == wanted)
   }
 
   var classes = List<Class>(), goals = List<MediumClass>(), comparisons = 0, study = Study.new()
+  var crowded_out = List<Int>(), room_left = room
   for done, position in bucket {
     invariant goals.size == classes.size
     invariant every i, class in classes {
@@ -52,13 +63,16 @@ fn classify_bucket(queue: [MediumStranger], bucket: [Int]) -> NewClasses {
 
     invariant every class in classes { done > 0 and class.representative <= bucket[done - 1] }
     invariant every wanted in 0..queue.size {
-      times_listed(classes, wanted) == bucket[..done].count(earlier => earlier == wanted)
+      times_listed(classes, wanted) + crowded_out.count_of(wanted)
+        == bucket[..done].count(earlier => earlier == wanted)
     }
 
     table = queue[position].table
     study.color(table)
     if first_match(goals, table, study, edit comparisons) is some((i, renaming)) {
       classes[i].members.push(Member { position, renaming })
+    } else if room_left <= 0 {
+      crowded_out.push(position)
     } else {
       itself = Member { position, renaming: tables.identity(table.order) }
       classes.push(Class {
@@ -67,13 +81,15 @@ fn classify_bucket(queue: [MediumStranger], bucket: [Int]) -> NewClasses {
         members: [itself],
       })
 
-      goals.push(MediumClass.new(table, study))
+      goal = MediumClass.new(table, study)
+      room_left -= goal.share
+      goals.push(goal)
     }
   }
 
   var representatives = List<Representative>()
   for goal in take goals { representatives.push(:medium(goal)) }
-  NewClasses { classes, representatives, comparisons }
+  NewClasses { classes, representatives, crowded_out, comparisons }
 }
 
 fn first_match(

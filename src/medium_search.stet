@@ -43,7 +43,14 @@ pub type MediumClass {
   by_color: Bytes64,
   levels: List<Level> = [],
   steps: List<Step> = [],
+
+  // How much of its fingerprint's room it takes. That's more if it's costly to compare with.
+  pub readonly share: Int = 1,
 }
+
+// A table is compared with every medium class that has its fingerprint, so once their shares add up
+// to this, no more are started.
+pub const room_per_fingerprint = 16
 
 pub MediumClass is Fingerprinted {
   fn fingerprint(self) -> u64 { @hash }
@@ -74,7 +81,10 @@ simd fn MediumClass.new_within(take table: Medium, study: Study, budget: Int) ->
   var class = MediumClass { representative: table, hash: study.fingerprint, by_color }
   if study.has_ties {
     starts = class.plan(study)
-    class.find_symmetries(study, starts, budget)
+
+    // A table that only looks like this one would take about as many choices to turn away.
+    spent = class.find_symmetries(study, starts, budget)
+    class.share += room_per_fingerprint * spent / usual_budget(class.representative)
   }
 
   class
@@ -297,8 +307,14 @@ fn add_generator(
 }
 
 // Searches the representative against itself, to cut each level's tries. The last level is done
-// first, since its symmetries also keep what the earlier ones have made.
-inline fn MediumClass.find_symmetries(edit self, study: Study, starts: [Bytes64], budget: Int) {
+// first, since its symmetries also keep what the earlier ones have made. Returns how much of
+// the budget it spent.
+inline fn MediumClass.find_symmetries(
+  edit self,
+  study: Study,
+  starts: [Bytes64],
+  budget: Int,
+) -> Int {
   table = @representative
 
   // Elements have the same label if the symmetries that have been found take one to the other.
@@ -326,6 +342,8 @@ inline fn MediumClass.find_symmetries(edit self, study: Study, starts: [Bytes64]
 
     @levels[depth].tries -= u8(orbit(labels, level.generator).count_ones() - 1)
   }
+
+  budget - budget_left
 }
 
 inline fn orbit(labels: Bytes64, x: u8) -> Elements { matches(labels, [labels[x]; 64]) }
