@@ -23,6 +23,9 @@ fn report_error(exit_code: u8, message: Str) -> u8 {
 }
 
 fn take_census(path: Path?) -> Census {
+  claim Census.of.calls.size <= 1
+  claim if succeeds { last Census.of returned made and identical(made, result) }
+
   var source = Source.open(path, Sizes {})
   Census.of(edit source)
 }
@@ -34,7 +37,7 @@ fn main() -> u8 {
     last take_census returned taken and identical(taken, written)
   }
 
-  claim if result == 0 { not take_census called or report.write returned _ }
+  claim if result == 0 { cli.read failed _ or report.write returned _ }
 
   options = cli.read<Options>("classify") catch e { return cli.report(e) }
   census = take_census(options.file?.path()) catch e {

@@ -88,6 +88,11 @@ pub fn Source.open(path: Path?, sizes: Sizes) -> Source {
 }
 
 fn open_origin(path: Path?, sizes: Sizes) -> Origin {
+  // The claims about a file are about its first `size` bytes, so those have to be all of it.
+  claim if succeeds and result is :file(source) {
+    last io.File.stat returned opened and source.size == opened.size
+  }
+
   found = if path is some(name) { some(io.open(name)) } else { io.open_stdin() }
   file = take found else return stream_of(io.stdin())
   stat = file.stat()
