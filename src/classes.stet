@@ -74,7 +74,8 @@ fn classify_bucket(all: [Table], colorings: [Coloring], bucket: [Int]) -> Classi
       times_listed(classes, wanted) == bucket[..done].count(earlier => earlier == wanted)
     }
 
-    sieve.sharpen(all, colorings, bucket, effort)
+    // Nearly every bucket has just one class, and so nothing for a sieve to tell apart.
+    if classes.size > 1 { sieve.sharpen(all, colorings, bucket, effort) }
     table = all[position]
     coloring = colorings[position]
     var is_placed = false
