@@ -6,6 +6,15 @@
   all 1 doesn't show where its numbers start.
 - Is a table the same as its mirror image, with rows and columns swapped? SPEC.md speaks only of
   relabeling, so here it isn't, unless a renaming happens to turn one into the other.
+- Should a carriage return by itself end a line, as on old Macs? Here only a newline does, and a
+  carriage return is a space. Such a file is usually refused, but a comment runs to the next newline,
+  so one that starts with a comment is read as having no tables. It could be read as lines, or refused.
+- How large is "small", and should a run ever give up? Here it never does, so a few tables that are
+  built to defeat coloring can take minutes or more (README.md has times). The alternative is a limit
+  on each comparison, and an error that names the two tables.
+- Does "nearly all direct comparisons" hold the tool to a number? Up to order 8, tables whose elements
+  all look alike have only about 8,000 fingerprints among them, so 50,000 different ones waste 3
+  comparisons each, in 0.06 s. Wider keys would cut that, but would slow every small table.
 
 ## Rules that must always hold
 1. The renaming that's printed for a table turns it exactly into its class's representative, and
@@ -26,6 +35,8 @@
 - A table can have at most 65,536 elements, since each is stored in 16 bits.
 - A "direct comparison" is one search of a table against a representative. Each member after the
   first needs one to get its renaming, so only those beyond that are wasted.
+- Sharing a fingerprint with many other structures doesn't get a table compared with them all, if
+  singling out a few elements tells them apart. That isn't so up to order 8, where it's cheap.
 - A fingerprint is the same in every run of one version, but may change between versions. So may the
   count of comparisons, and which of a symmetric table's renamings is printed. None of them depends
   on the processor, the number of cores, or whether the input is a file or a pipe.

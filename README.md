@@ -31,7 +31,7 @@ comment. [example.txt](example.txt) has three groups, and the third is the first
 rows, columns and entries that way, and you get the representative.
 
 The exit code is 1 for a mistake in a table, 2 for a wrong option or input that can't be read, and 3
-if the output couldn't be written.
+if the report couldn't be written. If its reader goes away, as after `| head`, the code is 141.
 
 ## How it works
 Each table is colored, its fingerprint picks a bucket in a flat hash table, and a backtracking search
@@ -41,10 +41,15 @@ compares it with the representatives there. Those steps are written for three si
 |-|-|-|-|-|
 | 1 to 8, in one vector | small.stet | small_coloring.stet | shelves.stet | small_search.stet |
 | 9 to 64, a vector for each row | medium.stet | medium_coloring.stet | shelves.stet | medium_search.stet |
-| Larger, in plain code | tables.stet | coloring.stet, marks.stet | buckets.stet, classes.stet | search.stet, orbits.stet |
+| Larger, in plain code | tables.stet | coloring.stet, marks.stet | buckets.stet, classes.stet | search.stet, orbits.stet, signatures.stet |
 
 The plain code works on any order, so the tests compare the other two with it, and it takes over a
 medium search that goes on too long.
+
+Some families, such as those made from regular graphs or Latin squares, have thousands of structures
+with one fingerprint. The vector code keeps at most 16 medium classes for a fingerprint, and leaves
+the rest of its tables to the plain code. That splits a costly bucket by signatures, which hash what
+happens as elements are singled out.
 
 | Other files in src/ | What they do |
 |-|-|
@@ -74,12 +79,20 @@ other. A pipe is slower than a file, since one core parses it.
 
 A table of up to 64 elements is dropped once it has a class, unless it's the representative. What's
 kept is 11 bytes, and above order 8 another for each element. Larger tables are all held in memory,
-and their tied colors take cubic time, so six very symmetric tables of order 1,024 take 37 s.
+and so are those that a crowded fingerprint leaves to the plain code. Tied colors take cubic time, so
+six very symmetric tables of order 1,024 can take 37 s.
 
-A table that defeats coloring can take exponential time. Four strongly regular graphs in one table of
-order 64 take about 0.1 s for each comparison. Thousands of Latin squares of up to order 7, each set in
-a nilpotent semigroup so that its rows, columns and entries are different elements, are too slow to
-wait for.
+Tables that defeat coloring are far slower than the rest:
+
+| Input, all with one fingerprint | Time |
+|-|-|
+| 2,000 nilpotent semigroups of order 22, each made from a graph with three edges at every point | 0.8 s |
+| 20,000 of those | 5 s |
+| 2,000 nilpotent semigroups of order 22, each made from a Latin square of order 7 | 15 s |
+| 2 semigroups of order 58, each made from three Latin squares of order 6 | 12 s, or over a minute |
+
+As the last shows, one comparison can take exponential time, if a table has several parts that each
+defeat coloring.
 
 ## What's proved, and what's tested
     stet prove --thorough
@@ -93,7 +106,8 @@ it's read.
 - **Reading.** The tables and their lines are exactly the text's, as
   [spec/format.stet](src/spec/format.stet) defines them, from a file in pieces or from a stream. A
   text with a mistake gives no classes, and a mistake that's reported is the first, with its line.
-  The claims are on `Census.of`.
+  The claims are on `Census.of`, and once `main` has read its options, it's proved to exit with 0
+  only after a report of that census.
 - **Renamings.** Each table's renaming is one-to-one, and turns it exactly into the representative of
   its own class. So different structures never share a class, whatever their fingerprints. The
   claims are on `Census`. A search only proposes a renaming, which is checked on every call, and it's
@@ -117,15 +131,19 @@ it's read.
 
 ### Only tested
 - **Above 8 elements,** that relabeled copies are never split between classes. Those searches skip
-  tries by symmetry, and aren't proved to find a renaming whenever there is one. The plain code's
-  classes are compared with known counts, and on small tables with those from trying every renaming.
-  The vector code is compared with the plain code, also where a medium search runs out of budget.
-  test/relabeling.py gives the built program copies of graphs, near-groups and others, up to order 66.
+  tries by symmetry, and aren't proved to find a renaming whenever there is one. Nor is it proved
+  that relabeling keeps a signature, or that the plain code is only left tables that match no medium
+  class. The plain code's classes are compared with known counts, and on small tables with those
+  from trying every renaming. The vector code is compared with the plain code, also where a medium
+  search runs out of budget. test/relabeling.py gives the built program copies of graphs,
+  near-groups and others, up to order 66.
 - **Above 64 elements,** that relabeling never changes a fingerprint. That code works on any order,
   so it's tried on every relabeling of every table up to order 3, and on generated tables.
 - That the fingerprint printed for a class of over 8 elements is its representative's.
-- The count of comparisons.
+- The count of comparisons. test/crowding.py checks that it stays small for families that have many
+  structures with one fingerprint.
 - That the whole report is the same from a file or a pipe, on one core or several, and on any
   processor. test/processors.py compares builds with and without vectors, and tries AVX-512 only on a
   machine that has it.
+- That input which can be read is never refused as unreadable.
 - Reading the options, opening the right input, the wording of a mistake, and the exit codes.
