@@ -103,6 +103,58 @@ test "a mistake or a missing file is reported, and no classes are printed" with 
   })
 }
 
+// Runs the tool on this text, from a file or a pipe.
+fn classify(text: Str, is_file: Bool) -> CommandResult {
+  scenarios.write_file("in", text)
+  if is_file { run_command("in") } else { run_command("", input: text) }
+}
+
+test "a line that goes on after a carriage return is refused" with scenarios {
+  (text, line) = each(
+    ("# two tables\r0 1\r1 0\r\r1 0\r0 1\r", 1),
+    ("0 1\n1 0\n\n# second\r1 0\r0 1\r\n", 4),
+    ("0 1\r1 0\r", 1),
+    ("0 1\r\n1\r0\r\n", 2),
+    ("0 1\n\r1 0\n", 2),
+  )
+  is_file = each(false, true)
+  problem = "this line goes on after a carriage return, but lines must end in newlines"
+  with_tool(() => {
+    expect classify(text, is_file)
+      == CommandResult { exit_code: 1, stderr: "classify: line {line}: {problem}\n" }
+  })
+}
+
+test "a mistake on a line before a carriage return comes first" with scenarios {
+  with_tool(() => {
+    expect run_command("", input: "0 1\n1 2\n\n# second\r0\n") == CommandResult {
+      exit_code: 1,
+      stderr: "classify: line 2: entry 2 isn't a number from 0 to 1\n",
+    }
+  })
+}
+
+test "a carriage return may have white space after it" with scenarios {
+  (text, second_line) = each(
+    ("# two tables\r\n0 1 # first row\r\n1 0\r\n\r\n1 0\r\n0 1\r", 5),
+    ("# two tables\r \t\r\n0 1\r\r\n1 0\r\r\n\r\r\n# second\r\r\n1 0\r \n0 1\r\r\n# end\r", 6),
+  )
+  is_file = each(false, true)
+  expected = """
+    2 tables in 1 class, after 1 direct comparison
+
+    class 1: 2 tables of order 2, fingerprint {fingerprint(cyclic_group(2))}
+        0 1
+        1 0
+      table 1 (line 2): 0->0 1->1
+      table 2 (line {second_line}): 0->1 1->0
+
+    """
+  with_tool(() => {
+    expect classify(text, is_file) == CommandResult { stdout: expected }
+  })
+}
+
 test "a reader that goes away ends the tool with 141" with scenarios {
   with_tool(() => {
     process = start_command("in")
