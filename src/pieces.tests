@@ -24,13 +24,16 @@ fn open_text(text: [u8], sizes: Sizes, is_stream: Bool) -> Source {
   Source { origin: stream_of(io.reader("in")), sizes }
 }
 
+fn any_sizes(edit rng: random.Rng, text: [u8]) -> Sizes {
+  piece = rng.between(1, text.size / 4 + 2)
+  read = rng.between(1 + text.size / 100, 2 + text.size)
+  Sizes { piece, read, most_pieces_in_batch: rng.between(1, 5) }
+}
+
 test "however it's cut, the input has the plain reader's tables or mistake" (seed: u32) {
   var rng = random.new(seed)
   text = samples.any_text(edit rng, 70)
-  piece = rng.between(1, text.size / 4 + 2)
-  read = rng.between(1 + text.size / 100, 2 + text.size)
-  sizes = Sizes { piece, read, most_pieces_in_batch: rng.between(1, 5) }
-  source = open_text(text, sizes, each(false, true))
+  source = open_text(text, any_sizes(edit rng, text), each(false, true))
   expected = plain_parse(text) catch mistake {
     _ = read_all(source) catch Mistake(found) {
       expect found == mistake
@@ -41,6 +44,38 @@ test "however it's cut, the input has the plain reader's tables or mistake" (see
   }
 
   expect read_all(source) == expected
+}
+
+// The rows that an editor shows, if it ends lines at carriage returns as well as at newlines.
+fn rows_shown(text: [u8]) -> List<List<Int?>> {
+  lines = (text.strip_prefix(words.byte_order_mark) else text).replace("\r", "\n")
+  lines.split('\n')
+    .map(line => line.cut('#').0.words().map(word => word.to_int()))
+    .filter(row => not row.is_empty())
+}
+
+test "every row that an editor shows is read, unless the input is refused" (seed: u32) {
+  var rng = random.new(seed), text = List<u8>()
+  for _ in 0..rng.between(1, 4) {
+    order = rng.between(1, 9)
+    table = samples.table_text(samples.random_table(edit rng, order))
+    paragraph = ["", "# a name\n"][rng.below(2)] + table + "\n"
+    ending = ["\n", "\r\n", "\r \r\n", "\r", "\r\t", " # a note\r"][rng.below(6)]
+    text.extend(paragraph.replace("\n", ending) + "\n")
+  }
+
+  found = read_all(
+    open_text(text, any_sizes(edit rng, text), each(false, true))
+  ) catch Mistake(mistake) {
+    expect text.split('\n').list()[mistake.line - 1].trim_end().has('\r')
+    return
+  }
+
+  rows = found.flat_map(((_, table)) => {
+    table.products.chunks(table.order).map(row => row.map(product => some(Int(product))))
+  })
+
+  expect rows == rows_shown(text)
 }
 
 test "a piece may start anywhere in a run of blank lines and comments" {
