@@ -6,9 +6,6 @@
   all 1 doesn't show where its numbers start.
 - Is a table the same as its mirror image, with rows and columns swapped? SPEC.md speaks only of
   relabeling, so here it isn't, unless a renaming happens to turn one into the other.
-- Should a carriage return by itself end a line, as on old Macs? Here only a newline does, and a
-  carriage return is a space. Such a file is usually refused, but a comment runs to the next newline,
-  so one that starts with a comment is read as having no tables. It could be read as lines, or refused.
 - How large is "small", and should a run ever give up? Here it never does, so a few tables that are
   built to defeat coloring can take minutes or more (README.md has times). The alternative is a limit
   on each comparison, and an error that names the two tables.
@@ -24,6 +21,9 @@
 4. Different structures stay in separate classes, even when they have the same fingerprint.
 5. Every table that I give is listed in exactly one class, and the sizes count those lists.
 6. A table with a mistake in it is refused, with its line, and is never guessed at or skipped.
+7. A carriage return never hides a table or a row from me: the input is read whole, or refused with
+   its line.
+8. Files with Windows line endings give the same report as files with plain newlines.
 
 ## Other rules
 - A class's representative is its first table in the input, and is listed as a member too. Classes
@@ -32,6 +32,8 @@
 - A table that's given twice counts twice.
 - A line that has only a comment doesn't end a table.
 - The first mistake ends the run, and no classes are printed. Empty input isn't a mistake.
+- A table with too few rows is reported at its first line, but only found to be short where it ends.
+  So a misplaced carriage return before that end is reported instead.
 - A table can have at most 65,536 elements, since each is stored in 16 bits.
 - A "direct comparison" is one search of a table against a representative. Each member after the
   first needs one to get its renaming, so only those beyond that are wasted.

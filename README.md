@@ -30,6 +30,11 @@ comment. [example.txt](example.txt) has three groups, and the third is the first
 `2->3` says that the member's element 2 is the representative's element 3. Rename all of a member's
 rows, columns and entries that way, and you get the representative.
 
+Only a newline ends a line. A carriage return is fine if nothing but white space (spaces, tabs, form
+feeds or more carriage returns) follows it before the next newline or the end of the input, so
+Windows line endings are read. Any other carriage return is a mistake, even in a comment, and it's
+the one that's reported if its line has others.
+
 The exit code is 1 for a mistake in a table, 2 for a wrong option or input that can't be read, and 3
 if the report couldn't be written. If its reader goes away, as after `| head`, the code is 141.
 
@@ -108,6 +113,8 @@ it's read.
   text with a mistake gives no classes, and a mistake that's reported is the first, with its line.
   The claims are on `Census.of`, and once `main` has read its options, it's proved to exit with 0
   only after a report of that census.
+- **Line endings.** A text is refused if anything but white space follows a carriage return in its
+  line, so one never hides a row. See [spec/line_endings.stet](src/spec/line_endings.stet).
 - **Renamings.** Each table's renaming is one-to-one, and turns it exactly into the representative of
   its own class. So different structures never share a class, whatever their fingerprints. The
   claims are on `Census`. A search only proposes a renaming, which is checked on every call, and it's
@@ -146,4 +153,5 @@ it's read.
   processor. test/processors.py compares builds with and without vectors, and tries AVX-512 only on a
   machine that has it.
 - That input which can be read is never refused as unreadable.
-- Reading the options, opening the right input, the wording of a mistake, and the exit codes.
+- Reading the options, opening the right input, which of a line's mistakes is named, its wording,
+  and the exit codes.

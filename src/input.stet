@@ -8,7 +8,7 @@ import ./spec/format { Entry, Reading, read_on }
 import ./medium { Medium, MediumOrder }
 import ./small { Small, SmallOrder }
 import ./tables { Element, Order, Table }
-import ./tokens { Lexer, comment_line, end_of_line, other_word }
+import ./tokens { Lexer, comment_line, end_of_line, other_word, stray_return_line }
 import ./vectors { Bytes64, bytes_by, load, look_up, matches }
 import ./spec/words { words_of }
 import ./buckets
@@ -88,6 +88,7 @@ inline fn Input.add_medium(edit self, line: Size, take table: Medium) {
 pub data Mistake { line: Int, problem: Problem }
 
 pub type Problem =
+  | stray_return
   | too_many_elements
   | wrong_row_size(order: Order, size: Int)
   | bad_entry(order: Order, column: Int)
@@ -96,6 +97,7 @@ pub type Problem =
 
 pub fn Mistake.message(self) -> Text {
   "line {@line}: " + match @problem {
+    :stray_return => "this line goes on after a carriage return, but lines must end in newlines"
     :too_many_elements => "a table can have at most {tables.max_order.with_commas()} elements"
     :wrong_row_size(order, size) =>
       "this row has {size.with_noun("entry", "entries")}, but the table's first row has {order}"
@@ -233,7 +235,7 @@ fn Parser.read_tokens(edit self, may_leave: Int) {
     }
 
     size = @lexer.tokens[at..@lexer.size].find_where(
-      token => token is tokens.end_of_line | tokens.comment_line
+      token => token is tokens.end_of_line | tokens.comment_line | tokens.stray_return_line
     ) else break
     proof {
       format.reads_numbers(start, known, at, at + size)
@@ -268,6 +270,10 @@ inline fn Parser.read_line(edit self, at: Int, size: Int, others_taken: Int) -> 
   claim if fails Mistake(mistake) { wanted.mistake_line == mistake.line }
 
   @line_number += 1
+  if @lexer.tokens[at + size] == stray_return_line {
+    fail Mistake { line: @line_number, problem: :stray_return }
+  }
+
   if size > 0 { return @add_row(at, size, others_taken) }
   if @lexer.tokens[at] == end_of_line { @end_table() }
   0
@@ -374,7 +380,7 @@ simd fn Input.add_whole_tables(
     first_tokens = load(all, at)
     order = masks.bitmask_x64(k => first_tokens[k] >= end_of_line).trailing_zeros()
     if order == 0 {
-      if all[at] == other_word { break }
+      if all[at] is tokens.other_word | tokens.stray_return_line { break }
       prove all[at] >= end_of_line
       proof format.reads_one_more(start, lexer.words, at)
       at += 1

@@ -31,6 +31,24 @@ test "each mistake is reported with its line" {
     == "line 4: expected a blank line, since the table above has its 2 rows"
 }
 
+const stray_return = "this line goes on after a carriage return, but lines must end in newlines"
+
+test "a carriage return is the mistake, whatever else is wrong with its line" {
+  line = each("1 0\r# a note", "\r#", "1 0\r\u{b}", "x\r0", "1\r0 0", "0\r".repeat(65_537))
+  before = each("0 1\n1 0\n", "0\n\n", "\n0 1\n", "\u{feff}\r\n#\n")
+  expect complaint(before + line + each("", "\n", "\r\n\n0\n")) == "line 3: {stray_return}"
+}
+
+test "a table that's short is only reported first if it ended before the carriage return" {
+  expect complaint("0 1\n\n#\r1 0\n") == "line 1: this table has 2 columns, but only 1 row"
+  expect complaint("0 1\n#\r1 0\n\n") == "line 2: {stray_return}"
+}
+
+test "carriage returns at the end of a row make no blank line" {
+  expect complaint("0\r\r\n0\n")
+    == "line 2: expected a blank line, since the table above has its 1 row"
+}
+
 test "an entry has only digits, and a large one doesn't wrap around" {
   entry = each("e", "-0", "+1", "1.0", "1,", "0x1", "é", "65536", "18446744073709551616")
   expect complaint("{entry} 0\n0 0") == "line 1: entry 1 isn't a number from 0 to 1"
@@ -74,7 +92,7 @@ test "any one byte of a table is read as the plain reader does" (position: u16, 
   table[Int(position) % table.size] = if byte < 128 {
     byte
   } else {
-    "\n\t 0189#\u{b}"[Int(byte) % 9]
+    "\n\r\t 0189#\u{b}"[Int(byte) % 10]
   }
 
   text = concat(["0\n\n", table, table_text(cyclic_group(8))])

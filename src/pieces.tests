@@ -59,9 +59,9 @@ test "every row that an editor shows is read, unless the input is refused" (seed
   for _ in 0..rng.between(1, 4) {
     order = rng.between(1, 9)
     table = samples.table_text(samples.random_table(edit rng, order))
-    paragraph = ["", "# a name\n"][rng.below(2)] + table + "\n"
+    paragraph = ["", "# a name\n"][rng.below(2)] + table
     ending = ["\n", "\r\n", "\r \r\n", "\r", "\r\t", " # a note\r"][rng.below(6)]
-    text.extend(paragraph.replace("\n", ending) + "\n")
+    text.extend(paragraph.replace("\n", ending) + "\n\n")
   }
 
   found = read_all(

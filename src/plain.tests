@@ -7,6 +7,7 @@ pub fn plain_parse(text: [u8]) -> List<(Int, Table)> {
   var found = List<(Int, Table)>(), products = List<Element>(), order: Order = 1, first_line = 0
   lines = (text.strip_prefix([0xef, 0xbb, 0xbf]) else text).split('\n').list() + [text[..0]]
   for i, line in lines {
+    if line.trim_end().has('\r') { fail Mistake { line: i + 1, problem: :stray_return } }
     (row, comment) = line.cut('#')
     words = row.words().list()
     if words.is_empty() {

@@ -161,7 +161,7 @@ pub fn any_text(edit rng: random.Rng, max_order: Order) -> List<u8> {
       0 => bytes.truncate(at)
       1 => bytes.remove(at)
       2 => bytes[at] = u8(rng.below(256))
-      else => bytes.insert(at, "\n 0189#"[rng.below(7)])
+      else => bytes.insert(at, "\n\r 0189#"[rng.below(8)])
     }
   }
 
@@ -170,6 +170,7 @@ pub fn any_text(edit rng: random.Rng, max_order: Order) -> List<u8> {
 
 const layout_changes: List<(Text, Text)> = [
   ("\n", "\r\n"),
+  ("\n", "\r \r\n"),
   ("\n", " \n"),
   ("\n", "\n  "),
   ("\n\n", "\n\n\n\n"),

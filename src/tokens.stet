@@ -7,7 +7,8 @@ import cpu/simd512
 import ./tables
 import ./vectors { Bytes64, bytes_by, load, look_up, matches }
 import ./spec/words {
-  byte_order_mark, comment_only, line_end, line_words, number_of, unfinished_line, words_of,
+  byte_order_mark, comment_only, line_end, line_words, number_of, stray_return, unfinished_line,
+  words_of,
 }
 
 // A token below 100 is that number.
@@ -18,6 +19,9 @@ pub const comment_line: u8 = 0x81
 
 // Any other word. Its value is the next of the lexer's `others`.
 pub const other_word: u8 = 0x82
+
+// The whole of a line that goes on after a carriage return.
+pub const stray_return_line: u8 = 0x83
 
 // Vectors may be loaded from this far past the last token.
 pub const margin = 128
@@ -128,6 +132,7 @@ fn Lexer.add_line(edit self, whole_line: [u8]) {
   }
 
   @is_at_start = false
+  if goes_on_after_return(whole_line) { return @push(stray_return) }
   (row, comment) = line.cut('#')
   start = @size
   for word in row.words() {
@@ -140,14 +145,22 @@ fn Lexer.add_line(edit self, whole_line: [u8]) {
   @push(if @size == start and comment is not none { comment_only } else { line_end })
 }
 
+inline fn goes_on_after_return(line: [u8]) -> Bool {
+  claim result == words.has_stray_return(line)
+
+  at = line.find('\r') else return false
+  line[at..].any(byte => not byte.is_space())
+}
+
 inline fn Lexer.push(edit self, word: Int) {
-  proved require word >= comment_only
+  proved require word >= stray_return
   claim @words == old @words + [word]
   claim @unfinished == old @unfinished and @is_at_start == old @is_at_start
 
   token = match word {
     words.line_end => end_of_line
     words.comment_only => comment_line
+    words.stray_return => stray_return_line
     0..=99 => u8(word)
     else => other_word
   }
@@ -185,9 +198,9 @@ const simple_bytes =
 
 const tens = bytes_by(k => u8.wrap(10 * k))
 
-// A simple line has only spaces and numbers of one or two digits. Puts the tokens of those at the
-// start of the text after tokens[..start], and leaves the last few. Returns how much of the text
-// that took, and where the tokens end.
+// A simple line has only spaces and numbers of one or two digits, and no number after a carriage
+// return. Puts the tokens of those at the start of the text after tokens[..start], and leaves the
+// last few. Returns how much of the text that took, and where the tokens end.
 simd fn scan_simple_lines(text: [u8], edit tokens: [u8], start: Size) -> (Int, Size) {
   proved require start <= tokens.size
   claim are_simple(text, 0, result.0) and words.has_whole_lines(text[..result.0])
@@ -195,13 +208,14 @@ simd fn scan_simple_lines(text: [u8], edit tokens: [u8], start: Size) -> (Int, S
     and tokens[..result.1] == (old tokens)[..start] + simple_tokens(text, 0, result.0)
 
   simd512.enable()
-  var at = 0, end: Int = start, ended_in_digit: u64 = 0
+  var at = 0, end: Int = start, ended_in_digit: u64 = 0, ended_after_return: u64 = 0
   while at + 65 <= text.size {
     invariant are_simple(text, 0, at) and ended_in_digit == Int(has_digit(text, at - 1))
+    invariant ended_after_return == Int(is_after_return(text, at))
     invariant 0 <= end <= tokens.size
       and tokens[..end] == (old tokens)[..start] + simple_tokens(text, 0, at)
 
-    block = scan_block(text, at, ended_in_digit)
+    block = scan_block(text, at, ended_in_digit, ended_after_return)
     if block.unusual != 0 {
       count = block.unusual.trailing_zeros()
       end = append(
@@ -219,6 +233,7 @@ simd fn scan_simple_lines(text: [u8], edit tokens: [u8], start: Size) -> (Int, S
 
     end = append(block.found, block.kept, edit tokens, end, text, at, 64)
     ended_in_digit = block.digits >> 63
+    ended_after_return = block.ends_after_return
     at += 64
   }
 
@@ -231,12 +246,14 @@ simd fn scan_simple_lines(text: [u8], edit tokens: [u8], start: Size) -> (Int, S
 }
 
 // `kept` has a bit for each lane in which a token starts, and `found` has those tokens.
-data Block { found: Bytes64, kept: u64, digits: u64, unusual: u64 }
+data Block { found: Bytes64, kept: u64, digits: u64, ends_after_return: u64, unusual: u64 }
 
-inline fn scan_block(text: [u8], at: Int, ended_in_digit: u64) -> Block {
+inline fn scan_block(text: [u8], at: Int, ended_in_digit: u64, ended_after_return: u64) -> Block {
   proved require 0 <= at <= text.size - 65 and ended_in_digit == Int(has_digit(text, at - 1))
+  proved require ended_after_return == Int(is_after_return(text, at))
   claim picks_tokens(text, at, result.found, result.kept, 64)
   claim result.digits >> 63 == Int(has_digit(text, at + 63))
+  claim result.ends_after_return == Int(is_after_return(text, at + 64))
   claim every k in 0..64 { result.unusual >> k & 1 == 1 or is_simple(text, at + k) }
 
   bytes = load(text, at)
@@ -247,6 +264,9 @@ inline fn scan_block(text: [u8], at: Int, ended_in_digit: u64) -> Block {
   before_digit = masks.bitmask_x64(k => next_values[k] < 10)
   after_digit = digits <<% 1 | ended_in_digit
   line_ends = matches(bytes, ['\n'; 64])
+  carriage_returns = matches(bytes, ['\r'; 64])
+  after_return = lanes_after(carriage_returns, line_ends, ended_after_return)
+  proof finds_returns(text, at, carriage_returns, line_ends, after_return, 63)
 
   // A number's token is made at its first digit.
   times_ten = look_up(tens, values)
@@ -260,8 +280,18 @@ inline fn scan_block(text: [u8], at: Int, ended_in_digit: u64) -> Block {
     found: bytes_by(k => if bytes[k] == '\n' { end_of_line } else { numbers[k] }),
     kept: digits & ~after_digit | line_ends,
     digits,
-    unusual: ~allowed_lanes(bytes) | after_digit & digits & before_digit,
+    ends_after_return: (carriage_returns | after_return & ~line_ends) >> 63,
+    unusual: ~allowed_lanes(bytes) | after_digit & digits & before_digit | digits & after_return,
   }
+}
+
+// Has a bit for each lane that follows one of `starts`, as far as the next of `stops`. Those are
+// the carries of a sum in which each start makes a carry, and only a stop doesn't pass one on.
+inline fn lanes_after(starts: u64, stops: u64, carry: u64) -> u64 {
+  proved require starts & stops == 0 and carry <= 1
+  claim result & 1 == carry and are_carries(result, starts, stops)
+
+  (~stops +% starts +% carry) ^ ~stops ^ starts
 }
 
 inline fn allowed_lanes(bytes: Bytes64) -> u64 {

@@ -23,3 +23,10 @@ test "vectors make the same tokens, whatever byte is in whichever lane" {
     expect tokens_of(text, text.size) == tokens_of(text, 1)
   }
 }
+
+test "a number is seen after a carriage return, from any lane and across any gap" {
+  (indent, gap) = (" ".repeat(each(0..66)), " ".repeat(each(0, 1, 62, 63, 64, 130)))
+  text = "\n{indent}\r{gap}1\n{indent}2\r{gap}\n3\n" + " ".repeat(65)
+  expect tokens_of(text, text.size).0
+    == [end_of_line, stray_return_line, 2, end_of_line, 3, end_of_line, end_of_line]
+}

@@ -1,11 +1,55 @@
 // Why the tokens that vectors make of simple lines are those lines' words.
 part of tokens
 
-// Whether this byte is a space, a newline or a digit, and isn't amid two other digits.
+// Whether this byte is a space, a newline, or a digit that's neither amid two other digits nor
+// after a carriage return.
 spec fn is_simple(text: [u8], at: Int) -> Bool {
   0 <= at < text.size
     and (text[at].is_space()
-      or (has_digit(text, at) and not (has_digit(text, at - 1) and has_digit(text, at + 1))))
+      or (has_digit(text, at)
+        and not (has_digit(text, at - 1) and has_digit(text, at + 1))
+        and not is_after_return(text, at)))
+}
+
+// Whether a carriage return comes earlier in this byte's line.
+spec fn is_after_return(text: [u8], at: Int) -> Bool {
+  opaque
+
+  decreases at
+
+  0 < at <= text.size
+    and (text[at - 1] == '\r' or (text[at - 1] != '\n' and is_after_return(text, at - 1)))
+}
+
+spec fn are_carries(carries: u64, starts: u64, stops: u64) -> Bool {
+  every k in 0..63 {
+    (carries >> (k + 1) & 1 == 1)
+      == (starts >> k & 1 == 1 or (stops >> k & 1 == 0 and carries >> k & 1 == 1))
+  }
+}
+
+proof fn finds_returns(
+  text: [u8],
+  at: Int,
+  carriage_returns: u64,
+  line_ends: u64,
+  found: u64,
+  last: Int,
+) {
+  require 0 <= at <= text.size - 64, 0 <= last < 64
+  require every k in 0..64 {
+    (carriage_returns >> k & 1 == 1) == (text[at + k] == '\r')
+      and (line_ends >> k & 1 == 1) == (text[at + k] == '\n')
+  }
+
+  require found & 1 == Int(is_after_return(text, at)),
+    are_carries(found, carriage_returns, line_ends)
+  decreases last
+  claim every k in 0..last + 1 { (found >> k & 1 == 1) == is_after_return(text, at + k) }
+
+  if last > 0 {
+    finds_returns(text, at, carriage_returns, line_ends, found, last - 1)
+  }
 }
 
 spec fn has_digit(text: [u8], at: Int) -> Bool { 0 <= at < text.size and '0' <= text[at] <= '9' }
@@ -101,7 +145,17 @@ proof fn simple_line_agrees(text: [u8], from: Int, to: Int) {
   require is_simple_row(text, from, to), not has_digit(text, from - 1)
   claim simple_words(simple_tokens(text, from, to + 1)) == line_words(text[from..to], false)
 
+  has_no_stray_return(text, from, to)
   simple_row_agrees(text, from, to)
+}
+
+proof fn has_no_stray_return(text: [u8], from: Int, to: Int) {
+  require are_simple(text, from, to), every at in from..to { text[at] != '\n' }
+  decreases to - from
+  claim not words.has_stray_return(text[from..to])
+  claim if text[from..to].has('\r') { is_after_return(text, to) }
+
+  if from < to { has_no_stray_return(text, from, to - 1) }
 }
 
 spec fn numbers_in(row: [u8]) -> [Int] { row.word_list().map(word => number_of(word)) }
@@ -143,6 +197,7 @@ pub spec fn is_token_of(word: Int, token: u8, others: [u32], others_before: Int)
   }
 
   if token == end_of_line { return word == line_end }
+  if token == stray_return_line { return word == stray_return }
   if token == comment_line { word == comment_only } else { token < 100 and word == token }
 }
 

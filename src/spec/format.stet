@@ -1,6 +1,6 @@
 // Which tables a text has, or else the line of its first mistake. input.stet is proved to agree.
 import ../tables { Element, Table, max_order }
-import ./words { comment_only, has_whole_lines, line_end, words_of }
+import ./words { comment_only, has_whole_lines, line_end, stray_return, words_of }
 
 // A table's products, a row at a time, and the line of its first row.
 pub spec data Entry { line: Int, products: List<Int> }
@@ -38,6 +38,7 @@ pub spec fn read_word(so_far: Reading, word: Int) -> Reading {
   if so_far.mistake_line is not none { return so_far }
   if word >= 0 { return Reading { ..so_far, row: so_far.row + [word] } }
   next = Reading { ..so_far, line_count: so_far.line_count + 1, row: [] }
+  if word == stray_return { return Reading { mistake_line: next.line_count } }
   if so_far.row.size > 0 { return add_row(next, so_far.row) }
   if word == comment_only { next } else { end_table(next) }
 }

@@ -2,9 +2,10 @@
 // agree.
 import ../tables { max_order }
 
-// A word is a number, or else one of these two, which end a line.
+// A word is a number, or else one of these three, which end a line.
 pub const line_end = -1
 pub const comment_only = -2
+pub const stray_return = -3
 
 pub const byte_order_mark: [u8] = [0xef, 0xbb, 0xbf]
 
@@ -21,10 +22,16 @@ pub spec fn words_of(text: [u8], is_at_start: Bool) -> [Int] {
 pub spec fn line_words(line: [u8], is_at_start: Bool) -> [Int] {
   opaque
 
+  if has_stray_return(line) { return [stray_return] }
   (row, comment) =
     (if is_at_start { line.strip_prefix(byte_order_mark) else line } else { line }).cut('#')
   numbers = row.word_list().map(word => number_of(word))
   numbers + [if numbers.size == 0 and comment is not none { comment_only } else { line_end }]
+}
+
+// Only white space may follow a carriage return in its line, even in a comment.
+pub spec fn has_stray_return(line: [u8]) -> Bool {
+  any at, byte in line { not byte.is_space() and line[..at].has('\r') }
 }
 
 // A word that no table could have gets the value max_order.
