@@ -114,7 +114,8 @@ it's read.
   The claims are on `Census.of`, and once `main` has read its options, it's proved to exit with 0
   only after a report of that census.
 - **Line endings.** A text is refused if anything but white space follows a carriage return in its
-  line, so one never hides a row. See [spec/line_endings.stet](src/spec/line_endings.stet).
+  line, so one never hides a row. Windows line endings give the same tables on the same lines, or a
+  mistake on the same line. See [spec/line_endings.stet](src/spec/line_endings.stet).
 - **Renamings.** Each table's renaming is one-to-one, and turns it exactly into the representative of
   its own class. So different structures never share a class, whatever their fingerprints. The
   claims are on `Census`. A search only proposes a renaming, which is checked on every call, and it's
@@ -152,6 +153,8 @@ it's read.
 - That the whole report is the same from a file or a pipe, on one core or several, and on any
   processor. test/processors.py compares builds with and without vectors, and tries AVX-512 only on a
   machine that has it.
+- That the whole report is the same with Windows line endings. test/line_endings.py tries that on a
+  large input.
 - That input which can be read is never refused as unreadable.
 - Reading the options, opening the right input, which of a line's mistakes is named, its wording,
   and the exit codes.

@@ -40,3 +40,78 @@ proof fn stray_return_is_mistake(all: [Int]) {
 
   if all.size > 0 { stray_return_is_mistake(all[..all.size - 1]) }
 }
+
+spec fn with_windows_endings(text: [u8]) -> [u8] {
+  text.flat_map(byte => if byte == '\n' { ['\r', '\n'] } else { [byte] })
+}
+
+// Windows line endings change neither the tables, nor their lines, nor the line of a mistake.
+pub proof fn windows_endings_read_the_same(text: [u8]) {
+  claim read_text(with_windows_endings(text), true) == read_text(text, true)
+
+  has_same_words(text, true)
+}
+
+proof fn has_same_words(text: [u8], is_at_start: Bool) {
+  decreases text.size
+  claim words_of(with_newline(with_windows_endings(text)), is_at_start)
+    == words_of(with_newline(text), is_at_start)
+
+  end = text.find('\n') else {
+    keeps_line(text)
+    return
+  }
+
+  (line, rest) = (text[..end], text[end + 1..])
+  keeps_line(line)
+  prove text == line + "\n" + rest
+  prove with_windows_endings(text) == line + "\r" + "\n" + with_windows_endings(rest)
+  starts_with_line(line, rest, is_at_start)
+  starts_with_line(line + "\r", with_windows_endings(rest), is_at_start)
+  last_return_is_dropped(line, is_at_start)
+  has_same_words(rest, false)
+}
+
+proof fn keeps_line(line: [u8]) {
+  require not line.has('\n')
+  decreases line.size
+  claim with_windows_endings(line) == line
+
+  if line.size > 0 { keeps_line(line[..line.size - 1]) }
+}
+
+proof fn starts_with_line(line: [u8], rest: [u8], is_at_start: Bool) {
+  require not line.has('\n')
+  claim words_of(with_newline(line + "\n" + rest), is_at_start)
+    == line_words(line, is_at_start) + words_of(with_newline(rest), false)
+
+  prove with_newline(line + "\n" + rest) == line + "\n" + with_newline(rest)
+
+  words.starts_with_line(line, with_newline(rest), is_at_start)
+}
+
+proof fn last_return_is_dropped(line: [u8], is_at_start: Bool) {
+  claim line_words(line + "\r", is_at_start) == line_words(line, is_at_start)
+
+  prove words.has_stray_return(line + "\r") == words.has_stray_return(line)
+
+  row = if is_at_start { line.strip_prefix(words.byte_order_mark) else line } else { line }
+  prove if is_at_start {
+    ((line + "\r").strip_prefix(words.byte_order_mark) else (line + "\r")) == row + "\r"
+  }
+
+  last_return_is_no_word(row)
+}
+
+proof fn last_return_is_no_word(row: [u8]) {
+  decreases row.size
+  claim (row + "\r").word_list() == row.word_list()
+
+  start = row.word_start(0)
+  if start < row.size {
+    end = row.word_end(start + 1)
+    prove (row + "\r").word_start(0) == start and (row + "\r").word_end(start + 1) == end
+    prove (row + "\r")[end..] == row[end..] + "\r"
+    last_return_is_no_word(row[end..])
+  }
+}
