@@ -1,17 +1,7 @@
 # Notes
 
 ## Open questions
-- SPEC.md gives no input format. Elements are the numbers from 0, and there are no headings. Should
-  letters, or numbers from 1, be read too? They'd need a heading, since a table whose entries are
-  all 1 doesn't show where its numbers start.
-- Is a table the same as its mirror image, with rows and columns swapped? SPEC.md speaks only of
-  relabeling, so here it isn't, unless a renaming happens to turn one into the other.
-- How large is "small", and should a run ever give up? Here it never does, so a few tables that are
-  built to defeat coloring can take minutes or more (README.md has times). The alternative is a limit
-  on each comparison, and an error that names the two tables.
-- Does "nearly all direct comparisons" hold the tool to a number? Up to order 8, tables whose elements
-  all look alike have only about 8,000 fingerprints among them, so 50,000 different ones waste 3
-  comparisons each, in 0.06 s. Wider keys would cut that, but would slow every small table.
+None.
 
 ## Rules that must always hold
 1. The renaming that's printed for a table turns it exactly into its class's representative, and
@@ -28,6 +18,10 @@
 ## Other rules
 - A class's representative is its first table in the input, and is listed as a member too. Classes
   and members are in the input's order, on any number of cores.
+- Elements are the numbers from 0. Letters, and numbers from 1, are refused for now. A later ticket
+  will read them, but only under a heading.
+- A mirror image, with rows and columns swapped, isn't a relabeling. It shares a class only if some
+  renaming turns one table into the other.
 - Tables of different orders may be mixed, and none has to be associative or obey any other law.
 - A table that's given twice counts twice.
 - A line that has only a comment doesn't end a table.
@@ -39,6 +33,10 @@
   first needs one to get its renaming, so only those beyond that are wasted.
 - Sharing a fingerprint with many other structures doesn't get a table compared with them all, if
   singling out a few elements tells them apart. That isn't so up to order 8, where it's cheap.
+- "Nearly all direct comparisons" sets no number. Today's waste up to order 8 is fine: about 3
+  comparisons a table, for 50,000 different tables whose elements all look alike.
+- A run never gives up on a comparison, since a slow, right answer is better than none. README.md has
+  to say which tables are slow.
 - A fingerprint is the same in every run of one version, but may change between versions. So may the
   count of comparisons, and which of a symmetric table's renamings is printed. None of them depends
   on the processor, the number of cores, or whether the input is a file or a pipe.
