@@ -211,6 +211,8 @@ simd fn scan_simple_lines(text: [u8], edit tokens: [u8], start: Size) -> (Int, S
   var at = 0, end: Int = start, ended_in_digit: u64 = 0, ended_after_return: u64 = 0
   while at + 65 <= text.size {
     invariant are_simple(text, 0, at) and ended_in_digit == Int(has_digit(text, at - 1))
+
+    // A number may be any count of blocks after its line's carriage return.
     invariant ended_after_return == Int(is_after_return(text, at))
     invariant 0 <= end <= tokens.size
       and tokens[..end] == (old tokens)[..start] + simple_tokens(text, 0, at)

@@ -28,9 +28,6 @@ proof fn finds_stray_return(text: [u8], at: Int, hidden: Int, is_at_start: Bool)
   end = text.find('\n') else never
   if end < at {
     finds_stray_return(text[end + 1..], at - end - 1, hidden - end - 1, false)
-  } else {
-    prove hidden < end and text[..end][..hidden][at] == '\r'
-    prove line_words(text[..end], is_at_start) == [stray_return]
   }
 }
 
@@ -64,7 +61,6 @@ proof fn has_same_words(text: [u8], is_at_start: Bool) {
 
   (line, rest) = (text[..end], text[end + 1..])
   keeps_line(line)
-  prove text == line + "\n" + rest
   prove with_windows_endings(text) == line + "\r" + "\n" + with_windows_endings(rest)
   starts_with_line(line, rest, is_at_start)
   starts_with_line(line + "\r", with_windows_endings(rest), is_at_start)
@@ -84,8 +80,6 @@ proof fn starts_with_line(line: [u8], rest: [u8], is_at_start: Bool) {
   require not line.has('\n')
   claim words_of(with_newline(line + "\n" + rest), is_at_start)
     == line_words(line, is_at_start) + words_of(with_newline(rest), false)
-
-  prove with_newline(line + "\n" + rest) == line + "\n" + with_newline(rest)
 
   words.starts_with_line(line, with_newline(rest), is_at_start)
 }
@@ -110,8 +104,6 @@ proof fn last_return_is_no_word(row: [u8]) {
   start = row.word_start(0)
   if start < row.size {
     end = row.word_end(start + 1)
-    prove (row + "\r").word_start(0) == start and (row + "\r").word_end(start + 1) == end
-    prove (row + "\r")[end..] == row[end..] + "\r"
     last_return_is_no_word(row[end..])
   }
 }
