@@ -10,7 +10,7 @@ import ./small { Small, SmallOrder }
 import ./tables { Element, Order, Table }
 import ./tokens { Lexer, comment_line, end_of_line, other_word, stray_return_line }
 import ./vectors { Bytes64, bytes_by, load, look_up, matches }
-import ./spec/words { words_of }
+import ./spec/words { Word, values, words_of }
 import ./buckets
 
 // lines[i] is the line that has the first row of tables[i]. The tables are sorted into tiers by
@@ -216,7 +216,7 @@ fn Parser.read_tokens(edit self, may_leave: Int) {
   claim @has_same_text(old self)
   claim if succeeds { read_on(@reading(), @lexer.words) == wanted }
   claim if succeeds and may_leave == 0 {
-    every word in @lexer.words { word >= 0 }
+    every word in @lexer.words { word is :number(_) }
   }
 
   claim if fails Mistake(mistake) { wanted.mistake_line == mistake.line }
@@ -256,12 +256,13 @@ fn Parser.read_tokens(edit self, may_leave: Int) {
 // Reads the line at `at`, which has `size` numbers. Returns how many of the lexer's others it took.
 inline fn Parser.read_line(edit self, at: Int, size: Int, others_taken: Int) -> Int {
   spec wanted = format.read_word(
-    Reading { ..(old self).reading(), row: (old @lexer.words)[at..at + size] },
+    Reading { ..(old self).reading(), row: values((old @lexer.words)[at..at + size]) },
     (old @lexer.words)[at + size],
   )
   proved require 0 <= at <= at + size < @lexer.size
     and others_taken == @lexer.tokens[..at].count_of(other_word)
-  proved require @lexer.words[at + size] < 0 and every k in at..at + size { @lexer.words[k] >= 0 }
+  proved require @lexer.words[at + size] is not :number(_)
+    and every k in at..at + size { @lexer.words[k] is :number(_) }
   claim @has_same_words(old self)
   claim if succeeds {
     @reading() == wanted and result == @lexer.tokens[at..at + size].count_of(other_word)
@@ -280,10 +281,10 @@ inline fn Parser.read_line(edit self, at: Int, size: Int, others_taken: Int) -> 
 }
 
 fn Parser.add_row(edit self, at: Int, size: Int, others_taken: Int) -> Int {
-  spec wanted = format.add_row((old self).reading(), (old @lexer.words)[at..at + size])
+  spec wanted = format.add_row((old self).reading(), values((old @lexer.words)[at..at + size]))
   proved require 0 <= at < at + size < @lexer.size
     and others_taken == @lexer.tokens[..at].count_of(other_word)
-  proved require every k in at..at + size { @lexer.words[k] >= 0 }
+  proved require every k in at..at + size { @lexer.words[k] is :number(_) }
   claim @has_same_words(old self)
   claim if succeeds {
     @reading() == wanted and result == @lexer.tokens[at..at + size].count_of(other_word)
@@ -297,7 +298,7 @@ fn Parser.add_row(edit self, at: Int, size: Int, others_taken: Int) -> Int {
   }
 
   edit draft = @draft else panic("a row always has a draft")
-  known: ProofOnly<List<Int>> = proof_only(@lexer.words[at..at + size])
+  known: ProofOnly<List<Int>> = proof_only(values(@lexer.words[at..at + size]))
   draft.add_row(@lexer.tokens[at..at + size], @lexer.others[others_taken..], known) catch problem {
     fail Mistake { line: @line_number, problem }
   }
@@ -320,14 +321,14 @@ fn Parser.end_table(edit self) {
   @input.add(draft.first_line, Table { order, products: draft.products })
 }
 
-// Returns how many of the others it took. `known` has the row's words.
+// Returns how many of the others it took. `known` has the row's numbers.
 fn Draft.add_row(edit self, row: [u8], others: [u32], known: ProofOnly<List<Int>>) -> Int {
-  proved require has_numbers(known, row, others) and every word in known { word >= 0 }
+  proved require has_numbers(known, row, others)
   claim @order == old @order and @first_line == old @first_line
   claim fails
     == (old @products.size == @order * @order
       or known.size != @order
-      or any word in known { word >= @order })
+      or any number in known { number >= @order })
   claim if succeeds {
     format.numbers(@products) == format.numbers(old @products) + known
       and result == row.count_of(other_word)

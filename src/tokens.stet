@@ -7,8 +7,7 @@ import cpu/simd512
 import ./tables
 import ./vectors { Bytes64, bytes_by, load, look_up, matches }
 import ./spec/words {
-  byte_order_mark, comment_only, line_end, line_words, number_of, stray_return, unfinished_line,
-  words_of,
+  Word, byte_order_mark, line_words, number_of, numbers_in, unfinished_line, words_of,
 }
 
 // A token below 100 is that number.
@@ -39,7 +38,7 @@ pub type Lexer {
   pub readonly is_at_start: Bool,
 
   // What the tokens stand for.
-  pub readonly words: ProofOnly<List<Int>> = proof_only([]),
+  pub readonly words: ProofOnly<List<Word>> = proof_only([]),
 }
   claim @size <= @tokens.size and are_tokens_of(@words, @tokens[..@size], @others)
   claim not @unfinished.has('\n')
@@ -132,17 +131,17 @@ fn Lexer.add_line(edit self, whole_line: [u8]) {
   }
 
   @is_at_start = false
-  if goes_on_after_return(whole_line) { return @push(stray_return) }
+  if goes_on_after_return(whole_line) { return @push_end(stray_return_line) }
   (row, comment) = line.cut('#')
   start = @size
   for word in row.words() {
-    invariant @words + _rest.remaining().map(later => number_of(later))
+    invariant @words + _rest.remaining().map(later => Word.number(number_of(later)))
       == old @words + numbers_in(row)
 
-    @push(min(word.parse_digits(10) else tables.max_order, tables.max_order))
+    @push_number(min(word.parse_digits(10) else tables.max_order, tables.max_order))
   }
 
-  @push(if @size == start and comment is not none { comment_only } else { line_end })
+  @push_end(if @size == start and comment is not none { comment_line } else { end_of_line })
 }
 
 inline fn goes_on_after_return(line: [u8]) -> Bool {
@@ -152,23 +151,25 @@ inline fn goes_on_after_return(line: [u8]) -> Bool {
   line[at..].any(byte => not byte.is_space())
 }
 
-inline fn Lexer.push(edit self, word: Int) {
-  proved require word >= stray_return
-  claim @words == old @words + [word]
+inline fn Lexer.push_number(edit self, number: Size) {
+  claim @words == old @words + [Word.number(number)]
   claim @unfinished == old @unfinished and @is_at_start == old @is_at_start
 
-  token = match word {
-    words.line_end => end_of_line
-    words.comment_only => comment_line
-    words.stray_return => stray_return_line
-    0..=99 => u8(word)
-    else => other_word
-  }
-
-  if token == other_word { @others.push(u32(word)) }
+  token = if number < 100 { u8(number) } else { other_word }
+  if token == other_word { @others.push(u32(number)) }
   @tokens[@size] = token
   @size += 1
-  @words = proof_only(@words + [word])
+  @words = proof_only(@words + [Word.number(number)])
+}
+
+inline fn Lexer.push_end(edit self, token: u8) {
+  proved require ending(token) is not none
+  claim ending(token) is some(word) and @words == old @words + [word]
+  claim @unfinished == old @unfinished and @is_at_start == old @is_at_start
+
+  @tokens[@size] = token
+  @size += 1
+  @words = proof_only(@words + [ending(token) else never])
 }
 
 // Reads the simple lines that the text starts with, and returns how much of it they take.

@@ -16,10 +16,10 @@ spec fn has_row(all: [u8], table: Table, x: Int) -> Bool {
 }
 
 // Whether each token that isn't other_word is this word.
-spec fn are_words(all: [u8], known: [Int]) -> Bool {
+spec fn are_words(all: [u8], known: [Word]) -> Bool {
   known.size <= all.size and every at, word in known {
     if all[at] == other_word {
-      word >= 0
+      word is :number(_)
     } else {
       tokens.is_token_of(word, all[at], List<u32>(), 0)
     }
@@ -42,7 +42,7 @@ spec fn between_tables(entries: [Entry], line_count: Int) -> Reading {
 proof fn reads_whole_table(
   start: Reading,
   all: [u8],
-  known: [Int],
+  known: [Word],
   at: Int,
   table: Table,
   entries: [Entry],
@@ -73,7 +73,7 @@ spec fn after_rows(entries: [Entry], line: Int, table: Table, count: Int) -> Rea
 proof fn reads_rows(
   start: Reading,
   all: [u8],
-  known: [Int],
+  known: [Word],
   at: Int,
   table: Table,
   entries: [Entry],
@@ -101,7 +101,7 @@ proof fn reads_rows(
   }
 }
 
-proof fn row_has_words(all: [u8], known: [Int], at: Int, table: Table, x: Int) {
+proof fn row_has_words(all: [u8], known: [Word], at: Int, table: Table, x: Int) {
   spec n = table.order
   spec from = at + x * (n + 1)
 
@@ -113,10 +113,10 @@ proof fn row_has_words(all: [u8], known: [Int], at: Int, table: Table, x: Int) {
 
   claim 0 <= from
     and from + n < known.size
-    and known[from + n] == words.line_end
+    and known[from + n] == Word.line_end
     and has_no_others(all, from, from + n + 1)
-  claim known[from..from + n] == format.numbers(table.products)[x * n..x * n + n]
-  claim every k in from..from + n { known[k] >= 0 }
+  claim values(known[from..from + n]) == format.numbers(table.products)[x * n..x * n + n]
+  claim every k in from..from + n { known[k] is :number(_) }
 }
 
 proof fn adds_row(entries: [Entry], line: Int, table: Table, x: Int) {
@@ -154,11 +154,11 @@ spec fn Parser.has_same_words(self, before: Parser) -> Bool {
 
 spec fn has_numbers(known: [Int], row: [u8], others: [u32]) -> Bool {
   known.size == row.size and every k, token in row {
-    tokens.is_token_of(known[k], token, others, row[..k].count_of(other_word))
+    tokens.is_token_of(Word.number(known[k]), token, others, row[..k].count_of(other_word))
   }
 }
 
-proof fn mistake_is_first(start: Reading, known: [Int], end: Int) {
+proof fn mistake_is_first(start: Reading, known: [Word], end: Int) {
   require 0 <= end <= known.size
   claim if read_on(start, known[..end]).mistake_line is not none {
     read_on(start, known) == read_on(start, known[..end])

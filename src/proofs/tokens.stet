@@ -118,8 +118,8 @@ spec fn are_simple(text: [u8], from: Int, to: Int) -> Bool {
   0 <= from <= to <= text.size and every at in from..to { is_simple(text, at) }
 }
 
-spec fn simple_words(tokens: [u8]) -> [Int] {
-  tokens.map(token => if token == end_of_line { line_end } else { Int(token) })
+spec fn simple_words(tokens: [u8]) -> [Word] {
+  tokens.map(token => if token == end_of_line { Word.line_end } else { Word.number(token) })
 }
 
 proof fn simple_lines_agree(text: [u8], from: Int, to: Int) {
@@ -158,8 +158,6 @@ proof fn has_no_stray_return(text: [u8], from: Int, to: Int) {
   if from < to { has_no_stray_return(text, from, to - 1) }
 }
 
-spec fn numbers_in(row: [u8]) -> [Int] { row.word_list().map(word => number_of(word)) }
-
 proof fn simple_row_agrees(text: [u8], from: Int, to: Int) {
   require is_simple_row(text, from, to), not (has_digit(text, from - 1) and has_digit(text, from))
   decreases to - from
@@ -185,23 +183,29 @@ proof fn reads_number(text: [u8], from: Int, next: Int, to: Int) {
   require next == from + 1 + Int(has_digit(text, from + 1))
   claim next <= to and not has_digit(text, next)
   claim simple_tokens(text, from, next) == [token_at(text, from)] and token_at(text, from) < 100
-  claim numbers_in(text[from..to]) == [Int(token_at(text, from))] + numbers_in(text[next..to])
+  claim numbers_in(text[from..to])
+    == [Word.number(token_at(text, from))] + numbers_in(text[next..to])
 
   prove next == to or is_simple(text, next)
 }
 
-// Whether the token is the word, given how many of the others come before it.
-pub spec fn is_token_of(word: Int, token: u8, others: [u32], others_before: Int) -> Bool {
-  if token == other_word {
-    return others.get(others_before) is some(other) and word == other
-  }
-
-  if token == end_of_line { return word == line_end }
-  if token == stray_return_line { return word == stray_return }
-  if token == comment_line { word == comment_only } else { token < 100 and word == token }
+// The word that a token stands for, if it's one of those that just end a line.
+spec fn ending(token: u8) -> Word? {
+  if token == end_of_line { return Word.line_end }
+  if token == comment_line { return Word.comment_only }
+  if token == stray_return_line { Word.stray_return } else { none }
 }
 
-pub spec fn are_tokens_of(all: [Int], tokens: [u8], others: [u32]) -> Bool {
+// Whether the token is the word, given how many of the others come before it.
+pub spec fn is_token_of(word: Word, token: u8, others: [u32], others_before: Int) -> Bool {
+  if token == other_word {
+    return others.get(others_before) is some(other) and word == Word.number(other)
+  }
+
+  if token < 100 { word == Word.number(token) } else { ending(token) == word }
+}
+
+pub spec fn are_tokens_of(all: [Word], tokens: [u8], others: [u32]) -> Bool {
   opaque
 
   claim if result { all.size == tokens.size }
@@ -214,10 +218,10 @@ pub spec fn are_tokens_of(all: [Int], tokens: [u8], others: [u32]) -> Bool {
 }
 
 proof fn tokens_join(
-  first: [Int],
+  first: [Word],
   first_tokens: [u8],
   first_others: [u32],
-  last: [Int],
+  last: [Word],
   last_tokens: [u8],
   last_others: [u32],
 ) {
@@ -226,7 +230,7 @@ proof fn tokens_join(
   claim are_tokens_of(first + last, first_tokens + last_tokens, first_others + last_others)
 }
 
-pub proof fn tokens_after(all: [Int], tokens: [u8], others: [u32], cut: Int) {
+pub proof fn tokens_after(all: [Word], tokens: [u8], others: [u32], cut: Int) {
   spec taken = tokens[..cut].count_of(other_word)
 
   require are_tokens_of(all, tokens, others), 0 <= cut <= tokens.size

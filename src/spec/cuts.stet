@@ -1,7 +1,7 @@
 // Where a file is cut into pieces, and why reading those one by one is the same as reading it
 // whole.
 import ./format { Entry, Reading, end_table, read_on, read_text, read_word }
-import ./words { line_end, line_words, words_of }
+import ./words { Word, line_words, words_of }
 
 // A break is a newline that's followed by a blank line. This is the end of that line for the first
 // break from this position on, or else the end of the text.
@@ -76,7 +76,7 @@ proof fn cuts_between_tables(text: [u8], from: Int) {
 
 proof fn words_end_with_line(text: [u8], is_at_start: Bool) {
   decreases text.size
-  claim (words_of(text, is_at_start).last() else line_end) < 0
+  claim words_of(text, is_at_start).last() is not some(:number(_))
 
   if text.find('\n') is some(end) { words_end_with_line(text[end + 1..], false) }
 }
@@ -97,10 +97,10 @@ spec fn is_tidy(reading: Reading) -> Bool {
   reading.order >= 0 and (reading.order > 0 or reading.draft == Entry { line: 0, products: [] })
 }
 
-proof fn stays_tidy(all: [Int]) {
+proof fn stays_tidy(all: [Word]) {
   decreases all.size
   claim is_tidy(read_on(Reading {}, all))
-  claim (all.last() else line_end) >= 0 or read_on(Reading {}, all).row == []
+  claim all.last() is some(:number(_)) or read_on(Reading {}, all).row == []
 
   if all.size > 0 { stays_tidy(all[..all.size - 1]) }
 }
@@ -114,10 +114,10 @@ proof fn blank_line_ends_table(text: [u8], at: Int, end: Int) {
   words.starts_with_line(blank, text[..0], false)
   words.has_no_line(text[..0], false)
   prove not blank.has('#') and blank.word_start(0) == blank.size
-  prove line_words(blank, false) == [line_end] by { unfold blank.word_list() }
+  prove line_words(blank, false) == [Word.line_end] by { unfold blank.word_list() }
 
   all = words_of(before, true)
-  prove words_of(text[..end], true) == all + [line_end]
+  prove words_of(text[..end], true) == all + [Word.line_end]
   words_end_with_line(before, true)
   stays_tidy(all)
 }
@@ -147,13 +147,13 @@ proof fn end_follows(entries: [Entry], line_count: Int, piece: Reading) {
     == following(entries, line_count, end_table(piece))
 }
 
-proof fn word_follows(entries: [Entry], line_count: Int, piece: Reading, word: Int) {
+proof fn word_follows(entries: [Entry], line_count: Int, piece: Reading, word: Word) {
   require is_tidy(piece)
   claim read_word(following(entries, line_count, piece), word)
     == following(entries, line_count, read_word(piece, word))
 }
 
-proof fn words_follow(entries: [Entry], line_count: Int, all: [Int]) {
+proof fn words_follow(entries: [Entry], line_count: Int, all: [Word]) {
   decreases all.size
   claim read_on(Reading { entries, line_count }, all)
     == following(entries, line_count, read_on(Reading {}, all))

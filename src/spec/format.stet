@@ -1,6 +1,6 @@
 // Which tables a text has, or else the line of its first mistake. input.stet is proved to agree.
 import ../tables { Element, Table, max_order }
-import ./words { comment_only, has_whole_lines, line_end, stray_return, words_of }
+import ./words { Word, has_whole_lines, values, words_of }
 
 // A table's products, a row at a time, and the line of its first row.
 pub spec data Entry { line: Int, products: List<Int> }
@@ -25,7 +25,7 @@ pub spec fn with_newline(text: [u8]) -> [u8] {
   if has_whole_lines(text) { text } else { text + "\n" }
 }
 
-pub spec fn read_on(start: Reading, all: [Int]) -> Reading {
+pub spec fn read_on(start: Reading, all: [Word]) -> Reading {
   opaque
 
   decreases all.size
@@ -34,13 +34,13 @@ pub spec fn read_on(start: Reading, all: [Int]) -> Reading {
   read_word(read_on(start, all[..all.size - 1]), last)
 }
 
-pub spec fn read_word(so_far: Reading, word: Int) -> Reading {
+pub spec fn read_word(so_far: Reading, word: Word) -> Reading {
   if so_far.mistake_line is not none { return so_far }
-  if word >= 0 { return Reading { ..so_far, row: so_far.row + [word] } }
+  if word is :number(value) { return Reading { ..so_far, row: so_far.row + [value] } }
   next = Reading { ..so_far, line_count: so_far.line_count + 1, row: [] }
-  if word == stray_return { return Reading { mistake_line: next.line_count } }
+  if word is :stray_return { return Reading { mistake_line: next.line_count } }
   if so_far.row.size > 0 { return add_row(next, so_far.row) }
-  if word == comment_only { next } else { end_table(next) }
+  if word is :comment_only { next } else { end_table(next) }
 }
 
 // A table's first row sets its order.
@@ -86,19 +86,19 @@ pub spec fn entries_of(all: [Table], lines: [Int]) -> [Entry] {
     .map(i => Entry { line: lines[i], products: numbers(all[i].products) })
 }
 
-pub proof fn reads_in_parts(start: Reading, first: [Int], last: [Int]) {
+pub proof fn reads_in_parts(start: Reading, first: [Word], last: [Word]) {
   decreases last.size
   claim read_on(start, first + last) == read_on(read_on(start, first), last)
 
   if last.size > 0 { reads_in_parts(start, first, last[..last.size - 1]) }
 }
 
-pub proof fn reads_one_more(start: Reading, all: [Int], at: Int) {
+pub proof fn reads_one_more(start: Reading, all: [Word], at: Int) {
   require 0 <= at < all.size
   claim read_on(start, all[..at + 1]) == read_word(read_on(start, all[..at]), all[at])
 }
 
-pub proof fn mistake_stays(start: Reading, all: [Int]) {
+pub proof fn mistake_stays(start: Reading, all: [Word]) {
   require start.mistake_line is not none
   decreases all.size
   claim read_on(start, all) == start
@@ -106,15 +106,15 @@ pub proof fn mistake_stays(start: Reading, all: [Int]) {
   if all.size > 0 { mistake_stays(start, all[..all.size - 1]) }
 }
 
-pub proof fn reads_numbers(start: Reading, all: [Int], from: Int, to: Int) {
+pub proof fn reads_numbers(start: Reading, all: [Word], from: Int, to: Int) {
   spec before = read_on(start, all[..from])
 
   require 0 <= from <= to <= all.size,
     before.mistake_line is none,
-    every at in from..to { all[at] >= 0 }
+    every at in from..to { all[at] is :number(_) }
   decreases to - from
 
-  claim read_on(start, all[..to]) == Reading { ..before, row: before.row + all[from..to] }
+  claim read_on(start, all[..to]) == Reading { ..before, row: before.row + values(all[from..to]) }
 
   if from < to { reads_numbers(start, all, from, to - 1) }
 }

@@ -1,7 +1,7 @@
 // What line endings can't do to a reading. These are checks on the format itself, so the public
 // claims speak only of a text's bytes.
 import ./format { Reading, read_on, read_text, with_newline }
-import ./words { has_whole_lines, line_words, stray_return, words_of }
+import ./words { Word, has_whole_lines, line_words, words_of }
 
 // Whether an editor that ends lines at carriage returns would show text[hidden] on a later line
 // than text[at], though no newline comes between them.
@@ -23,7 +23,7 @@ pub proof fn returns_hide_nothing(text: [u8], at: Int, hidden: Int) {
 proof fn finds_stray_return(text: [u8], at: Int, hidden: Int, is_at_start: Bool) {
   require is_behind_return(text, at, hidden), not text[hidden].is_space(), has_whole_lines(text)
   decreases text.size
-  claim words_of(text, is_at_start).has(stray_return)
+  claim words_of(text, is_at_start).has(Word.stray_return)
 
   end = text.find('\n') else never
   if end < at {
@@ -31,9 +31,9 @@ proof fn finds_stray_return(text: [u8], at: Int, hidden: Int, is_at_start: Bool)
   }
 }
 
-proof fn stray_return_is_mistake(all: [Int]) {
+proof fn stray_return_is_mistake(all: [Word]) {
   decreases all.size
-  claim if all.has(stray_return) { read_on(Reading {}, all).mistake_line is not none }
+  claim if all.has(Word.stray_return) { read_on(Reading {}, all).mistake_line is not none }
 
   if all.size > 0 { stray_return_is_mistake(all[..all.size - 1]) }
 }

@@ -2,15 +2,18 @@
 // agree.
 import ../tables { max_order }
 
-// A word is a number, or else one of these three, which end a line.
-pub const line_end = -1
-pub const comment_only = -2
-pub const stray_return = -3
+// Every word but a number ends a line.
+pub spec type Word = number(Int) | line_end | comment_only | stray_return
+
+// The numbers that these words are.
+pub spec fn values(all: [Word]) -> [Int] {
+  all.map(word => if word is :number(value) { value } else { 0 })
+}
 
 pub const byte_order_mark: [u8] = [0xef, 0xbb, 0xbf]
 
 // The words of the text's whole lines. `is_at_start` is false if other text came before it.
-pub spec fn words_of(text: [u8], is_at_start: Bool) -> [Int] {
+pub spec fn words_of(text: [u8], is_at_start: Bool) -> [Word] {
   opaque
 
   decreases text.size
@@ -19,14 +22,19 @@ pub spec fn words_of(text: [u8], is_at_start: Bool) -> [Int] {
   line_words(text[..end], is_at_start) + words_of(text[end + 1..], false)
 }
 
-pub spec fn line_words(line: [u8], is_at_start: Bool) -> [Int] {
+pub spec fn line_words(line: [u8], is_at_start: Bool) -> [Word] {
   opaque
 
-  if has_stray_return(line) { return [stray_return] }
+  if has_stray_return(line) { return [Word.stray_return] }
   (row, comment) =
     (if is_at_start { line.strip_prefix(byte_order_mark) else line } else { line }).cut('#')
-  numbers = row.word_list().map(word => number_of(word))
-  numbers + [if numbers.size == 0 and comment is not none { comment_only } else { line_end }]
+  numbers = numbers_in(row)
+  numbers
+    + [if numbers.size == 0 and comment is not none { Word.comment_only } else { Word.line_end }]
+}
+
+pub spec fn numbers_in(row: [u8]) -> [Word] {
+  row.word_list().map(word => Word.number(number_of(word)))
 }
 
 // Only white space may follow a carriage return in its line, even in a comment.
