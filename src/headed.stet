@@ -1,0 +1,144 @@
+// Reads a table that has a heading, and numbers its names from 0 in the heading's order.
+import ./spec/format { numbers }
+import ./spec/grids { Grid, barred_of, heading_of }
+import ./tables { Element, Order, Table }
+
+pub type Problem =
+  | second_bar
+  | long_title
+  | no_names
+  | too_many_names
+  | bad_name(List<u8>)
+  | repeated_name(List<u8>)
+  | no_row_name
+  | unknown_name(List<u8>)
+  | repeated_row(List<u8>)
+  | wrong_row_size(order: Order, size: Int)
+  | missing_row(List<u8>)
+
+pub fn Problem.message(self) -> Text {
+  match self {
+    :second_bar => "this line has more than one bar"
+    :long_title => "a title can only be one word"
+    :no_names => "this heading has no names after its bar"
+    :too_many_names => "a table can have at most {tables.max_order.with_commas()} elements"
+    :bad_name(word) =>
+      "{quoted(word)} can't be a name or title: those are UTF-8, with no -> or control character"
+    :repeated_name(name) => "{quoted(name)} is in the heading twice"
+    :no_row_name => "a row needs exactly one name before its bar"
+    :unknown_name(name) => "{quoted(name)} isn't in the heading"
+    :repeated_row(name) => "{quoted(name)} already has a row"
+    :wrong_row_size(order, size) => {
+      entries = size.with_noun("entry", "entries")
+      "this row has {entries}, but the heading has {order.with_noun("name", "names")}"
+    }
+    :missing_row(name) => "this table has no row for {quoted(name)}"
+  }
+}
+
+fn quoted(word: [u8]) -> Text { "\"{word.utf8_lossy()}\"" }
+
+// `heading` is the table's first line. A row is empty until it's read, so a long heading alone
+// takes little memory.
+pub type HeadedDraft {
+  pub readonly heading: List<u8>,
+  elements: Map<List<u8>, Element>,
+  rows: List<List<Element>>,
+  takes_ruling: Bool = true,
+}
+  claim has_names(@elements, barred_of(@heading).after)
+  claim @rows.size == barred_of(@heading).after.size
+
+// Whether the map takes just these names to their positions.
+spec fn has_names(elements: Map<List<u8>, Element>, names: [List<u8>]) -> Bool {
+  (every x, name in names { elements.get(name) is some(found) and found == x })
+    and every name, x in elements { names.get(x) == name }
+}
+
+pub spec fn HeadedDraft.grid(self) -> Grid {
+  Grid {
+    heading: heading_of(barred_of(@heading)),
+    rows: @rows.map(row => numbers(row)),
+    takes_ruling: @takes_ruling,
+  }
+}
+
+// Like a row, the heading is a line that has a bar, without its comment.
+pub fn HeadedDraft.new(heading: [u8]) -> HeadedDraft {
+  claim grids.start(barred_of(heading)) == if succeeds { some(result.grid()) } else { none }
+
+  (before, after) = cut_at_bar(heading)
+  titles = before.words().list()
+  if titles.size > 1 { fail Problem.long_title }
+  if titles.first() is some(title) and not is_name(title) { fail Problem.bad_name(title) }
+
+  var elements = Map<List<u8>, Element>()
+  for x, name in after.words().list() {
+    element = Element.of(x) else fail Problem.too_many_names
+    if not is_name(name) { fail Problem.bad_name(name) }
+    if elements.has(name) { fail Problem.repeated_name(name) }
+    elements[name] = element
+  }
+
+  if elements.is_empty() { fail Problem.no_names }
+  rows = List.filled(elements.size, List<Element>())
+  HeadedDraft { heading, elements, rows }
+}
+
+fn cut_at_bar(line: [u8]) -> ([u8], [u8]) {
+  (before, rest) = line.cut('|')
+  after = rest else panic("the line has a bar")
+  if after.has('|') { fail Problem.second_bar }
+  (before, after)
+}
+
+fn is_name(word: [u8]) -> Bool {
+  claim result == grids.is_name(word)
+
+  text = word.utf8() else return false
+  not word.has('|') and not word.contains("->") and not text.chars.any(char => is_control(char))
+}
+
+fn is_control(char: Char) -> Bool { Int(char) is 0..=0x1f | 0x7f..=0x9f }
+
+// Returns false if a ruling isn't allowed here.
+pub fn HeadedDraft.skip_ruling(edit self) -> Bool {
+  claim result == (old self).grid().takes_ruling
+  claim @grid() == Grid { ..(old self).grid(), takes_ruling: false }
+
+  replace(edit @takes_ruling, false)
+}
+
+pub fn HeadedDraft.add_row(edit self, line: [u8]) {
+  claim grids.with_row((old self).grid(), barred_of(line))
+    == if succeeds { some(@grid()) } else { none }
+
+  (before, after) = cut_at_bar(line)
+  [name] = before.words().list() else fail Problem.no_row_name
+  x = @element(name)
+  if not @rows[x].is_empty() { fail Problem.repeated_row(name) }
+  var row = List<Element>()
+  row.reserve(@rows.size)
+  for entry in after.words() { row.push(@element(entry)) }
+
+  if row.size != @rows.size { fail Problem.wrong_row_size(@rows.size, row.size) }
+  @rows[x] = row
+  @takes_ruling = false
+}
+
+inline fn HeadedDraft.element(self, name: [u8]) -> Element {
+  claim @grid().heading.names.find(name) == if succeeds { some(Int(result)) } else { none }
+
+  @elements.get(name) else fail Problem.unknown_name(name)
+}
+
+pub fn HeadedDraft.table(self) -> Table {
+  claim grids.products(@grid()) == if succeeds { some(numbers(result.products)) } else { none }
+
+  if @rows.find_where(row => row.is_empty()) is some(x) {
+    fail Problem.missing_row(@elements.keys()[x])
+  }
+
+  // allow(slow-guard): one more pass over the products costs little beside parsing them.
+  Table { order: @rows.size, products: @rows.flatten() }
+}
