@@ -47,7 +47,7 @@ pub type HeadedDraft {
   takes_ruling: Bool = true,
 }
   claim has_names(@elements, barred_of(@heading).after)
-  claim @rows.size == barred_of(@heading).after.size
+  claim @rows.size == barred_of(@heading).after.size and @rows.size > 0
 
 // Whether the map takes just these names to their positions.
 spec fn has_names(elements: Map<List<u8>, Element>, names: [List<u8>]) -> Bool {

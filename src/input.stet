@@ -1,19 +1,23 @@
-// Reads tables from text. A table is n lines of n numbers, each from 0 to n - 1. Blank lines
-// separate the tables, and # starts a comment.
+// Reads tables from text. A table is n lines of n numbers, each from 0 to n - 1, unless it has
+// a heading, which headed.stet reads. Blank lines separate the tables, and # starts a comment.
 part proofs/input
 
 import masks
 import cpu/simd512
 import ./spec/format { Entry, Reading, read_on }
+import ./spec/grids { barred_of }
+import ./headed { HeadedDraft }
 import ./medium { Medium, MediumOrder }
 import ./small { Small, SmallOrder }
 import ./tables { Element, Order, Table }
-import ./tokens { Lexer, comment_line, end_of_line, other_word, stray_return_line }
+import ./tokens {
+  Lexer, barred_line, comment_line, end_of_line, end_of_ruling, other_word, stray_return_line,
+}
 import ./vectors { Bytes64, bytes_by, load, look_up, matches }
 import ./spec/words { Word, values, words_of }
 import ./buckets
 
-// lines[i] is the line that has the first row of tables[i]. The tables are sorted into tiers by
+// lines[i] is the line that tables[i] starts on. The tables are sorted into tiers by
 // their order, and each is kept with its index.
 pub type Input {
   pub readonly tables: ProofOnly<List<Table>> = proof_only([]),
@@ -94,6 +98,10 @@ pub type Problem =
   | bad_entry(order: Order, column: Int)
   | missing_rows(order: Order, rows: Int)
   | extra_row(order: Order)
+  | stray_bar
+  | missing_bar
+  | misplaced_ruling
+  | headed(headed.Problem)
 
 pub fn Mistake.message(self) -> Text {
   "line {@line}: " + match @problem {
@@ -104,13 +112,20 @@ pub fn Mistake.message(self) -> Text {
     :bad_entry(order, column) => "entry {column} isn't a number from 0 to {order - 1}"
     :missing_rows(order, rows) => "this table has {order} columns, but only {count_rows(rows)}"
     :extra_row(order) => "expected a blank line, since the table above has its {count_rows(order)}"
+    :stray_bar => "this line has a bar, but its table's first line has none"
+    :missing_bar => "this row has no bar, but its table has a heading"
+    :misplaced_ruling => "a table can have only one ruling, between its heading and its first row"
+    :headed(problem) => problem.message()
   }
 }
 
 fn count_rows(rows: Int) -> Text { rows.with_noun("row", "rows") }
 
-// A table whose rows are being read. Its first row sets its order.
-type Draft { first_line: Int, order: Order, products: List<Element> }
+// A table whose rows are being read.
+type Draft = plain(PlainDraft) | headed(first_line: Int, HeadedDraft)
+
+// Its first row sets its order.
+type PlainDraft { first_line: Int, order: Order, products: List<Element> }
 
 pub type Parser {
   lexer: Lexer,
@@ -211,6 +226,13 @@ pub fn Parser.finish(edit self) -> Size {
   @line_number
 }
 
+// How many of the lexer's others and barred lines have been read.
+data Taken { others: Int = 0, barred: Int = 0 }
+
+spec fn Taken.is_of(self, all: [u8]) -> Bool {
+  @others == all.count_of(other_word) and @barred == all.count_of(barred_line)
+}
+
 fn Parser.read_tokens(edit self, may_leave: Int) {
   spec wanted = read_on((old self).reading(), old @lexer.words)
   claim @has_same_text(old self)
@@ -224,10 +246,10 @@ fn Parser.read_tokens(edit self, may_leave: Int) {
   spec (start, known) = (@reading(), @lexer.words)
   proof { lexer_has_words(@lexer) }
 
-  var at = 0, others_taken = 0
+  var at = 0, taken = Taken {}
   loop {
     invariant @reading() == read_on(start, known[..at])
-    invariant others_taken == @lexer.tokens[..at].count_of(other_word)
+    invariant taken.is_of(@lexer.tokens[..at])
 
     if @draft is none {
       at = @input.add_whole_tables(@lexer, at, edit @line_number, proof_only(start), @taken)
@@ -235,7 +257,7 @@ fn Parser.read_tokens(edit self, may_leave: Int) {
     }
 
     size = @lexer.tokens[at..@lexer.size].find_where(
-      token => token is tokens.end_of_line | tokens.comment_line | tokens.stray_return_line
+      token => token >= end_of_line and token != other_word
     ) else break
     proof {
       format.reads_numbers(start, known, at, at + size)
@@ -245,7 +267,7 @@ fn Parser.read_tokens(edit self, may_leave: Int) {
         == @lexer.tokens[..at] + @lexer.tokens[at..at + size] + [@lexer.tokens[at + size]]
     }
 
-    others_taken += @read_line(at, size, others_taken)
+    @read_line(at, size, edit taken)
     at += size + 1
   }
 
@@ -253,38 +275,74 @@ fn Parser.read_tokens(edit self, may_leave: Int) {
   @lexer.discard(at)
 }
 
-// Reads the line at `at`, which has `size` numbers. Returns how many of the lexer's others it took.
-inline fn Parser.read_line(edit self, at: Int, size: Int, others_taken: Int) -> Int {
+// Reads the line at `at`, which has `size` numbers.
+inline fn Parser.read_line(edit self, at: Int, size: Int, edit taken: Taken) {
   spec wanted = format.read_word(
     Reading { ..(old self).reading(), row: values((old @lexer.words)[at..at + size]) },
     (old @lexer.words)[at + size],
   )
-  proved require 0 <= at <= at + size < @lexer.size
-    and others_taken == @lexer.tokens[..at].count_of(other_word)
+  proved require 0 <= at <= at + size < @lexer.size and taken.is_of(@lexer.tokens[..at])
   proved require @lexer.words[at + size] is not :number(_)
     and every k in at..at + size { @lexer.words[k] is :number(_) }
   claim @has_same_words(old self)
   claim if succeeds {
-    @reading() == wanted and result == @lexer.tokens[at..at + size].count_of(other_word)
+    @reading() == wanted and taken.is_of(@lexer.tokens[..at + size + 1])
   }
 
   claim if fails Mistake(mistake) { wanted.mistake_line == mistake.line }
 
   @line_number += 1
-  if @lexer.tokens[at + size] == stray_return_line {
-    fail Mistake { line: @line_number, problem: :stray_return }
-  }
+  end = @lexer.tokens[at + size]
+  if end == stray_return_line { fail Mistake { line: @line_number, problem: :stray_return } }
+  if end == barred_line {
+    @add_barred(taken.barred)
+    taken.barred += 1
+  } else if size == 0 {
+    if end != comment_line { @end_table() }
+  } else if edit @draft is some(:headed(_, draft)) {
+    if end != end_of_ruling { fail Mistake { line: @line_number, problem: :missing_bar } }
+    if not draft.skip_ruling() {
+      fail Mistake { line: @line_number, problem: :misplaced_ruling }
+    }
 
-  if size > 0 { return @add_row(at, size, others_taken) }
-  if @lexer.tokens[at] == end_of_line { @end_table() }
-  0
+    taken.others += @lexer.tokens[at..at + size].count(token => token == other_word)
+  } else {
+    taken.others += @add_row(at, size, taken.others)
+  }
 }
 
+// Reads the lexer's barred line that has this index.
+fn Parser.add_barred(edit self, index: Int) {
+  spec wanted = format.add_barred((old self).reading(), barred_of((old @lexer.barred)[index]))
+  proved require 0 <= index < @lexer.barred.size
+  claim @has_same_words(old self)
+  claim if succeeds { @reading() == wanted }
+  claim if fails Mistake(mistake) { wanted.mistake_line == mistake.line }
+
+  line = @lexer.barred[index]
+  {
+    match edit @draft {
+      none => @draft = :headed(@line_number, HeadedDraft.new(line))
+      some(:headed(_, draft)) => draft.add_row(line)
+      some(:plain(draft)) => fail Mistake { line: @line_number, problem: draft.problem_with_bar() }
+    }
+  } catch headed.Problem(problem) {
+    fail Mistake { line: @line_number, problem: :headed(problem) }
+  }
+}
+
+// After a table's last row, a bar is likely to be the next table's heading.
+fn PlainDraft.problem_with_bar(self) -> Problem {
+  if @products.size == @order * @order { :extra_row(@order) } else { :stray_bar }
+}
+
+// Reads a row of a plain table, and returns how many of the lexer's others it took.
 fn Parser.add_row(edit self, at: Int, size: Int, others_taken: Int) -> Int {
   spec wanted = format.add_row((old self).reading(), values((old @lexer.words)[at..at + size]))
   proved require 0 <= at < at + size < @lexer.size
     and others_taken == @lexer.tokens[..at].count_of(other_word)
   proved require every k in at..at + size { @lexer.words[k] is :number(_) }
+  proved require @draft is not some(:headed(_, _))
   claim @has_same_words(old self)
   claim if succeeds {
     @reading() == wanted and result == @lexer.tokens[at..at + size].count_of(other_word)
@@ -294,10 +352,10 @@ fn Parser.add_row(edit self, at: Int, size: Int, others_taken: Int) -> Int {
 
   if @draft is none {
     order = Order.of(size) else fail Mistake { line: @line_number, problem: :too_many_elements }
-    @draft = Draft { first_line: @line_number, order, products: [] }
+    @draft = :plain(PlainDraft { first_line: @line_number, order, products: [] })
   }
 
-  edit draft = @draft else panic("a row always has a draft")
+  some(:plain(draft)) = edit @draft else panic("a plain row always has a plain draft")
   known: ProofOnly<List<Int>> = proof_only(values(@lexer.words[at..at + size]))
   draft.add_row(@lexer.tokens[at..at + size], @lexer.others[others_taken..], known) catch problem {
     fail Mistake { line: @line_number, problem }
@@ -310,19 +368,27 @@ fn Parser.end_table(edit self) {
   claim if succeeds { @reading() == wanted and @draft is none }
   claim if fails Mistake(mistake) { wanted.mistake_line == mistake.line }
 
-  draft = @draft.take() else return
-  order = draft.order
-  rows = draft.products.size / order
-  if rows < order {
-    fail Mistake { line: draft.first_line, problem: :missing_rows(order, rows) }
-  }
+  match @draft.take() {
+    none => {}
+    some(:plain(draft)) => {
+      order = draft.order
+      rows = draft.products.size / order
+      if rows < order {
+        fail Mistake { line: draft.first_line, problem: :missing_rows(order, rows) }
+      }
 
-  // allow(slow-guard): one more pass over the products costs little beside parsing them.
-  @input.add(draft.first_line, Table { order, products: draft.products })
+      // allow(slow-guard): one more pass over the products costs little beside parsing them.
+      @input.add(draft.first_line, Table { order, products: draft.products })
+    }
+    some(:headed(line, draft)) => {
+      table = draft.table() catch problem { fail Mistake { line, problem: :headed(problem) } }
+      @input.add(line, table)
+    }
+  }
 }
 
 // Returns how many of the others it took. `known` has the row's numbers.
-fn Draft.add_row(edit self, row: [u8], others: [u32], known: ProofOnly<List<Int>>) -> Int {
+fn PlainDraft.add_row(edit self, row: [u8], others: [u32], known: ProofOnly<List<Int>>) -> Int {
   proved require has_numbers(known, row, others)
   claim @order == old @order and @first_line == old @first_line
   claim fails
@@ -368,6 +434,7 @@ simd fn Input.add_whole_tables(
     == between_tables(taken + @entries(), line_number)
   claim from <= result <= lexer.size
     and lexer.tokens[..result].count_of(other_word) == lexer.tokens[..from].count_of(other_word)
+    and lexer.tokens[..result].count_of(barred_line) == lexer.tokens[..from].count_of(barred_line)
   claim read_on(start, lexer.words[..result]) == between_tables(taken + @entries(), line_number)
 
   simd512.enable()
@@ -375,13 +442,13 @@ simd fn Input.add_whole_tables(
   (all, end) = (lexer.tokens[..], lexer.size)
   var at = from, line: Int = line_number
   while at < end {
-    invariant at <= end and has_no_others(all, from, at)
+    invariant at <= end and stand_alone(all, from, at)
     invariant read_on(start, lexer.words[..at]) == between_tables(taken + @entries(), line)
 
     first_tokens = load(all, at)
     order = masks.bitmask_x64(k => first_tokens[k] >= end_of_line).trailing_zeros()
     if order == 0 {
-      if all[at] is tokens.other_word | tokens.stray_return_line { break }
+      if all[at] > comment_line { break }
       prove all[at] >= end_of_line
       proof format.reads_one_more(start, lexer.words, at)
       at += 1
@@ -405,7 +472,9 @@ simd fn Input.add_whole_tables(
     line += order + 1
   }
 
-  prove all[..at] == all[..from] + all[from..at] and all[from..at].count_of(other_word) == 0
+  prove all[..at] == all[..from] + all[from..at]
+    and all[from..at].count_of(other_word) == 0
+    and all[from..at].count_of(barred_line) == 0
   line_number = line
   at
 }

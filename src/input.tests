@@ -108,3 +108,49 @@ test "a mistake is found at once, unless more text is coming" {
   var parser = Parser.new(true)
   expect parser.add("0 1\n1 2\n", false) fails Mistake { line: 2, .. }
 }
+
+test "headed tables mix with plain ones, and start at their headings" {
+  text = "\u{feff}| e a # a | b\n# - \n-+- # |\na|a e\n#\ne|e a\r\n\n0 # |\n\n\nU | 1\n1 | 1"
+  expect parse(text) == [(1, cyclic_group(2)), (8, cyclic_group(1)), (11, cyclic_group(1))]
+}
+
+test "a ruling doesn't disturb the large numbers that follow it" {
+  expect parse("| e\n- + -\ne | e\n\n" + table_text(cyclic_group(102)))
+    == [(1, cyclic_group(1)), (5, cyclic_group(102))]
+}
+
+test "a bar is in every row of a table, or in none" {
+  expect complaint("0 1\n1 | 0")
+    == "line 2: this line has a bar, but its table's first line has none"
+  expect complaint("0\n| e\ne | e")
+    == "line 2: expected a blank line, since the table above has its 1 row"
+  expect complaint("| 0 1\n0 | 0 1\n{each("1 0", "1 1 0", "--=--")}\n\n")
+    == "line 3: this row has no bar, but its table has a heading"
+}
+
+test "there's at most one ruling, and it's just below the heading" {
+  expect complaint(each("| e\n--\n--\ne | e", "| e\ne | e\n--", "| e a\ne | e a\n+\na | a e"))
+    == "line 3: a table can have only one ruling, between its heading and its first row"
+  expect complaint("--+--\n| e\ne | e") == "line 1: entry 1 isn't a number from 0 to 0"
+  expect complaint("0 1\n- +\n1 0") == "line 2: entry 1 isn't a number from 0 to 1"
+  expect complaint("| e\n--|--\ne | e") == `line 2: "--" isn't in the heading`
+}
+
+test "a missing row is reported at the heading, unless there's a mistake before the table ends" {
+  expect complaint("0\n\n| e a\n--\n\nx") == `line 3: this table has no row for "e"`
+  expect complaint("| e a b\nb | e a")
+    == "line 2: this row has 2 entries, but the heading has 3 names"
+  expect complaint("| e a\ne | e a\ra | a e\n") == "line 2: {stray_return}"
+}
+
+test "any one byte of a headed table is read as the plain reader does" {
+  var table = copy "Z | e 1\n-+-\n1 | 1 e\ne | e 1 #\n\n".bytes
+  table[each(0..table.size)] = "\n\r 01e#|->\u{b}é"[each(0..13)]
+  text = concat(["0\n\n", table, table_text(cyclic_group(8))])
+  expected = plain.plain_parse(text) catch mistake {
+    expect complaint(text) == mistake.message()
+    return
+  }
+
+  expect parse(text) == expected
+}

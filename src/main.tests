@@ -162,3 +162,25 @@ test "a reader that goes away ends the tool with 141" with scenarios {
     expect process.wait_for_exit(1m) == 141
   })
 }
+
+test "a mistake in a headed table is refused with its line, and quotes the name" with scenarios {
+  (text, message) = each(
+    ("* | 1 -1 i\n1 | 1 -1 i\n-1 | -1 1 -i\ni | i -i -1\n", `line 3: "-i" isn't in the heading`),
+    ("* | e a\ne | e a\ne | a e\n", `line 3: "e" already has a row`),
+    (
+      "0\n\n* | e a b\n--+------\ne | e a b\nb | b e a\n\n0\n",
+      `line 3: this table has no row for "a"`,
+    ),
+    (
+      "* | e a\ne | e a\na | a e\n\n* | e a->b\ne | e a->b\na->b | a->b e\n",
+      `line 5: "a->b" can't be a name or title: those are UTF-8, with no -> or control character`,
+    ),
+    ("| ρ\nρ | ρ²\n", `line 2: "ρ²" isn't in the heading`),
+    ("| e\ne | \u{1b}[2J\n", `line 2: "\x1b[2J" isn't in the heading`),
+  )
+  is_file = each(false, true)
+  with_tool(() => {
+    expect classify(text, is_file)
+      == CommandResult { exit_code: 1, stderr: "classify: {message}\n" }
+  })
+}

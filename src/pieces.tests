@@ -32,7 +32,7 @@ fn any_sizes(edit rng: random.Rng, text: [u8]) -> Sizes {
 
 test "however it's cut, the input has the plain reader's tables or mistake" (seed: u32) {
   var rng = random.new(seed)
-  text = samples.any_text(edit rng, 70)
+  text = samples.any_text(edit rng, 70, headed_in_4: each(0, 2))
   source = open_text(text, any_sizes(edit rng, text), each(false, true))
   expected = plain_parse(text) catch mistake {
     _ = read_all(source) catch Mistake(found) {
@@ -79,7 +79,7 @@ test "every row that an editor shows is read, unless the input is refused" (seed
 }
 
 test "a piece may start anywhere in a run of blank lines and comments" {
-  text = "\n \n0\n\n\n\t \r\n# one\n\n0 1\n#\n1 0\n \n0\n\n "
+  text = "\n \n0\n\n\n\t \r\n# one\n\n0 1\n#\n1 0\n \n0\n\n|e\n#\n-\ne|e\n\n "
   sizes = Sizes { piece: each(1..text.size), read: each(1, 3, 64) }
   expect read_all(open_text(text, sizes, false)) == plain_parse(text)
 }

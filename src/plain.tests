@@ -1,35 +1,116 @@
 // The plain way to read tables, which the fast one is compared with.
+import ./headed
 import ./input { Input, Mistake, Problem }
 import ./tables { Element, Order, Table }
 
-// Returns each table, with the line of its first row.
+// Returns each table, with its first line.
 pub fn plain_parse(text: [u8]) -> List<(Int, Table)> {
-  var found = List<(Int, Table)>(), products = List<Element>(), order: Order = 1, first_line = 0
+  var found = List<(Int, Table)>(), paragraph = List<(Int, [u8])>()
   lines = (text.strip_prefix([0xef, 0xbb, 0xbf]) else text).split('\n').list() + [text[..0]]
   for i, line in lines {
-    if line.trim_end().has('\r') { fail Mistake { line: i + 1, problem: :stray_return } }
+    if line.trim_end().has('\r') {
+      if not paragraph.is_empty() { _ = read_rows(paragraph) }
+      fail Mistake { line: i + 1, problem: :stray_return }
+    }
+
     (row, comment) = line.cut('#')
-    words = row.words().list()
-    if words.is_empty() {
-      if comment is not none or products.is_empty() { continue }
-      rows = products.size / order
-      if rows < order {
-        fail Mistake { line: first_line, problem: :missing_rows(order, rows) }
-      }
-
-      found.push((first_line, Table { order, products: products.take() }))
-      continue
+    if not row.trim().is_empty() {
+      paragraph.push((i + 1, row))
+    } else if comment is none and not paragraph.is_empty() {
+      found.push((paragraph[0].0, read_table(paragraph)))
+      paragraph.clear()
     }
-
-    if products.is_empty() {
-      first_line = i + 1
-      order = Order.of(words.size) else fail Mistake { line: i + 1, problem: :too_many_elements }
-    }
-
-    add_row(edit products, order, words) catch problem { fail Mistake { line: i + 1, problem } }
   }
 
   found
+}
+
+// A paragraph has a table's lines, each with its number and without its comment.
+fn read_table(paragraph: [(Int, [u8])]) -> Table {
+  (line, first) = paragraph[0]
+  rows = read_rows(paragraph)
+  if rows.find_where(row => row.is_empty()) is some(x) {
+    names = first.cut('|').1 else fail Mistake { line, problem: :missing_rows(rows.size, x) }
+    fail Mistake { line, problem: :headed(:missing_row(names.words().list()[x])) }
+  }
+
+  Table { order: rows.size, products: rows.flatten() }
+}
+
+// A row that's missing is empty.
+fn read_rows(paragraph: [(Int, [u8])]) -> List<List<Element>> {
+  (first_line, first) = paragraph[0]
+  if first.has('|') { return read_headed_rows(paragraph) }
+  order = Order.of(first.words().count())
+    else fail Mistake { line: first_line, problem: :too_many_elements }
+  var products = List<Element>()
+  for (line, row) in paragraph {
+    if row.has('|') and products.size < order * order { fail Mistake { line, problem: :stray_bar } }
+    add_row(edit products, order, row.words().list()) catch problem {
+      fail Mistake { line, problem }
+    }
+  }
+
+  List.filled_by(order, x => copy (products.slice(x * order, x * order + order) else products[..0]))
+}
+
+fn read_headed_rows(paragraph: [(Int, [u8])]) -> List<List<Element>> {
+  var names = List<[u8]>(), rows = List<List<Element>>()
+  for i, (line, row) in paragraph {
+    if row.words().all(word => word.all(byte => "-+".has(byte))) {
+      if i == 1 { continue }
+      fail Mistake { line, problem: :misplaced_ruling }
+    }
+
+    if not row.has('|') { fail Mistake { line, problem: :missing_bar } }
+    [left, right] = row.split('|').list() else fail Mistake { line, problem: :headed(:second_bar) }
+    (before, after) = (left.words().list(), right.words().list())
+    if i == 0 {
+      check_heading(before, after) catch problem {
+        fail Mistake { line, problem: :headed(problem) }
+      }
+
+      names = after
+      rows = names.map(_ => List<Element>())
+    } else {
+      add_headed_row(edit rows, names, before, after) catch problem {
+        fail Mistake { line, problem: :headed(problem) }
+      }
+    }
+  }
+
+  rows
+}
+
+fn check_heading(titles: [[u8]], names: [[u8]]) {
+  if titles.size > 1 { fail headed.Problem.long_title }
+  for title in titles { check_name(title) }
+  for x, name in names {
+    if x == 65_536 { fail headed.Problem.too_many_names }
+    check_name(name)
+    if names[..x].has(name) { fail headed.Problem.repeated_name(name) }
+  }
+
+  if names.is_empty() { fail headed.Problem.no_names }
+}
+
+fn check_name(word: [u8]) {
+  has_control = word.any(byte => byte < ' ' or byte == 0x7f)
+    or List.filled_by(32, k => [0xc2, u8(0x80 + k)]).any(control => word.contains(control))
+  if word.utf8() is none or word.contains("->") or has_control {
+    fail headed.Problem.bad_name(word)
+  }
+}
+
+fn add_headed_row(edit rows: [List<Element>], names: [[u8]], before: [[u8]], entries: [[u8]]) {
+  [name] = before else fail headed.Problem.no_row_name
+  x = names.find(name) else fail headed.Problem.unknown_name(name)
+  if not rows[x].is_empty() { fail headed.Problem.repeated_row(name) }
+  for entry in entries {
+    rows[x].push(Element(names.find(entry) else fail headed.Problem.unknown_name(entry)))
+  }
+
+  if entries.size != names.size { fail headed.Problem.wrong_row_size(names.size, entries.size) }
 }
 
 fn add_row(edit products: List<Element>, order: Order, words: [[u8]]) {

@@ -58,6 +58,48 @@ pub fn table_text(table: Table) -> Text {
     .join("")
 }
 
+const odd_names: List<Text> = [
+  "e",
+  "a",
+  "A",
+  "-i",
+  "(12)",
+  "0",
+  "1",
+  "01",
+  "2",
+  "-",
+  "+",
+  "--",
+  ">",
+  "a-",
+  "ρ²",
+  "×",
+  "𝔾",
+  "\u{feff}",
+]
+
+// Some of these are the numbers of other elements.
+pub fn random_names(edit rng: random.Rng, order: Order) -> List<Text> {
+  var names = odd_names + List.filled_by(order, x => "{x + 3}")
+  rng.shuffle(edit names)
+  names.truncate(order)
+  names
+}
+
+// The rows are shuffled, and there may be a ruling.
+pub fn headed_text(edit rng: random.Rng, title: Str, names: [Text], table: Table) -> Text {
+  bar = [" | ", "|", "\t|"][rng.below(3)]
+  ruling = ["", "", "--+--\n", "- + -\n"][rng.below(4)]
+  rows = random_renaming(edit rng, table.order).map(x => {
+    names[x] + bar + table.row(x).map(product => copy names[product]).join(" ") + "\n"
+  })
+
+  title + bar + names.join(" ") + "\n" + ruling + rows.join("")
+}
+
+pub fn random_title(edit rng: random.Rng) -> Text { ["", "", "*", "U(8)", "ℤ₂×ℤ₂"][rng.below(5)] }
+
 // Returns all n^(n * n) tables of order n.
 pub fn all_tables(order: Order) -> List<Table> {
   List.filled_by(order.pow(order * order), digits => {
@@ -139,13 +181,19 @@ pub fn random_triple_system(edit rng: random.Rng, order: Order) -> Table {
   table_by(order, (x, y) => third[x][y] else x)
 }
 
-// Returns the text of a few tables, laid out in any way that's allowed. One time in three it's then
-// damaged.
-pub fn any_text(edit rng: random.Rng, max_order: Order) -> List<u8> {
+// Returns the text of a few tables, laid out in any way that's allowed, of which about this many in
+// 4 are headed. One time in three it's then damaged.
+pub fn any_text(edit rng: random.Rng, max_order: Order, headed_in_4: Int) -> List<u8> {
   var text = if rng.below(8) == 0 { "\u{feff}" } else { "" }
   for _ in 0..rng.below(8) {
     order = rng.between(1, if rng.below(2) == 0 { 9 } else { max_order })
-    var rows = table_text(table_by(order, (_, _) => rng.below(order))) + "\n"
+    table = table_by(order, (_, _) => rng.below(order))
+    var rows = table_text(table) + "\n"
+    if rng.below(4) < headed_in_4 {
+      (title, names) = (random_title(edit rng), random_names(edit rng, order))
+      rows = headed_text(edit rng, title, names, table) + "\n"
+    }
+
     for _ in 0..rng.below(3) {
       (part, new_part) = layout_changes[rng.below(layout_changes.size)]
       rows = rows.replace(part, new_part)
@@ -161,7 +209,7 @@ pub fn any_text(edit rng: random.Rng, max_order: Order) -> List<u8> {
       0 => bytes.truncate(at)
       1 => bytes.remove(at)
       2 => bytes[at] = u8(rng.below(256))
-      else => bytes.insert(at, "\n\r 0189#"[rng.below(8)])
+      else => bytes.insert(at, "\n\r 0189#|-"[rng.below(10)])
     }
   }
 

@@ -1,4 +1,5 @@
-// Turns text into a byte for each word and each end of a line, dropping spaces and comments.
+// Turns text into a byte for each word and each end of a line, dropping spaces and comments. A line
+// that has a bar is kept as text, since its words are names.
 part proofs/tokens
 
 import masks
@@ -6,6 +7,7 @@ import cpu/filters
 import cpu/simd512
 import ./tables
 import ./vectors { Bytes64, bytes_by, load, look_up, matches }
+import ./spec/grids { barred_of }
 import ./spec/words {
   Word, byte_order_mark, line_words, number_of, numbers_in, unfinished_line, words_of,
 }
@@ -22,6 +24,12 @@ pub const other_word: u8 = 0x82
 // The whole of a line that goes on after a carriage return.
 pub const stray_return_line: u8 = 0x83
 
+// The whole of a line that has a bar. Its text is the next of the lexer's `barred`.
+pub const barred_line: u8 = 0x84
+
+// The end of a line that has only hyphens and plus signs, which come before it as other words.
+pub const end_of_ruling: u8 = 0x85
+
 // Vectors may be loaded from this far past the last token.
 pub const margin = 128
 
@@ -33,6 +41,9 @@ pub type Lexer {
   // A word that no table could have gets the value max_order.
   pub readonly others: List<u32> = [],
 
+  // The lines that have bars, without their comments.
+  pub readonly barred: List<List<u8>> = [],
+
   // The start of a line whose end hasn't arrived yet.
   pub readonly unfinished: List<u8> = [],
   pub readonly is_at_start: Bool,
@@ -41,6 +52,7 @@ pub type Lexer {
   pub readonly words: ProofOnly<List<Word>> = proof_only([]),
 }
   claim @size <= @tokens.size and are_tokens_of(@words, @tokens[..@size], @others)
+  claim are_barred_of(@words, @tokens[..@size], @barred)
   claim not @unfinished.has('\n')
 
 // `is_at_start` is false for a piece of a file that has other pieces before it.
@@ -94,7 +106,7 @@ pub fn Lexer.finish(edit self) {
   if not @unfinished.is_empty() { @add("\n") }
 }
 
-// Drops this many tokens from the front, along with their others.
+// Drops this many tokens from the front, along with their others and barred lines.
 pub fn Lexer.discard(edit self, token_count: Size) {
   require token_count <= @size
   claim @words == (old @words)[token_count..]
@@ -103,6 +115,10 @@ pub fn Lexer.discard(edit self, token_count: Size) {
   proof tokens_after(@words, @tokens[..@size], @others, token_count)
   if not @others.is_empty() {
     @others.remove_range(0, @tokens[..token_count].count(token => token == other_word))
+  }
+
+  if not @barred.is_empty() {
+    @barred.remove_range(0, @tokens[..token_count].count(token => token == barred_line))
   }
 
   @tokens.copy_items(token_count, 0, @size - token_count)
@@ -133,6 +149,7 @@ fn Lexer.add_line(edit self, whole_line: [u8]) {
   @is_at_start = false
   if goes_on_after_return(whole_line) { return @push_end(stray_return_line) }
   (row, comment) = line.cut('#')
+  if row.has('|') { return @push_barred(row) }
   start = @size
   for word in row.words() {
     invariant @words + _rest.remaining().map(later => Word.number(number_of(later)))
@@ -141,7 +158,17 @@ fn Lexer.add_line(edit self, whole_line: [u8]) {
     @push_number(min(word.parse_digits(10) else tables.max_order, tables.max_order))
   }
 
-  @push_end(if @size == start and comment is not none { comment_line } else { end_of_line })
+  if @size == start {
+    return @push_end(if comment is none { end_of_line } else { comment_line })
+  }
+
+  @push_end(if is_ruling(row) { end_of_ruling } else { end_of_line })
+}
+
+inline fn is_ruling(row: [u8]) -> Bool {
+  claim result == words.is_ruling(row)
+
+  row.all(byte => byte is '-' | '+' or byte.is_space())
 }
 
 inline fn goes_on_after_return(line: [u8]) -> Bool {
@@ -170,6 +197,16 @@ inline fn Lexer.push_end(edit self, token: u8) {
   @tokens[@size] = token
   @size += 1
   @words = proof_only(@words + [ending(token) else never])
+}
+
+fn Lexer.push_barred(edit self, row: [u8]) {
+  claim @words == old @words + [Word.barred(barred_of(row))]
+  claim @unfinished == old @unfinished and @is_at_start == old @is_at_start
+
+  @barred.push(row)
+  @tokens[@size] = barred_line
+  @size += 1
+  @words = proof_only(@words + [Word.barred(barred_of(row))])
 }
 
 // Reads the simple lines that the text starts with, and returns how much of it they take.

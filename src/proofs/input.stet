@@ -30,8 +30,10 @@ proof fn lexer_has_words(lexer: Lexer) {
   claim are_words(lexer.tokens, lexer.words) and lexer.words.size == lexer.size
 }
 
-spec fn has_no_others(all: [u8], from: Int, to: Int) -> Bool {
-  0 <= from <= to <= all.size and every at in from..to { all[at] != other_word }
+// Whether none of these tokens has a value or a text that the lexer keeps elsewhere.
+spec fn stand_alone(all: [u8], from: Int, to: Int) -> Bool {
+  0 <= from <= to <= all.size
+    and every at in from..to { all[at] != other_word and all[at] != barred_line }
 }
 
 // The reading that's between tables, after these entries and this many lines.
@@ -57,7 +59,7 @@ proof fn reads_whole_table(
 
   claim read_on(start, known[..blank_line + 1])
     == between_tables(entries + [entry_of(line + 1, table)], line + n + 1)
-  claim has_no_others(all, at, blank_line + 1)
+  claim stand_alone(all, at, blank_line + 1)
 
   reads_rows(start, all, known, at, table, entries, line, table.order)
 }
@@ -89,7 +91,7 @@ proof fn reads_rows(
 
   claim at + count * (n + 1) < known.size
   claim read_on(start, known[..at + count * (n + 1)]) == after_rows(entries, line, table, count)
-  claim has_no_others(all, at, at + count * (n + 1))
+  claim stand_alone(all, at, at + count * (n + 1))
 
   if count > 0 {
     (x, order) = (count - 1, table.order)
@@ -114,7 +116,7 @@ proof fn row_has_words(all: [u8], known: [Word], at: Int, table: Table, x: Int) 
   claim 0 <= from
     and from + n < known.size
     and known[from + n] == Word.line_end
-    and has_no_others(all, from, from + n + 1)
+    and stand_alone(all, from, from + n + 1)
   claim values(known[from..from + n]) == format.numbers(table.products)[x * n..x * n + n]
   claim every k in from..from + n { known[k] is :number(_) }
 }
@@ -132,11 +134,19 @@ proof fn adds_row(entries: [Entry], line: Int, table: Table, x: Int) {
 
 spec fn Parser.reading(self) -> Reading {
   so_far = between_tables(@taken + @input.entries(), @line_number)
-  draft = @draft else return so_far
-  Reading {
-    ..so_far,
-    order: draft.order,
-    draft: Entry { line: draft.first_line, products: format.numbers(draft.products) },
+  match @draft {
+    none => so_far
+    some(:plain(draft)) => Reading {
+      ..so_far,
+      order: draft.order,
+      draft: Entry { line: draft.first_line, products: format.numbers(draft.products) },
+    }
+    some(:headed(line, draft)) => Reading {
+      ..so_far,
+      order: draft.grid().rows.size,
+      draft: Entry { line, products: [] },
+      grid: draft.grid(),
+    }
   }
 }
 

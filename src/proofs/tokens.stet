@@ -192,6 +192,7 @@ proof fn reads_number(text: [u8], from: Int, next: Int, to: Int) {
 // The word that a token stands for, if it's one of those that just end a line.
 spec fn ending(token: u8) -> Word? {
   if token == end_of_line { return Word.line_end }
+  if token == end_of_ruling { return Word.ruling_end }
   if token == comment_line { return Word.comment_only }
   if token == stray_return_line { Word.stray_return } else { none }
 }
@@ -202,6 +203,7 @@ pub spec fn is_token_of(word: Word, token: u8, others: [u32], others_before: Int
     return others.get(others_before) is some(other) and word == Word.number(other)
   }
 
+  if token == barred_line { return word is :barred(_) }
   if token < 100 { word == Word.number(token) } else { ending(token) == word }
 }
 
@@ -215,6 +217,18 @@ pub spec fn are_tokens_of(all: [Word], tokens: [u8], others: [u32]) -> Bool {
     and every at, token in tokens {
       is_token_of(all[at], token, others, tokens[..at].count_of(other_word))
     }
+}
+
+// Whether these lines are the text of the words that have bars.
+pub spec fn are_barred_of(all: [Word], tokens: [u8], lines: [List<u8>]) -> Bool {
+  opaque
+
+  lines.size == tokens.count_of(barred_line) and every at, token in tokens {
+    if token == barred_line {
+      lines.get(tokens[..at].count_of(barred_line)) is some(line)
+        and all.get(at) == Word.barred(barred_of(line))
+    }
+  }
 }
 
 proof fn tokens_join(

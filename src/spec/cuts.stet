@@ -94,7 +94,10 @@ spec fn read_lines(text: [u8]) -> Reading { read_on(Reading {}, words_of(text, t
 // A reading has nothing else once it has a mistake, and has no draft unless it has an order.
 spec fn is_tidy(reading: Reading) -> Bool {
   if reading.mistake_line is some(line) { return reading == Reading { mistake_line: line } }
-  reading.order >= 0 and (reading.order > 0 or reading.draft == Entry { line: 0, products: [] })
+  reading.order > 0
+    or (reading.order == 0
+      and reading.draft == Entry { line: 0, products: [] }
+      and reading.grid is none)
 }
 
 proof fn stays_tidy(all: [Word]) {
@@ -212,7 +215,7 @@ pub proof fn piece_follows(text: [u8], from: Int, to: Int, entries: [Entry], lin
   prefix_grows(text, from, to, entries, line_count)
   cuts_between_tables(text, to)
   if own.mistake_line is none {
-    prove own.order == 0 and own.row == [] and own.draft == Entry { line: 0, products: [] } by {
+    prove own == Reading { entries: own.entries, line_count: own.line_count } by {
       ends_between_tables(text[start..max(start, end)], from <= 0)
     }
   } else if end < text.size {

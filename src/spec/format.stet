@@ -1,18 +1,21 @@
 // Which tables a text has, or else the line of its first mistake. input.stet is proved to agree.
 import ../tables { Element, Table, max_order }
+import ./grids { Barred, Grid }
 import ./words { Word, has_whole_lines, values, words_of }
 
-// A table's products, a row at a time, and the line of its first row.
+// A table's products, a row at a time, and its first line.
 pub spec data Entry { line: Int, products: List<Int> }
 
-// `draft` is a table whose rows are being read, and `order` is the size of its first row, or 0 if
-// there's no draft. `row` has the numbers of the current line so far.
+// `draft` is a table whose rows are being read, and `order` is its count of columns, or 0 if
+// there's no draft. If it's headed, its rows are in `grid`. `row` has the numbers of the current
+// line so far.
 pub spec data Reading {
   entries: List<Entry> = [],
   mistake_line: Int? = none,
   line_count: Int = 0,
   draft: Entry = Entry { line: 0, products: [] },
   order: Int = 0,
+  grid: Grid? = none,
   row: List<Int> = [],
 }
 
@@ -39,11 +42,34 @@ pub spec fn read_word(so_far: Reading, word: Word) -> Reading {
   if word is :number(value) { return Reading { ..so_far, row: so_far.row + [value] } }
   next = Reading { ..so_far, line_count: so_far.line_count + 1, row: [] }
   if word is :stray_return { return Reading { mistake_line: next.line_count } }
-  if so_far.row.size > 0 { return add_row(next, so_far.row) }
-  if word is :comment_only { next } else { end_table(next) }
+  if word is :barred(line) { return add_barred(next, line) }
+  if so_far.row.size == 0 {
+    return if word is :comment_only { next } else { end_table(next) }
+  }
+
+  grid = so_far.grid else return add_row(next, so_far.row)
+  if word is :ruling_end and grid.takes_ruling {
+    Reading { ..next, grid: Grid { ..grid, takes_ruling: false } }
+  } else {
+    Reading { mistake_line: next.line_count }
+  }
 }
 
-// A table's first row sets its order.
+// A line with a bar is a table's heading, or else a row of a table that has one.
+pub spec fn add_barred(so_far: Reading, line: Barred) -> Reading {
+  mistake = Reading { mistake_line: so_far.line_count }
+  if so_far.order == 0 {
+    grid = grids.start(line) else return mistake
+    draft = Entry { line: so_far.line_count, products: [] }
+    return Reading { ..so_far, order: grid.rows.size, draft, grid }
+  }
+
+  grid = so_far.grid else return mistake
+  filled = grids.with_row(grid, line) else return mistake
+  Reading { ..so_far, grid: filled }
+}
+
+// A plain table's first row sets its order.
 pub spec fn add_row(so_far: Reading, row: [Int]) -> Reading {
   order = if so_far.order == 0 { row.size } else { so_far.order }
   draft = if so_far.order == 0 {
@@ -66,11 +92,16 @@ pub spec fn add_row(so_far: Reading, row: [Int]) -> Reading {
 pub spec fn end_table(so_far: Reading) -> Reading {
   if so_far.mistake_line is not none { return so_far }
   if so_far.order == 0 { return Reading { ..so_far, row: [] } }
-  if so_far.draft.products.size < so_far.order * so_far.order {
-    return Reading { mistake_line: so_far.draft.line }
+  entry = finished(so_far) else return Reading { mistake_line: so_far.draft.line }
+  Reading { entries: so_far.entries + [entry], line_count: so_far.line_count }
+}
+
+pub spec fn finished(so_far: Reading) -> Entry? {
+  if so_far.grid is some(grid) {
+    return Entry { line: so_far.draft.line, products: try grids.products(grid) }
   }
 
-  Reading { entries: so_far.entries + [so_far.draft], line_count: so_far.line_count }
+  if so_far.draft.products.size < so_far.order * so_far.order { none } else { so_far.draft }
 }
 
 pub spec fn numbers(products: [Element]) -> [Int] { products.map(product => Int(product)) }

@@ -1,9 +1,17 @@
 // What the lines of a text say, once spaces and comments are dropped. tokens.stet is proved to
 // agree.
 import ../tables { max_order }
+import ./grids { Barred, barred_of }
 
-// Every word but a number ends a line.
-pub spec type Word = number(Int) | line_end | comment_only | stray_return
+// Every word but a number ends a line. A line that could be a ruling has its numbers too, since
+// it's read as a row unless it's under a heading.
+pub spec type Word =
+  | number(Int)
+  | line_end
+  | ruling_end
+  | comment_only
+  | stray_return
+  | barred(Barred)
 
 // The numbers that these words are.
 pub spec fn values(all: [Word]) -> [Int] {
@@ -28,9 +36,18 @@ pub spec fn line_words(line: [u8], is_at_start: Bool) -> [Word] {
   if has_stray_return(line) { return [Word.stray_return] }
   (row, comment) =
     (if is_at_start { line.strip_prefix(byte_order_mark) else line } else { line }).cut('#')
+  if row.has('|') { return [Word.barred(barred_of(row))] }
   numbers = numbers_in(row)
-  numbers
-    + [if numbers.size == 0 and comment is not none { Word.comment_only } else { Word.line_end }]
+  if numbers.size == 0 {
+    return [if comment is none { Word.line_end } else { Word.comment_only }]
+  }
+
+  numbers + [if is_ruling(row) { Word.ruling_end } else { Word.line_end }]
+}
+
+// The row isn't blank.
+pub spec fn is_ruling(row: [u8]) -> Bool {
+  every byte in row { byte is '-' | '+' or byte.is_space() }
 }
 
 pub spec fn numbers_in(row: [u8]) -> [Word] {
