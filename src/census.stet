@@ -11,6 +11,7 @@ import ./buckets { is_rising }
 import ./catalog { Catalog, Founders, is_apart_from }
 import ./classes { Class, Member, is_valid_class, times_listed }
 import ./spec/format { entries_of, read_text }
+import ./headings { Headings }
 import ./input { Input, Mistake, indexes }
 import ./ledger as ledgers {
   Ledger, Representative, fits, keeps, renames_placed, times_seated, waiting,
@@ -33,6 +34,7 @@ pub type Census {
   pub readonly tables: ProofOnly<List<Table>>,
   pub readonly catalog: Catalog,
   pub readonly listing: Listing,
+  pub readonly headings: Headings,
   pub readonly comparisons: Int,
 }
   claim @listing.classes.size == @tables.size
@@ -101,13 +103,15 @@ pub fn Census.of(edit source: Source) -> Census {
     source.lines == old source.lines + result.listing.roster.lines
   }
 
+  claim if succeeds { source.headings == old source.headings + result.headings.all }
   claim if succeeds { source.has_ended() }
 
   // It has read all the tables of the input, or else failed with the line of the first mistake.
   claim every contents: List<u8> {
     if (old source).has_read(contents) and source.holds(contents) and succeeds {
       read_text(contents, true).mistake_line is none
-        and read_text(contents, true).entries == entries_of(source.tables, source.lines)
+        and read_text(contents, true).entries
+          == entries_of(source.tables, source.lines, source.headings)
     }
   }
 
@@ -117,10 +121,12 @@ pub fn Census.of(edit source: Source) -> Census {
     }
   }
 
-  var intake = Intake.new()
+  // The headings are kept apart from the intake, since they have no say in the classes.
+  var intake = Intake.new(), headings = Headings.new()
   loop {
     invariant source.tables == old source.tables + intake.ledger.tables and intake.medium == []
     invariant source.lines == old source.lines + intake.ledger.roster.lines
+    invariant source.headings == old source.headings + headings.all
     invariant every contents: List<u8> {
       if (old source).has_read(contents) and source.holds(contents) { source.has_read(contents) }
     }
@@ -137,6 +143,7 @@ pub fn Census.of(edit source: Source) -> Census {
     prove every piece in batch {
       piece.result.tables == piece.input.tables
         and piece.result.sheet.lines == piece.input.lines
+        and piece.result.headings.all == piece.input.headings.all
         and identical(piece.result.founders, intake.ledger.catalog.founders)
     }
 
@@ -147,17 +154,26 @@ pub fn Census.of(edit source: Source) -> Census {
       batch,
       piece => moved_down(piece.result.sheet.lines, piece.lines_before),
     )
+    add_headings(edit headings, batch)
     intake.admit(batch)
   }
 
   proof pieces.reads_everything(source)
   (ledger, comparisons) = intake.finish()
-  Census.of_ledger(ledger, comparisons)
+  Census.of_ledger(ledger, headings, comparisons)
 }
 
-fn Census.of_ledger(take ledger: Ledger, comparisons: Int) -> Census {
+fn add_headings(edit headings: Headings, batch: [Piece<Findings>]) {
+  proved require every piece in batch { piece.result.headings.all == piece.input.headings.all }
+  claim headings.all == old headings.all + batch.flat_map(piece => piece.input.headings.all)
+
+  for piece in batch { headings.append(piece.result.headings) }
+}
+
+fn Census.of_ledger(take ledger: Ledger, take headings: Headings, comparisons: Int) -> Census {
   proved require every position in 0..ledger.tables.size { ledger.waiting(position) == 0 }
   claim result.tables == ledger.tables and result.listing.roster.lines == ledger.roster.lines
+  claim result.headings.all == headings.all
 
   spec whole = ledger
   all = ledger.tables
@@ -177,7 +193,7 @@ fn Census.of_ledger(take ledger: Ledger, comparisons: Int) -> Census {
   }
 
   listing = Listing.of(roster, catalog.size(), proof_only(numbers), id => catalog.number_of(id))
-  Census { tables: all, catalog, listing, comparisons }
+  Census { tables: all, catalog, listing, headings, comparisons }
 }
 
 // The number of each table's class, once they all have one.

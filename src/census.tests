@@ -17,11 +17,18 @@ data Found {
   comparisons: Int,
 }
 
-// Also checks every renaming.
-fn take_census(all: [Table], sizes: Sizes) -> Found {
-  Fs.files["in"] = all.map(table => table_text(table)).join("\n").into_bytes()
+fn census_of(texts: [Text], sizes: Sizes) -> Census {
+  Fs.files["in"] = texts.join("\n").into_bytes()
   var source = Source.open("in", sizes)
-  census = Census.of(edit source)
+  Census.of(edit source)
+}
+
+fn take_census(all: [Table], sizes: Sizes) -> Found {
+  found_in(census_of(all.map(table => table_text(table)), sizes), all)
+}
+
+// Also checks every renaming.
+fn found_in(census: Census, all: [Table]) -> Found {
   var found = Found { classes: [], fingerprints: [], names: [], comparisons: census.comparisons }
   for i, run in census.listing.runs {
     (representative, fingerprint) = census.catalog.describe(run.class)
@@ -65,6 +72,30 @@ test "the classes are the plain classifier's, and batches change nothing" (seed:
   expect found.classes == plain_classes(all)
   piece = rng.between(10, 200)
   expect take_census(all, Sizes { piece, most_pieces_in_batch: rng.between(1, 3) }) == found
+}
+
+test "names change nothing that's found, and each table keeps its own heading" (seed: u32) {
+  set_time_limit(120s)
+  var rng = random.new(seed)
+  kinds = List.filled_by(rng.between(1, 4), _ => {
+    order = rng.between(1, 12)
+    samples.any_table(edit rng, order)
+  })
+
+  all = (kinds + kinds + kinds).map(table => shuffled(edit rng, table))
+  texts = all.map(table => {
+    if rng.below(3) == 0 { return table_text(table) }
+    names = samples.random_names(edit rng, table.order)
+    samples.headed_text(edit rng, "T", names, table)
+  })
+
+  piece = rng.between(10, 2000)
+  census = census_of(texts, Sizes { piece, most_pieces_in_batch: rng.between(1, 3) })
+  expect found_in(census, all) == take_census(all, Sizes {})
+  for position, text in texts {
+    first = text.bytes.cut('\n').0
+    expect census.headings.line(position) == if first.has('|') { some(first) } else { none }
+  }
 }
 
 // The counts of classes are from OEIS A001329.

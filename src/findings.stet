@@ -14,6 +14,7 @@ type Findings {
   founders: ProofOnly<Founders>,
   known: Size,
   sheet: Sheet,
+  headings: Headings,
   comparisons: Int,
   small: List<(Int, SmallStranger)>,
   medium: List<(Int, MediumStranger)>,
@@ -34,6 +35,7 @@ type Findings {
 
 fn look_up(catalog: Catalog, input: Input) -> Findings {
   claim result.tables == input.tables and result.sheet.lines == input.lines
+  claim result.headings.all == input.headings.all
   claim identical(result.founders, catalog.founders)
 
   var sheet = Sheet.new(input.lines), comparisons = 0
@@ -44,6 +46,7 @@ fn look_up(catalog: Catalog, input: Input) -> Findings {
     founders: catalog.founders,
     known: catalog.small.classes.size,
     sheet,
+    headings: input.headings,
     comparisons,
     small: small_strangers,
     medium: medium_strangers,

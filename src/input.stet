@@ -5,8 +5,9 @@ part proofs/input
 import masks
 import cpu/simd512
 import ./spec/format { Entry, Reading, read_on }
-import ./spec/grids { barred_of }
+import ./spec/grids { Heading, barred_of }
 import ./headed { HeadedDraft }
+import ./headings { Headings, heading_in }
 import ./medium { Medium, MediumOrder }
 import ./small { Small, SmallOrder }
 import ./tables { Element, Order, Table }
@@ -22,12 +23,13 @@ import ./buckets
 pub type Input {
   pub readonly tables: ProofOnly<List<Table>> = proof_only([]),
   pub readonly lines: List<Size> = [],
+  pub readonly headings: Headings = Headings.new(),
   pub readonly small: List<Small> = [],
   pub readonly small_indexes: List<Int> = [],
   pub readonly medium: List<(Int, Medium)> = [],
   pub readonly large: List<(Int, Table)> = [],
 }
-  claim @lines.size == @tables.size and @small.size == @small_indexes.size
+  claim @lines.size == @headings.all.size == @tables.size and @small.size == @small_indexes.size
   claim every i, table in @small { @tables.get(@small_indexes[i]) == table.table() }
   claim every entry in @medium { @tables.get(entry.0) == entry.1.table() }
   claim every entry in @large { @tables.get(entry.0) == entry.1 }
@@ -45,10 +47,10 @@ pub type Input {
 
 pub spec fn indexes<T: Exact>(entries: [(Int, T)]) -> [Int] { entries.map(entry => entry.0) }
 
-pub spec fn Input.entries(self) -> [Entry] { format.entries_of(@tables, @lines) }
+pub spec fn Input.entries(self) -> [Entry] { format.entries_of(@tables, @lines, @headings.all) }
 
-spec fn entry_of(line: Int, table: Table) -> Entry {
-  Entry { line, products: format.numbers(table.products) }
+spec fn entry_of(line: Int, heading: Heading?, table: Table) -> Entry {
+  Entry { line, products: format.numbers(table.products), heading }
 }
 
 pub fn Input.new() -> Input {
@@ -58,35 +60,38 @@ pub fn Input.new() -> Input {
 }
 
 // Whether this is the input `before` with one more table.
-spec fn Input.has_added(self, before: Input, line: Int, table: Table) -> Bool {
-  @entries() == before.entries() + [entry_of(line, table)]
+spec fn Input.has_added(self, before: Input, line: Int, heading: [u8]?, table: Table) -> Bool {
+  @entries() == before.entries() + [entry_of(line, heading_in(heading), table)]
 }
 
-fn Input.add(edit self, line: Size, take table: Table) {
-  claim @has_added(old self, line, table)
+fn Input.add(edit self, line: Size, heading: [u8]?, take table: Table) {
+  claim @has_added(old self, line, heading, table)
 
-  if table.order <= small.max_order { return @add_small(line, Small.of(table)) }
-  if table.order <= medium.max_order { return @add_medium(line, Medium.of(table)) }
+  if table.order <= small.max_order { return @add_small(line, heading, Small.of(table)) }
+  if table.order <= medium.max_order { return @add_medium(line, heading, Medium.of(table)) }
   @tables = proof_only(@tables + [table])
   @large.push((@lines.size, table))
   @lines.push(line)
+  @headings.add(heading)
 }
 
-inline fn Input.add_small(edit self, line: Size, table: Small) {
-  claim @has_added(old self, line, table.table())
+inline fn Input.add_small(edit self, line: Size, heading: [u8]?, table: Small) {
+  claim @has_added(old self, line, heading, table.table())
 
   @tables = proof_only(@tables + [table.table()])
   @small.push(table)
   @small_indexes.push(@lines.size)
   @lines.push(line)
+  @headings.add(heading)
 }
 
-inline fn Input.add_medium(edit self, line: Size, take table: Medium) {
-  claim @has_added(old self, line, table.table())
+inline fn Input.add_medium(edit self, line: Size, heading: [u8]?, take table: Medium) {
+  claim @has_added(old self, line, heading, table.table())
 
   @tables = proof_only(@tables + [table.table()])
   @medium.push((@lines.size, table))
   @lines.push(line)
+  @headings.add(heading)
 }
 
 pub data Mistake { line: Int, problem: Problem }
@@ -378,11 +383,11 @@ fn Parser.end_table(edit self) {
       }
 
       // allow(slow-guard): one more pass over the products costs little beside parsing them.
-      @input.add(draft.first_line, Table { order, products: draft.products })
+      @input.add(draft.first_line, none, Table { order, products: draft.products })
     }
     some(:headed(line, draft)) => {
       table = draft.table() catch problem { fail Mistake { line, problem: :headed(problem) } }
-      @input.add(line, table)
+      @input.add(line, draft.heading[..], table)
     }
   }
 }
@@ -461,11 +466,11 @@ simd fn Input.add_whole_tables(
     if order <= small.max_order {
       table = whole_small(all[at..], order) else break
       proof reads_whole_table(start, all, lexer.words, at, table.table(), taken + @entries(), line)
-      @add_small(line + 1, table)
+      @add_small(line + 1, none, table)
     } else {
       table = whole_medium(all[at..], order) else break
       proof reads_whole_table(start, all, lexer.words, at, table.table(), taken + @entries(), line)
-      @add_medium(line + 1, table)
+      @add_medium(line + 1, none, table)
     }
 
     at = blank_line + 1

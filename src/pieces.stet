@@ -8,6 +8,7 @@ import system
 import ./breaks { fill, find_break, holds }
 import ./spec/cuts { next_cut, piece_start }
 import ./spec/format { Entry, Reading, read_text }
+import ./spec/grids { Heading }
 import ./input { Input, Mistake, Parser }
 import ./tables { Table }
 import ./spec/words
@@ -43,13 +44,15 @@ pub spec fn Piece.lines<R>(self) -> [Int] { moved_down(@input.lines, @lines_befo
 
 pub spec fn moved_down(lines: [Size], count: Size) -> [Int] { lines.map(line => count + line) }
 
-// `tables` are those that have been handed out, and `lines` says where they start.
+// `tables` are those that have been handed out, `lines` says where they start, and `headings` what
+// their elements are called.
 pub type Source {
   origin: Origin,
   sizes: Sizes,
   pieces_in_batch: Int = 2,
   pub readonly tables: ProofOnly<List<Table>> = proof_only([]),
   pub readonly lines: ProofOnly<List<Int>> = proof_only([]),
+  pub readonly headings: ProofOnly<List<Heading?>> = proof_only([]),
 }
 
 // Whether all that has been read agrees with these contents. For a file, so does its size.
@@ -62,8 +65,8 @@ pub spec fn Source.holds(self, contents: [u8]) -> Bool {
 
 // Whether the tables that it has handed out are those of the contents, as far as it has got.
 pub spec fn Source.has_read(self, contents: [u8]) -> Bool {
-  if @tables.size != @lines.size { return false }
-  entries = format.entries_of(@tables, @lines)
+  if not @tables.size == @lines.size == @headings.size { return false }
+  entries = format.entries_of(@tables, @lines, @headings)
   match @origin {
     :file(source) => cuts.reads_up_to(contents, source.at, entries, source.line_count)
     :stream(source) => source.has_read(contents) and source.parser.taken == entries
@@ -79,7 +82,10 @@ pub spec fn Source.has_ended(self) -> Bool {
 
 // Reads standard input if there's no path.
 pub fn Source.open(path: Path?, sizes: Sizes) -> Source {
-  claim if succeeds { result.tables == [] and result.lines == [] }
+  claim if succeeds {
+    result.tables == [] and result.lines == [] and result.headings == []
+  }
+
   claim every contents: List<u8> {
     if succeeds { result.has_read(contents) }
   }
@@ -125,6 +131,10 @@ pub fn Source.next_batch<R: Copy + Owned>(
     @lines == old @lines + (result else []).flat_map(piece => piece.lines())
   }
 
+  claim if succeeds {
+    @headings == old @headings + (result else []).flat_map(piece => piece.input.headings.all)
+  }
+
   claim if succeeds and result is none { @has_ended() }
   claim every contents: List<u8> {
     if (old self).has_read(contents) and @holds(contents) {
@@ -139,7 +149,7 @@ pub fn Source.next_batch<R: Copy + Owned>(
   }
 
   @pieces_in_batch = min(2 * @pieces_in_batch, @sizes.most_pieces_in_batch)
-  earlier: ProofOnly<List<Entry>> = proof_only(format.entries_of(@tables, @lines))
+  earlier: ProofOnly<List<Entry>> = proof_only(format.entries_of(@tables, @lines, @headings))
   batch = match edit @origin {
     :file(source) => {
       if source.at >= source.size { return none }
@@ -159,8 +169,12 @@ pub fn Source.next_batch<R: Copy + Owned>(
     }
   }
 
-  proof if @tables.size == @lines.size { adds_entries(@tables, @lines, batch) }
+  proof if @tables.size == @lines.size == @headings.size {
+    adds_entries(@tables, @lines, @headings, batch)
+  }
+
   @tables = proof_only(@tables + batch.flat_map(piece => piece.input.tables))
   @lines = proof_only(@lines + batch.flat_map(piece => piece.lines()))
+  @headings = proof_only(@headings + batch.flat_map(piece => piece.input.headings.all))
   batch
 }

@@ -58,7 +58,7 @@ proof fn reads_whole_table(
     read_on(start, known[..at]) == between_tables(entries, line)
 
   claim read_on(start, known[..blank_line + 1])
-    == between_tables(entries + [entry_of(line + 1, table)], line + n + 1)
+    == between_tables(entries + [entry_of(line + 1, none, table)], line + n + 1)
   claim stand_alone(all, at, blank_line + 1)
 
   reads_rows(start, all, known, at, table, entries, line, table.order)

@@ -22,33 +22,44 @@ spec fn Piece.entries<R>(self) -> [Entry] { cuts.moved(@input.entries(), @lines_
 
 spec fn entries_in<R>(batch: [Piece<R>]) -> [Entry] { batch.flat_map(piece => piece.entries()) }
 
-proof fn adds_entries<R>(all: [Table], lines: [Int], batch: [Piece<R>]) {
+proof fn adds_entries<R>(all: [Table], lines: [Int], headings: [Heading?], batch: [Piece<R>]) {
   spec more = batch.flat_map(piece => piece.input.tables)
   spec more_lines = batch.flat_map(piece => piece.lines())
+  spec more_headings = batch.flat_map(piece => piece.input.headings.all)
 
-  require all.size == lines.size
+  require all.size == lines.size == headings.size
   decreases batch.size
 
-  claim more.size == more_lines.size
-  claim format.entries_of(all + more, lines + more_lines)
-    == format.entries_of(all, lines) + entries_in(batch)
+  claim more.size == more_lines.size == more_headings.size
+  claim format.entries_of(all + more, lines + more_lines, headings + more_headings)
+    == format.entries_of(all, lines, headings) + entries_in(batch)
 
   if batch.last() is some(last) {
     before = batch[..batch.size - 1]
-    adds_entries(all, lines, before)
+    adds_entries(all, lines, headings, before)
     entries_join(
       all + before.flat_map(piece => piece.input.tables),
       lines + before.flat_map(piece => piece.lines()),
+      headings + before.flat_map(piece => piece.input.headings.all),
       last.input,
       last.lines_before,
     )
   }
 }
 
-proof fn entries_join(all: [Table], lines: [Int], input: Input, lines_before: Size) {
-  require all.size == lines.size
-  claim format.entries_of(all + input.tables, lines + moved_down(input.lines, lines_before))
-    == format.entries_of(all, lines) + cuts.moved(input.entries(), lines_before)
+proof fn entries_join(
+  all: [Table],
+  lines: [Int],
+  headings: [Heading?],
+  input: Input,
+  lines_before: Size,
+) {
+  require all.size == lines.size == headings.size
+  claim format.entries_of(
+    all + input.tables,
+    lines + moved_down(input.lines, lines_before),
+    headings + input.headings.all,
+  ) == format.entries_of(all, lines, headings) + cuts.moved(input.entries(), lines_before)
 }
 
 spec fn StreamSource.is_reading(self, contents: [u8]) -> Bool {
@@ -113,7 +124,7 @@ proof fn outcome_follows<R>(
 
 // At the end, the tables that were handed out are all that the contents have.
 pub proof fn reads_everything(source: Source) {
-  spec entries = format.entries_of(source.tables, source.lines)
+  spec entries = format.entries_of(source.tables, source.lines, source.headings)
 
   require source.has_ended()
 

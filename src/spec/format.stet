@@ -1,10 +1,10 @@
 // Which tables a text has, or else the line of its first mistake. input.stet is proved to agree.
 import ../tables { Element, Table, max_order }
-import ./grids { Barred, Grid }
+import ./grids { Barred, Grid, Heading }
 import ./words { Word, has_whole_lines, values, words_of }
 
-// A table's products, a row at a time, and its first line.
-pub spec data Entry { line: Int, products: List<Int> }
+// A table's products, a row at a time, its first line and any heading.
+pub spec data Entry { line: Int, products: List<Int>, heading: Heading? = none }
 
 // `draft` is a table whose rows are being read, and `order` is its count of columns, or 0 if
 // there's no draft. If it's headed, its rows are in `grid`. `row` has the numbers of the current
@@ -98,7 +98,8 @@ pub spec fn end_table(so_far: Reading) -> Reading {
 
 pub spec fn finished(so_far: Reading) -> Entry? {
   if so_far.grid is some(grid) {
-    return Entry { line: so_far.draft.line, products: try grids.products(grid) }
+    products = try grids.products(grid)
+    return Entry { line: so_far.draft.line, products, heading: grid.heading }
   }
 
   if so_far.draft.products.size < so_far.order * so_far.order { none } else { so_far.draft }
@@ -106,15 +107,17 @@ pub spec fn finished(so_far: Reading) -> Entry? {
 
 pub spec fn numbers(products: [Element]) -> [Int] { products.map(product => Int(product)) }
 
-// The entries for these tables, which start on these lines.
-pub spec fn entries_of(all: [Table], lines: [Int]) -> [Entry] {
-  claim result.size == min(all.size, lines.size)
+// The entries for these tables, which start on these lines and have these headings.
+pub spec fn entries_of(all: [Table], lines: [Int], headings: [Heading?]) -> [Entry] {
+  claim result.size == min(all.size, min(lines.size, headings.size))
   claim every i, entry in result {
-    entry.line == lines[i] and entry.products == numbers(all[i].products)
+    entry.line == lines[i]
+      and entry.products == numbers(all[i].products)
+      and entry.heading == headings[i]
   }
 
-  range_list(0, min(all.size, lines.size))
-    .map(i => Entry { line: lines[i], products: numbers(all[i].products) })
+  range_list(0, min(all.size, min(lines.size, headings.size)))
+    .map(i => Entry { line: lines[i], products: numbers(all[i].products), heading: headings[i] })
 }
 
 pub proof fn reads_in_parts(start: Reading, first: [Word], last: [Word]) {
