@@ -11,7 +11,8 @@ import ./buckets { is_rising }
 import ./catalog { Catalog, Founders, is_apart_from }
 import ./classes { Class, Member, is_valid_class, times_listed }
 import ./spec/format { entries_of, read_text }
-import ./headings { Headings }
+import ./spec/grids { Heading }
+import ./headings { Headings, heading_in }
 import ./input { Input, Mistake, indexes }
 import ./ledger as ledgers {
   Ledger, Representative, fits, keeps, renames_placed, times_seated, waiting,
@@ -36,7 +37,16 @@ pub type Census {
   pub readonly listing: Listing,
   pub readonly headings: Headings,
   pub readonly comparisons: Int,
+
+  // The position of each class's representative, which is only needed to find its heading.
+  firsts: List<Int>?,
 }
+  claim if @firsts is some(all) {
+    every class in 0..@catalog.count() { all.get(class) == first_of(@listing.classes, class) }
+  } else {
+    every position: Int { @headings.at(position) is none }
+  }
+
   claim @listing.classes.size == @tables.size
 
   // Each table's renaming turns it into the representative of its own class.
@@ -51,6 +61,17 @@ pub type Census {
     @tables.get(first_of(@listing.classes, class)) is some(first)
       and @catalog.representative(class) == first
   }
+
+// The heading of a class's representative.
+pub spec fn Census.class_heading(self, class: Int) -> Heading? {
+  @headings.at(first_of(@listing.classes, class))
+}
+
+pub inline fn Census.class_heading_line(self, class: Int) -> [u8]? {
+  claim if 0 <= class < @catalog.count() { heading_in(result) == @class_heading(class) }
+
+  @headings.line((try @firsts)[class])
+}
 
 // Two tables of up to 8 elements that differ only by relabeling are never in different classes.
 pub proof fn small_copies_stay_together(census: Census, one: Int, renaming: [Element], other: Int) {
@@ -193,7 +214,8 @@ fn Census.of_ledger(take ledger: Ledger, take headings: Headings, comparisons: I
   }
 
   listing = Listing.of(roster, catalog.size(), proof_only(numbers), id => catalog.number_of(id))
-  Census { tables: all, catalog, listing, headings, comparisons }
+  firsts = if headings.is_empty() { none } else { some(listing.firsts(catalog.size())) }
+  Census { tables: all, catalog, listing, headings, comparisons, firsts }
 }
 
 // The number of each table's class, once they all have one.

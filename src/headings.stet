@@ -37,10 +37,21 @@ pub fn Headings.append(edit self, later: Headings) {
   @all = proof_only(@all + later.all)
 }
 
+// Whether every table is plain.
+pub inline fn Headings.is_empty(self) -> Bool {
+  claim if result {
+    every index: Int { @at(index) is none }
+  }
+
+  @lines.is_empty()
+}
+
+pub spec fn Headings.at(self, index: Int) -> Heading? { @all.get(index) else none }
+
 // Returns none for a plain table.
 pub inline fn Headings.line(self, index: Int) -> [u8]? {
-  claim heading_in(result) == (@all.get(index) else none)
+  claim heading_in(result) == @at(index)
 
-  if @lines.is_empty() { return none }
+  if @is_empty() { return none }
   (try @lines.get(index))[..]
 }

@@ -207,6 +207,20 @@ inline fn add_runs(
   }
 }
 
+// Returns the position of each class's first member.
+pub fn Listing.firsts(self, class_count: Size) -> List<Int> {
+  claim every class in 0..class_count {
+    if @classes.has(class) { result.get(class) == first_of(@classes, class) }
+  }
+
+  var firsts = List.filled(class_count, 0)
+  for run in @runs {
+    if run.class_size > 0 { firsts[run.class] = @roster.member_at(run.head).0.position }
+  }
+
+  firsts
+}
+
 type Cursor { address: Int, at: Int, end: Int }
 
 // Returns the members of each of runs[start..end] in turn. It takes a step along every run before

@@ -34,6 +34,14 @@ pub inline fn Pen.put(edit self, text: [u8]) {
   @size += text.size
 }
 
+// Puts text that no room was made for, and leaves as much room as there was.
+pub fn Pen.put_extra(edit self, text: [u8]) {
+  claim @text() == (old self).text() + text
+
+  @bytes.grow_by(text.size, 0)
+  @put(text)
+}
+
 // Puts the first `size` of these bytes, in one store.
 pub inline fn Pen.put_first<n>(edit self, size: Size, text: [u8; n]) {
   require size <= n

@@ -3,16 +3,20 @@
 import cores
 import io
 import ./census { Census }
+import ./headings { heading_in }
 import ./listing { Run, is_member, listed }
+import ./naming
+import ./spec/grids { Heading }
+import ./spec/named_text { names_of, renaming_text }
 import ./pen { Pen, digit_count }
 import ./spec/report_text {
-  heading, member_line, renaming_text, row_text, rows_text, run_text, runs_text, summary_text,
+  member_line, opening, row_text, rows_text, run_text, runs_text, summary_text,
 }
 import ./roster { Member, Roster }
 import ./sheets { max_packed_order }
 import ./tables { Element, Order, Table }
 
-// The report of runs[start..end], which takes at most `size` bytes.
+// The report of runs[start..end], which takes at most `size` bytes, apart from what has names.
 data Page { start: Int, end: Int, classes_before: Int, size: Int }
 
 const page_size = 1 << 17
@@ -98,7 +102,7 @@ fn pages(census: Census) -> List<Page> {
 
   // No number has more digits than the last line's, and commas don't double a count's.
   member_words = "  table  (line ):\n".size + 2 * digit_count(census.listing.roster.last_line())
-  heading_words = "\nclass :  tables of order , fingerprint \n".size
+  opening_words = "\nclass :  tables of order , fingerprint \n".size
     + 16
     + 5
     + 3 * digit_count(census.listing.roster.size())
@@ -116,9 +120,11 @@ fn pages(census: Census) -> List<Page> {
     size += run.size * (member_words + order * (3 + 2 * width))
     if run.class_size > 0 {
       class_count += 1
-      size += heading_words + order * (4 + order * (1 + width))
+      size += opening_words + order * (4 + order * (1 + width))
     }
 
+    // Each member repeats its representative's names, so long ones mean fewer members to a page.
+    size += run.size * (census.class_heading_line(run.class)?.size else 0)
     if size >= page_size or i + 1 == census.listing.runs.size {
       all.push(Page { start, end: i + 1, classes_before, size })
       (start, size, classes_before) = (i + 1, 0, class_count)
@@ -170,24 +176,31 @@ inline fn add_run(edit text: Pen, census: Census, run: Run, number: Int, members
   claim text.text() == (old text).text() + run_text(census, run, number)
 
   proof unfold run_text(census, run, number)
-  if run.class_size > 0 { add_heading(edit text, census, number, run) }
+  if run.class_size > 0 { add_opening(edit text, census, number, run) }
   spec before = text.text()
   order = census.catalog.order(run.class)
+  to = census.class_heading_line(run.class)
+  new_names = if census.headings.is_empty() { [] } else { naming.names(to, order) }
   for done, member in members {
     invariant text.text()
-      == before
-        + run.positions[..done].flat_map(position => member_line(census.listing.roster, position))
+      == before + run.positions[..done].flat_map(
+        position => member_line(census, position, census.class_heading(run.class))
+      )
 
     prove census.listing.classes[member.position] == run.class
-    add_member(edit text, census.listing.roster, member, order)
+    if to is none and census.headings.line(member.position) is none {
+      add_member(edit text, census, member, order)
+    } else {
+      text.put_extra(named_member(census, member, new_names, proof_only(heading_in(to))))
+    }
   }
 }
 
-inline fn add_heading(edit text: Pen, census: Census, number: Int, run: Run) {
+inline fn add_opening(edit text: Pen, census: Census, number: Int, run: Run) {
   proved require run.class_size > 0
-  claim text.text() == (old text).text() + heading(census, run, number)
+  claim text.text() == (old text).text() + opening(census, run, number)
 
-  proof unfold heading(census, run, number)
+  proof unfold opening(census, run, number)
   (representative, fingerprint) = census.catalog.describe(run.class)
   text.put("\nclass ")
   text.put_number(number)
@@ -198,7 +211,12 @@ inline fn add_heading(edit text: Pen, census: Census, number: Int, run: Run) {
   text.put(", fingerprint ")
   text.put_hex(fingerprint)
   text.put("\n")
-  add_rows(edit text, representative)
+  heading = census.class_heading_line(run.class)
+  if heading is none {
+    add_rows(edit text, representative)
+  } else {
+    text.put_extra(naming.headed_text(heading, representative))
+  }
 }
 
 inline fn add_class_size(edit text: Pen, size: Size) {
@@ -235,10 +253,47 @@ inline fn add_row(edit text: Pen, row: [Element], _order: Order, width: Int) {
   text.put("\n")
 }
 
-inline fn add_member(edit text: Pen, all: Roster, member: Member, order: Order) {
-  proved require all.has_member(member) and all.renamings[member.position].size == order
-  proved require every name in all.renamings[member.position] { name < order }
-  claim text.text() == (old text).text() + member_line(all, member.position)
+// The line of a member that has a heading, or whose representative has. `new_names` are the
+// representative's.
+fn named_member(
+  census: Census,
+  member: Member,
+  new_names: [List<u8>],
+  _to: ProofOnly<Heading?>,
+) -> List<u8> {
+  spec roster = census.listing.roster
+  proved require roster.has_member(member)
+    and roster.renamings[member.position].size == new_names.size
+  proved require new_names == names_of(_to, new_names.size)
+  claim result == member_line(census, member.position, _to)
+
+  (from, order) = (census.headings.line(member.position), Order(new_names.size))
+  var line = "  table {member.position + 1} (line {member.line}".into_bytes()
+  title = naming.title(from)
+  if not title.is_empty() {
+    line.extend(", ")
+    line.extend(title)
+  }
+
+  line.extend("):")
+  for x, name in naming.names(from, order) {
+    line.push(' ')
+    line.extend(name)
+    line.extend("->")
+    line.extend(new_names[census.listing.roster.name(member, order, x)])
+  }
+
+  line.push('\n')
+  line
+}
+
+// The same for a plain member of a plain representative.
+inline fn add_member(edit text: Pen, census: Census, member: Member, order: Order) {
+  spec roster = census.listing.roster
+  proved require roster.has_member(member) and roster.renamings[member.position].size == order
+  proved require every name in roster.renamings[member.position] { name < order }
+  proved require census.headings.at(member.position) is none
+  claim text.text() == (old text).text() + member_line(census, member.position, none)
 
   text.put("  table ")
   text.put_number(member.position + 1)
@@ -246,9 +301,9 @@ inline fn add_member(edit text: Pen, all: Roster, member: Member, order: Order) 
   text.put_number(member.line)
   text.put("):")
   if order <= max_packed_order {
-    add_short_renaming(edit text, all, member, order)
+    add_short_renaming(edit text, census.listing.roster, member, order)
   } else {
-    add_renaming(edit text, all, member, order)
+    add_renaming(edit text, census.listing.roster, member, order)
   }
 
   text.put("\n")
@@ -261,7 +316,8 @@ inline fn add_short_renaming(edit text: Pen, all: Roster, member: Member, order:
     and all.renamings[member.position].size == order
     and order <= max_packed_order
   proved require every name in all.renamings[member.position] { name < order }
-  claim text.text() == (old text).text() + renaming_text(all.renamings[member.position], order)
+  claim text.text()
+    == (old text).text() + renaming_text(none, all.renamings[member.position], none, order)
 
   var line = [u8(0); 40]
   line.copy_from(short_renaming)
@@ -280,7 +336,7 @@ proof fn fills_in(line: [u8; 40], names: [Element], count: Int) {
     every k in 0..40 { k % 5 == 4 or line[k] == short_renaming[k] }
   require every x, name in names { name < 8 and line[5 * x + 4] == '0' + name }
   decreases count
-  claim line[..5 * count] == renaming_text(names, count)
+  claim line[..5 * count] == renaming_text(none, names, none, count)
 
   if count > 0 {
     x = count - 1
@@ -290,10 +346,12 @@ proof fn fills_in(line: [u8; 40], names: [Element], count: Int) {
 
 inline fn add_renaming(edit text: Pen, all: Roster, member: Member, order: Order) {
   proved require all.has_member(member) and all.renamings[member.position].size == order
-  claim text.text() == (old text).text() + renaming_text(all.renamings[member.position], order)
+  claim text.text()
+    == (old text).text() + renaming_text(none, all.renamings[member.position], none, order)
 
   for x in 0..order {
-    invariant text.text() == (old text).text() + renaming_text(all.renamings[member.position], x)
+    invariant text.text()
+      == (old text).text() + renaming_text(none, all.renamings[member.position], none, x)
 
     text.put(" ")
     text.put_short_number(x)

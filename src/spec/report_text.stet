@@ -2,8 +2,9 @@
 import ../census { Census }
 import ../listing { Run }
 import ../pen { column, hex }
-import ../roster { Roster }
 import ../tables { Element, Table }
+import ./grids { Heading }
+import ./named_text { headed_text, renaming_text, title_text }
 
 pub spec fn whole(census: Census) -> [u8] {
   summary_text(census) + runs_text(census, 0, census.listing.runs.size)
@@ -37,11 +38,13 @@ pub spec fn classes_in(runs: [Run]) -> Int { runs.count(run => run.class_size > 
 pub spec fn run_text(census: Census, run: Run, number: Int) -> [u8] {
   opaque
 
-  (if run.class_size > 0 { heading(census, run, number) } else { [] })
-    + run.positions.flat_map(position => member_line(census.listing.roster, position))
+  (if run.class_size > 0 { opening(census, run, number) } else { [] }) + run.positions.flat_map(
+    position => member_line(census, position, census.class_heading(run.class))
+  )
 }
 
-pub spec fn heading(census: Census, run: Run, number: Int) -> [u8] {
+// What comes before a class's members.
+pub spec fn opening(census: Census, run: Run, number: Int) -> [u8] {
   opaque
 
   table = census.catalog.representative(run.class) else return []
@@ -54,7 +57,11 @@ pub spec fn heading(census: Census, run: Run, number: Int) -> [u8] {
     + ", fingerprint "
     + hex(census.catalog.fingerprint(run.class))
     + "\n"
-    + rows_text(table, table.order)
+    + table_text(census.class_heading(run.class), table)
+}
+
+pub spec fn table_text(heading: Heading?, table: Table) -> [u8] {
+  if heading is none { rows_text(table, table.order) } else { headed_text(heading, table) }
 }
 
 // The first `count` rows.
@@ -70,26 +77,20 @@ pub spec fn row_text(row: [Element], width: Int) -> [u8] {
   "   " + row.flat_map(product => column(product, width)) + "\n"
 }
 
-pub spec fn member_line(roster: Roster, position: Int) -> [u8] {
+// `to` is the heading of its representative.
+pub spec fn member_line(census: Census, position: Int, to: Heading?) -> [u8] {
   opaque
 
+  (roster, from) = (census.listing.roster, census.headings.at(position))
   names = roster.renamings.get(position) else return []
   "  table "
     + decimal(position + 1)
     + " (line "
     + signed_decimal(roster.lines[position])
+    + title_text(from)
     + "):"
-    + renaming_text(names, names.size)
+    + renaming_text(from, names, to, names.size)
     + "\n"
-}
-
-// The first `count` elements, each with its new name.
-pub spec fn renaming_text(names: [Element], count: Int) -> [u8] {
-  require 0 <= count <= names.size
-
-  if count == 0 { return [] }
-  x = count - 1
-  renaming_text(names, x) + " " + decimal(x) + "->" + decimal(names[x])
 }
 
 pub proof fn runs_join(census: Census, middle: Int, end: Int) {
