@@ -1,4 +1,4 @@
-// classify [FILE]
+// classify [--headings] [FILE]
 //
 // Sorts operation tables into classes that differ only by relabeling.
 import cli
@@ -10,9 +10,18 @@ import ./pieces { Sizes, Source }
 import ./report
 
 // Sorts operation tables into classes that differ only by relabeling. A table is n lines of n
-// numbers from 0 to n - 1. Blank lines separate the tables, and # starts a comment.
+// numbers from 0 to n - 1, or else has a heading that names its elements, in which case the title
+// and the ruling are optional:
+//
+// * | e a
+// --+----
+// e | e a
+// a | a e
+//
+// Blank lines separate the tables, and # starts a comment.
 data Options {
   file: cli.FileOrDash?,  // the tables, which are otherwise read from standard input
+  headings: Bool,         // print plain representatives with headings too
 }
 
 Options is cli.Cli { file as "FILE" }
@@ -33,7 +42,7 @@ fn take_census(path: Path?) -> Census {
 fn main() -> u8 {
   // Nothing but the help is printed until the whole input has been read without a mistake.
   claim never uses Stdout except [cli.read, cli.report, report.write]
-  claim before report.write(written) {
+  claim before report.write(written, _) {
     last take_census returned taken and identical(taken, written)
   }
 
@@ -47,7 +56,7 @@ fn main() -> u8 {
     }
   }
 
-  _ = report.write(census) catch e {
+  _ = report.write(census, options.headings) catch e {
     // This is how a shell reports a program whose reader has gone away.
     if e.reason is :closed { return 141 }
     return report_error(3, "the output is incomplete: {e}")

@@ -373,3 +373,48 @@ test "a printed representative can be pasted back in" (seed: u32) with scenarios
     expect run_command("", input: "\n" + pasted.join("\n")) == first
   })
 }
+
+test "--headings gives a plain representative a heading, with no title" with scenarios {
+  text = "1 0\n0 1\n\nU6 | 1 5\n---+----\n 1 | 1 5\n 5 | 5 1\n\nor | no yes\nno | no yes\nyes | yes yes\n"
+  expected = """
+    3 tables in 2 classes, after 1 direct comparison
+
+    class 1: 2 tables of order 2, fingerprint 92250cbdd3a965f8
+          | 0 1
+        0 | 1 0
+        1 | 0 1
+      table 1 (line 1): 0->0 1->1
+      table 2 (line 4, U6): 1->1 5->0
+
+    class 2: 1 table of order 2, fingerprint e053b088ba11caa7
+         or |  no yes
+         no |  no yes
+        yes | yes yes
+      table 3 (line 9, or): no->no yes->yes
+
+    """
+  with_tool(() => {
+    scenarios.write_file("in", text)
+    expect run_command("--headings in") == CommandResult { stdout: expected }
+  })
+}
+
+test "--headings lines up longer numbers, and changes nothing else" with scenarios {
+  text = table_text(cyclic_group(11)) + "\n" + two_element_tables
+  with_tool(() => {
+    (plain, headed) = (run_command("", input: text), run_command("--headings", input: text))
+    expect headed.stdout.contains("\n       |  0  1  2  3  4  5  6  7  8  9 10\n     0 |  0  1  2")
+    expect headed.stdout.contains("\n    10 | 10  0  1  2  3  4  5  6  7  8  9\n  table 1 ")
+    expect headed.stdout.lines().filter(line => not line.starts_with("    "))
+      == plain.stdout.lines().filter(line => not line.starts_with("    "))
+  })
+}
+
+test "the help shows a headed table that can be read, and the option" with scenarios {
+  with_tool(() => {
+    help = run_command("--help").stdout
+    example = help.lines().filter(line => line.contains(" | ") or line.contains("-+-"))
+    expect run_command("", input: example.join("\n")).stdout.ends_with("(line 1, *): e->e a->a\n")
+    expect help.contains("--headings")
+  })
+}

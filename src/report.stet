@@ -32,32 +32,34 @@ fn Output.send(edit self, text: [u8]) {
   @sent = proof_only(@sent + text)
 }
 
-pub fn write(census: Census) -> Output {
-  claim if succeeds { result.sent == report_text.whole(census) }
+// With `heads_all`, even a plain representative is printed with a heading.
+pub fn write(census: Census, heads_all: Bool) -> Output {
+  claim if succeeds { result.sent == report_text.whole(census, heads_all) }
   claim never uses Stdout except [Output.send]
 
   var output = Output {}
   output.send(summary(census))
   all = pages(census)
-  proof pages_join(census, all)
-  write_pages(census, all, output)
+  proof pages_join(census, heads_all, all)
+  write_pages(census, heads_all, all, output)
 }
 
-fn write_pages(census: Census, all: [Page], take output: Output) -> Output {
+fn write_pages(census: Census, heads_all: Bool, all: [Page], take output: Output) -> Output {
   proved require every page in all {
     0 <= page.start <= census.listing.runs.size
       and page.classes_before == report_text.classes_in(census.listing.runs[..page.start])
   }
 
   claim if succeeds {
-    result.sent == output.sent + all.flat_map(page => runs_text(census, page.start, page.end))
+    result.sent
+      == output.sent + all.flat_map(page => runs_text(census, heads_all, page.start, page.end))
   }
 
   cores.fold(
     all,
     :in_order,
     output,
-    page => page_text(census, page),
+    page => page_text(census, heads_all, page),
     (edit so_far, take text) => so_far.send(text),
   )
 }
@@ -80,17 +82,18 @@ spec fn reach(all: [Page], runs: [Run], end: Int) -> Bool {
   }
 }
 
-proof fn pages_join(census: Census, all: [Page]) {
+proof fn pages_join(census: Census, heads_all: Bool, all: [Page]) {
   spec end = all.last()?.end else 0
 
   require reach(all, census.listing.runs, end)
   decreases all.size
 
-  claim all.flat_map(page => runs_text(census, page.start, page.end)) == runs_text(census, 0, end)
+  claim all.flat_map(page => runs_text(census, heads_all, page.start, page.end))
+    == runs_text(census, heads_all, 0, end)
 
   if all.last() is some(last) {
-    pages_join(census, all[..all.size - 1])
-    report_text.runs_join(census, last.start, last.end)
+    pages_join(census, heads_all, all[..all.size - 1])
+    report_text.runs_join(census, heads_all, last.start, last.end)
   }
 }
 
@@ -134,10 +137,10 @@ fn pages(census: Census) -> List<Page> {
   all
 }
 
-fn page_text(census: Census, page: Page) -> List<u8> {
+fn page_text(census: Census, heads_all: Bool, page: Page) -> List<u8> {
   require 0 <= page.start <= page.end <= census.listing.runs.size
   claim if page.classes_before == report_text.classes_in(census.listing.runs[..page.start]) {
-    result == runs_text(census, page.start, page.end)
+    result == runs_text(census, heads_all, page.start, page.end)
   }
 
   spec all = census.listing.runs
@@ -146,13 +149,14 @@ fn page_text(census: Census, page: Page) -> List<u8> {
   for i in page.start..page.end {
     invariant at == listed(all[page.start..i]).size
     invariant if page.classes_before == report_text.classes_in(all[..page.start]) {
-      number == report_text.classes_in(all[..i]) and text.text() == runs_text(census, page.start, i)
+      number == report_text.classes_in(all[..i])
+        and text.text() == runs_text(census, heads_all, page.start, i)
     }
 
     run = census.listing.runs[i]
     number += Int(run.class_size > 0)
     proof listed_splits(all, page.start, i, page.end)
-    add_run(edit text, census, run, number, members[at..at + run.size])
+    add_run(edit text, census, heads_all, run, number, members[at..at + run.size])
     at += run.size
   }
 
@@ -167,16 +171,23 @@ proof fn listed_splits(runs: [Run], start: Int, i: Int, end: Int) {
 }
 
 // `number` is that of the run's class in the report.
-inline fn add_run(edit text: Pen, census: Census, run: Run, number: Int, members: [Member]) {
+inline fn add_run(
+  edit text: Pen,
+  census: Census,
+  heads_all: Bool,
+  run: Run,
+  number: Int,
+  members: [Member],
+) {
   proved require listing.is_run(census.listing.classes, run) and members.size == run.size
   proved require every k, member in members {
     is_member(census.listing.roster, member, run.positions[k])
   }
 
-  claim text.text() == (old text).text() + run_text(census, run, number)
+  claim text.text() == (old text).text() + run_text(census, heads_all, run, number)
 
-  proof unfold run_text(census, run, number)
-  if run.class_size > 0 { add_opening(edit text, census, number, run) }
+  proof unfold run_text(census, heads_all, run, number)
+  if run.class_size > 0 { add_opening(edit text, census, heads_all, number, run) }
   spec before = text.text()
   order = census.catalog.order(run.class)
   to = census.class_heading_line(run.class)
@@ -196,11 +207,11 @@ inline fn add_run(edit text: Pen, census: Census, run: Run, number: Int, members
   }
 }
 
-inline fn add_opening(edit text: Pen, census: Census, number: Int, run: Run) {
+inline fn add_opening(edit text: Pen, census: Census, heads_all: Bool, number: Int, run: Run) {
   proved require run.class_size > 0
-  claim text.text() == (old text).text() + opening(census, run, number)
+  claim text.text() == (old text).text() + opening(census, heads_all, run, number)
 
-  proof unfold opening(census, run, number)
+  proof unfold opening(census, heads_all, run, number)
   (representative, fingerprint) = census.catalog.describe(run.class)
   text.put("\nclass ")
   text.put_number(number)
@@ -212,7 +223,7 @@ inline fn add_opening(edit text: Pen, census: Census, number: Int, run: Run) {
   text.put_hex(fingerprint)
   text.put("\n")
   heading = census.class_heading_line(run.class)
-  if heading is none {
+  if heading is none and not heads_all {
     add_rows(edit text, representative)
   } else {
     text.put_extra(naming.headed_text(heading, representative))

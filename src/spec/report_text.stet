@@ -6,8 +6,9 @@ import ../tables { Element, Table }
 import ./grids { Heading }
 import ./named_text { headed_text, renaming_text, title_text }
 
-pub spec fn whole(census: Census) -> [u8] {
-  summary_text(census) + runs_text(census, 0, census.listing.runs.size)
+// With `heads_all`, even a plain representative is printed with a heading.
+pub spec fn whole(census: Census, heads_all: Bool) -> [u8] {
+  summary_text(census) + runs_text(census, heads_all, 0, census.listing.runs.size)
 }
 
 pub spec fn summary_text(census: Census) -> [u8] {
@@ -23,28 +24,30 @@ pub spec fn counted(count: Int, one: [u8], many: [u8]) -> [u8] {
   decimal_with_commas(count) + " " + if count == 1 { one } else { many }
 }
 
-pub spec fn runs_text(census: Census, start: Int, end: Int) -> [u8] {
+pub spec fn runs_text(census: Census, heads_all: Bool, start: Int, end: Int) -> [u8] {
   decreases end - start
 
   runs = census.listing.runs
   if not 0 <= start < end <= runs.size { return [] }
-  runs_text(census, start, end - 1) + run_text(census, runs[end - 1], classes_in(runs[..end]))
+  runs_text(census, heads_all, start, end - 1)
+    + run_text(census, heads_all, runs[end - 1], classes_in(runs[..end]))
 }
 
 // How many classes start among these runs.
 pub spec fn classes_in(runs: [Run]) -> Int { runs.count(run => run.class_size > 0) }
 
 // `number` is that of the run's class in the report.
-pub spec fn run_text(census: Census, run: Run, number: Int) -> [u8] {
+pub spec fn run_text(census: Census, heads_all: Bool, run: Run, number: Int) -> [u8] {
   opaque
 
-  (if run.class_size > 0 { opening(census, run, number) } else { [] }) + run.positions.flat_map(
-    position => member_line(census, position, census.class_heading(run.class))
-  )
+  (if run.class_size > 0 { opening(census, heads_all, run, number) } else { [] })
+    + run.positions.flat_map(
+      position => member_line(census, position, census.class_heading(run.class))
+    )
 }
 
 // What comes before a class's members.
-pub spec fn opening(census: Census, run: Run, number: Int) -> [u8] {
+pub spec fn opening(census: Census, heads_all: Bool, run: Run, number: Int) -> [u8] {
   opaque
 
   table = census.catalog.representative(run.class) else return []
@@ -57,11 +60,15 @@ pub spec fn opening(census: Census, run: Run, number: Int) -> [u8] {
     + ", fingerprint "
     + hex(census.catalog.fingerprint(run.class))
     + "\n"
-    + table_text(census.class_heading(run.class), table)
+    + table_text(census.class_heading(run.class), heads_all, table)
 }
 
-pub spec fn table_text(heading: Heading?, table: Table) -> [u8] {
-  if heading is none { rows_text(table, table.order) } else { headed_text(heading, table) }
+pub spec fn table_text(heading: Heading?, heads_all: Bool, table: Table) -> [u8] {
+  if heading is none and not heads_all {
+    rows_text(table, table.order)
+  } else {
+    headed_text(heading, table)
+  }
 }
 
 // The first `count` rows.
@@ -93,10 +100,11 @@ pub spec fn member_line(census: Census, position: Int, to: Heading?) -> [u8] {
     + "\n"
 }
 
-pub proof fn runs_join(census: Census, middle: Int, end: Int) {
+pub proof fn runs_join(census: Census, heads_all: Bool, middle: Int, end: Int) {
   require 0 <= middle <= end <= census.listing.runs.size
   decreases end - middle
-  claim runs_text(census, 0, middle) + runs_text(census, middle, end) == runs_text(census, 0, end)
+  claim runs_text(census, heads_all, 0, middle) + runs_text(census, heads_all, middle, end)
+    == runs_text(census, heads_all, 0, end)
 
-  if middle < end { runs_join(census, middle, end - 1) }
+  if middle < end { runs_join(census, heads_all, middle, end - 1) }
 }
