@@ -5,7 +5,7 @@ import pathlib
 import re
 import resource
 
-from helpers import abelian_group, rng, run, shuffled, table_by, text_of
+from helpers import abelian_group, build, rng, run, shuffled, table_by, text_of
 
 odd_names = ["e", "a", "A", "-i", "(12)", "0", "1", "01", "-", "+", ">", "ρ²", "𝔾", "r" * 30]
 
@@ -78,9 +78,9 @@ def expect_only_wording_changes(tables, headings):
     return text
 
 
-def processor_seconds(arguments, piped):
+def processor_seconds(program, arguments, piped):
     before = resource.getrusage(resource.RUSAGE_CHILDREN)
-    run(arguments, piped)
+    run(arguments, piped, program)
     after = resource.getrusage(resource.RUSAGE_CHILDREN)
     return after.ru_utime + after.ru_stime - before.ru_utime - before.ru_stime
 
@@ -101,7 +101,8 @@ tables = [shuffled(table) for table in kinds * 5] * 20
 text = expect_only_wording_changes(tables, [any_heading(8) for _ in tables])
 
 # They should take under a second. A busy machine stretches the clock, so this counts the time that
-# all the cores spend, which is more.
+# all the cores spend, which is more. $PROGRAM may be a development build, which isn't optimized.
+optimized = build("optimized")
 for arguments, piped in [(["tables.txt"], None), ([], text)]:
-    seconds = min(processor_seconds(arguments, piped) for _ in range(3))
+    seconds = min(processor_seconds(optimized, arguments, piped) for _ in range(3))
     assert seconds < 1, seconds

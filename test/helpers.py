@@ -1,6 +1,7 @@
 """What the scripts share: ways to make tables, and to run the built program, $PROGRAM."""
 import itertools
 import os
+import pathlib
 import random
 import subprocess
 
@@ -38,6 +39,13 @@ def graph(order, edges):
 
 def text_of(tables):
     return "\n".join("".join(" ".join(map(str, row)) + "\n" for row in table) for table in tables)
+
+
+def build(name, *options):
+    main = pathlib.Path(__file__).resolve().parent.parent / "src" / "main.stet"
+    program = pathlib.Path(name).resolve()
+    subprocess.run(["stet", "build", main, *options, "-o", program], check=True)
+    return program
 
 
 def run(arguments, text=None, program=os.environ["PROGRAM"], **settings):

@@ -5,15 +5,7 @@ import os
 import pathlib
 import subprocess
 
-from helpers import abelian_group, rng, run, shuffled, table_by, text_of
-
-main = pathlib.Path(__file__).resolve().parent.parent / "src" / "main.stet"
-
-
-def build(name, option):
-    program = pathlib.Path(name).resolve()
-    subprocess.run(["stet", "build", main, option, "-o", program], check=True)
-    return program
+from helpers import abelian_group, build, rng, run, shuffled, table_by, text_of
 
 
 def tables_of_order(n):
