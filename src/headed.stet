@@ -47,6 +47,7 @@ pub type HeadedDraft {
   takes_ruling: Bool = true,
 }
   claim has_names(@elements, barred_of(@heading).after)
+  claim every name in barred_of(@heading).after { not name.has('|') }
   claim @rows.size == barred_of(@heading).after.size and @rows.size > 0
 
 // Whether the map takes just these names to their positions.
@@ -73,7 +74,12 @@ pub fn HeadedDraft.new(heading: [u8]) -> HeadedDraft {
   if titles.first() is some(title) and not is_name(title) { fail Problem.bad_name(title) }
 
   var elements = Map<List<u8>, Element>()
-  for x, name in after.words().list() {
+  names = after.words().list()
+  for x, name in names {
+    invariant elements.size == x and has_names(elements, barred_of(heading).after[..x])
+    invariant x <= tables.max_order
+      and every earlier in barred_of(heading).after[..x] { grids.is_name(earlier) }
+
     element = Element.of(x) else fail Problem.too_many_names
     if not is_name(name) { fail Problem.bad_name(name) }
     if elements.has(name) { fail Problem.repeated_name(name) }
@@ -86,20 +92,41 @@ pub fn HeadedDraft.new(heading: [u8]) -> HeadedDraft {
 }
 
 fn cut_at_bar(line: [u8]) -> ([u8], [u8]) {
+  claim if succeeds {
+    barred_of(line).before == result.0.word_list() and barred_of(line).after == result.1.word_list()
+  }
+
+  claim if fails {
+    any word in barred_of(line).after { word.has('|') }
+  }
+
   (before, rest) = line.cut('|')
   after = rest else panic("the line has a bar")
+  proof bar_is_in_word(after)
   if after.has('|') { fail Problem.second_bar }
   (before, after)
+}
+
+proof fn bar_is_in_word(text: [u8]) {
+  decreases text.size
+  claim if text.has('|') {
+    any word in text.word_list() { word.has('|') }
+  }
+
+  start = text.word_start(0)
+  if start < text.size { bar_is_in_word(text[text.word_end(start + 1)..]) }
 }
 
 fn is_name(word: [u8]) -> Bool {
   claim result == grids.is_name(word)
 
   text = word.utf8() else return false
-  not word.has('|') and not word.contains("->") and not text.chars.any(char => is_control(char))
-}
+  for char in text.chars {
+    if Int(char) is 0..=0x1f | 0x7f..=0x9f { return false }
+  }
 
-fn is_control(char: Char) -> Bool { Int(char) is 0..=0x1f | 0x7f..=0x9f }
+  not word.has('|') and not word.contains("->")
+}
 
 // Returns false if a ruling isn't allowed here.
 pub fn HeadedDraft.skip_ruling(edit self) -> Bool {
@@ -119,7 +146,13 @@ pub fn HeadedDraft.add_row(edit self, line: [u8]) {
   if not @rows[x].is_empty() { fail Problem.repeated_row(name) }
   var row = List<Element>()
   row.reserve(@rows.size)
-  for entry in after.words() { row.push(@element(entry)) }
+  spec (names, entries) = (@grid().heading.names, barred_of(line).after)
+  for entry in after.words() {
+    invariant row.size <= entries.size and _rest.remaining() == entries[row.size..]
+    invariant every y, product in row { names.find(entries[y]) == Int(product) }
+
+    row.push(@element(entry))
+  }
 
   if row.size != @rows.size { fail Problem.wrong_row_size(@rows.size, row.size) }
   @rows[x] = row

@@ -299,7 +299,9 @@ inline fn Parser.read_line(edit self, at: Int, size: Int, edit taken: Taken) {
   @line_number += 1
   end = @lexer.tokens[at + size]
   if end == stray_return_line { fail Mistake { line: @line_number, problem: :stray_return } }
+  proof passes_line(@lexer, at, size)
   if end == barred_line {
+    if size > 0 { panic("a line with a bar has only one token") }
     @add_barred(taken.barred)
     taken.barred += 1
   } else if size == 0 {

@@ -214,8 +214,21 @@ pub fn Listing.firsts(self, class_count: Size) -> List<Int> {
   }
 
   var firsts = List.filled(class_count, 0)
-  for run in @runs {
+  for done, run in @runs {
+    invariant firsts.size == class_count
+    invariant every earlier in @runs[..done] {
+      if earlier.class_size > 0 {
+        firsts.get(earlier.class) == first_of(@classes, earlier.class)
+      }
+    }
+
     if run.class_size > 0 { firsts[run.class] = @roster.member_at(run.head).0.position }
+  }
+
+  prove every class in 0..class_count {
+    if @classes.has(class) { firsts.get(class) == first_of(@classes, class) }
+  } by {
+    has_first_run(@classes, @runs, class)
   }
 
   firsts

@@ -2,7 +2,7 @@
 // or is none for a plain table.
 import ./headings { heading_in }
 import ./spec/named_text { barred_text, cell_text, entries_of, name_of, names_of, title_of }
-import ./tables { Order, Table }
+import ./tables { Element, Order, Table }
 
 // Returns what each element is called.
 pub fn names(heading: [u8]?, order: Order) -> List<List<u8>> {
@@ -26,30 +26,60 @@ pub fn title(heading: [u8]?) -> List<u8> {
 pub fn headed_text(heading: [u8]?, table: Table) -> List<u8> {
   claim result == named_text.headed_text(heading_in(heading), table)
 
+  spec given = heading_in(heading)
   (corner, all) = (title(heading), names(heading, table.order))
-  var width = 0
-  for name in all { width = max(width, width_of(name)) }
-
+  width = widest(all)
   first_width = max(width_of(corner), width)
   cells = all.map(name => cell(name, width))
-  var text = row_start(corner, first_width)
-  for top in cells { text.extend(top) }
+  var text = List<u8>()
+  add_line(edit text, cell(corner, first_width), cells, tables.identity(table.order))
+  prove text == barred_text(corner, first_width, all, width) by {
+    flat_map_same(
+      range_list(0, table.order).map(x => Element(x)),
+      x => cells.get(x) else [],
+      all,
+      name => cell_text(name, width),
+    )
+  }
 
-  text.push('\n')
+  spec top = text
   for x, name in all {
-    text.extend(row_start(name, first_width))
-    for product in table.row(x) { text.extend(cells[product]) }
+    invariant text
+      == top + range_list(0, x).flat_map(done => {
+        barred_text(name_of(given, done), first_width, entries_of(given, table, done), width)
+      })
 
-    text.push('\n')
+    spec before = text
+    add_line(edit text, cell(name, first_width), cells, table.row(x))
+    prove text == before + barred_text(name, first_width, entries_of(given, table, x), width) by {
+      flat_map_same(
+        table.row(x),
+        product => cells.get(product) else [],
+        entries_of(given, table, x),
+        entry => cell_text(entry, width),
+      )
+    }
   }
 
   text
 }
 
-fn row_start(word: [u8], width: Int) -> List<u8> {
-  claim if word.char_count() <= width { result == "   " + cell_text(word, width) + " |" }
+fn add_line(edit text: List<u8>, first: [u8], cells: [List<u8>], row: [Element]) {
+  claim text == old text + "   " + first + " |" + row.flat_map(x => cells.get(x) else []) + "\n"
 
-  concat(["   ", cell(word, width), " |"])
+  text.extend("   ")
+  text.extend(first)
+  text.extend(" |")
+  for x in row { text.extend(cells[x]) }
+  text.push('\n')
+}
+
+fn widest(all: [List<u8>]) -> Int {
+  claim result == named_text.widest(all) and every name in all { name.char_count() <= result }
+
+  var width = 0
+  for name in all { width = max(width, width_of(name)) }
+  width
 }
 
 fn cell(word: [u8], width: Int) -> List<u8> {

@@ -63,8 +63,18 @@ pub spec fn Source.holds(self, contents: [u8]) -> Bool {
   }
 }
 
+pub spec fn Source.has_same_origin(self, before: Source) -> Bool {
+  match @origin {
+    :file(now) =>
+      before.origin is :file(then) and now.file.name == then.file.name and now.size == then.size
+    :stream(now) => before.origin is :stream(then) and now.reader.name == then.reader.name
+  }
+}
+
 // Whether the tables that it has handed out are those of the contents, as far as it has got.
 pub spec fn Source.has_read(self, contents: [u8]) -> Bool {
+  opaque
+
   if not @tables.size == @lines.size == @headings.size { return false }
   entries = format.entries_of(@tables, @lines, @headings)
   match @origin {
@@ -136,6 +146,7 @@ pub fn Source.next_batch<R: Copy + Owned>(
   }
 
   claim if succeeds and result is none { @has_ended() }
+  claim @has_same_origin(old self)
   claim every contents: List<u8> {
     if (old self).has_read(contents) and @holds(contents) {
       (old self).holds(contents) and (fails or @has_read(contents))

@@ -287,7 +287,11 @@ fn named_member(
   }
 
   line.extend("):")
+  spec before = line
   for x, name in naming.names(from, order) {
+    invariant line
+      == before + renaming_text(heading_in(from), roster.renamings[member.position], _to, x)
+
     line.push(' ')
     line.extend(name)
     line.extend("->")

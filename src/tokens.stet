@@ -113,6 +113,7 @@ pub fn Lexer.discard(edit self, token_count: Size) {
   claim @unfinished == old @unfinished and @is_at_start == old @is_at_start
 
   proof tokens_after(@words, @tokens[..@size], @others, token_count)
+  proof barred_after(@words, @tokens[..@size], @barred, token_count)
   if not @others.is_empty() {
     @others.remove_range(0, @tokens[..token_count].count(token => token == other_word))
   }

@@ -242,3 +242,27 @@ proof fn small_has_rows(
     every y in 0..order { from.get(x * (order + 1) + y) == table.cells[x * 8 + y] }
   }
 }
+
+// How many others and barred lines come before the end of a line, and which of them it ends with.
+proof fn passes_line(lexer: Lexer, at: Int, size: Int) {
+  spec (all, end) = (lexer.tokens, at + size)
+
+  require 0 <= at <= end < lexer.size, lexer.words[end] is not :number(_)
+  require every k in at..end { lexer.words[k] is :number(_) }
+
+  claim all[..end + 1].count_of(other_word)
+    == all[..at].count_of(other_word) + all[at..end].count_of(other_word)
+  claim all[..end + 1].count_of(barred_line)
+    == all[..at].count_of(barred_line) + Int(all[end] == barred_line)
+  claim if all[end] == barred_line {
+    lexer.barred.get(all[..at].count_of(barred_line)) is some(line)
+      and lexer.words[end] == Word.barred(barred_of(line))
+  }
+
+  (known, last) = (lexer.tokens, at + size)
+  lexer_has_words(lexer)
+  prove known[at..last].count_of(barred_line) == 0
+  prove known[..last] == known[..at] + known[at..last]
+  prove known[..last + 1] == known[..last] + [known[last]]
+  prove known[..lexer.size][..last] == known[..last]
+}

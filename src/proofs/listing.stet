@@ -243,3 +243,22 @@ proof fn starts_on_track(
   require cursor.address == run.head, cursor.at == wanted.size, cursor.end == wanted.size + run.size
   claim every other in cursors + [cursor] { is_on_track(roster, wanted + run.positions, other) }
 }
+
+proof fn has_first_run(classes: [Int], runs: [Run], class: Int) {
+  require is_report_order(classes, listed(runs)), every run in runs { is_run(classes, run) }
+  claim if classes.has(class) {
+    any run in runs { run.class == class and run.class_size > 0 }
+  }
+
+  if classes.has(class) {
+    first = first_of(classes, class)
+    prove listed(runs).count_of(first) == 1
+    prove listed(runs).has(first)
+    is_in_a_run(runs, first)
+  }
+}
+
+proof fn is_in_a_run(runs: [Run], position: Int) {
+  require listed(runs).has(position)
+  claim any run in runs { run.positions.has(position) }
+}

@@ -251,3 +251,11 @@ pub proof fn tokens_after(all: [Word], tokens: [u8], others: [u32], cut: Int) {
 
   claim taken <= others.size and are_tokens_of(all[cut..], tokens[cut..], others[taken..])
 }
+
+proof fn barred_after(all: [Word], tokens: [u8], lines: [List<u8>], cut: Int) {
+  spec taken = tokens[..cut].count_of(barred_line)
+
+  require are_barred_of(all, tokens, lines), 0 <= cut <= tokens.size, all.size == tokens.size
+
+  claim taken <= lines.size and are_barred_of(all[cut..], tokens[cut..], lines[taken..])
+}

@@ -36,6 +36,8 @@ pub spec fn are_different(names: [List<u8>]) -> Bool {
 pub spec fn is_name(word: [u8]) -> Bool {
   opaque
 
+  claim if result { not word.has('|') }
+
   is_utf8(word)
     and not word.has('|')
     and not word.contains("->")
