@@ -81,7 +81,7 @@ proof fn words_end_with_line(text: [u8], is_at_start: Bool) {
   if text.find('\n') is some(end) { words_end_with_line(text[end + 1..], false) }
 }
 
-proof fn whole_lines_join(text: [u8], more: [u8]) {
+pub proof fn whole_lines_join(text: [u8], more: [u8]) {
   require text.last() == '\n'
   claim words_of(text + more, true) == words_of(text, true) + words_of(more, false)
 
