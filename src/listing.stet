@@ -215,7 +215,6 @@ pub fn Listing.firsts(self, class_count: Size) -> List<Int> {
 
   var firsts = List.filled(class_count, 0)
   for done, run in @runs {
-    invariant firsts.size == class_count
     invariant every earlier in @runs[..done] {
       if earlier.class_size > 0 {
         firsts.get(earlier.class) == first_of(@classes, earlier.class)

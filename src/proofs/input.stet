@@ -259,10 +259,6 @@ proof fn passes_line(lexer: Lexer, at: Int, size: Int) {
       and lexer.words[end] == Word.barred(barred_of(line))
   }
 
-  (known, last) = (lexer.tokens, at + size)
   lexer_has_words(lexer)
-  prove known[at..last].count_of(barred_line) == 0
-  prove known[..last] == known[..at] + known[at..last]
-  prove known[..last + 1] == known[..last] + [known[last]]
-  prove known[..lexer.size][..last] == known[..last]
+  prove lexer.tokens[at..at + size].count_of(barred_line) == 0
 }

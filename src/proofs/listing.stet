@@ -252,13 +252,6 @@ proof fn has_first_run(classes: [Int], runs: [Run], class: Int) {
 
   if classes.has(class) {
     first = first_of(classes, class)
-    prove listed(runs).count_of(first) == 1
     prove listed(runs).has(first)
-    is_in_a_run(runs, first)
   }
-}
-
-proof fn is_in_a_run(runs: [Run], position: Int) {
-  require listed(runs).has(position)
-  claim any run in runs { run.positions.has(position) }
 }

@@ -40,29 +40,11 @@ proof fn numbers_suit(table: Table) {
   prove every x in 0..table.order { is_word(signed_decimal(x)) and is_name(signed_decimal(x)) } by {
     digits_are_name(signed_decimal(x))
   }
-
-  prove every y in 0..table.order {
-    every x in 0..y { signed_decimal(x) != signed_decimal(y) }
-  } by {
-    distinct_ints_print_differently(x, y)
-  }
 }
 
 proof fn digits_are_name(word: [u8]) {
   require every byte in word { '0' <= byte <= '9' }
-  decreases word.size
   claim is_name(word)
-
-  utf8_ascii(word)
-  digits_are_chars(word)
-}
-
-proof fn digits_are_chars(word: [u8]) {
-  require every byte in word { '0' <= byte <= '9' }
-  decreases word.size
-  claim every code in utf8_chars(word) { '0' <= code <= '9' }
-
-  if word.size > 0 { digits_are_chars(word[1..]) }
 }
 
 // The heading and the first `count` rows, as they're printed.
@@ -158,8 +140,6 @@ proof fn rows_make_products(table: Table, count: Int) {
   if count > 0 {
     x = count - 1
     rows_make_products(table, x)
-    prove range_list(0, count).map(y => row_of(table, y))
-      == range_list(0, x).map(y => row_of(table, y)) + [row_of(table, x)]
   }
 }
 
@@ -185,28 +165,19 @@ proof fn reads_line(
   cells_are_words(cells, width)
   first_is_word(indent, first)
   line_is_barred(left, right, is_at_start)
-  prove barred_text(first, first_width, cells, width) == line + "\n" + line[..0]
   words.starts_with_line(line, line[..0], is_at_start)
-  words.has_no_line(line[..0], false)
 }
 
 proof fn first_is_word(indent: [u8], first: [u8]) {
   require every byte in indent { byte == ' ' }
   require first == [] or is_word(first)
   claim (indent + first + " ").word_list() == if first == [] { [] } else { [first] }
-
-  if first.size > 0 { starts_with_word(indent, first, " ") }
 }
 
 proof fn line_is_barred(left: [u8], right: [u8], is_at_start: Bool) {
   require is_one_line(left), is_one_line(right), not left.has('|'), left.first() == ' '
   claim line_words(left + "|" + right, is_at_start)
     == [Word.barred(Barred { before: left.word_list(), after: right.word_list() })]
-
-  line = left + "|" + right
-  prove not words.has_stray_return(line) and not line.has('#')
-  prove not line.starts_with(words.byte_order_mark)
-  prove line.find('|') == left.size
 }
 
 proof fn cells_are_words(cells: [List<u8>], width: Int) {
@@ -229,9 +200,4 @@ proof fn starts_with_word(indent: [u8], word: [u8], rest: [u8]) {
   require every byte in indent { byte == ' ' }
   require is_word(word), (rest.first() else ' ') == ' '
   claim (indent + word + rest).word_list() == [word] + rest.word_list()
-
-  text = indent + word + rest
-  prove text[indent.size] == word[0]
-  prove text.word_start(0) == indent.size
-  prove text.word_end(indent.size + 1) == indent.size + word.size
 }

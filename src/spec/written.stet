@@ -40,7 +40,6 @@ pub proof fn renaming_fits_what_was_written(
   x = heading.after.find(rows[line].before[0]) else never
   rows_are_joined(filled.rows, heading.after.size, x, y)
   prove heading.after.size == table.order
-  prove tables.keeps_product(table, renaming, to, x, y)
 }
 
 spec fn has_row(grid: Grid, line: Barred) -> Bool {
@@ -66,20 +65,7 @@ proof fn keeps_rows(heading: Barred, rows: [Barred]) {
       and every line in rows { has_row(grid, line) }
   }
 
-  if rows.last() is some(last) {
-    keeps_rows(heading, rows[..rows.size - 1])
-    if grid_of(heading, rows[..rows.size - 1]) is some(before) { adds_row(before, last) }
-  }
-}
-
-proof fn adds_row(before: Grid, line: Barred) {
-  require is_square(before)
-  claim if grids.with_row(before, line) is some(grid) {
-    grid.heading == before.heading
-      and is_square(grid)
-      and has_row(grid, line)
-      and every x, row in before.rows { row.size == 0 or grid.rows[x] == row }
-  }
+  if rows.last() is some(last) { keeps_rows(heading, rows[..rows.size - 1]) }
 }
 
 proof fn rows_are_joined(rows: [List<Int>], n: Int, x: Int, y: Int) {
@@ -124,7 +110,6 @@ pub proof fn headings_suit_tables(text: [u8], position: Int, table: Table) {
   has_only_words(format.with_newline(text), true)
   stays_suited(all)
   end_stays_suited(read_on(Reading {}, all))
-  prove is_suited(read_text(text, true).entries[position])
 }
 
 spec fn has_words(word: Word) -> Bool {
@@ -136,30 +121,7 @@ proof fn has_only_words(text: [u8], is_at_start: Bool) {
   decreases text.size
   claim every word in words_of(text, is_at_start) { has_words(word) }
 
-  if text.find('\n') is some(end) {
-    line_has_words(text[..end], is_at_start)
-    has_only_words(text[end + 1..], false)
-  }
-}
-
-proof fn line_has_words(line: [u8], is_at_start: Bool) {
-  claim every word in line_words(line, is_at_start) { has_words(word) }
-
-  row = (if is_at_start { line.strip_prefix(words.byte_order_mark) else line } else { line }).cut(
-    '#'
-  ).0
-  (before, after) = row.cut('|')
-  lists_words(before)
-  lists_words(after else [])
-}
-
-proof fn lists_words(text: [u8]) {
-  require not text.has('#')
-  decreases text.size
-  claim every word in text.word_list() { is_word(word) }
-
-  start = text.word_start(0)
-  if start < text.size { lists_words(text[text.word_end(start + 1)..]) }
+  if text.find('\n') is some(end) { has_only_words(text[end + 1..], false) }
 }
 
 spec fn is_all_suited(reading: Reading) -> Bool {
@@ -184,7 +146,6 @@ proof fn word_stays_suited(so_far: Reading, word: Word) {
   claim is_all_suited(read_word(so_far, word))
 
   end_stays_suited(Reading { ..so_far, line_count: so_far.line_count + 1, row: [] })
-  if word is :barred(line) and so_far.grid is some(grid) { adds_row(grid, line) }
 }
 
 proof fn end_stays_suited(so_far: Reading) {
