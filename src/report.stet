@@ -109,7 +109,7 @@ fn pages(census: Census) -> List<Page> {
     + 16
     + 5
     + 3 * digit_count(census.listing.roster.size())
-  var all = List<Page>(), start = 0, size = 0, classes_before = 0, class_count = 0
+  var all = List<Page>(), start = 0, size = 0, names_size = 0, classes_before = 0, class_count = 0
   for i, run in census.listing.runs {
     invariant reach(all, census.listing.runs, start)
       and 0 <= start <= i
@@ -127,10 +127,10 @@ fn pages(census: Census) -> List<Page> {
     }
 
     // Each member repeats its representative's names, so long ones mean fewer members to a page.
-    size += run.size * (census.class_heading_line(run.class)?.size else 0)
-    if size >= page_size or i + 1 == census.listing.runs.size {
+    names_size += run.size * (census.class_heading_line(run.class)?.size else 0)
+    if size + names_size >= page_size or i + 1 == census.listing.runs.size {
       all.push(Page { start, end: i + 1, classes_before, size })
-      (start, size, classes_before) = (i + 1, 0, class_count)
+      (start, size, names_size, classes_before) = (i + 1, 0, 0, class_count)
     }
   }
 
