@@ -30,6 +30,37 @@ comment. [example.txt](example.txt) has three groups, and the third is the first
 `2->3` says that the member's element 2 is the representative's element 3. Rename all of a member's
 rows, columns and entries that way, and you get the representative.
 
+A table may instead have a heading that names its elements, and the two kinds can be mixed:
+
+    U6 | 1 5
+    ---+----
+     1 | 1 5
+     5 | 5 1
+
+    1 0
+    0 1
+
+The report then uses those names, and a plain table's names are its numbers:
+
+    2 tables in 1 class, after 1 direct comparison
+
+    class 1: 2 tables of order 2, fingerprint 92250cbdd3a965f8
+        U6 | 1 5
+         1 | 1 5
+         5 | 5 1
+      table 1 (line 1, U6): 1->1 5->5
+      table 2 (line 6): 0->5 1->1
+
+- A heading is a first line that has a bar. It has an optional one-word title, the bar, and one or
+  more different names.
+- A row has its name, a bar, and an entry for each column. Each name has one row, in any order.
+- One ruling, of hyphens, plus signs and white space, may come just below the heading.
+- A name or title is any word of valid UTF-8 with no bar, `#`, `->` or control character. Names belong
+  to their own table, and match byte for byte, so `a` isn't `A` and `01` isn't `1`.
+- A name that's repeated, or isn't in the heading, is a mistake, and the message quotes it.
+
+`--headings` prints plain representatives with a heading too, which makes a large one easier to check.
+
 Only a newline ends a line. A carriage return is fine if nothing but white space (spaces, tabs, form
 feeds or more carriage returns) follows it before the next newline or the end of the input, so
 Windows line endings are read. Any other carriage return is a mistake, even in a comment, and it's
@@ -60,11 +91,13 @@ happens as elements are singled out.
 |-|-|
 | pieces.stet and its parts, breaks.stet | Cut the input into pieces for the cores |
 | tokens.stet, input.stet | Parse a piece |
+| headed.stet | Numbers a headed table's names from 0, so the steps above never see them |
+| headings.stet | Keeps the headings for the report |
 | census.stet and its parts | Look up a batch of pieces among the classes so far, and then add its new ones |
 | catalog.stet, ledger.stet | Keep the classes so far, and place tables in them |
 | sheets.stet, roster.stet | Pack each table's class, line and renaming |
 | listing.stet | Lists each class's members |
-| report.stet, pen.stet | Write the classes |
+| report.stet, naming.stet, pen.stet | Write the classes |
 | vectors.stet | Has the operations on 64 bytes |
 | spec/ | Says plainly what's right, for the claims to compare with |
 | proofs/ | Has the longer proofs, each a part of the module that it's about |
@@ -78,14 +111,16 @@ These are on four cores with AVX-512, from a file to a file.
 | The same, with only AVX2 | 0.21 s | 30 MB |
 | All 161,280 Latin squares of order 5 | 12 ms | 11 MB |
 | 2,000 groups of order 64 | 7 ms | 6 MB |
+| 100,000 headed tables of order 8 | 0.1 s | 23 MB |
 
 bench/make_load.py writes that load, and bench/compare.py checks two builds' reports against each
-other. A pipe is slower than a file, since one core parses it.
+other. A pipe is slower than a file, since one core parses it. Those headed tables take 0.3 s from one.
 
 A table of up to 64 elements is dropped once it has a class, unless it's the representative. What's
-kept is 11 bytes, and above order 8 another for each element. Larger tables are all held in memory,
-and so are those that a crowded fingerprint leaves to the plain code. Tied colors take cubic time, so
-six very symmetric tables of order 1,024 can take 37 s.
+kept is 11 bytes, and above order 8 another for each element. A heading's line is kept too, with about
+80 bytes more. Larger tables are all held in memory, and so are those that a crowded fingerprint
+leaves to the plain code. Tied colors take cubic time, so six very symmetric tables of order 1,024 can
+take 37 s.
 
 Tables that defeat coloring are far slower than the rest:
 
@@ -108,9 +143,10 @@ it would if a page of the report had too little room. They take it that a file d
 it's read.
 
 ### Proved for every order
-- **Reading.** The tables and their lines are exactly the text's, as
-  [spec/format.stet](src/spec/format.stet) defines them, from a file in pieces or from a stream. A
-  text with a mistake gives no classes, and a mistake that's reported is the first, with its line.
+- **Reading.** The tables, their lines and their headings are exactly the text's, as
+  [spec/format.stet](src/spec/format.stet) and [spec/grids.stet](src/spec/grids.stet) define them,
+  from a file in pieces or from a stream. A headed table's names are numbered in its heading's order.
+  A text with a mistake gives no classes, and a mistake that's reported is the first, with its line.
   The claims are on `Census.of`, and once `main` has read its options, it's proved to exit with 0
   only after a report of that census.
 - **Line endings.** A text is refused if anything but white space follows a carriage return in its
@@ -120,11 +156,17 @@ it's read.
   its own class. So different structures never share a class, whatever their fingerprints. The
   claims are on `Census`. A search only proposes a renaming, which is checked on every call, and it's
   the check that is proved to pass no wrong one.
+- **Names.** A renaming fits a headed table's rows as they were written, in whatever order they came:
+  each entry is renamed to the product of its row's and its column's new names. Every heading that's
+  read has a different name for each element. See [spec/written.stet](src/spec/written.stet).
+- **Pasting.** A representative that's printed with a heading, as with `--headings`, reads back as
+  just that table, with the same title and names. See [spec/pasting.stet](src/spec/pasting.stet).
 - **Lists.** Every table is listed exactly once. Classes and members are in the input's order, the
   representative is the first member, and the sizes count the lists. The claims are on `Listing` and
   `Census`.
 - **Printing.** The report is, byte for byte, what
-  [spec/report_text.stet](src/spec/report_text.stet) makes of those classes. Nothing but the help goes
+  [spec/report_text.stet](src/spec/report_text.stet) and
+  [spec/named_text.stet](src/spec/named_text.stet) make of those classes. Nothing but the help goes
   to standard output until all of the input has been read. A claim can't follow the writes of several
   cores, so `report.write`'s is about a record of the text, which they pass along. The one function
   that writes is proved to print just what it adds to that record.
@@ -150,11 +192,15 @@ it's read.
 - That the fingerprint printed for a class of over 8 elements is its representative's.
 - The count of comparisons. test/crowding.py checks that it stays small for families that have many
   structures with one fingerprint.
+- That names change neither the fingerprints, the count of comparisons nor which renaming is printed,
+  and above 8 elements that they don't change the classes. test/headed.py compares whole reports
+  with those of the same tables in numbers, and times 100,000 of order 8.
+- That a representative which is printed with no heading reads back.
 - That the whole report is the same from a file or a pipe, on one core or several, and on any
   processor. test/processors.py compares builds with and without vectors, and tries AVX-512 only on a
   machine that has it.
 - That the whole report is the same with Windows line endings. test/line_endings.py tries that on a
   large input.
 - That input which can be read is never refused as unreadable.
-- Reading the options, opening the right input, which of a line's mistakes is named, its wording,
-  and the exit codes.
+- Reading the options and passing on `--headings`, opening the right input, which of a line's mistakes
+  is named, its wording, the name that it quotes, and the exit codes.

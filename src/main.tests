@@ -374,6 +374,15 @@ test "a printed representative can be pasted back in" (seed: u32) with scenarios
   })
 }
 
+test "a representative that has no heading can be pasted back in too" with scenarios {
+  text = table_text(cyclic_group(each(1, 4, 11)))
+  with_tool(() => {
+    first = run_command("", input: text)
+    pasted = first.stdout.lines().filter(line => line.starts_with("    "))
+    expect run_command("", input: pasted.join("\n")) == first
+  })
+}
+
 test "--headings gives a plain representative a heading, with no title" with scenarios {
   text = "1 0\n0 1\n\nU6 | 1 5\n---+----\n 1 | 1 5\n 5 | 5 1\n\nor | no yes\nno | no yes\nyes | yes yes\n"
   expected = """
