@@ -47,7 +47,7 @@ pub type Census {
     every position: Int { @headings.at(position) is none }
   }
 
-  claim @listing.classes.size == @tables.size
+  claim @listing.classes.size == @headings.all.size == @tables.size
 
   // Each table's renaming turns it into the representative of its own class.
   claim every position, class in @listing.classes {
@@ -148,6 +148,7 @@ pub fn Census.of(edit source: Source) -> Census {
     invariant source.tables == old source.tables + intake.ledger.tables and intake.medium == []
     invariant source.lines == old source.lines + intake.ledger.roster.lines
     invariant source.headings == old source.headings + headings.all
+    invariant headings.all.size == intake.ledger.tables.size
     invariant every contents: List<u8> {
       if (old source).has_read(contents) and source.holds(contents) { source.has_read(contents) }
     }
@@ -187,12 +188,15 @@ pub fn Census.of(edit source: Source) -> Census {
 fn add_headings(edit headings: Headings, batch: [Piece<Findings>]) {
   proved require every piece in batch { piece.result.headings.all == piece.input.headings.all }
   claim headings.all == old headings.all + batch.flat_map(piece => piece.input.headings.all)
+  claim headings.all.size
+    == old headings.all.size + batch.flat_map(piece => piece.input.tables).size
 
   for piece in batch { headings.append(piece.result.headings) }
 }
 
 fn Census.of_ledger(take ledger: Ledger, take headings: Headings, comparisons: Int) -> Census {
   proved require every position in 0..ledger.tables.size { ledger.waiting(position) == 0 }
+  proved require headings.all.size == ledger.tables.size
   claim result.tables == ledger.tables and result.listing.roster.lines == ledger.roster.lines
   claim result.headings.all == headings.all
 
