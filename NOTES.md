@@ -1,7 +1,10 @@
 # Notes
 
 ## Open questions
-None.
+- Should `--width` break a representative's rows? Its ticket breaks every line that's too long, but a
+  broken row or heading can't be pasted back in, and the ticket doesn't lift rule 11. So those lines
+  are left whole, and a wide table still runs off the page. To break them too, either rule 11 has to
+  leave out `--width`, or the input needs a way to continue a row.
 
 ## Rules that must always hold
 1. The renaming that's printed for a table turns it exactly into its class's representative, and
@@ -18,6 +21,8 @@ None.
    those that I'd get by numbering each heading's names from 0.
 10. A printed renaming, applied to my table as I wrote it, gives exactly the printed representative.
 11. A printed representative, pasted back in, is read as the same table, with the same names.
+    That holds at any `--width`.
+12. Breaking lines never loses, repeats or reorders a word of the report.
 
 ## Other rules
 - A class's representative is its first table in the input, and is listed as a member too. Classes
@@ -52,5 +57,8 @@ None.
   on the processor, the number of cores, or whether the input is a file or a pipe.
 - A file of plain tables pays for headed ones in neither time nor memory. 100,000 headed tables of
   order 8 take under a second.
+- Without `--width`, a run pays for it in neither time nor memory.
+- `--width` never breaks a line at a no-break space, or any other that's part of a name. It may break
+  one anywhere else that has a space, even inside `(line 7, turns):`.
 - A large file is read up to the size that it had when it was opened. If it shrinks during the run,
   that's input that can't be read.
