@@ -90,8 +90,8 @@ fn cell(word: [u8], width: Int) -> List<u8> {
   text
 }
 
-fn width_of(word: [u8]) -> Int {
-  claim result == word.char_count()
+pub fn width_of(text: [u8]) -> Int {
+  claim result == text.char_count()
 
-  (word.utf8() else panic("a name is UTF-8")).char_count()
+  (text.utf8() else panic("names are UTF-8")).char_count()
 }
