@@ -10,8 +10,12 @@ const row_indent = "    "
 
 const continuation_indent = "      "
 
-// The text is whole lines of the report.
-pub fn fit(text: [u8], width: Width) -> List<u8> {
+// The text is whole lines of the report. With no width, it's handed back without a look.
+pub fn fit(take text: List<u8>, width: Width?) -> List<u8> {
+  if width is some(given) { break_lines(text, given) } else { text }
+}
+
+fn break_lines(text: [u8], width: Width) -> List<u8> {
   var fitted = List<u8>(), rest = text
   fitted.reserve(text.size)
   while rest.find('\n') is some(end) {

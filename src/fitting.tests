@@ -1,7 +1,7 @@
 import random
 
 fn fit_text(text: Str, width: Width) -> Text {
-  fit(text, width).into_text() else panic("expected UTF-8")
+  break_lines(text, width).into_text() else panic("expected UTF-8")
 }
 
 test "a line is left as it is until it's longer than the width" {

@@ -1,10 +1,11 @@
-// classify [--headings] [FILE]
+// classify [--headings] [--width N] [FILE]
 //
 // Sorts operation tables into classes that differ only by relabeling.
 import cli
 import io
 import system
 import ./census { Census }
+import ./fitting { Width }
 import ./input { Mistake }
 import ./pieces { Sizes, Source }
 import ./report
@@ -22,9 +23,10 @@ import ./report
 data Options {
   file: cli.FileOrDash?,  // the tables, which are otherwise read from standard input
   headings: Bool,         // print plain representatives with headings too
+  width: Width?,          // break lines that are longer than N, except a representative's
 }
 
-Options is cli.Cli { file as "FILE" }
+Options is cli.Cli { file as "FILE", width as "--width N" }
 
 // Prints the message on standard error, with any control characters escaped, and returns the code.
 fn report_error(exit_code: u8, message: Str) -> u8 {
@@ -42,7 +44,7 @@ fn take_census(path: Path?) -> Census {
 fn main() -> u8 {
   // Nothing but the help is printed until the whole input has been read without a mistake.
   claim never uses Stdout except [cli.read, cli.report, report.write]
-  claim before report.write(written, _) {
+  claim before report.write(written, _, _) {
     last take_census returned taken and identical(taken, written)
   }
 
@@ -56,7 +58,7 @@ fn main() -> u8 {
     }
   }
 
-  _ = report.write(census, options.headings) catch e {
+  _ = report.write(census, options.headings, options.width) catch e {
     // This is how a shell reports a program whose reader has gone away.
     if e.reason is :closed { return 141 }
     return report_error(3, "the output is incomplete: {e}")

@@ -419,11 +419,188 @@ test "--headings lines up longer numbers, and changes nothing else" with scenari
   })
 }
 
-test "the help shows a headed table that can be read, and the option" with scenarios {
+test "the help shows a headed table that can be read, and the options" with scenarios {
   with_tool(() => {
     help = run_command("--help").stdout
     example = help.lines().filter(line => line.contains(" | ") or line.contains("-+-"))
     expect run_command("", input: example.join("\n")).stdout.ends_with("(line 1, *): e->e a->a\n")
     expect help.contains("--headings")
+    expect help.contains("--width N")
+  })
+}
+
+// Checks the report of this text, from a file and from a pipe.
+fn expect_report(options: Str, text: Str, expected: Str) {
+  with_tool(() => {
+    scenarios.write_file("in", text)
+    expect run_command("{options} in") == CommandResult { stdout: expected }
+    expect run_command(options, input: text) == CommandResult { stdout: expected }
+  })
+}
+
+test "--width breaks a member's line between its pairs" with scenarios {
+  expected = """
+    1 table in 1 class, after 0 direct comparisons
+
+    class 1: 1 table of order 16, fingerprint 0f8ef3adb8f780d5
+         0  1  2  3  4  5  6  7  8  9 10 11 12 13 14 15
+         1  2  3  4  5  6  7  8  9 10 11 12 13 14 15  0
+         2  3  4  5  6  7  8  9 10 11 12 13 14 15  0  1
+         3  4  5  6  7  8  9 10 11 12 13 14 15  0  1  2
+         4  5  6  7  8  9 10 11 12 13 14 15  0  1  2  3
+         5  6  7  8  9 10 11 12 13 14 15  0  1  2  3  4
+         6  7  8  9 10 11 12 13 14 15  0  1  2  3  4  5
+         7  8  9 10 11 12 13 14 15  0  1  2  3  4  5  6
+         8  9 10 11 12 13 14 15  0  1  2  3  4  5  6  7
+         9 10 11 12 13 14 15  0  1  2  3  4  5  6  7  8
+        10 11 12 13 14 15  0  1  2  3  4  5  6  7  8  9
+        11 12 13 14 15  0  1  2  3  4  5  6  7  8  9 10
+        12 13 14 15  0  1  2  3  4  5  6  7  8  9 10 11
+        13 14 15  0  1  2  3  4  5  6  7  8  9 10 11 12
+        14 15  0  1  2  3  4  5  6  7  8  9 10 11 12 13
+        15  0  1  2  3  4  5  6  7  8  9 10 11 12 13 14
+      table 1 (line 1): 0->0 1->1 2->2 3->3 4->4 5->5 6->6 7->7
+          8->8 9->9 10->10 11->11 12->12 13->13 14->14 15->15
+
+    """
+  expect_report("--width 60", table_text(cyclic_group(16)), expected)
+}
+
+test "--width counts code points, and leaves a line that just fits" with scenarios {
+  text = """
+    U5 | 1 2 4 3
+    1 | 1 2 4 3
+    2 | 2 4 3 1
+    4 | 4 3 1 2
+    3 | 3 1 2 4
+
+    turns | ρ⁰ ρ¹ ρ² ρ³
+    ρ⁰ | ρ⁰ ρ¹ ρ² ρ³
+    ρ¹ | ρ¹ ρ² ρ³ ρ⁰
+    ρ² | ρ² ρ³ ρ⁰ ρ¹
+    ρ³ | ρ³ ρ⁰ ρ¹ ρ²
+
+    """
+  (width, gap) = each((50, " "), (49, "\n      "))
+  expected = """
+    2 tables in 1 class, after 1 direct comparison
+
+    class 1: 2 tables of order 4, fingerprint
+          c00c5bf6e2df62b3
+        U5 | 1 2 4 3
+         1 | 1 2 4 3
+         2 | 2 4 3 1
+         4 | 4 3 1 2
+         3 | 3 1 2 4
+      table 1 (line 1, U5): 1->1 2->2 4->4 3->3
+      table 2 (line 7, turns): ρ⁰->1 ρ¹->2 ρ²->4{gap}ρ³->3
+
+    """
+  expect_report("--width {width}", text, expected)
+}
+
+test "--width never splits a word" with scenarios {
+  text = """
+     | e a
+    e | e a
+    a | a e
+
+    flips | leave_the_coin_just_as_it_is_lying turn
+    leave_the_coin_just_as_it_is_lying | leave_the_coin_just_as_it_is_lying turn
+    turn | turn leave_the_coin_just_as_it_is_lying
+
+    """
+  expected = """
+    2 tables in 1 class, after 1
+          direct comparison
+
+    class 1: 2 tables of order 2,
+          fingerprint
+          92250cbdd3a965f8
+          | e a
+        e | e a
+        a | a e
+      table 1 (line 1): e->e a->a
+      table 2 (line 5, flips):
+          leave_the_coin_just_as_it_is_lying->e
+          turn->a
+
+    """
+  expect_report("--width 30", text, expected)
+}
+
+test "--width works with --headings" with scenarios {
+  expected = """
+    2 tables in 2
+          classes, after
+          0 direct
+          comparisons
+
+    class 1: 1 table of
+          order 3,
+          fingerprint
+          069ae00d4e3a73eb
+          | 0 1 2
+        0 | 0 1 2
+        1 | 1 2 0
+        2 | 2 0 1
+      table 1 (line 1):
+          0->0 1->1 2->2
+
+    class 2: 1 table of
+          order 1,
+          fingerprint
+          2c51f7e76c5b4777
+          | 0
+        0 | 0
+      table 2 (line 5):
+          0->0
+
+    """
+  expect_report("--width 20 --headings", "0 1 2\n1 2 0\n2 0 1\n\n0\n", expected)
+}
+
+test "--width changes nothing in a report that fits" with scenarios {
+  expected = """
+    1 table in 1 class, after 0 direct comparisons
+
+    class 1: 1 table of order 2, fingerprint 92250cbdd3a965f8
+        0 1
+        1 0
+      table 1 (line 1): 0->0 1->1
+
+    """
+  expect_report("--width {each(80, 10_000)}", "0 1\n1 0\n", expected)
+}
+
+test "a representative that's wider than --width can still be pasted back in" with scenarios {
+  (options, text) = each(
+    ("--width 20", table_text(cyclic_group(11))),
+    ("--width 20 --headings", table_text(cyclic_group(11))),
+    ("--width 20", "flips | leave turn\nleave | leave turn\nturn | turn leave\n"),
+  )
+  with_tool(() => {
+    first = run_command(options, input: text)
+    below = first.stdout.cut_text("fingerprint\n").1 else panic("expected a broken line")
+    pasted = below.cut_text("  table 1").0.lines()[1..]
+    expect pasted.all(line => line.size > 20)
+    expect run_command(options, input: pasted.join("\n")) == first
+  })
+}
+
+test "a width that isn't a whole number from 20 to 10,000 is a wrong option" with scenarios {
+  width = each("19", "10001", "0", "-60", "60.5", "6e1", "1,000", "wide", "9".repeat(30), "")
+  with_tool(() => {
+    run = run_command("--width {width}", input: "0\n")
+    expect run.exit_code == 2 and run.stdout == "" and run.stderr.contains("--width")
+  })
+}
+
+test "--width breaks neither an error message nor the help" with scenarios {
+  with_tool(() => {
+    expect run_command("--width 20", input: "* | 1 i\n1 | 1 i\ni | i -1\n")
+      == CommandResult { exit_code: 1, stderr: "classify: line 3: \"-1\" isn't in the heading\n" }
+
+    expect run_command("--width 20 --help") == run_command("--help")
   })
 }

@@ -3,6 +3,7 @@
 import cores
 import io
 import ./census { Census }
+import ./fitting { Width, fit }
 import ./headings { heading_in }
 import ./listing { Run, is_member, listed }
 import ./naming
@@ -33,18 +34,24 @@ fn Output.send(edit self, text: [u8]) {
 }
 
 // With `heads_all`, even a plain representative is printed with a heading.
-pub fn write(census: Census, heads_all: Bool) -> Output {
+pub fn write(census: Census, heads_all: Bool, width: Width?) -> Output {
   claim if succeeds { result.sent == report_text.whole(census, heads_all) }
   claim never uses Stdout except [Output.send]
 
   var output = Output {}
-  output.send(summary(census))
+  output.send(fit(summary(census).into_bytes(), width))
   all = pages(census)
   proof pages_join(census, heads_all, all)
-  write_pages(census, heads_all, all, output)
+  write_pages(census, heads_all, width, all, output)
 }
 
-fn write_pages(census: Census, heads_all: Bool, all: [Page], take output: Output) -> Output {
+fn write_pages(
+  census: Census,
+  heads_all: Bool,
+  width: Width?,
+  all: [Page],
+  take output: Output,
+) -> Output {
   proved require every page in all {
     0 <= page.start <= census.listing.runs.size
       and page.classes_before == report_text.classes_in(census.listing.runs[..page.start])
@@ -59,7 +66,7 @@ fn write_pages(census: Census, heads_all: Bool, all: [Page], take output: Output
     all,
     :in_order,
     output,
-    page => page_text(census, heads_all, page),
+    page => fit(page_text(census, heads_all, page), width),
     (edit so_far, take text) => so_far.send(text),
   )
 }
