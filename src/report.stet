@@ -7,6 +7,7 @@ import ./fitting { Width, fit }
 import ./headings { heading_in }
 import ./listing { Run, is_member, listed }
 import ./naming
+import ./spec/fitted_text { fitted }
 import ./spec/grids { Heading }
 import ./spec/named_text { names_of, renaming_text }
 import ./pen { Pen, digit_count }
@@ -35,13 +36,21 @@ fn Output.send(edit self, text: [u8]) {
 
 // With `heads_all`, even a plain representative is printed with a heading.
 pub fn write(census: Census, heads_all: Bool, width: Width?) -> Output {
-  claim if succeeds { result.sent == report_text.whole(census, heads_all) }
+  claim if succeeds {
+    result.sent == fitted(report_text.whole(census, heads_all), width)
+  }
+
   claim never uses Stdout except [Output.send]
 
   var output = Output {}
   output.send(fit(summary(census).into_bytes(), width))
   all = pages(census)
-  proof pages_join(census, heads_all, all)
+  proof pages_join(census, heads_all, width, all)
+  proof fitted_text.fitted_joins(
+    summary_text(census),
+    runs_text(census, heads_all, 0, census.listing.runs.size),
+    width,
+  )
   write_pages(census, heads_all, width, all, output)
 }
 
@@ -59,7 +68,8 @@ fn write_pages(
 
   claim if succeeds {
     result.sent
-      == output.sent + all.flat_map(page => runs_text(census, heads_all, page.start, page.end))
+      == output.sent
+        + all.flat_map(page => fitted(runs_text(census, heads_all, page.start, page.end), width))
   }
 
   cores.fold(
@@ -89,18 +99,24 @@ spec fn reach(all: [Page], runs: [Run], end: Int) -> Bool {
   }
 }
 
-proof fn pages_join(census: Census, heads_all: Bool, all: [Page]) {
+proof fn pages_join(census: Census, heads_all: Bool, width: Int?, all: [Page]) {
   spec end = all.last()?.end else 0
 
   require reach(all, census.listing.runs, end)
   decreases all.size
 
-  claim all.flat_map(page => runs_text(census, heads_all, page.start, page.end))
-    == runs_text(census, heads_all, 0, end)
+  claim all.flat_map(page => fitted(runs_text(census, heads_all, page.start, page.end), width))
+    == fitted(runs_text(census, heads_all, 0, end), width)
 
   if all.last() is some(last) {
-    pages_join(census, heads_all, all[..all.size - 1])
+    pages_join(census, heads_all, width, all[..all.size - 1])
     report_text.runs_join(census, heads_all, last.start, last.end)
+    report_text.runs_end_their_lines(census, heads_all, last.start)
+    fitted_text.fitted_joins(
+      runs_text(census, heads_all, 0, last.start),
+      runs_text(census, heads_all, last.start, last.end),
+      width,
+    )
   }
 }
 

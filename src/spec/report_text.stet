@@ -1,10 +1,12 @@
-// What the report says, byte for byte. report.stet is proved to print just this.
+// What the report says, byte for byte. report.stet is proved to print just this, apart from the
+// line breaks that fitted_text.stet adds.
 import ../census { Census }
 import ../listing { Run }
 import ../pen { column, hex }
 import ../tables { Element, Table }
 import ./grids { Heading }
 import ./named_text { headed_text, renaming_text, title_text }
+import ./words { has_whole_lines }
 
 // With `heads_all`, even a plain representative is printed with a heading.
 pub spec fn whole(census: Census, heads_all: Bool) -> [u8] {
@@ -107,4 +109,36 @@ pub proof fn runs_join(census: Census, heads_all: Bool, middle: Int, end: Int) {
     == runs_text(census, heads_all, 0, end)
 
   if middle < end { runs_join(census, heads_all, middle, end - 1) }
+}
+
+pub proof fn runs_end_their_lines(census: Census, heads_all: Bool, end: Int) {
+  require 0 <= end <= census.listing.runs.size
+  decreases end
+  claim has_whole_lines(runs_text(census, heads_all, 0, end))
+
+  if end > 0 {
+    runs = census.listing.runs
+    (run, number) = (runs[end - 1], classes_in(runs[..end]))
+    runs_end_their_lines(census, heads_all, end - 1)
+    opening_ends_its_lines(census, heads_all, run, number)
+    members_end_their_lines(census, run.positions, census.class_heading(run.class))
+    unfold run_text(census, heads_all, run, number)
+  }
+}
+
+proof fn opening_ends_its_lines(census: Census, heads_all: Bool, run: Run, number: Int) {
+  claim has_whole_lines(opening(census, heads_all, run, number))
+
+  if census.catalog.representative(run.class) is some(table) {
+    unfold headed_text(census.class_heading(run.class), table)
+  }
+}
+
+proof fn members_end_their_lines(census: Census, positions: [Int], to: Heading?) {
+  decreases positions.size
+  claim has_whole_lines(positions.flat_map(position => member_line(census, position, to)))
+
+  if positions.size > 0 {
+    members_end_their_lines(census, positions[..positions.size - 1], to)
+  }
 }
