@@ -1,5 +1,13 @@
 // What breaking lines can't do to a report. These are checks on fitted_text.stet itself.
-import ./fitted_text { broken_line, broken_lines, filled, fitted }
+import ../pen { column }
+import ../tables { Element, Table }
+import ./fitted_text { broken_line, broken_lines, filled, fitted, fitted_joins }
+import ./grids { Heading }
+import ./named_text { barred_text, cell_text, entries_of, name_of, names_of, title_of, widest }
+import ./pasting { first_rows, shown }
+import ./report_text { row_text, rows_text, table_text }
+import ./words { has_whole_lines }
+import ./written { suits }
 
 // No word is lost, repeated, moved, split or joined to another.
 pub proof fn fitting_keeps_words(text: [u8], width: Int?) {
@@ -93,5 +101,116 @@ proof fn filling_fits(line: [u8], rest: [List<u8>], width: Int) {
       filling_fits("      " + word, rest[1..], width)
       parts_join(line, '\n', filled("      " + word, rest[1..], width))
     }
+  }
+}
+
+// A representative is printed as it is, whatever comes before and after it. So what pasting.stet
+// shows of it holds at any width.
+pub proof fn representative_stays_whole(
+  before: [u8],
+  heading: Heading?,
+  heads_all: Bool,
+  table: Table,
+  after: [u8],
+  width: Int?,
+) {
+  spec text = table_text(heading, heads_all, table)
+
+  require has_whole_lines(before), if heading is some(given) { suits(given, table.order) }
+
+  claim fitted(before + text + after, width) == fitted(before, width) + text + fitted(after, width)
+
+  if heading is some(given) {
+    prove shown(heading, table) == given
+  } else {
+    pasting.numbers_suit(table)
+  }
+
+  plain_rows_stay(table, table.order, width)
+  headed_rows_stay(heading, table, table.order, width)
+  prove named_text.headed_text(heading, table) == first_rows(heading, table, table.order)
+  fitted_joins(before, text + after, width)
+  fitted_joins(text, after, width)
+}
+
+spec fn stays(text: [u8], width: Int?) -> Bool {
+  has_whole_lines(text) and fitted(text, width) == text
+}
+
+proof fn plain_rows_stay(table: Table, count: Int, width: Int?) {
+  require 0 <= count <= table.order
+  decreases count
+  claim stays(rows_text(table, count), width)
+
+  if count > 0 {
+    (x, n) = (count - 1, table.order)
+    (row, digits) = (table.products[x * n..x * n + n], decimal(n - 1).size)
+    plain_rows_stay(table, x, width)
+    columns_are_indented(row, digits)
+    indented_line_stays("   " + row.flat_map(product => column(product, digits)), width)
+    fitted_joins(rows_text(table, x), row_text(row, digits), width)
+  }
+}
+
+proof fn columns_are_indented(row: [Element], digits: Int) {
+  spec text = row.flat_map(product => column(product, digits))
+
+  require every product in row { decimal(product).size <= digits }
+  decreases row.size
+
+  claim not text.has('\n') and (row.size == 0 or text.first() == ' ')
+
+  if row.size > 0 { columns_are_indented(row[..row.size - 1], digits) }
+}
+
+proof fn headed_rows_stay(heading: Heading?, table: Table, count: Int, width: Int?) {
+  require suits(shown(heading, table), table.order), 0 <= count <= table.order
+  decreases count
+  claim stays(first_rows(heading, table, count), width)
+
+  (title, names) = (title_of(heading), names_of(heading, table.order))
+  cell_width = widest(names)
+  first_width = max(title.char_count(), cell_width)
+  if count == 0 {
+    barred_line_stays(title, first_width, names, cell_width, width)
+  } else {
+    x = count - 1
+    (name, entries) = (name_of(heading, x), entries_of(heading, table, x))
+    (before, line) =
+      (first_rows(heading, table, x), barred_text(name, first_width, entries, cell_width))
+    headed_rows_stay(heading, table, x, width)
+    pasting.adds_row(heading, table, x)
+    barred_line_stays(name, first_width, entries, cell_width, width)
+    prove first_rows(heading, table, count) == before + line
+    fitted_joins(before, line, width)
+  }
+}
+
+proof fn barred_line_stays(
+  first: [u8],
+  first_width: Int,
+  cells: [List<u8>],
+  cell_width: Int,
+  width: Int?,
+) {
+  require not first.has('\n'), every cell in cells { written.is_word(cell) }
+  claim stays(barred_text(first, first_width, cells, cell_width), width)
+
+  pasting.cells_are_words(cells, cell_width)
+  indented_line_stays(
+    "   "
+      + cell_text(first, first_width)
+      + " |"
+      + cells.flat_map(cell => cell_text(cell, cell_width)),
+    width,
+  )
+}
+
+proof fn indented_line_stays(line: [u8], width: Int?) {
+  require line.starts_with("    "), not line.has('\n')
+  claim stays(line + "\n", width)
+
+  if width is some(given) {
+    prove broken_line(line, given) == line and broken_lines([], given) == []
   }
 }

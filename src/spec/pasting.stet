@@ -34,7 +34,7 @@ pub spec fn shown(heading: Heading?, table: Table) -> Heading {
   Heading { title: title_of(heading), names: names_of(heading, table.order) }
 }
 
-proof fn numbers_suit(table: Table) {
+pub proof fn numbers_suit(table: Table) {
   claim suits(shown(none, table), table.order)
 
   prove every x in 0..table.order { is_word(signed_decimal(x)) and is_name(signed_decimal(x)) } by {
@@ -48,7 +48,7 @@ proof fn digits_are_name(word: [u8]) {
 }
 
 // The heading and the first `count` rows, as they're printed.
-spec fn first_rows(heading: Heading?, table: Table, count: Int) -> [u8] {
+pub spec fn first_rows(heading: Heading?, table: Table, count: Int) -> [u8] {
   (title, names) = (title_of(heading), names_of(heading, table.order))
   width = widest(names)
   first_width = max(title.char_count(), width)
@@ -112,7 +112,7 @@ proof fn starts_grid(heading: Heading?, table: Table) {
     == grid_after(heading, table, 0)
 }
 
-proof fn adds_row(heading: Heading?, table: Table, x: Int) {
+pub proof fn adds_row(heading: Heading?, table: Table, x: Int) {
   spec (name, entries) = (name_of(heading, x), entries_of(heading, table, x))
 
   require suits(shown(heading, table), table.order), 0 <= x < table.order
@@ -180,7 +180,7 @@ proof fn line_is_barred(left: [u8], right: [u8], is_at_start: Bool) {
     == [Word.barred(Barred { before: left.word_list(), after: right.word_list() })]
 }
 
-proof fn cells_are_words(cells: [List<u8>], width: Int) {
+pub proof fn cells_are_words(cells: [List<u8>], width: Int) {
   spec text = cells.flat_map(cell => cell_text(cell, width))
 
   require every cell in cells { is_word(cell) }
