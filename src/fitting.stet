@@ -24,6 +24,7 @@ fn break_lines(text: [u8], width: Width) -> List<u8> {
   var broken = List<u8>(), rest = text
   broken.reserve(text.size)
   while rest.find('\n') is some(end) {
+    // What's done, and what the rest will become, make up the whole answer.
     invariant broken + broken_lines(rest, width) == broken_lines(text, width)
 
     add_line(edit broken, rest[..end], width)

@@ -1,9 +1,9 @@
 // What breaking lines can't do to a report. These are checks on fitted_text.stet itself.
 import ../pen { column }
 import ../tables { Element, Table }
-import ./fitted_text { broken_line, broken_lines, filled, fitted, fitted_joins }
+import ./fitted_text { broken_line, filled, fitted, fitted_joins }
 import ./grids { Heading }
-import ./named_text { barred_text, cell_text, entries_of, name_of, names_of, title_of, widest }
+import ./named_text { barred_text, entries_of, name_of, names_of, title_of, widest }
 import ./pasting { first_rows, shown }
 import ./report_text { row_text, rows_text, table_text }
 import ./words { has_whole_lines }
@@ -19,7 +19,6 @@ pub proof fn fitting_keeps_words(text: [u8], width: Int?) {
     fitting_keeps_words(rest, width)
     line_keeps_words(line, given)
     space_parts_words(line, '\n', rest)
-    space_parts_words(broken_line(line, given), '\n', broken_lines(rest, given))
   }
 }
 
@@ -29,7 +28,6 @@ proof fn line_keeps_words(line: [u8], width: Int) {
   all = line.word_list()
   if all.size > 0 {
     indent = line[..line.skip(0, " ")]
-    words_are_words(line)
     indented_word(indent, all[0])
     filling_keeps_words(indent + all[0], all[1..], width)
   }
@@ -42,20 +40,13 @@ proof fn filling_keeps_words(line: [u8], rest: [List<u8>], width: Int) {
 
   if rest.first() is some(word) {
     indented_word([], word)
-    indented_word("      ", word)
     filling_keeps_words(line + " " + word, rest[1..], width)
     filling_keeps_words("      " + word, rest[1..], width)
-    space_parts_words(line, ' ', word)
-    space_parts_words(line, '\n', filled("      " + word, rest[1..], width))
   }
 }
 
 spec fn is_one_word(word: [u8]) -> Bool {
   word.size > 0 and every byte in word { not byte.is_space() }
-}
-
-proof fn words_are_words(text: [u8]) {
-  claim every word in text.word_list() { is_one_word(word) }
 }
 
 proof fn indented_word(indent: [u8], word: [u8]) {
@@ -74,10 +65,8 @@ pub proof fn broken_line_fits(line: [u8], width: Int) {
   claim every part in broken_line(line, width).parts('\n') { fits(part, width) }
 
   all = line.word_list()
-  parts_one(line, '\n')
   if all.size > 0 {
     indent = line[..line.skip(0, " ")]
-    words_are_words(line)
     indented_word(indent, all[0])
     filling_fits(indent + all[0], all[1..], width)
   }
@@ -92,14 +81,11 @@ proof fn filling_fits(line: [u8], rest: [List<u8>], width: Int) {
   decreases rest.size
   claim every part in filled(line, rest, width).parts('\n') { fits(part, width) }
 
-  parts_one(line, '\n')
   if rest.first() is some(word) {
     if (line + " " + word).char_count() <= width {
       filling_fits(line + " " + word, rest[1..], width)
     } else {
-      indented_word("      ", word)
       filling_fits("      " + word, rest[1..], width)
-      parts_join(line, '\n', filled("      " + word, rest[1..], width))
     }
   }
 }
@@ -120,17 +106,10 @@ pub proof fn representative_stays_whole(
 
   claim fitted(before + text + after, width) == fitted(before, width) + text + fitted(after, width)
 
-  if heading is some(given) {
-    prove shown(heading, table) == given
-  } else {
-    pasting.numbers_suit(table)
-  }
-
+  if heading is none { pasting.numbers_suit(table) }
   plain_rows_stay(table, table.order, width)
   headed_rows_stay(heading, table, table.order, width)
-  prove named_text.headed_text(heading, table) == first_rows(heading, table, table.order)
   fitted_joins(before, text + after, width)
-  fitted_joins(text, after, width)
 }
 
 spec fn stays(text: [u8], width: Int?) -> Bool {
@@ -197,20 +176,9 @@ proof fn barred_line_stays(
   claim stays(barred_text(first, first_width, cells, cell_width), width)
 
   pasting.cells_are_words(cells, cell_width)
-  indented_line_stays(
-    "   "
-      + cell_text(first, first_width)
-      + " |"
-      + cells.flat_map(cell => cell_text(cell, cell_width)),
-    width,
-  )
 }
 
 proof fn indented_line_stays(line: [u8], width: Int?) {
   require line.starts_with("    "), not line.has('\n')
   claim stays(line + "\n", width)
-
-  if width is some(given) {
-    prove broken_line(line, given) == line and broken_lines([], given) == []
-  }
 }
