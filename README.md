@@ -61,6 +61,19 @@ The report then uses those names, and a plain table's names are its numbers:
 
 `--headings` prints plain representatives with a heading too, which makes a large one easier to check.
 
+`--width N` fits the report to a page, by breaking lines that are longer than N, which is from 20 to
+10,000. With `--width 60`:
+
+      table 1 (line 1): 0->0 1->1 2->2 3->3 4->4 5->5 6->6 7->7
+          8->8 9->9 10->10 11->11 12->12 13->13 14->14 15->15
+
+- Each line takes as many words as fit, and the rest go on in the next, which is indented six spaces.
+  Lengths count Unicode code points, and include the indent.
+- A word, such as `8->8`, is never split. Every line takes one, even if that makes it too long.
+- A representative's rows and heading are never broken, so that it can still be pasted back in. A
+  wide table therefore runs past N.
+- Error messages and the help aren't broken.
+
 Only a newline ends a line. A carriage return is fine if nothing but white space (spaces, tabs, form
 feeds or more carriage returns) follows it before the next newline or the end of the input, so
 Windows line endings are read. Any other carriage return is a mistake, even in a comment, and it's
@@ -98,6 +111,7 @@ happens as elements are singled out.
 | sheets.stet, roster.stet | Pack each table's class, line and renaming |
 | listing.stet | Lists each class's members |
 | report.stet, naming.stet, pen.stet | Write the classes |
+| fitting.stet | Breaks long lines, for `--width` |
 | vectors.stet | Has the operations on 64 bytes |
 | spec/ | Says plainly what's right, for the claims to compare with |
 | proofs/ | Has the longer proofs, each a part of the module that it's about |
@@ -115,6 +129,7 @@ These are on four cores with AVX-512, from a file to a file.
 
 bench/make_load.py writes that load, and bench/compare.py checks two builds' reports against each
 other. A pipe is slower than a file, since one core parses it. Those headed tables take 0.3 s from one.
+The mixed load takes about a third longer with `--width 20`, and hardly any longer with `--width 80`.
 
 A table of up to 64 elements is dropped once it has a class, unless it's the representative. What's
 kept is 11 bytes, and above order 8 another for each element. A heading's line is kept too, with about
@@ -166,10 +181,15 @@ it's read.
   `Census`.
 - **Printing.** The report is, byte for byte, what
   [spec/report_text.stet](src/spec/report_text.stet) and
-  [spec/named_text.stet](src/spec/named_text.stet) make of those classes. Nothing but the help goes
+  [spec/named_text.stet](src/spec/named_text.stet) make of those classes, with any line breaks that
+  [spec/fitted_text.stet](src/spec/fitted_text.stet) adds for a width. Nothing but the help goes
   to standard output until all of the input has been read. A claim can't follow the writes of several
   cores, so `report.write`'s is about a record of the text, which they pass along. The one function
   that writes is proved to print just what it adds to that record.
+- **Line breaks.** At any width, the report has the same words in the same order, and each
+  representative is printed just as it is with no width. A line that isn't indented four spaces, as a
+  representative's are, comes out as lines that each fit or have only one word. See
+  [spec/line_breaks.stet](src/spec/line_breaks.stet).
 
 ### Proved for smaller tables
 - **Up to 64 elements,** relabeling a table never changes the fingerprint that its coloring gives.
@@ -201,6 +221,8 @@ it's read.
   machine that has it.
 - That the whole report is the same with Windows line endings. test/line_endings.py tries that on a
   large input.
+- That only a representative's lines are indented four spaces before they're broken, so that `--width`
+  skips no others. test/width.py compares a large report with what Python's textwrap makes of it.
 - That input which can be read is never refused as unreadable.
-- Reading the options and passing on `--headings`, opening the right input, which of a line's mistakes
-  is named, its wording, the name that it quotes, and the exit codes.
+- Reading the options and passing on `--headings` and `--width`, opening the right input, which of a
+  line's mistakes is named, its wording, the name that it quotes, and the exit codes.
