@@ -129,7 +129,7 @@ These are on four cores with AVX-512, from a file to a file.
 
 bench/make_load.py writes that load, and bench/compare.py checks two builds' reports against each
 other. A pipe is slower than a file, since one core parses it. Those headed tables take 0.3 s from one.
-The mixed load takes about a third longer with `--width 20`, and hardly any longer with `--width 80`.
+With `--width 20` the mixed load takes about 40% longer, and a wider page costs less.
 
 A table of up to 64 elements is dropped once it has a class, unless it's the representative. What's
 kept is 11 bytes, and above order 8 another for each element. A heading's line is kept too, with about
