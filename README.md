@@ -161,16 +161,17 @@ it's read.
 - **Reading.** The tables, their lines and their headings are exactly the text's, as
   [spec/format.stet](src/spec/format.stet) and [spec/grids.stet](src/spec/grids.stet) define them,
   from a file in pieces or from a stream. A headed table's names are numbered in its heading's order.
-  A text with a mistake gives no classes, and a mistake that's reported is the first, with its line.
-  The claims are on `Census.of`, and once `main` has read its options, it's proved to exit with 0
-  only after a report of that census.
+  A text with a mistake gives no classes, and the line that's found at fault is the first mistake's.
+  Putting that line in the error message is only tested. A run that gets past its options and the
+  help exits with 0 only after it has written the whole report. The claims are on `Census.of` and
+  `main`.
 - **Line endings.** A text is refused if anything but white space follows a carriage return in its
   line, so one never hides a row. Windows line endings give the same tables on the same lines, or a
   mistake on the same line. See [spec/line_endings.stet](src/spec/line_endings.stet).
 - **Renamings.** Each table's renaming is one-to-one, and turns it exactly into the representative of
   its own class. So different structures never share a class, whatever their fingerprints. The
-  claims are on `Census`. A search only proposes a renaming, which is checked on every call, and it's
-  the check that is proved to pass no wrong one.
+  searches aren't trusted for this: each renaming that they find is checked as the program runs, and
+  that check is proved to pass no wrong one. The claims are on `Census`.
 - **Names.** A renaming fits a headed table's rows as they were written, in whatever order they came:
   each entry is renamed to the product of its row's and its column's new names. Every heading that's
   read has a different name for each element. See [spec/written.stet](src/spec/written.stet).
@@ -183,17 +184,19 @@ it's read.
   [spec/report_text.stet](src/spec/report_text.stet) and
   [spec/named_text.stet](src/spec/named_text.stet) make of those classes, with any line breaks that
   [spec/fitted_text.stet](src/spec/fitted_text.stet) adds for a width. Nothing but the help goes
-  to standard output until all of the input has been read. A claim can't follow the writes of several
-  cores, so `report.write`'s is about a record of the text, which they pass along. The one function
-  that writes is proved to print just what it adds to that record.
+  to standard output until all of the input has been read. The claim on `report.write` is about a
+  record of the text, and each write is proved to print just what it adds to that record.
 - **Line breaks.** At any width, the report has the same words in the same order, and each
-  representative is printed just as it is with no width. A line that isn't indented four spaces, as a
-  representative's are, comes out as lines that each fit or have only one word. See
-  [spec/line_breaks.stet](src/spec/line_breaks.stet).
+  representative is printed just as it is with no width, even if it's too wide. Any other line is
+  broken until each part fits or has only one word. That's proved of lines that don't start with four
+  spaces, and it's only tested that no line but a representative's starts that way. See
+  [spec/line_breaks.stet](src/spec/line_breaks.stet), and test/width.py, which compares a large report
+  with what Python's textwrap makes of it.
 
 ### Proved for smaller tables
-- **Up to 64 elements,** relabeling a table never changes the fingerprint that its coloring gives.
-  See `relabeling_keeps_fingerprint` in small_coloring.stet and medium_coloring.stet. Those proofs go
+- **Up to 64 elements,** relabeling a table never changes its fingerprint. Above 8 elements, it's only
+  tested that the report prints that fingerprint for the table's class. See
+  `relabeling_keeps_fingerprint` in small_coloring.stet and medium_coloring.stet. Those proofs go
   through a plain version of each coloring in src/proofs/, so a change to a coloring has to be made
   there too.
 - **Up to 8 elements,** two tables that differ only by relabeling are never put in different classes.
@@ -209,7 +212,6 @@ it's read.
   near-groups and others, up to order 66.
 - **Above 64 elements,** that relabeling never changes a fingerprint. That code works on any order,
   so it's tried on every relabeling of every table up to order 3, and on generated tables.
-- That the fingerprint printed for a class of over 8 elements is its representative's.
 - The count of comparisons. test/crowding.py checks that it stays small for families that have many
   structures with one fingerprint.
 - That names change neither the fingerprints, the count of comparisons nor which renaming is printed,
@@ -221,8 +223,6 @@ it's read.
   machine that has it.
 - That the whole report is the same with Windows line endings. test/line_endings.py tries that on a
   large input.
-- That only a representative's lines are indented four spaces before they're broken, so that `--width`
-  skips no others. test/width.py compares a large report with what Python's textwrap makes of it.
 - That input which can be read is never refused as unreadable.
 - Reading the options and passing on `--headings` and `--width`, opening the right input, which of a
   line's mistakes is named, its wording, the name that it quotes, and the exit codes.
