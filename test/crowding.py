@@ -1,21 +1,8 @@
 #!/usr/bin/env python3
 """Gives the built program, $PROGRAM, families of many structures whose elements all look alike.
 However many share a fingerprint, a table may only be compared with a few that it doesn't match."""
-from helpers import classify, graph, rng, shuffled, table_by
-
-
-def undirected(edges):
-    return {pair for x, y in edges for pair in [(x, y), (y, x)]}
-
-
-def cubic(points):
-    """Returns a ring's edges, and one more at each point."""
-    ring = undirected((x, (x + 1) % points) for x in range(points))
-    while True:
-        ends = rng.sample(range(points), points)
-        chords = undirected(zip(ends[::2], ends[1::2]))
-        if not chords & ring:
-            return ring | chords
+from helpers import classify, cubic, graph, rng, semigroup, semilattice, shuffled, table_by
+from helpers import undirected
 
 
 def two_way_streets(points):
@@ -29,18 +16,6 @@ def two_way_streets(points):
 def circulant(points):
     steps = rng.sample(range(1, points // 2), 3)
     return undirected((x, (x + step) % points) for x in range(points) for step in steps)
-
-
-def semigroup(points, edges):
-    """Returns the nilpotent semigroup in which only the ends of an edge have a product."""
-    return table_by(points + 2, lambda x, y: points + ((x, y) in edges))
-
-
-def semilattice(points, edges):
-    """Returns the table of what any two points or edges have in common."""
-    parts = [(), *((x,) for x in range(points)), *sorted((x, y) for x, y in edges if x < y)]
-    numbers = {frozenset(part): i for i, part in enumerate(parts)}
-    return [[numbers[frozenset(a) & frozenset(b)] for b in parts] for a in parts]
 
 
 def latin_semigroup(n):

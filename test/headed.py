@@ -3,9 +3,8 @@
 same tables in numbers, with only its wording changed."""
 import pathlib
 import re
-import resource
 
-from helpers import abelian_group, build, rng, run, shuffled, table_by, text_of
+from helpers import abelian_group, build, processor_seconds, rng, run, shuffled, table_by, text_of
 
 odd_names = ["e", "a", "A", "-i", "(12)", "0", "1", "01", "-", "+", ">", "ρ²", "𝔾", "r" * 30]
 
@@ -76,13 +75,6 @@ def expect_only_wording_changes(tables, headings):
     assert run(["tables.txt"], STET_CORES="1") == expected, "one core gives the wrong report"
     assert run(["--headings", "tables.txt"]) == reworded(numbered, tables, headings, lines, True)
     return text
-
-
-def processor_seconds(program, arguments, piped):
-    before = resource.getrusage(resource.RUSAGE_CHILDREN)
-    run(arguments, piped, program)
-    after = resource.getrusage(resource.RUSAGE_CHILDREN)
-    return after.ru_utime + after.ru_stime - before.ru_utime - before.ru_stime
 
 
 # Every size, mixed with plain tables. The largest are longer than a piece of the file.

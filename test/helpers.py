@@ -3,6 +3,7 @@ import itertools
 import os
 import pathlib
 import random
+import resource
 import subprocess
 
 rng = random.Random(1)
@@ -37,6 +38,32 @@ def graph(order, edges):
     return table_by(order, lambda x, y: x if (x, y) in edges or (y, x) in edges else y)
 
 
+def undirected(edges):
+    return {pair for x, y in edges for pair in [(x, y), (y, x)]}
+
+
+def cubic(points):
+    """Returns a ring's edges, and one more at each point."""
+    ring = undirected((x, (x + 1) % points) for x in range(points))
+    while True:
+        ends = rng.sample(range(points), points)
+        chords = undirected(zip(ends[::2], ends[1::2]))
+        if not chords & ring:
+            return ring | chords
+
+
+def semigroup(points, edges):
+    """Returns the nilpotent semigroup in which only the ends of an edge have a product."""
+    return table_by(points + 2, lambda x, y: points + ((x, y) in edges))
+
+
+def semilattice(points, edges):
+    """Returns the table of what any two points or edges have in common."""
+    parts = [(), *((x,) for x in range(points)), *sorted((x, y) for x, y in edges if x < y)]
+    numbers = {frozenset(part): i for i, part in enumerate(parts)}
+    return [[numbers[frozenset(a) & frozenset(b)] for b in parts] for a in parts]
+
+
 def text_of(tables):
     return "\n".join("".join(" ".join(map(str, row)) + "\n" for row in table) for table in tables)
 
@@ -60,14 +87,23 @@ def run(arguments, text=None, program=os.environ["PROGRAM"], **settings):
     ).stdout
 
 
-def classify(tables):
-    """Returns the positions in each class, and the number of comparisons that found no match."""
+def processor_seconds(program, arguments, piped):
+    before = resource.getrusage(resource.RUSAGE_CHILDREN)
+    run(arguments, piped, program)
+    after = resource.getrusage(resource.RUSAGE_CHILDREN)
+    return after.ru_utime + after.ru_stime - before.ru_utime - before.ru_stime
+
+
+def classify(tables, program=os.environ["PROGRAM"]):
+    """Returns the positions in each class, and the number of comparisons that found no match. The
+    text is left in tables.txt."""
     text = text_of(tables)
     with open("tables.txt", "w") as file:
         file.write(text)
-    output = run(["tables.txt"])
-    assert run([], text) == output, "a pipe gives another report"
-    assert run(["tables.txt"], STET_CORES="1") == output, "one core gives another report"
+    output = run(["tables.txt"], None, program)
+    assert run([], text, program) == output, "a pipe gives another report"
+    on_one_core = run(["tables.txt"], None, program, STET_CORES="1")
+    assert on_one_core == output, "one core gives another report"
     summary, *paragraphs = output.replace(",", "").split("\n\n")
     classes = []
     for paragraph in paragraphs:
