@@ -130,6 +130,15 @@ test "many structures with one fingerprint aren't each compared with all the oth
   expect found.comparisons <= 3 * all.size
 }
 
+test "idle elements don't get every table compared with every other" {
+  set_time_limit(120s)
+  var rng = random.new(1)
+  idle = each(22, 50)
+  all = List.filled_by(30, _ => samples.with_idle(cubic_semigroup(edit rng, 20), idle))
+  found = take_census(all, Sizes {})
+  expect found.classes.size == all.size and found.comparisons <= 3 * all.size
+}
+
 test "tables that their fingerprint has no room for are classified like any others" (seed: u32) {
   set_time_limit(120s)
   var rng = random.new(seed)

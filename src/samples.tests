@@ -285,3 +285,16 @@ pub fn cubic_semigroup(edit rng: random.Rng, points: Order) -> Table {
     points + Int(partners[x] == y or (x + 1) % points == y or (y + 1) % points == x)
   })
 }
+
+// Returns the nilpotent semigroup of a graph's table, in which only the ends of an edge have a
+// product. Its zero is the first element after the points.
+pub fn semigroup_of(points: Table) -> Table {
+  n = points.order
+  table_by(n + 2, (x, y) => n + Int(max(x, y) < n and x != y and points.product(x, y) == x))
+}
+
+// Adds elements whose products are all the semigroup's zero, which is its last element but one.
+pub fn with_idle(semigroup: Table, count: Int) -> Table {
+  n = semigroup.order
+  table_by(n + count, (x, y) => if max(x, y) < n { Int(semigroup.product(x, y)) } else { n - 2 })
+}

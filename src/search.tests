@@ -11,6 +11,14 @@ fn is_found(from: Table, to: Table) -> Bool {
   true
 }
 
+// Returns how many choices it takes to get this answer.
+fn effort_for(from: Table, to: Table, is_same: Bool) -> Int {
+  var goal = Goal.new(Coloring.of(to)), effort = 0
+  found = find_renaming(from, Coloring.of(from), to, edit goal, edit effort)
+  expect (found is not none) == is_same
+  effort
+}
+
 test "a relabeled table is always recognized, as a goal is used again and again" (seed: u32) {
   var rng = random.new(seed)
   order = rng.between(1, 16)
@@ -67,4 +75,11 @@ test "skipping symmetric choices never skips the one that works" {
   to = shuffled(edit rng, lookalikes([true, false, false]))
   expect is_found(shuffled(edit rng, to), to)
   expect not is_found(shuffled(edit rng, lookalikes([true, true, false])), to)
+}
+
+test "a hexagon is told from two triangles by its six points, however many elements are idle" {
+  idle = each(0, 7, 60)
+  hexagon = samples.with_idle(samples.semigroup_of(rings([6])), idle)
+  triangles = samples.with_idle(samples.semigroup_of(rings([3, 3])), idle)
+  expect effort_for(hexagon, triangles, false) == 6 and effort_for(triangles, hexagon, false) == 6
 }
