@@ -134,7 +134,7 @@ test "idle elements don't get every table compared with every other" {
   set_time_limit(120s)
   var rng = random.new(1)
   idle = each(22, 50)
-  all = List.filled_by(30, _ => samples.with_idle(cubic_semigroup(edit rng, 20), idle))
+  all = List.filled_by(30, _ => samples.padded(cubic_semigroup(edit rng, 20), idle))
   found = take_census(all, Sizes {})
   expect found.classes.size == all.size and found.comparisons <= 3 * all.size
 }

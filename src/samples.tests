@@ -293,8 +293,31 @@ pub fn semigroup_of(points: Table) -> Table {
   table_by(n + 2, (x, y) => n + Int(max(x, y) < n and x != y and points.product(x, y) == x))
 }
 
-// Adds elements whose products are all the semigroup's zero, which is its last element but one.
-pub fn with_idle(semigroup: Table, count: Int) -> Table {
+pub type Outcome = zero | left | right
+
+// What the products of some added elements are. By default they're idle.
+pub data Padding {
+  square: Outcome = :zero,
+  of_two: Outcome = :zero,
+  on_left: Outcome = :zero,
+  on_right: Outcome = :zero,
+}
+
+// Adds interchangeable elements to a semigroup whose zero is its last element but one.
+pub fn padded(semigroup: Table, count: Int, padding: Padding = Padding {}) -> Table {
   n = semigroup.order
-  table_by(n + count, (x, y) => if max(x, y) < n { Int(semigroup.product(x, y)) } else { n - 2 })
+  table_by(n + count, (x, y) => {
+    outcome = match (x >= n, y >= n) {
+      (false, false) => return Int(semigroup.product(x, y))
+      (true, true) => if x == y { padding.square } else { padding.of_two }
+      (true, false) => padding.on_left
+      (false, true) => padding.on_right
+    }
+
+    match outcome {
+      :zero => n - 2
+      :left => x
+      :right => y
+    }
+  })
 }

@@ -1,6 +1,7 @@
 import random
 import ./samples {
-  cyclic_group, least_relabeling, lookalikes, rings, shuffled, table_by, weighted_mean,
+  Padding, cubic_semigroup, cyclic_group, least_relabeling, lookalikes, padded, rings, shuffled,
+  table_by, weighted_mean,
 }
 
 // Also checks the renaming, if there is one.
@@ -79,7 +80,21 @@ test "skipping symmetric choices never skips the one that works" {
 
 test "a hexagon is told from two triangles by its six points, however many elements are idle" {
   idle = each(0, 7, 60)
-  hexagon = samples.with_idle(samples.semigroup_of(rings([6])), idle)
-  triangles = samples.with_idle(samples.semigroup_of(rings([3, 3])), idle)
+  hexagon = padded(samples.semigroup_of(rings([6])), idle)
+  triangles = padded(samples.semigroup_of(rings([3, 3])), idle)
   expect effort_for(hexagon, triangles, false) == 6 and effort_for(triangles, hexagon, false) == 6
+}
+
+test "no count of interchangeable elements changes an answer, or makes its search long" (
+  seed: u32,
+  padding: Padding,
+) {
+  set_time_limit(120s)
+  var rng = random.new(seed)
+  points = 2 * rng.between(3, 5)
+  (a, b) = (cubic_semigroup(edit rng, points), cubic_semigroup(edit rng, points))
+  count = rng.below(40)
+  from = shuffled(edit rng, padded(a, count, padding))
+  to = shuffled(edit rng, padded(b, count, padding))
+  expect effort_for(from, to, is_found(a, b)) <= 3 * points
 }

@@ -1,5 +1,5 @@
 import random
-import ./samples { cubic_semigroup, rings, shuffled }
+import ./samples { Padding, cubic_semigroup, padded, rings, shuffled }
 
 fn signature(table: Table, budget: Int) -> Signature {
   Signature.of(table, Coloring.of(table), budget)
@@ -24,6 +24,18 @@ test "a level is only taken if the budget has room for all of it" {
   (split, whole) = (rings([5, 5]), rings([10]))
   expect signature(split, 9).hash == signature(whole, 9).hash
   expect signature(split, 10).hash != signature(whole, 10).hash
+}
+
+test "interchangeable elements take none of the budget" (seed: u32, padding: Padding) {
+  set_time_limit(120s)
+  var rng = random.new(seed)
+  points = 2 * rng.between(4, 6)
+  (a, b) = (cubic_semigroup(edit rng, points), cubic_semigroup(edit rng, points))
+  count = rng.below(30)
+  one = shuffled(edit rng, padded(a, count, padding))
+  other = shuffled(edit rng, padded(b, count, padding))
+  expect (signature(one, points).hash == signature(other, points).hash)
+    == (signature(a, points).hash == signature(b, points).hash)
 }
 
 test "a sharper sieve parts the classes that it already has, and guesses a copy's renaming" {
