@@ -23,6 +23,8 @@
 11. A printed representative, pasted back in, is read as the same table, with the same names.
     That holds at any `--width`.
 12. Breaking lines never loses, repeats or reorders a word of the report.
+13. Above order 8, idle elements never turn a few comparisons a table into a comparison of every pair.
+    Nor do a graph's lone points, or any other elements that can all be swapped with each other.
 
 ## Other rules
 - A class's representative is its first table in the input, and is listed as a member too. Classes

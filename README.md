@@ -90,7 +90,7 @@ compares it with the representatives there. Those steps are written for three si
 |-|-|-|-|-|
 | 1 to 8, in one vector | small.stet | small_coloring.stet | shelves.stet | small_search.stet |
 | 9 to 64, a vector for each row | medium.stet | medium_coloring.stet | shelves.stet | medium_search.stet |
-| Larger, in plain code | tables.stet | coloring.stet, marks.stet | buckets.stet, classes.stet | search.stet, orbits.stet, signatures.stet |
+| Larger, in plain code | tables.stet | coloring.stet, marks.stet, twins.stet | buckets.stet, classes.stet | search.stet, orbits.stet, signatures.stet |
 
 The plain code works on any order, so the tests compare the other two with it, and it takes over a
 medium search that goes on too long.
@@ -98,7 +98,8 @@ medium search that goes on too long.
 Some families, such as those made from regular graphs or Latin squares, have thousands of structures
 with one fingerprint. The vector code keeps at most 16 medium classes for a fingerprint, and leaves
 the rest of its tables to the plain code. That splits a costly bucket by signatures, which hash what
-happens as elements are singled out.
+happens as elements are singled out. Neither they nor the plain search spend anything on a tie among
+twins, which are elements that can be swapped without changing the table, as idle ones can.
 
 | Other files in src/ | What they do |
 |-|-|

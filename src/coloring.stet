@@ -4,6 +4,7 @@
 // color. That's why relabeling a table moves its colors along and leaves its hash alone.
 import ./marks
 import ./tables { Element, Renaming, Table }
+import ./twins { Twins }
 
 // An element's color is the number of elements whose colors come before it.
 type Color = u16
@@ -14,6 +15,7 @@ pub type Coloring {
   // The elements in order of color, so that those of color c start at position c.
   by_color: List<Element>,
   color_count: Int,
+  twins: Twins = Twins.new(),
 
   // A hash of every key that has split these colors, or has failed to.
   pub readonly hash: u64,
@@ -31,19 +33,25 @@ pub fn Coloring.of(table: Table) -> Coloring {
   coloring.refine(table)
   if coloring.has_ties() { coloring.refine_deeply(table) }
 
-  // Once every element has its own color, one more round hashes the whole structure.
-  if not coloring.has_ties() { _ = coloring.split(coloring.shape_keys(table)) }
+  if coloring.has_ties() {
+    coloring.twins = Twins.of(table, coloring.colors)
+  } else {
+    // Once every element has its own color, one more round hashes the whole structure.
+    _ = coloring.split(coloring.shape_keys(table))
+  }
+
   coloring
 }
 
-pub fn Coloring.has_ties(self) -> Bool { @color_count < @colors.size }
+fn Coloring.has_ties(self) -> Bool { @color_count < @colors.size }
 
 // If this is false, no renaming takes the one's colors to the other's.
 pub fn Coloring.resembles(self, other: Coloring) -> Bool {
   @hash == other.hash and @color_count == other.color_count and @colors.size == other.colors.size
 }
 
-// Pairs off the elements of each color. With no ties, no other renaming could keep the colors.
+// Pairs off the elements of each color. If either has no open ties, then this works if any renaming
+// that keeps the colors does.
 pub fn Coloring.guess_renaming(self, to: Coloring) -> Renaming {
   require @resembles(to)
 
@@ -52,17 +60,18 @@ pub fn Coloring.guess_renaming(self, to: Coloring) -> Renaming {
   names
 }
 
-// Returns the elements of the first color that has the most. Singling out one of many tends to
-// break the most ties, as a group's generator does.
-pub fn Coloring.largest_tie(self) -> [Element] {
-  var best_start = 0, best_end = 0, start = 0
-  while start < @by_color.size {
-    end = @end_of_color(start)
-    if end - start > best_end - best_start { (best_start, best_end) = (start, end) }
-    start = end
-  }
+// Returns the elements of each color whose tie is worth breaking. One among twins isn't, since
+// singling out a twin shows nothing, however many there are.
+fn Coloring.open_ties(self) -> List<[Element]> {
+  @by_color.chunks_by(element => @colors[element]).filter(tie => not @twins.are_all(tie))
+}
 
-  @by_color[best_start..best_end]
+pub fn Coloring.has_open_ties(self) -> Bool { not @open_ties().is_empty() }
+
+// Returns the first open tie that has the most elements, or none of them if there's no such tie.
+// Singling out one of many tends to break the most ties, as a group's generator does.
+pub fn Coloring.largest_tie(self) -> [Element] {
+  @open_ties().max_by(tie => tie.size) else @by_color[..0]
 }
 
 // Returns the coloring that follows from giving one element a color of its own.

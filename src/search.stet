@@ -52,7 +52,7 @@ fn search_below(
   // that are interchangeable.
   guess = coloring.guess_renaming(goal.colorings[depth])
   if tables.is_renaming(from, guess, to) { return guess }
-  if not coloring.has_ties() { return none }
+  if not goal.colorings[depth].has_open_ties() { return none }
 
   var dead_ends = List<DeadEnd>(), orbits = Orbits.new(from.order)
   for element in coloring.largest_tie() {
@@ -71,8 +71,8 @@ fn search_below(
     found = search_below(from, next, to, edit goal, depth + 1, edit effort, limit)
     if found is some(names) { return names }
 
-    // Without ties, there was nothing below this choice for a symmetry to save.
-    if next.has_ties() {
+    // Without open ties, there was nothing below this choice for a symmetry to save.
+    if next.has_open_ties() {
       dead_ends.push(DeadEnd { goal: Goal.new(next), cost: effort - effort_before })
     }
   }

@@ -14,7 +14,7 @@ data Signature { hash: u64, deepest: Coloring }
 // the least hash, for as many whole levels as `budget` choices allow. It adds up all the hashes.
 fn Signature.of(table: Table, start: Coloring, budget: Int) -> Signature {
   var level: List<Coloring> = [start], hash: u64 = 0, budget_left = budget
-  while level.all(coloring => coloring.has_ties()) {
+  while level.all(coloring => coloring.has_open_ties()) {
     budget_left -= level.sum(coloring => coloring.largest_tie().size)
     if budget_left < 0 { break }
     level = level.flat_map(coloring => {
@@ -58,7 +58,8 @@ pub fn Sieve.candidates(self, place: Int) -> List<Int> {
   @classes.get(@signatures[place].hash) else []
 }
 
-// If their signatures have left no ties, this nearly always turns the table into the class's first.
+// If their signatures leave no open ties, this nearly always turns the table into the class's
+// first.
 pub fn Sieve.guess_renaming(self, place: Int, class: Int) -> Renaming? {
   from = @signatures[place].deepest
   to = @signatures[@founders[class]].deepest
