@@ -321,3 +321,23 @@ pub fn padded(semigroup: Table, count: Int, padding: Padding = Padding {}) -> Ta
     }
   })
 }
+
+// Returns the loop of the units of a Cayley-Dickson algebra, where 2 * a is e_a and 2 * a + 1 is
+// its negative. Each doubling adds a unit whose square is -1, or else 1 if it's split.
+pub fn cayley_dickson(is_split: [Bool]) -> Table {
+  var signs: List<List<Bool>> = [[false]]
+  for split in is_split {
+    half = signs.size
+    signs = List.filled_by(2 * half, x => List.filled_by(2 * half, y => {
+      (a, b) = (x % half, y % half)
+      match (x >= half, y >= half) {
+        (false, false) => signs[a][b]
+        (false, true) => signs[b][a]
+        (true, false) => signs[a][b] != (b > 0)
+        (true, true) => signs[b][a] != ((b == 0) != split)
+      }
+    }))
+  }
+
+  table_by(2 * signs.size, (x, y) => x ^ y ^ Int(signs[x / 2][y / 2]))
+}

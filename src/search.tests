@@ -98,3 +98,10 @@ test "no count of interchangeable elements changes an answer, or makes its searc
   to = shuffled(edit rng, padded(b, count, padding))
   expect effort_for(from, to, is_found(a, b)) <= 3 * points
 }
+
+test "a copy of the Cayley-Dickson loop of order 64 is soon recognized" {
+  set_time_limit(120s)
+  var rng = random.new(1)
+  units = samples.cayley_dickson([false; 5])
+  expect effort_for(shuffled(edit rng, units), shuffled(edit rng, units), true) <= 2 * units.order
+}

@@ -1,7 +1,7 @@
 #!/usr/bin/env python3
 """Times an optimized build on tables that could lead its searches astray, and checks the answers."""
 from helpers import build, classify, cubic, processor_seconds, semigroup, semilattice, shuffled
-from helpers import undirected
+from helpers import table_by, undirected
 
 optimized = build("optimized")
 
@@ -31,3 +31,20 @@ triangles = undirected(enumerate([1, 2, 0, 4, 5, 3]))
 for order in [200, 400, 500]:
     tables = [semigroup(order - 2, edges) for edges in [hexagon, triangles]]
     expect_quick(f"nearly constant tables of order {order}", tables, [[0], [1]])
+
+
+def is_negative(a, b, half):
+    """Gives the sign of e_a * e_b, in the Cayley-Dickson algebra that has twice `half` units."""
+    if half == 0:
+        return False
+    low_a, low_b = a % half, b % half
+    if a < half:
+        return is_negative(*((low_a, low_b) if b < half else (low_b, low_a)), half // 2)
+    if b < half:
+        return is_negative(low_a, low_b, half // 2) != (low_b > 0)
+    return is_negative(low_b, low_a, half // 2) != (low_b == 0)
+
+
+for order, copies in [(64, 100), (128, 10), (256, 2), (512, 2)]:
+    loop = table_by(order, lambda x, y: x ^ y ^ is_negative(x // 2, y // 2, order // 4))
+    expect_quick(f"Cayley-Dickson loops of order {order}", [loop] * copies, [list(range(copies))])
