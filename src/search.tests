@@ -96,7 +96,9 @@ test "no count of interchangeable elements changes an answer, or makes its searc
   count = rng.below(40)
   from = shuffled(edit rng, padded(a, count, padding))
   to = shuffled(edit rng, padded(b, count, padding))
-  expect effort_for(from, to, is_found(a, b)) <= 3 * points
+
+  // With no padding, the hardest of these graphs take about 40 choices.
+  expect effort_for(from, to, is_found(a, b)) <= 100
 }
 
 test "a copy of the Cayley-Dickson loop of order 64 is soon recognized" {
