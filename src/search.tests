@@ -107,3 +107,19 @@ test "a copy of the Cayley-Dickson loop of order 64 is soon recognized" {
   units = samples.cayley_dickson([false; 5])
   expect effort_for(shuffled(edit rng, units), shuffled(edit rng, units), true) <= 2 * units.order
 }
+
+test "a copy of a table that only triples can see into takes few choices" (seed: u32) {
+  set_time_limit(120s)
+  var rng = random.new(seed)
+  doublings = rng.between(3, 5)
+  units = samples.cayley_dickson(List.filled_by(doublings, _ => rng.below(4) == 0))
+  factor_order = rng.between(1, 64 / units.order)
+  product = samples.direct_product(units, samples.any_table(edit rng, min(factor_order, 2)))
+  table = if rng.below(2) == 0 {
+    product
+  } else {
+    table_by(product.order, (x, y) => product.product(y, x))
+  }
+
+  expect effort_for(shuffled(edit rng, table), shuffled(edit rng, table), true) <= 3 * table.order
+}
