@@ -77,8 +77,18 @@ pub fn Coloring.largest_tie(self) -> [Element] {
 // Returns the coloring that follows from giving one element a color of its own.
 pub fn Coloring.single_out(self, table: Table, element: Element) -> Coloring {
   var next = self
-  _ = next.split(List.filled_by(table.order, other => u64(other != element)))
-  next.refine(table)
+
+  // The element comes first in its color. The shapes stand in for those that the next round omits.
+  _ = next.split(List.filled_by(table.order, other => {
+    u64(other != element) << 12
+      | marks.equation_shape(table, element, other, table.product(element, other)) << 6
+      | marks.equation_shape(table, other, element, table.product(other, element))
+  }))
+
+  // In some loops every pair looks alike, and only the triples differ. Without this round, a wrong
+  // choice wouldn't show until several more had been made.
+  keys = next.keys(table, (x, y, z) => marks.associations(table, next.colors, element, x, y, z))
+  if next.split(keys) { next.refine(table) }
   next
 }
 

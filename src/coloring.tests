@@ -14,6 +14,18 @@ test "relabeling moves the colors along, and keeps the fingerprint" (seed: u32) 
   expect names.map(name => after.colors[name]) == before.colors
 }
 
+test "relabeling moves the colors along once an element is singled out" (seed: u32) {
+  var rng = random.new(seed)
+  order = rng.between(1, 20)
+  table = samples.any_table(edit rng, order)
+  names = samples.random_renaming(edit rng, order)
+  (other, element) = (renamed(table, names), Element(rng.below(order)))
+  before = Coloring.of(table).single_out(table, element)
+  after = Coloring.of(other).single_out(other, names[element])
+  expect after.hash == before.hash and names.map(name => after.colors[name]) == before.colors
+  expect before.colors.count(color => color == before.colors[element]) == 1
+}
+
 test "no relabeling of any table of up to three elements changes its fingerprint" {
   order = each(1, 2, 3)
   renamings = samples.all_renamings(order)

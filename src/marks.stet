@@ -11,6 +11,23 @@ pub inline fn equation_shape(table: Table, x: Int, y: Int, z: Int) -> u64 {
     | u64(z == table.product(y, y)) << 5
 }
 
+// Hashes how the two ways to multiply three elements compare, when `other` comes before x * y = z
+// and when it comes between x and y.
+pub inline fn associations(table: Table, colors: [u16], other: Int, x: Int, y: Int, z: Int) -> u64 {
+  (other_x, x_other) = (table.product(other, x), table.product(x, other))
+  other_y = table.product(other, y)
+  before = compare(table, colors, table.product(other_x, y), table.product(other, z))
+  between = compare(table, colors, table.product(x_other, y), table.product(x, other_y))
+
+  // Multiplying keeps a mark from canceling out against the colors that it's combined with.
+  (before << 17 | between) *% 0x9e37_79b9_7f4a_7c15
+}
+
+// If two elements aren't the same, the color of their product may still show how they differ.
+inline fn compare(table: Table, colors: [u16], a: Element, b: Element) -> u64 {
+  if a == b { 0 } else { 1 + u64(colors[table.product(a, b)]) }
+}
+
 // Returns a mark for each pair, laid out as the products are. These take cubic time, but they can
 // see into very regular tables, such as groups and triple systems, where the shapes are all alike.
 pub fn deep_marks(table: Table) -> List<u64> {

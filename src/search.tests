@@ -123,3 +123,11 @@ test "a copy of a table that only triples can see into takes few choices" (seed:
 
   expect effort_for(shuffled(edit rng, table), shuffled(edit rng, table), true) <= 3 * table.order
 }
+
+test "a loop is soon recognized beside a factor in which no three elements associate" {
+  set_time_limit(120s)
+  var rng = random.new(each(0..4))
+  factor = table_by(2, (x, _) => 1 - x)
+  table = samples.direct_product(samples.cayley_dickson([false; 5]), factor)
+  expect effort_for(shuffled(edit rng, table), shuffled(edit rng, table), true) <= 2 * table.order
+}
