@@ -139,6 +139,14 @@ test "idle elements don't get every table compared with every other" {
   expect found.classes.size == all.size and found.comparisons <= 3 * all.size
 }
 
+test "lone edges don't get every table compared with every other" {
+  set_time_limit(120s)
+  var rng = random.new(1)
+  all = List.filled_by(30, _ => samples.with_rings(cubic_semigroup(edit rng, 20), 15, 2))
+  found = take_census(all, Sizes {})
+  expect found.classes.size == all.size and found.comparisons <= 3 * all.size
+}
+
 test "tables that their fingerprint has no room for are classified like any others" (seed: u32) {
   set_time_limit(120s)
   var rng = random.new(seed)

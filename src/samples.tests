@@ -322,6 +322,15 @@ pub fn padded(semigroup: Table, count: Int, padding: Padding = Padding {}) -> Ta
   })
 }
 
+// Adds separate rings of one size to a graph's semigroup. A ring of two is a lone edge.
+pub fn with_rings(semigroup: Table, count: Int, size: Int) -> Table {
+  (n, added) = (semigroup.order, rings(List.filled(count, size)))
+  table_by(n + added.order, (x, y) => {
+    if max(x, y) < n { return Int(semigroup.product(x, y)) }
+    n - 2 + Int(min(x, y) >= n and x != y and added.product(x - n, y - n) == x - n)
+  })
+}
+
 // Returns the loop of the units of a Cayley-Dickson algebra, where 2 * a is e_a and 2 * a + 1 is
 // its negative. Each doubling adds a unit whose square is -1, or else 1 if it's split.
 pub fn cayley_dickson(is_split: [Bool]) -> Table {

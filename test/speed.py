@@ -32,6 +32,10 @@ for order in [200, 400, 500]:
     tables = [semigroup(order - 2, edges) for edges in [hexagon, triangles]]
     expect_quick(f"nearly constant tables of order {order}", tables, [[0], [1]])
 
+lone_edges = undirected((x, x + 1) for x in range(6, 198, 2))
+tables = [semigroup(198, edges | lone_edges) for edges in [hexagon, triangles]]
+expect_quick("nearly constant tables with lone edges", tables, [[0], [1]])
+
 
 def is_negative(a, b, half):
     """Gives the sign of e_a * e_b, in the Cayley-Dickson algebra that has twice `half` units."""
