@@ -101,6 +101,16 @@ test "no count of interchangeable elements changes an answer, or makes its searc
   expect effort_for(from, to, is_found(a, b)) <= 100
 }
 
+test "copies of a small part add only a few choices each to a search" (seed: u32) {
+  set_time_limit(120s)
+  var rng = random.new(seed)
+  (a, b) = (cubic_semigroup(edit rng, 6), cubic_semigroup(edit rng, 6))
+  (count, size) = (rng.between(1, 12), rng.between(2, 4))
+  from = shuffled(edit rng, samples.with_rings(a, count, size))
+  to = shuffled(edit rng, samples.with_rings(b, count, size))
+  expect effort_for(from, to, is_found(a, b)) <= 40 + 20 * count
+}
+
 test "a copy of the Cayley-Dickson loop of order 64 is soon recognized" {
   set_time_limit(120s)
   var rng = random.new(1)

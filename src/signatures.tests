@@ -38,6 +38,19 @@ test "interchangeable elements take none of the budget" (seed: u32, padding: Pad
     == (signature(a, points).hash == signature(b, points).hash)
 }
 
+test "what one choice shows isn't hidden by copies of a small part" (seed: u32) {
+  set_time_limit(120s)
+  var rng = random.new(seed)
+  (a, b) = (cubic_semigroup(edit rng, 8), cubic_semigroup(edit rng, 8))
+  (count, size) = (rng.between(1, 6), rng.between(2, 4))
+  one = shuffled(edit rng, samples.with_rings(a, count, size))
+  other = shuffled(edit rng, samples.with_rings(b, count, size))
+  are_told_apart = signature(one, 2 * one.order).hash != signature(other, 2 * one.order).hash
+  if signature(a, 8).hash != signature(b, 8).hash { expect are_told_apart }
+  expect signature(shuffled(edit rng, one), 2 * one.order).hash
+    == signature(one, 2 * one.order).hash
+}
+
 test "a sharper sieve parts the classes that it already has, and guesses a copy's renaming" {
   var rng = random.new(each(0..5))
   kinds = [rings([5, 5]), rings([10])]
