@@ -62,7 +62,7 @@ pub fn Coloring.guess_renaming(self, to: Coloring) -> Renaming {
 
 // Returns the elements of each color whose tie is worth breaking. One among twins isn't, since
 // singling out a twin shows nothing, however many there are.
-fn Coloring.open_ties(self) -> List<[Element]> {
+pub fn Coloring.open_ties(self) -> List<[Element]> {
   @by_color.chunks_by(element => @colors[element]).filter(tie => not @twins.are_all(tie))
 }
 

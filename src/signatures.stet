@@ -13,7 +13,8 @@ data Signature { hash: u64, deepest: Coloring }
 // Singles out each element of the largest tie, and then does the same in the colorings that have
 // the least hash, for as many whole levels as `budget` choices allow. It adds up all the hashes.
 fn Signature.of(table: Table, start: Coloring, budget: Int) -> Signature {
-  var level: List<Coloring> = [start], hash: u64 = 0, budget_left = budget
+  var level: List<Coloring> = [start], hash = hash_other_ties(table, start, budget)
+  var budget_left = budget
   while level.all(coloring => coloring.has_open_ties()) {
     budget_left -= level.sum(coloring => coloring.largest_tie().size)
     if budget_left < 0 { break }
@@ -27,6 +28,19 @@ fn Signature.of(table: Table, start: Coloring, budget: Int) -> Signature {
   }
 
   Signature { hash, deepest: level[0] }
+}
+
+// The largest tie may show nothing of the others, as when it's many copies of a small part. So
+// their elements are each singled out too, once the budget is large beside that.
+fn hash_other_ties(table: Table, start: Coloring, budget: Int) -> u64 {
+  (ties, largest) = (start.open_ties(), start.largest_tie())
+  if budget < 2 * ties.sum(tie => tie.size) { return 0 }
+  var hash: u64 = 0
+  for tie in ties.filter(tie => tie != largest) {
+    for element in tie { hash +%= start.single_out(table, element).hash }
+  }
+
+  hash
 }
 
 // Says which of a bucket's classes each of its tables could be in. Tables are named by their places
