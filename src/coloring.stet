@@ -7,7 +7,7 @@ import ./tables { Element, Renaming, Table }
 import ./twins { Twins }
 
 // An element's color is the number of elements whose colors come before it.
-type Color = u16
+pub type Color = u16
 
 pub type Coloring {
   colors: List<Color>,
@@ -72,6 +72,12 @@ pub fn Coloring.has_open_ties(self) -> Bool { not @open_ties().is_empty() }
 // Singling out one of many tends to break the most ties, as a group's generator does.
 pub fn Coloring.largest_tie(self) -> [Element] {
   @open_ties().max_by(tie => tie.size) else @by_color[..0]
+}
+
+pub fn Coloring.color_of(self, element: Element) -> Color { @colors[element] }
+
+pub fn Coloring.elements_of(self, color: Color) -> [Element] {
+  @by_color[color..@end_of_color(color)]
 }
 
 // Returns the coloring that follows from giving one element a color of its own.

@@ -11,8 +11,9 @@ import ./orbits { Orbits }
 import ./tables { Renaming, Table }
 
 // The goal's choices never change, so they're made once for all the tables that it's compared with.
-// Each coloring is the one before it with another element singled out.
-pub type Goal { colorings: List<Coloring> }
+// Each coloring is the one before it with another element singled out. `last_depth` is where a
+// search last started on a tie.
+pub type Goal { colorings: List<Coloring>, last_depth: Int = 0 }
 
 pub fn Goal.new(take start: Coloring) -> Goal { Goal { colorings: [start] } }
 
@@ -54,6 +55,7 @@ fn search_below(
   if tables.is_renaming(from, guess, to) { return guess }
   if not goal.colorings[depth].has_open_ties() { return none }
 
+  goal.last_depth = depth
   var dead_ends = List<DeadEnd>(), orbits = Orbits.new(from.order)
   for element in coloring.largest_tie() {
     if limit is some(most) and effort >= most { return none }
@@ -70,6 +72,9 @@ fn search_below(
     effort_before = effort
     found = search_below(from, next, to, edit goal, depth + 1, edit effort, limit)
     if found is some(names) { return names }
+    if dead_ends.is_empty() and is_blocked(from, coloring, to, goal, depth, edit effort) {
+      return none
+    }
 
     // Without open ties, there was nothing below this choice for a symmetry to save.
     if next.has_open_ties() {
@@ -78,6 +83,30 @@ fn search_below(
   }
 
   none
+}
+
+// If the choices from this depth on never split the tie that the search has just failed at, they
+// may have nothing to do with it. Returns whether that tie has no choice that looks right even
+// without them, in which case no renaming keeps this depth's colors.
+fn is_blocked(
+  from: Table,
+  coloring: Coloring,
+  to: Table,
+  goal: Goal,
+  depth: Int,
+  edit effort: Int,
+) -> Bool {
+  here = goal.colorings[depth]
+  tie = goal.colorings[goal.last_depth].largest_tie()
+  color = here.color_of(tie[0])
+  if goal.last_depth == depth or here.elements_of(color).size != tie.size { return false }
+  wanted = here.single_out(to, tie[0])
+  for element in coloring.elements_of(color) {
+    effort += 1
+    if coloring.single_out(from, element).resembles(wanted) { return false }
+  }
+
+  true
 }
 
 // Looks for a renaming of the table into itself that takes a choice to one that has failed. It's
