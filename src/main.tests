@@ -185,6 +185,43 @@ test "a mistake in a headed table is refused with its line, and quotes the name"
   })
 }
 
+test "a heading that ends in # is refused" with scenarios {
+  (options, text, line) = each(
+    ("", "* | @ #\n@ | @ #\n# | # @\n", 1),
+    (
+      "",
+      "0 1\r\n1 0\r\n\r\n* | @ $ # \t\r\n--+------\r\n@ | @ $ #\r\n$ | $ @ #\r\n# | # # #\r\n",
+      4,
+    ),
+    ("--headings", "# no space before the mark\n| C#\nC | C\n", 2),
+    ("", "| e #", 1),
+  )
+  problem = `a name can't have "#", and a heading can't end in an empty comment`
+  expected = CommandResult { exit_code: 1, stderr: "classify: line {line}: {problem}\n" }
+  with_tool(() => {
+    scenarios.write_file("in", text)
+    expect run_command("{options} in") == expected and run_command(options, input: text) == expected
+  })
+}
+
+test "every other comment is still a comment, even an empty one" with scenarios {
+  text = "#\n# | #\n* | e a # see exercise #\n--+---- #\ne | e a #\n#\na | a e #\n\n"
+    + "1 0 #\n0 1 #\n\n+ | x y #1\nx | y x\ny | x y\n"
+  expected = """
+    3 tables in 1 class, after 2 direct comparisons
+
+    class 1: 3 tables of order 2, fingerprint 92250cbdd3a965f8
+        * | e a
+        e | e a
+        a | a e
+      table 1 (line 3, *): e->e a->a
+      table 2 (line 9): 0->a 1->e
+      table 3 (line 12, +): x->a y->e
+
+    """
+  expect_report("", text, expected)
+}
+
 test "headed tables are answered in their own names" with scenarios {
   text = """
     # Which of these groups are the same?
