@@ -154,3 +154,16 @@ test "any one byte of a headed table is read as the plain reader does" {
 
   expect parse(text) == expected
 }
+
+test "a table with a name that ends in # is refused, and never read without it" (seed: u32) {
+  var rng = random.new(seed)
+  order = rng.between(1, 5)
+  table = samples.any_table(edit rng, order)
+  var names = samples.random_names(edit rng, order)
+  marked = rng.below(order)
+  names[marked] = ["#", "C#", "ρ#"][rng.below(3)]
+  title = samples.random_title(edit rng)
+  ending = ["\n", "\r\n", " \t\u{c}\n"][rng.below(3)]
+  text = ["", "0\n\n", "#\n"][rng.below(3)] + samples.headed_text(edit rng, title, names, table)
+  expect parse(text.replace("\n", ending)) fails Mistake { .. }
+}
