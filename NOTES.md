@@ -42,6 +42,8 @@
 - A table that's given twice counts twice.
 - A line that has only a comment doesn't end a table.
 - The first mistake ends the run, and no classes are printed. Empty input isn't a mistake.
+- A heading that ends in an empty comment is refused for that, whatever else is wrong with its line,
+  except for a misplaced carriage return.
 - A table with too few rows is reported at its first line, but only found to be short where it ends.
   So a misplaced carriage return, or any other mistake before that end, is reported instead. A headed
   table's message quotes the first name in its heading that has no row.

@@ -57,6 +57,9 @@ The report then uses those names, and a plain table's names are its numbers:
 - One ruling, of hyphens, plus signs and white space, may come just below the heading.
 - A name or title is any word of valid UTF-8 with no bar, `#`, `->` or control character. Names belong
   to their own table, and match byte for byte, so `a` isn't `A` and `01` isn't `1`.
+- A heading is a mistake if only white space follows its first `#`, since that's how an element called
+  `#` would look. Any other comment is allowed, even an empty one on a row, on a ruling or on its own
+  line. So in a heading, `#1` still starts a comment, and an element called that can go unnoticed.
 - A name that's repeated, or isn't in the heading, is a mistake, and the message quotes it.
 
 `--headings` prints plain representatives with a heading too, which makes a large one easier to check.

@@ -106,6 +106,7 @@ pub type Problem =
   | stray_bar
   | missing_bar
   | misplaced_ruling
+  | empty_heading_comment
   | headed(headed.Problem)
 
 pub fn Mistake.message(self) -> Text {
@@ -120,6 +121,7 @@ pub fn Mistake.message(self) -> Text {
     :stray_bar => "this line has a bar, but its table's first line has none"
     :missing_bar => "this row has no bar, but its table has a heading"
     :misplaced_ruling => "a table can have only one ruling, between its heading and its first row"
+    :empty_heading_comment => `a name can't have "#", and a heading can't end in an empty comment`
     :headed(problem) => problem.message()
   }
 }
@@ -320,17 +322,23 @@ inline fn Parser.read_line(edit self, at: Int, size: Int, edit taken: Taken) {
 
 // Reads the lexer's barred line that has this index.
 fn Parser.add_barred(edit self, index: Int) {
-  spec wanted = format.add_barred((old self).reading(), barred_of((old @lexer.barred)[index]))
+  spec given = (old @lexer.barred)[index]
+  spec wanted =
+    format.add_barred((old self).reading(), barred_of(given.text), given.has_empty_comment)
   proved require 0 <= index < @lexer.barred.size
   claim @has_same_words(old self)
   claim if succeeds { @reading() == wanted }
   claim if fails Mistake(mistake) { wanted.mistake_line == mistake.line }
 
   line = @lexer.barred[index]
+  if @draft is none and line.has_empty_comment {
+    fail Mistake { line: @line_number, problem: :empty_heading_comment }
+  }
+
   {
     match edit @draft {
-      none => @draft = :headed(@line_number, HeadedDraft.new(line))
-      some(:headed(_, draft)) => draft.add_row(line)
+      none => @draft = :headed(@line_number, HeadedDraft.new(line.text))
+      some(:headed(_, draft)) => draft.add_row(line.text)
       some(:plain(draft)) => fail Mistake { line: @line_number, problem: draft.problem_with_bar() }
     }
   } catch headed.Problem(problem) {

@@ -155,6 +155,19 @@ test "any one byte of a headed table is read as the plain reader does" {
   expect parse(text) == expected
 }
 
+test "only white space after a heading's first # is a mistake, and a carriage return comes first" {
+  for comment in ["#1", "##", "# #", "#\u{b}", "#\u{a0}"] {
+    expect parse("| e {comment}\ne | e") == [(1, cyclic_group(1))]
+  }
+
+  expect parse("\u{feff}| e #\r\u{c}\r\ne | e") fails Mistake {
+    line: 1,
+    problem: :empty_heading_comment,
+  }
+
+  expect complaint("| e\r #\ne | e") == "line 1: {stray_return}"
+}
+
 test "a table with a name that ends in # is refused, and never read without it" (seed: u32) {
   var rng = random.new(seed)
   order = rng.between(1, 5)

@@ -14,6 +14,10 @@ pub fn plain_parse(text: [u8]) -> List<(Int, Table)> {
     }
 
     (row, comment) = line.cut('#')
+    if paragraph.is_empty() and row.has('|') and comment is some(rest) and rest.trim().is_empty() {
+      fail Mistake { line: i + 1, problem: :empty_heading_comment }
+    }
+
     if not row.trim().is_empty() {
       paragraph.push((i + 1, row))
     } else if comment is none and not paragraph.is_empty() {

@@ -33,6 +33,11 @@ pub const end_of_ruling: u8 = 0x85
 // Vectors may be loaded from this far past the last token.
 pub const margin = 128
 
+// A line that has a bar. `text` leaves out its comment.
+pub data BarredLine { text: List<u8>, has_empty_comment: Bool }
+
+pub spec fn BarredLine.word(self) -> Word { Word.barred(barred_of(@text), @has_empty_comment) }
+
 pub type Lexer {
   // The first `size` are the tokens of whole lines.
   pub readonly tokens: List<u8> = [],
@@ -41,8 +46,8 @@ pub type Lexer {
   // A word that no table could have gets the value max_order.
   pub readonly others: List<u32> = [],
 
-  // The lines that have bars, without their comments.
-  pub readonly barred: List<List<u8>> = [],
+  // The lines that have bars.
+  pub readonly barred: List<BarredLine> = [],
 
   // The start of a line whose end hasn't arrived yet.
   pub readonly unfinished: List<u8> = [],
@@ -150,7 +155,7 @@ fn Lexer.add_line(edit self, whole_line: [u8]) {
   @is_at_start = false
   if goes_on_after_return(whole_line) { return @push_end(stray_return_line) }
   (row, comment) = line.cut('#')
-  if row.has('|') { return @push_barred(row) }
+  if row.has('|') { return @push_barred(row, is_empty_comment(comment)) }
   start = @size
   for word in row.words() {
     invariant @words + _rest.remaining().map(later => Word.number(number_of(later)))
@@ -164,6 +169,12 @@ fn Lexer.add_line(edit self, whole_line: [u8]) {
   }
 
   @push_end(if is_ruling(row) { end_of_ruling } else { end_of_line })
+}
+
+inline fn is_empty_comment(comment: [u8]?) -> Bool {
+  claim result == words.is_empty_comment(comment)
+
+  comment is some(text) and text.all(byte => byte.is_space())
 }
 
 inline fn is_ruling(row: [u8]) -> Bool {
@@ -200,14 +211,14 @@ inline fn Lexer.push_end(edit self, token: u8) {
   @words = proof_only(@words + [ending(token) else never])
 }
 
-fn Lexer.push_barred(edit self, row: [u8]) {
-  claim @words == old @words + [Word.barred(barred_of(row))]
+fn Lexer.push_barred(edit self, row: [u8], has_empty_comment: Bool) {
+  claim @words == old @words + [Word.barred(barred_of(row), has_empty_comment)]
   claim @unfinished == old @unfinished and @is_at_start == old @is_at_start
 
-  @barred.push(row)
+  @barred.push(BarredLine { text: row, has_empty_comment })
   @tokens[@size] = barred_line
   @size += 1
-  @words = proof_only(@words + [Word.barred(barred_of(row))])
+  @words = proof_only(@words + [Word.barred(barred_of(row), has_empty_comment)])
 }
 
 // Reads the simple lines that the text starts with, and returns how much of it they take.

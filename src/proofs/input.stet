@@ -256,7 +256,7 @@ proof fn passes_line(lexer: Lexer, at: Int, size: Int) {
     == all[..at].count_of(barred_line) + Int(all[end] == barred_line)
   claim if all[end] == barred_line {
     lexer.barred.get(all[..at].count_of(barred_line)) is some(line)
-      and lexer.words[end] == Word.barred(barred_of(line))
+      and lexer.words[end] == line.word()
   }
 
   lexer_has_words(lexer)

@@ -203,7 +203,7 @@ pub spec fn is_token_of(word: Word, token: u8, others: [u32], others_before: Int
     return others.get(others_before) is some(other) and word == Word.number(other)
   }
 
-  if token == barred_line { return word is :barred(_) }
+  if token == barred_line { return word is :barred(_, _) }
   if token < 100 { word == Word.number(token) } else { ending(token) == word }
 }
 
@@ -220,13 +220,12 @@ pub spec fn are_tokens_of(all: [Word], tokens: [u8], others: [u32]) -> Bool {
 }
 
 // Whether these lines are the text of the words that have bars.
-pub spec fn are_barred_of(all: [Word], tokens: [u8], lines: [List<u8>]) -> Bool {
+pub spec fn are_barred_of(all: [Word], tokens: [u8], lines: [BarredLine]) -> Bool {
   opaque
 
   lines.size == tokens.count_of(barred_line) and every at, token in tokens {
     if token == barred_line {
-      lines.get(tokens[..at].count_of(barred_line)) is some(line)
-        and all.get(at) == Word.barred(barred_of(line))
+      lines.get(tokens[..at].count_of(barred_line)) is some(line) and all.get(at) == line.word()
     }
   }
 }
@@ -252,7 +251,7 @@ pub proof fn tokens_after(all: [Word], tokens: [u8], others: [u32], cut: Int) {
   claim taken <= others.size and are_tokens_of(all[cut..], tokens[cut..], others[taken..])
 }
 
-proof fn barred_after(all: [Word], tokens: [u8], lines: [List<u8>], cut: Int) {
+proof fn barred_after(all: [Word], tokens: [u8], lines: [BarredLine], cut: Int) {
   spec taken = tokens[..cut].count_of(barred_line)
 
   require are_barred_of(all, tokens, lines), 0 <= cut <= tokens.size, all.size == tokens.size

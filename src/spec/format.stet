@@ -42,7 +42,7 @@ pub spec fn read_word(so_far: Reading, word: Word) -> Reading {
   if word is :number(value) { return Reading { ..so_far, row: so_far.row + [value] } }
   next = Reading { ..so_far, line_count: so_far.line_count + 1, row: [] }
   if word is :stray_return { return Reading { mistake_line: next.line_count } }
-  if word is :barred(line) { return add_barred(next, line) }
+  if word is :barred(line, has_empty_comment) { return add_barred(next, line, has_empty_comment) }
   if so_far.row.size == 0 {
     return if word is :comment_only { next } else { end_table(next) }
   }
@@ -55,10 +55,12 @@ pub spec fn read_word(so_far: Reading, word: Word) -> Reading {
   }
 }
 
-// A line with a bar is a table's heading, or else a row of a table that has one.
-pub spec fn add_barred(so_far: Reading, line: Barred) -> Reading {
+// A line with a bar is a table's heading, or else a row of a table that has one. A heading can't
+// end in an empty comment, since that's how an element called # would look.
+pub spec fn add_barred(so_far: Reading, line: Barred, has_empty_comment: Bool) -> Reading {
   mistake = Reading { mistake_line: so_far.line_count }
   if so_far.order == 0 {
+    if has_empty_comment { return mistake }
     grid = grids.start(line) else return mistake
     draft = Entry { line: so_far.line_count, products: [] }
     return Reading { ..so_far, order: grid.rows.size, draft, grid }

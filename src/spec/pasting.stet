@@ -157,7 +157,7 @@ proof fn reads_line(
 ) {
   require first == [] or is_word(first), not first.has('|'), every cell in cells { is_word(cell) }
   claim words_of(barred_text(first, first_width, cells, width), is_at_start)
-    == [Word.barred(barred(first, cells))]
+    == [Word.barred(barred(first, cells), false)]
 
   indent = "   " + repeated_byte(' ', 1 + max(first_width - first.char_count(), 0))
   (left, right) = (indent + first + " ", cells.flat_map(cell => cell_text(cell, width)))
@@ -177,7 +177,7 @@ proof fn first_is_word(indent: [u8], first: [u8]) {
 proof fn line_is_barred(left: [u8], right: [u8], is_at_start: Bool) {
   require is_one_line(left), is_one_line(right), not left.has('|'), left.first() == ' '
   claim line_words(left + "|" + right, is_at_start)
-    == [Word.barred(Barred { before: left.word_list(), after: right.word_list() })]
+    == [Word.barred(Barred { before: left.word_list(), after: right.word_list() }, false)]
 }
 
 pub proof fn cells_are_words(cells: [List<u8>], width: Int) {

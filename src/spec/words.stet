@@ -11,7 +11,7 @@ pub spec type Word =
   | ruling_end
   | comment_only
   | stray_return
-  | barred(Barred)
+  | barred(line: Barred, has_empty_comment: Bool)
 
 // The numbers that these words are.
 pub spec fn values(all: [Word]) -> [Int] {
@@ -36,13 +36,21 @@ pub spec fn line_words(line: [u8], is_at_start: Bool) -> [Word] {
   if has_stray_return(line) { return [Word.stray_return] }
   (row, comment) =
     (if is_at_start { line.strip_prefix(byte_order_mark) else line } else { line }).cut('#')
-  if row.has('|') { return [Word.barred(barred_of(row))] }
+  if row.has('|') {
+    return [Word.barred(barred_of(row), is_empty_comment(comment))]
+  }
+
   numbers = numbers_in(row)
   if numbers.size == 0 {
     return [if comment is none { Word.line_end } else { Word.comment_only }]
   }
 
   numbers + [if is_ruling(row) { Word.ruling_end } else { Word.line_end }]
+}
+
+// The comment is what follows a line's first #, if it has one.
+pub spec fn is_empty_comment(comment: [u8]?) -> Bool {
+  comment is some(text) and every byte in text { byte.is_space() }
 }
 
 // The row isn't blank.

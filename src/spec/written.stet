@@ -113,7 +113,7 @@ pub proof fn headings_suit_tables(text: [u8], position: Int, table: Table) {
 }
 
 spec fn has_words(word: Word) -> Bool {
-  :barred(line) = word else return true
+  :barred(line, _) = word else return true
   (every title in line.before { is_word(title) }) and every name in line.after { is_word(name) }
 }
 
