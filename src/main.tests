@@ -641,3 +641,87 @@ test "--width breaks neither an error message nor the help" with scenarios {
     expect run_command("--width 20 --help") == run_command("--help")
   })
 }
+
+test "a hexagon and two triangles of order 8 share a fingerprint, but not a class" with scenarios {
+  text = """
+    0 0 0 0 0 0 0 0
+    0 0 0 0 0 0 0 0
+    0 0 0 1 0 0 0 1
+    0 0 1 0 1 0 0 0
+    0 0 0 1 0 1 0 0
+    0 0 0 0 1 0 1 0
+    0 0 0 0 0 1 0 1
+    0 0 1 0 0 0 1 0
+
+    0 0 0 0 0 0 0 0
+    0 0 0 0 0 0 0 0
+    0 0 0 1 1 0 0 0
+    0 0 1 0 1 0 0 0
+    0 0 1 1 0 0 0 0
+    0 0 0 0 0 0 1 1
+    0 0 0 0 0 1 0 1
+    0 0 0 0 0 1 1 0
+
+    """
+  expected = """
+    2 tables in 2 classes, after 1 direct comparison
+
+    class 1: 1 table of order 8, fingerprint 7bf507f7d8038f1a
+        0 0 0 0 0 0 0 0
+        0 0 0 0 0 0 0 0
+        0 0 0 1 0 0 0 1
+        0 0 1 0 1 0 0 0
+        0 0 0 1 0 1 0 0
+        0 0 0 0 1 0 1 0
+        0 0 0 0 0 1 0 1
+        0 0 1 0 0 0 1 0
+      table 1 (line 1): 0->0 1->1 2->2 3->3 4->4 5->5 6->6 7->7
+
+    class 2: 1 table of order 8, fingerprint 7bf507f7d8038f1a
+        0 0 0 0 0 0 0 0
+        0 0 0 0 0 0 0 0
+        0 0 0 1 1 0 0 0
+        0 0 1 0 1 0 0 0
+        0 0 1 1 0 0 0 0
+        0 0 0 0 0 0 1 1
+        0 0 0 0 0 1 0 1
+        0 0 0 0 0 1 1 0
+      table 2 (line 10): 0->0 1->1 2->2 3->3 4->4 5->5 6->6 7->7
+
+    """
+  expect_report("", text, expected)
+}
+
+test "--width leaves a wide heading and its rows whole" with scenarios {
+  text = """
+    turn | none quarter half back
+    none | none quarter half back
+    quarter | quarter half back none
+    half | half back none quarter
+    back | back none quarter half
+
+    """
+  expected = """
+    1 table in 1 class,
+          after 0 direct
+          comparisons
+
+    class 1: 1 table of
+          order 4,
+          fingerprint
+          c00c5bf6e2df62b3
+           turn |    none quarter    half    back
+           none |    none quarter    half    back
+        quarter | quarter    half    back    none
+           half |    half    back    none quarter
+           back |    back    none quarter    half
+      table 1 (line 1,
+          turn):
+          none->none
+          quarter->quarter
+          half->half
+          back->back
+
+    """
+  expect_report("--width 20", text, expected)
+}
