@@ -1,10 +1,7 @@
 # Notes
 
 ## Open questions
-- Should `--width` break a representative's rows? Its ticket breaks every line that's too long, but a
-  broken row or heading can't be pasted back in, and the ticket doesn't lift rule 11. So those lines
-  are left whole, and a wide table still runs off the page. To break them too, either rule 11 has to
-  leave out `--width`, or the input needs a way to continue a row.
+None.
 
 ## Rules that must always hold
 1. The renaming that's printed for a table turns it exactly into its class's representative, and
@@ -51,17 +48,21 @@
 - A "direct comparison" is one search of a table against a representative. Each member after the
   first needs one to get its renaming, so only those beyond that are wasted.
 - Sharing a fingerprint with many other structures doesn't get a table compared with them all, if
-  singling out a few elements tells them apart. That isn't so up to order 8, where it's cheap.
-- "Nearly all direct comparisons" sets no number. Today's waste up to order 8 is fine: about 3
-  comparisons a table, for 50,000 different tables whose elements all look alike.
-- A run never gives up on a comparison, since a slow, right answer is better than none. README.md has
-  to say which tables are slow.
+  singling out one element tells them apart. If it takes a few, they have to come from the largest
+  ties that aren't of interchangeable elements. Neither is so up to order 8, where it's cheap.
+- "Nearly all direct comparisons" sets no number. Today's waste up to order 8 is fine: 29
+  comparisons a table, for a million tables whose elements all look alike, since that takes seconds.
+- A run never gives up on a comparison, since a slow, right answer is better than none. It prints no
+  sign of progress, and README.md has to say which tables are slow.
+- Each input that test/speed.py makes takes under 10 seconds, however its tables are relabeled.
 - A fingerprint is the same in every run of one version, but may change between versions. So may the
   count of comparisons, and which of a symmetric table's renamings is printed. None of them depends
   on the processor, the number of cores, or whether the input is a file or a pipe.
 - A file of plain tables pays for headed ones in neither time nor memory. 100,000 headed tables of
   order 8 take under a second.
 - Without `--width`, a run pays for it in neither time nor memory.
+- Pasting a representative back matters more than the page's edge, and the input has no way to
+  continue a row.
 - `--width` never breaks a line at a no-break space, or any other that's part of a name. It may break
   one anywhere else that has a space, even inside `(line 7, turns):`.
 - A large file is read up to the size that it had when it was opened. If it shrinks during the run,

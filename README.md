@@ -102,7 +102,8 @@ Some families, such as those made from regular graphs or Latin squares, have tho
 with one fingerprint. The vector code keeps at most 16 medium classes for a fingerprint, and leaves
 the rest of its tables to the plain code. That splits a costly bucket by signatures, which hash what
 happens as elements are singled out. Neither they nor the plain search spend anything on a tie among
-twins, which are elements that can be swapped without changing the table, as idle ones can.
+twins, which are elements that can be swapped without changing the table, as idle ones can. When they
+single out an element, they also look at how it associates with each pair, which sees into loops.
 
 | Other files in src/ | What they do |
 |-|-|
@@ -139,19 +140,31 @@ A table of up to 64 elements is dropped once it has a class, unless it's the rep
 kept is 11 bytes, and above order 8 another for each element. A heading's line is kept too, with about
 80 bytes more. Larger tables are all held in memory, and so are those that a crowded fingerprint
 leaves to the plain code. Tied colors take cubic time, so six very symmetric tables of order 1,024 can
-take 37 s.
+take 20 s.
 
 Tables that defeat coloring are far slower than the rest:
 
 | Input, all with one fingerprint | Time |
 |-|-|
-| 2,000 nilpotent semigroups of order 22, each made from a graph with three edges at every point | 0.8 s |
-| 20,000 of those | 5 s |
-| 2,000 nilpotent semigroups of order 22, each made from a Latin square of order 7 | 15 s |
-| 2 semigroups of order 58, each made from three Latin squares of order 6 | 12 s, or over a minute |
+| 2,000 nilpotent semigroups of order 22, each made from a graph with three edges at every point | 0.7 s |
+| 20,000 of those | 4 s |
+| 500 of those, each with 50 idle elements | 0.7 s |
+| 200 of those, each with 15 lone edges | 2 s |
+| 2,000 nilpotent semigroups of order 22, each made from a Latin square of order 7 | 13 s |
+| 200 of those, each with 20 idle elements | 8 s |
+| 50 of those, each with 8 lone edges | 50 s |
+| 100 copies of the Cayley–Dickson loop of order 64 | 0.3 s |
+| 2 copies of the one of order 1,024 | 1.4 s |
+| 2 semigroups of order 500, from a hexagon and from two triangles, filled out with idle elements | 0.1 s |
+| The same, filled out with lone edges | 2 s |
+| The same of order 200, filled out with more triangles | 8 s |
+| 2 semigroups of order 55, each made from three Latin squares of order 6 | 6 to 45 s, or longer |
 
-As the last shows, one comparison can take exponential time, if a table has several parts that each
-defeat coloring.
+Idle elements add hardly any comparisons, but each costs more in a larger table. Many copies of a small
+part, such as lone edges, can get every table compared with every other, unless singling out one
+element tells the tables apart. It doesn't for Latin squares. As the last two rows show, one comparison
+can take a high power of the order, or exponential time, if a table has several parts that each defeat
+coloring.
 
 ## What's proved, and what's tested
     stet prove --thorough
@@ -208,16 +221,17 @@ it's read.
 
 ### Only tested
 - **Above 8 elements,** that relabeled copies are never split between classes. Those searches skip
-  tries by symmetry, and aren't proved to find a renaming whenever there is one. Nor is it proved
-  that relabeling keeps a signature, or that the plain code is only left tables that match no medium
-  class. The plain code's classes are compared with known counts, and on small tables with those
-  from trying every renaming. The vector code is compared with the plain code, also where a medium
-  search runs out of budget. test/relabeling.py gives the built program copies of graphs,
-  near-groups and others, up to order 66.
+  tries by symmetry and among twins, and back out early from some failures. They aren't proved to find
+  a renaming whenever there is one. Nor is it proved that relabeling keeps a signature, or that the
+  plain code is only left tables that match no medium class. The plain code's classes are compared
+  with known counts, and on small tables with those from trying every renaming. The vector code is
+  compared with the plain code, also where a medium search runs out of budget. test/relabeling.py
+  gives the built program copies of graphs, near-groups and others, up to order 66.
 - **Above 64 elements,** that relabeling never changes a fingerprint. That code works on any order,
   so it's tried on every relabeling of every table up to order 3, and on generated tables.
 - The count of comparisons. test/crowding.py checks that it stays small for families that have many
-  structures with one fingerprint.
+  structures with one fingerprint. test/speed.py does so with idle elements, and times those tables,
+  nearly constant ones and Cayley–Dickson loops.
 - That names change neither the fingerprints, the count of comparisons nor which renaming is printed,
   and above 8 elements that they don't change the classes. test/headed.py compares whole reports
   with those of the same tables in numbers, and times 100,000 of order 8.
