@@ -28,7 +28,13 @@ comment. [example.txt](example.txt) has three groups, and the third is the first
       table 2 (line 8): 0->0 1->1 2->2 3->3
 
 `2->3` says that the member's element 2 is the representative's element 3. Rename all of a member's
-rows, columns and entries that way, and you get the representative.
+rows, columns and entries that way, and you get the representative. That's the class's first table in
+the input, and it's listed as a member too. A direct comparison is one search for a renaming of a table
+into a representative. A run never gives up on one, and prints no sign of progress.
+
+Tables of different orders, up to 65,536, may be mixed, and none has to be associative or obey any
+other law. Letters, and numbers from 1, are only read under a heading. The first mistake ends the run,
+and no classes are printed.
 
 A table may instead have a heading that names its elements, and the two kinds can be mixed:
 
