@@ -2,7 +2,7 @@
 //
 // Nothing here may depend on an element's name, other than its place among the elements of its own
 // color. That's why relabeling a table moves its colors along and leaves its hash alone.
-import ./marks
+import ./marks { shape_bits }
 import ./tables { Element, Renaming, Table }
 import ./twins { Twins }
 
@@ -83,19 +83,22 @@ pub fn Coloring.elements_of(self, color: Color) -> [Element] {
 // Returns the coloring that follows from giving one element a color of its own.
 pub fn Coloring.single_out(self, table: Table, element: Element) -> Coloring {
   var next = self
-
-  // The element comes first in its color. The shapes stand in for those that the next round omits.
-  _ = next.split(List.filled_by(table.order, other => {
-    u64(other != element) << 12
-      | marks.equation_shape(table, element, other, table.product(element, other)) << 6
-      | marks.equation_shape(table, other, element, table.product(other, element))
-  }))
+  _ = next.split(List.filled_by(table.order, other => key_beside(table, element, other)))
 
   // In some loops every pair looks alike, and only the triples differ. Without this round, a wrong
   // choice wouldn't show until several more had been made.
   keys = next.keys(table, (x, y, z) => marks.associations(table, next.colors, element, x, y, z))
   if next.split(keys) { next.refine(table) }
   next
+}
+
+// Returns the first key of `other`, when `element` is singled out. Only the element's own key lacks
+// the top bit, so it comes first in its color. Below that are the shapes of their two products,
+// which stand in for those that the next round omits.
+inline fn key_beside(table: Table, element: Element, other: Int) -> u64 {
+  on_left = marks.equation_shape(table, element, other, table.product(element, other))
+  on_right = marks.equation_shape(table, other, element, table.product(other, element))
+  u64(other != element) << (2 * shape_bits) | on_left << shape_bits | on_right
 }
 
 fn Coloring.refine(edit self, table: Table) {

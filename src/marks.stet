@@ -1,6 +1,12 @@
 // Marks each pair of elements with facts that no relabeling changes, for the colors to sum up.
 import ./tables { Element, Table }
 
+// How many bits an equation's shape takes, where it's packed beside other facts.
+pub const shape_bits = 6
+
+// How many it takes to count from 0 to the largest order.
+const count_bits = 17
+
 // Returns a bit for each coincidence that x * y = z could have.
 pub inline fn equation_shape(table: Table, x: Int, y: Int, z: Int) -> u64 {
   u64(x == y)
@@ -20,7 +26,7 @@ pub inline fn associations(table: Table, colors: [u16], other: Int, x: Int, y: I
   between = compare(table, colors, table.product(x_other, y), table.product(x, other_y))
 
   // Multiplying keeps a mark from canceling out against the colors that it's combined with.
-  (before << 17 | between) *% 0x9e37_79b9_7f4a_7c15
+  (before << count_bits | between) *% 0x9e37_79b9_7f4a_7c15
 }
 
 // If two elements aren't the same, the color of their product may still show how they differ.
@@ -35,20 +41,22 @@ pub fn deep_marks(table: Table) -> List<u64> {
   var marks = List.filled(n * n, u64(0))
   var column = List.filled(n, Element(0)), sizes = List.filled(n, 0), path = List<Int>()
 
-  // The shape takes 6 bits, and each count 17.
+  // Each mark has a shape, and then three counts.
   for x in 0..n {
     count_reachable(table.row(x), edit sizes, edit path)
     for y, z in table.row(x) {
       marks[x * n + y] = equation_shape(table, x, y, z)
-        | u64(count_associating(table, x, y)) << 6
-        | u64(sizes[y]) << 23
+        | u64(count_associating(table, x, y)) << shape_bits
+        | u64(sizes[y]) << (shape_bits + count_bits)
     }
   }
 
   for y in 0..n {
     for x in 0..n { column[x] = table.product(x, y) }
     count_reachable(column, edit sizes, edit path)
-    for x in 0..n { marks[x * n + y] |= u64(sizes[x]) << 40 }
+    for x in 0..n {
+      marks[x * n + y] |= u64(sizes[x]) << (shape_bits + 2 * count_bits)
+    }
   }
 
   marks

@@ -11,7 +11,8 @@ import ./tables { Renaming, Table }
 data Signature { hash: u64, deepest: Coloring }
 
 // Singles out each element of the largest tie, and then does the same in the colorings that have
-// the least hash, for as many whole levels as `budget` choices allow. It adds up all the hashes.
+// the least hash, for as many whole levels as `budget` choices allow. It adds up all the hashes,
+// along with those that `hash_other_ties` gets from the rest of the first coloring's ties.
 fn Signature.of(table: Table, start: Coloring, budget: Int) -> Signature {
   var level: List<Coloring> = [start], hash = hash_other_ties(table, start, budget)
   var budget_left = budget
@@ -31,7 +32,8 @@ fn Signature.of(table: Table, start: Coloring, budget: Int) -> Signature {
 }
 
 // The largest tie may show nothing of the others, as when it's many copies of a small part. So
-// their elements are each singled out too, once the budget is large beside that.
+// their elements are each singled out too, one level deep, once the budget is twice the size of
+// all the ties. Those choices aren't taken from the budget.
 fn hash_other_ties(table: Table, start: Coloring, budget: Int) -> u64 {
   (ties, largest) = (start.open_ties(), start.largest_tie())
   if budget < 2 * ties.sum(tie => tie.size) { return 0 }
