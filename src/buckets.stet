@@ -1,5 +1,5 @@
 // Groups tables by fingerprint, in one flat hash table with linear probing.
-import ./input
+import ./spec/lists { is_rising }
 
 // The positions of the tables that have one fingerprint, in rising order.
 pub type Bucket = List<Int>
@@ -56,10 +56,4 @@ fn find_slot(slots: [Slot], fingerprint: u64) -> Int {
   }
 
   at
-}
-
-pub spec fn is_rising(numbers: [Int]) -> Bool {
-  every j in 0..numbers.size {
-    every i in 0..j { numbers[i] < numbers[j] }
-  }
 }

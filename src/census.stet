@@ -7,13 +7,14 @@ part findings, intake, medium_classes
 
 import cores
 import cpu/simd512
-import ./buckets { is_rising }
+import ./buckets
 import ./catalog { Catalog, Founders, is_apart_from }
 import ./classes { Class, Member, is_valid_class, times_listed }
 import ./spec/format { entries_of, read_text }
 import ./spec/grids { Heading }
+import ./spec/lists { indexes, is_rising }
 import ./headings { Headings, heading_in }
-import ./input { Input, Mistake, indexes }
+import ./input { Input, Mistake }
 import ./ledger as ledgers {
   Ledger, Representative, fits, keeps, renames_placed, times_seated, waiting,
 }

@@ -2,10 +2,10 @@
 // only the ones that a sieve can't tell apart.
 import parallel
 import ./buckets
-import ./input
 import ./coloring { Coloring }
 import ./search { Goal }
 import ./signatures { Sieve }
+import ./spec/lists { is_rising }
 import ./tables { Renaming, Table, turns_into }
 
 // Tables are named by their positions in the input. The renaming turns this one into its class's
@@ -58,7 +58,7 @@ pub fn classify(all: [Table]) -> Classification {
 }
 
 fn classify_bucket(all: [Table], colorings: [Coloring], bucket: [Int]) -> Classification {
-  proved require buckets.is_rising(bucket)
+  proved require is_rising(bucket)
   claim every class in result.classes { is_valid_class(all, class) }
   claim every wanted in 0..all.size {
     times_listed(result.classes, wanted) == bucket.count(position => position == wanted)

@@ -16,7 +16,7 @@ import ./tokens {
 }
 import ./vectors { Bytes64, bytes_by, load, look_up, matches }
 import ./spec/words { Word, values, words_of }
-import ./buckets
+import ./spec/lists { indexes, is_rising }
 
 // lines[i] is the line that tables[i] starts on. The tables are sorted into tiers by
 // their order, and each is kept with its index.
@@ -33,9 +33,7 @@ pub type Input {
   claim every i, table in @small { @tables.get(@small_indexes[i]) == table.table() }
   claim every entry in @medium { @tables.get(entry.0) == entry.1.table() }
   claim every entry in @large { @tables.get(entry.0) == entry.1 }
-  claim buckets.is_rising(@small_indexes)
-    and buckets.is_rising(indexes(@medium))
-    and buckets.is_rising(indexes(@large))
+  claim is_rising(@small_indexes) and is_rising(indexes(@medium)) and is_rising(indexes(@large))
 
   // Each table is in exactly one tier.
   claim every index: Int {
@@ -44,8 +42,6 @@ pub type Input {
         + indexes(@large).count_of(index)
       == Int(0 <= index < @tables.size)
   }
-
-pub spec fn indexes<T: Exact>(entries: [(Int, T)]) -> [Int] { entries.map(entry => entry.0) }
 
 pub spec fn Input.entries(self) -> [Entry] { format.entries_of(@tables, @lines, @headings.all) }
 
