@@ -15,14 +15,13 @@ import ./spec/grids { Heading }
 import ./spec/lists { indexes, is_rising }
 import ./headings { Headings, heading_in }
 import ./input { Input, Mistake }
-import ./ledger as ledgers {
-  Ledger, Representative, fits, keeps, renames_placed, times_seated, waiting,
-}
+import ./ledger as ledgers { Ledger, Representative, fits, keeps, renames_placed, waiting }
 import ./listing { Listing, first_of }
 import ./medium { Medium }
 import ./medium_coloring { Study }
 import ./medium_search { MediumClass }
 import ./pieces { Piece, Source, moved_down }
+import ./queues { Queue, times_seated }
 import ./roster { Seat }
 import ./sheets { Sheet }
 import ./small { Small }
@@ -146,7 +145,8 @@ pub fn Census.of(edit source: Source) -> Census {
   // The headings are kept apart from the intake, since they have no say in the classes.
   var intake = Intake.new(), headings = Headings.new()
   loop {
-    invariant source.tables == old source.tables + intake.ledger.tables and intake.medium == []
+    invariant source.tables == old source.tables + intake.ledger.tables
+      and intake.medium.seats == []
     invariant source.lines == old source.lines + intake.ledger.roster.lines
     invariant source.headings == old source.headings + headings.all
     invariant headings.all.size == intake.ledger.tables.size

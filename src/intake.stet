@@ -9,27 +9,24 @@ type Intake {
 
   // Medium strangers wait until the end of their batch. Large tables are held until the end of the
   // input, since one of them can keep a core busy for a whole batch.
-  medium: List<MediumStranger> = [],
-  medium_seats: List<Seat> = [],
-  large: List<Table> = [],
-  large_seats: List<Seat> = [],
+  medium: Queue<MediumStranger> = Queue<MediumStranger>(),
+  large: Queue<Table> = Queue<Table>(),
 
   // These medium tables match none of the medium classes, and no more will be started with their
-  // fingerprints. They're held too, and are sorted as large ones are.
-  crowded: List<MediumStranger> = [],
-  crowded_seats: List<Seat> = [],
+  // fingerprints. They're held too, and the general code sorts both kinds.
+  crowded: Queue<MediumStranger> = Queue<MediumStranger>(),
 }
-  claim @ledger.has_queue(@medium_seats, tables_of(@medium))
-    and @ledger.has_queue(@large_seats, @large)
-    and @ledger.has_queue(@crowded_seats, tables_of(@crowded))
-  claim every earlier in @crowded_seats {
-    every later in @medium_seats { earlier.position < later.position }
+  claim @ledger.has_queue(@medium.seats, tables_of(@medium.items))
+    and @ledger.has_queue(@large.seats, @large.items)
+    and @ledger.has_queue(@crowded.seats, tables_of(@crowded.items))
+  claim every earlier in @crowded.seats {
+    every later in @medium.seats { earlier.position < later.position }
   }
   claim every position: Int {
     @ledger.waiting(position)
-      == times_seated(@medium_seats, position)
-        + times_seated(@large_seats, position)
-        + times_seated(@crowded_seats, position)
+      == times_seated(@medium.seats, position)
+        + times_seated(@large.seats, position)
+        + times_seated(@crowded.seats, position)
   }
 
 spec fn tables_of(strangers: [MediumStranger]) -> [Table] {
@@ -37,7 +34,9 @@ spec fn tables_of(strangers: [MediumStranger]) -> [Table] {
 }
 
 fn Intake.new() -> Intake {
-  claim result.ledger.tables == [] and result.ledger.roster.lines == [] and result.medium == []
+  claim result.ledger.tables == []
+    and result.ledger.roster.lines == []
+    and result.medium.seats == []
 
   Intake { ledger: Ledger.new() }
 }
@@ -48,7 +47,7 @@ fn Intake.admit(edit self, take batch: List<Piece<Findings>>) {
   claim @ledger.roster.lines
     == old @ledger.roster.lines
       + batch.flat_map(piece => moved_down(piece.result.sheet.lines, piece.lines_before))
-  claim @medium == []
+  claim @medium.seats == []
 
   for done, piece in take batch {
     invariant keeps(@ledger.catalog.founders, old @ledger.catalog.founders)
@@ -92,32 +91,8 @@ fn Intake.admit_piece(edit self, take findings: Findings, lines_before: Size) {
   }
 
   @comparisons += comparisons + admit_small(edit @ledger, known, first, small_strangers)
-  enqueue(edit @medium_seats, edit @medium, first, medium_strangers)
-  enqueue(edit @large_seats, edit @large, first, large)
-}
-
-fn enqueue<T>(
-  edit seats: List<Seat>,
-  edit queue: List<T>,
-  first: Seat,
-  take entries: List<(Int, T)>,
-) {
-  claim seats.size == old seats.size + entries.size and seats[..old seats.size] == old seats
-  claim every k, entry in entries {
-    seats[old seats.size + k].position == first.position + entry.0
-  }
-
-  claim every position: Int {
-    times_seated(seats, position)
-      == times_seated(old seats, position) + indexes(entries).count_of(position - first.position)
-  }
-
-  claim identical(queue, old queue + entries.map(entry => entry.1))
-
-  for (index, stranger) in take entries {
-    seats.push(first.plus(index))
-    queue.push(stranger)
-  }
+  @medium.add_all(first, medium_strangers)
+  @large.add_all(first, large)
 }
 
 // The strangers have already been compared with the first `known` classes. `first` is the seat of
@@ -179,66 +154,81 @@ simd fn admit_small(
 }
 
 fn Intake.admit_medium(edit self) {
-  claim @ledger.follows(old @ledger) and @medium == []
+  claim @ledger.follows(old @ledger) and @medium.seats == []
 
-  found = classify_medium(@ledger.catalog, @medium)
+  found = classify_medium(@ledger.catalog, @medium.items)
   @comparisons += found.comparisons
   @ledger.add_classes(
-    @medium_seats,
-    proof_only(tables_of(@medium)),
+    @medium.seats,
+    proof_only(tables_of(@medium.items)),
     found.classes,
     take found.representatives,
   )
 
   crowded_out = Set.of(found.crowded_out)
-  prove every k, seat in @medium_seats { @ledger.waiting(seat.position) == Int(crowded_out.has(k)) }
-  for k, seat in @medium_seats {
-    invariant @ledger.has_queue(@crowded_seats, tables_of(@crowded))
-    invariant every earlier in @crowded_seats {
-      every later in k..@medium_seats.size { earlier.position < @medium_seats[later].position }
+  prove every k, seat in @medium.seats { @ledger.waiting(seat.position) == Int(crowded_out.has(k)) }
+  for k, seat in @medium.seats {
+    invariant @ledger.has_queue(@crowded.seats, tables_of(@crowded.items))
+    invariant every earlier in @crowded.seats {
+      every later in k..@medium.seats.size { earlier.position < @medium.seats[later].position }
     }
 
     // Of the seats so far, just those that are still waiting have been added.
     invariant every position: Int {
-      times_seated(@crowded_seats, position)
-        == times_seated(old @crowded_seats, position)
-          + if times_seated(@medium_seats[..k], position) > 0 {
+      times_seated(@crowded.seats, position)
+        == times_seated(old @crowded.seats, position)
+          + if times_seated(@medium.seats[..k], position) > 0 {
             @ledger.waiting(position)
           } else {
             0
           }
     }
 
-    if crowded_out.has(k) {
-      @crowded.push(@medium[k])
-      @crowded_seats.push(seat)
-    }
+    if crowded_out.has(k) { @crowded.push(seat, @medium.items[k]) }
   }
 
-  (@medium, @medium_seats) = ([], [])
+  @medium = Queue<MediumStranger>()
 }
 
 // Classifies the tables that were held. Returns the ledger, and the count of comparisons.
 fn Intake.finish(take self) -> (Ledger, Int) {
-  proved require @medium == []
+  proved require @medium.seats == []
   claim result.0.follows(@ledger)
     and every position in 0..@ledger.tables.size { result.0.waiting(position) == 0 }
 
-  Intake { ledger: given, comparisons, large, large_seats, crowded, crowded_seats, .. } = take self
-  var ledger = given
+  Intake { ledger: given, comparisons, large, crowded, .. } = take self
+  var ledger = given, total = comparisons
   ledger.close()
-  found = classes.classify(large)
-  representatives =
-    found.classes.map(class => Representative.large(large[class.representative], class.fingerprint))
-  ledger.add_classes(large_seats, proof_only(large), found.classes, representatives)
+  total += admit_held(edit ledger, large.seats, large.items, class => class.fingerprint)
 
   // These keep their medium fingerprints, which they share with the classes that crowded them out.
-  widened = crowded.map(stranger => stranger.table.widen())
-  more = classes.classify(widened)
-  more_representatives = more.classes.map(class => {
-    Representative.large(widened[class.representative], crowded[class.representative].fingerprint)
+  widened = crowded.items.map(stranger => stranger.table.widen())
+  total += admit_held(edit ledger, crowded.seats, widened, class => {
+    crowded.items[class.representative].fingerprint
   })
 
-  ledger.add_classes(crowded_seats, proof_only(widened), more.classes, more_representatives)
-  (ledger, comparisons + found.comparisons + more.comparisons)
+  (ledger, total)
+}
+
+// Sorts tables that match no class so far into new ones, and returns the count of comparisons.
+fn admit_held(
+  edit ledger: Ledger,
+  seats: [Seat],
+  held: [Table],
+  fingerprint_of: fn(Class) -> u64,
+) -> Int {
+  proved require ledger.has_queue(seats, held)
+    and every seat in seats { ledger.waiting(seat.position) == 1 }
+  claim ledger.follows(old ledger)
+  claim every position: Int {
+    ledger.waiting(position) == (old ledger).waiting(position) - times_seated(seats, position)
+  }
+
+  found = classes.classify(held)
+  representatives = found.classes.map(class => {
+    Representative.large(held[class.representative], fingerprint_of(class))
+  })
+
+  ledger.add_classes(seats, proof_only(held), found.classes, representatives)
+  found.comparisons
 }

@@ -3,6 +3,7 @@
 import ./catalog { Catalog, Founders, is_apart_from }
 import ./classes { Class, is_valid_class, times_listed }
 import ./medium_search { MediumClass }
+import ./queues { times_seated }
 import ./roster { Roster, Seat }
 import ./sheets { Sheet }
 import ./small { PerElement, Small }
@@ -163,10 +164,6 @@ pub spec fn Ledger.has_queue(self, seats: [Seat], queue: [Table]) -> Bool {
     and every k in 0..seats.size {
       every j in 0..k { seats[j].position < seats[k].position }
     }
-}
-
-pub spec fn times_seated(seats: [Seat], position: Int) -> Int {
-  seats.count(seat => seat.position == position)
 }
 
 // Adds the classes that some waiting tables were sorted into. Those tables are queue[k] at
