@@ -1,5 +1,5 @@
-// The classes that have been found. Tables of different sizes are stored and compared in different
-// ways, so each tier of sizes has its own list.
+// The classes that have been found. Three kinds of code store and compare tables in different ways,
+// so each has a tier with its own list.
 import ./medium { Medium }
 import ./medium_coloring { Study }
 import ./medium_search { MediumClass, room_per_fingerprint }
@@ -10,7 +10,9 @@ import ./small_search { SmallClass }
 import ./tables { Order, Table, are_apart, turns_into }
 import ./vectors { Bytes64 }
 
-pub type Tier = small | medium | large
+// The general code takes any order. Its tier has the large classes, and also those of medium order
+// whose fingerprint had no room left in the medium tier.
+pub type Tier = small | medium | general
 
 // The table that started a class, and so is its representative.
 pub data Founder { position: Int, table: Table }
@@ -18,30 +20,30 @@ pub data Founder { position: Int, table: Table }
 // Each class's founder, by the class's id.
 pub type Founders = SpecMap<Int, Founder>
 
-// A large class is its representative and fingerprint. So is one of medium order whose fingerprint
-// had no room left.
+// A class of the general tier is just its representative and fingerprint.
 pub type Catalog {
   pub readonly small: Shelf<SmallClass>,
   pub readonly medium: Shelf<MediumClass>,
-  large: List<(Table, u64)>,
+  general: List<(Table, u64)>,
   pub readonly founders: ProofOnly<Founders>,
 }
   claim every id: Int {
     @founders.has(id)
-      == (0 <= id and id / 4 < [@small.classes.size, @medium.classes.size, @large.size, 0][id % 4])
+      == (0 <= id
+        and id / 4 < [@small.classes.size, @medium.classes.size, @general.size, 0][id % 4])
   }
   claim every place, class in @small.classes { @founders.get(4 * place)?.table == class.table() }
   claim every place, class in @medium.classes {
     @founders.get(4 * place + 1)?.table == class.table()
   }
-  claim every place, class in @large { @founders.get(4 * place + 2)?.table == class.0 }
+  claim every place, class in @general { @founders.get(4 * place + 2)?.table == class.0 }
 
   // No two small classes are the same structure, and no other class has a small table.
   claim every k, class in @small.classes {
     every j in 0..k { are_apart(class.table(), @small.classes[j].table()) }
   }
   claim every class in @medium.classes { class.representative.order > small.max_order }
-  claim every class in @large { class.0.order > small.max_order }
+  claim every class in @general { class.0.order > small.max_order }
 
 pub fn Catalog.new() -> Catalog {
   claim result.founders.is_empty()
@@ -49,7 +51,7 @@ pub fn Catalog.new() -> Catalog {
   Catalog {
     small: Shelf<SmallClass>(),
     medium: Shelf<MediumClass>(),
-    large: [],
+    general: [],
     founders: proof_only(SpecMap<Int, Founder>()),
   }
 }
@@ -160,13 +162,13 @@ pub fn Catalog.add_medium(edit self, take class: MediumClass, _position: Int) ->
   id
 }
 
-pub fn Catalog.add_large(edit self, take table: Table, fingerprint: u64, _position: Int) -> Int {
+pub fn Catalog.add_general(edit self, take table: Table, fingerprint: u64, _position: Int) -> Int {
   require table.order > small.max_order
   claim @has_added(old self, result, Founder { position: _position, table })
 
-  id = class_id(Tier.large, @large.size)
+  id = class_id(Tier.general, @general.size)
   @founders = proof_only(@founders.with_entry(id, Founder { position: _position, table }))
-  @large.push((table, fingerprint))
+  @general.push((table, fingerprint))
   id
 }
 
@@ -181,7 +183,7 @@ pub fn Catalog.close(edit self) {
 pub inline fn Catalog.number_of(self, id: Int) -> Int {
   claim if @founders.has(id) { result == @number(id) }
 
-  (id >> 2) + [0, @first_medium(), @first_large()][id & 3]
+  (id >> 2) + [0, @first_medium(), @first_general()][id & 3]
 }
 
 pub spec fn Catalog.number(self, id: Int) -> Int {
@@ -204,7 +206,9 @@ pub spec fn Catalog.id(self, number: Int) -> Int {
   4 * (number - small_count - medium_count) + 2
 }
 
-pub spec fn Catalog.count(self) -> Int { @small.classes.size + @medium.classes.size + @large.size }
+pub spec fn Catalog.count(self) -> Int {
+  @small.classes.size + @medium.classes.size + @general.size
+}
 
 // The representative of the class that has this number.
 pub spec fn Catalog.representative(self, number: Int) -> Table? {
@@ -214,7 +218,7 @@ pub spec fn Catalog.representative(self, number: Int) -> Table? {
 pub spec fn Catalog.fingerprint(self, number: Int) -> u64 {
   if @small.classes.get(number) is some(class) { return class.fingerprint() }
   if @medium.classes.get(number - @small.classes.size) is some(class) { return class.fingerprint() }
-  @large.get(number - @small.classes.size - @medium.classes.size)?.1 else 0
+  @general.get(number - @small.classes.size - @medium.classes.size)?.1 else 0
 }
 
 pub proof fn small_classes_differ(
@@ -232,12 +236,12 @@ pub proof fn small_classes_differ(
 
 inline fn Catalog.first_medium(self) -> Int { @small.classes.size }
 
-inline fn Catalog.first_large(self) -> Int { @first_medium() + @medium.classes.size }
+inline fn Catalog.first_general(self) -> Int { @first_medium() + @medium.classes.size }
 
 pub fn Catalog.size(self) -> Int {
   claim result == @count()
 
-  @first_large() + @large.size
+  @first_general() + @general.size
 }
 
 pub fn Catalog.order(self, number: Int) -> Order {
@@ -248,7 +252,7 @@ pub fn Catalog.order(self, number: Int) -> Order {
     return class.representative.order
   }
 
-  @large[number - @first_large()].0.order
+  @general[number - @first_general()].0.order
 }
 
 // Returns a class's representative and fingerprint.
@@ -263,5 +267,5 @@ pub fn Catalog.describe(self, number: Int) -> (Table, u64) {
     return (class.representative.widen(), class.fingerprint())
   }
 
-  @large[number - @first_large()]
+  @general[number - @first_general()]
 }

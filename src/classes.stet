@@ -1,5 +1,5 @@
-// Sorts tables into classes. Only tables with the same fingerprint are ever compared, and of those,
-// only the ones that a sieve can't tell apart.
+// The general way to sort tables into classes, which takes any order. Only tables with the same
+// fingerprint are ever compared, and of those, only the ones that a sieve can't tell apart.
 import parallel
 import ./buckets
 import ./coloring { Coloring }

@@ -226,7 +226,7 @@ fn admit_held(
 
   found = classes.classify(held)
   representatives = found.classes.map(class => {
-    Representative.large(held[class.representative], fingerprint_of(class))
+    Representative.general(held[class.representative], fingerprint_of(class))
   })
 
   ledger.add_classes(seats, proof_only(held), found.classes, representatives)

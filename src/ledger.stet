@@ -147,13 +147,13 @@ proof fn identity_fits(table: Table, names: [Element]) {
   claim fits(table, names, table)
 }
 
-// What the catalog keeps of a class that isn't small. A large one has its fingerprint.
-pub type Representative = medium(MediumClass) | large(Table, u64)
+// What the catalog keeps of a class that isn't small. One of the general tier has its fingerprint.
+pub type Representative = medium(MediumClass) | general(Table, u64)
 
 pub spec fn Representative.table(self) -> Table {
   match self {
     :medium(class) => class.table()
-    :large(table, _) => table
+    :general(table, _) => table
   }
 }
 
@@ -268,7 +268,7 @@ fn Ledger.start(
 
   id = match take representative {
     :medium(class) => @catalog.add_medium(class, seat.position)
-    :large(large, fingerprint) => @catalog.add_large(large, fingerprint, seat.position)
+    :general(kept, fingerprint) => @catalog.add_general(kept, fingerprint, seat.position)
   }
 
   @roster.place(seat, id, names)

@@ -1,4 +1,4 @@
-// Sorts a batch's medium strangers into new classes, as classes.stet does large tables.
+// Sorts a batch's medium strangers into new classes, as classes.stet does for any order.
 part of census
 
 // Some new classes, which name their members by their places in a queue. `crowded_out` has the

@@ -97,7 +97,7 @@ pub fn MediumClass.find_renaming(self, table: Medium, study: Study) -> Bytes64? 
   @find_within(table, study, usual_budget(table))
 }
 
-// After `budget` choices, this hands over to the search for large tables.
+// After `budget` choices, this hands over to the general search.
 simd fn MediumClass.find_within(self, table: Medium, study: Study, budget: Int) -> Bytes64? {
   claim if result is some(names) { @renames(table, names) }
 
@@ -115,7 +115,7 @@ simd fn MediumClass.find_within(self, table: Medium, study: Study, budget: Int) 
   names
 }
 
-// How many choices cost about as much as it does to start on the search for large tables.
+// How many choices cost about as much as it does to start on the general search.
 inline fn usual_budget(table: Medium) -> Int { 2 * table.order * table.order }
 
 // That search is slower at each choice, but it's much harder to lead astray.
