@@ -14,12 +14,13 @@ import ./spec/format { entries_of, read_text }
 import ./spec/grids { Heading }
 import ./spec/lists { indexes, is_rising }
 import ./headings { Headings, heading_in }
-import ./input { Input, Mistake }
+import ./input { Input }
 import ./ledger as ledgers { Ledger, Representative, fits, keeps, renames_placed, waiting }
 import ./listing { Listing, first_of }
 import ./medium { Medium }
 import ./medium_coloring { Study }
 import ./medium_search { MediumClass }
+import ./mistakes { Mistake }
 import ./pieces { Piece, Source, moved_down }
 import ./queues { Queue, times_seated }
 import ./roster { Seat }

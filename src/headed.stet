@@ -1,42 +1,8 @@
 // Reads a table that has a heading, and numbers its names from 0 in the heading's order.
+import ./mistakes { Problem }
 import ./spec/format { numbers }
 import ./spec/grids { Grid, barred_of, heading_of }
-import ./tables { Element, Order, Table }
-
-pub type Problem =
-  | second_bar
-  | long_title
-  | no_names
-  | too_many_names
-  | bad_name(List<u8>)
-  | repeated_name(List<u8>)
-  | no_row_name
-  | unknown_name(List<u8>)
-  | repeated_row(List<u8>)
-  | wrong_row_size(order: Order, size: Int)
-  | missing_row(List<u8>)
-
-pub fn Problem.message(self) -> Text {
-  match self {
-    :second_bar => "this line has more than one bar"
-    :long_title => "a title can only be one word"
-    :no_names => "this heading has no names after its bar"
-    :too_many_names => "a table can have at most {tables.max_order.with_commas()} elements"
-    :bad_name(word) =>
-      "{quoted(word)} can't be a name or title: those are UTF-8, with no -> or control character"
-    :repeated_name(name) => "{quoted(name)} is in the heading twice"
-    :no_row_name => "a row needs exactly one name before its bar"
-    :unknown_name(name) => "{quoted(name)} isn't in the heading"
-    :repeated_row(name) => "{quoted(name)} already has a row"
-    :wrong_row_size(order, size) => {
-      entries = size.with_noun("entry", "entries")
-      "this row has {entries}, but the heading has {order.with_noun("name", "names")}"
-    }
-    :missing_row(name) => "this table has no row for {quoted(name)}"
-  }
-}
-
-fn quoted(word: [u8]) -> Text { "\"{word.utf8_lossy()}\"" }
+import ./tables { Element, Table }
 
 // `heading` is the table's first line. A row is empty until it's read, so a long heading alone
 // takes little memory.
@@ -65,9 +31,14 @@ pub spec fn HeadedDraft.grid(self) -> Grid {
 }
 
 // Like a row, the heading is a line that has a bar, without its comment.
-pub fn HeadedDraft.new(heading: [u8]) -> HeadedDraft {
-  claim grids.start(barred_of(heading)) == if succeeds { some(result.grid()) } else { none }
+pub fn HeadedDraft.new(heading: [u8], has_empty_comment: Bool) -> HeadedDraft {
+  claim if has_empty_comment {
+    fails
+  } else {
+    grids.start(barred_of(heading)) == if succeeds { some(result.grid()) } else { none }
+  }
 
+  if has_empty_comment { fail Problem.empty_heading_comment }
   (before, after) = cut_at_bar(heading)
   titles = before.words().list()
   if titles.size > 1 { fail Problem.long_title }
@@ -80,7 +51,7 @@ pub fn HeadedDraft.new(heading: [u8]) -> HeadedDraft {
     invariant x <= tables.max_order
       and every earlier in barred_of(heading).after[..x] { grids.is_name(earlier) }
 
-    element = Element.of(x) else fail Problem.too_many_names
+    element = Element.of(x) else fail Problem.too_many_elements
     if not is_name(name) { fail Problem.bad_name(name) }
     if elements.has(name) { fail Problem.repeated_name(name) }
     elements[name] = element
@@ -128,12 +99,14 @@ fn is_name(word: [u8]) -> Bool {
   not word.has('|') and not word.contains("->")
 }
 
-// Returns false if a ruling isn't allowed here.
-pub fn HeadedDraft.skip_ruling(edit self) -> Bool {
-  claim result == (old self).grid().takes_ruling
+// A line of words that has no bar can only be the ruling.
+pub fn HeadedDraft.add_unbarred(edit self, is_ruling: Bool) {
+  claim succeeds == (is_ruling and (old self).grid().takes_ruling)
   claim @grid() == Grid { ..(old self).grid(), takes_ruling: false }
 
-  replace(edit @takes_ruling, false)
+  takes_ruling = replace(edit @takes_ruling, false)
+  if not is_ruling { fail Problem.missing_bar }
+  if not takes_ruling { fail Problem.misplaced_ruling }
 }
 
 pub fn HeadedDraft.add_row(edit self, line: [u8]) {
@@ -154,7 +127,7 @@ pub fn HeadedDraft.add_row(edit self, line: [u8]) {
     row.push(@element(entry))
   }
 
-  if row.size != @rows.size { fail Problem.wrong_row_size(@rows.size, row.size) }
+  if row.size != @rows.size { fail Problem.wrong_named_row_size(@rows.size, row.size) }
   @rows[x] = row
   @takes_ruling = false
 }
@@ -169,7 +142,7 @@ pub fn HeadedDraft.table(self) -> Table {
   claim grids.products(@grid()) == if succeeds { some(numbers(result.products)) } else { none }
 
   if @rows.find_where(row => row.is_empty()) is some(x) {
-    fail Problem.missing_row(@elements.keys()[x])
+    fail Problem.missing_named_row(@elements.keys()[x])
   }
 
   // allow(slow-guard): one more pass over the products costs little beside parsing them.

@@ -1,7 +1,7 @@
 import ./samples { cyclic_group, table_by }
 
 fn table_of(lines: [[u8]]) -> Table {
-  var draft = HeadedDraft.new(lines[0])
+  var draft = HeadedDraft.new(lines[0], false)
   for line in lines[1..] { draft.add_row(line) }
   draft.table()
 }

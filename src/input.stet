@@ -9,6 +9,7 @@ import ./spec/grids { Heading, barred_of }
 import ./headed { HeadedDraft }
 import ./headings { Headings, heading_in }
 import ./medium { Medium, MediumOrder }
+import ./mistakes { Mistake, Problem }
 import ./small { Small, SmallOrder }
 import ./tables { Element, Order, Table }
 import ./tokens {
@@ -89,40 +90,6 @@ inline fn Input.add_medium(edit self, line: Size, heading: [u8]?, take table: Me
   @lines.push(line)
   @headings.add(heading)
 }
-
-pub data Mistake { line: Int, problem: Problem }
-
-pub type Problem =
-  | stray_return
-  | too_many_elements
-  | wrong_row_size(order: Order, size: Int)
-  | bad_entry(order: Order, column: Int)
-  | missing_rows(order: Order, rows: Int)
-  | extra_row(order: Order)
-  | stray_bar
-  | missing_bar
-  | misplaced_ruling
-  | empty_heading_comment
-  | headed(headed.Problem)
-
-pub fn Mistake.message(self) -> Text {
-  "line {@line}: " + match @problem {
-    :stray_return => "this line goes on after a carriage return, but lines must end in newlines"
-    :too_many_elements => "a table can have at most {tables.max_order.with_commas()} elements"
-    :wrong_row_size(order, size) =>
-      "this row has {size.with_noun("entry", "entries")}, but the table's first row has {order}"
-    :bad_entry(order, column) => "entry {column} isn't a number from 0 to {order - 1}"
-    :missing_rows(order, rows) => "this table has {order} columns, but only {count_rows(rows)}"
-    :extra_row(order) => "expected a blank line, since the table above has its {count_rows(order)}"
-    :stray_bar => "this line has a bar, but its table's first line has none"
-    :missing_bar => "this row has no bar, but its table has a heading"
-    :misplaced_ruling => "a table can have only one ruling, between its heading and its first row"
-    :empty_heading_comment => `a name can't have "#", and a heading can't end in an empty comment`
-    :headed(problem) => problem.message()
-  }
-}
-
-fn count_rows(rows: Int) -> Text { rows.with_noun("row", "rows") }
 
 // A table whose rows are being read.
 type Draft = plain(PlainDraft) | headed(first_line: Int, HeadedDraft)
@@ -305,9 +272,8 @@ inline fn Parser.read_line(edit self, at: Int, size: Int, edit taken: Taken) {
   } else if size == 0 {
     if end != comment_line { @end_table() }
   } else if edit @draft is some(:headed(_, draft)) {
-    if end != end_of_ruling { fail Mistake { line: @line_number, problem: :missing_bar } }
-    if not draft.skip_ruling() {
-      fail Mistake { line: @line_number, problem: :misplaced_ruling }
+    draft.add_unbarred(end == end_of_ruling) catch problem {
+      fail Mistake { line: @line_number, problem }
     }
 
     taken.others += @lexer.tokens[at..at + size].count(token => token == other_word)
@@ -327,18 +293,14 @@ fn Parser.add_barred(edit self, index: Int) {
   claim if fails Mistake(mistake) { wanted.mistake_line == mistake.line }
 
   line = @lexer.barred[index]
-  if @draft is none and line.has_empty_comment {
-    fail Mistake { line: @line_number, problem: :empty_heading_comment }
-  }
-
   {
     match edit @draft {
-      none => @draft = :headed(@line_number, HeadedDraft.new(line.text))
+      none => @draft = :headed(@line_number, HeadedDraft.new(line.text, line.has_empty_comment))
       some(:headed(_, draft)) => draft.add_row(line.text)
-      some(:plain(draft)) => fail Mistake { line: @line_number, problem: draft.problem_with_bar() }
+      some(:plain(draft)) => fail draft.problem_with_bar()
     }
-  } catch headed.Problem(problem) {
-    fail Mistake { line: @line_number, problem: :headed(problem) }
+  } catch problem {
+    fail Mistake { line: @line_number, problem }
   }
 }
 
@@ -392,7 +354,7 @@ fn Parser.end_table(edit self) {
       @input.add(draft.first_line, none, Table { order, products: draft.products })
     }
     some(:headed(line, draft)) => {
-      table = draft.table() catch problem { fail Mistake { line, problem: :headed(problem) } }
+      table = draft.table() catch problem { fail Mistake { line, problem } }
       @input.add(line, draft.heading[..], table)
     }
   }

@@ -6,7 +6,7 @@ import io
 import system
 import ./census { Census }
 import ./fitting { Width }
-import ./input { Mistake }
+import ./mistakes { Mistake }
 import ./pieces { Sizes, Source }
 import ./report
 

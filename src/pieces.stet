@@ -9,7 +9,8 @@ import ./breaks { fill, find_break, holds }
 import ./spec/cuts { next_cut, piece_start }
 import ./spec/format { Entry, Reading, read_text }
 import ./spec/grids { Heading }
-import ./input { Input, Mistake, Parser }
+import ./input { Input, Parser }
+import ./mistakes { Mistake }
 import ./tables { Table }
 import ./spec/words
 

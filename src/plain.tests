@@ -1,6 +1,6 @@
 // The plain way to read tables, which the fast one is compared with.
-import ./headed
-import ./input { Input, Mistake, Problem }
+import ./input { Input }
+import ./mistakes { Mistake, Problem }
 import ./tables { Element, Order, Table }
 
 // Returns each table, with its first line.
@@ -35,7 +35,7 @@ fn read_table(paragraph: [(Int, [u8])]) -> Table {
   rows = read_rows(paragraph)
   if rows.find_where(row => row.is_empty()) is some(x) {
     names = first.cut('|').1 else fail Mistake { line, problem: :missing_rows(rows.size, x) }
-    fail Mistake { line, problem: :headed(:missing_row(names.words().list()[x])) }
+    fail Mistake { line, problem: :missing_named_row(names.words().list()[x]) }
   }
 
   Table { order: rows.size, products: rows.flatten() }
@@ -67,18 +67,16 @@ fn read_headed_rows(paragraph: [(Int, [u8])]) -> List<List<Element>> {
     }
 
     if not row.has('|') { fail Mistake { line, problem: :missing_bar } }
-    [left, right] = row.split('|').list() else fail Mistake { line, problem: :headed(:second_bar) }
+    [left, right] = row.split('|').list() else fail Mistake { line, problem: :second_bar }
     (before, after) = (left.words().list(), right.words().list())
     if i == 0 {
-      check_heading(before, after) catch problem {
-        fail Mistake { line, problem: :headed(problem) }
-      }
+      check_heading(before, after) catch problem { fail Mistake { line, problem } }
 
       names = after
       rows = names.map(_ => List<Element>())
     } else {
       add_headed_row(edit rows, names, before, after) catch problem {
-        fail Mistake { line, problem: :headed(problem) }
+        fail Mistake { line, problem }
       }
     }
   }
@@ -87,34 +85,32 @@ fn read_headed_rows(paragraph: [(Int, [u8])]) -> List<List<Element>> {
 }
 
 fn check_heading(titles: [[u8]], names: [[u8]]) {
-  if titles.size > 1 { fail headed.Problem.long_title }
+  if titles.size > 1 { fail Problem.long_title }
   for title in titles { check_name(title) }
   for x, name in names {
-    if x == 65_536 { fail headed.Problem.too_many_names }
+    if x == 65_536 { fail Problem.too_many_elements }
     check_name(name)
-    if names[..x].has(name) { fail headed.Problem.repeated_name(name) }
+    if names[..x].has(name) { fail Problem.repeated_name(name) }
   }
 
-  if names.is_empty() { fail headed.Problem.no_names }
+  if names.is_empty() { fail Problem.no_names }
 }
 
 fn check_name(word: [u8]) {
   has_control = word.any(byte => byte < ' ' or byte == 0x7f)
     or List.filled_by(32, k => [0xc2, u8(0x80 + k)]).any(control => word.contains(control))
-  if word.utf8() is none or word.contains("->") or has_control {
-    fail headed.Problem.bad_name(word)
-  }
+  if word.utf8() is none or word.contains("->") or has_control { fail Problem.bad_name(word) }
 }
 
 fn add_headed_row(edit rows: [List<Element>], names: [[u8]], before: [[u8]], entries: [[u8]]) {
-  [name] = before else fail headed.Problem.no_row_name
-  x = names.find(name) else fail headed.Problem.unknown_name(name)
-  if not rows[x].is_empty() { fail headed.Problem.repeated_row(name) }
+  [name] = before else fail Problem.no_row_name
+  x = names.find(name) else fail Problem.unknown_name(name)
+  if not rows[x].is_empty() { fail Problem.repeated_row(name) }
   for entry in entries {
-    rows[x].push(Element(names.find(entry) else fail headed.Problem.unknown_name(entry)))
+    rows[x].push(Element(names.find(entry) else fail Problem.unknown_name(entry)))
   }
 
-  if entries.size != names.size { fail headed.Problem.wrong_row_size(names.size, entries.size) }
+  if entries.size != names.size { fail Problem.wrong_named_row_size(names.size, entries.size) }
 }
 
 fn add_row(edit products: List<Element>, order: Order, words: [[u8]]) {
