@@ -258,3 +258,18 @@ proof fn barred_after(all: [Word], tokens: [u8], lines: [BarredLine], cut: Int) 
 
   claim taken <= lines.size and are_barred_of(all[cut..], tokens[cut..], lines[taken..])
 }
+
+// Whether each token that isn't other_word is this word.
+pub spec fn are_words(all: [u8], known: [Word]) -> Bool {
+  known.size <= all.size and every at, word in known {
+    if all[at] == other_word {
+      word is :number(_)
+    } else {
+      is_token_of(word, all[at], List<u32>(), 0)
+    }
+  }
+}
+
+pub proof fn lexer_has_words(lexer: Lexer) {
+  claim are_words(lexer.tokens, lexer.words) and lexer.words.size == lexer.size
+}

@@ -19,6 +19,11 @@ pub spec data Reading {
   row: List<Int> = [],
 }
 
+// The reading that's between tables, after these entries and this many lines.
+pub spec fn between_tables(entries: [Entry], line_count: Int) -> Reading {
+  Reading { entries, line_count }
+}
+
 // Reads a whole text, whose last line needn't end in a newline.
 pub spec fn read_text(text: [u8], is_at_start: Bool) -> Reading {
   end_table(read_on(Reading {}, words_of(with_newline(text), is_at_start)))
