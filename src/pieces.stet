@@ -9,8 +9,9 @@ import ./breaks { fill, find_break, holds }
 import ./spec/cuts { next_cut, piece_start }
 import ./spec/format { Entry, Reading, read_text }
 import ./spec/grids { Heading }
-import ./input { Input, Parser }
+import ./input { Input }
 import ./mistakes { Mistake }
+import ./parser { Parser }
 import ./tables { Table }
 import ./spec/words
 

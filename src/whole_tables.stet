@@ -54,29 +54,14 @@ pub simd fn add_to(
 
     blank_line = at + order * (order + 1)
     if blank_line >= end or all[blank_line] != end_of_line { break }
+    spec entries = earlier + input.entries()
     if order <= small.max_order {
       table = whole_small(all[at..], order) else break
-      proof reads_whole_table(
-        start,
-        all,
-        lexer.words,
-        at,
-        table.table(),
-        earlier + input.entries(),
-        line,
-      )
+      proof reads_whole_table(start, all, lexer.words, at, table.table(), entries, line)
       input.add_small(line + 1, none, table)
     } else {
       table = whole_medium(all[at..], order) else break
-      proof reads_whole_table(
-        start,
-        all,
-        lexer.words,
-        at,
-        table.table(),
-        earlier + input.entries(),
-        line,
-      )
+      proof reads_whole_table(start, all, lexer.words, at, table.table(), entries, line)
       input.add_medium(line + 1, none, table)
     }
 

@@ -1,4 +1,4 @@
-// Which tables a text has, or else the line of its first mistake. input.stet is proved to agree.
+// Which tables a text has, or else the line of its first mistake. parser.stet is proved to agree.
 import ../tables { Element, Table, max_order }
 import ./grids { Barred, Grid, Heading }
 import ./words { Word, has_whole_lines, values, words_of }

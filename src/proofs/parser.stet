@@ -1,5 +1,5 @@
 // What the parser's state means in the format's terms, and why each line keeps the two in step.
-part of input
+part of parser
 
 spec fn Parser.reading(self) -> Reading {
   so_far = between_tables(@taken + @input.entries(), @line_number)
