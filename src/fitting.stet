@@ -1,13 +1,9 @@
 // Breaks the report's long lines, so that it fits a page.
-import ./naming { width_of }
+import ./layout { length_of, row_indent }
 import ./spec/fitted_text { broken_line, broken_lines, filled, fitted }
 
 // The most code points that a line should have.
 pub type Width = Int where 20 <= it <= 10_000
-
-// Only a representative's rows and heading start this way. They're never broken, since they
-// couldn't then be pasted back in.
-const row_indent = "    "
 
 const continuation_indent = "      "
 
@@ -39,13 +35,14 @@ fn break_lines(text: [u8], width: Width) -> List<u8> {
 fn add_line(edit text: List<u8>, line: [u8], width: Width) {
   claim text == old text + broken_line(line, width)
 
-  if line.starts_with(row_indent) or width_of(line) <= width { return text.extend(line) }
+  // A representative couldn't be pasted back in if its lines were broken.
+  if line.starts_with(row_indent) or length_of(line) <= width { return text.extend(line) }
   var words = line.words()
   first = words.next() else return text.extend(line)
   indent = line[..line.skip(0, " ")]
   text.extend(indent)
   text.extend(first)
-  var used = indent.size + width_of(first)
+  var used = indent.size + length_of(first)
   spec var done: [u8] = old text
   spec var current: [u8] = indent + first
   for word in copy words {
@@ -53,7 +50,7 @@ fn add_line(edit text: List<u8>, line: [u8], width: Width) {
     invariant done + filled(current, _rest.remaining(), width)
       == old text + broken_line(line, width)
 
-    size = width_of(word)
+    size = length_of(word)
     if used + 1 + size <= width {
       text.push(' ')
       used += 1 + size

@@ -1,6 +1,7 @@
 // Lays out the parts of the report that use a heading's names. Each heading is given as its line,
 // or is none for a plain table.
 import ./headings { heading_in }
+import ./layout { before_cells, length_of }
 import ./spec/named_text { barred_text, cell_text, entries_of, name_of, names_of, title_of }
 import ./tables { Element, Order, Table }
 
@@ -29,7 +30,7 @@ pub fn headed_text(heading: [u8]?, table: Table) -> List<u8> {
   spec given = heading_in(heading)
   (corner, all) = (title(heading), names(heading, table.order))
   width = widest(all)
-  first_width = max(width_of(corner), width)
+  first_width = max(length_of(corner), width)
   cells = all.map(name => cell(name, width))
   var text = List<u8>()
   add_line(edit text, cell(corner, first_width), cells, tables.identity(table.order))
@@ -64,10 +65,11 @@ pub fn headed_text(heading: [u8]?, table: Table) -> List<u8> {
   text
 }
 
+// `first` is a cell too, so the line starts with layout.row_indent.
 fn add_line(edit text: List<u8>, first: [u8], cells: [List<u8>], row: [Element]) {
   claim text == old text + "   " + first + " |" + row.flat_map(x => cells.get(x) else []) + "\n"
 
-  text.extend("   ")
+  text.extend(before_cells)
   text.extend(first)
   text.extend(" |")
   for x in row { text.extend(cells[x]) }
@@ -78,20 +80,15 @@ fn widest(all: [List<u8>]) -> Int {
   claim result == named_text.widest(all) and every name in all { name.char_count() <= result }
 
   var width = 0
-  for name in all { width = max(width, width_of(name)) }
+  for name in all { width = max(width, length_of(name)) }
   width
 }
 
+// At least one space, and then the word.
 fn cell(word: [u8], width: Int) -> List<u8> {
   claim if word.char_count() <= width { result == cell_text(word, width) }
 
-  var text = List.filled(1 + width - width_of(word), u8(' '))
+  var text = List.filled(1 + width - length_of(word), u8(' '))
   text.extend(word)
   text
-}
-
-pub fn width_of(text: [u8]) -> Int {
-  claim result == text.char_count()
-
-  (text.utf8() else panic("names are UTF-8")).char_count()
 }

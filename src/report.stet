@@ -5,6 +5,7 @@ import io
 import ./census { Census }
 import ./fitting { Width, fit }
 import ./headings { heading_in }
+import ./layout { before_cells }
 import ./listing { Run, is_member, listed }
 import ./naming
 import ./spec/fitted_text { fitted }
@@ -272,11 +273,12 @@ inline fn add_rows(edit text: Pen, table: Table) {
   for x in 0..table.order { add_row(edit text, table.row(x), table.order, width) }
 }
 
+// A column starts with a space, so the line starts with layout.row_indent.
 inline fn add_row(edit text: Pen, row: [Element], _order: Order, width: Int) {
   proved require width == decimal(_order - 1).size and every product in row { product < _order }
   claim text.text() == (old text).text() + row_text(row, width)
 
-  text.put("   ")
+  text.put(before_cells)
   spec before = text.text()
   for done, product in row {
     invariant text.text() == before + row[..done].flat_map(earlier => pen.column(earlier, width))
