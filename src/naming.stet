@@ -1,8 +1,14 @@
 // Lays out the parts of the report that use a heading's names. Each heading is given as its line,
 // or is none for a plain table.
+import ./census { Census }
 import ./headings { heading_in }
 import ./layout { before_cells, length_of }
-import ./spec/named_text { barred_text, cell_text, entries_of, name_of, names_of, title_of }
+import ./roster { Member }
+import ./spec/grids { Heading }
+import ./spec/named_text {
+  barred_text, cell_text, entries_of, name_of, names_of, renaming_text, title_of,
+}
+import ./spec/report_text { member_line }
 import ./tables { Element, Order, Table }
 
 // Returns what each element is called.
@@ -16,7 +22,7 @@ pub fn names(heading: [u8]?, order: Order) -> List<List<u8>> {
 }
 
 // Is empty if there's none.
-pub fn title(heading: [u8]?) -> List<u8> {
+fn title(heading: [u8]?) -> List<u8> {
   claim result == title_of(heading_in(heading))
 
   line = heading else return []
@@ -24,6 +30,45 @@ pub fn title(heading: [u8]?) -> List<u8> {
   word
 }
 
+// The line of a member that has a heading, or whose representative has. `new_names` are the
+// representative's.
+pub fn member_text(
+  census: Census,
+  member: Member,
+  new_names: [List<u8>],
+  _to: ProofOnly<Heading?>,
+) -> List<u8> {
+  spec roster = census.listing.roster
+  proved require roster.has_member(member)
+    and roster.renamings[member.position].size == new_names.size
+  proved require new_names == names_of(_to, new_names.size)
+  claim result == member_line(census, member.position, _to)
+
+  (from, order) = (census.headings.line(member.position), Order(new_names.size))
+  var line = "  table {member.position + 1} (line {member.line}".into_bytes()
+  label = title(from)
+  if not label.is_empty() {
+    line.extend(", ")
+    line.extend(label)
+  }
+
+  line.extend("):")
+  spec before = line
+  for x, name in names(from, order) {
+    invariant line
+      == before + renaming_text(heading_in(from), roster.renamings[member.position], _to, x)
+
+    line.push(' ')
+    line.extend(name)
+    line.extend("->")
+    line.extend(new_names[census.listing.roster.name(member, order, x)])
+  }
+
+  line.push('\n')
+  line
+}
+
+// A representative's heading and rows.
 pub fn headed_text(heading: [u8]?, table: Table) -> List<u8> {
   claim result == named_text.headed_text(heading_in(heading), table)
 

@@ -9,8 +9,7 @@ import ./layout { before_cells }
 import ./listing { Run, is_member, listed }
 import ./naming
 import ./spec/fitted_text { fitted }
-import ./spec/grids { Heading }
-import ./spec/named_text { names_of, renaming_text }
+import ./spec/named_text { renaming_text }
 import ./pen { Pen, digit_count }
 import ./spec/report_text {
   member_line, opening, row_text, rows_text, run_text, runs_text, summary_text,
@@ -226,7 +225,7 @@ inline fn add_run(
     if to is none and census.headings.line(member.position) is none {
       add_member(edit text, census, member, order)
     } else {
-      text.put_extra(named_member(census, member, new_names, proof_only(heading_in(to))))
+      text.put_extra(naming.member_text(census, member, new_names, proof_only(heading_in(to))))
     }
   }
 }
@@ -289,45 +288,7 @@ inline fn add_row(edit text: Pen, row: [Element], _order: Order, width: Int) {
   text.put("\n")
 }
 
-// The line of a member that has a heading, or whose representative has. `new_names` are the
-// representative's.
-fn named_member(
-  census: Census,
-  member: Member,
-  new_names: [List<u8>],
-  _to: ProofOnly<Heading?>,
-) -> List<u8> {
-  spec roster = census.listing.roster
-  proved require roster.has_member(member)
-    and roster.renamings[member.position].size == new_names.size
-  proved require new_names == names_of(_to, new_names.size)
-  claim result == member_line(census, member.position, _to)
-
-  (from, order) = (census.headings.line(member.position), Order(new_names.size))
-  var line = "  table {member.position + 1} (line {member.line}".into_bytes()
-  title = naming.title(from)
-  if not title.is_empty() {
-    line.extend(", ")
-    line.extend(title)
-  }
-
-  line.extend("):")
-  spec before = line
-  for x, name in naming.names(from, order) {
-    invariant line
-      == before + renaming_text(heading_in(from), roster.renamings[member.position], _to, x)
-
-    line.push(' ')
-    line.extend(name)
-    line.extend("->")
-    line.extend(new_names[census.listing.roster.name(member, order, x)])
-  }
-
-  line.push('\n')
-  line
-}
-
-// The same for a plain member of a plain representative.
+// The line of a plain member of a plain representative.
 inline fn add_member(edit text: Pen, census: Census, member: Member, order: Order) {
   spec roster = census.listing.roster
   proved require roster.has_member(member) and roster.renamings[member.position].size == order
