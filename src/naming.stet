@@ -74,17 +74,17 @@ pub fn headed_text(heading: [u8]?, table: Table) -> List<u8> {
 
   spec given = heading_in(heading)
   (corner, all) = (title(heading), names(heading, table.order))
-  width = widest(all)
-  first_width = max(length_of(corner), width)
-  cells = all.map(name => cell(name, width))
+  cell_width = widest(all)
+  first_width = max(length_of(corner), cell_width)
+  cells = all.map(name => cell(name, cell_width))
   var text = List<u8>()
   add_line(edit text, cell(corner, first_width), cells, tables.identity(table.order))
-  prove text == barred_text(corner, first_width, all, width) by {
+  prove text == barred_text(corner, first_width, all, cell_width) by {
     flat_map_same(
       range_list(0, table.order).map(x => Element(x)),
       x => cells.get(x) else [],
       all,
-      name => cell_text(name, width),
+      name => cell_text(name, cell_width),
     )
   }
 
@@ -92,17 +92,18 @@ pub fn headed_text(heading: [u8]?, table: Table) -> List<u8> {
   for x, name in all {
     invariant text
       == top + range_list(0, x).flat_map(done => {
-        barred_text(name_of(given, done), first_width, entries_of(given, table, done), width)
+        barred_text(name_of(given, done), first_width, entries_of(given, table, done), cell_width)
       })
 
     spec before = text
     add_line(edit text, cell(name, first_width), cells, table.row(x))
-    prove text == before + barred_text(name, first_width, entries_of(given, table, x), width) by {
+    prove text
+        == before + barred_text(name, first_width, entries_of(given, table, x), cell_width) by {
       flat_map_same(
         table.row(x),
         product => cells.get(product) else [],
         entries_of(given, table, x),
-        entry => cell_text(entry, width),
+        entry => cell_text(entry, cell_width),
       )
     }
   }
@@ -124,16 +125,16 @@ fn add_line(edit text: List<u8>, first: [u8], cells: [List<u8>], row: [Element])
 fn widest(all: [List<u8>]) -> Int {
   claim result == named_text.widest(all) and every name in all { name.char_count() <= result }
 
-  var width = 0
-  for name in all { width = max(width, length_of(name)) }
-  width
+  var cell_width = 0
+  for name in all { cell_width = max(cell_width, length_of(name)) }
+  cell_width
 }
 
 // At least one space, and then the word.
-fn cell(word: [u8], width: Int) -> List<u8> {
-  claim if word.char_count() <= width { result == cell_text(word, width) }
+fn cell(word: [u8], cell_width: Int) -> List<u8> {
+  claim if word.char_count() <= cell_width { result == cell_text(word, cell_width) }
 
-  var text = List.filled(1 + width - length_of(word), u8(' '))
+  var text = List.filled(1 + cell_width - length_of(word), u8(' '))
   text.extend(word)
   text
 }

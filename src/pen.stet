@@ -146,24 +146,24 @@ pub inline fn Pen.put_short_number(edit self, number: Size) {
   @put_first(1 + Int(number >= 10), text)
 }
 
-// A space and then the number, with more spaces before it to make `width` digits.
-pub spec fn column(number: Int, width: Int) -> [u8] {
+// A space and then the number, with more spaces before it to make `cell_width` digits.
+pub spec fn column(number: Int, cell_width: Int) -> [u8] {
   require number >= 0
 
-  repeated_byte(' ', max(1 + width - decimal(number).size, 0)) + decimal(number)
+  repeated_byte(' ', max(1 + cell_width - decimal(number).size, 0)) + decimal(number)
 }
 
-pub inline fn Pen.put_column(edit self, number: Size, width: Int) {
-  proved require decimal(number).size <= width
-  claim @text() == (old self).text() + column(number, width)
+pub inline fn Pen.put_column(edit self, number: Size, cell_width: Int) {
+  proved require decimal(number).size <= cell_width
+  claim @text() == (old self).text() + column(number, cell_width)
 
-  if width <= 2 {
-    text = ((u32(two_digits(number)) << 8 | ' ') >> (8 * (2 - width))).le_bytes()
+  if cell_width <= 2 {
+    text = ((u32(two_digits(number)) << 8 | ' ') >> (8 * (2 - cell_width))).le_bytes()
 
-    @put_first(1 + width, text)
+    @put_first(1 + cell_width, text)
   } else {
     digits = digit_count(number)
-    for done in 0..1 + width - digits {
+    for done in 0..1 + cell_width - digits {
       invariant @text() == (old self).text() + repeated_byte(' ', done)
 
       @put(" ")

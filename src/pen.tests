@@ -24,8 +24,8 @@ test "every group of four digits is right, in either half of a number" {
 
 test "a column is as wide as it's asked to be" {
   number = each(0, 9, 10, 99, 100, 65_535)
-  for width in digit_count(number)..=5 {
-    expect written((edit pen) => pen.put_column(number, width))
-      == "{number}".pad_start(width + 1).bytes
+  for cell_width in digit_count(number)..=5 {
+    expect written((edit pen) => pen.put_column(number, cell_width))
+      == "{number}".pad_start(cell_width + 1).bytes
   }
 }

@@ -142,11 +142,11 @@ fn pages(census: Census) -> List<Page> {
     invariant class_count == report_text.classes_in(census.listing.runs[..i])
 
     order = census.catalog.order(run.class)
-    width = digit_count(order - 1)
-    size += run.size * (member_words + order * (3 + 2 * width))
+    cell_width = digit_count(order - 1)
+    size += run.size * (member_words + order * (3 + 2 * cell_width))
     if run.class_size > 0 {
       class_count += 1
-      size += opening_words + order * (4 + order * (1 + width))
+      size += opening_words + order * (4 + order * (1 + cell_width))
     }
 
     // Each member repeats its representative's names, so long ones mean fewer members to a page.
@@ -268,21 +268,23 @@ inline fn add_class_size(edit text: Pen, size: Size) {
 inline fn add_rows(edit text: Pen, table: Table) {
   claim text.text() == (old text).text() + rows_text(table, table.order)
 
-  width = digit_count(table.order - 1)
-  for x in 0..table.order { add_row(edit text, table.row(x), table.order, width) }
+  cell_width = digit_count(table.order - 1)
+  for x in 0..table.order { add_row(edit text, table.row(x), table.order, cell_width) }
 }
 
 // A column starts with a space, so the line starts with layout.row_indent.
-inline fn add_row(edit text: Pen, row: [Element], _order: Order, width: Int) {
-  proved require width == decimal(_order - 1).size and every product in row { product < _order }
-  claim text.text() == (old text).text() + row_text(row, width)
+inline fn add_row(edit text: Pen, row: [Element], _order: Order, cell_width: Int) {
+  proved require cell_width == decimal(_order - 1).size
+    and every product in row { product < _order }
+  claim text.text() == (old text).text() + row_text(row, cell_width)
 
   text.put(before_cells)
   spec before = text.text()
   for done, product in row {
-    invariant text.text() == before + row[..done].flat_map(earlier => pen.column(earlier, width))
+    invariant text.text()
+      == before + row[..done].flat_map(earlier => pen.column(earlier, cell_width))
 
-    text.put_column(product, width)
+    text.put_column(product, cell_width)
   }
 
   text.put("\n")

@@ -33,10 +33,10 @@ pub spec fn headed_text(heading: Heading?, table: Table) -> [u8] {
   opaque
 
   (title, names) = (title_of(heading), names_of(heading, table.order))
-  width = widest(names)
-  first_width = max(title.char_count(), width)
-  barred_text(title, first_width, names, width) + range_list(0, table.order).flat_map(x => {
-    barred_text(name_of(heading, x), first_width, entries_of(heading, table, x), width)
+  cell_width = widest(names)
+  first_width = max(title.char_count(), cell_width)
+  barred_text(title, first_width, names, cell_width) + range_list(0, table.order).flat_map(x => {
+    barred_text(name_of(heading, x), first_width, entries_of(heading, table, x), cell_width)
   })
 }
 
@@ -52,15 +52,15 @@ pub spec fn widest(names: [List<u8>]) -> Int {
   max(widest(names[..names.size - 1]), last.char_count())
 }
 
-pub spec fn barred_text(first: [u8], first_width: Int, cells: [List<u8>], width: Int) -> [u8] {
+pub spec fn barred_text(first: [u8], first_width: Int, cells: [List<u8>], cell_width: Int) -> [u8] {
   "   "
     + cell_text(first, first_width)
     + " |"
-    + cells.flat_map(cell => cell_text(cell, width))
+    + cells.flat_map(cell => cell_text(cell, cell_width))
     + "\n"
 }
 
-// A space and then the word, with more spaces before it to make `width` code points.
-pub spec fn cell_text(word: [u8], width: Int) -> [u8] {
-  repeated_byte(' ', 1 + max(width - word.char_count(), 0)) + word
+// A space and then the word, with more spaces before it to make `cell_width` code points.
+pub spec fn cell_text(word: [u8], cell_width: Int) -> [u8] {
+  repeated_byte(' ', 1 + max(cell_width - word.char_count(), 0)) + word
 }

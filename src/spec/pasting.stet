@@ -50,10 +50,10 @@ proof fn digits_are_name(word: [u8]) {
 // The heading and the first `count` rows, as they're printed.
 pub spec fn first_rows(heading: Heading?, table: Table, count: Int) -> [u8] {
   (title, names) = (title_of(heading), names_of(heading, table.order))
-  width = widest(names)
-  first_width = max(title.char_count(), width)
-  barred_text(title, first_width, names, width) + range_list(0, count).flat_map(x => {
-    barred_text(name_of(heading, x), first_width, entries_of(heading, table, x), width)
+  cell_width = widest(names)
+  first_width = max(title.char_count(), cell_width)
+  barred_text(title, first_width, names, cell_width) + range_list(0, count).flat_map(x => {
+    barred_text(name_of(heading, x), first_width, entries_of(heading, table, x), cell_width)
   })
 }
 
@@ -82,20 +82,21 @@ proof fn reads_first_rows(heading: Heading?, table: Table, count: Int) {
   }
 
   (title, names) = (title_of(heading), names_of(heading, table.order))
-  width = widest(names)
-  first_width = max(title.char_count(), width)
+  cell_width = widest(names)
+  first_width = max(title.char_count(), cell_width)
   if count == 0 {
-    prove first_rows(heading, table, 0) == barred_text(title, first_width, names, width)
-    reads_line(title, first_width, names, width, true)
+    prove first_rows(heading, table, 0) == barred_text(title, first_width, names, cell_width)
+    reads_line(title, first_width, names, cell_width, true)
     starts_grid(heading, table)
     format.reads_one_more(Reading {}, words_of(first_rows(heading, table, 0), true), 0)
   } else {
     x = count - 1
     (name, entries) = (name_of(heading, x), entries_of(heading, table, x))
-    (before, line) = (first_rows(heading, table, x), barred_text(name, first_width, entries, width))
+    (before, line) =
+      (first_rows(heading, table, x), barred_text(name, first_width, entries, cell_width))
     reads_first_rows(heading, table, x)
     adds_row(heading, table, x)
-    reads_line(name, first_width, entries, width, false)
+    reads_line(name, first_width, entries, cell_width, false)
     prove first_rows(heading, table, count) == before + line
     cuts.whole_lines_join(before, line)
     format.reads_one_more(Reading {}, words_of(before + line, true), words_of(before, true).size)
@@ -152,17 +153,17 @@ proof fn reads_line(
   first: [u8],
   first_width: Int,
   cells: [List<u8>],
-  width: Int,
+  cell_width: Int,
   is_at_start: Bool,
 ) {
   require first == [] or is_word(first), not first.has('|'), every cell in cells { is_word(cell) }
-  claim words_of(barred_text(first, first_width, cells, width), is_at_start)
+  claim words_of(barred_text(first, first_width, cells, cell_width), is_at_start)
     == [Word.barred(barred(first, cells), false)]
 
   indent = "   " + repeated_byte(' ', 1 + max(first_width - first.char_count(), 0))
-  (left, right) = (indent + first + " ", cells.flat_map(cell => cell_text(cell, width)))
+  (left, right) = (indent + first + " ", cells.flat_map(cell => cell_text(cell, cell_width)))
   line = left + "|" + right
-  cells_are_words(cells, width)
+  cells_are_words(cells, cell_width)
   first_is_word(indent, first)
   line_is_barred(left, right, is_at_start)
   words.starts_with_line(line, line[..0], is_at_start)
@@ -180,8 +181,8 @@ proof fn line_is_barred(left: [u8], right: [u8], is_at_start: Bool) {
     == [Word.barred(Barred { before: left.word_list(), after: right.word_list() }, false)]
 }
 
-pub proof fn cells_are_words(cells: [List<u8>], width: Int) {
-  spec text = cells.flat_map(cell => cell_text(cell, width))
+pub proof fn cells_are_words(cells: [List<u8>], cell_width: Int) {
+  spec text = cells.flat_map(cell => cell_text(cell, cell_width))
 
   require every cell in cells { is_word(cell) }
   decreases cells.size
@@ -189,10 +190,10 @@ pub proof fn cells_are_words(cells: [List<u8>], width: Int) {
   claim text.word_list() == cells and is_one_line(text) and (text.first() else ' ') == ' '
 
   if cells.first() is some(word) {
-    rest = cells[1..].flat_map(cell => cell_text(cell, width))
-    cells_are_words(cells[1..], width)
-    flat_map_join([word], cells[1..], cell => cell_text(cell, width))
-    starts_with_word(repeated_byte(' ', 1 + max(width - word.char_count(), 0)), word, rest)
+    rest = cells[1..].flat_map(cell => cell_text(cell, cell_width))
+    cells_are_words(cells[1..], cell_width)
+    flat_map_join([word], cells[1..], cell => cell_text(cell, cell_width))
+    starts_with_word(repeated_byte(' ', 1 + max(cell_width - word.char_count(), 0)), word, rest)
   }
 }
 

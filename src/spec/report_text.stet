@@ -82,8 +82,8 @@ pub spec fn rows_text(table: Table, count: Int) -> [u8] {
   rows_text(table, x) + row_text(table.products[x * n..x * n + n], decimal(n - 1).size)
 }
 
-pub spec fn row_text(row: [Element], width: Int) -> [u8] {
-  "   " + row.flat_map(product => column(product, width)) + "\n"
+pub spec fn row_text(row: [Element], cell_width: Int) -> [u8] {
+  "   " + row.flat_map(product => column(product, cell_width)) + "\n"
 }
 
 // `to` is the heading of its representative.
