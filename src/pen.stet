@@ -62,6 +62,15 @@ pub inline fn Pen.put_number(edit self, number: Size) {
   @put_first(8 - zeros, text)
 }
 
+// Does what `put_number` does, but faster where most numbers have one or two digits.
+pub inline fn Pen.put_short_number(edit self, number: Size) {
+  claim @text() == (old self).text() + decimal(number)
+
+  if number >= 100 { return @put_number(number) }
+  text = (two_digits(number) >> (8 * Int(number < 10))).le_bytes()
+  @put_first(1 + Int(number >= 10), text)
+}
+
 spec fn byte(word: u64, k: Int) -> u8 {
   require 0 <= k < 8
 
@@ -137,15 +146,6 @@ proof fn spells_value(digits: u64, zeros: Int, text: [u8; 8], count: Int) {
   if count > 0 { spells_value(digits, zeros, text, count - 1) }
 }
 
-// The same, but faster where most numbers have one or two digits.
-pub inline fn Pen.put_short_number(edit self, number: Size) {
-  claim @text() == (old self).text() + decimal(number)
-
-  if number >= 100 { return @put_number(number) }
-  text = (two_digits(number) >> (8 * Int(number < 10))).le_bytes()
-  @put_first(1 + Int(number >= 10), text)
-}
-
 // A space and then the number, with more spaces before it to make `cell_width` digits.
 pub spec fn column(number: Int, cell_width: Int) -> [u8] {
   require number >= 0
@@ -189,11 +189,13 @@ pub spec fn hex(number: u64) -> [u8] {
   range_list(0, 16).map(k => "0123456789abcdef"[Int(number >> (60 - 4 * k) & 15)])
 }
 
+pub const hex_digits = 16
+
 pub fn Pen.put_hex(edit self, number: u64) {
   claim @text() == (old self).text() + hex(number)
 
-  var text = [u8(0); 16]
-  for k in 0..16 {
+  var text = [u8(0); hex_digits]
+  for k in 0..hex_digits {
     text[k] = "0123456789abcdef"[Int(number >> (60 - 4 * k) & 15)]
   }
 

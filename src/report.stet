@@ -120,18 +120,46 @@ proof fn pages_join(census: Census, heads_all: Bool, width: Int?, all: [Page]) {
   }
 }
 
+// The most bytes that each part of a plain report can take. A Pen panics if it runs out of room, so
+// these have to follow any change to `add_opening` or `add_member`. Text that has names makes its
+// own.
+type Room { class_line: Int, member_label: Int }
+
+fn Room.of(roster: Roster) -> Room {
+  // There are no more classes than tables, and no more tables than lines.
+  class_number = digit_count(roster.size())
+  class_size = roster.size().with_commas().size
+  order = digit_count(tables.max_order)
+  line_number = digit_count(roster.last_line())
+  table_number = line_number
+  Room {
+    class_line: "\nclass :  tables of order , fingerprint \n".size
+      + class_number
+      + class_size
+      + order
+      + pen.hex_digits,
+    member_label: "  table  (line ):\n".size + table_number + line_number,
+  }
+}
+
+// A class's line, and its representative's rows.
+inline fn Room.for_opening(self, order: Order) -> Int {
+  cell = " ".size + digit_count(order - 1)
+  @class_line + order * (before_cells.size + order * cell + "\n".size)
+}
+
+inline fn Room.for_member(self, order: Order) -> Int {
+  pair = " ->".size + 2 * digit_count(order - 1)
+  @member_label + order * pair
+}
+
 fn pages(census: Census) -> List<Page> {
   claim reach(result, census.listing.runs, census.listing.runs.size)
   claim every page in result {
     page.classes_before == report_text.classes_in(census.listing.runs[..page.start])
   }
 
-  // No number has more digits than the last line's, and commas don't double a count's.
-  member_words = "  table  (line ):\n".size + 2 * digit_count(census.listing.roster.last_line())
-  opening_words = "\nclass :  tables of order , fingerprint \n".size
-    + 16
-    + 5
-    + 3 * digit_count(census.listing.roster.size())
+  room = Room.of(census.listing.roster)
   var all = List<Page>(), start = 0, size = 0, names_size = 0, classes_before = 0, class_count = 0
   for i, run in census.listing.runs {
     invariant reach(all, census.listing.runs, start)
@@ -142,11 +170,10 @@ fn pages(census: Census) -> List<Page> {
     invariant class_count == report_text.classes_in(census.listing.runs[..i])
 
     order = census.catalog.order(run.class)
-    cell_width = digit_count(order - 1)
-    size += run.size * (member_words + order * (3 + 2 * cell_width))
+    size += run.size * room.for_member(order)
     if run.class_size > 0 {
       class_count += 1
-      size += opening_words + order * (4 + order * (1 + cell_width))
+      size += room.for_opening(order)
     }
 
     // Each member repeats its representative's names, so long ones mean fewer members to a page.
