@@ -8,8 +8,24 @@ import ./tables { Table }
 
 const two_element_tables = "# xor\n0 1\n1 0\n\n# and\n0 0\n0 1\n\n# xnor\n1 0\n0 1\n"
 
-fn with_tool(scene: fn()) {
-  scenarios.run(main, autostart: false, files: [("in", two_element_tables)], scene)
+fn with_tool(scene: fn()) { scenarios.run(main, autostart: false, scene: scene) }
+
+// Runs the tool on this text from a file and from a pipe, which have to give the same result.
+fn classify(text: Str, options: Str = "") -> CommandResult {
+  var result = CommandResult {}
+  with_tool(() => {
+    scenarios.write_file("in", text)
+    result = run_command("{options} in")
+    expect run_command(options, input: text) == result
+  })
+
+  result
+}
+
+fn printed(stdout: Str) -> CommandResult { CommandResult { stdout } }
+
+fn refused(message: Str) -> CommandResult {
+  CommandResult { exit_code: 1, stderr: "classify: {message}\n" }
 }
 
 fn fingerprint(table: Table) -> Text {
@@ -32,19 +48,15 @@ test "it prints each class's size, representative and renamings" with scenarios 
       table 2 (line 6): 0->0 1->1
 
     """
+  expect classify(two_element_tables) == printed(expected)
   with_tool(() => {
-    expect run_command("in") == CommandResult { stdout: expected }
-    expect run_command("", input: two_element_tables) == CommandResult { stdout: expected }
-    expect run_command("-", input: two_element_tables.replace("\n", "\r\n"))
-      == CommandResult { stdout: expected }
+    expect run_command("-", input: two_element_tables.replace("\n", "\r\n")) == printed(expected)
   })
 }
 
 test "columns line up when elements have two digits" with scenarios {
-  with_tool(() => {
-    lines = run_command("", input: table_text(cyclic_group(11))).stdout
-    expect lines.contains("\n     9 10  0  1  2  3  4  5  6  7  8\n    10  0  1  2  3")
-  })
+  lines = classify(table_text(cyclic_group(11))).stdout
+  expect lines.contains("\n     9 10  0  1  2  3  4  5  6  7  8\n    10  0  1  2  3")
 }
 
 fn number(digits: Str?) -> u16 { u16(digits?.to_int() else panic("expected a number")) }
@@ -59,54 +71,39 @@ test "each table is listed once, with a renaming into the printed representative
     samples.shuffled(edit rng, table)
   })
 
-  with_tool(() => {
-    output = run_command("", input: all.map(table => table_text(table)).join("\n")).stdout
-    var listed = List<Int>(), structures = Set<List<u16>>()
-    for paragraph in output.split_text("\n\n").list()[1..] {
-      lines = paragraph.lines()
-      size = number(lines[0].words().get(2))
-      order = number(lines[0].cut(',').0.words().last())
-      expect lines.size == 1 + order + size
-      products = lines[1..1 + order].flat_map(row => row.words().map(word => number(word)))
-      representative = Table { order, products }
-      expect structures.add(samples.least_relabeling(representative))
-      for line in lines[1 + order..] {
-        words = line.words().list()
-        position = number(words[1]) - 1
-        names = words[4..].map(pair => number(pair.cut('>').1))
-        expect samples.plain_is_renaming(all[position], names, representative)
-        listed.push(position)
-      }
+  output = classify(all.map(table => table_text(table)).join("\n")).stdout
+  var listed = List<Int>(), structures = Set<List<u16>>()
+  for paragraph in output.split_text("\n\n").list()[1..] {
+    lines = paragraph.lines()
+    size = number(lines[0].words().get(2))
+    order = number(lines[0].cut(',').0.words().last())
+    expect lines.size == 1 + order + size
+    products = lines[1..1 + order].flat_map(row => row.words().map(word => number(word)))
+    representative = Table { order, products }
+    expect structures.add(samples.least_relabeling(representative))
+    for line in lines[1 + order..] {
+      words = line.words().list()
+      position = number(words[1]) - 1
+      names = words[4..].map(pair => number(pair.cut('>').1))
+      expect samples.plain_is_renaming(all[position], names, representative)
+      listed.push(position)
     }
+  }
 
-    expect listed.sorted() == List.filled_by(all.size, i => i)
-  })
+  expect listed.sorted() == List.filled_by(all.size, i => i)
 }
 
 test "empty input has no classes" with scenarios {
-  with_tool(() => {
-    expect run_command("", input: "")
-      == CommandResult { stdout: "0 tables in 0 classes, after 0 direct comparisons\n" }
-  })
+  expect classify("") == printed("0 tables in 0 classes, after 0 direct comparisons\n")
 }
 
 test "a mistake or a missing file is reported, and no classes are printed" with scenarios {
+  expect classify("0\n\n1 2\n2 1\n") == refused("line 3: entry 2 isn't a number from 0 to 1")
   with_tool(() => {
-    expect run_command("", input: "0\n\n1 2\n2 1\n") == CommandResult {
-      exit_code: 1,
-      stderr: "classify: line 3: entry 2 isn't a number from 0 to 1\n",
-    }
-
     expect run_command("x")
       == CommandResult { exit_code: 2, stderr: "classify: \"x\": no such file or folder\n" }
     expect run_command("--help").stdout.contains("usage")
   })
-}
-
-// Runs the tool on this text, from a file or a pipe.
-fn classify(text: Str, is_file: Bool) -> CommandResult {
-  scenarios.write_file("in", text)
-  if is_file { run_command("in") } else { run_command("", input: text) }
 }
 
 test "a line that goes on after a carriage return is refused" with scenarios {
@@ -117,21 +114,13 @@ test "a line that goes on after a carriage return is refused" with scenarios {
     ("0 1\r\n1\r0\r\n", 2),
     ("0 1\n\r1 0\n", 2),
   )
-  is_file = each(false, true)
   problem = "this line goes on after a carriage return, but lines must end in newlines"
-  with_tool(() => {
-    expect classify(text, is_file)
-      == CommandResult { exit_code: 1, stderr: "classify: line {line}: {problem}\n" }
-  })
+  expect classify(text) == refused("line {line}: {problem}")
 }
 
 test "a mistake on a line before a carriage return comes first" with scenarios {
-  with_tool(() => {
-    expect run_command("", input: "0 1\n1 2\n\n# second\r0\n") == CommandResult {
-      exit_code: 1,
-      stderr: "classify: line 2: entry 2 isn't a number from 0 to 1\n",
-    }
-  })
+  expect classify("0 1\n1 2\n\n# second\r0\n")
+    == refused("line 2: entry 2 isn't a number from 0 to 1")
 }
 
 test "a carriage return may have white space after it" with scenarios {
@@ -139,7 +128,6 @@ test "a carriage return may have white space after it" with scenarios {
     ("# two tables\r\n0 1 # first row\r\n1 0\r\n\r\n1 0\r\n0 1\r", 5),
     ("# two tables\r \t\r\n0 1\r\r\n1 0\r\r\n\r\r\n# second\r\r\n1 0\r \n0 1\r\r\n# end\r", 6),
   )
-  is_file = each(false, true)
   expected = """
     2 tables in 1 class, after 1 direct comparison
 
@@ -150,13 +138,12 @@ test "a carriage return may have white space after it" with scenarios {
       table 2 (line {second_line}): 0->1 1->0
 
     """
-  with_tool(() => {
-    expect classify(text, is_file) == CommandResult { stdout: expected }
-  })
+  expect classify(text) == printed(expected)
 }
 
 test "a reader that goes away ends the tool with 141" with scenarios {
   with_tool(() => {
+    scenarios.write_file("in", two_element_tables)
     process = start_command("in")
     process.close_output()
     expect process.wait_for_exit(1m) == 141
@@ -178,11 +165,7 @@ test "a mistake in a headed table is refused with its line, and quotes the name"
     ("| ρ\nρ | ρ²\n", `line 2: "ρ²" isn't in the heading`),
     ("| e\ne | \u{1b}[2J\n", `line 2: "\x1b[2J" isn't in the heading`),
   )
-  is_file = each(false, true)
-  with_tool(() => {
-    expect classify(text, is_file)
-      == CommandResult { exit_code: 1, stderr: "classify: {message}\n" }
-  })
+  expect classify(text) == refused(message)
 }
 
 test "a heading that ends in # is refused" with scenarios {
@@ -197,11 +180,7 @@ test "a heading that ends in # is refused" with scenarios {
     ("", "| e #", 1),
   )
   problem = `a name can't have "#", and a heading can't end in an empty comment`
-  expected = CommandResult { exit_code: 1, stderr: "classify: line {line}: {problem}\n" }
-  with_tool(() => {
-    scenarios.write_file("in", text)
-    expect run_command("{options} in") == expected and run_command(options, input: text) == expected
-  })
+  expect classify(text, options) == refused("line {line}: {problem}")
 }
 
 test "every other comment is still a comment, even an empty one" with scenarios {
@@ -219,7 +198,7 @@ test "every other comment is still a comment, even an empty one" with scenarios 
       table 3 (line 12, +): x->a y->e
 
     """
-  expect_report("", text, expected)
+  expect classify(text) == printed(expected)
 }
 
 test "headed tables are answered in their own names" with scenarios {
@@ -272,10 +251,7 @@ test "headed tables are answered in their own names" with scenarios {
       table 4 (line 20): e->1 a->3 b->5 c->7
 
     """
-  is_file = each(false, true)
-  with_tool(() => {
-    expect classify(text, is_file) == CommandResult { stdout: expected }
-  })
+  expect classify(text) == printed(expected)
 }
 
 test "rows are printed in the heading's order, and a plain table's names are its numbers"
@@ -300,10 +276,7 @@ test "rows are printed in the heading's order, and a plain table's names are its
       table 3 (line 12, left): 1->1 0->0
 
     """
-  is_file = each(false, true)
-  with_tool(() => {
-    expect classify(text, is_file) == CommandResult { stdout: expected }
-  })
+  expect classify(text) == printed(expected)
 }
 
 test "names are compared as bytes, and measured in code points" with scenarios {
@@ -343,10 +316,7 @@ test "names are compared as bytes, and measured in code points" with scenarios {
       table 4 (line 13): 01->ρ 1->ρ²
 
     """
-  is_file = each(false, true)
-  with_tool(() => {
-    expect classify(text, is_file) == CommandResult { stdout: expected }
-  })
+  expect classify(text) == printed(expected)
 }
 
 // A headed table as it's written: the product of each pair of names.
@@ -378,46 +348,40 @@ test "a printed renaming turns the table as it was written into the printed one"
     with scenarios {
   var rng = random.new(seed)
   texts = drawn_headed_tables(edit rng)
-  with_tool(() => {
-    output = run_command("", input: "\n" + texts.join("\n")).stdout
-    var count = 0
-    for paragraph in output.split_text("\n\n").list()[1..] {
-      representative = products_in(paragraph.lines().filter(line => line.has('|')))
-      for line in paragraph.lines().filter(line => line.starts_with("  table")) {
-        pairs = (line.cut_text("): ").1 else "").words().map(pair => pair.cut_text("->"))
-        renaming = Map.of(pairs, ((from, to)) => (copy from, copy (to else "")))
-        var renamed = Map<(Text, Text), Text>()
-        for (x, y), product in products_in(texts[number(line.words().get(1)) - 1].lines()) {
-          renamed[(renaming[x], renaming[y])] = renaming[product]
-        }
-
-        expect renamed == representative
-        count += 1
+  output = classify("\n" + texts.join("\n")).stdout
+  var count = 0
+  for paragraph in output.split_text("\n\n").list()[1..] {
+    representative = products_in(paragraph.lines().filter(line => line.has('|')))
+    for line in paragraph.lines().filter(line => line.starts_with("  table")) {
+      pairs = (line.cut_text("): ").1 else "").words().map(pair => pair.cut_text("->"))
+      renaming = Map.of(pairs, ((from, to)) => (copy from, copy (to else "")))
+      var renamed = Map<(Text, Text), Text>()
+      for (x, y), product in products_in(texts[number(line.words().get(1)) - 1].lines()) {
+        renamed[(renaming[x], renaming[y])] = renaming[product]
       }
-    }
 
-    expect count == texts.size
-  })
+      expect renamed == representative
+      count += 1
+    }
+  }
+
+  expect count == texts.size
 }
 
 test "a printed representative can be pasted back in" (seed: u32) with scenarios {
   var rng = random.new(seed)
   text = drawn_headed_tables(edit rng)[0]
-  with_tool(() => {
-    first = run_command("", input: "\n" + text)
-    pasted = first.stdout.lines().filter(line => line.has('|'))
-    expect products_in(pasted) == products_in(text.lines())
-    expect run_command("", input: "\n" + pasted.join("\n")) == first
-  })
+  first = classify("\n" + text)
+  pasted = first.stdout.lines().filter(line => line.has('|'))
+  expect products_in(pasted) == products_in(text.lines())
+  expect classify("\n" + pasted.join("\n")) == first
 }
 
 test "a representative that has no heading can be pasted back in too" with scenarios {
   text = table_text(cyclic_group(each(1, 4, 11)))
-  with_tool(() => {
-    first = run_command("", input: text)
-    pasted = first.stdout.lines().filter(line => line.starts_with("    "))
-    expect run_command("", input: pasted.join("\n")) == first
-  })
+  first = classify(text)
+  pasted = first.stdout.lines().filter(line => line.starts_with("    "))
+  expect classify(pasted.join("\n")) == first
 }
 
 test "--headings gives a plain representative a heading, with no title" with scenarios {
@@ -439,40 +403,24 @@ test "--headings gives a plain representative a heading, with no title" with sce
       table 3 (line 9, or): no->no yes->yes
 
     """
-  with_tool(() => {
-    scenarios.write_file("in", text)
-    expect run_command("--headings in") == CommandResult { stdout: expected }
-  })
+  expect classify(text, "--headings") == printed(expected)
 }
 
 test "--headings lines up longer numbers, and changes nothing else" with scenarios {
   text = table_text(cyclic_group(11)) + "\n" + two_element_tables
-  with_tool(() => {
-    (plain, headed) = (run_command("", input: text), run_command("--headings", input: text))
-    expect headed.stdout.contains("\n       |  0  1  2  3  4  5  6  7  8  9 10\n     0 |  0  1  2")
-    expect headed.stdout.contains("\n    10 | 10  0  1  2  3  4  5  6  7  8  9\n  table 1 ")
-    expect headed.stdout.lines().filter(line => not line.starts_with("    "))
-      == plain.stdout.lines().filter(line => not line.starts_with("    "))
-  })
+  (plain, headed) = (classify(text), classify(text, "--headings"))
+  expect headed.stdout.contains("\n       |  0  1  2  3  4  5  6  7  8  9 10\n     0 |  0  1  2")
+  expect headed.stdout.contains("\n    10 | 10  0  1  2  3  4  5  6  7  8  9\n  table 1 ")
+  expect headed.stdout.lines().filter(line => not line.starts_with("    "))
+    == plain.stdout.lines().filter(line => not line.starts_with("    "))
 }
 
 test "the help shows a headed table that can be read, and the options" with scenarios {
-  with_tool(() => {
-    help = run_command("--help").stdout
-    example = help.lines().filter(line => line.contains(" | ") or line.contains("-+-"))
-    expect run_command("", input: example.join("\n")).stdout.ends_with("(line 1, *): e->e a->a\n")
-    expect help.contains("--headings")
-    expect help.contains("--width N")
-  })
-}
-
-// Checks the report of this text, from a file and from a pipe.
-fn expect_report(options: Str, text: Str, expected: Str) {
-  with_tool(() => {
-    scenarios.write_file("in", text)
-    expect run_command("{options} in") == CommandResult { stdout: expected }
-    expect run_command(options, input: text) == CommandResult { stdout: expected }
-  })
+  help = classify("", "--help").stdout
+  example = help.lines().filter(line => line.contains(" | ") or line.contains("-+-"))
+  expect classify(example.join("\n")).stdout.ends_with("(line 1, *): e->e a->a\n")
+  expect help.contains("--headings")
+  expect help.contains("--width N")
 }
 
 test "--width breaks a member's line between its pairs" with scenarios {
@@ -500,7 +448,7 @@ test "--width breaks a member's line between its pairs" with scenarios {
           8->8 9->9 10->10 11->11 12->12 13->13 14->14 15->15
 
     """
-  expect_report("--width 60", table_text(cyclic_group(16)), expected)
+  expect classify(table_text(cyclic_group(16)), "--width 60") == printed(expected)
 }
 
 test "--width counts code points, and leaves a line that just fits" with scenarios {
@@ -533,7 +481,7 @@ test "--width counts code points, and leaves a line that just fits" with scenari
       table 2 (line 7, turns): ρ⁰->1 ρ¹->2 ρ²->4{gap}ρ³->3
 
     """
-  expect_report("--width {width}", text, expected)
+  expect classify(text, "--width {width}") == printed(expected)
 }
 
 test "--width never splits a word" with scenarios {
@@ -563,7 +511,7 @@ test "--width never splits a word" with scenarios {
           turn->a
 
     """
-  expect_report("--width 30", text, expected)
+  expect classify(text, "--width 30") == printed(expected)
 }
 
 test "--width works with --headings" with scenarios {
@@ -594,7 +542,7 @@ test "--width works with --headings" with scenarios {
           0->0
 
     """
-  expect_report("--width 20 --headings", "0 1 2\n1 2 0\n2 0 1\n\n0\n", expected)
+  expect classify("0 1 2\n1 2 0\n2 0 1\n\n0\n", "--width 20 --headings") == printed(expected)
 }
 
 test "--width changes nothing in a report that fits" with scenarios {
@@ -607,7 +555,7 @@ test "--width changes nothing in a report that fits" with scenarios {
       table 1 (line 1): 0->0 1->1
 
     """
-  expect_report("--width {each(80, 10_000)}", "0 1\n1 0\n", expected)
+  expect classify("0 1\n1 0\n", "--width {each(80, 10_000)}") == printed(expected)
 }
 
 test "a representative that's wider than --width can still be pasted back in" with scenarios {
@@ -616,13 +564,11 @@ test "a representative that's wider than --width can still be pasted back in" wi
     ("--width 20 --headings", table_text(cyclic_group(11))),
     ("--width 20", "flips | leave turn\nleave | leave turn\nturn | turn leave\n"),
   )
-  with_tool(() => {
-    first = run_command(options, input: text)
-    below = first.stdout.cut_text("fingerprint\n").1 else panic("expected a broken line")
-    pasted = below.cut_text("  table 1").0.lines()[1..]
-    expect pasted.all(line => line.size > 20)
-    expect run_command(options, input: pasted.join("\n")) == first
-  })
+  first = classify(text, options)
+  below = first.stdout.cut_text("fingerprint\n").1 else panic("expected a broken line")
+  pasted = below.cut_text("  table 1").0.lines()[1..]
+  expect pasted.all(line => line.size > 20)
+  expect classify(pasted.join("\n"), options) == first
 }
 
 test "a width that isn't a whole number from 20 to 10,000 is a wrong option" with scenarios {
@@ -634,12 +580,10 @@ test "a width that isn't a whole number from 20 to 10,000 is a wrong option" wit
 }
 
 test "--width breaks neither an error message nor the help" with scenarios {
-  with_tool(() => {
-    expect run_command("--width 20", input: "* | 1 i\n1 | 1 i\ni | i -1\n")
-      == CommandResult { exit_code: 1, stderr: "classify: line 3: \"-1\" isn't in the heading\n" }
+  expect classify("* | 1 i\n1 | 1 i\ni | i -1\n", "--width 20")
+    == refused("line 3: \"-1\" isn't in the heading")
 
-    expect run_command("--width 20 --help") == run_command("--help")
-  })
+  expect classify("", "--width 20 --help") == classify("", "--help")
 }
 
 test "a hexagon and two triangles of order 8 share a fingerprint, but not a class" with scenarios {
@@ -689,7 +633,7 @@ test "a hexagon and two triangles of order 8 share a fingerprint, but not a clas
       table 2 (line 10): 0->0 1->1 2->2 3->3 4->4 5->5 6->6 7->7
 
     """
-  expect_report("", text, expected)
+  expect classify(text) == printed(expected)
 }
 
 test "--width leaves a wide heading and its rows whole" with scenarios {
@@ -723,11 +667,12 @@ test "--width leaves a wide heading and its rows whole" with scenarios {
           back->back
 
     """
-  expect_report("--width 20", text, expected)
+  expect classify(text, "--width 20") == printed(expected)
 }
 
 test "comments and blank lines alone are empty input" with scenarios {
-  expect_report("", "# nothing yet\n\n \t\n", "0 tables in 0 classes, after 0 direct comparisons\n")
+  expect classify("# nothing yet\n\n \t\n")
+    == printed("0 tables in 0 classes, after 0 direct comparisons\n")
 }
 
 test "a mirror image is another structure, and a table given twice counts twice" with scenarios {
@@ -749,10 +694,8 @@ test "a mirror image is another structure, and a table given twice counts twice"
       table 2 (line 5): 0->0 1->1 2->2
 
     """
-  expect_report("", text, expected)
-  with_tool(() => {
-    expect run_command("-", input: text) == CommandResult { stdout: expected }
-  })
+  expect classify(text) == printed(expected)
+  with_tool(() => { expect run_command("-", input: text) == printed(expected) })
 }
 
 test "standard input is no stand-in for a missing file" with scenarios {
@@ -764,11 +707,8 @@ test "standard input is no stand-in for a missing file" with scenarios {
 }
 
 test "a ruling with a bar is read as a row, and refused" with scenarios {
-  is_file = each(false, true)
-  with_tool(() => {
-    expect classify("* | e a\n---|---\ne | e a\na | a e\n", is_file)
-      == CommandResult { exit_code: 1, stderr: "classify: line 2: \"---\" isn't in the heading\n" }
-  })
+  expect classify("* | e a\n---|---\ne | e a\na | a e\n")
+    == refused("line 2: \"---\" isn't in the heading")
 }
 
 test "--width never breaks a line at a no-break space" with scenarios {
@@ -797,14 +737,15 @@ test "--width never breaks a line at a no-break space" with scenarios {
           turn~it~over->turn~it~over
 
     """
-  expect_report("--width 24", text.replace("~", "\u{a0}"), expected.replace("~", "\u{a0}"))
+  expect classify(text.replace("~", "\u{a0}"), "--width 24")
+    == printed(expected.replace("~", "\u{a0}"))
 }
 
 test "counts have commas, but the numbers of tables and lines don't" with scenarios {
   expected = "1,000 tables in 1 class, after 999 direct comparisons\n\n"
     + "class 1: 1,000 tables of order 1, fingerprint 2c51f7e76c5b4777\n    0\n"
     + List.filled_by(1000, i => "  table {i + 1} (line {2 * i + 1}): 0->0\n").join("")
-  expect_report("", "0\n\n".repeat(999) + "0\n", expected)
+  expect classify("0\n\n".repeat(999) + "0\n") == printed(expected)
 }
 
 // The semigroup in which the ends of an edge make `joined`, and any other two elements make `zero`.
@@ -887,7 +828,7 @@ test "more structures than a fingerprint has room for keep it, and find their co
     expected.add(class_text(i + 1, "5ab864d1dc7152dd", all, i, copies.get(i)))
   }
 
-  expect_report("", all.map(table => table_text(table)).join("\n"), expected)
+  expect classify(all.map(table => table_text(table)).join("\n")) == printed(expected)
 }
 
 test "a hexagon and two triangles stay apart beside lone edges and idle elements" with scenarios {
@@ -910,5 +851,5 @@ test "a hexagon and two triangles stay apart beside lone edges and idle elements
   expected = "3 tables in 2 classes, after 2 direct comparisons\n"
     + class_text(1, "2a33ef5396a86b57", all, 0, (2, names))
     + class_text(2, "2a33ef5396a86b57", all, 1, none)
-  expect_report("", all.map(table => table_text(table)).join("\n"), expected)
+  expect classify(all.map(table => table_text(table)).join("\n")) == printed(expected)
 }
