@@ -1,11 +1,8 @@
 import random
 import system { FakeDisk }
-import ./coloring { Coloring }
-import ./medium { Medium }
-import ./medium_coloring { Study }
 import ./pieces { Sizes }
 import ./samples { cubic_semigroup, rings, shuffled, table_text }
-import ./small { Small }
+import ./steps { fingerprint_of }
 import ./tables { Renaming }
 
 with Fs, Disk, FileInfo, FileControl = FakeDisk.new()
@@ -162,17 +159,6 @@ test "tables that their fingerprint has no room for are classified like any othe
   expect found.fingerprints == found.classes.map(class => fingerprint_of(all[class[0]]))
   piece = rng.between(100, 2000)
   expect take_census(all, Sizes { piece, most_pieces_in_batch: rng.between(1, 3) }) == found
-}
-
-fn fingerprint_of(table: Table) -> u64 {
-  if table.order > medium.max_order { return Coloring.of(table).hash }
-  if table.order <= small.max_order {
-    return small_coloring.color_all([Small.of(table)])[0].fingerprint
-  }
-
-  var study = Study.new()
-  study.color(Medium.of(table))
-  study.fingerprint
 }
 
 test "each class has the fingerprint of its own tables, whatever their size" {

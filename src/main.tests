@@ -2,8 +2,7 @@
 import random
 import server/scenarios { CommandResult, run_command, start_command }
 import ./samples { cyclic_group, table_by, table_text }
-import ./small { Small }
-import ./small_coloring
+import ./steps { fingerprint_of }
 import ./tables { Table }
 
 const two_element_tables = "# xor\n0 1\n1 0\n\n# and\n0 0\n0 1\n\n# xnor\n1 0\n0 1\n"
@@ -28,21 +27,18 @@ fn refused(message: Str) -> CommandResult {
   CommandResult { exit_code: 1, stderr: "classify: {message}\n" }
 }
 
-fn fingerprint(table: Table) -> Text {
-  small_coloring.color_all([Small.of(table)])[0].fingerprint.hex(16)
-}
-
 test "it prints each class's size, representative and renamings" with scenarios {
+  conjunction = table_by(2, (x, y) => x & y)
   expected = """
     3 tables in 2 classes, after 1 direct comparison
 
-    class 1: 2 tables of order 2, fingerprint {fingerprint(cyclic_group(2))}
+    class 1: 2 tables of order 2, fingerprint {fingerprint_of(cyclic_group(2)).hex(16)}
         0 1
         1 0
       table 1 (line 2): 0->0 1->1
       table 3 (line 10): 0->1 1->0
 
-    class 2: 1 table of order 2, fingerprint {fingerprint(table_by(2, (x, y) => x & y))}
+    class 2: 1 table of order 2, fingerprint {fingerprint_of(conjunction).hex(16)}
         0 0
         0 1
       table 2 (line 6): 0->0 1->1
@@ -131,7 +127,7 @@ test "a carriage return may have white space after it" with scenarios {
   expected = """
     2 tables in 1 class, after 1 direct comparison
 
-    class 1: 2 tables of order 2, fingerprint {fingerprint(cyclic_group(2))}
+    class 1: 2 tables of order 2, fingerprint {fingerprint_of(cyclic_group(2)).hex(16)}
         0 1
         1 0
       table 1 (line 2): 0->0 1->1

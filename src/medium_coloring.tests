@@ -1,12 +1,7 @@
 import random
 import ./samples { cyclic_group, direct_product, renamed, table_by, weighted_mean }
+import ./steps { study_of }
 import ./tables { Table }
-
-fn study_of(table: Table) -> Study {
-  var study = Study.new()
-  study.color(Medium.of(table))
-  study
-}
 
 fn fingerprint(table: Table) -> u64 { study_of(table).fingerprint }
 

@@ -1,11 +1,6 @@
 import random
 import ./samples { lookalikes, rings, shuffled, weighted_mean }
-
-fn study_of(table: Table) -> Study {
-  var study = Study.new()
-  study.color(Medium.of(table))
-  study
-}
+import ./steps { general_search_finds, study_of }
 
 fn class_of(table: Table) -> MediumClass { MediumClass.new(Medium.of(table), study_of(table)) }
 
@@ -15,11 +10,6 @@ fn is_member(table: Table, class: MediumClass) -> Bool {
   renaming = names[..table.order].map(name => u16(name))
   expect samples.plain_is_renaming(table, renaming, class.representative.widen())
   true
-}
-
-fn plain_is_found(from: Table, to: Table) -> Bool {
-  var goal = Goal.new(Coloring.of(to)), effort = 0
-  search.find_renaming(from, Coloring.of(from), to, edit goal, edit effort) is not none
 }
 
 test "a relabeled table is always recognized" (seed: u32) {
@@ -36,16 +26,16 @@ test "a relabeled table is always recognized" (seed: u32) {
   for _ in 0..3 { expect is_member(shuffled(edit rng, table), class) }
 }
 
-test "the search agrees with the one for large tables" (seed: u32) {
+test "the search agrees with the general one" (seed: u32) {
   set_time_limit(120s)
   var rng = random.new(seed)
   order = rng.between(9, 16)
   from = samples.any_table(edit rng, order)
   to = samples.any_table(edit rng, order)
-  expect is_member(from, class_of(to)) == plain_is_found(from, to)
+  expect is_member(from, class_of(to)) == general_search_finds(from, to)
   first = samples.any_group(edit rng, 16)
   second = samples.any_group(edit rng, 16)
-  expect is_member(first, class_of(second)) == plain_is_found(first, second)
+  expect is_member(first, class_of(second)) == general_search_finds(first, second)
 }
 
 test "symmetries leave one choice to try for each generator of a weighted mean" {
@@ -103,7 +93,7 @@ test "no copy is missed, however early the search for symmetries was cut short" 
   expect is_member(rings([6, 5, 5]), class) and is_member(rings([5, 5, 6]), class)
 }
 
-test "small budgets give the plain search's answer" (seed: u32) {
+test "small budgets give the general search's answer" (seed: u32) {
   set_time_limit(120s)
   var rng = random.new(seed)
   order = rng.between(9, 14)
@@ -112,5 +102,5 @@ test "small budgets give the plain search's answer" (seed: u32) {
   from = shuffled(edit rng, kind)
   class = MediumClass.new_within(Medium.of(to), study_of(to), rng.below(20))
   found = class.find_within(Medium.of(from), study_of(from), rng.below(20))
-  expect (found is not none) == plain_is_found(from, to)
+  expect (found is not none) == general_search_finds(from, to)
 }

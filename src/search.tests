@@ -3,33 +3,21 @@ import ./samples {
   Padding, cubic_semigroup, cyclic_group, least_relabeling, lookalikes, padded, rings, shuffled,
   table_by, weighted_mean,
 }
-
-// Also checks the renaming, if there is one.
-fn is_found(from: Table, to: Table) -> Bool {
-  var goal = Goal.new(Coloring.of(to)), effort = 0
-  names = find_renaming(from, Coloring.of(from), to, edit goal, edit effort) else return false
-  expect samples.plain_is_renaming(from, names, to)
-  true
-}
+import ./steps { Searcher, general_search_finds }
 
 // Returns how many choices it takes to get this answer.
 fn effort_for(from: Table, to: Table, is_same: Bool) -> Int {
-  var goal = Goal.new(Coloring.of(to)), effort = 0
-  found = find_renaming(from, Coloring.of(from), to, edit goal, edit effort)
-  expect (found is not none) == is_same
-  effort
+  var searcher = Searcher.new(to)
+  expect searcher.finds(from) == is_same
+  searcher.effort
 }
 
 test "a relabeled table is always recognized, as a goal is used again and again" (seed: u32) {
   var rng = random.new(seed)
   order = rng.between(1, 16)
   to = samples.any_table(edit rng, order)
-  var goal = Goal.new(Coloring.of(to)), effort = 0
-  for _ in 0..3 {
-    from = shuffled(edit rng, to)
-    found = find_renaming(from, Coloring.of(from), to, edit goal, edit effort)
-    expect found is some(names) and samples.plain_is_renaming(from, names, to)
-  }
+  var searcher = Searcher.new(to)
+  for _ in 0..3 { expect searcher.finds(shuffled(edit rng, to)) }
 }
 
 test "the search agrees with trying every renaming" (seed: u32) {
@@ -37,29 +25,32 @@ test "the search agrees with trying every renaming" (seed: u32) {
   order = rng.between(1, 5)
   from = samples.any_table(edit rng, order)
   to = samples.any_table(edit rng, order)
-  expect is_found(from, to) == (least_relabeling(from) == least_relabeling(to))
+  expect general_search_finds(from, to) == (least_relabeling(from) == least_relabeling(to))
 }
 
 test "the search tells apart structures that have the same fingerprint" {
   (from, to) = each((rings([5, 5]), rings([10])), (weighted_mean(11, 7), weighted_mean(11, 8)))
   expect Coloring.of(from).hash == Coloring.of(to).hash
-  expect not is_found(from, to) and not is_found(to, from)
+  expect not general_search_finds(from, to) and not general_search_finds(to, from)
 }
 
 test "the search backs out of a choice that looked right" {
   var rng = random.new(each(0..20))
-  expect is_found(shuffled(edit rng, rings([5, 7, 6, 5])), shuffled(edit rng, rings([6, 5, 5, 7])))
+  expect general_search_finds(
+    shuffled(edit rng, rings([5, 7, 6, 5])),
+    shuffled(edit rng, rings([6, 5, 5, 7])),
+  )
 }
 
 test "the product of cyclic groups is cyclic just when their orders are coprime" {
   a = each(2..=5)
   b = each(2..=5)
   product = table_by(a * b, (x, y) => (x / b + y / b) % a * b + (x + y) % b)
-  expect is_found(product, cyclic_group(a * b)) == (a.gcd(b) == 1)
+  expect general_search_finds(product, cyclic_group(a * b)) == (a.gcd(b) == 1)
 }
 
 test "tables of different sizes never match" {
-  expect not is_found(cyclic_group(1), cyclic_group(2))
+  expect not general_search_finds(cyclic_group(1), cyclic_group(2))
 }
 
 // Without the symmetries, this would try 7! * 10^7 ways to match the rings of five.
@@ -68,14 +59,14 @@ test "many interchangeable parts don't make the search explode" {
   even = shuffled(edit rng, rings([5, 5, 5, 5, 5, 5, 5, 5, 5]))
   uneven = shuffled(edit rng, rings([5, 5, 5, 5, 5, 5, 5, 10]))
   expect Coloring.of(even).hash == Coloring.of(uneven).hash
-  expect not is_found(even, uneven) and not is_found(uneven, even)
+  expect not general_search_finds(even, uneven) and not general_search_finds(uneven, even)
 }
 
 test "skipping symmetric choices never skips the one that works" {
   var rng = random.new(each(0..12))
   to = shuffled(edit rng, lookalikes([true, false, false]))
-  expect is_found(shuffled(edit rng, to), to)
-  expect not is_found(shuffled(edit rng, lookalikes([true, true, false])), to)
+  expect general_search_finds(shuffled(edit rng, to), to)
+  expect not general_search_finds(shuffled(edit rng, lookalikes([true, true, false])), to)
 }
 
 test "a hexagon is told from two triangles by its six points, however many elements are idle" {
@@ -98,7 +89,7 @@ test "no count of interchangeable elements changes an answer, or makes its searc
   to = shuffled(edit rng, padded(b, count, padding))
 
   // With no padding, the hardest of these graphs take about 40 choices.
-  expect effort_for(from, to, is_found(a, b)) <= 100
+  expect effort_for(from, to, general_search_finds(a, b)) <= 100
 }
 
 test "copies of a small part add only a few choices each to a search" (seed: u32) {
@@ -108,7 +99,7 @@ test "copies of a small part add only a few choices each to a search" (seed: u32
   (count, size) = (rng.between(1, 12), rng.between(2, 4))
   from = shuffled(edit rng, samples.with_rings(a, count, size))
   to = shuffled(edit rng, samples.with_rings(b, count, size))
-  expect effort_for(from, to, is_found(a, b)) <= 40 + 20 * count
+  expect effort_for(from, to, general_search_finds(a, b)) <= 40 + 20 * count
 }
 
 test "a copy of the Cayley-Dickson loop of order 64 is soon recognized" {

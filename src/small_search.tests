@@ -1,7 +1,6 @@
 import random
-import ./coloring { Coloring }
 import ./samples { cyclic_group, rings, shuffled, table_by }
-import ./search as plain_search
+import ./steps { general_search_finds }
 
 // Also checks the renaming, if there is one.
 fn is_found(from: Table, to: Table) -> Bool {
@@ -22,14 +21,12 @@ test "a relabeled table is always recognized" (seed: u32) {
   }
 }
 
-test "the search agrees with the one for large tables" (seed: u32) {
+test "the search agrees with the general one" (seed: u32) {
   var rng = random.new(seed)
   for order in 1..=8 {
     from = samples.any_table(edit rng, order)
     to = samples.any_table(edit rng, order)
-    var goal = plain_search.Goal.new(Coloring.of(to)), effort = 0
-    expected = plain_search.find_renaming(from, Coloring.of(from), to, edit goal, edit effort)
-    expect is_found(from, to) == (expected is not none)
+    expect is_found(from, to) == general_search_finds(from, to)
   }
 }
 
