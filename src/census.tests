@@ -1,7 +1,7 @@
 import random
 import system { FakeDisk }
 import ./pieces { Sizes }
-import ./samples { cubic_semigroup, rings, shuffled, table_text }
+import ./samples { cubic_semigroup, padded, rings, shuffled, table_text, with_rings }
 import ./steps { fingerprint_of }
 import ./tables { Renaming }
 
@@ -117,31 +117,20 @@ test "structures that share a fingerprint stay apart, in the order that they app
   expect found.comparisons == 7
 }
 
+// Each table is a graph's semigroup, which may have idle elements or lone edges added.
 test "many structures with one fingerprint aren't each compared with all the others" {
   set_time_limit(120s)
+  (count, points, idle, lone_edges) =
+    each((60, 20, 0, 0), (60, 64, 0, 0), (30, 20, 22, 0), (30, 20, 50, 0), (30, 20, 0, 15))
   var rng = random.new(1)
-  points = each(20, 64)
-  all = List.filled_by(60, _ => cubic_semigroup(edit rng, points))
+  all = List.filled_by(count, _ => {
+    semigroup = cubic_semigroup(edit rng, points)
+    if lone_edges > 0 { with_rings(semigroup, lone_edges, 2) } else { padded(semigroup, idle) }
+  })
+
   found = take_census(all, Sizes {})
   expect found.classes.size == all.size and Set.of(found.fingerprints).size == 1
   expect found.comparisons <= 3 * all.size
-}
-
-test "idle elements don't get every table compared with every other" {
-  set_time_limit(120s)
-  var rng = random.new(1)
-  idle = each(22, 50)
-  all = List.filled_by(30, _ => samples.padded(cubic_semigroup(edit rng, 20), idle))
-  found = take_census(all, Sizes {})
-  expect found.classes.size == all.size and found.comparisons <= 3 * all.size
-}
-
-test "lone edges don't get every table compared with every other" {
-  set_time_limit(120s)
-  var rng = random.new(1)
-  all = List.filled_by(30, _ => samples.with_rings(cubic_semigroup(edit rng, 20), 15, 2))
-  found = take_census(all, Sizes {})
-  expect found.classes.size == all.size and found.comparisons <= 3 * all.size
 }
 
 test "tables that their fingerprint has no room for are classified like any others" (seed: u32) {

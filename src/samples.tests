@@ -303,12 +303,13 @@ pub data Padding {
   on_right: Outcome = :zero,
 }
 
-// Adds interchangeable elements to a semigroup whose zero is its last element but one.
-pub fn padded(semigroup: Table, count: Int, padding: Padding = Padding {}) -> Table {
-  n = semigroup.order
+// Adds interchangeable elements to any table. Their outcome `zero` is its last element but one,
+// which is the zero of a graph's semigroup.
+pub fn padded(table: Table, count: Int, padding: Padding = Padding {}) -> Table {
+  n = table.order
   table_by(n + count, (x, y) => {
     outcome = match (x >= n, y >= n) {
-      (false, false) => return Int(semigroup.product(x, y))
+      (false, false) => return Int(table.product(x, y))
       (true, true) => if x == y { padding.square } else { padding.of_two }
       (true, false) => padding.on_left
       (false, true) => padding.on_right
@@ -322,12 +323,25 @@ pub fn padded(semigroup: Table, count: Int, padding: Padding = Padding {}) -> Ta
   })
 }
 
+// Whether this is laid out as `semigroup_of` and `cubic_semigroup` do it: the points, then the
+// zero, and last the product of an edge's ends.
+fn is_graph_semigroup(table: Table) -> Bool {
+  zero = table.order - 2
+  zero >= 0
+    and table.products.all(product => product >= zero)
+    and table.row(zero).all(product => product == zero)
+}
+
 // Adds separate rings of one size to a graph's semigroup. A ring of two is a lone edge.
 pub fn with_rings(semigroup: Table, count: Int, size: Int) -> Table {
+  require is_graph_semigroup(semigroup)
+
   (n, added) = (semigroup.order, rings(List.filled(count, size)))
+  (zero, joined) = (n - 2, n - 1)
   table_by(n + added.order, (x, y) => {
     if max(x, y) < n { return Int(semigroup.product(x, y)) }
-    n - 2 + Int(min(x, y) >= n and x != y and added.product(x - n, y - n) == x - n)
+    is_edge = min(x, y) >= n and x != y and added.product(x - n, y - n) == x - n
+    if is_edge { joined } else { zero }
   })
 }
 
