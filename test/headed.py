@@ -4,7 +4,8 @@ same tables in numbers, with only its wording changed."""
 import pathlib
 import re
 
-from helpers import abelian_group, build, processor_seconds, rng, run, shuffled, table_by, text_of
+from helpers import abelian_group, build, headed_text, processor_seconds, rng, run, shuffled
+from helpers import table_by, text_of
 
 odd_names = ["e", "a", "A", "-i", "(12)", "0", "1", "01", "-", "+", ">", "ρ²", "𝔾", "r" * 30]
 
@@ -13,15 +14,6 @@ def any_heading(order):
     """Returns a title, which may be empty, and the names."""
     names = rng.sample(odd_names + [str(x + 2) for x in range(order)], order)
     return rng.choice(["", "*", "ℤ₂×ℤ₂"]), names
-
-
-def written(table, heading):
-    if not heading:
-        return text_of([table])
-    title, names = heading
-    rows = [f"{names[x]}|{' '.join(names[z] for z in row)}\n" for x, row in enumerate(table)]
-    rng.shuffle(rows)
-    return f"{title} | {' '.join(names)}\n" + rng.choice(["", "--+--\n"]) + "".join(rows)
 
 
 def printed(table, title, names):
@@ -61,7 +53,10 @@ def reworded(report, tables, headings, lines, heads_all):
 
 def expect_only_wording_changes(tables, headings):
     """Returns the text, which is also left in tables.txt."""
-    texts = [written(table, heading) for table, heading in zip(tables, headings)]
+    texts = [
+        headed_text(table, *heading) if heading else text_of([table])
+        for table, heading in zip(tables, headings)
+    ]
     lines = [1]
     for text in texts:
         lines.append(lines[-1] + text.count("\n") + 1)

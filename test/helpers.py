@@ -68,6 +68,14 @@ def text_of(tables):
     return "\n".join("".join(" ".join(map(str, row)) + "\n" for row in table) for table in tables)
 
 
+def headed_text(table, title, names):
+    """The rows are shuffled, and there may be a ruling."""
+    bar = rng.choice(["|", " | "])
+    rows = [names[x] + bar + " ".join(names[z] for z in row) + "\n" for x, row in enumerate(table)]
+    rng.shuffle(rows)
+    return f"{title} | {' '.join(names)}\n" + rng.choice(["", "--+--\n"]) + "".join(rows)
+
+
 def build(name, *options):
     main = pathlib.Path(__file__).resolve().parent.parent / "src" / "main.stet"
     program = pathlib.Path(name).resolve()
@@ -85,6 +93,12 @@ def run(arguments, text=None, program=os.environ["PROGRAM"], **settings):
         check=True,
         timeout=60,
     ).stdout
+
+
+def outcome(arguments, piped=b"", program=os.environ["PROGRAM"]):
+    """Returns the exit code and all that's printed, as bytes, for input that may have a mistake."""
+    result = subprocess.run([program, *arguments], input=piped, capture_output=True, timeout=60)
+    return result.returncode, result.stdout, result.stderr
 
 
 def processor_seconds(program, arguments, piped):

@@ -1,23 +1,16 @@
 #!/usr/bin/env python3
 """Gives the built program, $PROGRAM, a text of many pieces with several kinds of line ending, from a
 file and from a pipe."""
-import os
 import pathlib
-import subprocess
 
-from helpers import rng, shuffled, table_by, text_of
+from helpers import outcome, rng, shuffled, table_by, text_of
 
 
-def outcome(text):
-    """Returns the exit code and all that's printed, which a file and a pipe have to agree on."""
+def file_and_pipe(text):
+    """Returns the outcome, which a file and a pipe have to agree on."""
     pathlib.Path("tables.txt").write_bytes(text)
-    program = os.environ["PROGRAM"]
-    runs = [
-        subprocess.run([program, *arguments], input=piped, capture_output=True, timeout=60)
-        for arguments, piped in [(["tables.txt"], b""), ([], text)]
-    ]
-    from_file, from_pipe = [(run.returncode, run.stdout, run.stderr) for run in runs]
-    assert from_file == from_pipe, "a pipe gives another answer"
+    from_file = outcome(["tables.txt"])
+    assert outcome([], text) == from_file, "a pipe gives another answer"
     return from_file
 
 
@@ -28,17 +21,18 @@ def refusal(line):
 
 orders = [1, 2, 5, 8, 9, 33, 64, 101] + [4, 6, 7] * 100
 kinds = [table_by(n, lambda x, y: rng.randrange(n)) for n in orders]
-plain = ("# many tables\n" + text_of([shuffled(table) for table in kinds * 60])).encode()
-report = outcome(plain)
+unix_text = ("# many tables\n" + text_of([shuffled(table) for table in kinds * 60])).encode()
+report = file_and_pipe(unix_text)
 assert report[0] == 0 and report[1].startswith(f"{60 * len(kinds):,} tables in ".encode())
 for ending in [b"\r\n", b"\r\r\n", b"\r \t\n"]:
-    assert outcome(plain.replace(b"\n", ending)) == report, ending
+    assert file_and_pipe(unix_text.replace(b"\n", ending)) == report, ending
 
-assert outcome(plain.replace(b"\n", b"\r")) == refusal(1)
+assert file_and_pipe(unix_text.replace(b"\n", b"\r")) == refusal(1)
 
 # One carriage return goes before a digit: at the edge of a read or a piece, or else anywhere.
-for text in [plain, plain.replace(b"\n", b"\r\n")]:
+for text in [unix_text, unix_text.replace(b"\n", b"\r\n")]:
     edges = [edge + step for edge in [1 << 15, 1 << 18, 1 << 21] for step in range(-2, 2)]
     for start in edges + rng.sample(range(len(text) - 2), 20):
         at = next(at for at in range(start, len(text)) if text[at : at + 1].isdigit())
-        assert outcome(text[:at] + b"\r" + text[at:]) == refusal(text.count(b"\n", 0, at) + 1), at
+        line = text.count(b"\n", 0, at) + 1
+        assert file_and_pipe(text[:at] + b"\r" + text[at:]) == refusal(line), at

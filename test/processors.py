@@ -1,11 +1,9 @@
 #!/usr/bin/env python3
 """Checks that the report doesn't depend on the processor. $PROGRAM uses the widest vectors that this
 machine has. It's compared with a build that has no AVX-512, and with one that has no vectors."""
-import os
 import pathlib
-import subprocess
 
-from helpers import abelian_group, build, rng, run, shuffled, table_by, text_of
+from helpers import abelian_group, build, outcome, rng, run, shuffled, table_by, text_of
 
 
 def tables_of_order(n):
@@ -20,12 +18,6 @@ def tables_of_order(n):
         table_by(n, lambda x, y: turn[(x + y) % n]),
         table_by(n, lambda x, y: x if turn[x] == y or turn[y] == x else y),
     ]
-
-
-def outcome(program, text):
-    """Returns the exit code and all that's printed, for text that may have a mistake."""
-    result = subprocess.run([program], input=text, capture_output=True, timeout=60)
-    return result.returncode, result.stdout, result.stderr
 
 
 others = [build("no-avx512", "--no-avx512"), build("no-vectors", "--dev")]
@@ -46,8 +38,8 @@ exit_codes = set()
 for _ in range(400):
     damaged = bytearray(text)
     damaged[rng.randrange(len(text))] = rng.choice([rng.randrange(256), *b"\n\t\r 019#"])
-    expected = outcome(os.environ["PROGRAM"], damaged)
+    expected = outcome([], damaged)
     exit_codes.add(expected[0])
     for program in others:
-        assert outcome(program, damaged) == expected, (program.name, damaged)
+        assert outcome([], damaged, program) == expected, (program.name, damaged)
 assert exit_codes == {0, 1}, exit_codes

@@ -5,7 +5,7 @@ import pathlib
 import re
 import textwrap
 
-from helpers import rng, run, shuffled, table_by, text_of
+from helpers import headed_text, rng, run, shuffled, table_by, text_of
 
 # Some look like the report's own words, and some have spaces that don't end a word.
 odd_names = ["table", "class", "-", "ρ²", "𝔾", "e\u0301", "a\u00a0b", "a\u2003b", "r" * 30, "é" * 70]
@@ -13,8 +13,7 @@ odd_names = ["table", "class", "-", "ρ²", "𝔾", "e\u0301", "a\u00a0b", "a\u2
 
 def headed(table):
     names = rng.sample(odd_names + [str(x) for x in range(len(table))], len(table))
-    rows = [(rng.choice(["", *odd_names]), range(len(table))), *zip(names, table)]
-    return "".join(f"{first} | {' '.join(names[z] for z in row)}\n" for first, row in rows)
+    return headed_text(table, rng.choice(["", *odd_names]), names)
 
 
 def fitted(report, width):
