@@ -1,4 +1,4 @@
-fn plain_group(fingerprints: [u64]) -> List<Bucket> {
+fn slow_group(fingerprints: [u64]) -> List<Bucket> {
   var buckets = Map<u64, Bucket>()
   for position, fingerprint in fingerprints {
     buckets.get_or_insert(fingerprint, []).push(position)
@@ -10,7 +10,7 @@ fn plain_group(fingerprints: [u64]) -> List<Bucket> {
 // There are few fingerprints, and many of them start from the same slot.
 test "it groups as the built-in Map does" (parts: List<(u8, u8)>) {
   fingerprints = parts.map(((high, low)) => u64(high % 4) << 62 | u64(low % 8))
-  expect group(fingerprints) == plain_group(fingerprints)
+  expect group(fingerprints) == slow_group(fingerprints)
 }
 
 test "a probe wraps around from the last slot to the first" {

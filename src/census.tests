@@ -39,7 +39,7 @@ fn found_in(census: Census, all: [Table]) -> Found {
     for member in members {
       order = census.catalog.order(run.class)
       names = List.filled_by(order, x => u16(census.listing.roster.name(member, order, x)))
-      expect samples.plain_is_renaming(all[member.position], names, representative)
+      expect samples.slow_is_renaming(all[member.position], names, representative)
       found.classes[found.classes.size - 1].push(member.position)
       found.names.push(names)
     }
@@ -48,11 +48,11 @@ fn found_in(census: Census, all: [Table]) -> Found {
   found
 }
 
-fn plain_classes(all: [Table]) -> List<List<Int>> {
+fn general_classes(all: [Table]) -> List<List<Int>> {
   classes.classify(all).classes.map(class => class.members.map(member => member.position))
 }
 
-test "the classes are the plain classifier's, and batches change nothing" (seed: u32) {
+test "the classes are the general code's, and batches change nothing" (seed: u32) {
   set_time_limit(120s)
   var rng = random.new(seed)
   kinds = List.filled_by(rng.between(1, 5), _ => {
@@ -66,7 +66,7 @@ test "the classes are the plain classifier's, and batches change nothing" (seed:
   })
 
   found = take_census(all, Sizes {})
-  expect found.classes == plain_classes(all)
+  expect found.classes == general_classes(all)
   piece = rng.between(10, 200)
   expect take_census(all, Sizes { piece, most_pieces_in_batch: rng.between(1, 3) }) == found
 }
@@ -100,7 +100,7 @@ test "every table of up to three elements" {
   (order, class_count) = each((1, 1), (2, 10), (3, 3330))
   all = samples.all_tables(order)
   found = take_census(all, Sizes { piece: 4000 })
-  expect found.classes.size == class_count and found.classes == plain_classes(all)
+  expect found.classes.size == class_count and found.classes == general_classes(all)
   expect found.comparisons == all.size - class_count
 }
 
@@ -144,7 +144,7 @@ test "tables that their fingerprint has no room for are classified like any othe
   var all = (kinds + kinds).map(table => shuffled(edit rng, table))
   rng.shuffle(edit all)
   found = take_census(all, Sizes {})
-  expect found.classes == plain_classes(all)
+  expect found.classes == general_classes(all)
   expect found.fingerprints == found.classes.map(class => fingerprint_of(all[class[0]]))
   piece = rng.between(100, 2000)
   expect take_census(all, Sizes { piece, most_pieces_in_batch: rng.between(1, 3) }) == found

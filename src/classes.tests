@@ -6,7 +6,7 @@ fn checked_classes(all: [Table]) -> List<List<Int>> {
   classify(all).classes.map(class => {
     expect class.members[0].position == class.representative
     for member in class.members {
-      expect samples.plain_is_renaming(
+      expect samples.slow_is_renaming(
         all[member.position],
         member.renaming,
         all[class.representative],
@@ -17,7 +17,7 @@ fn checked_classes(all: [Table]) -> List<List<Int>> {
   })
 }
 
-fn plain_classes(all: [Table]) -> List<List<Int>> {
+fn slow_classes(all: [Table]) -> List<List<Int>> {
   List.filled_by(all.size, i => i).group_by(i => least_relabeling(all[i])).values()
 }
 
@@ -28,7 +28,7 @@ test "the classes are those found by trying every renaming" (seed: u32) {
     samples.any_table(edit rng, order)
   })
 
-  expect checked_classes(all) == plain_classes(all)
+  expect checked_classes(all) == slow_classes(all)
 }
 
 // The counts of classes are from OEIS A001329.
@@ -36,7 +36,7 @@ test "every table of up to three elements" {
   (order, class_count) = each((1, 1), (2, 10), (3, 3330))
   all = samples.all_tables(order)
   found = checked_classes(all)
-  expect found.size == class_count and found == plain_classes(all)
+  expect found.size == class_count and found == slow_classes(all)
 }
 
 // The count of graphs is from OEIS A000088.

@@ -1,7 +1,7 @@
 import random
 import ./samples
 
-fn plain_reachable(start: Int, step: fn(Int) -> Int) -> Int {
+fn slow_reachable(start: Int, step: fn(Int) -> Int) -> Int {
   var seen = Set<Int>(), at = start
   while seen.add(at) { at = step(at) }
   seen.size
@@ -17,7 +17,7 @@ test "a deep mark has the pair's shape and its three counts" (seed: u32) {
       .count(z => table.product(table.product(x, y), z) == table.product(x, table.product(y, z)))
     expect mark & 63 == equation_shape(table, x, y, table.product(x, y))
     expect (mark >> 6) & 0x1_ffff == u64(associating)
-    expect (mark >> 23) & 0x1_ffff == u64(plain_reachable(y, at => table.product(x, at)))
-    expect mark >> 40 == u64(plain_reachable(x, at => table.product(at, y)))
+    expect (mark >> 23) & 0x1_ffff == u64(slow_reachable(y, at => table.product(x, at)))
+    expect mark >> 40 == u64(slow_reachable(x, at => table.product(at, y)))
   }
 }

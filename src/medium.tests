@@ -28,7 +28,7 @@ test "the check refuses a table that differs in any one cell" {
   expect not is_renaming(zeros, lane_numbers, other) and not is_renaming(other, lane_numbers, zeros)
 }
 
-fn plain_is_group(table: Table) -> Bool {
+fn slow_is_group(table: Table) -> Bool {
   all = tables.identity(table.order)
   all.all(x => {
     table.row(x).sorted() == all
@@ -53,9 +53,9 @@ test "a group is known for one, and isn't once a few cells change" (seed: u32) {
   }
 
   changed = Table { order: group.order, products }
-  expect is_group(changed) == plain_is_group(changed)
+  expect is_group(changed) == slow_is_group(changed)
 }
 
 test "no other table of up to three elements passes for a group" {
-  for table in samples.all_tables(each(1, 2, 3)) { expect is_group(table) == plain_is_group(table) }
+  for table in samples.all_tables(each(1, 2, 3)) { expect is_group(table) == slow_is_group(table) }
 }

@@ -8,7 +8,7 @@ fn class_of(table: Table) -> MediumClass { MediumClass.new(Medium.of(table), stu
 fn is_member(table: Table, class: MediumClass) -> Bool {
   names = class.find_renaming(Medium.of(table), study_of(table)) else return false
   renaming = names[..table.order].map(name => u16(name))
-  expect samples.plain_is_renaming(table, renaming, class.representative.widen())
+  expect samples.slow_is_renaming(table, renaming, class.representative.widen())
   true
 }
 

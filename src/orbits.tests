@@ -1,7 +1,7 @@
 type Point = u16 where it < 8
 type Step = visit(Point) | exchange(Point, Point)
 
-test "it agrees with a plain label for each orbit" (steps: List<Step>) {
+test "it agrees with keeping a label for each orbit" (steps: List<Step>) {
   var orbits = Orbits.new(8), labels = tables.identity(8), visited = List<Point>()
   for step in steps {
     match step {

@@ -1,12 +1,12 @@
 import random
-import ./plain
 import ./samples { cyclic_group, table_text }
+import ./slow_reader
 
 fn parse(text: [u8]) -> List<(Int, Table)> {
   var parser = Parser.new(true)
   parser.add(text, true)
   _ = parser.finish()
-  plain.tables_of(parser.take_input())
+  slow_reader.tables_of(parser.take_input())
 }
 
 fn complaint(text: [u8]) -> Text {
@@ -86,7 +86,7 @@ test "damaged input is refused, or else read as it's written" (position: u16, ne
 }
 
 // The first line and the last few are never read by vectors, so the table goes between two others.
-test "any one byte of a table is read as the plain reader does" (position: u16, byte: u8) {
+test "any one byte of a table is read as the slow reader does" (position: u16, byte: u8) {
   order = each(1, 4, 5, 8, 9, 11, 64)
   var table = table_text(cyclic_group(order)).into_bytes() + ['\n']
   table[Int(position) % table.size] = if byte < 128 {
@@ -96,7 +96,7 @@ test "any one byte of a table is read as the plain reader does" (position: u16, 
   }
 
   text = concat(["0\n\n", table, table_text(cyclic_group(8))])
-  expected = plain.plain_parse(text) catch mistake {
+  expected = slow_reader.parse(text) catch mistake {
     expect complaint(text) == mistake.message()
     return
   }
@@ -143,11 +143,11 @@ test "a missing row is reported at the heading, unless there's a mistake before 
   expect complaint("| e a\ne | e a\ra | a e\n") == "line 2: {stray_return}"
 }
 
-test "any one byte of a headed table is read as the plain reader does" {
+test "any one byte of a headed table is read as the slow reader does" {
   var table = copy "Z | e 1\n-+-\n1 | 1 e\ne | e 1 #\n\n".bytes
   table[each(0..table.size)] = "\n\r 01e#|->\u{b}é"[each(0..13)]
   text = concat(["0\n\n", table, table_text(cyclic_group(8))])
-  expected = plain.plain_parse(text) catch mistake {
+  expected = slow_reader.parse(text) catch mistake {
     expect complaint(text) == mistake.message()
     return
   }

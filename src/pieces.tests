@@ -1,7 +1,7 @@
 import random
 import system { FakeDisk }
-import ./plain { plain_parse }
 import ./samples
+import ./slow_reader
 
 with Fs, Disk, FileInfo, FileControl = FakeDisk.new()
 
@@ -9,7 +9,7 @@ fn read_all(take source: Source) -> List<(Int, Table)> {
   var found = List<(Int, Table)>()
   while source.next_batch(input => input) is some(batch) {
     for piece in batch {
-      for (line, table) in plain.tables_of(piece.result) {
+      for (line, table) in slow_reader.tables_of(piece.result) {
         found.push((piece.lines_before + line, table))
       }
     }
@@ -30,11 +30,11 @@ fn any_sizes(edit rng: random.Rng, text: [u8]) -> Sizes {
   Sizes { piece, read, most_pieces_in_batch: rng.between(1, 5) }
 }
 
-test "however it's cut, the input has the plain reader's tables or mistake" (seed: u32) {
+test "however it's cut, the input has the slow reader's tables or mistake" (seed: u32) {
   var rng = random.new(seed)
   text = samples.any_text(edit rng, 70, headed_in_4: each(0, 2))
   source = open_text(text, any_sizes(edit rng, text), each(false, true))
-  expected = plain_parse(text) catch mistake {
+  expected = slow_reader.parse(text) catch mistake {
     _ = read_all(source) catch Mistake(found) {
       expect found == mistake
       return
@@ -81,7 +81,7 @@ test "every row that an editor shows is read, unless the input is refused" (seed
 test "a piece may start anywhere in a run of blank lines and comments" {
   text = "\n \n0\n\n\n\t \r\n# one\n\n0 1\n#\n1 0\n \n0\n\n|e\n#\n-\ne|e\n\n "
   sizes = Sizes { piece: each(1..text.size), read: each(1, 3, 64) }
-  expect read_all(open_text(text, sizes, false)) == plain_parse(text)
+  expect read_all(open_text(text, sizes, false)) == slow_reader.parse(text)
 }
 
 test "a byte-order mark is only dropped at the start of the input" {

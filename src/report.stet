@@ -120,9 +120,9 @@ proof fn pages_join(census: Census, heads_all: Bool, width: Int?, all: [Page]) {
   }
 }
 
-// The most bytes that each part of a plain report can take. A Pen panics if it runs out of room, so
-// these have to follow any change to `add_opening` or `add_member`. Text that has names makes its
-// own.
+// The most bytes that each part of the report can take. A Pen panics if it runs out of room, so
+// these have to follow any change to `add_opening` or `add_member`. What naming.stet writes isn't
+// counted, since `Pen.put_extra` makes room for that.
 type Room { class_line: Int, member_label: Int }
 
 fn Room.of(roster: Roster) -> Room {

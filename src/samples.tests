@@ -1,4 +1,4 @@
-// Tables for the tests to share, and a plain model that tries every renaming.
+// Tables for the tests to share, and a slow model that tries every renaming.
 import random
 import ./tables { Element, Order, Renaming, Table }
 
@@ -48,7 +48,7 @@ pub fn all_renamings(order: Int) -> List<Renaming> {
 }
 
 // Says whether the names are a rearrangement of the elements that turns one table into the other.
-pub fn plain_is_renaming(from: Table, names: [Element], to: Table) -> Bool {
+pub fn slow_is_renaming(from: Table, names: [Element], to: Table) -> Bool {
   names.sorted() == List.filled_by(from.order, x => u16(x)) and renamed(from, names) == to
 }
 

@@ -65,6 +65,6 @@ test "a sharper sieve parts the classes that it already has, and guesses a copy'
   for (place, class) in [(2, 1), (3, 0)] {
     expect sieve.candidates(place) == [class]
     expect sieve.guess_renaming(place, class) is some(names)
-      and samples.plain_is_renaming(all[place], names, all[class])
+      and samples.slow_is_renaming(all[place], names, all[class])
   }
 }

@@ -9,7 +9,7 @@ fn is_found(from: Table, to: Table) -> Bool {
   class = SmallClass.new(both[1], colorings[1])
   expect class.representative().widen() == to
   names = class.find_renaming(both[0], colorings[0]) else return false
-  expect samples.plain_is_renaming(from, names.le_bytes()[..from.order].map(name => u16(name)), to)
+  expect samples.slow_is_renaming(from, names.le_bytes()[..from.order].map(name => u16(name)), to)
   true
 }
 

@@ -30,7 +30,7 @@ pub fn Searcher.new(to: Table) -> Searcher { Searcher { to, goal: Goal.new(Color
 pub fn Searcher.finds(edit self, from: Table) -> Bool {
   found = search.find_renaming(from, Coloring.of(from), @to, edit @goal, edit @effort)
   names = found else return false
-  expect samples.plain_is_renaming(from, names, @to)
+  expect samples.slow_is_renaming(from, names, @to)
   true
 }
 

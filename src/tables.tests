@@ -27,6 +27,6 @@ test "the check agrees with renaming the whole table" (seed: u32) {
   from = samples.random_table(edit rng, order)
   to = samples.shuffled(edit rng, from)
   for names in all_renamings(order) {
-    expect is_renaming(from, names, to) == samples.plain_is_renaming(from, names, to)
+    expect is_renaming(from, names, to) == samples.slow_is_renaming(from, names, to)
   }
 }

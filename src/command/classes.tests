@@ -76,7 +76,7 @@ test "each table is listed once, with a renaming into the printed representative
       words = line.words().list()
       position = number(words[1]) - 1
       names = words[4..].map(pair => number(pair.cut('>').1))
-      expect samples.plain_is_renaming(all[position], names, representative)
+      expect samples.slow_is_renaming(all[position], names, representative)
       listed.push(position)
     }
   }

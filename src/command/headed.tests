@@ -1,4 +1,4 @@
-// Tables that have headings: how they're answered or refused, and --headings.
+// Tables that have headings: how they're answered or refused, pasting back in, and --headings.
 import random
 import server/scenarios
 import ../main { classify, number, printed, refused, two_element_tables }

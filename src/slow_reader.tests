@@ -1,10 +1,10 @@
-// The plain way to read tables, which the fast one is compared with.
+// The slow, obvious way to read tables, which the fast one is compared with.
 import ./input { Input }
 import ./mistakes { Mistake, Problem }
 import ./tables { Element, Order, Table }
 
 // Returns each table, with its first line.
-pub fn plain_parse(text: [u8]) -> List<(Int, Table)> {
+pub fn parse(text: [u8]) -> List<(Int, Table)> {
   var found = List<(Int, Table)>(), paragraph = List<(Int, [u8])>()
   lines = (text.strip_prefix([0xef, 0xbb, 0xbf]) else text).split('\n').list() + [text[..0]]
   for i, line in lines {
