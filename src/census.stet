@@ -9,13 +9,13 @@ import cores
 import cpu/simd512
 import ./buckets
 import ./catalog { Catalog, Founders, is_apart_from }
-import ./classes { Class, Member, is_valid_class, times_listed }
+import ./classes { Class, Match, is_valid_class, times_listed }
 import ./spec/format { entries_of, read_text }
 import ./spec/grids { Heading }
 import ./spec/lists { indexes, is_rising }
 import ./headings { Headings, heading_in }
 import ./input { Input }
-import ./ledger as ledgers { Ledger, Representative, fits, keeps, renames_placed, waiting }
+import ./ledger as ledgers { Ledger, Representative, keeps, renames_placed, waiting }
 import ./listing { Listing, first_of }
 import ./medium { Medium }
 import ./medium_coloring { Study }
@@ -27,7 +27,6 @@ import ./roster { Seat }
 import ./sheets { Sheet }
 import ./small { Small }
 import ./small_coloring { SmallColoring, is_coloring_of }
-import ./small_search
 import ./tables { Element, Table, turns_into }
 
 // `tables` are all that were read, and `comparisons` is how many times one of them was compared

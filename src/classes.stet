@@ -8,12 +8,12 @@ import ./signatures { Sieve }
 import ./spec/lists { is_rising }
 import ./tables { Renaming, Table, turns_into }
 
-// Tables are named by their positions in the input. The renaming turns this one into its class's
-// representative.
-pub data Member { position: Int, renaming: Renaming }
+// A table that has been matched with a class's representative, and the renaming that turns it into
+// that. Tables are named by their positions in the list that was classified.
+pub data Match { position: Int, renaming: Renaming }
 
 // The members are in the input's order, and the first is the representative.
-pub data Class { representative: Int, fingerprint: u64, members: List<Member> }
+pub data Class { representative: Int, fingerprint: u64, members: List<Match> }
 
 // `comparisons` is how many times a table was compared with a representative.
 pub data Classification { classes: List<Class>, comparisons: Int }
@@ -90,13 +90,13 @@ fn classify_bucket(all: [Table], colorings: [Coloring], bucket: [Int]) -> Classi
       }
 
       renaming = found else continue
-      classes[i].members.push(Member { position, renaming })
+      classes[i].members.push(Match { position, renaming })
       is_placed = true
       break
     }
 
     if not is_placed {
-      itself = Member { position, renaming: tables.identity(table.order) }
+      itself = Match { position, renaming: tables.identity(table.order) }
       classes.push(Class {
         representative: position,
         fingerprint: coloring.hash,

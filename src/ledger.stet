@@ -202,7 +202,7 @@ pub fn Ledger.add_classes(
   }
 }
 
-spec fn times_in(members: [classes.Member], k: Int) -> Int {
+spec fn times_in(members: [classes.Match], k: Int) -> Int {
   members.count(member => member.position == k)
 }
 

@@ -70,11 +70,11 @@ fn classify_bucket(queue: [MediumStranger], bucket: [Int], room: Int) -> NewClas
     table = queue[position].table
     study.color(table)
     if first_match(goals, table, study, edit comparisons) is some((i, renaming)) {
-      classes[i].members.push(Member { position, renaming })
+      classes[i].members.push(Match { position, renaming })
     } else if room_left <= 0 {
       crowded_out.push(position)
     } else {
-      itself = Member { position, renaming: tables.identity(table.order) }
+      itself = Match { position, renaming: tables.identity(table.order) }
       classes.push(Class {
         representative: position,
         fingerprint: study.fingerprint,

@@ -144,6 +144,7 @@ pub inline fn Roster.set_link(edit self, seat: Seat, link: Int) -> Int {
   seat.sheet * max_sheet_size + index
 }
 
+// A table as the report lists it. `sheet` and `names` say where its renaming is kept.
 pub type Member { pub position: Int, pub line: Int, sheet: Int, names: Int }
 
 pub const no_member = Member { position: 0, line: 0, sheet: 0, names: 0 }

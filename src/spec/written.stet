@@ -1,8 +1,8 @@
 // What names can't do to a reading. These are checks on the format itself.
-import ../tables { Element, Table, max_order, turns_into }
+import ../tables { Element, Table, turns_into }
 import ./format { Entry, Reading, numbers, read_on, read_text, read_word }
 import ./grids { Barred, Grid, Heading, is_name }
-import ./words { Word, line_words, words_of }
+import ./words { Word, words_of }
 
 // The grid after this heading and these rows, or none if they have a mistake.
 pub spec fn grid_of(heading: Barred, rows: [Barred]) -> Grid? {
